@@ -1,0 +1,36 @@
+// Who may do what. Handlers ask these functions, and don't test the caller themselves.
+import error
+import server/saved_state { Tx }
+
+// `rank` is the number that an account stores. It only settles who may change whose role, so a
+// higher rank doesn't include a lower one's rights.
+pub table Role  | rank: Int {
+  member        | 0
+  headquarters  | 3
+  administrator | 4
+}
+
+pub fn Role.of_rank(rank: Int) -> Role {
+  Role.all.first_where(role => role.rank == rank) else panic("every account has a role's rank")
+}
+
+// Who is asking.
+pub check Viewer { pub readonly id: Text, role: Role }
+
+// Who a change is for, which a handler can't set.
+pub fn writer_for(tx: Tx) -> Viewer { Viewer { id: tx.user_id, role: Role.of_rank(tx.role) } }
+
+pub type Action = edit_map
+
+table may(role: Role, action: Action) -> Bool {
+  :headquarters or :administrator | :edit_map => true
+  _                               | _         => false
+}
+
+pub fn Viewer.may(self, action: Action) -> Bool { may(@role, action) }
+
+pub fn Viewer.permit(self, action: Action) {
+  if not @may(action) {
+    fail error.forbidden("your role doesn't allow that", code: "not_allowed")
+  }
+}
