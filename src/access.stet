@@ -1,11 +1,15 @@
 // Who may do what. Handlers ask these functions, and don't test the caller themselves.
 import error
+import server/http
 import server/saved_state { Tx }
 
 // `rank` is the number that an account stores. It only settles who may change whose role, so a
-// higher rank doesn't include a lower one's rights.
+// higher rank doesn't include a lower one's rights. A store's owner needs no role, and is a
+// `member` whom its contract names.
 pub table Role  | rank: Int {
   member        | 0
+  developer     | 1
+  panel         | 2
   headquarters  | 3
   administrator | 4
 }
@@ -17,14 +21,19 @@ pub fn Role.of_rank(rank: Int) -> Role {
 // Who is asking.
 pub check Viewer { pub readonly id: Text, role: Role }
 
+pub fn viewer_for(caller: http.SignedIn<Text>) -> Viewer {
+  Viewer { id: caller.id, role: Role.of_rank(caller.role) }
+}
+
 // Who a change is for, which a handler can't set.
 pub fn writer_for(tx: Tx) -> Viewer { Viewer { id: tx.user_id, role: Role.of_rank(tx.role) } }
 
-pub type Action = edit_map
+pub type Action = see_map | edit_map
 
 table may(role: Role, action: Action) -> Bool {
-  :headquarters or :administrator | :edit_map => true
-  _                               | _         => false
+  :headquarters or :administrator | :see_map or :edit_map => true
+  :developer                      | :see_map              => true
+  _                               | _                     => false
 }
 
 pub fn Viewer.may(self, action: Action) -> Bool { may(@role, action) }

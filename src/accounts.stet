@@ -1,16 +1,27 @@
-// Signing up and logging in. No account is ever deleted, since the record says who did what.
-import server/http { Anyone, NoLimit, Request, Response, SignedIn }
-import server/members
+// Accounts and their roles. People sign themselves up, so that nobody else knows their password,
+// and can do nothing until headquarters gives them a role or names them in a contract. No account
+// is ever deleted, since the record says who did what.
+import error
+import json { Json }
+import server/account { Password }
+import server/http { Anyone, NoLimit, Request, Response, SignedIn, Staff }
+import server/members { Member }
 import server/verbs { Verbs }
+import ./access { Role }
+import ./replies { Listing, Paging }
 import ./state { database }
 
 pub fn add_routes(edit router: http.Router<Text>) {
   router.write("POST /logout", log_out)
+  router.read("GET /me", show_me)
+  router.read("GET /people", list_people)
+  router.write("PUT /people/:id/role", set_role)
 
   // These hash a password, so they get a longer time limit.
   router.with(members.slow, group => {
     group.write("POST /join", join)
     group.write("POST /login", log_in)
+    group.write("PUT /me/password", set_password)
   })
 }
 
@@ -25,4 +36,43 @@ fn log_in(_: Anyone<NoLimit>, request: Request) -> Response {
 
 fn log_out(caller: SignedIn<Text>, request: Request) -> Response {
   members.log_out(request, caller, database)
+}
+
+data Passwords is Json { old_password: Password, new_password: Password }
+
+fn set_password(caller: SignedIn<Text>, request: Request, sent: Passwords) -> Response {
+  members.new_password(
+    request,
+    caller,
+    sent.old_password,
+    sent.new_password,
+    database,
+    (_, member) => { member.to_response() },
+  )
+}
+
+data Person is Json { id: Text, name: Text, role: Role }
+
+fn person_of(member: Member) -> Person {
+  Person { id: member.id, name: member.name, role: Role.of_rank(member.role) }
+}
+
+fn show_me(caller: SignedIn<Text>) -> Person {
+  person_of(error.found(database.members().get(caller.id)))
+}
+
+fn list_people(_: Staff<Text>, paging: Paging) -> Listing<Person> {
+  page = database.members().list(paging.from, paging.limit)
+  Listing { items: page.items.map(person_of), next: page.next }
+}
+
+data NewRole is Json { role: Role }
+
+// Staff can only change the role of someone whom they outrank, and to no higher than their own.
+fn set_role(caller: Staff<Text>, request: Request, id: Str, new: NewRole) -> Response {
+  database.write(request, caller, (_, tx) => {
+    members.set_role(edit tx, id, new.role.rank, members.as_staff(caller), database)
+    tx.withhold_stored_responses(id)
+    http.json_of(200, person_of(error.found(tx.members.get(id))))
+  })
 }

@@ -1,10 +1,42 @@
 // These tests run the real server on a simulated network, disk and clock.
 import server/scenarios { anonymous }
-import ./scenes { log_in, server_settings, sign_up }
+import ./scenes { appoint, id_of, log_in, server_settings, sign_up }
 
 with scenarios
 
 fn with_server(scene: fn()) { scenarios.run(main, settings: server_settings, scene) }
+
+// ## Accounts
+
+test "headquarters gives and takes away roles, but not its own" {
+  with_server(() => {
+    admin = log_in("admin")
+    (hq, ann) = (appoint(admin, "hq", "headquarters"), sign_up("ann"))
+    ann_role = "/people/{id_of(ann)}/role"
+    expect ann.put(ann_role, `{"role":"developer"}`).status() == 403
+    expect ann.get("/people").status() == 403
+    expect hq.get("/people").text_at("items.2.role") == "member"
+
+    expect hq.put(ann_role, `{"role":"developer"}`).text_at("role") == "developer"
+    expect ann.get("/neighborhoods").status() == 200
+    expect hq.put(ann_role, `{"role":"member"}`).status() == 200
+    expect ann.get("/neighborhoods").status() == 403
+
+    expect hq.put("/people/{id_of(hq)}/role", `{"role":"panel"}`).status() == 403
+    expect hq.put(ann_role, `{"role":"administrator"}`).status() == 403
+    expect hq.put("/people/nobody/role", `{"role":"panel"}`).status() == 404
+  })
+}
+
+test "a new password ends the old sessions" {
+  with_server(() => {
+    ann = sign_up("ann")
+    changed =
+      ann.put("/me/password", `{"old_password":"ann password","new_password":"another one"}`)
+    expect ann.get("/me").status() == 401
+    expect anonymous().with_login(changed).get("/me").text_at("name") == "ann"
+  })
+}
 
 // ## The map
 
@@ -18,5 +50,18 @@ test "only headquarters adds a neighborhood, and only in Japan" {
     expect hq.post("/neighborhoods", honcho.replace("1000", "-1")).status() == 400
     expect sign_up("ann").post("/neighborhoods", honcho).status() == 403
     expect anonymous().post("/neighborhoods", honcho).status() == 401
+  })
+}
+
+test "neighborhoods are corrected, and listed a page at a time" {
+  with_server(() => {
+    hq = log_in("admin")
+    ids = List.filled_by(3, _ => hq.post("/neighborhoods", honcho).text_at("id"))
+    expect hq.put("/neighborhoods/{ids[2]}", honcho.replace("1000", "7")).status() == 200
+    expect hq.put("/neighborhoods/nowhere", honcho).status() == 404
+
+    next = hq.get("/neighborhoods?limit=2").text_at("next")
+    rest = hq.get("/neighborhoods?from={next}")
+    expect rest.int_at("items.size") == 1 and rest.int_at("items.0.spending_yen") == 7
   })
 }
