@@ -2,6 +2,7 @@
 import error
 import server/http
 import server/saved_state { Tx }
+import ./territory { Store }
 
 // `rank` is the number that an account stores. It only settles who may change whose role, so a
 // higher rank doesn't include a lower one's rights. A store's owner needs no role, and is a
@@ -42,4 +43,13 @@ pub fn Viewer.permit(self, action: Action) {
   if not @may(action) {
     fail error.forbidden("your role doesn't allow that", code: "not_allowed")
   }
+}
+
+// Returns the store with only the contracts that the viewer may see, or none if they may not see
+// the store at all.
+pub fn read_store(viewer: Viewer, store: Store) -> Store? {
+  if viewer.may(:edit_map) { return store }
+  contracts = store.contracts.filter(contract => contract.owner == viewer.id)
+  if contracts.is_empty() and not viewer.may(:see_map) { return none }
+  Store { ..store, contracts }
 }

@@ -1,6 +1,6 @@
 // These tests run the real server on a simulated network, disk and clock.
 import server/scenarios { anonymous }
-import ./scenes { appoint, id_of, log_in, server_settings, sign_up }
+import ./scenes { appoint, contract_json, id_of, log_in, server_settings, sign_up, store_json }
 
 with scenarios
 
@@ -63,5 +63,49 @@ test "neighborhoods are corrected, and listed a page at a time" {
     next = hq.get("/neighborhoods?limit=2").text_at("next")
     rest = hq.get("/neighborhoods?from={next}")
     expect rest.int_at("items.size") == 1 and rest.int_at("items.0.spending_yen") == 7
+  })
+}
+
+test "a store's dates and contracts have to make sense" {
+  with_server(() => {
+    (hq, ann) = (log_in("admin"), sign_up("ann"))
+    contract = contract_json(ann, 10)
+    good = store_json("Corner", contract)
+    id = hq.post("/stores", good).text_at("id")
+    for bad in [
+      good.replace("2015-01-01", "2027-03-02"),
+      good.replace(`"opened_on"`, `"closed_on":"2014-12-31","opened_on"`),
+      good.replace("2034-12-31", "2019-12-31"),
+      good.replace("chain", "rival"),
+      good.replace(id_of(ann), "nobody"),
+      store_json("Corner", "{contract},{contract}"),
+      store_json("Corner", contract_json(ann, 101)),
+    ] {
+      expect hq.post("/stores", bad).status() == 400
+      expect hq.put("/stores/{id}", bad).status() == 400
+    }
+
+    expect ann.put("/stores/{id}", good).status() == 403
+    expect hq.put("/stores/nowhere", good).status() == 404
+  })
+}
+
+test "a contract is seen only by its owner and headquarters" {
+  with_server(() => {
+    (hq, ann, bo) = (log_in("admin"), sign_up("ann"), sign_up("bo"))
+    dev = appoint(hq, "dev", "developer")
+    id = hq.post("/stores", store_json("Corner", contract_json(ann, 10))).text_at("id")
+    expect hq.get("/stores").int_at("items.0.contracts.size") == 1
+    expect dev.get("/stores").int_at("items.0.contracts.size") == 0
+    expect bo.get("/stores").int_at("items.size") == 0
+    expect bo.get("/stores/{id}").status() == 404
+
+    renewal = contract_json(ann, 5).replace("2034", "2049").replace("2020", "2035")
+    earlier = contract_json(bo, 5).replace("2034", "2019").replace("2020", "2015")
+    contracts = "{earlier},{contract_json(ann, 10)},{renewal}"
+    expect hq.put("/stores/{id}", store_json("Corner", contracts)).status() == 200
+    expect ann.get("/stores").int_at("items.size") == 1
+    expect ann.get("/stores/{id}").int_at("contracts.size") == 2
+    expect bo.get("/stores/{id}").int_at("contracts.size") == 1
   })
 }

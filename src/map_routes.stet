@@ -1,11 +1,13 @@
 // The routes by which headquarters keeps the map.
 import error
 import server/http { Created, Reply, Request, Response, SignedIn }
+import server/saved_state { Tx }
 import server/verbs { Verbs }
 import ./access
+import ./calendar
 import ./replies { Listing, Paging, WithId, listing, with_id }
 import ./state { database }
-import ./territory { Neighborhood }
+import ./territory { Neighborhood, Store }
 
 pub fn add_routes(edit router: http.Router<Text>) {
   // allow(mass-assignment): headquarters sets every field of the map.
@@ -14,6 +16,14 @@ pub fn add_routes(edit router: http.Router<Text>) {
   // allow(mass-assignment): as above.
   router.write("PUT /neighborhoods/:id", correct_neighborhood)
   router.read("GET /neighborhoods", list_neighborhoods)
+
+  // allow(mass-assignment): as above.
+  router.write("POST /stores", add_store)
+
+  // allow(mass-assignment): as above.
+  router.write("PUT /stores/:id", correct_store)
+  router.read("GET /stores", list_stores)
+  router.read("GET /stores/:id", show_store)
 }
 
 fn add_neighborhood(caller: SignedIn<Text>, request: Request, new: Neighborhood) -> Response {
@@ -50,4 +60,60 @@ fn list_neighborhoods(
       state.neighborhoods.all().page(paging.from, paging.limit, (id, row) => with_id(id, row))
     )
   })
+}
+
+// A store that has yet to open would be left out of every estimate, so it has to be a site.
+fn check_store(tx: Tx, store: Store) {
+  error.check(store.opened_on <= calendar.day_of(tx.now), "opened_on can't be in the future")
+  if store.closed_on is some(closed_on) {
+    error.check(store.opened_on <= closed_on, "closed_on can't be before opened_on")
+  }
+
+  for contract in store.contracts {
+    error.check(store.operator is :chain, "a rival's store can't have a contract")
+    error.check(tx.members.get(contract.owner) is not none, "a contract's owner has no account")
+  }
+}
+
+fn add_store(caller: SignedIn<Text>, request: Request, new: Store) -> Response {
+  database.write(request, caller, (state, tx) => {
+    access.writer_for(tx).permit(:edit_map)
+    check_store(tx, new)
+    id = tx.new_id()
+    state.stores.insert(id, new)
+    Created(with_id(id, new)).respond()
+  })
+}
+
+fn correct_store(caller: SignedIn<Text>, request: Request, id: Str, new: Store) -> Response {
+  database.write(request, caller, (state, tx) => {
+    access.writer_for(tx).permit(:edit_map)
+    if not state.stores.has(id) { fail error.not_found() }
+    check_store(tx, new)
+    state.stores.put(id, new)
+    http.json_of(200, with_id(id, new))
+  })
+}
+
+fn list_stores(caller: SignedIn<Text>, request: Request, paging: Paging) -> Listing<WithId<Store>> {
+  database.read(request, state => {
+    viewer = access.viewer_for(caller)
+    listing(
+      if viewer.may(:see_map) {
+        state.stores.all().page(paging.from, paging.limit, (id, row) => store_for(viewer, id, row))
+      } else {
+        own = state.stores.all_with_key(it => it.owner, viewer.id)
+        own.page(paging.from, paging.limit, (id, row) => store_for(viewer, id, row))
+      }
+    )
+  })
+}
+
+fn show_store(caller: SignedIn<Text>, id: Str) -> WithId<Store> {
+  store = error.found(database.state().stores.get(id))
+  error.found(store_for(access.viewer_for(caller), id, store))
+}
+
+fn store_for(viewer: access.Viewer, id: Str, store: Store) -> WithId<Store>? {
+  with_id(id, try access.read_store(viewer, store))
 }

@@ -22,3 +22,20 @@ pub fn appoint(admin: TestClient, name: Str, role: Str) -> TestClient {
     == 200
   person
 }
+
+// A contract that's in force when a scene begins, on 2027-03-01.
+pub fn contract_json(owner: TestClient, threshold_percent: Int) -> Text {
+  `{"owner":"OWNER","starts_on":"2020-01-01","ends_on":"2034-12-31","threshold_percent":PERCENT}`
+    .replace("OWNER", id_of(owner))
+    .replace("PERCENT", "{threshold_percent}")
+}
+
+pub const here = `{"latitude":35.5,"longitude":139.5}`
+
+// A store of 100 square meters, which opened before that contract began.
+pub fn store_json(name: Str, contracts: Str) -> Text {
+  `{"name":"NAME","position":HERE,"floor_m2":100,"operator":"chain","opened_on":"2015-01-01","contracts":[CONTRACTS]}`
+    .replace("NAME", name)
+    .replace("HERE", here)
+    .replace("CONTRACTS", contracts)
+}

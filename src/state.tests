@@ -1,5 +1,6 @@
 // These tests break each rule in `State.rules` on purpose. The routes never do, so nothing else
 // would notice if a rule were weakened or removed.
+import time
 import ./access { Role }
 import ./geo { Position }
 
@@ -17,7 +18,20 @@ fn add_neighborhood(edit state: State) {
   state.neighborhoods.put("n", Neighborhood { name: "Honcho", center: here, spending_yen: 1 })
 }
 
+fn add_store(edit state: State) {
+  opened_on = time.date(Moment.epoch())
+  state.stores.put("s", Store {
+    name: "Corner",
+    position: here,
+    floor_m2: 1,
+    operator: :rival,
+    opened_on,
+  })
+}
+
 test "only headquarters changes the map" {
+  expect broken_rule(State {}, "hq", :headquarters, add_store) == ""
+  expect broken_rule(State {}, "dev", :developer, add_store) == "only headquarters changes the map"
   expect broken_rule(State {}, "hq", :headquarters, add_neighborhood) == ""
   expect broken_rule(State {}, "ann", :member, add_neighborhood)
     == "only headquarters changes the map"
