@@ -1,4 +1,4 @@
-pub fn date(text: Str) -> Date { Date.parse(text) else panic("that's a date") }
+import ./samples { date }
 
 fn contract(owner: Str, starts_on: Str, ends_on: Str) -> Contract {
   Contract { owner, starts_on: date(starts_on), ends_on: date(ends_on), threshold_percent: 10.0 }

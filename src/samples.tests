@@ -1,0 +1,4 @@
+// Values that several modules' tests share.
+import time { Date }
+
+pub fn date(text: Str) -> Date { Date.parse(text) else panic("that's a date") }

@@ -1,0 +1,88 @@
+// Divides a neighborhood's spending among the shops that its people can walk to. This is Huff's
+// model: a shop draws in proportion to its floor area over the square of the walk.
+import json { Json }
+import time { Date }
+import ./territory { FloorArea, Yen }
+
+pub const longest_walk_m = 1_000
+
+// A shorter walk counts as this long, or a shop at a neighborhood's center would take everything.
+const shortest_walk_m = 50
+
+// Keeps seven digits of the weakest pull, so that pulls can be whole numbers.
+const pull_scale = 1_000_000_000_000
+
+pub type Walk = Int where 0 <= it <= longest_walk_m
+
+// `opened` is a store of the chain's, `approved` is another site that has yet to open, and
+// `proposed` is the site under review.
+pub type Standing = rival | opened(Date) | approved | proposed
+
+// A store or a site, as seen from one neighborhood.
+pub data Shop { id: Text, name: Text, floor_m2: FloorArea, walk_m: Walk, standing: Standing }
+
+// A neighborhood, with the shops in its reach. Of two that tie for an odd yen, the earlier gets it.
+pub data Market { id: Text, name: Text, spending_yen: Yen, shops: List<Shop> }
+
+// Which shops trade. Each scenario adds to the one before:
+// - `baseline`: today's stores, less those that the chain has opened around `store` from `since` on
+// - `today`: the stores that are open
+// - `before`: the other approved sites too
+// - `after`: the site under review too
+pub type Scenario = baseline(store: Text, since: Date) | today | before | after
+
+pub fn Shop.trades_in(self, scenario: Scenario) -> Bool {
+  match @standing {
+    :rival => true
+    :opened(day) => not (scenario is :baseline(store, since) and day >= since and @id != store)
+    :approved => scenario is :before | :after
+    :proposed => scenario is :after
+  }
+}
+
+fn Shop.pull(self, scenario: Scenario) -> Int {
+  if not @trades_in(scenario) { return 0 }
+  walk = max(@walk_m, shortest_walk_m)
+  @floor_m2 * pull_scale / (walk * walk)
+}
+
+type WholeYen = Decimal(0)
+
+// Returns each shop's takings, in the order of `shops`. Each is rounded down, and the yen that are
+// left go to the largest remainders.
+pub fn Market.divide(self, scenario: Scenario) -> List<Int> {
+  pulls = @shops.map(shop => shop.pull(scenario))
+  shares = WholeYen.units(@spending_yen).split_by_weights(pulls)
+    else return List.filled(@shops.size, 0)  // No shop trades here.
+  shares.map(share => share.units)
+}
+
+pub data Share is Json { id: Text, name: Text, walk_m: Int, before_yen: Int, after_yen: Int }
+
+// A neighborhood's spending, before and after the site opens. It's `unserved` while no shop is in
+// reach.
+pub data Division is Json {
+  id: Text,
+  name: Text,
+  spending_yen: Int,
+  unserved_before_yen: Int,
+  shares: List<Share>,
+}
+
+pub fn Market.division(self) -> Division {
+  (before, after) = (@divide(:before), @divide(:after))
+  shares = List.filled_by(@shops.size, at => {
+    shop = @shops[at]
+    Share {
+      id: shop.id,
+      name: shop.name,
+      walk_m: shop.walk_m,
+      before_yen: before[at],
+      after_yen: after[at],
+    }
+  })
+
+  is_served = @shops.any(shop => shop.trades_in(:before))
+  unserved_before_yen = if is_served { 0 } else { @spending_yen }
+  Division { id: @id, name: @name, spending_yen: @spending_yen, unserved_before_yen, shares }
+}
