@@ -2,6 +2,8 @@
 import error
 import server/http
 import server/saved_state { Tx }
+import ./sites { Site }
+import ./state { State }
 import ./territory { Store }
 
 // `rank` is the number that an account stores. It only settles who may change whose role, so a
@@ -29,12 +31,12 @@ pub fn viewer_for(caller: http.SignedIn<Text>) -> Viewer {
 // Who a change is for, which a handler can't set.
 pub fn writer_for(tx: Tx) -> Viewer { Viewer { id: tx.user_id, role: Role.of_rank(tx.role) } }
 
-pub type Action = see_map | edit_map
+pub type Action = see_map | edit_map | propose | decide
 
 table may(role: Role, action: Action) -> Bool {
-  :headquarters or :administrator | :see_map or :edit_map => true
-  :developer                      | :see_map              => true
-  _                               | _                     => false
+  :headquarters or :administrator | :see_map or :edit_map or :decide => true
+  :developer                      | :see_map or :propose             => true
+  _                               | _                                => false
 }
 
 pub fn Viewer.may(self, action: Action) -> Bool { may(@role, action) }
@@ -52,4 +54,16 @@ pub fn read_store(viewer: Viewer, store: Store) -> Store? {
   contracts = store.contracts.filter(contract => contract.owner == viewer.id)
   if contracts.is_empty() and not viewer.may(:see_map) { return none }
   Store { ..store, contracts }
+}
+
+// Whether the viewer speaks for the chain about this site.
+pub fn Viewer.handles(self, site: Site) -> Bool {
+  @may(:decide) or (@may(:propose) and site.developer == @id)
+}
+
+// Anyone else gets 404, as if the site didn't exist.
+pub fn site(state: State, viewer: Viewer, id: Str) -> Site {
+  found = error.found(state.sites.get(id))
+  if not viewer.handles(found) { fail error.not_found() }
+  found
 }

@@ -1,6 +1,8 @@
 // These tests run the real server on a simulated network, disk and clock.
 import server/scenarios { anonymous }
-import ./scenes { appoint, contract_json, id_of, log_in, server_settings, sign_up, store_json }
+import ./scenes {
+  appoint, contract_json, id_of, log_in, propose, server_settings, sign_up, store_json,
+}
 
 with scenarios
 
@@ -107,5 +109,24 @@ test "a contract is seen only by its owner and headquarters" {
     expect ann.get("/stores").int_at("items.size") == 1
     expect ann.get("/stores/{id}").int_at("contracts.size") == 2
     expect bo.get("/stores/{id}").int_at("contracts.size") == 1
+  })
+}
+
+// ## Sites
+
+test "a site is handled by its developer and headquarters, and withdrawn once" {
+  with_server(() => {
+    hq = log_in("admin")
+    (dev, other) = (appoint(hq, "dev", "developer"), appoint(hq, "other", "developer"))
+    site = propose(dev, "Station", 100)
+    expect hq.post("/sites", dev.get(site).json_at("plan")).status() == 403
+    expect dev.get("/sites").int_at("items.size") == 1
+      and hq.get("/sites").int_at("items.size") == 1
+    expect other.get("/sites").int_at("items.size") == 0
+    expect other.get(site).status() == 404 and other.post("{site}/withdraw", "").status() == 404
+
+    expect dev.post("{site}/withdraw", "").text_at("status") == "withdrawn"
+    expect hq.post("{site}/withdraw", "").text_at("error") == "wrong_status"
+    expect hq.get(site).text_at("history.1.by") == id_of(dev)
   })
 }

@@ -39,3 +39,12 @@ pub fn store_json(name: Str, contracts: Str) -> Text {
     .replace("HERE", here)
     .replace("CONTRACTS", contracts)
 }
+
+// Returns the path of a new site, next door to that store.
+pub fn propose(developer: TestClient, name: Str, floor_m2: Int) -> Text {
+  plan = `{"name":"NAME","position":HERE,"floor_m2":FLOOR}`
+    .replace("NAME", name)
+    .replace("HERE", here)
+    .replace("FLOOR", "{floor_m2}")
+  "/sites/{developer.post("/sites", plan).text_at("id")}"
+}

@@ -2,6 +2,7 @@
 import server/saved_state { Tx }
 import server/store
 import ./access
+import ./sites { Site, may_follow }
 import ./territory { Neighborhood, Store }
 
 pub data StoreIndexes { owner: store.Index<Text> }
@@ -12,9 +13,16 @@ pub StoreIndexes is store.Indexes<Text, Store> {
   }
 }
 
+pub data SiteIndexes { developer: store.Index<Text> }
+
+pub SiteIndexes is store.Indexes<Text, Site> {
+  fn add_keys(edit self, _id: Text, site: Site) { @developer.add(site.developer) }
+}
+
 pub type State {
   pub neighborhoods: store.Table<Text, Neighborhood> = store.Table(),
   pub stores: store.Table<Text, Store, store.InMemory, StoreIndexes> = store.Table(),
+  pub sites: store.Table<Text, Site, store.InMemory, SiteIndexes> = store.Table(),
 }
 
 pub State is store.Tables
@@ -26,11 +34,37 @@ pub State is saved_state.Stored {
 
   fn rules(before: State, after: State, edit tx: Tx) {
     // A new table won't compile until it's listed here, so give it a rule.
-    State { neighborhoods, stores } = after
+    State { neighborhoods, stores, sites } = after
     writer = access.writer_for(tx)
 
     is_same_map = neighborhoods.all_changes(before.neighborhoods, (_, _, _) => false)
       and stores.all_changes(before.stores, (_, _, _) => false)
     tx.guard_rule("only headquarters changes the map", is_same_map or writer.may(:edit_map))
+
+    sites_go_forward = sites.all_changes(
+      before.sites,
+      (_, earlier, later) => match (earlier, later) {
+        (_, none) => false
+        (none, some(new)) => new.status == :under_review
+        (some(was), some(new)) => new.plan == was.plan
+          and new.developer == was.developer
+          and may_follow(was.status, new.status)
+          and adds_one(was.history, new.history)
+      },
+    )
+    tx.guard_rule("a site keeps its plan and history, and only moves forward", sites_go_forward)
+
+    site_count = sites.count_by(it => it.developer, tx.user_id)
+    within_quota =
+      site_count <= 10_000 or site_count <= before.sites.count_by(it => it.developer, tx.user_id)
+    tx.guard_rule(
+      "a developer has at most 10,000 sites",
+      within_quota,
+      message: "You have too many sites.",
+    )
   }
+}
+
+fn adds_one<T: Equal>(earlier: [T], later: [T]) -> Bool {
+  later.size == earlier.size + 1 and later[..earlier.size] == earlier
 }

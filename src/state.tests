@@ -3,6 +3,7 @@
 import time
 import ./access { Role }
 import ./geo { Position }
+import ./sites { Plan, Status }
 
 const here = Position { latitude: 35.0, longitude: 139.0 }
 
@@ -35,4 +36,49 @@ test "only headquarters changes the map" {
   expect broken_rule(State {}, "hq", :headquarters, add_neighborhood) == ""
   expect broken_rule(State {}, "ann", :member, add_neighborhood)
     == "only headquarters changes the map"
+}
+
+const new_site =
+  Site(Plan { name: "Station", position: here, floor_m2: 100 }, "dev", Moment.epoch())
+
+fn with_site() -> State {
+  var state = State {}
+  state.sites.put("site", new_site)
+  state
+}
+
+fn moved(site: Site, status: Status) -> Site {
+  Site { ..site, status, history: site.history + site.history[..1] }
+}
+
+test "a site keeps its plan and history, and only moves forward" {
+  withdrawn = moved(new_site, :withdrawn)
+  expect broken_rule(with_site(), "hq", :headquarters, state => state.sites.put("site", withdrawn))
+    == ""
+
+  rule = "a site keeps its plan and history, and only moves forward"
+  expect broken_rule(with_site(), "hq", :headquarters, state => state.sites.remove("site")) == rule
+  expect broken_rule(State {}, "hq", :headquarters, state => state.sites.put("site", withdrawn))
+    == rule
+  bad = each(
+    moved(new_site, :opened),
+    Site { ..withdrawn, history: [] },
+    Site { ..withdrawn, developer: "other" },
+    Site { ..withdrawn, plan: Plan { ..new_site.plan, floor_m2: 200 } },
+  )
+  expect broken_rule(with_site(), "hq", :headquarters, state => state.sites.put("site", bad))
+    == rule
+}
+
+test "a developer has at most 10,000 sites" {
+  var full = State {}
+  for i in 0..10_000 { full.sites.put("{i}", new_site) }
+  expect broken_rule(
+    full,
+    "dev",
+    :developer,
+    state => state.sites.put("0", moved(new_site, :withdrawn)),
+  ) == ""
+  expect broken_rule(full, "dev", :developer, state => state.sites.put("site", new_site))
+    == "You have too many sites."
 }

@@ -1,0 +1,52 @@
+// The routes by which developers propose sites.
+import server/http { Created, Reply, Request, Response, SignedIn }
+import server/verbs { Verbs }
+import ./access
+import ./replies { Listing, Paging, WithId, listing, with_id }
+import ./sites { Plan, Site }
+import ./state { database }
+
+pub fn add_routes(edit router: http.Router<Text>) {
+  // allow(mass-assignment): a Plan is just the part of a site that its developer chooses.
+  router.write("POST /sites", propose)
+  router.read("GET /sites", list)
+  router.read("GET /sites/:id", show)
+  router.write("POST /sites/:id/withdraw", withdraw)
+}
+
+fn propose(caller: SignedIn<Text>, request: Request, plan: Plan) -> Response {
+  database.write(request, caller, (state, tx) => {
+    access.writer_for(tx).permit(:propose)
+    (id, site) = (tx.new_id(), Site(plan, tx.user_id, tx.now))
+    state.sites.insert(id, site)
+    Created(with_id(id, site)).respond()
+  })
+}
+
+fn list(caller: SignedIn<Text>, request: Request, paging: Paging) -> Listing<WithId<Site>> {
+  database.read(request, state => {
+    viewer = access.viewer_for(caller)
+    listing(
+      if viewer.may(:decide) {
+        state.sites.all().page(paging.from, paging.limit, (id, site) => with_id(id, site))
+      } else {
+        viewer.permit(:propose)
+        own = state.sites.all_with_key(it => it.developer, viewer.id)
+        own.page(paging.from, paging.limit, (id, site) => with_id(id, site))
+      }
+    )
+  })
+}
+
+fn show(caller: SignedIn<Text>, id: Str) -> WithId<Site> {
+  with_id(id, access.site(database.state(), access.viewer_for(caller), id))
+}
+
+fn withdraw(caller: SignedIn<Text>, request: Request, id: Str) -> Response {
+  database.write(request, caller, (state, tx) => {
+    var site = access.site(state, access.writer_for(tx), id)
+    site.move_to(:withdrawn, tx.user_id, tx.now)
+    state.sites.put(id, site)
+    http.json_of(200, with_id(id, site))
+  })
+}

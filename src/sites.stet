@@ -1,0 +1,35 @@
+// A proposed store, and how far it has got.
+import error
+import json { Json }
+import ./geo { Position }
+import ./territory { FloorArea, Name }
+
+// Owners answer to a plan, so it never changes. A developer withdraws it and proposes another.
+pub data Plan is Json { name: Name, position: Position, floor_m2: FloorArea }
+
+pub type Status = under_review | approved | rejected | withdrawn | opened
+
+pub table may_follow(from: Status, to: Status) -> Bool {
+  :under_review | :approved or :rejected or :withdrawn => true
+  :approved     | :opened or :withdrawn                => true
+  _             | _                                    => false
+}
+
+pub data Milestone is Json { status: Status, by: Text, at: Moment }
+
+// `developer` is the account that proposed it.
+pub data Site is Json { developer: Text, plan: Plan, status: Status, history: List<Milestone> }
+
+pub fn Site.new(plan: Plan, developer: Str, at: Moment) -> Site {
+  history: List<Milestone> = [Milestone { status: :under_review, by: developer, at }]
+  Site { developer, plan, status: :under_review, history }
+}
+
+pub fn Site.move_to(edit self, status: Status, by: Str, at: Moment) {
+  if not may_follow(@status, status) {
+    fail error.conflict("the site's status doesn't allow that", code: "wrong_status")
+  }
+
+  @status = status
+  @history.push(Milestone { status, by, at })
+}
