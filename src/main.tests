@@ -130,3 +130,30 @@ test "a site is handled by its developer and headquarters, and withdrawn once" {
     expect hq.get(site).text_at("history.1.by") == id_of(dev)
   })
 }
+
+test "an estimate divides each neighborhood in reach among the stores that are open" {
+  with_server(() => {
+    hq = log_in("admin")
+    dev = appoint(hq, "dev", "developer")
+    _ = hq.post("/neighborhoods", honcho.replace("35.5", "35.497"))  // 334 m south
+    _ = hq.post("/neighborhoods", honcho.replace("35.5", "35.507"))  // 778 m north, a walk of 1,012
+    _ = hq.post("/stores", store_json("Corner", ""))
+    _ = hq.post("/stores", store_json("Far", "").replace("35.5", "35.51"))
+    _ = hq.post(
+      "/stores",
+      store_json("Shut", "").replace(`"opened_on"`, `"closed_on":"2027-03-01","opened_on"`),
+    )
+    _ = propose(dev, "Only proposed", 100)
+    site = propose(dev, "Station", 300)
+
+    estimate = dev.get("{site}/estimate")
+    expect estimate.int_at("site_sales_yen") == 750
+    expect estimate.int_at("neighborhoods.size") == 1
+    expect estimate.int_at("neighborhoods.0.shares.size") == 2
+    expect estimate.json_at("neighborhoods.0.shares.0")
+      .ends_with(`"name":"Corner","walk_m":435,"before_yen":1000,"after_yen":250}`)
+
+    _ = dev.post("{site}/withdraw", "")
+    expect dev.get("{site}/estimate").text_at("error") == "review_over"
+  })
+}

@@ -2,6 +2,9 @@
 import server/http { Created, Reply, Request, Response, SignedIn }
 import server/verbs { Verbs }
 import ./access
+import ./calendar
+import ./estimate { Estimate, estimate_of }
+import ./markets { Proposal }
 import ./replies { Listing, Paging, WithId, listing, with_id }
 import ./sites { Plan, Site }
 import ./state { database }
@@ -11,6 +14,7 @@ pub fn add_routes(edit router: http.Router<Text>) {
   router.write("POST /sites", propose)
   router.read("GET /sites", list)
   router.read("GET /sites/:id", show)
+  router.read("GET /sites/:id/estimate", show_estimate)
   router.write("POST /sites/:id/withdraw", withdraw)
 }
 
@@ -40,6 +44,15 @@ fn list(caller: SignedIn<Text>, request: Request, paging: Paging) -> Listing<Wit
 
 fn show(caller: SignedIn<Text>, id: Str) -> WithId<Site> {
   with_id(id, access.site(database.state(), access.viewer_for(caller), id))
+}
+
+fn show_estimate(caller: SignedIn<Text>, request: Request, id: Str) -> Estimate {
+  day = calendar.day_of(Clock.now())
+  database.read(request, state => {
+    site = access.site(state, access.viewer_for(caller), id)
+    site.check_under_review()
+    estimate_of(state, Proposal { id, plan: site.plan, day })
+  })
 }
 
 fn withdraw(caller: SignedIn<Text>, request: Request, id: Str) -> Response {

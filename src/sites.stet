@@ -25,6 +25,12 @@ pub fn Site.new(plan: Plan, developer: Str, at: Moment) -> Site {
   Site { developer, plan, status: :under_review, history }
 }
 
+pub fn Site.check_under_review(self) {
+  if @status is not :under_review {
+    fail error.conflict("the site is no longer under review", code: "review_over")
+  }
+}
+
 pub fn Site.move_to(edit self, status: Status, by: Str, at: Moment) {
   if not may_follow(@status, status) {
     fail error.conflict("the site's status doesn't allow that", code: "wrong_status")

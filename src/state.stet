@@ -2,25 +2,37 @@
 import server/saved_state { Tx }
 import server/store
 import ./access
+import ./geo { Cell }
 import ./sites { Site, may_follow }
 import ./territory { Neighborhood, Store }
 
-pub data StoreIndexes { owner: store.Index<Text> }
+pub data NeighborhoodIndexes { cell: store.Index<Cell> }
+
+pub NeighborhoodIndexes is store.Indexes<Text, Neighborhood> {
+  fn add_keys(edit self, _id: Text, row: Neighborhood) { @cell.add(row.center.cell()) }
+}
+
+pub data StoreIndexes { cell: store.Index<Cell>, owner: store.Index<Text> }
 
 pub StoreIndexes is store.Indexes<Text, Store> {
   fn add_keys(edit self, _id: Text, row: Store) {
+    @cell.add(row.position.cell())
     for contract in row.contracts { @owner.add(contract.owner) }
   }
 }
 
-pub data SiteIndexes { developer: store.Index<Text> }
+pub data SiteIndexes { developer: store.Index<Text>, approved_in: store.Index<Cell> }
 
 pub SiteIndexes is store.Indexes<Text, Site> {
-  fn add_keys(edit self, _id: Text, site: Site) { @developer.add(site.developer) }
+  fn add_keys(edit self, _id: Text, site: Site) {
+    @developer.add(site.developer)
+    if site.status is :approved { @approved_in.add(site.plan.position.cell()) }
+  }
 }
 
 pub type State {
-  pub neighborhoods: store.Table<Text, Neighborhood> = store.Table(),
+  pub neighborhoods: store.Table<Text, Neighborhood, store.InMemory, NeighborhoodIndexes> =
+    store.Table(),
   pub stores: store.Table<Text, Store, store.InMemory, StoreIndexes> = store.Table(),
   pub sites: store.Table<Text, Site, store.InMemory, SiteIndexes> = store.Table(),
 }
