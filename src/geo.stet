@@ -32,3 +32,10 @@ pub fn Position.cells_around(self) -> List<Cell> {
   (row, column) = @cell()
   List.filled_by(9, i => (row + i / 3 - 1, column + i % 3 - 1))
 }
+
+// The two ends of a walk, as a table's key.
+pub type Route = (Int, Int, Int, Int)
+
+pub fn Position.route_to(self, other: Position) -> Route {
+  (@latitude.units, @longitude.units, other.latitude.units, other.longitude.units)
+}

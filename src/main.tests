@@ -157,3 +157,24 @@ test "an estimate divides each neighborhood in reach among the stores that are o
     expect dev.get("{site}/estimate").text_at("error") == "review_over"
   })
 }
+
+test "a measured walk takes the place of the estimated one, until an end moves" {
+  with_server(() => {
+    hq = log_in("admin")
+    dev = appoint(hq, "dev", "developer")
+    id = hq.post("/neighborhoods", honcho.replace("35.5", "35.507")).text_at("id")
+    site = propose(dev, "Station", 100)
+    walk = "/neighborhoods/{id}/walks/{dev.get(site).text_at("id")}"
+    expect dev.put(walk, `{"walk_m":800}`).status() == 403
+    expect hq.put(walk, `{"walk_m":777}`).status() == 400
+    expect hq.put("/neighborhoods/{id}/walks/nowhere", `{"walk_m":800}`).status() == 404
+
+    expect hq.put(walk, `{"walk_m":1000}`).status() == 200
+    expect dev.get("{site}/estimate").int_at("neighborhoods.0.shares.0.walk_m") == 1000
+    expect hq.put(walk, `{"walk_m":1001}`).status() == 200
+    expect dev.get("{site}/estimate").int_at("neighborhoods.size") == 0
+
+    _ = hq.put("/neighborhoods/{id}", honcho.replace("35.5", "35.497"))
+    expect dev.get("{site}/estimate").int_at("neighborhoods.0.shares.0.walk_m") == 435
+  })
+}

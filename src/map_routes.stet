@@ -1,5 +1,6 @@
 // The routes by which headquarters keeps the map.
 import error
+import json { Json }
 import server/http { Created, Reply, Request, Response, SignedIn }
 import server/saved_state { Tx }
 import server/verbs { Verbs }
@@ -16,6 +17,7 @@ pub fn add_routes(edit router: http.Router<Text>) {
   // allow(mass-assignment): as above.
   router.write("PUT /neighborhoods/:id", correct_neighborhood)
   router.read("GET /neighborhoods", list_neighborhoods)
+  router.write("PUT /neighborhoods/:id/walks/:shop", record_walk)
 
   // allow(mass-assignment): as above.
   router.write("POST /stores", add_store)
@@ -59,6 +61,30 @@ fn list_neighborhoods(
     listing(
       state.neighborhoods.all().page(paging.from, paging.limit, (id, row) => with_id(id, row))
     )
+  })
+}
+
+data MeasuredWalk is Json { walk_m: Int }
+
+// `shop` is the id of a store or a site.
+fn record_walk(
+  caller: SignedIn<Text>,
+  request: Request,
+  id: Str,
+  shop: Str,
+  walk: MeasuredWalk,
+) -> Response {
+  database.write(request, caller, (state, tx) => {
+    access.writer_for(tx).permit(:edit_map)
+    center = error.found(state.neighborhoods.get(id)).center
+    position =
+      error.found(state.stores.get(shop)?.position else state.sites.get(shop)?.plan.position)
+    error.check(
+      walk.walk_m >= center.meters_to(position),
+      "no walk is shorter than the straight line",
+    )
+    state.walks.put(center.route_to(position), walk.walk_m)
+    http.json_of(200, walk)
   })
 }
 

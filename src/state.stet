@@ -2,7 +2,7 @@
 import server/saved_state { Tx }
 import server/store
 import ./access
-import ./geo { Cell }
+import ./geo { Cell, Route }
 import ./sites { Site, may_follow }
 import ./territory { Neighborhood, Store }
 
@@ -34,6 +34,11 @@ pub type State {
   pub neighborhoods: store.Table<Text, Neighborhood, store.InMemory, NeighborhoodIndexes> =
     store.Table(),
   pub stores: store.Table<Text, Store, store.InMemory, StoreIndexes> = store.Table(),
+
+  // Measured walks in meters, from a neighborhood's center to a shop. They're kept by position, so
+  // one still holds when a site opens or is proposed again, and not once either end has moved.
+  pub walks: store.Table<Route, Int> = store.Table(),
+
   pub sites: store.Table<Text, Site, store.InMemory, SiteIndexes> = store.Table(),
 }
 
@@ -46,11 +51,12 @@ pub State is saved_state.Stored {
 
   fn rules(before: State, after: State, edit tx: Tx) {
     // A new table won't compile until it's listed here, so give it a rule.
-    State { neighborhoods, stores, sites } = after
+    State { neighborhoods, stores, walks, sites } = after
     writer = access.writer_for(tx)
 
     is_same_map = neighborhoods.all_changes(before.neighborhoods, (_, _, _) => false)
       and stores.all_changes(before.stores, (_, _, _) => false)
+      and walks.all_changes(before.walks, (_, _, _) => false)
     tx.guard_rule("only headquarters changes the map", is_same_map or writer.may(:edit_map))
 
     sites_go_forward = sites.all_changes(

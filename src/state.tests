@@ -30,7 +30,10 @@ fn add_store(edit state: State) {
   })
 }
 
+fn add_walk(edit state: State) { state.walks.put(here.route_to(here), 10) }
+
 test "only headquarters changes the map" {
+  expect broken_rule(State {}, "dev", :developer, add_walk) == "only headquarters changes the map"
   expect broken_rule(State {}, "hq", :headquarters, add_store) == ""
   expect broken_rule(State {}, "dev", :developer, add_store) == "only headquarters changes the map"
   expect broken_rule(State {}, "hq", :headquarters, add_neighborhood) == ""
