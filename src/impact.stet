@@ -1,0 +1,95 @@
+// What a site would cost one franchised store, and whether that gives its owner a say.
+import json { Json }
+import ./territory { Contract, Percent }
+import ./trade { Market, Scenario }
+
+// A store's yearly sales in each of trade's scenarios.
+pub data Sales is Json { baseline_yen: Int, today_yen: Int, before_yen: Int, after_yen: Int }
+
+// `combined_percent` is a share of the baseline. It's rounded up, so it's over a threshold just
+// when the exact share is.
+pub data Losses is Json {
+  to_recent_openings_yen: Int,
+  to_approved_sites_yen: Int,
+  to_this_site_yen: Int,
+  combined_yen: Int,
+  combined_percent: Percent,
+}
+
+pub data Neighbor is Json { id: Text, name: Text }
+
+pub data Impact is Json {
+  store: Neighbor,
+  contract: Contract,
+  sales: Sales,
+  losses: Losses,
+  recent_openings: List<Neighbor>,
+  approved_sites: List<Neighbor>,
+  is_entitled: Bool,
+}
+
+// `markets` are all the neighborhoods that the store serves, and not just those near the site.
+// Earlier losses are worked out afresh on today's map, so none is counted twice, and the order of
+// the openings doesn't matter.
+pub fn assess(store: Neighbor, contract: Contract, markets: [Frozen<Market>]) -> Impact {
+  baseline: Scenario = :baseline(store.id, contract.starts_on)
+  sales = Sales {
+    baseline_yen: sales_in(markets, store.id, baseline),
+    today_yen: sales_in(markets, store.id, :today),
+    before_yen: sales_in(markets, store.id, :before),
+    after_yen: sales_in(markets, store.id, :after),
+  }
+
+  losses = losses_of(sales)
+  Impact {
+    store,
+    contract,
+    sales,
+    losses,
+    recent_openings: shops_added(markets, baseline, :today),
+    approved_sites: shops_added(markets, :today, :before),
+    is_entitled: losses.to_this_site_yen > 0
+      and losses.combined_percent > contract.threshold_percent,
+  }
+}
+
+fn sales_in(markets: [Frozen<Market>], store: Str, scenario: Scenario) -> Int {
+  markets.sum(market => {
+    at = market.shops.find_where(shop => shop.id == store)
+      else panic("the store serves this market")
+    market.divide(scenario)[at]
+  })
+}
+
+fn losses_of(sales: Sales) -> Losses {
+  combined_yen = sales.baseline_yen - sales.after_yen
+  hundredths = if sales.baseline_yen > 0 {
+    combined_yen.mul_div(10_000, sales.baseline_yen, :ceiling)
+      else panic("rounding can't add that much to a store's sales")
+  } else {
+    0
+  }
+
+  Losses {
+    to_recent_openings_yen: sales.baseline_yen - sales.today_yen,
+    to_approved_sites_yen: sales.today_yen - sales.before_yen,
+    to_this_site_yen: sales.before_yen - sales.after_yen,
+    combined_yen,
+    combined_percent: Percent.units(hundredths),
+  }
+}
+
+// The shops that trade in the later scenario but not in the earlier.
+fn shops_added(markets: [Frozen<Market>], earlier: Scenario, later: Scenario) -> List<Neighbor> {
+  var seen = Set<Text>(), added = List<Neighbor>()
+  for market in markets {
+    for shop in market.shops {
+      if shop.trades_in(later) and not shop.trades_in(earlier) and not seen.has(shop.id) {
+        seen.add(shop.id)
+        added.push(Neighbor { id: shop.id, name: shop.name })
+      }
+    }
+  }
+
+  added
+}
