@@ -1,12 +1,19 @@
 // What a site would take in a year, and from whom.
 import json { Json }
 import time { Date }
+import ./impact { Impact, Neighbor }
 import ./markets { Proposal }
 import ./state { State }
-import ./trade { Division }
+import ./trade { Division, Market }
 
-// `neighborhoods` are those in the site's reach.
-pub data Estimate is Json { as_of: Date, site_sales_yen: Int, neighborhoods: List<Division> }
+// `neighborhoods` are those in the site's reach, and `impacts` has each franchised store that
+// serves one of them.
+pub data Estimate is Json {
+  as_of: Date,
+  site_sales_yen: Int,
+  neighborhoods: List<Division>,
+  impacts: List<Impact>,
+}
 
 pub fn estimate_of(state: State, proposal: Proposal) -> Estimate {
   served = markets.neighborhoods_served(state, proposal.plan.position)
@@ -15,5 +22,30 @@ pub fn estimate_of(state: State, proposal: Proposal) -> Estimate {
     division.shares.sum(share => if share.id == proposal.id { share.after_yen } else { 0 })
   })
 
-  Estimate { as_of: proposal.day, site_sales_yen, neighborhoods }
+  shops = Set.of(neighborhoods.flat_map(division => division.shares.map(share => share.id)))
+  impacts = impacts_on(state, shops.keys().sorted(), proposal)
+  Estimate { as_of: proposal.day, site_sales_yen, neighborhoods, impacts }
+}
+
+// Leaves out the shops that have no contract in force: sites, rivals, and stores that the chain
+// runs.
+fn impacts_on(state: State, shops: [Text], proposal: Proposal) -> List<Impact> {
+  var known = Map<Text, Frozen<Market>>(), impacts = List<Impact>()
+  for id in shops {
+    store = state.stores.get(id) else continue
+    contract = store.contract_on(proposal.day) else continue
+    var served = List<Frozen<Market>>()
+    for neighborhood in markets.neighborhoods_served(state, store.position) {
+      served.push(
+        known.get_or_insert_by(
+          neighborhood,
+          () => Frozen.of(markets.market_of(state, neighborhood, proposal)),
+        )
+      )
+    }
+
+    impacts.push(impact.assess(Neighbor { id, name: store.name }, contract, served))
+  }
+
+  impacts
 }
