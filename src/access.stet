@@ -2,6 +2,7 @@
 import error
 import server/http
 import server/saved_state { Tx }
+import ./cases { Case, Party }
 import ./sites { Site }
 import ./state { State }
 import ./territory { Store }
@@ -66,4 +67,15 @@ pub fn site(state: State, viewer: Viewer, id: Str) -> Site {
   found = error.found(state.sites.get(id))
   if not viewer.handles(found) { fail error.not_found() }
   found
+}
+
+// The part that the viewer plays in a case. Its owner is only ever that, whatever their role.
+pub fn Viewer.party_to(self, case: Case, site: Site) -> Party? {
+  if case.owner() == @id { :owner } else if @handles(site) { :chain } else { none }
+}
+
+// Anyone who has no part in the case gets 404.
+pub fn case(state: State, viewer: Viewer, id: Str) -> (Case, Party) {
+  found = error.found(state.cases.get(id))
+  (found, error.found(viewer.party_to(found, state.site_of(found))))
 }

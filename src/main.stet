@@ -11,6 +11,7 @@ import server/members
 import server/saved_state
 import ./access { Role }
 import ./accounts
+import ./case_routes
 import ./map_routes
 import ./site_routes
 import ./state { database }
@@ -19,6 +20,7 @@ fn add_routes(edit router: http.Router<Text>) {
   accounts.add_routes(edit router)
   map_routes.add_routes(edit router)
   site_routes.add_routes(edit router)
+  case_routes.add_routes(edit router)
   router.health("/healthz", () => true)
 }
 

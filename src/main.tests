@@ -1,7 +1,8 @@
 // These tests run the real server on a simulated network, disk and clock.
 import server/scenarios { anonymous }
 import ./scenes {
-  appoint, contract_json, id_of, log_in, propose, server_settings, sign_up, store_json,
+  Town, appoint, contract_json, id_of, log_in, propose, serve_notice, server_settings, set_up_town,
+  sign_up, store_json,
 }
 
 with scenarios
@@ -92,7 +93,7 @@ test "a store's dates and contracts have to make sense" {
   })
 }
 
-test "a contract is seen only by its owner and headquarters" {
+test "a store's record shows a contract only to its owner and headquarters" {
   with_server(() => {
     (hq, ann, bo) = (log_in("admin"), sign_up("ann"), sign_up("bo"))
     dev = appoint(hq, "dev", "developer")
@@ -176,5 +177,29 @@ test "a measured walk takes the place of the estimated one, until an end moves" 
 
     _ = hq.put("/neighborhoods/{id}", honcho.replace("35.5", "35.497"))
     expect dev.get("{site}/estimate").int_at("neighborhoods.0.shares.0.walk_m") == 435
+  })
+}
+
+// ## Cases
+
+test "notice is served once, and only on an owner whose loss passes the threshold" {
+  with_server(() => {
+    Town { dev, ann, .. } = set_up_town()
+    small = propose(dev, "Kiosk", 11)
+    expect dev.post("{small}/notices", "").int_at("served.size") == 0
+    expect ann.get("/cases").int_at("items.size") == 0
+
+    site = propose(dev, "Station", 25)
+    case = serve_notice(dev, site)
+    expect dev.post("{site}/notices", "").int_at("served.size") == 0
+    expect dev.get("{site}/cases").int_at("items.size") == 1
+    expect ann.get("/cases").text_at("items.0.site.plan.name") == "Station"
+    expect ann.get(case).int_at("notice.impact.losses.combined_yen") == 200_000
+    expect ann.get(case).text_at("notice.answer_by") == "2027-03-31"
+    expect ann.get("{site}/estimate").status() == 404
+    expect sign_up("bo").get(case).status() == 404
+
+    _ = serve_notice(dev, propose(dev, "Later", 25))
+    expect ann.get("/cases").text_at("items.0.site.plan.name") == "Later"
   })
 }

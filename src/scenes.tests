@@ -48,3 +48,21 @@ pub fn propose(developer: TestClient, name: Str, floor_m2: Int) -> Text {
     .replace("FLOOR", "{floor_m2}")
   "/sites/{developer.post("/sites", plan).text_at("id")}"
 }
+
+// One neighborhood, which spends 1,000,000 yen, all of it at Ann's store. Her threshold is 10%.
+pub data Town { hq: TestClient, dev: TestClient, ann: TestClient, store: Text }
+
+pub fn set_up_town() -> Town {
+  (hq, ann) = (log_in("admin"), sign_up("ann"))
+  neighborhood = `{"name":"Honcho","center":HERE,"spending_yen":1000000}`.replace("HERE", here)
+  expect hq.post("/neighborhoods", neighborhood).status() == 201
+  id = hq.post("/stores", store_json("Corner", contract_json(ann, 10))).text_at("id")
+  Town { hq, dev: appoint(hq, "dev", "developer"), ann, store: "/stores/{id}" }
+}
+
+// Returns the path of the one case that this opens.
+pub fn serve_notice(client: TestClient, site: Str) -> Text {
+  reply = client.post("{site}/notices", "")
+  expect reply.int_at("served.size") == 1
+  "/cases/{reply.text_at("served.0.id")}"
+}

@@ -2,6 +2,7 @@
 import server/saved_state { Tx }
 import server/store
 import ./access
+import ./cases { Case }
 import ./geo { Cell, Route }
 import ./sites { Site, may_follow }
 import ./territory { Neighborhood, Store }
@@ -30,6 +31,15 @@ pub SiteIndexes is store.Indexes<Text, Site> {
   }
 }
 
+pub data CaseIndexes { site: store.Index<Text>, owner: store.Index<Text> }
+
+pub CaseIndexes is store.Indexes<Text, Case> {
+  fn add_keys(edit self, _id: Text, case: Case) {
+    @site.add(case.site)
+    @owner.add(case.owner())
+  }
+}
+
 pub type State {
   pub neighborhoods: store.Table<Text, Neighborhood, store.InMemory, NeighborhoodIndexes> =
     store.Table(),
@@ -40,18 +50,23 @@ pub type State {
   pub walks: store.Table<Route, Int> = store.Table(),
 
   pub sites: store.Table<Text, Site, store.InMemory, SiteIndexes> = store.Table(),
+  pub cases: store.Table<Text, Case, store.InMemory, CaseIndexes> = store.Table(),
 }
 
 pub State is store.Tables
 
 pub const database = saved_state.Database<State>.new()
 
+pub fn State.site_of(self, case: Case) -> Site {
+  @sites.get(case.site) else panic("sites are never removed")
+}
+
 pub State is saved_state.Stored {
   keeps_members = true
 
   fn rules(before: State, after: State, edit tx: Tx) {
     // A new table won't compile until it's listed here, so give it a rule.
-    State { neighborhoods, stores, walks, sites } = after
+    State { neighborhoods, stores, walks, sites, cases } = after
     writer = access.writer_for(tx)
 
     is_same_map = neighborhoods.all_changes(before.neighborhoods, (_, _, _) => false)
@@ -71,6 +86,15 @@ pub State is saved_state.Stored {
       },
     )
     tx.guard_rule("a site keeps its plan and history, and only moves forward", sites_go_forward)
+
+    only_under_review = cases.all_changes(before.cases, (_, _, later) => {
+      later is some(case) and sites.get(case.site)?.status == :under_review
+    })
+
+    tx.guard_rule(
+      "a case is never removed, and changes only while its site is under review",
+      only_under_review,
+    )
 
     site_count = sites.count_by(it => it.developer, tx.user_id)
     within_quota =

@@ -3,6 +3,7 @@
 import time
 import ./access { Role }
 import ./geo { Position }
+import ./samples { anns_case }
 import ./sites { Plan, Status }
 
 const here = Position { latitude: 35.0, longitude: 139.0 }
@@ -84,4 +85,27 @@ test "a developer has at most 10,000 sites" {
   ) == ""
   expect broken_rule(full, "dev", :developer, state => state.sites.put("site", new_site))
     == "You have too many sites."
+}
+
+fn with_case(take case: Case) -> State {
+  var state = with_site()
+  state.cases.put("case", case)
+  state
+}
+
+fn add_case(edit state: State) { state.cases.put("case", anns_case()) }
+
+test "a case is never removed, and changes only while its site is under review" {
+  rule = "a case is never removed, and changes only while its site is under review"
+  var decided = with_site()
+  decided.sites.put("site", moved(new_site, :approved))
+  expect broken_rule(with_site(), "dev", :developer, add_case) == ""
+  expect broken_rule(decided, "dev", :developer, add_case) == rule
+  expect broken_rule(State {}, "dev", :developer, add_case) == rule
+  expect broken_rule(
+    with_case(anns_case()),
+    "hq",
+    :headquarters,
+    state => state.cases.remove("case"),
+  ) == rule
 }

@@ -1,0 +1,68 @@
+// The routes by which owners get notice of a site, and have their say.
+import json { Json }
+import server/http { Request, Response, SignedIn }
+import server/verbs { Verbs }
+import ./access
+import ./cases { Case, Notice, Stage }
+import ./replies { Listing, Paging, listing }
+import ./review
+import ./sites { Plan, Site, Status }
+import ./state { database }
+
+pub fn add_routes(edit router: http.Router<Text>) {
+  router.write("POST /sites/:id/notices", serve_notices)
+  router.read("GET /sites/:id/cases", list_for_site)
+  router.read("GET /cases", list_own)
+  router.read("GET /cases/:id", show)
+}
+
+// What an owner may know of the site.
+data SiteSummary { id: Text, plan: Plan, status: Status }
+
+data CaseReply is Json { id: Text, site: SiteSummary, notice: Notice, stage: Stage }
+
+fn reply_of(id: Str, case: Case, site: Site) -> CaseReply {
+  summary = SiteSummary { id: case.site, plan: site.plan, status: site.status }
+  CaseReply { id, site: summary, notice: case.notice, stage: case.stage }
+}
+
+data Served is Json { served: List<CaseReply> }
+
+fn serve_notices(caller: SignedIn<Text>, request: Request, id: Str) -> Response {
+  database.write(request, caller, (state, tx) => {
+    site = access.site(state, access.writer_for(tx), id)
+    served = review.serve_notices(edit state, edit tx, id, site)
+    http.json_of(200, Served {
+      served: served.map(((case_id, case)) => reply_of(case_id, case, site)),
+    })
+  })
+}
+
+fn list_for_site(
+  caller: SignedIn<Text>,
+  request: Request,
+  id: Str,
+  paging: Paging,
+) -> Listing<CaseReply> {
+  database.read(request, state => {
+    site = access.site(state, access.viewer_for(caller), id)
+    rows = state.cases.all_with_key(it => it.site, id)
+    listing(rows.page(paging.from, paging.limit, (case_id, case) => reply_of(case_id, case, site)))
+  })
+}
+
+// Newest first, so that a new notice isn't missed behind old ones.
+fn list_own(caller: SignedIn<Text>, request: Request, paging: Paging) -> Listing<CaseReply> {
+  database.read(request, state => {
+    rows = state.cases.all_with_key(it => it.owner, caller.id).reversed()
+    listing(
+      rows.page(paging.from, paging.limit, (id, case) => reply_of(id, case, state.site_of(case)))
+    )
+  })
+}
+
+fn show(caller: SignedIn<Text>, id: Str) -> CaseReply {
+  state = database.state()
+  (case, _) = access.case(state, access.viewer_for(caller), id)
+  reply_of(id, case, state.site_of(case))
+}

@@ -1,0 +1,14 @@
+import ./samples { anns_case, loss_of }
+
+test "a notice is needed until this owner has been told of this much for this store" {
+  expect needs_notice(loss_of(10), []) and not needs_notice(loss_of(5), [])
+
+  told = [anns_case()]
+  expect not needs_notice(loss_of(10), told) and not needs_notice(loss_of(9), told)
+  expect needs_notice(loss_of(11), told)
+
+  var sold = loss_of(10), second_store = loss_of(10)
+  sold.contract.owner = "bo"
+  second_store.store.id = "second"
+  expect needs_notice(sold, told) and needs_notice(second_store, told)
+}
