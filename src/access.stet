@@ -32,10 +32,11 @@ pub fn viewer_for(caller: http.SignedIn<Text>) -> Viewer {
 // Who a change is for, which a handler can't set.
 pub fn writer_for(tx: Tx) -> Viewer { Viewer { id: tx.user_id, role: Role.of_rank(tx.role) } }
 
-pub type Action = see_map | edit_map | propose | decide
+pub type Action = see_map | edit_map | propose | decide | rule
 
 table may(role: Role, action: Action) -> Bool {
   :headquarters or :administrator | :see_map or :edit_map or :decide => true
+  :panel                          | :rule                            => true
   :developer                      | :see_map or :propose             => true
   _                               | _                                => false
 }
@@ -69,9 +70,13 @@ pub fn site(state: State, viewer: Viewer, id: Str) -> Site {
   found
 }
 
-// The part that the viewer plays in a case. Its owner is only ever that, whatever their role.
+// The part that the viewer plays in a case. Its owner is only ever that, whatever their role, and
+// nobody rules on a site that they proposed.
 pub fn Viewer.party_to(self, case: Case, site: Site) -> Party? {
-  if case.owner() == @id { :owner } else if @handles(site) { :chain } else { none }
+  if case.owner() == @id { return :owner }
+  if @handles(site) { return :chain }
+  if @may(:rule) and site.developer != @id and case.stage.has_reached_panel() { return :panel }
+  none
 }
 
 // Anyone who has no part in the case gets 404.

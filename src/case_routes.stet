@@ -1,9 +1,10 @@
 // The routes by which owners get notice of a site, and have their say.
+import format
 import json { Json }
 import server/http { Request, Response, SignedIn }
 import server/verbs { Verbs }
 import ./access
-import ./cases { Case, Notice, Stage }
+import ./cases { Action, Case, Entry, Notice, Stage, Statement }
 import ./replies { Listing, Paging, listing }
 import ./review
 import ./sites { Plan, Site, Status }
@@ -14,16 +15,26 @@ pub fn add_routes(edit router: http.Router<Text>) {
   router.read("GET /sites/:id/cases", list_for_site)
   router.read("GET /cases", list_own)
   router.read("GET /cases/:id", show)
+
+  // allow(mass-assignment): an Action is just the part of an entry that its sender chooses.
+  router.write("POST /cases/:id/actions", act)
+  router.read("GET /appeals", list_appeals)
 }
 
 // What an owner may know of the site.
 data SiteSummary { id: Text, plan: Plan, status: Status }
 
-data CaseReply is Json { id: Text, site: SiteSummary, notice: Notice, stage: Stage }
+data CaseReply is Json {
+  id: Text,
+  site: SiteSummary,
+  notice: Notice,
+  stage: Stage,
+  history: List<Entry>,
+}
 
 fn reply_of(id: Str, case: Case, site: Site) -> CaseReply {
   summary = SiteSummary { id: case.site, plan: site.plan, status: site.status }
-  CaseReply { id, site: summary, notice: case.notice, stage: case.stage }
+  CaseReply { id, site: summary, notice: case.notice, stage: case.stage, history: case.history }
 }
 
 data Served is Json { served: List<CaseReply> }
@@ -65,4 +76,39 @@ fn show(caller: SignedIn<Text>, id: Str) -> CaseReply {
   state = database.state()
   (case, _) = access.case(state, access.viewer_for(caller), id)
   reply_of(id, case, state.site_of(case))
+}
+
+data NewEntry is Json { action: format.Flat<Action>, statement: Statement = "" }
+
+fn act(caller: SignedIn<Text>, request: Request, id: Str, new: NewEntry) -> Response {
+  database.write(request, caller, (state, tx) => {
+    (found, party) = access.case(state, access.writer_for(tx), id)
+    site = state.site_of(found)
+    site.check_under_review()
+    var case = found
+    case.record(Entry {
+      by: tx.user_id,
+      party,
+      at: tx.now,
+      did: new.action.value,
+      statement: new.statement,
+    })
+
+    state.cases.put(id, case)
+    http.json_of(200, reply_of(id, case, site))
+  })
+}
+
+// The appeals that the caller could rule on, oldest case first.
+fn list_appeals(caller: SignedIn<Text>, request: Request, paging: Paging) -> Listing<CaseReply> {
+  database.read(request, state => {
+    viewer = access.viewer_for(caller)
+    viewer.permit(:rule)
+    rows = state.cases.all_with_key(it => it.appealed, true)
+    listing(rows.page(paging.from, paging.limit, (id, case) => {
+      site = state.site_of(case)
+      if site.status is not :under_review or viewer.party_to(case, site) != :panel { return none }
+      reply_of(id, case, site)
+    }))
+  })
 }

@@ -1,8 +1,8 @@
 // These tests run the real server on a simulated network, disk and clock.
 import server/scenarios { anonymous }
 import ./scenes {
-  Town, appoint, contract_json, id_of, log_in, propose, serve_notice, server_settings, set_up_town,
-  sign_up, store_json,
+  Town, act, act_with_yen, appoint, contract_json, id_of, log_in, propose, serve_notice,
+  server_settings, set_up_town, sign_up, store_json,
 }
 
 with scenarios
@@ -201,5 +201,53 @@ test "notice is served once, and only on an owner whose loss passes the threshol
 
     _ = serve_notice(dev, propose(dev, "Later", 25))
     expect ann.get("/cases").text_at("items.0.site.plan.name") == "Later"
+  })
+}
+
+test "only the owner consents, and consent is final" {
+  with_server(() => {
+    Town { hq, dev, ann, .. } = set_up_town()
+    case = serve_notice(dev, propose(dev, "Station", 25))
+    expect act(hq, case, "consent").status() == 403 and act(dev, case, "consent").status() == 403
+    expect act(ann, case, "consent").text_at("stage.name") == "consented"
+    expect act(ann, case, "appeal").text_at("error") == "wrong_stage"
+    expect hq.get(case).text_at("history.0.by") == id_of(ann)
+  })
+}
+
+test "the panel sees a case once it's appealed, and rules on it once" {
+  with_server(() => {
+    Town { hq, dev, ann, judge, .. } = set_up_town()
+    case = serve_notice(dev, propose(dev, "Station", 25))
+    expect judge.get(case).status() == 404
+    expect ann.post("{case}/actions", `{"action":"appeal"}`).status() == 400
+    expect act(ann, case, "appeal").text_at("stage.name") == "appealed"
+    expect judge.get("/appeals").text_at("items.0.history.0.statement") == "My reasons"
+    expect ann.get("/appeals").status() == 403
+
+    expect act(hq, case, "dismiss").status() == 403 and act(ann, case, "uphold").status() == 403
+    expect act_with_yen(judge, case, "award", 0).status() == 400
+    expect act_with_yen(judge, case, "award", 500).json_at("stage")
+      == `{"name":"awarded","yen":500}`
+    expect act(judge, case, "dismiss").status() == 409
+    expect judge.get("/appeals").int_at("items.size") == 0
+  })
+}
+
+test "nobody rules on their own case or site, or on a site that's withdrawn" {
+  with_server(() => {
+    Town { hq, dev, ann, judge, .. } = set_up_town()
+    site = propose(dev, "Station", 25)
+    case = serve_notice(dev, site)
+    _ = act(ann, case, "appeal")
+    for person in [ann, dev] {
+      _ = hq.put("/people/{id_of(person)}/role", `{"role":"panel"}`)
+      expect person.get("/appeals").int_at("items.size") == 0
+    }
+
+    expect act(ann, case, "uphold").status() == 403 and act(dev, case, "dismiss").status() == 404
+    _ = hq.post("{site}/withdraw", "")
+    expect judge.get("/appeals").int_at("items.size") == 0
+    expect act(judge, case, "uphold").text_at("error") == "review_over"
   })
 }

@@ -1,6 +1,6 @@
 // Steps that the tests of the running server share.
 import json
-import server/scenarios { TestClient, anonymous, as_user }
+import server/scenarios { Reply, TestClient, anonymous, as_user }
 
 pub const server_settings = ["ADMIN_NAME=admin", "ADMIN_PASSWORD=admin password"]
 
@@ -50,14 +50,20 @@ pub fn propose(developer: TestClient, name: Str, floor_m2: Int) -> Text {
 }
 
 // One neighborhood, which spends 1,000,000 yen, all of it at Ann's store. Her threshold is 10%.
-pub data Town { hq: TestClient, dev: TestClient, ann: TestClient, store: Text }
+pub data Town { hq: TestClient, dev: TestClient, ann: TestClient, judge: TestClient, store: Text }
 
 pub fn set_up_town() -> Town {
   (hq, ann) = (log_in("admin"), sign_up("ann"))
   neighborhood = `{"name":"Honcho","center":HERE,"spending_yen":1000000}`.replace("HERE", here)
   expect hq.post("/neighborhoods", neighborhood).status() == 201
   id = hq.post("/stores", store_json("Corner", contract_json(ann, 10))).text_at("id")
-  Town { hq, dev: appoint(hq, "dev", "developer"), ann, store: "/stores/{id}" }
+  Town {
+    hq,
+    dev: appoint(hq, "dev", "developer"),
+    ann,
+    judge: appoint(hq, "judge", "panel"),
+    store: "/stores/{id}",
+  }
 }
 
 // Returns the path of the one case that this opens.
@@ -65,4 +71,16 @@ pub fn serve_notice(client: TestClient, site: Str) -> Text {
   reply = client.post("{site}/notices", "")
   expect reply.int_at("served.size") == 1
   "/cases/{reply.text_at("served.0.id")}"
+}
+
+pub fn act(client: TestClient, case: Str, action: Str) -> Reply {
+  client.post(
+    "{case}/actions",
+    json.object().put("action", action).put("statement", "My reasons").finish(),
+  )
+}
+
+pub fn act_with_yen(client: TestClient, case: Str, action: Str, yen: Int) -> Reply {
+  body = json.object().put("action", action).put("yen", yen).put("statement", "My reasons")
+  client.post("{case}/actions", body.finish())
 }

@@ -31,12 +31,17 @@ pub SiteIndexes is store.Indexes<Text, Site> {
   }
 }
 
-pub data CaseIndexes { site: store.Index<Text>, owner: store.Index<Text> }
+pub data CaseIndexes {
+  site: store.Index<Text>,
+  owner: store.Index<Text>,
+  appealed: store.Index<Bool>,
+}
 
 pub CaseIndexes is store.Indexes<Text, Case> {
   fn add_keys(edit self, _id: Text, case: Case) {
     @site.add(case.site)
     @owner.add(case.owner())
+    if case.stage is :appealed { @appealed.add(true) }
   }
 }
 
@@ -95,6 +100,28 @@ pub State is saved_state.Stored {
       "a case is never removed, and changes only while its site is under review",
       only_under_review,
     )
+
+    record_is_kept = cases.all_changes(before.cases, (_, earlier, later) => match (earlier, later) {
+      (some(was), some(new)) => new.site == was.site
+        and new.notice == was.notice
+        and was.stage is :notified | :appealed
+        and adds_one(was.history, new.history)
+      else => later?.stage == :notified
+    })
+
+    tx.guard_rule("a case keeps its notice and history, and its outcome is final", record_is_kept)
+
+    own_say = cases.all_changes(before.cases, (_, _, later) => {
+      case = later else return true
+      is_owner = case.owner() == tx.user_id
+      match case.stage {
+        :notified => case.history.is_empty()
+        :consented | :appealed => is_owner
+        :dismissed | :awarded(_) | :upheld => writer.may(:rule) and not is_owner
+      }
+    })
+
+    tx.guard_rule("only the owner consents, and only the panel rules", own_say)
 
     site_count = sites.count_by(it => it.developer, tx.user_id)
     within_quota =

@@ -2,6 +2,7 @@
 // would notice if a rule were weakened or removed.
 import time
 import ./access { Role }
+import ./cases { Entry, Stage }
 import ./geo { Position }
 import ./samples { anns_case }
 import ./sites { Plan, Status }
@@ -108,4 +109,37 @@ test "a case is never removed, and changes only while its site is under review" 
     :headquarters,
     state => state.cases.remove("case"),
   ) == rule
+}
+
+// Ann's case, one entry further on.
+fn advanced(case: Case, stage: Stage) -> Case {
+  entry = Entry { by: "", party: :owner, at: Moment.epoch(), did: :consent, statement: "" }
+  Case { ..case, stage, history: case.history + [entry] }
+}
+
+fn broken_by_case(user_id: Str, role: Role, was: Case, new: Case) -> Text {
+  broken_rule(with_case(was), user_id, role, state => state.cases.put("case", new))
+}
+
+test "a case keeps its notice and history, and its outcome is final" {
+  rule = "a case keeps its notice and history, and its outcome is final"
+  appealed = advanced(anns_case(), :appealed)
+  consented = advanced(appealed, :consented)
+  var rewritten = copy consented
+  rewritten.notice.impact.sales.after_yen = 0
+  expect broken_by_case("ann", :member, appealed, consented) == ""
+  expect broken_by_case("ann", :member, appealed, rewritten) == rule
+  expect broken_by_case("ann", :member, appealed, Case { ..consented, history: [] }) == rule
+  expect broken_by_case("ann", :member, consented, advanced(consented, :appealed)) == rule
+  expect broken_rule(with_site(), "ann", :member, state => state.cases.put("case", consented))
+    == rule
+}
+
+test "only the owner consents, and only the panel rules" {
+  rule = "only the owner consents, and only the panel rules"
+  appealed = advanced(anns_case(), :appealed)
+  expect broken_by_case("judge", :panel, appealed, advanced(appealed, :dismissed)) == ""
+  expect broken_by_case("ann", :panel, appealed, advanced(appealed, :upheld)) == rule
+  stage: Stage = each(Stage.notified, :consented, :dismissed)
+  expect broken_by_case("hq", :headquarters, appealed, advanced(appealed, stage)) == rule
 }
