@@ -6,6 +6,7 @@ import ./calendar
 import ./impact { Impact }
 
 const days_to_answer = 30
+const max_offers = 50  // by each side, in one case
 
 // What the owner was told. `answer_by` is the last day that their silence holds up the site.
 pub data Notice is Json { impact: Impact, served_by: Text, served_at: Moment, answer_by: Date }
@@ -17,26 +18,56 @@ pub type Party = owner | chain | panel
 pub type Compensation = Int where 1 <= it <= 1_000_000_000_000
 pub data Payment { yen: Compensation }
 
-pub type Stage = notified | appealed | consented | dismissed | awarded(Payment) | upheld
+pub data Offer { by: Party, yen: Compensation }
+
+// `negotiating` holds the latest offer, which replaces any earlier one by either side.
+pub type Stage =
+  | notified
+  | negotiating(Offer)
+  | appealed
+  | consented
+  | settled(Payment)
+  | dismissed
+  | awarded(Payment)
+  | upheld
+
 pub Stage is Json { tag = :member("name") }
 
-pub type Action = consent | appeal | dismiss | award(Payment) | uphold
+// `accept` names the amount, so that nobody accepts an offer that has changed since they read it.
+// `refer` takes a negotiation to the panel, so that an owner can't stall a site forever.
+pub type Action =
+  | consent
+  | offer(Payment)
+  | accept(Payment)
+  | appeal
+  | refer
+  | dismiss
+  | award(Payment)
+  | uphold
+
 pub Action is Json { tag = :member("action") }
 
 // Returns none if this party can't do that now.
-table next_stage(stage: Stage, party: Party, action: Action) -> Stage? {
-  :notified or :appealed | :owner | :consent        => :consented
-  :notified              | :owner | :appeal         => :appealed
-  :appealed              | :panel | :dismiss        => :dismissed
-  :appealed              | :panel | :award(payment) => :awarded(payment)
-  :appealed              | :panel | :uphold         => :upheld
-  _                      | _      | _               => none
+fn next_stage(stage: Stage, party: Party, action: Action) -> Stage? {
+  match (stage, party, action) {
+    (:notified | :negotiating(_) | :appealed, :owner, :consent) => :consented
+    (:notified, :owner, :offer(payment)) | (:negotiating(_), :owner | :chain, :offer(payment)) =>
+      :negotiating(Offer { by: party, yen: payment.yen })
+    (:negotiating(offer), :owner | :chain, :accept(payment))
+      if offer.by != party and offer.yen == payment.yen => :settled(payment)
+    (:notified | :negotiating(_), :owner, :appeal) | (:negotiating(_), :chain, :refer) => :appealed
+    (:appealed, :panel, :dismiss) => :dismissed
+    (:appealed, :panel, :award(payment)) => :awarded(payment)
+    (:appealed, :panel, :uphold) => :upheld
+    else => none
+  }
 }
 
 table party_may(party: Party, action: Action) -> Bool {
-  :owner | :consent or :appeal              => true
-  :panel | :dismiss or :award(_) or :uphold => true
-  _      | _                                => false
+  :owner | :consent or :offer(_) or :accept(_) or :appeal => true
+  :chain | :offer(_) or :accept(_) or :refer => true
+  :panel | :dismiss or :award(_) or :uphold  => true
+  _      | _                                 => false
 }
 
 pub fn Stage.has_reached_panel(self) -> Bool {
@@ -68,12 +99,18 @@ pub fn Case.record(edit self, take entry: Entry) {
     fail error.forbidden("that's for another party to do", code: "not_allowed")
   }
 
-  if entry.did is :appeal | :dismiss | :award(_) | :uphold {
+  if entry.did is :appeal | :refer | :dismiss | :award(_) | :uphold {
     error.check(not entry.statement.is_blank(), "that needs a statement of your reasons")
   }
 
-  @stage = next_stage(@stage, entry.party, entry.did)
-    else fail error.conflict("the case's stage doesn't allow that", code: "wrong_stage")
+  if entry.did is :offer(_) and @history.count(it => it.party == entry.party) >= max_offers {
+    fail error.conflict("you've made too many offers in this case", code: "too_many_offers")
+  }
+
+  @stage = next_stage(@stage, entry.party, entry.did) else fail error.conflict(
+    "the case's stage or latest offer doesn't allow that",
+    code: "wrong_stage",
+  )
   @history.push(entry)
 }
 

@@ -12,3 +12,18 @@ test "a notice is needed until this owner has been told of this much for this st
   second_store.store.id = "second"
   expect needs_notice(sold, told) and needs_notice(second_store, told)
 }
+
+fn entry(party: Party, did: Action) -> Entry {
+  Entry { by: "", party, at: Moment.epoch(), did, statement: "My reasons" }
+}
+
+test "a side that has run out of offers can still end the case" {
+  var case = anns_case()
+  offer: Action = :offer(Payment { yen: 5 })
+  for _ in 0..50 { case.record(entry(:owner, offer)) }
+  expect case.record(entry(:owner, offer)) fails error.Error { status: 409, .. }
+  case.record(entry(:chain, offer))
+  expect case.record(entry(:owner, each(Action.consent, :appeal, :accept(Payment {
+    yen: 5,
+  })))) succeeds
+}

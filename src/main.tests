@@ -251,3 +251,32 @@ test "nobody rules on their own case or site, or on a site that's withdrawn" {
     expect act(judge, case, "uphold").text_at("error") == "review_over"
   })
 }
+
+test "each side can accept only the other's latest offer" {
+  with_server(() => {
+    Town { hq, dev, ann, .. } = set_up_town()
+    case = serve_notice(dev, propose(dev, "Station", 25))
+    expect act_with_yen(dev, case, "offer", 100).status() == 409  // The owner speaks first.
+    expect act_with_yen(ann, case, "offer", 900).text_at("stage.by") == "owner"
+    expect act_with_yen(ann, case, "accept", 900).status() == 409
+    expect act_with_yen(dev, case, "offer", 500).status() == 200
+    expect act_with_yen(hq, case, "offer", 400).status() == 200
+    expect act_with_yen(dev, case, "accept", 400).status() == 409
+    expect act_with_yen(ann, case, "accept", 500).status() == 409
+    expect act_with_yen(ann, case, "accept", 400).json_at("stage") == `{"name":"settled","yen":400}`
+    expect act_with_yen(dev, case, "offer", 1).status() == 409
+  })
+}
+
+test "either side can take a negotiation to the panel" {
+  with_server(() => {
+    Town { dev, ann, judge, .. } = set_up_town()
+    for (party, action) in [(ann, "appeal"), (dev, "refer")] {
+      case = serve_notice(dev, propose(dev, "Station", 25))
+      expect act(dev, case, "refer").status() == 409
+      _ = act_with_yen(ann, case, "offer", 900)
+      expect act(party, case, action).text_at("stage.name") == "appealed"
+      expect act(judge, case, "dismiss").text_at("stage.name") == "dismissed"
+    }
+  })
+}

@@ -104,19 +104,24 @@ pub State is saved_state.Stored {
     record_is_kept = cases.all_changes(before.cases, (_, earlier, later) => match (earlier, later) {
       (some(was), some(new)) => new.site == was.site
         and new.notice == was.notice
-        and was.stage is :notified | :appealed
+        and was.stage is :notified | :negotiating(_) | :appealed
         and adds_one(was.history, new.history)
       else => later?.stage == :notified
     })
 
     tx.guard_rule("a case keeps its notice and history, and its outcome is final", record_is_kept)
 
-    own_say = cases.all_changes(before.cases, (_, _, later) => {
+    own_say = cases.all_changes(before.cases, (_, earlier, later) => {
       case = later else return true
       is_owner = case.owner() == tx.user_id
       match case.stage {
         :notified => case.history.is_empty()
-        :consented | :appealed => is_owner
+        :consented => is_owner
+        :negotiating(offer) => (offer.by == :owner) == is_owner
+        :settled(payment) => earlier?.stage is some(:negotiating(offer))
+          and offer.yen == payment.yen
+          and (offer.by == :owner) != is_owner
+        :appealed => is_owner or earlier?.stage is some(:negotiating(_))
         :dismissed | :awarded(_) | :upheld => writer.may(:rule) and not is_owner
       }
     })

@@ -2,7 +2,7 @@
 // would notice if a rule were weakened or removed.
 import time
 import ./access { Role }
-import ./cases { Entry, Stage }
+import ./cases { Entry, Offer, Payment, Stage }
 import ./geo { Position }
 import ./samples { anns_case }
 import ./sites { Plan, Status }
@@ -142,4 +142,17 @@ test "only the owner consents, and only the panel rules" {
   expect broken_by_case("ann", :panel, appealed, advanced(appealed, :upheld)) == rule
   stage: Stage = each(Stage.notified, :consented, :dismissed)
   expect broken_by_case("hq", :headquarters, appealed, advanced(appealed, stage)) == rule
+}
+
+test "a settlement is for the amount that the other side offered" {
+  rule = "only the owner consents, and only the panel rules"
+  offered = advanced(anns_case(), :negotiating(Offer { by: :chain, yen: 5 }))
+  settled = advanced(offered, :settled(Payment { yen: 5 }))
+  expect broken_by_case("ann", :member, offered, settled) == ""
+  expect broken_by_case("dev", :developer, offered, settled) == rule
+  expect broken_by_case("ann", :member, offered, advanced(offered, :settled(Payment { yen: 6 })))
+    == rule
+
+  forged = advanced(offered, :negotiating(Offer { by: :owner, yen: 1 }))
+  expect broken_by_case("dev", :developer, offered, forged) == rule
 }
