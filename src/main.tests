@@ -1,7 +1,7 @@
 // These tests run the real server on a simulated network, disk and clock.
-import server/scenarios { anonymous }
+import server/scenarios { anonymous, day, move_clock }
 import ./scenes {
-  Town, act, act_with_yen, appoint, contract_json, id_of, log_in, propose, serve_notice,
+  Town, approve, act, act_with_yen, appoint, contract_json, id_of, log_in, propose, serve_notice,
   server_settings, set_up_town, sign_up, store_json,
 }
 
@@ -278,5 +278,83 @@ test "either side can take a negotiation to the panel" {
       expect act(party, case, action).text_at("stage.name") == "appealed"
       expect act(judge, case, "dismiss").text_at("stage.name") == "dismissed"
     }
+  })
+}
+
+// ## Decisions
+
+test "a site isn't approved until the owner has had notice, and their say is over" {
+  with_server(() => {
+    Town { hq, dev, ann, judge, .. } = set_up_town()
+    site = propose(dev, "Station", 25)
+    expect approve(hq, site).text_at("error") == "blocked"
+    case = serve_notice(dev, site)
+    expect approve(hq, site).text_at("error") == "blocked"
+    _ = act_with_yen(ann, case, "offer", 900)
+    expect approve(hq, site).text_at("error") == "blocked"
+    _ = act(ann, case, "appeal")
+    expect approve(hq, site).text_at("error") == "blocked"
+
+    _ = act(judge, case, "dismiss")
+    expect approve(dev, site).status() == 403 and approve(judge, site).status() == 403
+    expect approve(hq, site).text_at("status") == "approved"
+    expect approve(hq, site).text_at("error") == "review_over"
+  })
+}
+
+test "an objection outlasts a raised threshold, and one that's upheld stops the site" {
+  with_server(() => {
+    Town { hq, dev, ann, judge, store } = set_up_town()
+    site = propose(dev, "Station", 25)
+    case = serve_notice(dev, site)
+    _ = act(ann, case, "appeal")
+    expect hq.put(store, store_json("Corner", contract_json(ann, 99))).status() == 200
+    expect approve(hq, site).text_at("error") == "blocked"
+    _ = act(judge, case, "uphold")
+    expect approve(hq, site).text_at("error") == "blocked"
+    expect hq.post("{site}/decision", `{"verdict":"reject"}`).text_at("status") == "rejected"
+  })
+}
+
+test "silence holds up a site for 30 days, and a late appeal still counts" {
+  with_server(() => {
+    Town { dev, .. } = set_up_town()
+    (first, second) = (propose(dev, "First", 25), propose(dev, "Second", 25))
+    (first_case, second_case) = (serve_notice(dev, first), serve_notice(dev, second))
+
+    move_clock(day * 30 + 5h + 50m)  // to ten minutes before midnight in Japan
+    (hq, ann) = (log_in("admin"), log_in("ann"))
+    expect approve(hq, first).text_at("error") == "blocked"
+    move_clock(20m)
+    expect act(ann, second_case, "appeal").status() == 200
+    expect approve(hq, second).text_at("error") == "blocked"
+    expect approve(hq, first).status() == 200
+    expect act(ann, first_case, "appeal").text_at("error") == "review_over"
+  })
+}
+
+test "two small sites together give the owner a say, unless one is withdrawn" {
+  with_server(() => {
+    Town { hq, dev, .. } = set_up_town()
+    (first, second) = (propose(dev, "First", 6), propose(dev, "Second", 6))
+    expect dev.post("{second}/notices", "").int_at("served.size") == 0
+    expect approve(hq, first).status() == 200
+    expect approve(hq, second).text_at("error") == "blocked"
+    expect hq.post("{first}/withdraw", "").status() == 200
+    expect approve(hq, second).status() == 200
+  })
+}
+
+test "consent doesn't cover a loss that has grown since" {
+  with_server(() => {
+    Town { hq, dev, ann, .. } = set_up_town()
+    (first, second) = (propose(dev, "First", 25), propose(dev, "Second", 25))
+    for site in [first, second] { _ = act(ann, serve_notice(dev, site), "consent") }
+    expect approve(hq, first).status() == 200
+    expect approve(hq, second).text_at("error") == "blocked"
+
+    again = act(ann, serve_notice(dev, second), "consent")
+    expect again.json_at("notice.impact.losses.combined_percent") == "33.34"
+    expect approve(hq, second).status() == 200
   })
 }

@@ -1,7 +1,9 @@
 // The steps of a site's review that need both its estimate and its cases.
+import error
 import server/saved_state { Tx }
 import ./calendar
-import ./cases { Case }
+import ./cases { Case, Statement }
+import ./decision { Decision }
 import ./estimate { estimate_of }
 import ./markets { Proposal }
 import ./sites { Site }
@@ -12,7 +14,7 @@ import ./state { State }
 pub fn serve_notices(edit state: State, edit tx: Tx, id: Str, site: Site) -> List<(Text, Case)> {
   site.check_under_review()
   estimate = estimate_of(state, Proposal { id, plan: site.plan, day: calendar.day_of(tx.now) })
-  earlier = state.cases.all_with_key(it => it.site, id).values()
+  earlier = state.cases_of(id)
   var served = List<(Text, Case)>()
   for impact in estimate.impacts {
     if not cases.needs_notice(impact, earlier) { continue }
@@ -22,4 +24,24 @@ pub fn serve_notices(edit state: State, edit tx: Tx, id: Str, site: Site) -> Lis
   }
 
   served
+}
+
+pub type Verdict = approve | reject
+
+// The estimate is worked out again here, since another site may have been approved a moment ago.
+pub fn decide(edit state: State, tx: Tx, id: Str, verdict: Verdict, statement: Statement) -> Site {
+  var site = error.found(state.sites.get(id))
+  site.check_under_review()
+  estimate = estimate_of(state, Proposal { id, plan: site.plan, day: calendar.day_of(tx.now) })
+  if verdict is :approve and not decision.obstacles(estimate, state.cases_of(id)).is_empty() {
+    fail error.conflict(
+      "an owner's say stands in the way, as the site's file shows",
+      code: "blocked",
+    )
+  }
+
+  site.move_to(if verdict is :approve { :approved } else { :rejected }, tx.user_id, tx.now)
+  state.sites.put(id, site)
+  state.decisions.insert(id, Decision { statement, estimate })
+  site
 }

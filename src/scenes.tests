@@ -84,3 +84,7 @@ pub fn act_with_yen(client: TestClient, case: Str, action: Str, yen: Int) -> Rep
   body = json.object().put("action", action).put("yen", yen).put("statement", "My reasons")
   client.post("{case}/actions", body.finish())
 }
+
+pub fn approve(client: TestClient, site: Str) -> Reply {
+  client.post("{site}/decision", `{"verdict":"approve"}`)
+}

@@ -1,11 +1,14 @@
-// The routes by which developers propose sites.
+// The routes by which developers propose sites, and headquarters decides on them.
+import json { Json }
 import server/http { Created, Reply, Request, Response, SignedIn }
 import server/verbs { Verbs }
 import ./access
 import ./calendar
+import ./cases { Statement }
 import ./estimate { Estimate, estimate_of }
 import ./markets { Proposal }
 import ./replies { Listing, Paging, WithId, listing, with_id }
+import ./review { Verdict }
 import ./sites { Plan, Site }
 import ./state { database }
 
@@ -16,6 +19,7 @@ pub fn add_routes(edit router: http.Router<Text>) {
   router.read("GET /sites/:id", show)
   router.read("GET /sites/:id/estimate", show_estimate)
   router.write("POST /sites/:id/withdraw", withdraw)
+  router.write("POST /sites/:id/decision", decide)
 }
 
 fn propose(caller: SignedIn<Text>, request: Request, plan: Plan) -> Response {
@@ -60,6 +64,16 @@ fn withdraw(caller: SignedIn<Text>, request: Request, id: Str) -> Response {
     var site = access.site(state, access.writer_for(tx), id)
     site.move_to(:withdrawn, tx.user_id, tx.now)
     state.sites.put(id, site)
+    http.json_of(200, with_id(id, site))
+  })
+}
+
+data NewDecision is Json { verdict: Verdict, statement: Statement = "" }
+
+fn decide(caller: SignedIn<Text>, request: Request, id: Str, new: NewDecision) -> Response {
+  database.write(request, caller, (state, tx) => {
+    access.writer_for(tx).permit(:decide)
+    site = review.decide(edit state, tx, id, new.verdict, new.statement)
     http.json_of(200, with_id(id, site))
   })
 }

@@ -3,6 +3,7 @@ import server/saved_state { Tx }
 import server/store
 import ./access
 import ./cases { Case }
+import ./decision { Decision }
 import ./geo { Cell, Route }
 import ./sites { Site, may_follow }
 import ./territory { Neighborhood, Store }
@@ -56,6 +57,7 @@ pub type State {
 
   pub sites: store.Table<Text, Site, store.InMemory, SiteIndexes> = store.Table(),
   pub cases: store.Table<Text, Case, store.InMemory, CaseIndexes> = store.Table(),
+  pub decisions: store.Table<Text, Decision> = store.Table(),  // by the site's id
 }
 
 pub State is store.Tables
@@ -66,12 +68,16 @@ pub fn State.site_of(self, case: Case) -> Site {
   @sites.get(case.site) else panic("sites are never removed")
 }
 
+pub fn State.cases_of(self, site: Str) -> List<Case> {
+  @cases.all_with_key(it => it.site, site).values()
+}
+
 pub State is saved_state.Stored {
   keeps_members = true
 
   fn rules(before: State, after: State, edit tx: Tx) {
     // A new table won't compile until it's listed here, so give it a rule.
-    State { neighborhoods, stores, walks, sites, cases } = after
+    State { neighborhoods, stores, walks, sites, cases, decisions } = after
     writer = access.writer_for(tx)
 
     is_same_map = neighborhoods.all_changes(before.neighborhoods, (_, _, _) => false)
@@ -127,6 +133,21 @@ pub State is saved_state.Stored {
     })
 
     tx.guard_rule("only the owner consents, and only the panel rules", own_say)
+
+    no_open_objection = sites.all_changes(before.sites, (id, _, later) => {
+      later?.status != :approved
+        or after.cases_of(id).all(case => case.stage is not :appealed | :upheld)
+    })
+
+    tx.guard_rule("no site is approved over an objection", no_open_objection)
+
+    decided_on_record = decisions.all_old_rows(before.decisions, _ => false)
+      and sites.all_changes(before.sites, (id, _, later) => {
+        later?.status is not some(:approved | :rejected)
+          or (writer.may(:decide) and decisions.has(id))
+      })
+
+    tx.guard_rule("only headquarters decides, and its decision is kept", decided_on_record)
 
     site_count = sites.count_by(it => it.developer, tx.user_id)
     within_quota =

@@ -3,6 +3,7 @@
 import time
 import ./access { Role }
 import ./cases { Entry, Offer, Payment, Stage }
+import ./estimate { Estimate }
 import ./geo { Position }
 import ./samples { anns_case }
 import ./sites { Plan, Status }
@@ -155,4 +156,36 @@ test "a settlement is for the amount that the other side offered" {
 
   forged = advanced(offered, :negotiating(Offer { by: :owner, yen: 1 }))
   expect broken_by_case("dev", :developer, offered, forged) == rule
+}
+
+const an_estimate = Estimate {
+  as_of: time.date(Moment.epoch()),
+  site_sales_yen: 0,
+  neighborhoods: [],
+  impacts: [],
+}
+
+fn approve(edit state: State) {
+  state.sites.put("site", moved(new_site, :approved))
+  state.decisions.put("site", Decision { statement: "", estimate: an_estimate })
+}
+
+test "no site is approved over an objection" {
+  expect broken_rule(with_case(advanced(anns_case(), :dismissed)), "hq", :headquarters, approve)
+    == ""
+  objected = with_case(advanced(anns_case(), each(Stage.appealed, :upheld)))
+  expect broken_rule(objected, "hq", :headquarters, approve)
+    == "no site is approved over an objection"
+}
+
+test "only headquarters decides, and its decision is kept" {
+  rule = "only headquarters decides, and its decision is kept"
+  expect broken_rule(with_site(), "dev", :developer, approve) == rule
+  rejected = moved(new_site, :rejected)
+  expect broken_rule(with_site(), "hq", :headquarters, state => state.sites.put("site", rejected))
+    == rule
+
+  var approved = with_site()
+  approve(edit approved)
+  expect broken_rule(approved, "hq", :headquarters, state => state.decisions.remove("site")) == rule
 }
