@@ -31,6 +31,15 @@ pub fn obstacles(estimate: Estimate, site_cases: [Case]) -> List<Obstacle> {
   unserved.map(impact => Obstacle { reason: :needs_notice, store: impact.store }) + open
 }
 
+// What the chain owes if the site opens.
+pub fn compensation_yen(site_cases: [Case]) -> Int {
+  site_cases.sum(case => if case.stage is :settled(payment) | :awarded(payment) {
+    payment.yen
+  } else {
+    0
+  })
+}
+
 // Why headquarters approved or rejected a site, and the estimate as it stood then. The site's own
 // history says who decided, and when.
 pub data Decision { statement: Statement, estimate: Estimate }

@@ -358,3 +358,37 @@ test "consent doesn't cover a loss that has grown since" {
     expect approve(hq, second).status() == 200
   })
 }
+
+test "the file shows the combined effect and what's in the way, and is kept as it was decided" {
+  with_server(() => {
+    Town { hq, dev, ann, store, .. } = set_up_town()
+    _ = hq.post("/stores", store_json("Recent", "").replace("2015", "2025"))
+    approved = propose(dev, "Approved", 50)
+    _ = act(ann, serve_notice(dev, approved), "consent")
+    _ = approve(hq, approved)
+
+    site = propose(dev, "Station", 150)
+    file = hq.get("{site}/file")
+    expect file.json_at("estimate.impacts.0.sales")
+      == `{"baseline_yen":1000000,"today_yen":500000,"before_yen":400000,"after_yen":250000}`
+    expect file.text_at("estimate.impacts.0.recent_openings.0.name") == "Recent"
+    expect file.text_at("estimate.impacts.0.approved_sites.0.name") == "Approved"
+    expect file.text_at("obstacles.0.reason") == "needs_notice"
+    expect ann.get("{site}/file").status() == 404
+
+    case = serve_notice(dev, site)
+    _ = act_with_yen(ann, case, "offer", 900)
+    expect hq.get("{site}/file").text_at("obstacles.0.reason") == "negotiating"
+    expect hq.get("{site}/file").int_at("compensation_yen") == 0
+    _ = act_with_yen(dev, case, "accept", 900)
+    _ = hq.post("{site}/decision", `{"verdict":"approve","statement":"A good corner"}`)
+
+    decided = hq.get("{site}/file")
+    expect decided.int_at("compensation_yen") == 900 and decided.int_at("obstacles.size") == 0
+    expect decided.text_at("statement") == "A good corner"
+    expect decided.json_at("estimate") == file.json_at("estimate")
+    expect hq.put(store, store_json("Corner", "")).status() == 200
+    move_clock(day)
+    expect hq.get("{site}/file").body == decided.body
+  })
+}

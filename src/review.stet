@@ -1,11 +1,14 @@
 // The steps of a site's review that need both its estimate and its cases.
 import error
+import json { Json }
+import time { Date }
 import server/saved_state { Tx }
 import ./calendar
 import ./cases { Case, Statement }
-import ./decision { Decision }
-import ./estimate { estimate_of }
+import ./decision { Decision, Obstacle }
+import ./estimate { Estimate, estimate_of }
 import ./markets { Proposal }
+import ./replies { WithId, with_id }
 import ./sites { Site }
 import ./state { State }
 
@@ -44,4 +47,30 @@ pub fn decide(edit state: State, tx: Tx, id: Str, verdict: Verdict, statement: S
   state.sites.put(id, site)
   state.decisions.insert(id, Decision { statement, estimate })
   site
+}
+
+// `statement` is the one that headquarters gave with its decision.
+pub data DecisionFile is Json {
+  site: WithId<Site>,
+  statement: Text?,
+  obstacles: List<Obstacle>,
+  compensation_yen: Int,
+  cases: List<WithId<Case>>,
+  estimate: Estimate,
+}
+
+// The file follows the map until the site is decided, and then stays as it was.
+pub fn file_of(state: State, id: Str, site: Site, day: Date) -> DecisionFile {
+  decided = state.decisions.get(id)
+  if decided is none { site.check_under_review() }
+  estimate = decided?.estimate else estimate_of(state, Proposal { id, plan: site.plan, day })
+  site_cases = state.cases_of(id)
+  DecisionFile {
+    site: with_id(id, site),
+    statement: decided?.statement,
+    obstacles: decision.obstacles(estimate, site_cases),
+    compensation_yen: decision.compensation_yen(site_cases),
+    cases: state.cases.all_with_key(it => it.site, id).map(row => with_id(row.key(), row.value())),
+    estimate,
+  }
 }

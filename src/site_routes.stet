@@ -8,7 +8,7 @@ import ./cases { Statement }
 import ./estimate { Estimate, estimate_of }
 import ./markets { Proposal }
 import ./replies { Listing, Paging, WithId, listing, with_id }
-import ./review { Verdict }
+import ./review { DecisionFile, Verdict }
 import ./sites { Plan, Site }
 import ./state { database }
 
@@ -18,6 +18,7 @@ pub fn add_routes(edit router: http.Router<Text>) {
   router.read("GET /sites", list)
   router.read("GET /sites/:id", show)
   router.read("GET /sites/:id/estimate", show_estimate)
+  router.read("GET /sites/:id/file", show_file)
   router.write("POST /sites/:id/withdraw", withdraw)
   router.write("POST /sites/:id/decision", decide)
 }
@@ -56,6 +57,13 @@ fn show_estimate(caller: SignedIn<Text>, request: Request, id: Str) -> Estimate 
     site = access.site(state, access.viewer_for(caller), id)
     site.check_under_review()
     estimate_of(state, Proposal { id, plan: site.plan, day })
+  })
+}
+
+fn show_file(caller: SignedIn<Text>, request: Request, id: Str) -> DecisionFile {
+  day = calendar.day_of(Clock.now())
+  database.read(request, state => {
+    review.file_of(state, id, access.site(state, access.viewer_for(caller), id), day)
   })
 }
 
