@@ -392,3 +392,29 @@ test "the file shows the combined effect and what's in the way, and is kept as i
     expect hq.get("{site}/file").body == decided.body
   })
 }
+
+test "an approved site opens once, and counts as a recent opening until the contract is renewed" {
+  with_server(() => {
+    Town { hq, dev, ann, store, .. } = set_up_town()
+    (first, second) = (propose(dev, "First", 6), propose(dev, "Second", 6))
+    expect hq.post("{first}/opening", "\{}").text_at("error") == "wrong_status"
+    _ = approve(hq, first)
+    before = dev.get("{second}/estimate")
+    expect dev.post("{first}/opening", "\{}").status() == 403
+    expect hq.post("{first}/opening", "\{}").text_at("opened_on") == "2027-03-01"
+    expect hq.post("{first}/opening", "\{}").status() == 409
+
+    after = dev.get("{second}/estimate")
+    expect after.json_at("neighborhoods") == before.json_at("neighborhoods")
+    expect before.int_at("impacts.0.losses.to_approved_sites_yen") == 56_604
+    expect after.int_at("impacts.0.losses.to_recent_openings_yen") == 56_604
+    expect after.int_at("impacts.0.losses.to_approved_sites_yen") == 0
+
+    ending = contract_json(ann, 10).replace("2034-12-31", "2027-03-01")
+    renewal = contract_json(ann, 10).replace("2020-01-01", "2027-03-02")
+    expect hq.put(store, store_json("Corner", "{ending},{renewal}")).status() == 200
+    expect approve(hq, second).text_at("error") == "blocked"
+    move_clock(day)
+    expect approve(hq, second).status() == 200
+  })
+}

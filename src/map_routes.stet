@@ -8,7 +8,7 @@ import ./access
 import ./calendar
 import ./replies { Listing, Paging, WithId, listing, with_id }
 import ./state { database }
-import ./territory { Neighborhood, Store }
+import ./territory { Contracts, Neighborhood, Store }
 
 pub fn add_routes(edit router: http.Router<Text>) {
   // allow(mass-assignment): headquarters sets every field of the map.
@@ -26,6 +26,9 @@ pub fn add_routes(edit router: http.Router<Text>) {
   router.write("PUT /stores/:id", correct_store)
   router.read("GET /stores", list_stores)
   router.read("GET /stores/:id", show_store)
+
+  // allow(mass-assignment): as above.
+  router.write("POST /sites/:id/opening", open_site)
 }
 
 fn add_neighborhood(caller: SignedIn<Text>, request: Request, new: Neighborhood) -> Response {
@@ -118,6 +121,31 @@ fn correct_store(caller: SignedIn<Text>, request: Request, id: Str, new: Store) 
     check_store(tx, new)
     state.stores.put(id, new)
     http.json_of(200, with_id(id, new))
+  })
+}
+
+data Opening is Json { contracts: Contracts = [] }
+
+// The store keeps the site's id. One change makes both edits, so the shop is never counted twice,
+// or left out.
+fn open_site(caller: SignedIn<Text>, request: Request, id: Str, opening: Opening) -> Response {
+  database.write(request, caller, (state, tx) => {
+    access.writer_for(tx).permit(:edit_map)
+    var site = error.found(state.sites.get(id))
+    site.move_to(:opened, tx.user_id, tx.now)
+    store = Store {
+      name: site.plan.name,
+      position: site.plan.position,
+      floor_m2: site.plan.floor_m2,
+      operator: :chain,
+      opened_on: calendar.day_of(tx.now),
+      contracts: opening.contracts,
+    }
+
+    check_store(tx, store)
+    state.sites.put(id, site)
+    state.stores.insert(id, store)
+    Created(with_id(id, store)).respond()
   })
 }
 
