@@ -1,5 +1,10 @@
 // These tests run the real server on a simulated network, disk and clock.
+import json
+import tasks
+import server/access_test { Customer }
+import server/request_search
 import server/scenarios { anonymous, day, move_clock }
+import server/two_worlds
 import ./scenes {
   Town, approve, act, act_with_yen, appoint, contract_json, id_of, log_in, propose, serve_notice,
   server_settings, set_up_town, sign_up, store_json,
@@ -416,5 +421,111 @@ test "an approved site opens once, and counts as a recent opening until the cont
     expect approve(hq, second).text_at("error") == "blocked"
     move_clock(day)
     expect approve(hq, second).status() == 200
+  })
+}
+
+// ## Races and failures
+
+test "of two small sites approved at once, only one gets through without the owner's say" {
+  with_server(() => {
+    Town { hq, dev, .. } = set_up_town()
+    sites = [propose(dev, "First", 6), propose(dev, "Second", 6)]
+    statuses = simulate(only: [], () => tasks.map_index(2, i => approve(hq, sites[i]).status()))
+    expect statuses.sorted() == [200, 409]
+  })
+}
+
+test "when a late appeal races an approval, only one of them counts" {
+  with_server(() => {
+    Town { dev, .. } = set_up_town()
+    site = propose(dev, "Station", 25)
+    case = serve_notice(dev, site)
+    move_clock(day * 31)
+    (hq, ann) = (log_in("admin"), log_in("ann"))
+    replies = simulate(only: [], () => tasks.map_index(2, i => if i == 0 {
+      act(ann, case, "appeal")
+    } else {
+      approve(hq, site)
+    }))
+
+    expect replies.map(reply => reply.status()).sorted() == [200, 409]
+    expect (hq.get(site).text_at("status") == "approved")
+      == (hq.get(case).text_at("stage.name") == "notified")
+  })
+}
+
+// This runs many times, with a crash, a power loss or a bad disk at each write and sync in turn.
+test "whatever fails, an acknowledged appeal is kept, and a retry doesn't record it twice" {
+  with_server(() => {
+    Town { hq, dev, ann, .. } = set_up_town()
+    site = propose(dev, "Station", 25)
+    case = serve_notice(dev, site)
+    keyed = ann.with_header("idempotency-key", "appeal")
+    reply = simulate(() => act(keyed, case, "appeal"))
+    if reply.end is :status(200) { expect ann.get(case).text_at("stage.name") == "appealed" }
+
+    expect act(keyed, case, "appeal").status() == 200
+    expect ann.get(case).int_at("history.size") == 1
+    expect approve(hq, site).text_at("error") == "blocked"
+  })
+}
+
+// ## Every route
+
+// A customer is an owner, in a town of their own, with a case at each open stage. The next two
+// tests find each route by themselves.
+fn set_up_customer(name: Str) -> Customer {
+  passwords =
+    json.object().put("old_password", "{name} password").put("new_password", "{name} password")
+  _ = sign_up(name).put("/me/password", passwords.finish())
+  (admin, owner, spare) = (log_in("admin"), log_in(name), log_in(name))
+  (dev, judge) =
+    (appoint(admin, "dev-{name}", "developer"), appoint(admin, "judge-{name}", "panel"))
+  latitude = "{30 + (access_test.names.find(name) else panic("those are all the customers"))}.5"
+  center = admin.post("/neighborhoods", honcho.replace("35.5", latitude)).text_at("id")
+  store = store_json("{name}'s store", contract_json(owner, 10)).replace("35.5", latitude)
+  store_id = admin.post("/stores", store).text_at("id")
+  _ = admin.post(
+    "/stores",
+    store_json("Rival", "").replace("chain", "rival").replace("35.5", latitude),
+  )
+  _ = admin.put("/neighborhoods/{center}/walks/{store_id}", `{"walk_m":10}`)
+
+  plan = `{"name":"Station","position":{"latitude":35.5,"longitude":139.5},"floor_m2":25}`.replace(
+    "35.5",
+    latitude,
+  )
+  sites = List.filled_by(4, _ => "/sites/{dev.post("/sites", plan).text_at("id")}")
+  cases = sites.map(site => serve_notice(dev, site))
+  _ = act_with_yen(owner, cases[1], "offer", 900)
+  _ = act(owner, cases[2], "appeal")
+  _ = act(owner, cases[3], "consent")
+  _ = approve(admin, sites[3])
+  Customer {
+    people: [owner],
+    staff: [admin, dev, judge],
+    staff_only: ["/people/*", "/neighborhoods/*", "POST PUT /stores/*", "/sites/*", "/appeals"],
+    leavers: [(spare, spare.new_request("POST", "/logout", ""))],
+  }
+}
+
+test "each route keeps owners apart" {
+  set_time_limit(5m)
+  access_test.run(with_server, set_up_customer)
+}
+
+test "no sequence of requests breaks a rule" (seed: request_search.Seed) {
+  set_time_limit(5m)
+  request_search.run(with_server, seed, set_up_customer)
+}
+
+test "another owner can't tell that Ann has appealed" {
+  two_worlds.run(with_server, worlds => {
+    Town { hq, dev, ann, .. } = set_up_town()
+    bo = sign_up("bo")
+    _ = hq.post("/stores", store_json("Next door", contract_json(bo, 10)))
+    served = dev.post("{propose(dev, "Station", 100)}/notices", "")
+    case = "/cases/{served.text_at("served.0.id")}"
+    _ = worlds.secretly(owner: ann, outsiders: [bo, anonymous()], () => act(ann, case, "appeal"))
   })
 }
