@@ -501,6 +501,8 @@ fn set_up_customer(name: Str) -> Customer {
   _ = act(owner, cases[2], "appeal")
   _ = act(owner, cases[3], "consent")
   _ = approve(admin, sites[3])
+  renewal = contract_json(owner, 10).replace("2034", "2049").replace("2020", "2035")
+  _ = admin.post("{sites[3]}/opening", "\{\"contracts\":[{contract_json(owner, 10)},{renewal}]}")
   Customer {
     people: [owner],
     staff: [admin, dev, judge],
