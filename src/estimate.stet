@@ -4,7 +4,7 @@ import time { Date }
 import ./impact { Impact, Neighbor }
 import ./markets { Proposal }
 import ./state { State }
-import ./trade { Division, Market }
+import ./trade { Divided, Division }
 
 // `neighborhoods` are those in the site's reach, and `impacts` has each franchised store that
 // serves one of them.
@@ -30,16 +30,16 @@ pub fn estimate_of(state: State, proposal: Proposal) -> Estimate {
 // Leaves out the shops that have no contract in force: sites, rivals, and stores that the chain
 // runs.
 fn impacts_on(state: State, shops: [Text], proposal: Proposal) -> List<Impact> {
-  var known = Map<Text, Frozen<Market>>(), impacts = List<Impact>()
+  var known = Map<Text, Frozen<Divided>>(), impacts = List<Impact>()
   for id in shops {
     store = state.stores.get(id) else continue
     contract = store.contract_on(proposal.day) else continue
-    var served = List<Frozen<Market>>()
+    var served = List<Frozen<Divided>>()
     for neighborhood in markets.neighborhoods_served(state, store.position) {
       served.push(
         known.get_or_insert_by(
           neighborhood,
-          () => Frozen.of(markets.market_of(state, neighborhood, proposal)),
+          () => Frozen.of(Divided(markets.market_of(state, neighborhood, proposal))),
         )
       )
     }

@@ -1,7 +1,7 @@
 // What a site would cost one franchised store, and whether that gives its owner a say.
 import json { Json }
 import ./territory { Contract, Percent }
-import ./trade { Market, Scenario }
+import ./trade { Divided, Scenario }
 
 // A store's yearly sales in each of trade's scenarios.
 pub data Sales is Json { baseline_yen: Int, today_yen: Int, before_yen: Int, after_yen: Int }
@@ -31,7 +31,7 @@ pub data Impact is Json {
 // `markets` are all the neighborhoods that the store serves, and not just those near the site.
 // Earlier losses are worked out afresh on today's map, so none is counted twice, and the order of
 // the openings doesn't matter.
-pub fn assess(store: Neighbor, contract: Contract, markets: [Frozen<Market>]) -> Impact {
+pub fn assess(store: Neighbor, contract: Contract, markets: [Frozen<Divided>]) -> Impact {
   baseline: Scenario = :baseline(store.id, contract.starts_on)
   sales = Sales {
     baseline_yen: sales_in(markets, store.id, baseline),
@@ -53,12 +53,8 @@ pub fn assess(store: Neighbor, contract: Contract, markets: [Frozen<Market>]) ->
   }
 }
 
-fn sales_in(markets: [Frozen<Market>], store: Str, scenario: Scenario) -> Int {
-  markets.sum(market => {
-    at = market.shops.find_where(shop => shop.id == store)
-      else panic("the store serves this market")
-    market.divide(scenario)[at]
-  })
+fn sales_in(markets: [Frozen<Divided>], store: Str, scenario: Scenario) -> Int {
+  markets.sum(divided => divided.takings(store, scenario))
 }
 
 fn losses_of(sales: Sales) -> Losses {
@@ -80,10 +76,10 @@ fn losses_of(sales: Sales) -> Losses {
 }
 
 // The shops that trade in the later scenario but not in the earlier.
-fn shops_added(markets: [Frozen<Market>], earlier: Scenario, later: Scenario) -> List<Neighbor> {
+fn shops_added(markets: [Frozen<Divided>], earlier: Scenario, later: Scenario) -> List<Neighbor> {
   var seen = Set<Text>(), added = List<Neighbor>()
-  for market in markets {
-    for shop in market.shops {
+  for divided in markets {
+    for shop in divided.market.shops {
       if shop.trades_in(later) and not shop.trades_in(earlier) and not seen.has(shop.id) {
         seen.add(shop.id)
         added.push(Neighbor { id: shop.id, name: shop.name })

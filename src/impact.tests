@@ -1,18 +1,18 @@
 import ./samples { date }
 import ./territory { FloorArea, Threshold, Yen }
-import ./trade { Shop, Standing }
+import ./trade { Market, Shop, Standing }
 
 fn shop(id: Str, floor_m2: FloorArea, standing: Standing) -> Shop {
   Shop { id, name: id, floor_m2, walk_m: 100, standing }
 }
 
 // Ann's store of 900 square meters shares a neighborhood with these.
-fn shared_with(spending_yen: Yen, others: List<Shop>) -> Frozen<Market> {
+fn shared_with(spending_yen: Yen, others: List<Shop>) -> Frozen<Divided> {
   own: List<Shop> = [shop("own", 900, :opened(date("2020-04-01")))]
-  Frozen.of(Market { id: "", name: "", spending_yen, shops: own + others })
+  Frozen.of(Divided(Market { id: "", name: "", spending_yen, shops: own + others }))
 }
 
-fn impact_on_ann(threshold_percent: Threshold, markets: [Frozen<Market>]) -> Impact {
+fn impact_on_ann(threshold_percent: Threshold, markets: [Frozen<Divided>]) -> Impact {
   contract = Contract {
     owner: "ann",
     starts_on: date("2020-04-01"),

@@ -57,6 +57,31 @@ pub fn Market.divide(self, scenario: Scenario) -> List<Int> {
   shares.map(share => share.units)
 }
 
+// A market that's been divided in the scenarios that are the same for every store. Hundreds of
+// stores can share one, so this saves most of an estimate's work.
+pub type Divided {
+  pub readonly market: Market,
+  today: List<Int>,
+  before: List<Int>,
+  after: List<Int>,
+}
+
+pub fn Divided.new(take market: Market) -> Divided {
+  (today, before, after) = (market.divide(:today), market.divide(:before), market.divide(:after))
+  Divided { market, today, before, after }
+}
+
+pub fn Divided.takings(self, shop_id: Str, scenario: Scenario) -> Int {
+  at = @market.shops.find_where(shop => shop.id == shop_id)
+    else panic("the shop serves this market")
+  match scenario {
+    :baseline(_, _) => @market.divide(scenario)[at]
+    :today => @today[at]
+    :before => @before[at]
+    :after => @after[at]
+  }
+}
+
 pub data Share is Json { id: Text, name: Text, walk_m: Int, before_yen: Int, after_yen: Int }
 
 // A neighborhood's spending, before and after the site opens. It's `unserved` while no shop is in
