@@ -32,6 +32,18 @@ pub data Impact is Json {
 // Earlier losses are worked out afresh on today's map, so none is counted twice, and the order of
 // the openings doesn't matter.
 pub fn assess(store: Neighbor, contract: Contract, markets: [Frozen<Divided>]) -> Impact {
+  spec losses_together = result.losses.to_recent_openings_yen
+    + result.losses.to_approved_sites_yen
+    + result.losses.to_this_site_yen
+  claim result.losses.combined_yen == losses_together
+  claim losses_together == result.sales.baseline_yen - result.sales.after_yen
+  claim result.sales.baseline_yen
+    == sales_in(markets, store.id, :baseline(store.id, contract.starts_on))
+  claim result.sales.after_yen == sales_in(markets, store.id, :after)
+  claim result.is_entitled
+    == (result.sales.after_yen < result.sales.before_yen
+      and losses_together * 10_000 > contract.threshold_percent.units * result.sales.baseline_yen)
+
   baseline: Scenario = :baseline(store.id, contract.starts_on)
   sales = Sales {
     baseline_yen: sales_in(markets, store.id, baseline),
@@ -54,6 +66,8 @@ pub fn assess(store: Neighbor, contract: Contract, markets: [Frozen<Divided>]) -
 }
 
 fn sales_in(markets: [Frozen<Divided>], store: Str, scenario: Scenario) -> Int {
+  claim result >= 0
+
   markets.sum(divided => divided.takings(store, scenario))
 }
 

@@ -32,6 +32,13 @@ pub data Market { id: Text, name: Text, spending_yen: Yen, shops: List<Shop> }
 pub type Scenario = baseline(store: Text, since: Date) | today | before | after
 
 pub fn Shop.trades_in(self, scenario: Scenario) -> Bool {
+  // A baseline leaves out just the chain's other openings within the period, and the sites.
+  claim if scenario is :baseline(own, since) {
+    result == (@standing is :rival or (@standing is :opened(day) and (day < since or @id == own)))
+  }
+
+  claim if scenario is :after { result }
+
   match @standing {
     :rival => true
     :opened(day) => not (scenario is :baseline(store, since) and day >= since and @id != store)
@@ -41,6 +48,8 @@ pub fn Shop.trades_in(self, scenario: Scenario) -> Bool {
 }
 
 fn Shop.pull(self, scenario: Scenario) -> Int {
+  claim if @trades_in(scenario) { result > 0 } else { result == 0 }
+
   if not @trades_in(scenario) { return 0 }
   walk = max(@walk_m, shortest_walk_m)
   @floor_m2 * pull_scale / (walk * walk)
@@ -51,6 +60,20 @@ type WholeYen = Decimal(0)
 // Returns each shop's takings, in the order of `shops`. Each is rounded down, and the yen that are
 // left go to the largest remainders.
 pub fn Market.divide(self, scenario: Scenario) -> List<Int> {
+  claim result.size == @shops.size
+  claim result.sum() == if @shops.any(shop => shop.trades_in(scenario)) { @spending_yen } else { 0 }
+  claim every at, yen in result { yen >= 0 and (yen == 0 or @shops[at].trades_in(scenario)) }
+
+  // Rounding moves nobody's share by as much as a yen.
+  spec whole = @shops.map(shop => shop.pull(scenario)).sum()
+  claim every at, yen in result {
+    yen == 0 or (yen - 1) * whole < @spending_yen * @shops[at].pull(scenario)
+  }
+
+  claim every at, yen in result {
+    whole == 0 or @spending_yen * @shops[at].pull(scenario) < (yen + 1) * whole
+  }
+
   pulls = @shops.map(shop => shop.pull(scenario))
   shares = WholeYen.units(@spending_yen).split_by_weights(pulls)
     else return List.filled(@shops.size, 0)  // No shop trades here.
@@ -65,6 +88,9 @@ pub type Divided {
   before: List<Int>,
   after: List<Int>,
 }
+  claim @today == @market.divide(:today)
+  claim @before == @market.divide(:before)
+  claim @after == @market.divide(:after)
 
 pub fn Divided.new(take market: Market) -> Divided {
   (today, before, after) = (market.divide(:today), market.divide(:before), market.divide(:after))
@@ -72,6 +98,9 @@ pub fn Divided.new(take market: Market) -> Divided {
 }
 
 pub fn Divided.takings(self, shop_id: Str, scenario: Scenario) -> Int {
+  claim @market.shops.find_where(shop => shop.id == shop_id) is some(found)
+    and result == @market.divide(scenario)[found]
+
   at = @market.shops.find_where(shop => shop.id == shop_id)
     else panic("the shop serves this market")
   match scenario {
@@ -95,6 +124,10 @@ pub data Division is Json {
 }
 
 pub fn Market.division(self) -> Division {
+  claim result.spending_yen == @spending_yen
+  claim result.shares.sum(share => share.before_yen) + result.unserved_before_yen == @spending_yen
+  claim if not @shops.is_empty() { result.shares.sum(share => share.after_yen) == @spending_yen }
+
   (before, after) = (@divide(:before), @divide(:after))
   shares = List.filled_by(@shops.size, at => {
     shop = @shops[at]
