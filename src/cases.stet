@@ -18,7 +18,7 @@ pub type Party = owner | chain | panel
 pub type Compensation = Int where 1 <= it <= 1_000_000_000_000
 pub data Payment { yen: Compensation }
 
-pub data Offer { by: Party, yen: Compensation }
+pub data Offer { by: Party, yen: Compensation } where by != :panel
 
 // `negotiating` holds the latest offer, which replaces any earlier one by either side.
 pub type Stage =

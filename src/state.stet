@@ -83,7 +83,9 @@ pub State is saved_state.Stored {
     is_same_map = neighborhoods.all_changes(before.neighborhoods, (_, _, _) => false)
       and stores.all_changes(before.stores, (_, _, _) => false)
       and walks.all_changes(before.walks, (_, _, _) => false)
-    tx.guard_rule("only headquarters changes the map", is_same_map or writer.may(:edit_map))
+    map_is_guarded = is_same_map or writer.may(:edit_map)
+    kept_map_is_guarded = tx.keeps_rule("only headquarters changes the map", map_is_guarded)
+    proved require kept_map_is_guarded
 
     sites_go_forward = sites.all_changes(
       before.sites,
@@ -96,16 +98,19 @@ pub State is saved_state.Stored {
           and adds_one(was.history, new.history)
       },
     )
-    tx.guard_rule("a site keeps its plan and history, and only moves forward", sites_go_forward)
+    kept_sites_go_forward =
+      tx.keeps_rule("a site keeps its plan and history, and only moves forward", sites_go_forward)
+    proved require kept_sites_go_forward
 
     only_under_review = cases.all_changes(before.cases, (_, _, later) => {
       later is some(case) and sites.get(case.site)?.status == :under_review
     })
 
-    tx.guard_rule(
+    kept_only_under_review = tx.keeps_rule(
       "a case is never removed, and changes only while its site is under review",
       only_under_review,
     )
+    proved require kept_only_under_review
 
     record_is_kept = cases.all_changes(before.cases, (_, earlier, later) => match (earlier, later) {
       (some(was), some(new)) => new.site == was.site
@@ -115,7 +120,9 @@ pub State is saved_state.Stored {
       else => later?.stage == :notified
     })
 
-    tx.guard_rule("a case keeps its notice and history, and its outcome is final", record_is_kept)
+    kept_record_is_kept =
+      tx.keeps_rule("a case keeps its notice and history, and its outcome is final", record_is_kept)
+    proved require kept_record_is_kept
 
     own_say = cases.all_changes(before.cases, (_, earlier, later) => {
       case = later else return true
@@ -132,14 +139,17 @@ pub State is saved_state.Stored {
       }
     })
 
-    tx.guard_rule("only the owner consents, and only the panel rules", own_say)
+    kept_own_say = tx.keeps_rule("only the owner consents, and only the panel rules", own_say)
+    proved require kept_own_say
 
     no_open_objection = sites.all_changes(before.sites, (id, _, later) => {
       later?.status != :approved
         or after.cases_of(id).all(case => case.stage is not :appealed | :upheld)
     })
 
-    tx.guard_rule("no site is approved over an objection", no_open_objection)
+    kept_no_open_objection =
+      tx.keeps_rule("no site is approved over an objection", no_open_objection)
+    proved require kept_no_open_objection
 
     decided_on_record = decisions.all_old_rows(before.decisions, _ => false)
       and sites.all_changes(before.sites, (id, _, later) => {
@@ -147,7 +157,9 @@ pub State is saved_state.Stored {
           or (writer.may(:decide) and decisions.has(id))
       })
 
-    tx.guard_rule("only headquarters decides, and its decision is kept", decided_on_record)
+    kept_decided_on_record =
+      tx.keeps_rule("only headquarters decides, and its decision is kept", decided_on_record)
+    proved require kept_decided_on_record
 
     site_count = sites.count_by(it => it.developer, tx.user_id)
     within_quota =
@@ -157,9 +169,25 @@ pub State is saved_state.Stored {
       within_quota,
       message: "You have too many sites.",
     )
+
+    if not tx.skips_proof {
+      proved require if before.respects_objections() { after.respects_objections() }
+    }
   }
 }
 
 fn adds_one<T: Equal>(earlier: [T], later: [T]) -> Bool {
   later.size == earlier.size + 1 and later[..earlier.size] == earlier
 }
+
+// The harm that the rules above are there to prevent, over all rows and not just those that
+// changed.
+spec fn State.respects_objections(self) -> Bool {
+  every id: Text {
+    if @cases.row(id) is some(case) and case.stage is :appealed | :upheld {
+      @sites.row(case.site) is some(site) and site.status is not :approved | :opened
+    }
+  }
+}
+
+pub proof fn new_state_respects_objections() { claim State {}.respects_objections() }
