@@ -41,7 +41,13 @@ table may(role: Role, action: Action) -> Bool {
   _                               | _                                => false
 }
 
-pub fn Viewer.may(self, action: Action) -> Bool { may(@role, action) }
+pub fn Viewer.may(self, action: Action) -> Bool {
+  // The stored rules and the routes both call this, so only these would notice a slip in the table.
+  claim if action is :rule { result == (@role is :panel) }
+  claim if action is :decide | :edit_map { result == (@role is :headquarters | :administrator) }
+
+  may(@role, action)
+}
 
 pub fn Viewer.permit(self, action: Action) {
   if not @may(action) {
@@ -81,6 +87,11 @@ pub fn Viewer.party_to(self, case: Case, site: Site) -> Party? {
 
 // Anyone who has no part in the case gets 404.
 pub fn case(state: State, viewer: Viewer, id: Str) -> (Case, Party) {
+  // Someone with no role at the chain gets only a case that names them as its owner.
+  claim if succeeds and viewer.role is :member {
+    result.0.notice.impact.contract.owner == viewer.id
+  }
+
   found = error.found(state.cases.get(id))
   (found, error.found(viewer.party_to(found, state.site_of(found))))
 }

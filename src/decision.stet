@@ -20,9 +20,29 @@ fn reason_to_wait(case: Case, day: Date) -> Reason? {
   }
 }
 
+pub spec fn everyone_has_had_a_say(estimate: Estimate, site_cases: [Case]) -> Bool {
+  all_were_told = every impact in estimate.impacts {
+    not impact.is_entitled or any case in site_cases {
+      told = case.notice.impact
+      told.store.id == impact.store.id
+        and told.contract.owner == impact.contract.owner
+        and told.losses.combined_percent >= impact.losses.combined_percent
+    }
+  }
+
+  all_are_over = every case in site_cases {
+    case.stage is :consented | :settled(_) | :dismissed | :awarded(_)
+      or (case.stage is :notified and case.notice.answer_by < estimate.as_of)
+  }
+
+  all_were_told and all_are_over
+}
+
 // A case counts even if the estimate has since fallen below its owner's threshold, so that no edit
 // to the map can silence an objection.
 pub fn obstacles(estimate: Estimate, site_cases: [Case]) -> List<Obstacle> {
+  claim result.is_empty() == everyone_has_had_a_say(estimate, site_cases)
+
   unserved = estimate.impacts.filter(impact => cases.needs_notice(impact, site_cases))
   open = site_cases.filter_map(case => {
     Obstacle { reason: try reason_to_wait(case, estimate.as_of), store: case.notice.impact.store }

@@ -16,6 +16,8 @@ pub data Estimate is Json {
 }
 
 pub fn estimate_of(state: State, proposal: Proposal) -> Estimate {
+  claim result.as_of == proposal.day
+
   served = markets.neighborhoods_served(state, proposal.plan.position)
   neighborhoods = served.map(id => markets.market_of(state, id, proposal).division())
   site_sales_yen = neighborhoods.sum(division => {

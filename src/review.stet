@@ -5,7 +5,7 @@ import time { Date }
 import server/saved_state { Tx }
 import ./calendar
 import ./cases { Case, Statement }
-import ./decision { Decision, Obstacle }
+import ./decision { Decision, Obstacle, everyone_has_had_a_say }
 import ./estimate { Estimate, estimate_of }
 import ./markets { Proposal }
 import ./replies { WithId, with_id }
@@ -33,6 +33,16 @@ pub type Verdict = approve | reject
 
 // The estimate is worked out again here, since another site may have been approved a moment ago.
 pub fn decide(edit state: State, tx: Tx, id: Str, verdict: Verdict, statement: Statement) -> Site {
+  // What's saved is that day's estimate. Each owner whom it entitles was told of at least that
+  // loss, and every owner who had notice has finished their say or let the time pass.
+  spec day = calendar.day_of(tx.now)
+  claim if succeeds and verdict is :approve {
+    state.decisions.row(id) is some(saved)
+      and saved.estimate.as_of == day
+      and estimate_of(old state, Proposal { id, plan: result.plan, day }) == saved.estimate
+      and everyone_has_had_a_say(saved.estimate, (old state).cases_of(id))
+  }
+
   var site = error.found(state.sites.get(id))
   site.check_under_review()
   estimate = estimate_of(state, Proposal { id, plan: site.plan, day: calendar.day_of(tx.now) })
