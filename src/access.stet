@@ -19,6 +19,8 @@ pub table Role  | rank: Int {
 }
 
 pub fn Role.of_rank(rank: Int) -> Role {
+  claim result.rank == rank
+
   Role.all.first_where(role => role.rank == rank) else panic("every account has a role's rank")
 }
 

@@ -39,6 +39,8 @@ pub fn assess(store: Neighbor, contract: Contract, markets: [Frozen<Divided>]) -
   claim losses_together == result.sales.baseline_yen - result.sales.after_yen
   claim result.sales.baseline_yen
     == sales_in(markets, store.id, :baseline(store.id, contract.starts_on))
+  claim result.sales.today_yen == sales_in(markets, store.id, :today)
+  claim result.sales.before_yen == sales_in(markets, store.id, :before)
   claim result.sales.after_yen == sales_in(markets, store.id, :after)
   claim result.is_entitled
     == (result.sales.after_yen < result.sales.before_yen

@@ -69,6 +69,12 @@ pub fn State.site_of(self, case: Case) -> Site {
 }
 
 pub fn State.cases_of(self, site: Str) -> List<Case> {
+  claim every id: Text {
+    if @cases.row(id) is some(case) and case.site == site { result.has(case) }
+  }
+
+  claim every case in result { case.site == site }
+
   @cases.all_with_key(it => it.site, site).values()
 }
 

@@ -124,7 +124,13 @@ pub data Division is Json {
 }
 
 pub fn Market.division(self) -> Division {
-  claim result.spending_yen == @spending_yen
+  claim result.spending_yen == @spending_yen and result.shares.size == @shops.size
+  claim every at, share in result.shares {
+    share.id == @shops[at].id
+      and share.before_yen == @divide(:before)[at]
+      and share.after_yen == @divide(:after)[at]
+  }
+
   claim result.shares.sum(share => share.before_yen) + result.unserved_before_yen == @spending_yen
   claim if not @shops.is_empty() { result.shares.sum(share => share.after_yen) == @spending_yen }
 
