@@ -424,6 +424,33 @@ test "an approved site opens once, and counts as a recent opening until the cont
   })
 }
 
+test "the largest inputs that the limits allow go through a review" {
+  with_server(() => {
+    Town { hq, dev, ann, store, .. } = set_up_town()
+    (name, yen) = ("𠮷".repeat(200), 1_000_000_000_000)
+    _ = hq.post("/neighborhoods", honcho.replace("Honcho", name).replace("1000", "{yen}"))
+    contract = contract_json(ann, 0)
+    contracts =
+      List.filled_by(50, i => contract.replace("2020", "{2000 + i}").replace("2034", "{2000 + i}"))
+    expect hq.put(store, store_json(name, contracts.join(","))).status() == 200
+    site = propose(dev, name, 10_000)
+    case = serve_notice(dev, site)
+
+    offer = json.object()
+      .put("action", "offer")
+      .put("yen", yen)
+      .put("statement", "𠮷".repeat(4_000))
+      .finish()
+    for _ in 0..50 {
+      for side in [ann, dev] { expect side.post("{case}/actions", offer).status() == 200 }
+    }
+
+    expect act_with_yen(ann, case, "accept", yen).status() == 200
+    expect approve(hq, site).status() == 200
+    expect hq.get("{site}/file").int_at("compensation_yen") == yen
+  })
+}
+
 // ## Races and failures
 
 test "of two small sites approved at once, only one gets through without the owner's say" {
