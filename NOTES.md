@@ -12,6 +12,12 @@ SPEC.md is silent on these. Each has the answer that the program gives today.
   chains and to sites that are only proposed don't count.
 - **Does the panel bind headquarters?** Yes. A site can never be approved once an objection to it
   is upheld.
+- **How does an owner hear of a notice?** Only by reading `GET /cases`. The service sends no mail,
+  so the chain has to tell them too, or their 30 days may pass unseen.
+- **Is headquarters trusted with the map?** Yes. It appoints the panel, and can correct a contract,
+  enlarge a store or record an existing one without a review. None of that ends a case.
+- **Which formula divides the spending?** The one in README.md. Its constants are common choices,
+  and haven't been fitted to the chain's own sales.
 
 ## Rules that must always hold
 1. Every yen that a neighborhood spends goes to exactly one of the stores available to it.
@@ -22,3 +28,29 @@ SPEC.md is silent on these. Each has the answer that the program gives today.
 5. Nobody consents for me, and only the panel rules on my appeal.
 6. What was said and decided is never rewritten.
 7. No other owner sees my figures or my case.
+
+## Other rules
+- Dates are days in Japan. A contract includes its first and last days, and a store doesn't trade
+  on its `closed_on`. A renewal starts the count of losses afresh.
+- Only a store with a contract in force that day has a say. An approved site has none until it opens.
+- If a store changes hands, or its combined loss grows by 0.01 of a percentage point, before the
+  site is decided, an entitled owner needs a new notice. That opens a new case. Earlier cases stand,
+  and compensation from each is added up.
+- A case holds up its site even if the loss has since fallen below the threshold. A negotiation has
+  no deadline, since either side can take it to the panel.
+- Compensation is one payment. The service records it, and doesn't pay it.
+- Cases take no more actions once their site is decided or withdrawn.
+- A plan can't be edited. An approved site can still be withdrawn, and then no longer counts.
+- A site's file is fixed when it's decided. One that was withdrawn before a decision has no file.
+- A site opens on the day that its opening is recorded. No store can have an `opened_on` in the future.
+- Spending with no store in reach is shown as unserved. Rounding can make a loss negative by a yen
+  for each neighborhood.
+- A measured walk can't be shorter than the straight line, and is ignored once either end moves.
+- A site's developer sees the contract terms and estimated sales of the stores that it affects. An
+  owner sees the names of the openings and approved sites that count toward their loss.
+- Nothing is deleted, not even an account. Headquarters can change the role only of someone who
+  isn't at headquarters, and the `administrator` from `ADMIN_NAME` can change theirs too. There's
+  no password reset, so an owner who is locked out joins again and has their contract corrected.
+- Positions are in Japan, with at most six decimal places. A floor is at most 10,000 m², an amount
+  at most a trillion yen, a name 200 characters and a statement 4,000. A store has at most 50
+  contracts, a developer 10,000 sites, and each side of a case 50 offers.
