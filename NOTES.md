@@ -16,6 +16,10 @@ SPEC.md is silent on these. Each has the answer that the program gives today.
   so the chain has to tell them too, or their 30 days may pass unseen.
 - **Is headquarters trusted with the map?** Yes. It appoints the panel, and can correct a contract,
   enlarge a store or record an existing one without a review. None of that ends a case.
+- **May an owner also sit on the panel, or work for the chain?** No, since each role sees other
+  owners' figures. A role gives an account nothing while any contract on the map names it, even an
+  expired one, or once it has had a case. The service can't tell that two accounts are one person,
+  so headquarters has to check that when it gives a role.
 - **Which formula divides the spending?** The one in README.md. Its constants are common choices,
   and haven't been fitted to the chain's own sales.
 
@@ -27,7 +31,7 @@ SPEC.md is silent on these. Each has the answer that the program gives today.
    that day, and have had my time to answer.
 5. Nobody consents for me, and only the panel rules on my appeal.
 6. What was said and decided is never rewritten.
-7. No other owner sees my figures or my case.
+7. No other owner sees my figures or my case, whatever role they've been given.
 
 ## Other rules
 - Dates are days in Japan. A contract includes its first and last days, and a store doesn't trade
@@ -51,6 +55,8 @@ SPEC.md is silent on these. Each has the answer that the program gives today.
 - Nothing is deleted, not even an account. Headquarters can change the role only of someone who
   isn't at headquarters, and the `administrator` from `ADMIN_NAME` can change theirs too. There's
   no password reset, so an owner who is locked out joins again and has their contract corrected.
+- An owner at headquarters can still list people and give roles. So an administrator who names
+  their own account in a contract can appoint someone to correct it.
 - Positions are in Japan, with at most six decimal places. A floor is at most 10,000 m², an amount
   at most a trillion yen, a name 200 characters and a statement 4,000. A store has at most 50
   contracts, a developer 10,000 sites, and each side of a case 50 offers.

@@ -24,15 +24,22 @@ pub fn Role.of_rank(rank: Int) -> Role {
   Role.all.first_where(role => role.rank == rank) else panic("every account has a role's rank")
 }
 
-// Who is asking.
-pub check Viewer { pub readonly id: Text, role: Role }
+// Who is asking. Every role would show an owner their neighbors' figures, and let them act on a
+// site that they have an interest in, so an owner's role gives them nothing.
+pub check Viewer { pub readonly id: Text, role: Role, is_owner: Bool }
 
-pub fn viewer_for(caller: http.SignedIn<Text>) -> Viewer {
-  Viewer { id: caller.id, role: Role.of_rank(caller.role) }
+fn viewer_of(state: State, id: Str, rank: Int) -> Viewer {
+  is_owner =
+    state.stores.count_by(it => it.owner, id) > 0 or state.cases.count_by(it => it.owner, id) > 0
+  Viewer { id, role: Role.of_rank(rank), is_owner }
 }
 
-// Who a change is for, which a handler can't set.
-pub fn writer_for(tx: Tx) -> Viewer { Viewer { id: tx.user_id, role: Role.of_rank(tx.role) } }
+pub fn viewer_for(state: State, caller: http.SignedIn<Text>) -> Viewer {
+  viewer_of(state, caller.id, caller.role)
+}
+
+// Who a change is for, which a handler can't set. `state` is as the change found it.
+pub fn writer_for(state: State, tx: Tx) -> Viewer { viewer_of(state, tx.user_id, tx.role) }
 
 pub type Action = see_map | edit_map | propose | decide | rule
 
@@ -45,13 +52,20 @@ table may(role: Role, action: Action) -> Bool {
 
 pub fn Viewer.may(self, action: Action) -> Bool {
   // The stored rules and the routes both call this, so only these would notice a slip in the table.
-  claim if action is :rule { result == (@role is :panel) }
-  claim if action is :decide | :edit_map { result == (@role is :headquarters | :administrator) }
+  claim if @is_owner or @role is :member { not result }
+  claim if action is :rule and not @is_owner { result == (@role is :panel) }
+  claim if action is :decide | :edit_map and not @is_owner {
+    result == (@role is :headquarters | :administrator)
+  }
 
-  may(@role, action)
+  may(@role, action) and not @is_owner
 }
 
 pub fn Viewer.permit(self, action: Action) {
+  if @is_owner and @role is not :member {
+    fail error.forbidden("a store's owner can't act for the chain or the panel", code: "is_owner")
+  }
+
   if not @may(action) {
     fail error.forbidden("your role doesn't allow that", code: "not_allowed")
   }
@@ -89,8 +103,8 @@ pub fn Viewer.party_to(self, case: Case, site: Site) -> Party? {
 
 // Anyone who has no part in the case gets 404.
 pub fn case(state: State, viewer: Viewer, id: Str) -> (Case, Party) {
-  // Someone with no role at the chain gets only a case that names them as its owner.
-  claim if succeeds and viewer.role is :member {
+  // An owner, or someone with no role, gets only a case that names them as its owner.
+  claim if succeeds and (viewer.is_owner or viewer.role is :member) {
     result.0.notice.impact.contract.owner == viewer.id
   }
 

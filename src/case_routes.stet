@@ -41,7 +41,7 @@ data Served is Json { served: List<CaseReply> }
 
 fn serve_notices(caller: SignedIn<Text>, request: Request, id: Str) -> Response {
   database.write(request, caller, (state, tx) => {
-    site = access.site(state, access.writer_for(tx), id)
+    site = access.site(state, access.writer_for(state, tx), id)
     served = review.serve_notices(edit state, edit tx, id, site)
     http.json_of(200, Served {
       served: served.map(((case_id, case)) => reply_of(case_id, case, site)),
@@ -56,7 +56,7 @@ fn list_for_site(
   paging: Paging,
 ) -> Listing<CaseReply> {
   database.read(request, state => {
-    site = access.site(state, access.viewer_for(caller), id)
+    site = access.site(state, access.viewer_for(state, caller), id)
     rows = state.cases.all_with_key(it => it.site, id)
     listing(rows.page(paging.from, paging.limit, (case_id, case) => reply_of(case_id, case, site)))
   })
@@ -74,7 +74,7 @@ fn list_own(caller: SignedIn<Text>, request: Request, paging: Paging) -> Listing
 
 fn show(caller: SignedIn<Text>, id: Str) -> CaseReply {
   state = database.state()
-  (case, _) = access.case(state, access.viewer_for(caller), id)
+  (case, _) = access.case(state, access.viewer_for(state, caller), id)
   reply_of(id, case, state.site_of(case))
 }
 
@@ -82,7 +82,7 @@ data NewEntry is Json { action: format.Flat<Action>, statement: Statement = "" }
 
 fn act(caller: SignedIn<Text>, request: Request, id: Str, new: NewEntry) -> Response {
   database.write(request, caller, (state, tx) => {
-    (found, party) = access.case(state, access.writer_for(tx), id)
+    (found, party) = access.case(state, access.writer_for(state, tx), id)
     site = state.site_of(found)
     site.check_under_review()
     var case = found
@@ -102,7 +102,7 @@ fn act(caller: SignedIn<Text>, request: Request, id: Str, new: NewEntry) -> Resp
 // The appeals that the caller could rule on, oldest case first.
 fn list_appeals(caller: SignedIn<Text>, request: Request, paging: Paging) -> Listing<CaseReply> {
   database.read(request, state => {
-    viewer = access.viewer_for(caller)
+    viewer = access.viewer_for(state, caller)
     viewer.permit(:rule)
     rows = state.cases.all_with_key(it => it.appealed, true)
     listing(rows.page(paging.from, paging.limit, (id, case) => {

@@ -247,13 +247,61 @@ test "nobody rules on their own case or site, or on a site that's withdrawn" {
     _ = act(ann, case, "appeal")
     for person in [ann, dev] {
       _ = hq.put("/people/{id_of(person)}/role", `{"role":"panel"}`)
-      expect person.get("/appeals").int_at("items.size") == 0
     }
+
+    expect ann.get("/appeals").text_at("error") == "is_owner"
+    expect dev.get("/appeals").int_at("items.size") == 0
 
     expect act(ann, case, "uphold").status() == 403 and act(dev, case, "dismiss").status() == 404
     _ = hq.post("{site}/withdraw", "")
     expect judge.get("/appeals").int_at("items.size") == 0
     expect act(judge, case, "uphold").text_at("error") == "review_over"
+  })
+}
+
+test "an owner can't use any role to read or end another owner's case" {
+  role = each("panel", "developer", "headquarters")
+  with_server(() => {
+    Town { hq, dev, ann, judge, store } = set_up_town()
+    (site, bo) = (propose(dev, "Station", 100), appoint(hq, "bo", role))
+    bos_site = if role == "developer" { propose(bo, "Bo's own", 100) } else { site }
+    bos_store = hq.post("/stores", store_json("Next door", contract_json(bo, 10))).text_at("id")
+    expect dev.post("{site}/notices", "").int_at("served.size") == 2
+    case = "/cases/{ann.get("/cases").text_at("items.0.id")}"
+    expect act(ann, case, "appeal").status() == 200
+
+    // Bo's case outlasts his contract, and so does his interest in the site.
+    for contracts in [contract_json(bo, 10), ""] {
+      expect hq.put("/stores/{bos_store}", store_json("Next door", contracts)).status() == 200
+      expect bo.get(case).status() == 404 and act(bo, case, "uphold").status() == 404
+      expect bo.get("/appeals").text_at("error") == "is_owner"
+      expect bo.get(store).status() == 404
+      for part in ["estimate", "cases", "file"] {
+        expect bo.get("{bos_site}/{part}").status() == 404
+      }
+
+      expect bo.post("{site}/decision", `{"verdict":"reject"}`).status() == 403
+    }
+
+    bos_case = "/cases/{bo.get("/cases").text_at("items.0.id")}"
+    expect act(bo, bos_case, "consent").status() == 200
+    expect act(judge, case, "dismiss").status() == 200
+  })
+}
+
+test "a contract suspends its owner's role before any notice, until it's corrected" {
+  with_server(() => {
+    Town { hq, dev, ann, judge, .. } = set_up_town()
+    case = serve_notice(dev, propose(dev, "Station", 25))
+    _ = act(ann, case, "appeal")
+    keyed = judge.with_header("idempotency-key", "ruling")
+    expect act(keyed, case, "dismiss").status() == 200
+
+    id = hq.post("/stores", store_json("Next door", contract_json(judge, 10))).text_at("id")
+    expect judge.get(case).status() == 404
+    expect act(keyed, case, "dismiss").text_at("error") == "already_done"
+    expect hq.put("/stores/{id}", store_json("Next door", "")).status() == 200
+    expect judge.get(case).status() == 200
   })
 }
 

@@ -4,10 +4,10 @@ import json { Json }
 import server/http { Created, Reply, Request, Response, SignedIn }
 import server/saved_state { Tx }
 import server/verbs { Verbs }
-import ./access
+import ./access { Role }
 import ./calendar
 import ./replies { Listing, Paging, WithId, listing, with_id }
-import ./state { database }
+import ./state { State, database }
 import ./territory { Contracts, Neighborhood, Store }
 
 pub fn add_routes(edit router: http.Router<Text>) {
@@ -33,7 +33,7 @@ pub fn add_routes(edit router: http.Router<Text>) {
 
 fn add_neighborhood(caller: SignedIn<Text>, request: Request, new: Neighborhood) -> Response {
   database.write(request, caller, (state, tx) => {
-    access.writer_for(tx).permit(:edit_map)
+    access.writer_for(state, tx).permit(:edit_map)
     id = tx.new_id()
     state.neighborhoods.insert(id, new)
     Created(with_id(id, new)).respond()
@@ -47,7 +47,7 @@ fn correct_neighborhood(
   new: Neighborhood,
 ) -> Response {
   database.write(request, caller, (state, tx) => {
-    access.writer_for(tx).permit(:edit_map)
+    access.writer_for(state, tx).permit(:edit_map)
     if not state.neighborhoods.has(id) { fail error.not_found() }
     state.neighborhoods.put(id, new)
     http.json_of(200, with_id(id, new))
@@ -59,8 +59,8 @@ fn list_neighborhoods(
   request: Request,
   paging: Paging,
 ) -> Listing<WithId<Neighborhood>> {
-  access.viewer_for(caller).permit(:see_map)
   database.read(request, state => {
+    access.viewer_for(state, caller).permit(:see_map)
     listing(
       state.neighborhoods.all().page(paging.from, paging.limit, (id, row) => with_id(id, row))
     )
@@ -78,7 +78,7 @@ fn record_walk(
   walk: MeasuredWalk,
 ) -> Response {
   database.write(request, caller, (state, tx) => {
-    access.writer_for(tx).permit(:edit_map)
+    access.writer_for(state, tx).permit(:edit_map)
     center = error.found(state.neighborhoods.get(id)).center
     position =
       error.found(state.stores.get(shop)?.position else state.sites.get(shop)?.plan.position)
@@ -104,22 +104,32 @@ fn check_store(tx: Tx, store: Store) {
   }
 }
 
+// An owner's role gives them nothing, so they can't get the replies to its writes again either.
+fn save_store(edit state: State, edit tx: Tx, id: Str, store: Store) {
+  check_store(tx, store)
+  for contract in store.contracts {
+    if tx.members.get(contract.owner)?.role != Role.member.rank {
+      tx.withhold_stored_responses(contract.owner)
+    }
+  }
+
+  state.stores.put(id, store)
+}
+
 fn add_store(caller: SignedIn<Text>, request: Request, new: Store) -> Response {
   database.write(request, caller, (state, tx) => {
-    access.writer_for(tx).permit(:edit_map)
-    check_store(tx, new)
+    access.writer_for(state, tx).permit(:edit_map)
     id = tx.new_id()
-    state.stores.insert(id, new)
+    save_store(edit state, edit tx, id, new)
     Created(with_id(id, new)).respond()
   })
 }
 
 fn correct_store(caller: SignedIn<Text>, request: Request, id: Str, new: Store) -> Response {
   database.write(request, caller, (state, tx) => {
-    access.writer_for(tx).permit(:edit_map)
+    access.writer_for(state, tx).permit(:edit_map)
     if not state.stores.has(id) { fail error.not_found() }
-    check_store(tx, new)
-    state.stores.put(id, new)
+    save_store(edit state, edit tx, id, new)
     http.json_of(200, with_id(id, new))
   })
 }
@@ -130,7 +140,7 @@ data Opening is Json { contracts: Contracts = [] }
 // or left out.
 fn open_site(caller: SignedIn<Text>, request: Request, id: Str, opening: Opening) -> Response {
   database.write(request, caller, (state, tx) => {
-    access.writer_for(tx).permit(:edit_map)
+    access.writer_for(state, tx).permit(:edit_map)
     var site = error.found(state.sites.get(id))
     site.move_to(:opened, tx.user_id, tx.now)
     store = Store {
@@ -142,16 +152,15 @@ fn open_site(caller: SignedIn<Text>, request: Request, id: Str, opening: Opening
       contracts: opening.contracts,
     }
 
-    check_store(tx, store)
     state.sites.put(id, site)
-    state.stores.insert(id, store)
+    save_store(edit state, edit tx, id, store)
     Created(with_id(id, store)).respond()
   })
 }
 
 fn list_stores(caller: SignedIn<Text>, request: Request, paging: Paging) -> Listing<WithId<Store>> {
   database.read(request, state => {
-    viewer = access.viewer_for(caller)
+    viewer = access.viewer_for(state, caller)
     listing(
       if viewer.may(:see_map) {
         state.stores.all().page(paging.from, paging.limit, (id, row) => store_for(viewer, id, row))
@@ -164,8 +173,9 @@ fn list_stores(caller: SignedIn<Text>, request: Request, paging: Paging) -> List
 }
 
 fn show_store(caller: SignedIn<Text>, id: Str) -> WithId<Store> {
-  store = error.found(database.state().stores.get(id))
-  error.found(store_for(access.viewer_for(caller), id, store))
+  state = database.state()
+  store = error.found(state.stores.get(id))
+  error.found(store_for(access.viewer_for(state, caller), id, store))
 }
 
 fn store_for(viewer: access.Viewer, id: Str, store: Store) -> WithId<Store>? {

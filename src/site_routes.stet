@@ -25,7 +25,7 @@ pub fn add_routes(edit router: http.Router<Text>) {
 
 fn propose(caller: SignedIn<Text>, request: Request, plan: Plan) -> Response {
   database.write(request, caller, (state, tx) => {
-    access.writer_for(tx).permit(:propose)
+    access.writer_for(state, tx).permit(:propose)
     (id, site) = (tx.new_id(), Site(plan, tx.user_id, tx.now))
     state.sites.insert(id, site)
     Created(with_id(id, site)).respond()
@@ -34,7 +34,7 @@ fn propose(caller: SignedIn<Text>, request: Request, plan: Plan) -> Response {
 
 fn list(caller: SignedIn<Text>, request: Request, paging: Paging) -> Listing<WithId<Site>> {
   database.read(request, state => {
-    viewer = access.viewer_for(caller)
+    viewer = access.viewer_for(state, caller)
     listing(
       if viewer.may(:decide) {
         state.sites.all().page(paging.from, paging.limit, (id, site) => with_id(id, site))
@@ -48,13 +48,14 @@ fn list(caller: SignedIn<Text>, request: Request, paging: Paging) -> Listing<Wit
 }
 
 fn show(caller: SignedIn<Text>, id: Str) -> WithId<Site> {
-  with_id(id, access.site(database.state(), access.viewer_for(caller), id))
+  state = database.state()
+  with_id(id, access.site(state, access.viewer_for(state, caller), id))
 }
 
 fn show_estimate(caller: SignedIn<Text>, request: Request, id: Str) -> Estimate {
   day = calendar.day_of(Clock.now())
   database.read(request, state => {
-    site = access.site(state, access.viewer_for(caller), id)
+    site = access.site(state, access.viewer_for(state, caller), id)
     site.check_under_review()
     estimate_of(state, Proposal { id, plan: site.plan, day })
   })
@@ -63,13 +64,13 @@ fn show_estimate(caller: SignedIn<Text>, request: Request, id: Str) -> Estimate 
 fn show_file(caller: SignedIn<Text>, request: Request, id: Str) -> DecisionFile {
   day = calendar.day_of(Clock.now())
   database.read(request, state => {
-    review.file_of(state, id, access.site(state, access.viewer_for(caller), id), day)
+    review.file_of(state, id, access.site(state, access.viewer_for(state, caller), id), day)
   })
 }
 
 fn withdraw(caller: SignedIn<Text>, request: Request, id: Str) -> Response {
   database.write(request, caller, (state, tx) => {
-    var site = access.site(state, access.writer_for(tx), id)
+    var site = access.site(state, access.writer_for(state, tx), id)
     site.move_to(:withdrawn, tx.user_id, tx.now)
     state.sites.put(id, site)
     http.json_of(200, with_id(id, site))
@@ -80,7 +81,7 @@ data NewDecision is Json { verdict: Verdict, statement: Statement = "" }
 
 fn decide(caller: SignedIn<Text>, request: Request, id: Str, new: NewDecision) -> Response {
   database.write(request, caller, (state, tx) => {
-    access.writer_for(tx).permit(:decide)
+    access.writer_for(state, tx).permit(:decide)
     site = review.decide(edit state, tx, id, new.verdict, new.statement)
     http.json_of(200, with_id(id, site))
   })

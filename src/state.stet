@@ -84,7 +84,7 @@ pub State is saved_state.Stored {
   fn rules(before: State, after: State, edit tx: Tx) {
     // A new table won't compile until it's listed here, so give it a rule.
     State { neighborhoods, stores, walks, sites, cases, decisions } = after
-    writer = access.writer_for(tx)
+    writer = access.writer_for(before, tx)
 
     is_same_map = neighborhoods.all_changes(before.neighborhoods, (_, _, _) => false)
       and stores.all_changes(before.stores, (_, _, _) => false)
