@@ -3,7 +3,7 @@ import json
 import tasks
 import server/access_test { Customer }
 import server/request_search
-import server/scenarios { anonymous, day, move_clock }
+import server/scenarios { TestClient, anonymous, day, move_clock }
 import server/two_worlds
 import ./scenes {
   Town, approve, act, act_with_yen, appoint, contract_json, id_of, log_in, propose, serve_notice,
@@ -596,13 +596,90 @@ test "no sequence of requests breaks a rule" (seed: request_search.Seed) {
   request_search.run(with_server, seed, set_up_customer)
 }
 
+// ## Secrets
+
+// Bo owns the store next to Ann's, and sits on the panel.
+fn set_up_neighbor(hq: TestClient) -> TestClient {
+  bo = appoint(hq, "bo", "panel")
+  expect hq.post("/stores", store_json("Next door", contract_json(bo, 10))).status() == 201
+  bo
+}
+
+// Serves notice of one site on both of them, and returns the path of Ann's case.
+fn serve_both(dev: TestClient, ann: TestClient) -> Text {
+  expect dev.post("{propose(dev, "Station", 100)}/notices", "").int_at("served.size") == 2
+  "/cases/{ann.get("/cases").text_at("items.0.id")}"
+}
+
 test "another owner can't tell that Ann has appealed" {
   two_worlds.run(with_server, worlds => {
     Town { hq, dev, ann, .. } = set_up_town()
-    bo = sign_up("bo")
-    _ = hq.post("/stores", store_json("Next door", contract_json(bo, 10)))
+    (bo, cy) = (set_up_neighbor(hq), sign_up("cy"))
+    _ = hq.post("/stores", store_json("Across the road", contract_json(cy, 10)))
     served = dev.post("{propose(dev, "Station", 100)}/notices", "")
     case = "/cases/{served.text_at("served.0.id")}"
-    _ = worlds.secretly(owner: ann, outsiders: [bo, anonymous()], () => act(ann, case, "appeal"))
+    _ = worlds.secretly(
+      owner: ann,
+      outsiders: [bo, cy, anonymous()],
+      () => act(ann, case, "appeal"),
+    )
+  })
+}
+
+test "another owner can't tell Ann's threshold, even by whether it got her a notice" {
+  two_worlds.run(with_server, worlds => {
+    Town { hq, dev, ann, store, .. } = set_up_town()
+    (bo, site) = (set_up_neighbor(hq), propose(dev, "Station", 100))
+    (low, high) = (contract_json(ann, 5), contract_json(ann, 50))
+    _ = worlds.secretly_either(
+      owner: ann,
+      outsiders: [bo],
+      () => hq.put(store, store_json("Corner", low)),
+      () => hq.put(store, store_json("Corner", high)),
+    )
+    expect dev.post("{site}/notices", "").status() == 200
+    expect bo.get("/cases").int_at("items.size") == 1
+  })
+}
+
+test "another owner can't tell what Ann has asked for or been offered" {
+  is_counteroffer = each(false, true)
+  two_worlds.run(with_server, worlds => {
+    Town { hq, dev, ann, .. } = set_up_town()
+    bo = set_up_neighbor(hq)
+    case = serve_both(dev, ann)
+    expect act_with_yen(ann, case, "offer", 900).status() == 200
+    side = if is_counteroffer { dev } else { ann }
+    _ = worlds.secretly_either(
+      owner: ann,
+      outsiders: [bo],
+      () => act_with_yen(side, case, "offer", 800),
+      () => act_with_yen(side, case, "offer", 700),
+    )
+
+    // A right guess at the amount has to be refused as a wrong one is.
+    _ = act_with_yen(bo, case, "accept", 800)
+  })
+}
+
+test "another owner can't tell Ann's compensation, even once the site is approved" {
+  two_worlds.run(with_server, worlds => {
+    Town { hq, dev, ann, judge, .. } = set_up_town()
+    bo = set_up_neighbor(hq)
+    case = serve_both(dev, ann)
+    expect act_with_yen(ann, case, "offer", 900).status() == 200
+    _ = worlds.secretly_either(
+      owner: ann,
+      outsiders: [bo],
+      () => act_with_yen(dev, case, "accept", 900),
+      () => {
+        _ = act(dev, case, "refer")
+        act_with_yen(judge, case, "award", 500)
+      },
+    )
+
+    own = bo.get("/cases")
+    expect act(bo, "/cases/{own.text_at("items.0.id")}", "consent").status() == 200
+    expect approve(hq, "/sites/{own.text_at("items.0.site.id")}").status() == 200
   })
 }

@@ -18,10 +18,14 @@ pub fn serve_notices(edit state: State, edit tx: Tx, id: Str, site: Site) -> Lis
   site.check_under_review()
   estimate = estimate_of(state, Proposal { id, plan: site.plan, day: calendar.day_of(tx.now) })
   earlier = state.cases_of(id)
+
+  // Ids from `new_id` count up, so one for each case would tell an owner how many of their
+  // neighbors had passed their thresholds.
+  round = tx.new_id()
   var served = List<(Text, Case)>()
   for impact in estimate.impacts {
     if not cases.needs_notice(impact, earlier) { continue }
-    (case_id, case) = (tx.new_id(), Case(id, impact, tx.user_id, tx.now))
+    (case_id, case) = ("{round}-{impact.store.id}", Case(id, impact, tx.user_id, tx.now))
     state.cases.insert(case_id, case)
     served.push((case_id, case))
   }
