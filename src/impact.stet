@@ -37,6 +37,19 @@ pub fn assess(store: Neighbor, contract: Contract, markets: [Frozen<Divided>]) -
     + result.losses.to_this_site_yen
   claim result.losses.combined_yen == losses_together
   claim losses_together == result.sales.baseline_yen - result.sales.after_yen
+  claim result.store == store and result.contract == contract
+  claim result.losses.to_approved_sites_yen == result.sales.today_yen - result.sales.before_yen
+  claim result.losses.to_this_site_yen == result.sales.before_yen - result.sales.after_yen
+
+  // The percentage is that loss as a share of the baseline, rounded up to a hundredth.
+  spec hundredths = result.losses.combined_percent.units
+  spec baseline_yen = result.sales.baseline_yen
+  claim if baseline_yen > 0 {
+    (hundredths - 1) * baseline_yen < losses_together * 10_000 <= hundredths * baseline_yen
+  } else {
+    hundredths == 0
+  }
+
   claim result.sales.baseline_yen
     == sales_in(markets, store.id, :baseline(store.id, contract.starts_on))
   claim result.sales.today_yen == sales_in(markets, store.id, :today)
@@ -69,6 +82,7 @@ pub fn assess(store: Neighbor, contract: Contract, markets: [Frozen<Divided>]) -
 
 fn sales_in(markets: [Frozen<Divided>], store: Str, scenario: Scenario) -> Int {
   claim result >= 0
+  claim result == markets.sum(divided => divided.takings(store, scenario))
 
   markets.sum(divided => divided.takings(store, scenario))
 }

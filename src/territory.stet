@@ -55,5 +55,13 @@ pub fn Store.is_open_on(self, day: Date) -> Bool {
 }
 
 pub fn Store.contract_on(self, day: Date) -> Contract? {
+  claim every contract in @contracts {
+    if contract.starts_on <= day <= contract.ends_on { result == contract }
+  }
+
+  claim if result is some(found) {
+    @contracts.has(found) and found.starts_on <= day <= found.ends_on
+  }
+
   @contracts.first_where(contract => contract.starts_on <= day <= contract.ends_on)
 }

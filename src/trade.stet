@@ -37,6 +37,9 @@ pub fn Shop.trades_in(self, scenario: Scenario) -> Bool {
     result == (@standing is :rival or (@standing is :opened(day) and (day < since or @id == own)))
   }
 
+  // Approved sites count before this one opens, and neither is there today.
+  claim if scenario is :today { result == (@standing is :rival | :opened(_)) }
+  claim if scenario is :before { result == (@standing is not :proposed) }
   claim if scenario is :after { result }
 
   match @standing {
@@ -49,6 +52,12 @@ pub fn Shop.trades_in(self, scenario: Scenario) -> Bool {
 
 fn Shop.pull(self, scenario: Scenario) -> Int {
   claim if @trades_in(scenario) { result > 0 } else { result == 0 }
+
+  // It's README.md's formula, rounded down.
+  spec walk_squared = max(@walk_m, 50) * max(@walk_m, 50)
+  claim if @trades_in(scenario) {
+    result * walk_squared <= @floor_m2 * 1_000_000_000_000 < (result + 1) * walk_squared
+  }
 
   if not @trades_in(scenario) { return 0 }
   walk = max(@walk_m, shortest_walk_m)
