@@ -13,3 +13,11 @@ test "the cells around a place reach 1,100 m, even where they're narrowest" {
   expect corner.meters_to(south) > 1_100 and corner.meters_to(west) > 1_100
   expect corner.cells_around().has(south.cell()) and corner.cells_around().has(west.cell())
 }
+
+// The proof of `meters_to` leaves the cosine's range to a check, which must never fail.
+test "a degree east has the right length at both ends of Japan" {
+  (latitude, meters) =
+    each((Degrees.units(20_000_000), 104_489), (Degrees.units(46_000_000), 77_243))
+  expect Position { latitude, longitude: 140.0 }.meters_to(Position { latitude, longitude: 141.0 })
+    == meters
+}
