@@ -119,7 +119,7 @@ fn save_store(edit state: State, edit tx: Tx, id: Str, store: Store) {
 fn add_store(caller: SignedIn<Text>, request: Request, new: Store) -> Response {
   database.write(request, caller, (state, tx) => {
     access.writer_for(state, tx).permit(:edit_map)
-    id = tx.new_id()
+    id = state.new_shop_id(edit tx)
     save_store(edit state, edit tx, id, new)
     Created(with_id(id, new)).respond()
   })

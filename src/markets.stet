@@ -11,6 +11,8 @@ const detour_percent = 130
 // Returns none if it's too far to walk. No walk is shorter than the straight line, so whatever is
 // in reach is in the cells around.
 fn walk_between(state: State, center: Position, shop: Position) -> Walk? {
+  claim if result is not none { center.is_next_to(shop) }
+
   straight = center.meters_to(shop)
   if straight > trade.longest_walk_m { return none }
   Walk.of(state.walks.get(center.route_to(shop)) else (straight * detour_percent).ceil_div(100))
@@ -18,9 +20,30 @@ fn walk_between(state: State, center: Position, shop: Position) -> Walk? {
 
 // The neighborhoods whose people can walk to a shop at this position, in the order of their ids.
 pub fn neighborhoods_served(state: State, position: Position) -> List<Text> {
+  claim every id: Text { result.has(id) == is_served(state, id, position) }
+  claim result.all_distinct(id => id)
+
   var ids = List<Text>()
-  for cell in position.cells_around() {
+  cells = position.cells_around()
+  for at, cell in cells {
+    invariant ids.all_distinct(id => id)
+    invariant every id: Text {
+      ids.has(id)
+        == (is_served(state, id, position)
+          and state.neighborhoods.row(id) is some(row)
+          and cells[..at].has(row.center.cell()))
+    }
+
     for row in state.neighborhoods.all_with_key(it => it.cell, cell) {
+      invariant ids.all_distinct(id => id)
+      invariant every id: Text {
+        ids.has(id)
+          == (is_served(state, id, position)
+            and state.neighborhoods.row(id) is some(found)
+            and cells[..=at].has(found.center.cell())
+            and not _rest.rows_left().has(id))
+      }
+
       if walk_between(state, row.value().center, position) is not none { ids.push(row.key()) }
     }
   }
@@ -28,31 +51,142 @@ pub fn neighborhoods_served(state: State, position: Position) -> List<Text> {
   ids.sorted()
 }
 
+pub spec fn is_served(state: State, neighborhood: Str, shop: Position) -> Bool {
+  state.neighborhoods.row(neighborhood) is some(row)
+    and walk_between(state, row.center, shop) is not none
+}
+
 // The site under review, and the day that it's judged on.
 pub data Proposal { id: Text, plan: Plan, day: Date }
 
 // Shops are in the order of their ids, so that a tie for an odd yen always goes the same way.
 pub fn market_of(state: State, id: Str, proposal: Proposal) -> Market {
+  claim is_market_of(state, id, proposal, result)
+  claim if state.keeps_shops_apart() and state.sites.row(proposal.id)?.status == :under_review {
+    result.shops.all_distinct(shop => shop.id)
+  }
+
   neighborhood = state.neighborhoods.get(id) else panic("neighborhoods are never removed")
   center = neighborhood.center
-  var shops = List<Shop>()
+  var shops = stores_in_reach(state, center, proposal.day) + sites_in_reach(state, center)
   add_if_in_reach(edit shops, state, center, proposal.id, proposal.plan, :proposed)
-  for cell in center.cells_around() {
-    for row in state.stores.all_with_key(it => it.cell, cell) {
-      store = row.value()
-      if not store.is_open_on(proposal.day) { continue }
-      plan = Plan { name: store.name, position: store.position, floor_m2: store.floor_m2 }
-      standing: Standing = if store.operator is :chain { :opened(store.opened_on) } else { :rival }
-      add_if_in_reach(edit shops, state, center, row.key(), plan, standing)
-    }
-
-    for row in state.sites.all_with_key(it => it.approved_in, cell) {
-      add_if_in_reach(edit shops, state, center, row.key(), row.value().plan, :approved)
-    }
+  prove shops.all_distinct(shop => shop)
+  prove every shop: Shop {
+    shops.has(shop) == is_available(state, center, proposal, shop)
   }
 
   shops.sort_by(shop => shop.id[..])
   Market { id, name: neighborhood.name, spending_yen: neighborhood.spending_yen, shops }
+}
+
+// The market has that neighborhood's spending, and each shop that's available to it, once.
+pub spec fn is_market_of(state: State, id: Str, proposal: Proposal, market: Market) -> Bool {
+  neighborhood = state.neighborhoods.row(id) else return false
+  market.id == id
+    and market.spending_yen == neighborhood.spending_yen
+    and market.shops.all_distinct(shop => shop)
+    and every shop: Shop {
+      market.shops.has(shop) == is_available(state, neighborhood.center, proposal, shop)
+    }
+}
+
+spec fn is_available(state: State, center: Position, proposal: Proposal, shop: Shop) -> Bool {
+  is_open_store(state, center, proposal.day, shop)
+    or is_approved_site(state, center, shop)
+    or (shop.id == proposal.id
+      and shop.standing == :proposed
+      and is_built_to(state, center, proposal.plan, shop))
+}
+
+spec fn is_open_store(state: State, center: Position, day: Date, shop: Shop) -> Bool {
+  store = state.stores.row(shop.id) else return false
+  store.opened_on <= day
+    and (store.closed_on is none or (store.closed_on is some(closed_on) and day < closed_on))
+    and shop.standing == (if store.operator is :rival { :rival } else { :opened(store.opened_on) })
+    and shop.name == store.name
+    and shop.floor_m2 == store.floor_m2
+    and walk_between(state, center, store.position) == shop.walk_m
+}
+
+spec fn is_approved_site(state: State, center: Position, shop: Shop) -> Bool {
+  site = state.sites.row(shop.id) else return false
+  site.status == :approved
+    and shop.standing == :approved
+    and is_built_to(state, center, site.plan, shop)
+}
+
+spec fn is_built_to(state: State, center: Position, plan: Plan, shop: Shop) -> Bool {
+  shop.name == plan.name
+    and shop.floor_m2 == plan.floor_m2
+    and walk_between(state, center, plan.position) == shop.walk_m
+}
+
+fn stores_in_reach(state: State, center: Position, day: Date) -> List<Shop> {
+  claim every shop: Shop { result.has(shop) == is_open_store(state, center, day, shop) }
+  claim result.all_distinct(shop => shop)
+
+  var shops = List<Shop>()
+  cells = center.cells_around()
+  for at, cell in cells {
+    invariant shops.all_distinct(shop => shop)
+    invariant every shop: Shop {
+      shops.has(shop)
+        == (is_open_store(state, center, day, shop)
+          and state.stores.row(shop.id) is some(store)
+          and cells[..at].has(store.position.cell()))
+    }
+
+    for row in state.stores.all_with_key(it => it.cell, cell) {
+      invariant shops.all_distinct(shop => shop)
+      invariant every shop: Shop {
+        shops.has(shop)
+          == (is_open_store(state, center, day, shop)
+            and state.stores.row(shop.id) is some(found)
+            and cells[..=at].has(found.position.cell())
+            and not _rest.rows_left().has(shop.id))
+      }
+
+      store = row.value()
+      if not store.is_open_on(day) { continue }
+      plan = Plan { name: store.name, position: store.position, floor_m2: store.floor_m2 }
+      standing: Standing = if store.operator is :chain { :opened(store.opened_on) } else { :rival }
+      add_if_in_reach(edit shops, state, center, row.key(), plan, standing)
+    }
+  }
+
+  shops
+}
+
+fn sites_in_reach(state: State, center: Position) -> List<Shop> {
+  claim every shop: Shop { result.has(shop) == is_approved_site(state, center, shop) }
+  claim result.all_distinct(shop => shop)
+
+  var shops = List<Shop>()
+  cells = center.cells_around()
+  for at, cell in cells {
+    invariant shops.all_distinct(shop => shop)
+    invariant every shop: Shop {
+      shops.has(shop)
+        == (is_approved_site(state, center, shop)
+          and state.sites.row(shop.id) is some(site)
+          and cells[..at].has(site.plan.position.cell()))
+    }
+
+    for row in state.sites.all_with_key(it => it.approved_in, cell) {
+      invariant shops.all_distinct(shop => shop)
+      invariant every shop: Shop {
+        shops.has(shop)
+          == (is_approved_site(state, center, shop)
+            and state.sites.row(shop.id) is some(site)
+            and cells[..=at].has(site.plan.position.cell())
+            and not _rest.rows_left().has(shop.id))
+      }
+
+      add_if_in_reach(edit shops, state, center, row.key(), row.value().plan, :approved)
+    }
+  }
+
+  shops
 }
 
 fn add_if_in_reach(

@@ -26,7 +26,7 @@ pub fn add_routes(edit router: http.Router<Text>) {
 fn propose(caller: SignedIn<Text>, request: Request, plan: Plan) -> Response {
   database.write(request, caller, (state, tx) => {
     access.writer_for(state, tx).permit(:propose)
-    (id, site) = (tx.new_id(), Site(plan, tx.user_id, tx.now))
+    (id, site) = (state.new_shop_id(edit tx), Site(plan, tx.user_id, tx.now))
     state.sites.insert(id, site)
     Created(with_id(id, site)).respond()
   })

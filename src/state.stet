@@ -18,6 +18,14 @@ pub data StoreIndexes { cell: store.Index<Cell>, owner: store.Index<Text> }
 
 pub StoreIndexes is store.Indexes<Text, Store> {
   fn add_keys(edit self, _id: Text, row: Store) {
+    claim every cell: Cell {
+      @cell.has(cell) == ((old @cell).has(cell) or cell == row.position.cell())
+    }
+
+    claim every owner: Text {
+      @owner.has(owner) == ((old @owner).has(owner) or row.contracts.any(it => it.owner == owner))
+    }
+
     @cell.add(row.position.cell())
     for contract in row.contracts { @owner.add(contract.owner) }
   }
@@ -66,6 +74,18 @@ pub const database = saved_state.Database<State>.new()
 
 pub fn State.site_of(self, case: Case) -> Site {
   @sites.get(case.site) else panic("sites are never removed")
+}
+
+// Stores and sites share their ids, since a site keeps its own when it opens.
+pub fn State.new_shop_id(self, edit tx: Tx) -> Text {
+  id = tx.new_id()
+  if @stores.has(id) or @sites.has(id) { panic("no id is given out twice") }
+  id
+}
+
+fn State.is_one_shop(self, id: Str) -> Bool {
+  site = @sites.get(id) else return true
+  @stores.has(id) == (site.status == :opened)
 }
 
 pub fn State.cases_of(self, site: Str) -> List<Case> {
@@ -167,6 +187,10 @@ pub State is saved_state.Stored {
       tx.keeps_rule("only headquarters decides, and its decision is kept", decided_on_record)
     proved require kept_decided_on_record
 
+    counted_once = stores.all_changes(before.stores, (id, _, _) => after.is_one_shop(id))
+      and sites.all_changes(before.sites, (id, _, _) => after.is_one_shop(id))
+    tx.guard_rule("a site is a store just when it has opened", counted_once)
+
     site_count = sites.count_by(it => it.developer, tx.user_id)
     within_quota =
       site_count <= 10_000 or site_count <= before.sites.count_by(it => it.developer, tx.user_id)
@@ -178,6 +202,7 @@ pub State is saved_state.Stored {
 
     if not tx.skips_proof {
       proved require if before.respects_objections() { after.respects_objections() }
+      proved require if before.keeps_shops_apart() { counted_once and after.keeps_shops_apart() }
     }
   }
 }
@@ -196,4 +221,14 @@ spec fn State.respects_objections(self) -> Bool {
   }
 }
 
-pub proof fn new_state_respects_objections() { claim State {}.respects_objections() }
+// A site is a store just when it has opened, so no estimate counts it twice or leaves it out.
+pub spec fn State.keeps_shops_apart(self) -> Bool {
+  every id: Text {
+    if @sites.row(id) is some(site) { (@stores.row(id) is not none) == (site.status == :opened) }
+  }
+}
+
+pub proof fn new_state_is_valid() {
+  claim State {}.respects_objections()
+  claim State {}.keeps_shops_apart()
+}

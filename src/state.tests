@@ -22,16 +22,15 @@ fn add_neighborhood(edit state: State) {
   state.neighborhoods.put("n", Neighborhood { name: "Honcho", center: here, spending_yen: 1 })
 }
 
-fn add_store(edit state: State) {
-  opened_on = time.date(Moment.epoch())
-  state.stores.put("s", Store {
-    name: "Corner",
-    position: here,
-    floor_m2: 1,
-    operator: :rival,
-    opened_on,
-  })
+const a_store = Store {
+  name: "Corner",
+  position: here,
+  floor_m2: 1,
+  operator: :rival,
+  opened_on: time.date(Moment.epoch()),
 }
+
+fn add_store(edit state: State) { state.stores.put("s", a_store) }
 
 fn add_walk(edit state: State) { state.walks.put(here.route_to(here), 10) }
 
@@ -188,4 +187,19 @@ test "only headquarters decides, and its decision is kept" {
   var approved = with_site()
   approve(edit approved)
   expect broken_rule(approved, "hq", :headquarters, state => state.decisions.remove("site")) == rule
+}
+
+test "a site is a store just when it has opened" {
+  rule = "a site is a store just when it has opened"
+  var approved = with_site()
+  approve(edit approved)
+  opened = moved(moved(new_site, :approved), :opened)
+  expect broken_rule(approved, "hq", :headquarters, state => state.sites.put("site", opened))
+    == rule
+  expect broken_rule(approved, "hq", :headquarters, state => state.stores.put("site", a_store))
+    == rule
+  expect broken_rule(approved, "hq", :headquarters, state => {
+    state.sites.put("site", opened)
+    state.stores.put("site", a_store)
+  }) == ""
 }
