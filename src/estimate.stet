@@ -4,7 +4,7 @@ import time { Date }
 import ./impact { Impact, Neighbor }
 import ./markets { Proposal }
 import ./state { State }
-import ./trade { Divided, Division }
+import ./trade { Divided, Division, Scenario, share_of }
 
 // `neighborhoods` are those in the site's reach, and `impacts` has each franchised store that
 // serves one of them.
@@ -18,36 +18,195 @@ pub data Estimate is Json {
 pub fn estimate_of(state: State, proposal: Proposal) -> Estimate {
   claim result.as_of == proposal.day
 
+  // It divides each neighborhood in the site's reach, once, and no others.
+  spec in_reach = markets.neighborhoods_served(state, proposal.plan.position)
+  claim result.neighborhoods.size == in_reach.size
+  claim every at, division in result.neighborhoods {
+    division == markets.market_of(state, in_reach[at], proposal).division()
+  }
+
+  // No yen of a neighborhood's stored spending is lost or made up.
+  claim every division in result.neighborhoods {
+    state.neighborhoods.row(division.id)?.spending_yen == division.spending_yen
+      and division.shares.sum(share => share.after_yen) == division.spending_yen
+      and division.shares.sum(share => share.before_yen) + division.unserved_before_yen
+        == division.spending_yen
+  }
+
+  // No open store that shares a neighborhood with the site is overlooked.
+  claim every id: Text {
+    if is_affected(state, proposal, id) { has_share(result.neighborhoods, id) }
+  }
+
+  // It assesses each store that has a share in one of those and a contract in force, once.
+  claim every id: Text {
+    result.impacts.any(impact => impact.store.id == id)
+      == (has_share(result.neighborhoods, id) and has_contract(state, id, proposal.day))
+  }
+
+  claim result.impacts.all_distinct(impact => impact.store.id)
+  claim every impact in result.impacts { is_assessed(state, proposal, impact) }
+
   served = markets.neighborhoods_served(state, proposal.plan.position)
   neighborhoods = served.map(id => markets.market_of(state, id, proposal).division())
+  prove every at, neighborhood in served {
+    every store: Text {
+      if markets.is_open_to(state, neighborhood, store, proposal.day) {
+        neighborhoods[at].shares.any(share => share.id == store)
+      }
+    }
+  }
+
   site_sales_yen = neighborhoods.sum(division => {
     division.shares.sum(share => if share.id == proposal.id { share.after_yen } else { 0 })
   })
 
-  shops = Set.of(neighborhoods.flat_map(division => division.shares.map(share => share.id)))
-  impacts = impacts_on(state, shops.keys().sorted(), proposal)
+  impacts = impacts_on(state, shops_in(neighborhoods), proposal)
   Estimate { as_of: proposal.day, site_sales_yen, neighborhoods, impacts }
+}
+
+spec fn has_share(divisions: [Division], shop: Str) -> Bool {
+  any division in divisions {
+    any share in division.shares { share.id == shop }
+  }
+}
+
+spec fn is_affected(state: State, proposal: Proposal, store: Str) -> Bool {
+  any neighborhood: Text {
+    markets.is_served(state, neighborhood, proposal.plan.position)
+      and markets.is_open_to(state, neighborhood, store, proposal.day)
+  }
+}
+
+spec fn has_contract(state: State, id: Str, day: Date) -> Bool {
+  state.stores.row(id) is some(store) and store.contract_on(day) is not none
+}
+
+// The impact is under the contract in force, and each of its figures for sales is the sum over all
+// of the store's neighborhoods.
+spec fn is_assessed(state: State, proposal: Proposal, impact: Impact) -> Bool {
+  opaque
+  id = impact.store.id
+  store = state.stores.row(id) else return false
+  served = markets.neighborhoods_served(state, store.position)
+  baseline: Scenario = :baseline(id, impact.contract.starts_on)
+  store.contract_on(proposal.day) == impact.contract
+    and impact.sales.baseline_yen == sales_of(state, proposal, served, id, baseline)
+    and impact.sales.today_yen == sales_of(state, proposal, served, id, :today)
+    and impact.sales.before_yen == sales_of(state, proposal, served, id, :before)
+    and impact.sales.after_yen == sales_of(state, proposal, served, id, :after)
+    and impact.follows_from_sales()
+}
+
+spec fn sales_of(
+  state: State,
+  proposal: Proposal,
+  served: [Text],
+  store: Str,
+  scenario: Scenario,
+) -> Int {
+  served.sum(id => share_of(markets.market_of(state, id, proposal), store, scenario))
+}
+
+// Each shop that has a share in one of these, once, in the order of their ids.
+fn shops_in(divisions: [Division]) -> List<Text> {
+  claim every id: Text { result.has(id) == has_share(divisions, id) }
+  claim result.all_distinct(id => id)
+
+  var shops = Set<Text>()
+  for at, division in divisions {
+    invariant every id: Text { shops.has(id) == has_share(divisions[..at], id) }
+
+    for done, share in division.shares {
+      invariant every id: Text {
+        shops.has(id)
+          == (has_share(divisions[..at], id) or division.shares[..done].any(it => it.id == id))
+      }
+
+      shops.add(share.id)
+    }
+  }
+
+  shops.keys().sorted()
 }
 
 // Leaves out the shops that have no contract in force: sites, rivals, and stores that the chain
 // runs.
 fn impacts_on(state: State, shops: [Text], proposal: Proposal) -> List<Impact> {
+  proved require shops.all_distinct(id => id)
+  claim every id: Text {
+    result.any(impact => impact.store.id == id)
+      == (shops.has(id) and has_contract(state, id, proposal.day))
+  }
+
+  claim result.all_distinct(impact => impact.store.id)
+  claim every impact in result { is_assessed(state, proposal, impact) }
+
   var known = Map<Text, Frozen<Divided>>(), impacts = List<Impact>()
-  for id in shops {
-    store = state.stores.get(id) else continue
-    contract = store.contract_on(proposal.day) else continue
-    var served = List<Frozen<Divided>>()
-    for neighborhood in markets.neighborhoods_served(state, store.position) {
-      served.push(
-        known.get_or_insert_by(
-          neighborhood,
-          () => Frozen.of(Divided(markets.market_of(state, neighborhood, proposal))),
-        )
-      )
+  for at, id in shops {
+    invariant is_current(state, proposal, known)
+    invariant every shop: Text {
+      impacts.any(impact => impact.store.id == shop)
+        == (shops[..at].has(shop) and has_contract(state, shop, proposal.day))
     }
 
-    impacts.push(impact.assess(Neighbor { id, name: store.name }, contract, served))
+    invariant impacts.all_distinct(impact => impact.store.id)
+    invariant every impact in impacts { is_assessed(state, proposal, impact) }
+
+    if impact_on(state, id, proposal, edit known) is some(impact) { impacts.push(impact) }
   }
 
   impacts
+}
+
+fn impact_on(
+  state: State,
+  id: Str,
+  proposal: Proposal,
+  edit known: Map<Text, Frozen<Divided>>,
+) -> Impact? {
+  proved require is_current(state, proposal, known)
+  claim is_current(state, proposal, known)
+  claim (result is not none) == has_contract(state, id, proposal.day)
+  claim if result is some(found) { found.store.id == id and is_assessed(state, proposal, found) }
+
+  store = try state.stores.get(id)
+  contract = try store.contract_on(proposal.day)
+  ids = markets.neighborhoods_served(state, store.position)
+  served = divide_all(state, ids, proposal, edit known)
+  found = impact.assess(Neighbor { id, name: store.name }, contract, served)
+  prove every scenario: Scenario {
+    served.sum(divided => share_of(divided.market, id, scenario))
+      == sales_of(state, proposal, ids, id, scenario)
+  }
+
+  found
+}
+
+// Returns these neighborhoods' markets. `known` has those that were divided for earlier stores.
+fn divide_all(
+  state: State,
+  ids: [Text],
+  proposal: Proposal,
+  edit known: Map<Text, Frozen<Divided>>,
+) -> List<Frozen<Divided>> {
+  proved require is_current(state, proposal, known)
+  claim is_current(state, proposal, known)
+  claim result.size == ids.size
+  claim every at, divided in result {
+    divided.market == markets.market_of(state, ids[at], proposal)
+  }
+
+  var served = List<Frozen<Divided>>()
+  for id in ids {
+    served.push(
+      known.get_or_insert_by(id, () => Frozen.of(Divided(markets.market_of(state, id, proposal))))
+    )
+  }
+
+  served
+}
+
+spec fn is_current(state: State, proposal: Proposal, known: Map<Text, Frozen<Divided>>) -> Bool {
+  every id, divided in known { divided.market == markets.market_of(state, id, proposal) }
 }

@@ -1,7 +1,7 @@
 // What a site would cost one franchised store, and whether that gives its owner a say.
 import json { Json }
 import ./territory { Contract, Percent }
-import ./trade { Divided, Scenario }
+import ./trade { Divided, Scenario, share_of }
 
 // A store's yearly sales in each of trade's scenarios.
 pub data Sales is Json { baseline_yen: Int, today_yen: Int, before_yen: Int, after_yen: Int }
@@ -28,36 +28,40 @@ pub data Impact is Json {
   is_entitled: Bool,
 }
 
-// `markets` are all the neighborhoods that the store serves, and not just those near the site.
-// Earlier losses are worked out afresh on today's map, so none is counted twice, and the order of
-// the openings doesn't matter.
-pub fn assess(store: Neighbor, contract: Contract, markets: [Frozen<Divided>]) -> Impact {
-  spec losses_together = result.losses.to_recent_openings_yen
-    + result.losses.to_approved_sites_yen
-    + result.losses.to_this_site_yen
-  claim result.losses.combined_yen == losses_together
-  claim losses_together == result.sales.baseline_yen - result.sales.after_yen
-  claim result.store == store and result.contract == contract
-  claim result.losses.to_approved_sites_yen == result.sales.today_yen - result.sales.before_yen
-  claim result.losses.to_this_site_yen == result.sales.before_yen - result.sales.after_yen
-
-  // The percentage is that loss as a share of the baseline, rounded up to a hundredth.
-  spec hundredths = result.losses.combined_percent.units
-  spec baseline_yen = result.sales.baseline_yen
-  claim if baseline_yen > 0 {
-    (hundredths - 1) * baseline_yen < losses_together * 10_000 <= hundredths * baseline_yen
+// The three losses add up to the fall from the baseline, and the percentage is that fall as a share
+// of the baseline, rounded up to a hundredth. The owner is entitled just when this site takes
+// something and the exact fall passes the threshold.
+pub spec fn Impact.follows_from_sales(self) -> Bool {
+  Sales { baseline_yen, today_yen, before_yen, after_yen } = @sales
+  together =
+    @losses.to_recent_openings_yen + @losses.to_approved_sites_yen + @losses.to_this_site_yen
+  hundredths = @losses.combined_percent.units
+  is_rounded_up = if baseline_yen > 0 {
+    (hundredths - 1) * baseline_yen < together * 10_000 <= hundredths * baseline_yen
   } else {
     hundredths == 0
   }
 
+  passes_threshold = together * 10_000 > @contract.threshold_percent.units * baseline_yen
+  @losses.to_approved_sites_yen == today_yen - before_yen
+    and @losses.to_this_site_yen == before_yen - after_yen
+    and together == baseline_yen - after_yen
+    and @losses.combined_yen == together
+    and is_rounded_up
+    and @is_entitled == (after_yen < before_yen and passes_threshold)
+}
+
+// `markets` are all the neighborhoods that the store serves, and not just those near the site.
+// Earlier losses are worked out afresh on today's map, so none is counted twice, and the order of
+// the openings doesn't matter.
+pub fn assess(store: Neighbor, contract: Contract, markets: [Frozen<Divided>]) -> Impact {
+  claim result.store == store and result.contract == contract
   claim result.sales.baseline_yen
     == sales_in(markets, store.id, :baseline(store.id, contract.starts_on))
   claim result.sales.today_yen == sales_in(markets, store.id, :today)
   claim result.sales.before_yen == sales_in(markets, store.id, :before)
   claim result.sales.after_yen == sales_in(markets, store.id, :after)
-  claim result.is_entitled
-    == (result.sales.after_yen < result.sales.before_yen
-      and losses_together * 10_000 > contract.threshold_percent.units * result.sales.baseline_yen)
+  claim result.follows_from_sales()
 
   baseline: Scenario = :baseline(store.id, contract.starts_on)
   sales = Sales {
@@ -82,7 +86,7 @@ pub fn assess(store: Neighbor, contract: Contract, markets: [Frozen<Divided>]) -
 
 fn sales_in(markets: [Frozen<Divided>], store: Str, scenario: Scenario) -> Int {
   claim result >= 0
-  claim result == markets.sum(divided => divided.takings(store, scenario))
+  claim result == markets.sum(divided => share_of(divided.market, store, scenario))
 
   markets.sum(divided => divided.takings(store, scenario))
 }

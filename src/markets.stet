@@ -62,8 +62,17 @@ pub data Proposal { id: Text, plan: Plan, day: Date }
 // Shops are in the order of their ids, so that a tie for an odd yen always goes the same way.
 pub fn market_of(state: State, id: Str, proposal: Proposal) -> Market {
   claim is_market_of(state, id, proposal, result)
+  claim if is_served(state, id, proposal.plan.position) { not result.shops.is_empty() }
+  claim every store: Text {
+    if is_open_to(state, id, store, proposal.day) { result.shops.any(shop => shop.id == store) }
+  } by {
+    store_is_in_market(state, id, proposal, result, store)
+  }
+
   claim if state.keeps_shops_apart() and state.sites.row(proposal.id)?.status == :under_review {
     result.shops.all_distinct(shop => shop.id)
+  } by {
+    ids_are_distinct(state, id, proposal, result)
   }
 
   neighborhood = state.neighborhoods.get(id) else panic("neighborhoods are never removed")
@@ -88,6 +97,13 @@ pub spec fn is_market_of(state: State, id: Str, proposal: Proposal, market: Mark
     and every shop: Shop {
       market.shops.has(shop) == is_available(state, neighborhood.center, proposal, shop)
     }
+}
+
+// Whether the neighborhood's people can shop at this store on that day.
+pub spec fn is_open_to(state: State, neighborhood: Str, store: Str, day: Date) -> Bool {
+  state.stores.row(store) is some(row)
+    and row.is_open_on(day)
+    and is_served(state, neighborhood, row.position)
 }
 
 spec fn is_available(state: State, center: Position, proposal: Proposal, shop: Shop) -> Bool {
@@ -199,4 +215,39 @@ fn add_if_in_reach(
 ) {
   walk_m = walk_between(state, center, plan.position) else return
   shops.push(Shop { id, name: plan.name, floor_m2: plan.floor_m2, walk_m, standing })
+}
+
+proof fn store_is_in_market(
+  state: State,
+  id: Str,
+  proposal: Proposal,
+  market: Market,
+  store_id: Text,
+) {
+  require is_market_of(state, id, proposal, market), is_open_to(state, id, store_id, proposal.day)
+  claim market.shops.any(shop => shop.id == store_id)
+
+  if state.neighborhoods.row(id) is some(neighborhood)
+      and state.stores.row(store_id) is some(store)
+      and walk_between(state, neighborhood.center, store.position) is some(walk_m) {
+    standing: Standing = if store.operator is :rival { :rival } else { :opened(store.opened_on) }
+    shop = Shop { id: store_id, name: store.name, floor_m2: store.floor_m2, walk_m, standing }
+    prove is_open_store(state, neighborhood.center, proposal.day, shop)
+    prove market.shops.has(shop)
+  }
+}
+
+proof fn ids_are_distinct(state: State, id: Str, proposal: Proposal, market: Market) {
+  require is_market_of(state, id, proposal, market), state.keeps_shops_apart()
+  require state.sites.row(proposal.id)?.status == :under_review
+  claim market.shops.all_distinct(shop => shop.id)
+
+  if state.neighborhoods.row(id) is some(neighborhood) {
+    prove every shop in market.shops { is_available(state, neighborhood.center, proposal, shop) }
+    prove every a in market.shops {
+      every b in market.shops {
+        if a.id == b.id { a == b }
+      }
+    }
+  }
 }

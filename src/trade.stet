@@ -89,6 +89,13 @@ pub fn Market.divide(self, scenario: Scenario) -> List<Int> {
   shares.map(share => share.units)
 }
 
+// What one shop takes of a neighborhood's spending.
+pub spec fn share_of(market: Market, shop_id: Str, scenario: Scenario) -> Int {
+  opaque
+  at = market.shops.find_where(shop => shop.id == shop_id) else return 0
+  market.divide(scenario).get(at) else 0
+}
+
 // A market that's been divided in the scenarios that are the same for every store. Hundreds of
 // stores can share one, so this saves most of an estimate's work.
 pub type Divided {
@@ -109,6 +116,7 @@ pub fn Divided.new(take market: Market) -> Divided {
 pub fn Divided.takings(self, shop_id: Str, scenario: Scenario) -> Int {
   claim @market.shops.find_where(shop => shop.id == shop_id) is some(found)
     and result == @market.divide(scenario)[found]
+  claim result == share_of(@market, shop_id, scenario)
 
   at = @market.shops.find_where(shop => shop.id == shop_id)
     else panic("the shop serves this market")
@@ -133,7 +141,8 @@ pub data Division is Json {
 }
 
 pub fn Market.division(self) -> Division {
-  claim result.spending_yen == @spending_yen and result.shares.size == @shops.size
+  claim result.id == @id and result.spending_yen == @spending_yen
+  claim result.shares.size == @shops.size
   claim every at, share in result.shares {
     share.id == @shops[at].id
       and share.before_yen == @divide(:before)[at]
