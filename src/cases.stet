@@ -82,6 +82,11 @@ pub data Entry { by: Text, party: Party, at: Moment, did: Action, statement: Sta
 pub data Case is Json { site: Text, notice: Notice, stage: Stage, history: List<Entry> }
 
 pub fn Case.new(site: Str, impact: Impact, served_by: Str, served_at: Moment) -> Case {
+  claim calendar.days_between(calendar.day_of(served_at), result.notice.answer_by) == 30
+  claim result.site == site and result.notice.impact == impact
+  claim result.notice.served_by == served_by and result.notice.served_at == served_at
+  claim result.stage == :notified and result.history.is_empty()
+
   answer_by = calendar.day_of(served_at).plus_days(days_to_answer)
     else panic("the clock is before the year 9999")
   Case {

@@ -15,6 +15,17 @@ import ./state { State }
 // Opens a case for each entitled owner who hasn't been told of their loss as it now stands, and
 // returns those cases with their ids.
 pub fn serve_notices(edit state: State, edit tx: Tx, id: Str, site: Site) -> List<(Text, Case)> {
+  spec day = calendar.day_of(old tx.now)
+  claim if succeeds {
+    only_adds_notices(
+      old state,
+      state,
+      id,
+      estimate_of(old state, Proposal { id, plan: site.plan, day }),
+      old tx.now,
+    )
+  }
+
   site.check_under_review()
   estimate = estimate_of(state, Proposal { id, plan: site.plan, day: calendar.day_of(tx.now) })
   earlier = state.cases_of(id)
@@ -24,6 +35,9 @@ pub fn serve_notices(edit state: State, edit tx: Tx, id: Str, site: Site) -> Lis
   round = tx.new_id()
   var served = List<(Text, Case)>()
   for impact in estimate.impacts {
+    invariant only_adds_notices(old state, state, id, estimate, old tx.now)
+    invariant tx.now == old tx.now
+
     if not cases.needs_notice(impact, earlier) { continue }
     (case_id, case) = ("{round}-{impact.store.id}", Case(id, impact, tx.user_id, tx.now))
     state.cases.insert(case_id, case)
@@ -31,6 +45,28 @@ pub fn serve_notices(edit state: State, edit tx: Tx, id: Str, site: Site) -> Lis
   }
 
   served
+}
+
+// All that's new is unanswered notices of losses in this estimate, each with 30 days to answer.
+spec fn only_adds_notices(
+  before: State,
+  after: State,
+  site: Str,
+  estimate: Estimate,
+  now: Moment,
+) -> Bool {
+  identical(after, State { ..before, cases: after.cases }) and every id: Text {
+    if before.cases.row(id) is none and after.cases.row(id) is some(case) {
+      case.site == site
+        and case.stage == :notified
+        and case.history.is_empty()
+        and estimate.impacts.has(case.notice.impact)
+        and case.notice.served_at == now
+        and calendar.days_between(calendar.day_of(now), case.notice.answer_by) == 30
+    } else {
+      identical(after.cases.row(id), before.cases.row(id))
+    }
+  }
 }
 
 pub type Verdict = approve | reject

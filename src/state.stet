@@ -2,9 +2,12 @@
 import server/saved_state { Tx }
 import server/store
 import ./access
+import ./calendar
 import ./cases { Case }
 import ./decision { Decision }
+import ./estimate { estimate_of }
 import ./geo { Cell, Route }
+import ./markets { Proposal }
 import ./sites { Site, may_follow }
 import ./territory { Neighborhood, Store }
 
@@ -187,6 +190,32 @@ pub State is saved_state.Stored {
       tx.keeps_rule("only headquarters decides, and its decision is kept", decided_on_record)
     proved require kept_decided_on_record
 
+    today = calendar.day_of(tx.now)
+    time_to_answer = cases.all_changes(before.cases, (_, earlier, later) => {
+      (none, some(new)) = (earlier, later) else return true
+      new.notice.served_at == tx.now
+        and new.notice.answer_by.day_number() == today.day_number() + 30
+    })
+
+    kept_time_to_answer = tx.keeps_rule("a notice gives 30 days to answer", time_to_answer)
+    proved require kept_time_to_answer
+
+    all_had_a_say = sites.all_changes(before.sites, (id, _, later) => {
+      if later?.status != :approved { return true }
+      saved = decisions.get(id) else return false
+
+      // The estimate is of the map as the change found it, so nothing else on that may change.
+      is_same_map
+        and sites.all_changes(before.sites, (other, _, _) => other == id)
+        and not before.decisions.has(id)
+        and saved.estimate.as_of == today
+        and decision.obstacles(saved.estimate, after.cases_of(id)).is_empty()
+    })
+
+    kept_all_had_a_say =
+      tx.keeps_rule("no site is approved until every entitled owner has had a say", all_had_a_say)
+    proved require kept_all_had_a_say
+
     counted_once = stores.all_changes(before.stores, (id, _, _) => after.is_one_shop(id))
       and sites.all_changes(before.sites, (id, _, _) => after.is_one_shop(id))
     tx.guard_rule("a site is a store just when it has opened", counted_once)
@@ -201,6 +230,22 @@ pub State is saved_state.Stored {
     )
 
     if not tx.skips_proof {
+      // Checking these would mean working out the estimate twice, so they're only proved.
+      proved require every id: Text {
+        if before.decisions.row(id) is none and decisions.row(id) is some(saved) {
+          before.sites.row(id) is some(site)
+            and estimate_of(before, Proposal { id, plan: site.plan, day: today }) == saved.estimate
+        }
+      }
+
+      proved require every id: Text {
+        if before.cases.row(id) is none and cases.row(id) is some(case) {
+          before.sites.row(case.site) is some(site)
+            and estimate_of(before, Proposal { id: case.site, plan: site.plan, day: today }).impacts
+              .has(case.notice.impact)
+        }
+      }
+
       proved require if before.respects_objections() { after.respects_objections() }
       proved require if before.keeps_shops_apart() { counted_once and after.keeps_shops_apart() }
     }

@@ -5,7 +5,7 @@ import ./access { Role }
 import ./cases { Entry, Offer, Payment, Stage }
 import ./estimate { Estimate }
 import ./geo { Position }
-import ./samples { anns_case }
+import ./samples { anns_case, date, loss_of }
 import ./sites { Plan, Status }
 
 const here = Position { latitude: 35.0, longitude: 139.0 }
@@ -187,6 +187,44 @@ test "only headquarters decides, and its decision is kept" {
   var approved = with_site()
   approve(edit approved)
   expect broken_rule(approved, "hq", :headquarters, state => state.decisions.remove("site")) == rule
+}
+
+test "a notice gives 30 days to answer" {
+  var hurried = anns_case(), backdated = anns_case()
+  hurried.notice.answer_by = date("1970-01-30")
+  backdated.notice.served_at = Moment.epoch() - 1s
+  bad = each(hurried, backdated)
+  expect broken_rule(with_site(), "dev", :developer, state => state.cases.put("case", bad))
+    == "a notice gives 30 days to answer"
+}
+
+fn approve_on(edit state: State, take estimate: Estimate) {
+  approve(edit state)
+  state.decisions.put("site", Decision { statement: "", estimate })
+}
+
+fn broken_by_approval(before: State, estimate: Estimate) -> Text {
+  broken_rule(before, "hq", :headquarters, state => approve_on(edit state, estimate))
+}
+
+test "no site is approved until every entitled owner has had a say" {
+  rule = "no site is approved until every entitled owner has had a say"
+  consented = with_case(advanced(anns_case(), :consented))
+  as_told = Estimate { ..an_estimate, impacts: [loss_of(10)] }
+  expect broken_by_approval(consented, as_told) == ""
+  expect broken_by_approval(with_site(), as_told) == rule
+  expect broken_by_approval(with_case(anns_case()), as_told) == rule
+  expect broken_by_approval(consented, Estimate { ..as_told, impacts: [loss_of(11)] }) == rule
+  expect broken_by_approval(with_case(anns_case()), Estimate {
+    ..as_told,
+    as_of: date("1970-02-01"),
+  }) == rule
+
+  // The estimate wouldn't count a store or another site that the same change adds.
+  expect broken_rule(with_site(), "hq", :headquarters, state => {
+    approve(edit state)
+    if each(true, false) { add_store(edit state) } else { state.sites.put("other", new_site) }
+  }) == rule
 }
 
 test "a site is a store just when it has opened" {
