@@ -171,6 +171,28 @@ pub State is saved_state.Stored {
     kept_own_say = tx.keeps_rule("only the owner consents, and only the panel rules", own_say)
     proved require kept_own_say
 
+    // This doesn't ask `party_to`, so that it would notice a slip there.
+    by_a_party = cases.all_changes(before.cases, (_, earlier, later) => {
+      (some(_), some(case)) = (earlier, later) else return true
+      site = sites.get(case.site) else return false
+      entry = case.history.last() else return false
+      has_case = before.cases.count_by(it => it.owner, tx.user_id) > 0
+      is_that_party = match entry.party {
+        :owner => case.owner() == tx.user_id
+        :chain => not has_case and (writer.may(:decide) or site.developer == tx.user_id)
+        :panel => not has_case and writer.may(:rule) and site.developer != tx.user_id
+      }
+
+      is_that_party
+        and entry.by == tx.user_id
+        and entry.at == tx.now
+        and (entry.party == :panel) == (case.stage is :dismissed | :awarded(_) | :upheld)
+    })
+
+    kept_by_a_party =
+      tx.keeps_rule("only a party acts on a case, and in their own name", by_a_party)
+    proved require kept_by_a_party
+
     no_open_objection = sites.all_changes(before.sites, (id, _, later) => {
       later?.status != :approved
         or after.cases_of(id).all(case => case.stage is not :appealed | :upheld)

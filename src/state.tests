@@ -2,7 +2,7 @@
 // would notice if a rule were weakened or removed.
 import time
 import ./access { Role }
-import ./cases { Entry, Offer, Payment, Stage }
+import ./cases { Entry, Offer, Party, Payment, Stage }
 import ./estimate { Estimate }
 import ./geo { Position }
 import ./samples { anns_case, date, loss_of }
@@ -113,12 +113,19 @@ test "a case is never removed, and changes only while its site is under review" 
 
 // Ann's case, one entry further on.
 fn advanced(case: Case, stage: Stage) -> Case {
-  entry = Entry { by: "", party: :owner, at: Moment.epoch(), did: :consent, statement: "" }
+  entry = Entry { by: "ann", party: :owner, at: Moment.epoch(), did: :consent, statement: "" }
   Case { ..case, stage, history: case.history + [entry] }
 }
 
 fn broken_by_case(user_id: Str, role: Role, was: Case, new: Case) -> Text {
   broken_rule(with_case(was), user_id, role, state => state.cases.put("case", new))
+}
+
+// The case, with its last entry in this name.
+fn signed(take case: Case, by: Str, party: Party) -> Case {
+  edit entry = case.history[case.history.size - 1]
+  (entry.by, entry.party) = (by, party)
+  case
 }
 
 test "a case keeps its notice and history, and its outcome is final" {
@@ -138,7 +145,8 @@ test "a case keeps its notice and history, and its outcome is final" {
 test "only the owner consents, and only the panel rules" {
   rule = "only the owner consents, and only the panel rules"
   appealed = advanced(anns_case(), :appealed)
-  expect broken_by_case("judge", :panel, appealed, advanced(appealed, :dismissed)) == ""
+  dismissed = signed(advanced(appealed, :dismissed), "judge", :panel)
+  expect broken_by_case("judge", :panel, appealed, dismissed) == ""
   expect broken_by_case("ann", :panel, appealed, advanced(appealed, :upheld)) == rule
   stage: Stage = each(Stage.notified, :consented, :dismissed)
   expect broken_by_case("hq", :headquarters, appealed, advanced(appealed, stage)) == rule
@@ -155,6 +163,35 @@ test "a settlement is for the amount that the other side offered" {
 
   forged = advanced(offered, :negotiating(Offer { by: :owner, yen: 1 }))
   expect broken_by_case("dev", :developer, offered, forged) == rule
+}
+
+test "only a party acts on a case, and in their own name" {
+  rule = "only a party acts on a case, and in their own name"
+  asked = advanced(anns_case(), :negotiating(Offer { by: :owner, yen: 5 }))
+  settled = advanced(asked, :settled(Payment { yen: 5 }))
+  expect broken_by_case("dev", :developer, asked, signed(settled, "dev", :chain)) == ""
+  expect broken_by_case("dev", :developer, asked, signed(settled, "hq", :chain)) == rule
+  expect broken_by_case("dev", :developer, asked, signed(settled, "dev", :owner)) == rule
+  expect broken_by_case("other", :developer, asked, signed(settled, "other", :chain)) == rule
+  expect broken_by_case("judge", :panel, asked, signed(settled, "judge", :panel)) == rule
+
+  var backdated = signed(settled, "dev", :chain)
+  backdated.history[1].at = Moment.epoch() - 1s
+  expect broken_by_case("dev", :developer, asked, backdated) == rule
+
+  appealed = advanced(anns_case(), :appealed)
+  dismissed = signed(advanced(appealed, :dismissed), "dev", :panel)
+  expect broken_by_case("dev", :panel, appealed, dismissed) == rule
+}
+
+test "an owner on the panel can't rule on a neighbor's appeal" {
+  appealed = advanced(anns_case(), :appealed)
+  var state = with_case(appealed), bos_case = anns_case()
+  bos_case.notice.impact.contract.owner = "bo"
+  state.cases.put("bo's", bos_case)
+  upheld = signed(advanced(appealed, :upheld), "bo", :panel)
+  expect broken_rule(state, "bo", :panel, after => after.cases.put("case", upheld))
+    == "only the owner consents, and only the panel rules"
 }
 
 const an_estimate = Estimate {
