@@ -446,6 +446,25 @@ test "the file shows the combined effect and what's in the way, and is kept as i
   })
 }
 
+test "the file adds up what was settled and awarded in each of the site's own cases" {
+  with_server(() => {
+    Town { hq, dev, ann, judge, .. } = set_up_town()
+    (first, second) = (propose(dev, "First", 25), propose(dev, "Second", 25))
+    for (site, yen) in [(first, 7), (second, 900)] {
+      case = serve_notice(dev, site)
+      _ = act_with_yen(ann, case, "offer", yen)
+      _ = act_with_yen(dev, case, "accept", yen)
+    }
+
+    expect approve(hq, first).status() == 200
+    again = serve_notice(dev, second)
+    _ = act(ann, again, "appeal")
+    _ = act_with_yen(judge, again, "award", 50)
+    expect hq.get("{first}/file").int_at("compensation_yen") == 7
+    expect hq.get("{second}/file").int_at("compensation_yen") == 950
+  })
+}
+
 test "an approved site opens once, and counts as a recent opening until the contract is renewed" {
   with_server(() => {
     Town { hq, dev, ann, store, .. } = set_up_town()

@@ -111,6 +111,19 @@ pub data DecisionFile is Json {
 
 // The file follows the map until the site is decided, and then stays as it was.
 pub fn file_of(state: State, id: Str, site: Site, day: Date) -> DecisionFile {
+  // It has the estimate that was saved with the decision, or until then that day's.
+  claim if succeeds {
+    if state.decisions.row(id) is some(saved) {
+      result.estimate == saved.estimate
+    } else {
+      result.estimate == estimate_of(state, Proposal { id, plan: site.plan, day })
+    }
+  }
+
+  claim if succeeds {
+    result.obstacles.is_empty() == everyone_has_had_a_say(result.estimate, state.cases_of(id))
+  }
+
   decided = state.decisions.get(id)
   if decided is none { site.check_under_review() }
   estimate = decided?.estimate else estimate_of(state, Proposal { id, plan: site.plan, day })

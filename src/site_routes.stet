@@ -53,6 +53,17 @@ fn show(caller: SignedIn<Text>, id: Str) -> WithId<Site> {
 }
 
 fn show_estimate(caller: SignedIn<Text>, request: Request, id: Str) -> Estimate {
+  claim if succeeds {
+    any estimate_of(state, proposal) returned estimate {
+      estimate == result
+        and proposal.id == id
+        and state.sites.row(id) is some(site)
+        and site.plan == proposal.plan
+        and site.status == :under_review
+        and any Clock.now() returned now { proposal.day == calendar.day_of(now) }
+    }
+  }
+
   day = calendar.day_of(Clock.now())
   database.read(request, state => {
     site = access.site(state, access.viewer_for(state, caller), id)
@@ -62,6 +73,15 @@ fn show_estimate(caller: SignedIn<Text>, request: Request, id: Str) -> Estimate 
 }
 
 fn show_file(caller: SignedIn<Text>, request: Request, id: Str) -> DecisionFile {
+  claim if succeeds {
+    any review.file_of(state, site_id, site, day) returned file {
+      identical(file, result)
+        and site_id == id
+        and state.sites.row(id) == site
+        and any Clock.now() returned now { day == calendar.day_of(now) }
+    }
+  }
+
   day = calendar.day_of(Clock.now())
   database.read(request, state => {
     review.file_of(state, id, access.site(state, access.viewer_for(state, caller), id), day)
