@@ -29,6 +29,9 @@ pub fn Role.of_rank(rank: Int) -> Role {
 pub check Viewer { pub readonly id: Text, role: Role, is_owner: Bool }
 
 fn viewer_of(state: State, id: Str, rank: Int) -> Viewer {
+  claim result.id == id and result.role.rank == rank
+  claim result.is_owner == state.names_as_owner(id)
+
   is_owner =
     state.stores.count_by(it => it.owner, id) > 0 or state.cases.count_by(it => it.owner, id) > 0
   Viewer { id, role: Role.of_rank(rank), is_owner }

@@ -2,13 +2,14 @@
 import format
 import json { Json }
 import server/http { Request, Response, SignedIn }
+import server/saved_state { Tx }
 import server/verbs { Verbs }
 import ./access
 import ./cases { Action, Case, Entry, Notice, Stage, Statement }
 import ./replies { Listing, Paging, listing }
 import ./review
 import ./sites { Plan, Site, Status }
-import ./state { database }
+import ./state { State, database }
 
 pub fn add_routes(edit router: http.Router<Text>) {
   router.write("POST /sites/:id/notices", serve_notices)
@@ -22,9 +23,9 @@ pub fn add_routes(edit router: http.Router<Text>) {
 }
 
 // What an owner may know of the site.
-data SiteSummary { id: Text, plan: Plan, status: Status }
+pub data SiteSummary { id: Text, plan: Plan, status: Status }
 
-data CaseReply is Json {
+pub data CaseReply is Json {
   id: Text,
   site: SiteSummary,
   notice: Notice,
@@ -55,60 +56,83 @@ fn list_for_site(
   id: Str,
   paging: Paging,
 ) -> Listing<CaseReply> {
-  database.read(request, state => {
-    site = access.site(state, access.viewer_for(state, caller), id)
-    rows = state.cases.all_with_key(it => it.site, id)
-    listing(rows.page(paging.from, paging.limit, (case_id, case) => reply_of(case_id, case, site)))
-  })
+  database.read(request, state => site_cases_for(state, caller, id, paging))
+}
+
+pub fn site_cases_for(
+  state: State,
+  caller: SignedIn<Text>,
+  id: Str,
+  paging: Paging,
+) -> Listing<CaseReply> {
+  site = access.site(state, access.viewer_for(state, caller), id)
+  rows = state.cases.all_with_key(it => it.site, id)
+  listing(rows.page(paging.from, paging.limit, (case_id, case) => reply_of(case_id, case, site)))
 }
 
 // Newest first, so that a new notice isn't missed behind old ones.
 fn list_own(caller: SignedIn<Text>, request: Request, paging: Paging) -> Listing<CaseReply> {
-  database.read(request, state => {
-    rows = state.cases.all_with_key(it => it.owner, caller.id).reversed()
-    listing(
-      rows.page(paging.from, paging.limit, (id, case) => reply_of(id, case, state.site_of(case)))
-    )
-  })
+  database.read(request, state => cases_for(state, caller, paging))
 }
 
-fn show(caller: SignedIn<Text>, id: Str) -> CaseReply {
-  state = database.state()
+fn cases_for(state: State, caller: SignedIn<Text>, paging: Paging) -> Listing<CaseReply> {
+  claim every item in result.items {
+    state.cases.row(item.id) is some(case)
+      and case.notice.impact.contract.owner == caller.id
+      and (item.notice, item.stage, item.history) == (case.notice, case.stage, case.history)
+  }
+
+  rows = state.cases.all_with_key(it => it.owner, caller.id).reversed()
+  page = rows.page(paging.from, paging.limit, (id, case) => (id, case))
+  prove every (id, case) in page.items { state.cases.row(id) == case and case.owner() == caller.id }
+  Listing {
+    items: page.items.map(((id, case)) => reply_of(id, case, state.site_of(case))),
+    next: page.next,
+  }
+}
+
+fn show(caller: SignedIn<Text>, id: Str) -> CaseReply { case_for(database.state(), caller, id) }
+
+pub fn case_for(state: State, caller: SignedIn<Text>, id: Str) -> CaseReply {
   (case, _) = access.case(state, access.viewer_for(state, caller), id)
   reply_of(id, case, state.site_of(case))
 }
 
-data NewEntry is Json { action: format.Flat<Action>, statement: Statement = "" }
+pub data NewEntry is Json { action: format.Flat<Action>, statement: Statement = "" }
 
 fn act(caller: SignedIn<Text>, request: Request, id: Str, new: NewEntry) -> Response {
-  database.write(request, caller, (state, tx) => {
-    (found, party) = access.case(state, access.writer_for(state, tx), id)
-    site = state.site_of(found)
-    site.check_under_review()
-    var case = found
-    case.record(Entry {
-      by: tx.user_id,
-      party,
-      at: tx.now,
-      did: new.action.value,
-      statement: new.statement,
-    })
+  database.write(request, caller, (state, tx) => http.json_of(200, act_on(edit state, tx, id, new)))
+}
 
-    state.cases.put(id, case)
-    http.json_of(200, reply_of(id, case, site))
+pub fn act_on(edit state: State, tx: Tx, id: Str, new: NewEntry) -> CaseReply {
+  (found, party) = access.case(state, access.writer_for(state, tx), id)
+  site = state.site_of(found)
+  site.check_under_review()
+  var case = found
+  case.record(Entry {
+    by: tx.user_id,
+    party,
+    at: tx.now,
+    did: new.action.value,
+    statement: new.statement,
   })
+
+  state.cases.put(id, case)
+  reply_of(id, case, site)
+}
+
+fn list_appeals(caller: SignedIn<Text>, request: Request, paging: Paging) -> Listing<CaseReply> {
+  database.read(request, state => appeals_for(state, caller, paging))
 }
 
 // The appeals that the caller could rule on, oldest case first.
-fn list_appeals(caller: SignedIn<Text>, request: Request, paging: Paging) -> Listing<CaseReply> {
-  database.read(request, state => {
-    viewer = access.viewer_for(state, caller)
-    viewer.permit(:rule)
-    rows = state.cases.all_with_key(it => it.appealed, true)
-    listing(rows.page(paging.from, paging.limit, (id, case) => {
-      site = state.site_of(case)
-      if site.status is not :under_review or viewer.party_to(case, site) != :panel { return none }
-      reply_of(id, case, site)
-    }))
-  })
+pub fn appeals_for(state: State, caller: SignedIn<Text>, paging: Paging) -> Listing<CaseReply> {
+  viewer = access.viewer_for(state, caller)
+  viewer.permit(:rule)
+  rows = state.cases.all_with_key(it => it.appealed, true)
+  listing(rows.page(paging.from, paging.limit, (id, case) => {
+    site = state.site_of(case)
+    if site.status is not :under_review or viewer.party_to(case, site) != :panel { return none }
+    reply_of(id, case, site)
+  }))
 }

@@ -13,6 +13,7 @@ import ./access { Role }
 import ./accounts
 import ./case_routes
 import ./map_routes
+import ./privacy
 import ./site_routes
 import ./state { database }
 

@@ -159,25 +159,37 @@ fn open_site(caller: SignedIn<Text>, request: Request, id: Str, opening: Opening
 }
 
 fn list_stores(caller: SignedIn<Text>, request: Request, paging: Paging) -> Listing<WithId<Store>> {
-  database.read(request, state => {
-    viewer = access.viewer_for(state, caller)
-    listing(
-      if viewer.may(:see_map) {
-        state.stores.all().page(paging.from, paging.limit, (id, row) => store_for(viewer, id, row))
-      } else {
-        own = state.stores.all_with_key(it => it.owner, viewer.id)
-        own.page(paging.from, paging.limit, (id, row) => store_for(viewer, id, row))
-      }
-    )
-  })
+  database.read(request, state => stores_for(state, caller, paging))
+}
+
+fn stores_for(state: State, caller: SignedIn<Text>, paging: Paging) -> Listing<WithId<Store>> {
+  claim if caller.role == 0 or state.names_as_owner(caller.id) {
+    every item in result.items {
+      contracts = item.fields.value.contracts
+      not contracts.is_empty() and contracts.all(contract => contract.owner == caller.id)
+    }
+  }
+
+  viewer = access.viewer_for(state, caller)
+  listing(
+    if viewer.may(:see_map) {
+      state.stores.all().page(paging.from, paging.limit, (id, row) => shown_to(viewer, id, row))
+    } else {
+      own = state.stores.all_with_key(it => it.owner, viewer.id)
+      own.page(paging.from, paging.limit, (id, row) => shown_to(viewer, id, row))
+    }
+  )
 }
 
 fn show_store(caller: SignedIn<Text>, id: Str) -> WithId<Store> {
-  state = database.state()
-  store = error.found(state.stores.get(id))
-  error.found(store_for(access.viewer_for(state, caller), id, store))
+  store_for(database.state(), caller, id)
 }
 
-fn store_for(viewer: access.Viewer, id: Str, store: Store) -> WithId<Store>? {
+pub fn store_for(state: State, caller: SignedIn<Text>, id: Str) -> WithId<Store> {
+  store = error.found(state.stores.get(id))
+  error.found(shown_to(access.viewer_for(state, caller), id, store))
+}
+
+fn shown_to(viewer: access.Viewer, id: Str, store: Store) -> WithId<Store>? {
   with_id(id, try access.read_store(viewer, store))
 }

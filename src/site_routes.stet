@@ -1,5 +1,6 @@
 // The routes by which developers propose sites, and headquarters decides on them.
 import json { Json }
+import time { Date }
 import server/http { Created, Reply, Request, Response, SignedIn }
 import server/verbs { Verbs }
 import ./access
@@ -10,7 +11,7 @@ import ./markets { Proposal }
 import ./replies { Listing, Paging, WithId, listing, with_id }
 import ./review { DecisionFile, Verdict }
 import ./sites { Plan, Site }
-import ./state { database }
+import ./state { State, database }
 
 pub fn add_routes(edit router: http.Router<Text>) {
   // allow(mass-assignment): a Plan is just the part of a site that its developer chooses.
@@ -33,23 +34,28 @@ fn propose(caller: SignedIn<Text>, request: Request, plan: Plan) -> Response {
 }
 
 fn list(caller: SignedIn<Text>, request: Request, paging: Paging) -> Listing<WithId<Site>> {
-  database.read(request, state => {
-    viewer = access.viewer_for(state, caller)
-    listing(
-      if viewer.may(:decide) {
-        state.sites.all().page(paging.from, paging.limit, (id, site) => with_id(id, site))
-      } else {
-        viewer.permit(:propose)
-        own = state.sites.all_with_key(it => it.developer, viewer.id)
-        own.page(paging.from, paging.limit, (id, site) => with_id(id, site))
-      }
-    )
-  })
+  database.read(request, state => sites_for(state, caller, paging))
+}
+
+pub fn sites_for(state: State, caller: SignedIn<Text>, paging: Paging) -> Listing<WithId<Site>> {
+  viewer = access.viewer_for(state, caller)
+  listing(
+    if viewer.may(:decide) {
+      state.sites.all().page(paging.from, paging.limit, (id, site) => with_id(id, site))
+    } else {
+      viewer.permit(:propose)
+      own = state.sites.all_with_key(it => it.developer, viewer.id)
+      own.page(paging.from, paging.limit, (id, site) => with_id(id, site))
+    }
+  )
 }
 
 fn show(caller: SignedIn<Text>, id: Str) -> WithId<Site> {
-  state = database.state()
-  with_id(id, access.site(state, access.viewer_for(state, caller), id))
+  with_id(id, site_for(database.state(), caller, id))
+}
+
+pub fn site_for(state: State, caller: SignedIn<Text>, id: Str) -> Site {
+  access.site(state, access.viewer_for(state, caller), id)
 }
 
 fn show_estimate(caller: SignedIn<Text>, request: Request, id: Str) -> Estimate {
@@ -65,11 +71,13 @@ fn show_estimate(caller: SignedIn<Text>, request: Request, id: Str) -> Estimate 
   }
 
   day = calendar.day_of(Clock.now())
-  database.read(request, state => {
-    site = access.site(state, access.viewer_for(state, caller), id)
-    site.check_under_review()
-    estimate_of(state, Proposal { id, plan: site.plan, day })
-  })
+  database.read(request, state => estimate_for(state, caller, id, day))
+}
+
+pub fn estimate_for(state: State, caller: SignedIn<Text>, id: Str, day: Date) -> Estimate {
+  site = site_for(state, caller, id)
+  site.check_under_review()
+  estimate_of(state, Proposal { id, plan: site.plan, day })
 }
 
 fn show_file(caller: SignedIn<Text>, request: Request, id: Str) -> DecisionFile {
@@ -83,9 +91,11 @@ fn show_file(caller: SignedIn<Text>, request: Request, id: Str) -> DecisionFile 
   }
 
   day = calendar.day_of(Clock.now())
-  database.read(request, state => {
-    review.file_of(state, id, access.site(state, access.viewer_for(state, caller), id), day)
-  })
+  database.read(request, state => file_for(state, caller, id, day))
+}
+
+pub fn file_for(state: State, caller: SignedIn<Text>, id: Str, day: Date) -> DecisionFile {
+  review.file_of(state, id, site_for(state, caller, id), day)
 }
 
 fn withdraw(caller: SignedIn<Text>, request: Request, id: Str) -> Response {

@@ -278,6 +278,14 @@ fn adds_one<T: Equal>(earlier: [T], later: [T]) -> Bool {
   later.size == earlier.size + 1 and later[..earlier.size] == earlier
 }
 
+// Whether any contract or case names this account as its owner.
+pub spec fn State.names_as_owner(self, account: Str) -> Bool {
+  any id: Text {
+    (@stores.row(id) is some(store) and store.contracts.any(contract => contract.owner == account))
+      or (@cases.row(id) is some(case) and case.notice.impact.contract.owner == account)
+  }
+}
+
 // The harm that the rules above are there to prevent, over all rows and not just those that
 // changed.
 spec fn State.respects_objections(self) -> Bool {

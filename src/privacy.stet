@@ -1,0 +1,110 @@
+// Proves that an owner's replies don't depend on another owner's case or contract, whatever role
+// they've been given. Nothing calls this code. `GET /cases` and `GET /stores` walk an index, which
+// this kind of proof can't follow, so they have claims of their own.
+import error
+import time { Date }
+import server/http { Response, SignedIn }
+import server/saved_state { Tx }
+import ./case_routes { NewEntry }
+import ./cases { Case }
+import ./decision { Decision }
+import ./map_routes
+import ./replies { Paging }
+import ./site_routes
+import ./state { State }
+import ./territory { Contracts }
+
+// Each GET that reads a store, a site or a case. Add a case for each new one.
+pub type Get =
+  | store(id: Text)
+  | sites(Paging)
+  | site(id: Text)
+  | estimate(id: Text, day: Date)
+  | file(id: Text, day: Date)
+  | site_cases(id: Text, paging: Paging)
+  | case(id: Text)
+  | appeals(Paging)
+
+// Something to save under an id. A case has its owner's figures, offers and compensation, a
+// contract has their threshold, and a decision has every affected owner's figures.
+pub type Secret = case(Case) | contracts(Contracts) | decision(Decision)
+
+type Outcome = replied(Response) | refused(error.Error)
+
+fn reply_to(state: State, caller: SignedIn<Text>, get: Get) -> Response {
+  match get {
+    :store(id) => http.json_of(200, map_routes.store_for(state, caller, id))
+    :sites(paging) => http.json_of(200, site_routes.sites_for(state, caller, paging))
+    :site(id) => http.json_of(200, site_routes.site_for(state, caller, id))
+    :estimate(id, day) => http.json_of(200, site_routes.estimate_for(state, caller, id, day))
+    :file(id, day) => http.json_of(200, site_routes.file_for(state, caller, id, day))
+    :site_cases(id, paging) =>
+      http.json_of(200, case_routes.site_cases_for(state, caller, id, paging))
+    :case(id) => http.json_of(200, case_routes.case_for(state, caller, id))
+    :appeals(paging) => http.json_of(200, case_routes.appeals_for(state, caller, paging))
+  }
+}
+
+fn outcome_of(state: State, caller: SignedIn<Text>, get: Get) -> Outcome {
+  :replied(reply_to(state, caller, get) catch refusal { return :refused(refusal) })
+}
+
+fn outcome_of_action(take state: State, tx: Tx, id: Str, new: NewEntry) -> Outcome {
+  // allow(lost-edit): only the reply is compared.
+  reply = case_routes.act_on(edit state, tx, id, new) catch refusal { return :refused(refusal) }
+  :replied(http.json_of(200, reply))
+}
+
+// Saves the secret, unless that would change a case or a contract of this account's own.
+fn change_secret(edit state: State, account: Str, id: Str, secret: Secret) {
+  claim state.names_as_owner(account) == (old state).names_as_owner(account)
+
+  match secret {
+    :case(new) => {
+      was_own = state.cases.get(id) is some(was) and was.notice.impact.contract.owner == account
+      if was_own or new.notice.impact.contract.owner == account { return }
+      state.cases.put(id, new)
+    }
+    :contracts(new) => {
+      var store = state.stores.get(id) else return
+      own = store.contracts.filter(contract => contract.owner == account)
+      if new.filter(contract => contract.owner == account) != own { return }
+      store.contracts = new
+      state.stores.put(id, store)
+    }
+    :decision(new) => state.decisions.put(id, new)
+  }
+}
+
+// Neither a reply nor a refusal changes, for an owner or for someone with no role.
+pub fn secret_changes_no_read(
+  edit state: State,
+  caller: SignedIn<Text>,
+  get: Get,
+  secret_id: Str,
+  secret: Secret,
+) -> ProofOnly<Bool> fails nothing {
+  claim if caller.role == 0 or (old state).names_as_owner(caller.id) { result }
+
+  before = outcome_of(state, caller, get)
+  change_secret(edit state, caller.id, secret_id, secret)
+  after = outcome_of(state, caller, get)
+  proof_only(identical(before, after))
+}
+
+// The same for an action on any case, such as accepting a guess at another owner's offer.
+pub fn secret_changes_no_action(
+  edit state: State,
+  tx: Tx,
+  case_id: Str,
+  new: NewEntry,
+  secret_id: Str,
+  secret: Secret,
+) -> ProofOnly<Bool> fails nothing {
+  claim if tx.role == 0 or (old state).names_as_owner(tx.user_id) { result }
+
+  before = outcome_of_action(copy state, tx, case_id, new)
+  change_secret(edit state, tx.user_id, secret_id, secret)
+  after = outcome_of_action(copy state, tx, case_id, new)
+  proof_only(identical(before, after))
+}
