@@ -305,6 +305,17 @@ test "a contract suspends its owner's role before any notice, until it's correct
   })
 }
 
+test "an administrator who names themselves as an owner can appoint someone to correct it" {
+  with_server(() => {
+    Town { hq, store, .. } = set_up_town()
+    expect hq.put(store, store_json("Corner", contract_json(hq, 10))).status() == 200
+    expect hq.put(store, store_json("Corner", "")).text_at("error") == "is_owner"
+    deputy = appoint(hq, "deputy", "headquarters")
+    expect deputy.put(store, store_json("Corner", "")).status() == 200
+    expect hq.get("/neighborhoods").status() == 200
+  })
+}
+
 test "each side can accept only the other's latest offer" {
   with_server(() => {
     Town { hq, dev, ann, .. } = set_up_town()
