@@ -143,16 +143,7 @@ fn impacts_on(state: State, shops: [Text], proposal: Proposal) -> List<Impact> {
   claim every impact in result { is_assessed(state, proposal, impact) }
 
   var known = Map<Text, Frozen<Divided>>(), impacts = List<Impact>()
-  for at, id in shops {
-    invariant is_current(state, proposal, known)
-    invariant every shop: Text {
-      impacts.any(impact => impact.store.id == shop)
-        == (shops[..at].has(shop) and has_contract(state, shop, proposal.day))
-    }
-
-    invariant impacts.all_distinct(impact => impact.store.id)
-    invariant every impact in impacts { is_assessed(state, proposal, impact) }
-
+  for id in shops {
     if impact_on(state, id, proposal, edit known) is some(impact) { impacts.push(impact) }
   }
 

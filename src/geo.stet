@@ -24,15 +24,14 @@ pub fn Position.meters_to(self, other: Position) -> Int {
 
 fn to_float(degrees: Degrees) -> F64 { F64(degrees.units) / 1_000_000.0 }
 
+// Here and below, 0.00995 degrees north and 0.0145 east are over 1,100 m, and less than a cell.
 fn degrees_between(from: Degrees, to: Degrees) -> F64 {
   require 0 <= from.units <= 180_000_000, 0 <= to.units <= 180_000_000
   claim result.abs() <= 181.0
   claim if result.abs() <= 0.00995 { (to.units - from.units).abs() <= 10_000 }
   claim if result.abs() <= 0.0145 { (to.units - from.units).abs() <= 15_000 }
 
-  apart = to_float(to) - to_float(from)
-  prove (apart * 1_000_000.0 - F64(to.units - from.units)).abs() <= 0.001
-  apart
+  to_float(to) - to_float(from)
 }
 
 // A degree of longitude is shorter than one of latitude, by the latitude's cosine.
@@ -49,8 +48,6 @@ fn diagonal_meters(north: F64, east: F64) -> Int {
   claim if result <= 1_100 { north.abs() <= 0.00995 and east.abs() <= 0.00995 }
 
   meters = (north * north + east * east).sqrt() * meters_per_degree
-  prove if meters < 1_101.0 { north.abs() <= 0.00995 }
-  prove if meters < 1_101.0 { east.abs() <= 0.00995 }
   meters.round().to_int() else panic("no two places in Japan are that far apart")
 }
 

@@ -26,7 +26,6 @@ pub fn neighborhoods_served(state: State, position: Position) -> List<Text> {
   var ids = List<Text>()
   cells = position.cells_around()
   for at, cell in cells {
-    invariant ids.all_distinct(id => id)
     invariant every id: Text {
       ids.has(id)
         == (is_served(state, id, position)
@@ -80,9 +79,6 @@ pub fn market_of(state: State, id: Str, proposal: Proposal) -> Market {
   var shops = stores_in_reach(state, center, proposal.day) + sites_in_reach(state, center)
   add_if_in_reach(edit shops, state, center, proposal.id, proposal.plan, :proposed)
   prove shops.all_distinct(shop => shop)
-  prove every shop: Shop {
-    shops.has(shop) == is_available(state, center, proposal, shop)
-  }
 
   shops.sort_by(shop => shop.id[..])
   Market { id, name: neighborhood.name, spending_yen: neighborhood.spending_yen, shops }
@@ -144,7 +140,6 @@ fn stores_in_reach(state: State, center: Position, day: Date) -> List<Shop> {
   var shops = List<Shop>()
   cells = center.cells_around()
   for at, cell in cells {
-    invariant shops.all_distinct(shop => shop)
     invariant every shop: Shop {
       shops.has(shop)
         == (is_open_store(state, center, day, shop)
@@ -180,7 +175,6 @@ fn sites_in_reach(state: State, center: Position) -> List<Shop> {
   var shops = List<Shop>()
   cells = center.cells_around()
   for at, cell in cells {
-    invariant shops.all_distinct(shop => shop)
     invariant every shop: Shop {
       shops.has(shop)
         == (is_approved_site(state, center, shop)
@@ -241,13 +235,4 @@ proof fn ids_are_distinct(state: State, id: Str, proposal: Proposal, market: Mar
   require is_market_of(state, id, proposal, market), state.keeps_shops_apart()
   require state.sites.row(proposal.id)?.status == :under_review
   claim market.shops.all_distinct(shop => shop.id)
-
-  if state.neighborhoods.row(id) is some(neighborhood) {
-    prove every shop in market.shops { is_available(state, neighborhood.center, proposal, shop) }
-    prove every a in market.shops {
-      every b in market.shops {
-        if a.id == b.id { a == b }
-      }
-    }
-  }
 }

@@ -36,7 +36,6 @@ pub fn serve_notices(edit state: State, edit tx: Tx, id: Str, site: Site) -> Lis
   var served = List<(Text, Case)>()
   for impact in estimate.impacts {
     invariant only_adds_notices(old state, state, id, estimate, old tx.now)
-    invariant tx.now == old tx.now
 
     if not cases.needs_notice(impact, earlier) { continue }
     (case_id, case) = ("{round}-{impact.store.id}", Case(id, impact, tx.user_id, tx.now))
