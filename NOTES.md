@@ -29,7 +29,7 @@ SPEC.md is silent on these. Each has the answer that the program gives today.
 3. No site is approved while my objection awaits a ruling, or after it's upheld.
 4. No site that takes me past my threshold is approved before I've been told the loss as it stands
    that day, and have had my time to answer.
-5. Nobody consents for me, and only the panel rules on my appeal.
+5. Nobody consents for me, and only the panel rules on my appeal, with no owner among them.
 6. What was said and decided is never rewritten.
 7. No other owner sees my figures or my case, whatever role they've been given.
 
