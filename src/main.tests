@@ -423,6 +423,39 @@ test "consent doesn't cover a loss that has grown since" {
   })
 }
 
+test "consent doesn't cover a site that takes more once another is withdrawn" {
+  with_server(() => {
+    Town { hq, dev, ann, .. } = set_up_town()
+    large = propose(dev, "Large", 900)
+    _ = act(ann, serve_notice(dev, large), "consent")
+    expect approve(hq, large).status() == 200
+
+    site = propose(dev, "Station", 100)
+    told = act(ann, serve_notice(dev, site), "consent")
+    expect told.int_at("notice.impact.losses.to_this_site_yen") == 9_091
+    expect dev.post("{large}/withdraw", "").status() == 200
+    expect approve(hq, site).status() == 409
+
+    again = act(ann, serve_notice(dev, site), "consent")
+    expect again.int_at("notice.impact.losses.to_this_site_yen") == 500_000
+    expect approve(hq, site).status() == 200
+  })
+}
+
+test "consent doesn't cover the same share of more spending" {
+  with_server(() => {
+    Town { hq, dev, ann, .. } = set_up_town()
+    site = propose(dev, "Station", 100)
+    _ = act(ann, serve_notice(dev, site), "consent")
+    neighborhood = "/neighborhoods/{hq.get("/neighborhoods").text_at("items.0.id")}"
+    expect hq.put(neighborhood, honcho.replace("1000", "100000000")).status() == 200
+    expect approve(hq, site).status() == 409
+
+    _ = act(ann, serve_notice(dev, site), "consent")
+    expect approve(hq, site).status() == 200
+  })
+}
+
 test "the file shows the combined effect and what's in the way, and is kept as it was decided" {
   with_server(() => {
     Town { hq, dev, ann, store, .. } = set_up_town()
