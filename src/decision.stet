@@ -27,6 +27,7 @@ pub spec fn everyone_has_had_a_say(estimate: Estimate, site_cases: [Case]) -> Bo
       told.store.id == impact.store.id
         and told.contract.owner == impact.contract.owner
         and told.losses.combined_percent >= impact.losses.combined_percent
+        and told.losses.to_this_site_yen >= impact.losses.to_this_site_yen
     }
   }
 
