@@ -37,9 +37,9 @@ SPEC.md is silent on these. Each has the answer that the program gives today.
 - Dates are days in Japan. A contract includes its first and last days, and a store doesn't trade
   on its `closed_on`. A renewal starts the count of losses afresh.
 - Only a store with a contract in force that day has a say. An approved site has none until it opens.
-- If a store changes hands, or its combined loss grows by 0.01 of a percentage point, before the
-  site is decided, an entitled owner needs a new notice. That opens a new case. Earlier cases stand,
-  and compensation from each is added up.
+- An entitled owner needs a new notice if, before the site is decided, the store changes hands, its
+  combined loss grows by 0.01 of a percentage point, or what the site itself takes grows by a yen.
+  That opens a new case. Earlier cases stand, and compensation from each is added up.
 - A case holds up its site even if the loss has since fallen below the threshold. A negotiation has
   no deadline, since either side can take it to the panel.
 - Compensation is one payment. The service records it, and doesn't pay it.

@@ -119,12 +119,14 @@ pub fn Case.record(edit self, take entry: Entry) {
   @history.push(entry)
 }
 
-// Whether the store's present owner has been told of a loss at least this large.
+// Whether the store's present owner has been told of a loss at least this large. The site's own
+// part can grow while the combined loss falls, as when another site is withdrawn.
 fn Case.covers(self, impact: Impact) -> Bool {
   told = @notice.impact
   told.store.id == impact.store.id
     and @owner() == impact.contract.owner
     and told.losses.combined_percent >= impact.losses.combined_percent
+    and told.losses.to_this_site_yen >= impact.losses.to_this_site_yen
 }
 
 // `cases` are the site's.

@@ -7,6 +7,10 @@ test "a notice is needed until this owner has been told of this much for this st
   expect not needs_notice(loss_of(10), told) and not needs_notice(loss_of(9), told)
   expect needs_notice(loss_of(11), told)
 
+  var takes_more = loss_of(10)
+  takes_more.losses.to_this_site_yen += 1
+  expect needs_notice(takes_more, told)
+
   var sold = loss_of(10), second_store = loss_of(10)
   sold.contract.owner = "bo"
   second_store.store.id = "second"
