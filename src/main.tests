@@ -289,6 +289,21 @@ test "an owner can't use any role to read or end another owner's case" {
   })
 }
 
+test "an owner at headquarters can't choose who sits on the panel" {
+  with_server(() => {
+    Town { hq, dev, ann, judge, .. } = set_up_town()
+    case = serve_notice(dev, propose(dev, "Station", 25))
+    _ = act(ann, case, "appeal")
+    (bo, alias) = (appoint(hq, "bo", "headquarters"), sign_up("alias"))
+    expect hq.post("/stores", store_json("Next door", contract_json(bo, 10))).status() == 201
+
+    expect bo.put("/people/{id_of(alias)}/role", `{"role":"panel"}`).status() == 403
+    expect bo.put("/people/{id_of(judge)}/role", `{"role":"member"}`).status() == 403
+    expect bo.get("/people").text_at("error") == "is_owner"
+    expect alias.get(case).status() == 404 and judge.get(case).status() == 200
+  })
+}
+
 test "a contract suspends its owner's role before any notice, until it's corrected" {
   with_server(() => {
     Town { hq, dev, ann, judge, .. } = set_up_town()
