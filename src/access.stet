@@ -44,20 +44,20 @@ pub fn viewer_for(state: State, caller: http.SignedIn<Text>) -> Viewer {
 // Who a change is for, which a handler can't set. `state` is as the change found it.
 pub fn writer_for(state: State, tx: Tx) -> Viewer { viewer_of(state, tx.user_id, tx.role) }
 
-pub type Action = see_map | edit_map | propose | decide | rule
+pub type Action = appoint | see_map | edit_map | propose | decide | rule
 
 table may(role: Role, action: Action) -> Bool {
-  :headquarters or :administrator | :see_map or :edit_map or :decide => true
-  :panel                          | :rule                            => true
-  :developer                      | :see_map or :propose             => true
-  _                               | _                                => false
+  :headquarters or :administrator | :appoint or :see_map or :edit_map or :decide => true
+  :panel                          | :rule                => true
+  :developer                      | :see_map or :propose => true
+  _                               | _                    => false
 }
 
 pub fn Viewer.may(self, action: Action) -> Bool {
   // The stored rules and the routes both call this, so only these would notice a slip in the table.
   claim if @is_owner or @role is :member { not result }
   claim if action is :rule and not @is_owner { result == (@role is :panel) }
-  claim if action is :decide | :edit_map and not @is_owner {
+  claim if action is :appoint | :decide | :edit_map and not @is_owner {
     result == (@role is :headquarters | :administrator)
   }
 

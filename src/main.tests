@@ -625,8 +625,8 @@ test "whatever fails, an acknowledged appeal is kept, and a retry doesn't record
 
 // ## Every route
 
-// A customer is an owner, in a town of their own, with a case at each open stage. The next two
-// tests find each route by themselves.
+// A customer is an owner, in a town of their own, with a case at each open stage. The store's
+// earlier owner now works at headquarters. The next two tests find each route by themselves.
 fn set_up_customer(name: Str) -> Customer {
   passwords =
     json.object().put("old_password", "{name} password").put("new_password", "{name} password")
@@ -636,7 +636,10 @@ fn set_up_customer(name: Str) -> Customer {
     (appoint(admin, "dev-{name}", "developer"), appoint(admin, "judge-{name}", "panel"))
   latitude = "{30 + (access_test.names.find(name) else panic("those are all the customers"))}.5"
   center = admin.post("/neighborhoods", honcho.replace("35.5", latitude)).text_at("id")
-  store = store_json("{name}'s store", contract_json(owner, 10)).replace("35.5", latitude)
+  retired = appoint(admin, "retired-{name}", "headquarters")
+  expired = contract_json(retired, 10).replace("2034", "2019").replace("2020", "2015")
+  store =
+    store_json("{name}'s store", "{expired},{contract_json(owner, 10)}").replace("35.5", latitude)
   store_id = admin.post("/stores", store).text_at("id")
   _ = admin.post(
     "/stores",
@@ -657,7 +660,7 @@ fn set_up_customer(name: Str) -> Customer {
   renewal = contract_json(owner, 10).replace("2034", "2049").replace("2020", "2035")
   _ = admin.post("{sites[3]}/opening", "\{\"contracts\":[{contract_json(owner, 10)},{renewal}]}")
   Customer {
-    people: [owner],
+    people: [owner, retired],
     staff: [admin, dev, judge],
     staff_only: ["/people/*", "/neighborhoods/*", "POST PUT /stores/*", "/sites/*", "/appeals"],
     leavers: [(spare, spare.new_request("POST", "/logout", ""))],

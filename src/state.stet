@@ -116,6 +116,9 @@ pub State is saved_state.Stored {
     kept_map_is_guarded = tx.keeps_rule("only headquarters changes the map", map_is_guarded)
     proved require kept_map_is_guarded
 
+    roles_are_guarded = tx.members.new_roles().all(_ => writer.may(:appoint))
+    tx.guard_rule("only headquarters gives roles", roles_are_guarded)
+
     sites_go_forward = sites.all_changes(
       before.sites,
       (_, earlier, later) => match (earlier, later) {

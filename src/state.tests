@@ -1,6 +1,7 @@
 // These tests break each rule in `State.rules` on purpose. The routes never do, so nothing else
 // would notice if a rule were weakened or removed.
 import time
+import server/members
 import ./access { Role }
 import ./cases { Entry, Offer, Party, Payment, Stage }
 import ./estimate { Estimate }
@@ -95,6 +96,21 @@ fn with_case(take case: Case) -> State {
 }
 
 fn add_case(edit state: State) { state.cases.put("case", anns_case()) }
+
+fn broken_by_appointment(state: State, user_id: Str, role: Role) -> Text {
+  var tx = saved_state.fake_tx(user_id, Moment.epoch(), role.rank)
+  id = members.add_account(edit tx, "judge", members.no_password(), database).id
+  members.set_role(edit tx, id, Role.panel.rank, members.allowed_by_app(), database)
+  saved_state.run_rules(state, state, edit tx)
+  if tx.broken_rule is some(rule) { "{rule.text()}" } else { "" }
+}
+
+test "only headquarters gives roles" {
+  (state, rule) = (with_case(anns_case()), "only headquarters gives roles")
+  expect broken_by_appointment(state, "hq", :headquarters) == ""
+  expect broken_by_appointment(state, "dev", :developer) == rule
+  expect broken_by_appointment(state, "ann", each(Role.all)) == rule
+}
 
 test "a case is never removed, and changes only while its site is under review" {
   rule = "a case is never removed, and changes only while its site is under review"
