@@ -55,8 +55,8 @@ SPEC.md is silent on these. Each has the answer that the program gives today.
 - Nothing is deleted, not even an account. Headquarters can change the role only of someone who
   isn't at headquarters, and the `administrator` from `ADMIN_NAME` can change theirs too. There's
   no password reset, so an owner who is locked out joins again and has their contract corrected.
-- An owner at headquarters can still list people and give roles. So an administrator who names
-  their own account in a contract can appoint someone to correct it.
+- A contract can't name an administrator who isn't an owner already, so that someone is always left
+  to correct it.
 - Positions are in Japan, with at most six decimal places. A floor is at most 10,000 m², an amount
   at most a trillion yen, a name 200 characters and a statement 4,000. A store has at most 50
   contracts, a developer 10,000 sites, and each side of a case 50 offers.

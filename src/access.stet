@@ -41,6 +41,10 @@ pub fn viewer_for(state: State, caller: http.SignedIn<Text>) -> Viewer {
   viewer_of(state, caller.id, caller.role)
 }
 
+pub fn staff_for(state: State, caller: http.Staff<Text>) -> Viewer {
+  viewer_of(state, caller.id, caller.role)
+}
+
 // Who a change is for, which a handler can't set. `state` is as the change found it.
 pub fn writer_for(state: State, tx: Tx) -> Viewer { viewer_of(state, tx.user_id, tx.role) }
 
@@ -72,6 +76,16 @@ pub fn Viewer.permit(self, action: Action) {
   if not @may(action) {
     fail error.forbidden("your role doesn't allow that", code: "not_allowed")
   }
+}
+
+// An administrator who became an owner might leave nobody who could correct the contract. One who
+// is already an owner mustn't keep their store from being corrected.
+pub fn check_may_own(state: State, id: Str, rank: Int) {
+  account = viewer_of(state, id, rank)
+  error.check(
+    account.role is not :administrator or account.is_owner,
+    "a contract can't name an administrator",
+  )
 }
 
 // Returns the store with only the contracts that the viewer may see, or none if they may not see

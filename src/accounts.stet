@@ -61,7 +61,8 @@ fn show_me(caller: SignedIn<Text>) -> Person {
   person_of(error.found(database.members().get(caller.id)))
 }
 
-fn list_people(_: Staff<Text>, paging: Paging) -> Listing<Person> {
+fn list_people(caller: Staff<Text>, paging: Paging) -> Listing<Person> {
+  access.staff_for(database.state(), caller).permit(:appoint)
   page = database.members().list(paging.from, paging.limit)
   Listing { items: page.items.map(person_of), next: page.next }
 }
@@ -70,7 +71,8 @@ data NewRole is Json { role: Role }
 
 // Staff can only change the role of someone whom they outrank, and to no higher than their own.
 fn set_role(caller: Staff<Text>, request: Request, id: Str, new: NewRole) -> Response {
-  database.write(request, caller, (_, tx) => {
+  database.write(request, caller, (state, tx) => {
+    access.writer_for(state, tx).permit(:appoint)
     members.set_role(edit tx, id, new.role.rank, members.as_staff(caller), database)
     tx.withhold_stored_responses(id)
     http.json_of(200, person_of(error.found(tx.members.get(id))))

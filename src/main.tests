@@ -320,14 +320,31 @@ test "a contract suspends its owner's role before any notice, until it's correct
   })
 }
 
-test "an administrator who names themselves as an owner can appoint someone to correct it" {
+test "no contract makes an administrator an owner, so someone can always correct one" {
   with_server(() => {
-    Town { hq, store, .. } = set_up_town()
-    expect hq.put(store, store_json("Corner", contract_json(hq, 10))).status() == 200
-    expect hq.put(store, store_json("Corner", "")).text_at("error") == "is_owner"
-    deputy = appoint(hq, "deputy", "headquarters")
-    expect deputy.put(store, store_json("Corner", "")).status() == 200
-    expect hq.get("/neighborhoods").status() == 200
+    Town { hq: admin, dev, store, .. } = set_up_town()
+    (deputy, site) = (appoint(admin, "deputy", "headquarters"), propose(dev, "Kiosk", 1))
+    expect approve(admin, site).status() == 200
+    contract = contract_json(admin, 10)
+    for sender in [admin, deputy] {
+      expect sender.put(store, store_json("Corner", contract)).status() == 400
+      expect sender.post("/stores", store_json("Next door", contract)).status() == 400
+      expect sender.post("{site}/opening", "\{\"contracts\":[{contract}]}").status() == 400
+    }
+
+    expect deputy.put(store, store_json("Corner", contract_json(deputy, 10))).status() == 200
+    expect deputy.put(store, store_json("Corner", "")).text_at("error") == "is_owner"
+    expect admin.put(store, store_json("Corner", "")).status() == 200
+    expect deputy.get("/neighborhoods").status() == 200
+  })
+}
+
+test "an owner who is made an administrator gains nothing, and keeps their contract" {
+  with_server(() => {
+    Town { hq, ann, store, .. } = set_up_town()
+    expect hq.put("/people/{id_of(ann)}/role", `{"role":"administrator"}`).status() == 200
+    expect ann.get("/people").text_at("error") == "is_owner"
+    expect hq.put(store, store_json("Corner", contract_json(ann, 5))).status() == 200
   })
 }
 

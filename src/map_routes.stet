@@ -92,7 +92,7 @@ fn record_walk(
 }
 
 // A store that has yet to open would be left out of every estimate, so it has to be a site.
-fn check_store(tx: Tx, store: Store) {
+fn check_store(state: State, tx: Tx, store: Store) {
   error.check(store.opened_on <= calendar.day_of(tx.now), "opened_on can't be in the future")
   if store.closed_on is some(closed_on) {
     error.check(store.opened_on <= closed_on, "closed_on can't be before opened_on")
@@ -100,13 +100,15 @@ fn check_store(tx: Tx, store: Store) {
 
   for contract in store.contracts {
     error.check(store.operator is :chain, "a rival's store can't have a contract")
-    error.check(tx.members.get(contract.owner) is not none, "a contract's owner has no account")
+    owner = tx.members.get(contract.owner)
+      else fail error.bad_request("a contract's owner has no account")
+    access.check_may_own(state, owner.id, owner.role)
   }
 }
 
 // An owner's role gives them nothing, so they can't get the replies to its writes again either.
 fn save_store(edit state: State, edit tx: Tx, id: Str, store: Store) {
-  check_store(tx, store)
+  check_store(state, tx, store)
   for contract in store.contracts {
     if tx.members.get(contract.owner)?.role != Role.member.rank {
       tx.withhold_stored_responses(contract.owner)
