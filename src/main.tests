@@ -98,6 +98,16 @@ test "a store's dates and contracts have to make sense" {
   })
 }
 
+test "a correction that leaves out a store's contracts doesn't cost its owner their say" {
+  with_server(() => {
+    Town { hq, dev, ann, store, .. } = set_up_town()
+    renamed = store_json("Renamed", "").replace(`,"contracts":[]`, "")
+    expect hq.put(store, renamed).text_at("name") == "Renamed"
+    expect approve(hq, propose(dev, "Station", 100)).status() == 409
+    expect ann.get(store).int_at("contracts.size") == 1
+  })
+}
+
 test "a store's record shows a contract only to its owner and headquarters" {
   with_server(() => {
     (hq, ann, bo) = (log_in("admin"), sign_up("ann"), sign_up("bo"))
