@@ -108,6 +108,25 @@ test "a correction that leaves out a store's contracts doesn't cost its owner th
   })
 }
 
+test "a field that's left out of a correction is kept, or the correction is refused" {
+  with_server(() => {
+    (hq, ann) = (log_in("admin"), sign_up("ann"))
+    closing = store_json("Corner", contract_json(ann, 10))
+      .replace(`"opened_on"`, `"closed_on":"2030-01-01","opened_on"`)
+    for (path, whole) in [("/neighborhoods", honcho), ("/stores", closing)] {
+      id = hq.post(path, whole).text_at("id")
+      saved = hq.get(path).body
+      fields = json.parse(whole)
+      for left_out in fields.root().entries() {
+        rest = fields.root().entries().filter(it => it.name != left_out.name)
+        body = rest.map(it => "{json.quote(it.name)}:{it.value.json()}").join(",")
+        _ = hq.put("{path}/{id}", "\{{body}}")
+        expect hq.get(path).body == saved
+      }
+    }
+  })
+}
+
 test "a store's record shows a contract only to its owner and headquarters" {
   with_server(() => {
     (hq, ann, bo) = (log_in("admin"), sign_up("ann"), sign_up("bo"))
