@@ -127,6 +127,17 @@ test "a field that's left out of a correction is kept, or the correction is refu
   })
 }
 
+test "a store reopens, or loses its contracts, when a correction says so" {
+  with_server(() => {
+    Town { hq, ann, store, .. } = set_up_town()
+    expect hq.put(store, `{"closed_on":"2027-03-01"}`).text_at("closed_on") == "2027-03-01"
+    expect hq.put(store, `{"operator":"rival"}`).status() == 400
+    expect hq.put(store, `{"contract":[]}`).status() == 400
+    expect hq.put(store, `{"closed_on":null,"contracts":[]}`).status() == 200
+    expect not hq.get(store).contains("closed_on") and ann.get(store).status() == 404
+  })
+}
+
 test "a store's record shows a contract only to its owner and headquarters" {
   with_server(() => {
     (hq, ann, bo) = (log_in("admin"), sign_up("ann"), sign_up("bo"))
@@ -687,10 +698,8 @@ fn set_up_customer(name: Str) -> Customer {
   store =
     store_json("{name}'s store", "{expired},{contract_json(owner, 10)}").replace("35.5", latitude)
   store_id = admin.post("/stores", store).text_at("id")
-  _ = admin.post(
-    "/stores",
-    store_json("Rival", "").replace("chain", "rival").replace("35.5", latitude),
-  )
+  rival = store_json("Rival", "").replace("chain", "rival").replace("35.5", latitude)
+  _ = admin.put("/stores/{admin.post("/stores", rival).text_at("id")}", rival)
   _ = admin.put("/neighborhoods/{center}/walks/{store_id}", `{"walk_m":10}`)
 
   plan = `{"name":"Station","position":{"latitude":35.5,"longitude":139.5},"floor_m2":25}`.replace(

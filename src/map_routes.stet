@@ -21,8 +21,6 @@ pub fn add_routes(edit router: http.Router<Text>) {
 
   // allow(mass-assignment): as above.
   router.write("POST /stores", add_store)
-
-  // allow(mass-assignment): as above.
   router.write("PUT /stores/:id", correct_store)
   router.read("GET /stores", list_stores)
   router.read("GET /stores/:id", show_store)
@@ -127,10 +125,18 @@ fn add_store(caller: SignedIn<Text>, request: Request, new: Store) -> Response {
   })
 }
 
-fn correct_store(caller: SignedIn<Text>, request: Request, id: Str, new: Store) -> Response {
+// A field that's left out is kept. With its default, the store would lose its contracts or reopen.
+fn correct_store(
+  caller: SignedIn<Text>,
+  request: Request,
+  id: Str,
+  changes: http.Patch<Store>,
+) -> Response {
   database.write(request, caller, (state, tx) => {
     access.writer_for(state, tx).permit(:edit_map)
-    if not state.stores.has(id) { fail error.not_found() }
+
+    // allow(mass-assignment): headquarters sets every field of the map.
+    new = changes.applied_to(error.found(state.stores.get(id)))
     save_store(edit state, edit tx, id, new)
     http.json_of(200, with_id(id, new))
   })
