@@ -196,6 +196,22 @@ pub State is saved_state.Stored {
       tx.keeps_rule("only a party acts on a case, and in their own name", by_a_party)
     proved require kept_by_a_party
 
+    as_recorded = cases.all_changes(before.cases, (_, earlier, later) => {
+      (some(was), some(case)) = (earlier, later) else return true
+      entry = case.history.last() else return false
+      match (entry.did, case.stage) {
+        (:consent, :consented) | (:appeal | :refer, :appealed) => true
+        (:dismiss, :dismissed) | (:uphold, :upheld) => true
+        (:accept(named), :settled(paid)) | (:award(named), :awarded(paid)) => named == paid
+        (:offer(named), :negotiating(offer)) => named.yen == offer.yen and was.stage != :appealed
+        else => false
+      }
+    })
+
+    kept_as_recorded =
+      tx.keeps_rule("a case goes as its record says, and no offer ends an appeal", as_recorded)
+    proved require kept_as_recorded
+
     no_open_objection = sites.all_changes(before.sites, (id, _, later) => {
       later?.status != :approved
         or after.cases_of(id).all(case => case.stage is not :appealed | :upheld)

@@ -3,7 +3,7 @@
 import time
 import server/members
 import ./access { Role }
-import ./cases { Entry, Offer, Party, Payment, Stage }
+import ./cases { Action, Entry, Offer, Party, Payment, Stage }
 import ./estimate { Estimate }
 import ./geo { Position }
 import ./samples { anns_case, date, loss_of }
@@ -129,7 +129,17 @@ test "a case is never removed, and changes only while its site is under review" 
 
 // Ann's case, one entry further on.
 fn advanced(case: Case, stage: Stage) -> Case {
-  entry = Entry { by: "ann", party: :owner, at: Moment.epoch(), did: :consent, statement: "" }
+  did: Action = match stage {
+    :notified | :consented => :consent
+    :negotiating(offer) => :offer(Payment { yen: offer.yen })
+    :appealed => :appeal
+    :settled(payment) => :accept(payment)
+    :dismissed => :dismiss
+    :awarded(payment) => :award(payment)
+    :upheld => :uphold
+  }
+
+  entry = Entry { by: "ann", party: :owner, at: Moment.epoch(), did, statement: "" }
   Case { ..case, stage, history: case.history + [entry] }
 }
 
@@ -198,6 +208,21 @@ test "only a party acts on a case, and in their own name" {
   appealed = advanced(anns_case(), :appealed)
   dismissed = signed(advanced(appealed, :dismissed), "dev", :panel)
   expect broken_by_case("dev", :panel, appealed, dismissed) == rule
+}
+
+test "a case goes as its record says, and no offer ends an appeal" {
+  rule = "a case goes as its record says, and no offer ends an appeal"
+  appealed = advanced(anns_case(), :appealed)
+  expect broken_by_case("ann", :member, anns_case(), appealed) == ""
+  expect broken_by_case("ann", :member, anns_case(), Case { ..appealed, stage: :consented }) == rule
+
+  awarded = signed(advanced(appealed, :awarded(Payment { yen: 5 })), "judge", :panel)
+  stage: Stage = each(Stage.dismissed, :upheld, :awarded(Payment { yen: 1 }))
+  expect broken_by_case("judge", :panel, appealed, awarded) == ""
+  expect broken_by_case("judge", :panel, appealed, Case { ..awarded, stage }) == rule
+
+  offered = signed(advanced(appealed, :negotiating(Offer { by: :chain, yen: 5 })), "dev", :chain)
+  expect broken_by_case("dev", :developer, appealed, offered) == rule
 }
 
 test "an owner on the panel can't rule on a neighbor's appeal" {
