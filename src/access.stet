@@ -61,6 +61,7 @@ pub fn Viewer.may(self, action: Action) -> Bool {
   // The stored rules and the routes both call this, so only these would notice a slip in the table.
   claim if @is_owner or @role is :member { not result }
   claim if action is :rule and not @is_owner { result == (@role is :panel) }
+  claim if action is :propose and not @is_owner { result == (@role is :developer) }
   claim if action is :appoint | :decide | :edit_map and not @is_owner {
     result == (@role is :headquarters | :administrator)
   }

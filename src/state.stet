@@ -182,7 +182,7 @@ pub State is saved_state.Stored {
       has_case = before.cases.count_by(it => it.owner, tx.user_id) > 0
       is_that_party = match entry.party {
         :owner => case.owner() == tx.user_id
-        :chain => not has_case and (writer.may(:decide) or site.developer == tx.user_id)
+        :chain => not has_case and speaks_for_chain(writer, site)
         :panel => not has_case and writer.may(:rule) and site.developer != tx.user_id
       }
 
@@ -257,6 +257,21 @@ pub State is saved_state.Stored {
       tx.keeps_rule("no site is approved until every entitled owner has had a say", all_had_a_say)
     proved require kept_all_had_a_say
 
+    sites_by_chain = sites.all_changes(before.sites, (_, _, later) => {
+      later is some(site) and speaks_for_chain(writer, site)
+    })
+
+    notices_by_chain = cases.all_changes(before.cases, (_, earlier, later) => {
+      (none, some(new)) = (earlier, later) else return true
+      sites.get(new.site) is some(site) and speaks_for_chain(writer, site)
+    })
+
+    kept_by_chain = tx.keeps_rule(
+      "only the chain moves a site on, or serves notice of it",
+      sites_by_chain and notices_by_chain,
+    )
+    proved require kept_by_chain
+
     counted_once = stores.all_changes(before.stores, (id, _, _) => after.is_one_shop(id))
       and sites.all_changes(before.sites, (id, _, _) => after.is_one_shop(id))
     tx.guard_rule("a site is a store just when it has opened", counted_once)
@@ -291,6 +306,11 @@ pub State is saved_state.Stored {
       proved require if before.keeps_shops_apart() { counted_once and after.keeps_shops_apart() }
     }
   }
+}
+
+// This doesn't ask `Viewer.handles`, so that the rules would notice a slip there.
+fn speaks_for_chain(writer: access.Viewer, site: Site) -> Bool {
+  writer.may(:decide) or (writer.may(:propose) and site.developer == writer.id)
 }
 
 fn adds_one<T: Equal>(earlier: [T], later: [T]) -> Bool {

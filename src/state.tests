@@ -199,6 +199,7 @@ test "only a party acts on a case, and in their own name" {
   expect broken_by_case("dev", :developer, asked, signed(settled, "hq", :chain)) == rule
   expect broken_by_case("dev", :developer, asked, signed(settled, "dev", :owner)) == rule
   expect broken_by_case("other", :developer, asked, signed(settled, "other", :chain)) == rule
+  expect broken_by_case("dev", :member, asked, signed(settled, "dev", :chain)) == rule
   expect broken_by_case("judge", :panel, asked, signed(settled, "judge", :panel)) == rule
 
   var backdated = signed(settled, "dev", :chain)
@@ -303,6 +304,15 @@ test "no site is approved until every entitled owner has had a say" {
     approve(edit state)
     if each(true, false) { add_store(edit state) } else { state.sites.put("other", new_site) }
   }) == rule
+}
+
+test "only the chain moves a site on, or serves notice of it" {
+  rule = "only the chain moves a site on, or serves notice of it"
+  (user_id, role) = each(("other", Role.developer), ("dev", Role.member), ("judge", Role.panel))
+  withdrawn = moved(new_site, :withdrawn)
+  expect broken_rule(with_site(), user_id, role, state => state.sites.put("site", withdrawn))
+    == rule
+  expect broken_rule(with_site(), user_id, role, add_case) == rule
 }
 
 test "a site is a store just when it has opened" {
