@@ -715,9 +715,13 @@ fn set_up_customer(name: Str) -> Customer {
   renewal = contract_json(owner, 10).replace("2034", "2049").replace("2020", "2035")
   _ = admin.post("{sites[3]}/opening", "\{\"contracts\":[{contract_json(owner, 10)},{renewal}]}")
   Customer {
-    people: [owner, retired],
+    people: [owner],
     staff: [admin, dev, judge],
     staff_only: ["/people/*", "/neighborhoods/*", "POST PUT /stores/*", "/sites/*", "/appeals"],
+    refused: [
+      (retired, "/* except /join /login /logout /me/* /healthz /stores/* /cases/*"),
+      (retired, "POST PUT /stores/*"),
+    ],
     leavers: [(spare, spare.new_request("POST", "/logout", ""))],
   }
 }
