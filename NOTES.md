@@ -10,16 +10,29 @@ SPEC.md is silent on these. Each has the answer that the program gives today.
 - **Which losses count together?** Those to the chain's own stores that opened in the current
   contract period and still trade, to approved sites, and to the site under review. Losses to rival
   chains and to sites that are only proposed don't count.
-- **Does the panel bind headquarters?** Yes. A site can never be approved once an objection to it
-  is upheld.
+- **How much may a loss grow before the owner is asked again?** Not at all, as "Other rules" says.
+  So raising a neighborhood's spending during a review can mean new notices and another 30 days. A
+  margin would avoid that, but would let an owner be held to a figure that's too low.
+- **Does an incoming owner have a say?** Not before their contract's first day, even if the site
+  will open after it.
+- **Does the panel bind headquarters?** Yes. A site can never be approved once an objection to it is
+  upheld. But the same plan can be proposed again, even while an appeal is waiting. Its owners get
+  new notices and have to object again, and the new file doesn't mention the earlier appeal.
+- **May someone who negotiated for the chain rule on that case?** Yes, if they've since been moved
+  from headquarters to the panel. Only the site's developer is barred.
 - **How does an owner hear of a notice?** Only by reading `GET /cases`. The service sends no mail,
   so the chain has to tell them too, or their 30 days may pass unseen.
 - **Is headquarters trusted with the map?** Yes. It appoints the panel, and can correct a contract,
-  enlarge a store or record an existing one without a review. None of that ends a case.
+  enlarge a store or record an existing one without a review. None of that ends a case. But it can
+  raise a threshold or remove a contract before any notice, approve the site, and change it back.
+  No earlier version of the map is kept.
 - **May an owner also sit on the panel, or work for the chain?** No, since each role sees other
   owners' figures. A role gives an account nothing while any contract on the map names it, even an
   expired one, or once it has had a case. The service can't tell that two accounts are one person,
   so headquarters has to check that when it gives a role.
+- **How fine a map is needed?** A 250 m grid is assumed. One of 100 m can be too slow to serve
+  notice in a dense city, as README.md's "Size" says, and neighborhoods can't be deleted once
+  they're added.
 - **Which formula divides the spending?** The one in README.md. Its constants are common choices,
   and haven't been fitted to the chain's own sales.
 
@@ -36,7 +49,8 @@ SPEC.md is silent on these. Each has the answer that the program gives today.
 ## Other rules
 - Dates are days in Japan. A contract includes its first and last days, and a store doesn't trade
   on its `closed_on`. A renewal starts the count of losses afresh.
-- Only a store with a contract in force that day has a say. An approved site has none until it opens.
+- Only a store with a contract in force that day has a say. An approved site has none until it
+  opens.
 - An entitled owner needs a new notice if, before the site is decided, the store changes hands, its
   combined loss grows by 0.01 of a percentage point, or what the site itself takes grows by a yen.
   That opens a new case. Earlier cases stand, and compensation from each is added up.
@@ -46,7 +60,8 @@ SPEC.md is silent on these. Each has the answer that the program gives today.
 - Cases take no more actions once their site is decided or withdrawn.
 - A plan can't be edited. An approved site can still be withdrawn, and then no longer counts.
 - A site's file is fixed when it's decided. One that was withdrawn before a decision has no file.
-- A site opens on the day that its opening is recorded. No store can have an `opened_on` in the future.
+- A site opens on the day that its opening is recorded. No store can have an `opened_on` in the
+  future.
 - Spending with no store in reach is shown as unserved. Rounding can make a loss negative by a yen
   for each neighborhood.
 - A measured walk can't be shorter than the straight line, and is ignored once either end moves.
@@ -56,7 +71,7 @@ SPEC.md is silent on these. Each has the answer that the program gives today.
   isn't at headquarters, and the `administrator` from `ADMIN_NAME` can change theirs too. There's
   no password reset, so an owner who is locked out joins again and has their contract corrected.
 - A contract can't name an administrator who isn't an owner already, so that someone is always left
-  to correct it.
+  to correct it. If no administrator can act, a start with a new `ADMIN_NAME` adds another.
 - Positions are in Japan, with at most six decimal places. A floor is at most 10,000 m², an amount
   at most a trillion yen, a name 200 characters and a statement 4,000. A store has at most 50
   contracts, a developer 10,000 sites, and each side of a case 50 offers.
