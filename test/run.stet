@@ -2,53 +2,20 @@
 // approval, and kills the server to see that the decision is on the disk.
 import exec
 import json { Json }
-import settings
 import web
+import ./shared/api { Contract, Degrees, Position, Row, appoint_developer, sign_in, start }
 
 // The town is 6 km each way, with a neighborhood every 250 m and a franchised store every 150 m.
 const neighborhoods_per_side = 24
 const stores_per_side = 40
 
-type Degrees = Decimal(6)
-data Position is Json { latitude: Degrees, longitude: Degrees }
-data Contract is Json { owner: Text, starts_on: Text, ends_on: Text, threshold_percent: Int }
+data Served is Json { served: List<Row> }
 
 fn position_in_grid(at: Int, per_side: Int) -> Position {
   Position {
     latitude: Degrees.units(35_650_000 + at / per_side * 54_000 / per_side),
     longitude: Degrees.units(139_700_000 + at % per_side * 66_000 / per_side),
   }
-}
-
-// Starts the server, and waits until it says that it's ready.
-fn start() -> exec.Child {
-  program = settings.program("PROGRAM") else panic("PROGRAM isn't set")
-  options = exec.Start {
-    output: :pipe,
-    settings: [
-      exec.EnvVar { name: "ADMIN_NAME", value: "admin" },
-      exec.EnvVar { name: "ADMIN_PASSWORD", value: "a long password" },
-    ],
-    overrides: exec.any_environment(),
-  }
-
-  :started(server) = exec.start(program, options) else panic("the server didn't start")
-  if Exec.stream(server, :output)?.next() is none { panic("the server didn't start") }
-  server
-}
-
-data Person { id: Text, api: web.Client }
-data Session is Json { id: Text, token: Text }
-data Row is Json { id: Text }
-data Served is Json { served: List<Row> }
-
-fn sign_in(path: Url, name: Str) -> Person {
-  url = settings.url("URL") else panic("URL isn't set")
-  var api = web.Client { site: web.site(url) }
-  login = json.object().put("name", name).put("password", "a long password").finish()
-  session = api.post_json<Session>(path, login)
-  api.auth = web.bearer_from_secret(copy session.token, url)
-  Person { id: session.id, api }
 }
 
 fn load_town(hq: web.Client, owner: Str) {
@@ -79,9 +46,8 @@ fn load_town(hq: web.Client, owner: Str) {
 
 fn main() {
   var server = start()
-  (hq, dev, ann) = (sign_in("/login", "admin"), sign_in("/join", "dev"), sign_in("/join", "ann"))
-  role = web.Request { method: "PUT", body: :json(json.object().put("role", "developer").finish()) }
-  _ = hq.api.request("/people/{dev.id}/role", role)
+  (hq, ann) = (sign_in("/login", "admin"), sign_in("/join", "ann"))
+  dev = appoint_developer(hq)
   load_town(hq.api, ann.id)
 
   plan = json.object()
