@@ -12,10 +12,15 @@ import server/saved_state
 import ./access { Role }
 import ./accounts
 import ./case_routes
+import ./estimate
 import ./map_routes
 import ./privacy
 import ./site_routes
 import ./state { database }
+
+// Other writers wait for a write, so one is stopped after about a second. Dividing a city's
+// spending takes longer, so only a read does it.
+claim before estimate.estimate_of(_, _) inside saved_state.Database.read, saved_state.read { true }
 
 fn add_routes(edit router: http.Router<Text>) {
   accounts.add_routes(edit router)
