@@ -30,9 +30,6 @@ SPEC.md is silent on these. Each has the answer that the program gives today.
   owners' figures. A role gives an account nothing while any contract on the map names it, even an
   expired one, or once it has had a case. The service can't tell that two accounts are one person,
   so headquarters has to check that when it gives a role.
-- **How fine a map is needed?** A 250 m grid is assumed. One of 100 m can be too slow to serve
-  notice in a dense city, as README.md's "Size" says, and neighborhoods can't be deleted once
-  they're added.
 - **Which formula divides the spending?** The one in README.md. Its constants are common choices,
   and haven't been fitted to the chain's own sales.
 
@@ -45,6 +42,8 @@ SPEC.md is silent on these. Each has the answer that the program gives today.
 5. Nobody consents for me, and only the panel rules on my appeal, with no owner among them.
 6. What was said and decided is never rewritten.
 7. No other owner sees my figures or my case, whatever role they've been given.
+8. Every notice and decision uses the map, the approved sites and the cases as they stand when it's
+   saved, however large the town.
 
 ## Other rules
 - Dates are days in Japan. A contract includes its first and last days, and a store doesn't trade
@@ -59,6 +58,8 @@ SPEC.md is silent on these. Each has the answer that the program gives today.
 - Compensation is one payment. The service records it, and doesn't pay it.
 - Cases take no more actions once their site is decided or withdrawn.
 - A plan can't be edited. An approved site can still be withdrawn, and then no longer counts.
+- A notice or a decision gets 409 `map_changed` if, while it's being answered, midnight passes or a
+  neighborhood, walk, store or approved site changes near the site. That's within 4 to 7 km.
 - A site's file is fixed when it's decided. One that was withdrawn before a decision has no file.
 - A site opens on the day that its opening is recorded. No store can have an `opened_on` in the
   future.

@@ -6,6 +6,7 @@ import server/saved_state { Tx }
 import server/verbs { Verbs }
 import ./access
 import ./cases { Action, Case, Entry, Notice, Stage, Statement }
+import ./forecast { forecast_for }
 import ./replies { Listing, Paging, listing }
 import ./review
 import ./sites { Plan, Site, Status }
@@ -41,9 +42,10 @@ fn reply_of(id: Str, case: Case, site: Site) -> CaseReply {
 data Served is Json { served: List<CaseReply> }
 
 fn serve_notices(caller: SignedIn<Text>, request: Request, id: Str) -> Response {
+  forecast = forecast_for(request, caller, id)
   database.write(request, caller, (state, tx) => {
     site = access.site(state, access.writer_for(state, tx), id)
-    served = review.serve_notices(edit state, edit tx, id, site)
+    served = review.serve_notices(edit state, edit tx, id, site, forecast)
     http.json_of(200, Served {
       served: served.map(((case_id, case)) => reply_of(case_id, case, site)),
     })

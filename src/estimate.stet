@@ -2,6 +2,7 @@
 import json { Json }
 import time { Date }
 import ./impact { Impact, Neighbor }
+import ./locality { comes_from, comes_from_markets, is_divided, is_worked_out }
 import ./markets { Proposal }
 import ./state { State }
 import ./trade { Divided, Division, Scenario, share_of }
@@ -47,6 +48,9 @@ pub fn estimate_of(state: State, proposal: Proposal) -> Estimate {
   claim result.impacts.all_distinct(impact => impact.store.id)
   claim every impact in result.impacts { is_assessed(state, proposal, impact) }
 
+  // No other estimate would do for this map, which is how a saved one is known to be current.
+  claim is_worked_out(state, proposal, result)
+
   served = markets.neighborhoods_served(state, proposal.plan.position)
   neighborhoods = served.map(id => markets.market_of(state, id, proposal).division())
   prove every at, neighborhood in served {
@@ -57,15 +61,28 @@ pub fn estimate_of(state: State, proposal: Proposal) -> Estimate {
     }
   }
 
-  site_sales_yen = neighborhoods.sum(division => {
-    division.shares.sum(share => if share.id == proposal.id { share.after_yen } else { 0 })
-  })
-
+  site_sales_yen = takings_after(neighborhoods, proposal.id)
   impacts = impacts_on(state, shops_in(neighborhoods), proposal)
+  prove neighborhoods.map(it => it.id) == served
+  prove every at, division in neighborhoods { is_divided(state, proposal, division) } by {
+    prove markets.is_market_of(
+      state,
+      division.id,
+      proposal,
+      markets.market_of(state, served[at], proposal),
+    )
+  }
+
   Estimate { as_of: proposal.day, site_sales_yen, neighborhoods, impacts }
 }
 
-spec fn has_share(divisions: [Division], shop: Str) -> Bool {
+pub fn takings_after(divisions: [Division], shop: Str) -> Int {
+  divisions.sum(division => {
+    division.shares.sum(share => if share.id == shop { share.after_yen } else { 0 })
+  })
+}
+
+pub spec fn has_share(divisions: [Division], shop: Str) -> Bool {
   any division in divisions {
     any share in division.shares { share.id == shop }
   }
@@ -78,7 +95,7 @@ spec fn is_affected(state: State, proposal: Proposal, store: Str) -> Bool {
   }
 }
 
-spec fn has_contract(state: State, id: Str, day: Date) -> Bool {
+pub spec fn has_contract(state: State, id: Str, day: Date) -> Bool {
   state.stores.row(id) is some(store) and store.contract_on(day) is not none
 }
 
@@ -112,6 +129,7 @@ spec fn sales_of(
 fn shops_in(divisions: [Division]) -> List<Text> {
   claim every id: Text { result.has(id) == has_share(divisions, id) }
   claim result.all_distinct(id => id)
+  claim result.strictly_sorted((a, b) => a < b)
 
   var shops = Set<Text>()
   for at, division in divisions {
@@ -134,6 +152,7 @@ fn shops_in(divisions: [Division]) -> List<Text> {
 // runs.
 fn impacts_on(state: State, shops: [Text], proposal: Proposal) -> List<Impact> {
   proved require shops.all_distinct(id => id)
+  proved require shops.strictly_sorted((a, b) => a < b)
   claim every id: Text {
     result.any(impact => impact.store.id == id)
       == (shops.has(id) and has_contract(state, id, proposal.day))
@@ -141,6 +160,8 @@ fn impacts_on(state: State, shops: [Text], proposal: Proposal) -> List<Impact> {
 
   claim result.all_distinct(impact => impact.store.id)
   claim every impact in result { is_assessed(state, proposal, impact) }
+  claim result.strictly_sorted((a, b) => a.store.id < b.store.id)
+  claim every impact in result { comes_from_markets(state, proposal, impact) }
 
   var known = Map<Text, Frozen<Divided>>(), impacts = List<Impact>()
   for id in shops {
@@ -160,8 +181,13 @@ fn impact_on(
   claim is_current(state, proposal, known)
   claim (result is not none) == has_contract(state, id, proposal.day)
   claim if result is some(found) { found.store.id == id and is_assessed(state, proposal, found) }
+  claim if result is some(found) { comes_from_markets(state, proposal, found) }
 
   store = try state.stores.get(id)
+  if not proposal.plan.position.is_within(2, store.position) {
+    panic("a store that shares a neighborhood with the site is near it")
+  }
+
   contract = try store.contract_on(proposal.day)
   ids = markets.neighborhoods_served(state, store.position)
   served = divide_all(state, ids, proposal, edit known)
@@ -171,6 +197,8 @@ fn impact_on(
       == sales_of(state, proposal, ids, id, scenario)
   }
 
+  prove served.map(divided => divided.market.id) == ids
+  prove comes_from(state, proposal, found, served)
   found
 }
 
@@ -186,6 +214,7 @@ fn divide_all(
   claim result.size == ids.size
   claim every at, divided in result {
     divided.market == markets.market_of(state, ids[at], proposal)
+      and markets.is_market_of(state, ids[at], proposal, divided.market)
   }
 
   var served = List<Frozen<Divided>>()
@@ -199,5 +228,8 @@ fn divide_all(
 }
 
 spec fn is_current(state: State, proposal: Proposal, known: Map<Text, Frozen<Divided>>) -> Bool {
-  every id, divided in known { divided.market == markets.market_of(state, id, proposal) }
+  every id, divided in known {
+    divided.market == markets.market_of(state, id, proposal)
+      and markets.is_market_of(state, id, proposal, divided.market)
+  }
 }

@@ -73,6 +73,11 @@ pub fn Position.cells_around(self) -> List<Cell> {
   List.filled_by(9, i => (row + i / 3 - 1, column + i % 3 - 1))
 }
 
+// Whether the other's cell is at most this many from this one's, each way.
+pub fn Position.is_within(self, cells: Int, other: Position) -> Bool {
+  (@cell().0 - other.cell().0).abs() <= cells and (@cell().1 - other.cell().1).abs() <= cells
+}
+
 // The two ends of a walk, as a table's key.
 pub type Route = (Int, Int, Int, Int)
 

@@ -664,6 +664,60 @@ test "when a late appeal races an approval, only one of them counts" {
   })
 }
 
+test "a notice that races a change to the map is refused, or tells of the loss as it's saved" {
+  with_server(() => {
+    Town { hq, dev, ann, .. } = set_up_town()
+    site = propose(dev, "Station", 25)
+    (added, notices) = simulate(
+      only: [],
+      () => tasks.all(
+        () => hq.post("/stores", store_json("Recent", "").replace("2015", "2025")),
+        () => dev.post("{site}/notices", ""),
+      ),
+    )
+
+    if notices.status() == 409 {
+      expect notices.text_at("error") == "map_changed"
+        and ann.get("/cases").int_at("items.size") == 0
+    } else {
+      // Ids are in the order that changes were saved.
+      was_added_first = added.text_at("id") < notices.text_at("served.0.id")
+      expect notices.int_at("served.0.notice.impact.sales.today_yen")
+        == if was_added_first { 500_000 } else { 1_000_000 }
+    }
+  })
+}
+
+test "a change in another town doesn't get a decision refused" {
+  with_server(() => {
+    Town { hq, dev, .. } = set_up_town()
+    site = propose(dev, "Kiosk", 1)
+    (added, decided) = simulate(
+      only: [],
+      () => tasks.all(
+        () => hq.post("/neighborhoods", honcho.replace("35.5", "35.6")),
+        () => approve(hq, site),
+      ),
+    )
+
+    expect added.status() == 201 and decided.status() == 200
+  })
+}
+
+test "a repeated notice or decision gets its first reply, even once the review is over" {
+  with_server(() => {
+    Town { hq, dev, ann, .. } = set_up_town()
+    site = propose(dev, "Station", 25)
+    (server, decider) =
+      (dev.with_header("idempotency-key", "1"), hq.with_header("idempotency-key", "2"))
+    case = serve_notice(server, site)
+    _ = act(ann, case, "consent")
+    decided = approve(decider, site)
+    expect decided.status() == 200 and approve(decider, site).body == decided.body
+    expect serve_notice(server, site) == case
+  })
+}
+
 // This runs many times, with a crash, a power loss or a bad disk at each write and sync in turn.
 test "whatever fails, an acknowledged appeal is kept, and a retry doesn't record it twice" {
   with_server(() => {

@@ -20,7 +20,7 @@ fn walk_between(state: State, center: Position, shop: Position) -> Walk? {
 
 // The neighborhoods whose people can walk to a shop at this position, in the order of their ids.
 pub fn neighborhoods_served(state: State, position: Position) -> List<Text> {
-  claim every id: Text { result.has(id) == is_served(state, id, position) }
+  claim are_served(state, position, result)
   claim result.all_distinct(id => id)
 
   var ids = List<Text>()
@@ -48,6 +48,11 @@ pub fn neighborhoods_served(state: State, position: Position) -> List<Text> {
   }
 
   ids.sorted()
+}
+
+pub spec fn are_served(state: State, position: Position, ids: [Text]) -> Bool {
+  ids.strictly_sorted((a, b) => a < b)
+    and every id: Text { ids.has(id) == is_served(state, id, position) }
 }
 
 pub spec fn is_served(state: State, neighborhood: Str, shop: Position) -> Bool {
@@ -84,10 +89,25 @@ pub fn market_of(state: State, id: Str, proposal: Proposal) -> Market {
   Market { id, name: neighborhood.name, spending_yen: neighborhood.spending_yen, shops }
 }
 
+// The order of a market's shops.
+pub spec fn comes_before(a: Shop, b: Shop) -> Bool {
+  a.id < b.id or (a.id == b.id and rank(a) < rank(b))
+}
+
+spec fn rank(shop: Shop) -> Int {
+  match shop.standing {
+    :rival | :opened(_) => 0
+    :approved => 1
+    :proposed => 2
+  }
+}
+
 // The market has that neighborhood's spending, and each shop that's available to it, once.
 pub spec fn is_market_of(state: State, id: Str, proposal: Proposal, market: Market) -> Bool {
   neighborhood = state.neighborhoods.row(id) else return false
   market.id == id
+    and market.name == neighborhood.name
+    and market.shops.strictly_sorted((a, b) => comes_before(a, b))
     and market.spending_yen == neighborhood.spending_yen
     and market.shops.all_distinct(shop => shop)
     and every shop: Shop {
@@ -102,7 +122,7 @@ pub spec fn is_open_to(state: State, neighborhood: Str, store: Str, day: Date) -
     and is_served(state, neighborhood, row.position)
 }
 
-spec fn is_available(state: State, center: Position, proposal: Proposal, shop: Shop) -> Bool {
+pub spec fn is_available(state: State, center: Position, proposal: Proposal, shop: Shop) -> Bool {
   is_open_store(state, center, proposal.day, shop)
     or is_approved_site(state, center, shop)
     or (shop.id == proposal.id

@@ -7,6 +7,8 @@ import ./calendar
 import ./cases { Case, Statement }
 import ./decision { Decision, Obstacle, everyone_has_had_a_say }
 import ./estimate { Estimate, estimate_of }
+import ./forecast { Forecast, confirm }
+import ./locality { is_estimate_of }
 import ./markets { Proposal }
 import ./replies { WithId, with_id }
 import ./sites { Site }
@@ -14,20 +16,24 @@ import ./state { State }
 
 // Opens a case for each entitled owner who hasn't been told of their loss as it now stands, and
 // returns those cases with their ids.
-pub fn serve_notices(edit state: State, edit tx: Tx, id: Str, site: Site) -> List<(Text, Case)> {
-  spec day = calendar.day_of(old tx.now)
+pub fn serve_notices(
+  edit state: State,
+  edit tx: Tx,
+  id: Str,
+  site: Site,
+  forecast: Frozen<Forecast>?,
+) -> List<(Text, Case)> {
+  spec proposal = Proposal { id, plan: site.plan, day: calendar.day_of(old tx.now) }
   claim if succeeds {
-    only_adds_notices(
-      old state,
-      state,
-      id,
-      estimate_of(old state, Proposal { id, plan: site.plan, day }),
-      old tx.now,
-    )
+    any estimate: Estimate {
+      is_estimate_of(old state, proposal, estimate)
+        and only_adds_notices(old state, state, id, estimate, old tx.now)
+    }
   }
 
   site.check_under_review()
-  estimate = estimate_of(state, Proposal { id, plan: site.plan, day: calendar.day_of(tx.now) })
+  estimate =
+    confirm(forecast, state, Proposal { id, plan: site.plan, day: calendar.day_of(tx.now) })
   earlier = state.cases_of(id)
 
   // Ids from `new_id` count up, so one for each case would tell an owner how many of their
@@ -70,21 +76,28 @@ spec fn only_adds_notices(
 
 pub type Verdict = approve | reject
 
-// The estimate is worked out again here, since another site may have been approved a moment ago.
-pub fn decide(edit state: State, tx: Tx, id: Str, verdict: Verdict, statement: Statement) -> Site {
+pub fn decide(
+  edit state: State,
+  tx: Tx,
+  id: Str,
+  verdict: Verdict,
+  statement: Statement,
+  forecast: Frozen<Forecast>?,
+) -> Site {
   // What's saved is that day's estimate. Each owner whom it entitles was told of at least that
   // loss, and every owner who had notice has finished their say or let the time pass.
   spec day = calendar.day_of(tx.now)
   claim if succeeds and verdict is :approve {
     state.decisions.row(id) is some(saved)
       and saved.estimate.as_of == day
-      and estimate_of(old state, Proposal { id, plan: result.plan, day }) == saved.estimate
+      and is_estimate_of(old state, Proposal { id, plan: result.plan, day }, saved.estimate)
       and everyone_has_had_a_say(saved.estimate, (old state).cases_of(id))
   }
 
   var site = error.found(state.sites.get(id))
   site.check_under_review()
-  estimate = estimate_of(state, Proposal { id, plan: site.plan, day: calendar.day_of(tx.now) })
+  estimate =
+    confirm(forecast, state, Proposal { id, plan: site.plan, day: calendar.day_of(tx.now) })
   if verdict is :approve and not decision.obstacles(estimate, state.cases_of(id)).is_empty() {
     fail error.conflict(
       "an owner's say stands in the way, as the site's file shows",

@@ -7,6 +7,7 @@ import ./access
 import ./calendar
 import ./cases { Statement }
 import ./estimate { Estimate, estimate_of }
+import ./forecast { forecast_for }
 import ./markets { Proposal }
 import ./replies { Listing, Paging, WithId, listing, with_id }
 import ./review { DecisionFile, Verdict }
@@ -110,9 +111,10 @@ fn withdraw(caller: SignedIn<Text>, request: Request, id: Str) -> Response {
 data NewDecision is Json { verdict: Verdict, statement: Statement = "" }
 
 fn decide(caller: SignedIn<Text>, request: Request, id: Str, new: NewDecision) -> Response {
+  forecast = forecast_for(request, caller, id)
   database.write(request, caller, (state, tx) => {
     access.writer_for(state, tx).permit(:decide)
-    site = review.decide(edit state, tx, id, new.verdict, new.statement)
+    site = review.decide(edit state, tx, id, new.verdict, new.statement, forecast)
     http.json_of(200, with_id(id, site))
   })
 }

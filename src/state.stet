@@ -5,8 +5,9 @@ import ./access
 import ./calendar
 import ./cases { Case }
 import ./decision { Decision }
-import ./estimate { estimate_of }
+import ./estimate { Estimate }
 import ./geo { Cell, Route }
+import ./locality { is_estimate_of }
 import ./markets { Proposal }
 import ./sites { Site, may_follow }
 import ./territory { Neighborhood, Store }
@@ -290,15 +291,19 @@ pub State is saved_state.Stored {
       proved require every id: Text {
         if before.decisions.row(id) is none and decisions.row(id) is some(saved) {
           before.sites.row(id) is some(site)
-            and estimate_of(before, Proposal { id, plan: site.plan, day: today }) == saved.estimate
+            and is_estimate_of(before, Proposal { id, plan: site.plan, day: today }, saved.estimate)
         }
       }
 
       proved require every id: Text {
         if before.cases.row(id) is none and cases.row(id) is some(case) {
-          before.sites.row(case.site) is some(site)
-            and estimate_of(before, Proposal { id: case.site, plan: site.plan, day: today }).impacts
-              .has(case.notice.impact)
+          before.sites.row(case.site) is some(site) and any estimate: Estimate {
+            is_estimate_of(
+              before,
+              Proposal { id: case.site, plan: site.plan, day: today },
+              estimate,
+            ) and estimate.impacts.has(case.notice.impact)
+          }
         }
       }
 

@@ -4,7 +4,6 @@ import time
 import server/members
 import ./access { Role }
 import ./cases { Action, Entry, Offer, Party, Payment, Stage }
-import ./estimate { Estimate }
 import ./geo { Position }
 import ./samples { anns_case, date, loss_of }
 import ./sites { Plan, Status }

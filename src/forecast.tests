@@ -1,0 +1,89 @@
+import ./geo { Degrees, Position }
+import ./samples { date }
+import ./sites { Plan, Site, Status }
+import ./territory { Contract, Neighborhood, Store }
+
+// The site is at the top of its cell, so four steps of 990 m reach the fourth cell to the north.
+fn north(steps: Int) -> Position {
+  Position { latitude: Degrees.units(35_509_900 + 8_900 * steps), longitude: 139.5 }
+}
+
+fn plan_at(steps: Int) -> Plan {
+  Plan { name: "Station", position: north(steps), floor_m2: 100 }
+}
+
+fn site_at(steps: Int, status: Status) -> Site {
+  Site { developer: "dev", plan: plan_at(steps), status, history: [] }
+}
+
+fn neighborhood_at(steps: Int) -> Neighborhood {
+  Neighborhood { name: "Honcho", center: north(steps), spending_yen: 1_000 }
+}
+
+fn store_at(steps: Int) -> Store {
+  contract = Contract {
+    owner: "ann",
+    starts_on: date("2020-01-01"),
+    ends_on: date("2034-12-31"),
+    threshold_percent: 10.0,
+  }
+
+  Store {
+    name: "Corner",
+    position: north(steps),
+    floor_m2: 100,
+    operator: :chain,
+    opened_on: date("2010-01-01"),
+    contracts: [contract],
+  }
+}
+
+// Going north: the site, a neighborhood, Ann's store, her other neighborhood, and another store.
+fn long_street() -> State {
+  var state = State {}
+  state.neighborhoods.put("near", neighborhood_at(1))
+  state.stores.put("ann's", store_at(2))
+  state.neighborhoods.put("far", neighborhood_at(3))
+  state.stores.put("last", store_at(4))
+  for (center, shop) in [(1, 0), (1, 2), (3, 2), (3, 4)] {
+    state.walks.put(north(center).route_to(north(shop)), 1_000)
+  }
+
+  state
+}
+
+const proposal = Proposal { id: "site", plan: plan_at(0), day: date("2027-03-01") }
+
+fn a_forecast() -> Frozen<Forecast>? { Frozen.of(Forecast(Frozen.of(long_street()), proposal)) }
+
+test "a forecast is refused after each kind of change to its estimate, however far off" {
+  var state = long_street()
+  match each(0..6) {
+    0 => state.stores.put("last", Store { ..store_at(4), floor_m2: 200 })
+    1 => state.stores.put("last", store_at(40))
+    2 => state.sites.put("other", site_at(4, :approved))
+    3 => state.walks.put(north(3).route_to(north(4)), 1_001)
+    4 => state.neighborhoods.put("new", neighborhood_at(3))
+    else => state.stores.put("ann's", Store { ..store_at(2), contracts: [] })
+  }
+
+  forecast = a_forecast()
+  expect estimate_of(state, proposal) != estimate_of(long_street(), proposal)
+  expect confirm(forecast, state, proposal) fails error.Error { status: 409, .. }
+}
+
+test "a forecast is refused once its day is over" {
+  (forecast, later) = (a_forecast(), Proposal { ..proposal, day: date("2027-03-02") })
+  expect confirm(forecast, long_street(), later) fails error.Error { status: 409, .. }
+}
+
+test "a forecast outlasts changes across town, and sites that are only proposed" {
+  var state = long_street()
+  state.neighborhoods.put("new", neighborhood_at(6))
+  state.stores.put("new", store_at(6))
+  state.walks.put(north(6).route_to(north(6)), 10)
+  state.sites.put("approved", site_at(6, :approved))
+  state.sites.put("proposed", site_at(0, :under_review))
+  forecast = a_forecast()
+  expect confirm(forecast, state, proposal) == estimate_of(state, proposal)
+}

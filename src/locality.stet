@@ -1,0 +1,208 @@
+// Proves that an estimate depends only on the map around its site. Nothing here runs.
+import ./estimate { Estimate, estimate_of, has_contract, has_share, takings_after }
+import ./geo { Position }
+import ./impact { Impact }
+import ./markets { Proposal }
+import ./state { State }
+import ./surroundings { agree_around, keeps_all_in }
+import ./trade { Divided, Division, Market, Shop }
+
+// Whether working out the estimate on this map would give this one.
+pub spec fn is_estimate_of(state: State, proposal: Proposal, estimate: Estimate) -> Bool {
+  opaque
+  estimate.as_of == proposal.day
+    and if estimate_of(state, proposal) returns fresh { fresh == estimate }
+}
+
+// This fixes every part of an estimate, by what's stored.
+pub spec fn is_worked_out(state: State, proposal: Proposal, estimate: Estimate) -> Bool {
+  opaque
+  Estimate { as_of, site_sales_yen, neighborhoods, impacts } = estimate
+  assesses_each = every id: Text {
+    impacts.any(impact => impact.store.id == id)
+      == (has_share(neighborhoods, id) and has_contract(state, id, proposal.day))
+  }
+
+  as_of == proposal.day
+    and site_sales_yen == takings_after(neighborhoods, proposal.id)
+    and markets.are_served(state, proposal.plan.position, neighborhoods.map(it => it.id))
+    and neighborhoods.all(division => is_divided(state, proposal, division))
+    and assesses_each
+    and impacts.strictly_sorted((a, b) => a.store.id < b.store.id)
+    and impacts.all(impact => comes_from_markets(state, proposal, impact))
+}
+
+pub spec fn is_divided(state: State, proposal: Proposal, division: Division) -> Bool {
+  any market: Market {
+    markets.is_market_of(state, division.id, proposal, market) and division == market.division()
+  }
+}
+
+spec fn is_near(state: State, proposal: Proposal, store: Str) -> Bool {
+  state.stores.row(store) is some(row) and proposal.plan.position.is_within(2, row.position)
+}
+
+pub spec fn comes_from_markets(state: State, proposal: Proposal, impact: Impact) -> Bool {
+  opaque
+  is_near(state, proposal, impact.store.id)
+    and any served: List<Frozen<Divided>> { comes_from(state, proposal, impact, served) }
+}
+
+// `served` are the markets of the store's neighborhoods.
+pub spec fn comes_from(
+  state: State,
+  proposal: Proposal,
+  found: Impact,
+  served: [Frozen<Divided>],
+) -> Bool {
+  opaque
+  store = state.stores.row(found.store.id) else return false
+  ids = served.map(divided => divided.market.id)
+  store.name == found.store.name
+    and store.contract_on(proposal.day) == found.contract
+    and markets.are_served(state, store.position, ids)
+    and (every divided in served {
+      markets.is_market_of(state, divided.market.id, proposal, divided.market)
+    })
+    and found == impact.assess(found.store, found.contract, served)
+}
+
+pub proof fn same_estimate(a: State, b: State, proposal: Proposal, known: Estimate) {
+  require agree_around(a, b, proposal.plan.position), is_worked_out(a, proposal, known)
+  claim is_estimate_of(b, proposal, known)
+
+  prove every fresh: Estimate {
+    if is_worked_out(b, proposal, fresh) { known == fresh }
+  } by {
+    same_parts(a, b, proposal, known, fresh)
+  }
+}
+
+proof fn same_parts(a: State, b: State, proposal: Proposal, x: Estimate, y: Estimate) {
+  require agree_around(a, b, proposal.plan.position)
+  require is_worked_out(a, proposal, x), is_worked_out(b, proposal, y)
+  claim x == y
+
+  site = proposal.plan.position
+  same_served(a, b, site, site, x.neighborhoods.map(it => it.id), y.neighborhoods.map(it => it.id))
+  prove every at, division in x.neighborhoods { division == y.neighborhoods[at] } by {
+    prove x.neighborhoods.map(it => it.id)[at] == y.neighborhoods.map(it => it.id)[at]
+    prove markets.is_served(a, division.id, site)
+    same_division(a, b, proposal, division, y.neighborhoods[at])
+  }
+
+  prove identical(x.neighborhoods, y.neighborhoods)
+
+  (x_ids, y_ids) = (x.impacts.map(it => it.store.id), y.impacts.map(it => it.store.id))
+  prove every found in x.impacts + y.impacts {
+    a.stores.row(found.store.id) == b.stores.row(found.store.id)
+  }
+
+  prove every id: Text { x_ids.has(id) == y_ids.has(id) }
+  same_members_sorted(x_ids, y_ids, (p, q) => p < q)
+  prove every at, found in x.impacts { found == y.impacts[at] } by {
+    prove x_ids[at] == y_ids[at]
+    same_assessment(a, b, proposal, found, y.impacts[at])
+  }
+
+  prove identical(x.impacts, y.impacts)
+}
+
+proof fn same_served(
+  a: State,
+  b: State,
+  site: Position,
+  position: Position,
+  xs: [Text],
+  ys: [Text],
+) {
+  require agree_around(a, b, site), site.is_within(2, position)
+  require markets.are_served(a, position, xs), markets.are_served(b, position, ys)
+  claim xs == ys
+
+  prove every id: Text {
+    markets.is_served(a, id, position) == markets.is_served(b, id, position)
+  }
+
+  same_members_sorted(xs, ys, (x, y) => x < y)
+}
+
+proof fn same_division(a: State, b: State, proposal: Proposal, x: Division, y: Division) {
+  require agree_around(a, b, proposal.plan.position), x.id == y.id
+  require markets.is_served(a, x.id, proposal.plan.position)
+  require is_divided(a, proposal, x), is_divided(b, proposal, y)
+  claim x == y
+
+  prove every p: Market, q: Market {
+    if markets.is_market_of(a, x.id, proposal, p) and markets.is_market_of(b, x.id, proposal, q) {
+      identical(p, q)
+    }
+  } by {
+    same_market(a, b, proposal, x.id, p, q)
+  }
+}
+
+proof fn same_market(a: State, b: State, proposal: Proposal, id: Text, x: Market, y: Market) {
+  require agree_around(a, b, proposal.plan.position)
+  require a.neighborhoods.row(id) is some(row) and proposal.plan.position.is_within(3, row.center)
+  require markets.is_market_of(a, id, proposal, x), markets.is_market_of(b, id, proposal, y)
+  claim x == y
+
+  if a.neighborhoods.row(id) is some(row) {
+    prove keeps_all_in(a, b, row.center.cell())
+    prove every shop: Shop {
+      markets.is_available(a, row.center, proposal, shop)
+        == markets.is_available(b, row.center, proposal, shop)
+    }
+
+    same_members_sorted(x.shops, y.shops, (p, q) => markets.comes_before(p, q))
+  }
+}
+
+proof fn same_assessment(a: State, b: State, proposal: Proposal, x: Impact, y: Impact) {
+  require agree_around(a, b, proposal.plan.position), x.store.id == y.store.id
+  require comes_from_markets(a, proposal, x), comes_from_markets(b, proposal, y)
+  claim x == y
+
+  prove every xs: List<Frozen<Divided>>, ys: List<Frozen<Divided>> {
+    if comes_from(a, proposal, x, xs) and comes_from(b, proposal, y, ys) { x == y }
+  } by {
+    same_impact(a, b, proposal, x, y, xs, ys)
+  }
+}
+
+proof fn same_impact(
+  a: State,
+  b: State,
+  proposal: Proposal,
+  x: Impact,
+  y: Impact,
+  xs: [Frozen<Divided>],
+  ys: [Frozen<Divided>],
+) {
+  require agree_around(a, b, proposal.plan.position), x.store.id == y.store.id
+  require a.stores.row(x.store.id) is some(store)
+    and proposal.plan.position.is_within(2, store.position)
+  require comes_from(a, proposal, x, xs), comes_from(b, proposal, y, ys)
+  claim x == y
+
+  if a.stores.row(x.store.id) is some(store) {
+    prove b.stores.row(x.store.id) == store
+    same_served(
+      a,
+      b,
+      proposal.plan.position,
+      store.position,
+      xs.map(it => it.market.id),
+      ys.map(it => it.market.id),
+    )
+    prove xs.size == ys.size
+    prove every at in 0..xs.size { xs[at].market == ys[at].market } by {
+      prove xs.map(it => it.market.id)[at] == ys.map(it => it.market.id)[at]
+      prove markets.is_served(a, xs[at].market.id, store.position)
+      same_market(a, b, proposal, xs[at].market.id, xs[at].market, ys[at].market)
+    }
+
+    prove identical(xs, ys)
+  }
+}
