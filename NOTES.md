@@ -1,37 +1,9 @@
 # Notes
 
 ## Open questions
-SPEC.md is silent on these. Each has the answer that the program gives today.
-
-- **Does silence hold up a site?** For 30 days after the day of the notice, in Japan. After that
-  the site may be approved, but the owner may still answer until it's decided.
-- **Is the threshold a share or an amount?** A share of the store's estimated sales, set in each
-  contract. A loss of exactly the threshold doesn't pass it.
-- **Which losses count together?** Those to the chain's own stores that opened in the current
-  contract period and still trade, to approved sites, and to the site under review. Losses to rival
-  chains and to sites that are only proposed don't count.
-- **How much may a loss grow before the owner is asked again?** Not at all, as "Other rules" says.
-  So raising a neighborhood's spending during a review can mean new notices and another 30 days. A
-  margin would avoid that, but would let an owner be held to a figure that's too low.
-- **Does an incoming owner have a say?** Not before their contract's first day, even if the site
-  will open after it.
-- **Does the panel bind headquarters?** Yes. A site can never be approved once an objection to it is
-  upheld. But the same plan can be proposed again, even while an appeal is waiting. Its owners get
-  new notices and have to object again, and the new file doesn't mention the earlier appeal.
-- **May someone who negotiated for the chain rule on that case?** Yes, if they've since been moved
-  from headquarters to the panel. Only the site's developer is barred.
-- **How does an owner hear of a notice?** Only by reading `GET /cases`. The service sends no mail,
-  so the chain has to tell them too, or their 30 days may pass unseen.
-- **Is headquarters trusted with the map?** Yes. It appoints the panel, and can correct a contract,
-  enlarge a store or record an existing one without a review. None of that ends a case. But it can
-  raise a threshold or remove a contract before any notice, approve the site, and change it back.
-  No earlier version of the map is kept.
-- **May an owner also sit on the panel, or work for the chain?** No, since each role sees other
-  owners' figures. A role gives an account nothing while any contract on the map names it, even an
-  expired one, or once it has had a case. The service can't tell that two accounts are one person,
-  so headquarters has to check that when it gives a role.
-- **Which formula divides the spending?** The one in README.md. Its constants are common choices,
-  and haven't been fitted to the chain's own sales.
+- **Should the bar on the panel follow the plan, as an objection does?** Today it's for one case.
+  Someone who bargained with an owner may rule on her other cases, even about the same plan, if they
+  neither served nor acted in those.
 
 ## Rules that must always hold
 1. Every yen that a neighborhood spends goes to exactly one of the stores available to it.
@@ -44,15 +16,39 @@ SPEC.md is silent on these. Each has the answer that the program gives today.
 7. No other owner sees my figures or my case, whatever role they've been given.
 8. Every notice and decision uses the map, the approved sites and the cases as they stand when it's
    saved, however large the town.
+9. While my appeal against a plan is waiting or upheld, no site within 100 m is approved on my
+   silence for that store.
+10. Nobody who spoke for the chain in my case rules on it.
 
 ## Other rules
 - Dates are days in Japan. A contract includes its first and last days, and a store doesn't trade
   on its `closed_on`. A renewal starts the count of losses afresh.
-- Only a store with a contract in force that day has a say. An approved site has none until it
+- A threshold is a share of the store's estimated sales, set in each contract. A loss of exactly the
+  threshold doesn't pass it.
+- The losses that count together are those to the chain's own stores that opened in the current
+  contract period and still trade, to approved sites, and to the site under review. Losses to rival
+  chains and to sites that are only proposed don't count.
+- The formula's constants are common choices, and haven't been fitted to the chain's own sales.
+- Only a store with a contract in force that day has a say. An incoming owner has none before their
+  contract's first day, even if the site will open after it. An approved site has none until it
   opens.
+- An owner hears of a notice only by reading `GET /cases`. The service sends no mail, so the chain
+  has to tell them too.
+- Silence holds up a site for 30 days after the day of the notice. After that the site may be
+  approved, but the owner may still answer until it's decided.
+- A case has an *earlier objection* when its owner has a case for the same store that's `appealed`
+  or `upheld`, against another site at most 100 m away in a straight line, to the nearest meter.
+  That site's name, floor, developer and status don't matter, nor does which was proposed first.
+  An appeal against a site that has since been withdrawn or rejected can't end, so it always counts.
+- While a case has an earlier objection, its owner's silence doesn't run out. Once its last day has
+  passed, the chain may refer it to the panel. An earlier objection entitles nobody to a case.
+- The panel binds headquarters, so a site can never be approved once an objection to it is upheld.
+- To a panel member who proposed a case's site, served its notice or acted in it for the chain, the
+  case doesn't exist. A ruling that they had already made stands.
 - An entitled owner needs a new notice if, before the site is decided, the store changes hands, its
   combined loss grows by 0.01 of a percentage point, or what the site itself takes grows by a yen.
-  That opens a new case. Earlier cases stand, and compensation from each is added up.
+  There's no margin. That opens a new case. Earlier cases stand, and compensation from each is added
+  up.
 - A case holds up its site even if the loss has since fallen below the threshold. A negotiation has
   no deadline, since either side can take it to the panel.
 - Compensation is one payment. The service records it, and doesn't pay it.
@@ -60,12 +56,20 @@ SPEC.md is silent on these. Each has the answer that the program gives today.
 - A plan can't be edited. An approved site can still be withdrawn, and then no longer counts.
 - A notice or a decision gets 409 `map_changed` if, while it's being answered, midnight passes or a
   neighborhood, walk, store or approved site changes near the site. That's within 4 to 7 km.
-- A site's file is fixed when it's decided. One that was withdrawn before a decision has no file.
+- A site's file is fixed when it's decided, with its obstacles and earlier objections. One that was
+  decided before those objections were listed has none. A site that was withdrawn before a decision
+  has no file.
 - A site opens on the day that its opening is recorded. No store can have an `opened_on` in the
   future.
 - Spending with no store in reach is shown as unserved. Rounding can make a loss negative by a yen
   for each neighborhood.
 - A measured walk can't be shorter than the straight line, and is ignored once either end moves.
+- Headquarters is trusted with the map. It appoints the panel, and can correct a contract, enlarge a
+  store or record an existing one without a review. None of that ends a case, but a threshold can be
+  raised before any notice. No earlier version of the map is kept.
+- An owner can't sit on the panel or work for the chain. A role gives an account nothing while any
+  contract on the map names it, even an expired one, or once it has had a case. The service can't
+  tell that two accounts are one person, so headquarters has to check that when it gives a role.
 - A site's developer sees the contract terms and estimated sales of the stores that it affects. An
   owner sees the names of the openings and approved sites that count toward their loss.
 - Nothing is deleted, not even an account. Headquarters can change the role only of someone who
