@@ -111,11 +111,12 @@ pub fn site(state: State, viewer: Viewer, id: Str) -> Site {
 }
 
 // The part that the viewer plays in a case. Its owner is only ever that, whatever their role, and
-// nobody rules on a site that they proposed.
+// nobody rules on a site that they proposed, or a case in which they spoke for the chain.
 pub fn Viewer.party_to(self, case: Case, site: Site) -> Party? {
   if case.owner() == @id { return :owner }
   if @handles(site) { return :chain }
-  if @may(:rule) and site.developer != @id and case.stage.has_reached_panel() { return :panel }
+  took_a_side = site.developer == @id or case.has_chain_speaker(@id)
+  if @may(:rule) and not took_a_side and case.stage.has_reached_panel() { return :panel }
   none
 }
 

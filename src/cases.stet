@@ -99,6 +99,12 @@ pub fn Case.new(site: Str, impact: Impact, served_by: Str, served_at: Moment) ->
 
 pub fn Case.owner(self) -> Str { @notice.impact.contract.owner }
 
+// Whether this account served the notice, or has acted in the case for the chain.
+pub fn Case.has_chain_speaker(self, account: Str) -> Bool {
+  @notice.served_by == account
+    or @history.any(entry => entry.party is :chain and entry.by == account)
+}
+
 pub fn Case.record(edit self, take entry: Entry) {
   if not party_may(entry.party, entry.did) {
     fail error.forbidden("that's for another party to do", code: "not_allowed")

@@ -299,6 +299,30 @@ test "nobody rules on their own case or site, or on a site that's withdrawn" {
   })
 }
 
+test "whoever served a case's notice or acted in it for the chain can't judge it" {
+  part = each("serve", "offer", "refer")
+  with_server(() => {
+    Town { hq, dev, ann, judge, .. } = set_up_town()
+    kei = appoint(hq, "kei", "headquarters")
+    case = serve_notice(if part == "serve" { kei } else { dev }, propose(dev, "Station", 25))
+    _ = act_with_yen(ann, case, "offer", 3_000_000)
+    if part == "offer" {
+      expect act_with_yen(kei, case, "offer", 1_000_000).status() == 200
+    }
+
+    expect act(if part == "refer" { kei } else { dev }, case, "refer").status() == 200
+    other = serve_notice(dev, propose(dev, "Other", 25))
+    _ = act(ann, other, "appeal")
+
+    expect hq.put("/people/{id_of(kei)}/role", `{"role":"panel"}`).status() == 200
+    appeals = kei.get("/appeals")
+    expect appeals.int_at("items.size") == 1 and "/cases/{appeals.text_at("items.0.id")}" == other
+    expect kei.get(case).status() == 404 and act(kei, case, "dismiss").status() == 404
+    expect act(judge, case, "dismiss").status() == 200 and kei.get(case).status() == 404
+    expect act(kei, other, "dismiss").status() == 200 and kei.get(other).status() == 200
+  })
+}
+
 test "an owner can't use any role to read or end another owner's case" {
   role = each("panel", "developer", "headquarters")
   with_server(() => {

@@ -27,7 +27,7 @@ pub fn serve_notices(
   claim if succeeds {
     any estimate: Estimate {
       is_estimate_of(old state, proposal, estimate)
-        and only_adds_notices(old state, state, id, estimate, old tx.now)
+        and only_adds_notices(old state, state, id, estimate, old tx.user_id, old tx.now)
     }
   }
 
@@ -41,7 +41,7 @@ pub fn serve_notices(
   round = tx.new_id()
   var served = List<(Text, Case)>()
   for impact in estimate.impacts {
-    invariant only_adds_notices(old state, state, id, estimate, old tx.now)
+    invariant only_adds_notices(old state, state, id, estimate, old tx.user_id, old tx.now)
 
     if not cases.needs_notice(impact, earlier) { continue }
     (case_id, case) = ("{round}-{impact.store.id}", Case(id, impact, tx.user_id, tx.now))
@@ -58,6 +58,7 @@ spec fn only_adds_notices(
   after: State,
   site: Str,
   estimate: Estimate,
+  by: Str,
   now: Moment,
 ) -> Bool {
   identical(after, State { ..before, cases: after.cases }) and every id: Text {
@@ -66,6 +67,7 @@ spec fn only_adds_notices(
         and case.stage == :notified
         and case.history.is_empty()
         and estimate.impacts.has(case.notice.impact)
+        and case.notice.served_by == by
         and case.notice.served_at == now
         and calendar.days_between(calendar.day_of(now), case.notice.answer_by) == 30
     } else {

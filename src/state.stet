@@ -197,6 +197,18 @@ pub State is saved_state.Stored {
       tx.keeps_rule("only a party acts on a case, and in their own name", by_a_party)
     proved require kept_by_a_party
 
+    // This doesn't ask `has_chain_speaker`, so that it would notice a slip there.
+    judge_is_new = cases.all_changes(before.cases, (_, earlier, later) => {
+      (some(was), some(case)) = (earlier, later) else return true
+      case.stage is not :dismissed | :awarded(_) | :upheld
+        or (was.notice.served_by != tx.user_id
+          and was.history.all(entry => entry.party != :chain or entry.by != tx.user_id))
+    })
+
+    kept_judge_is_new =
+      tx.keeps_rule("nobody who spoke for the chain in a case rules on it", judge_is_new)
+    proved require kept_judge_is_new
+
     as_recorded = cases.all_changes(before.cases, (_, earlier, later) => {
       (some(was), some(case)) = (earlier, later) else return true
       entry = case.history.last() else return false
@@ -264,7 +276,9 @@ pub State is saved_state.Stored {
 
     notices_by_chain = cases.all_changes(before.cases, (_, earlier, later) => {
       (none, some(new)) = (earlier, later) else return true
-      sites.get(new.site) is some(site) and speaks_for_chain(writer, site)
+      sites.get(new.site) is some(site)
+        and speaks_for_chain(writer, site)
+        and new.notice.served_by == tx.user_id
     })
 
     kept_by_chain = tx.keeps_rule(

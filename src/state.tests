@@ -210,6 +210,17 @@ test "only a party acts on a case, and in their own name" {
   expect broken_by_case("dev", :panel, appealed, dismissed) == rule
 }
 
+test "nobody who spoke for the chain in a case rules on it" {
+  offered = advanced(anns_case(), :negotiating(Offer { by: :chain, yen: 5 }))
+  var appealed = advanced(signed(offered, "kei", :chain), :appealed)
+  appealed.notice.served_by = "mio"
+  ruled = advanced(appealed, each(Stage.dismissed, :upheld, :awarded(Payment { yen: 5 })))
+  expect broken_by_case("judge", :panel, appealed, signed(ruled, "judge", :panel)) == ""
+  judge = each("kei", "mio")
+  expect broken_by_case(judge, :panel, appealed, signed(ruled, judge, :panel))
+    == "nobody who spoke for the chain in a case rules on it"
+}
+
 test "a case goes as its record says, and no offer ends an appeal" {
   rule = "a case goes as its record says, and no offer ends an appeal"
   appealed = advanced(anns_case(), :appealed)
@@ -312,6 +323,9 @@ test "only the chain moves a site on, or serves notice of it" {
   expect broken_rule(with_site(), user_id, role, state => state.sites.put("site", withdrawn))
     == rule
   expect broken_rule(with_site(), user_id, role, add_case) == rule
+
+  // The notice is in the developer's name.
+  expect broken_rule(with_site(), "hq", :headquarters, add_case) == rule
 }
 
 test "a site is a store just when it has opened" {
