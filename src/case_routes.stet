@@ -7,6 +7,7 @@ import server/verbs { Verbs }
 import ./access
 import ./cases { Action, Case, Entry, Notice, Stage, Statement }
 import ./forecast { forecast_for }
+import ./objections
 import ./replies { Listing, Paging, listing }
 import ./review
 import ./sites { Plan, Site, Status }
@@ -93,11 +94,16 @@ fn cases_for(state: State, caller: SignedIn<Text>, paging: Paging) -> Listing<Ca
   }
 }
 
-fn show(caller: SignedIn<Text>, id: Str) -> CaseReply { case_for(database.state(), caller, id) }
+pub data CaseDetail is Json { case: format.Flat<CaseReply>, earlier_objections: List<Text> }
 
-pub fn case_for(state: State, caller: SignedIn<Text>, id: Str) -> CaseReply {
+fn show(caller: SignedIn<Text>, id: Str) -> CaseDetail { case_for(database.state(), caller, id) }
+
+pub fn case_for(state: State, caller: SignedIn<Text>, id: Str) -> CaseDetail {
   (case, _) = access.case(state, access.viewer_for(state, caller), id)
-  reply_of(id, case, state.site_of(case))
+  CaseDetail {
+    case: format.Flat(reply_of(id, case, state.site_of(case))),
+    earlier_objections: objections.of_case(state, case),
+  }
 }
 
 pub data NewEntry is Json { action: format.Flat<Action>, statement: Statement = "" }

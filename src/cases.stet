@@ -99,6 +99,8 @@ pub fn Case.new(site: Str, impact: Impact, served_by: Str, served_at: Moment) ->
 
 pub fn Case.owner(self) -> Str { @notice.impact.contract.owner }
 
+pub fn Case.store(self) -> Str { @notice.impact.store.id }
+
 // Whether this account served the notice, or has acted in the case for the chain.
 pub fn Case.has_chain_speaker(self, account: Str) -> Bool {
   @notice.served_by == account

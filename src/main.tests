@@ -6,8 +6,8 @@ import server/request_search
 import server/scenarios { TestClient, anonymous, day, move_clock }
 import server/two_worlds
 import ./scenes {
-  Town, approve, act, act_with_yen, appoint, contract_json, id_of, log_in, propose, serve_notice,
-  server_settings, set_up_town, sign_up, store_json,
+  Town, approve, act, act_with_yen, appoint, contract_json, earlier_objections, id_of, log_in,
+  propose, serve_notice, server_settings, set_up_town, sign_up, store_json,
 }
 
 with scenarios
@@ -655,6 +655,25 @@ test "the largest inputs that the limits allow go through a review" {
     expect act_with_yen(ann, case, "accept", yen).status() == 200
     expect approve(hq, site).status() == 200
     expect hq.get("{site}/file").int_at("compensation_yen") == yen
+  })
+}
+
+// ## Earlier objections
+
+test "a case lists its earlier objections as they stand, oldest notice first, and opens none" {
+  with_server(() => {
+    Town { hq, dev, ann, judge, .. } = set_up_town()
+    (older, newer) = (propose(dev, "Older", 25), propose(dev, "Newer", 25))
+    (first, second) = (serve_notice(dev, newer), serve_notice(dev, older))
+    other = appoint(hq, "other", "developer")
+    case = serve_notice(other, propose(other, "Again", 50))
+    for appealed in [second, first] { _ = act(ann, appealed, "appeal") }
+    expect earlier_objections(other.get(case)) == [first, second]
+    expect other.get(first).status() == 404 and judge.get(case).status() == 404
+
+    _ = act(ann, first, "consent")
+    expect earlier_objections(ann.get(case)) == [second]
+    expect earlier_objections(ann.get(second)) == []
   })
 }
 

@@ -73,6 +73,14 @@ pub fn serve_notice(client: TestClient, site: Str) -> Text {
   "/cases/{reply.text_at("served.0.id")}"
 }
 
+// The paths of the cases that a case or a file lists as earlier objections.
+pub fn earlier_objections(reply: Reply) -> List<Text> {
+  List.filled_by(
+    reply.int_at("earlier_objections.size"),
+    at => "/cases/{reply.text_at("earlier_objections.{at}")}",
+  )
+}
+
 pub fn act(client: TestClient, case: Str, action: Str) -> Reply {
   client.post(
     "{case}/actions",

@@ -48,6 +48,7 @@ pub data CaseIndexes {
   site: store.Index<Text>,
   owner: store.Index<Text>,
   appealed: store.Index<Bool>,
+  objecting: store.Index<(Text, Text)>,  // by owner and store
 }
 
 pub CaseIndexes is store.Indexes<Text, Case> {
@@ -55,6 +56,7 @@ pub CaseIndexes is store.Indexes<Text, Case> {
     @site.add(case.site)
     @owner.add(case.owner())
     if case.stage is :appealed { @appealed.add(true) }
+    if case.stage is :appealed | :upheld { @objecting.add((case.owner(), case.store())) }
   }
 }
 

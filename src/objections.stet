@@ -1,0 +1,20 @@
+// An owner's objection follows the plan, so that proposing it again doesn't get around an appeal.
+import ./cases { Case }
+import ./state { State }
+
+const same_plan_m = 100
+
+// The ids of the case's earlier objections, oldest notice first, which is the order of their ids.
+pub fn of_case(state: State, case: Case) -> List<Text> {
+  position = state.site_of(case).plan.position
+  var ids = List<Text>()
+  for row in state.cases.all_with_key(it => it.objecting, (case.owner(), case.store())) {
+    other = row.value()
+    if other.site != case.site
+        and position.meters_to(state.site_of(other).plan.position) <= same_plan_m {
+      ids.push(row.key())
+    }
+  }
+
+  ids
+}
