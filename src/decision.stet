@@ -9,10 +9,18 @@ pub type Reason = needs_notice | awaiting_answer | negotiating | awaiting_ruling
 
 pub data Obstacle is Json { reason: Reason, store: Neighbor }
 
+// An earlier objection. `case` is its id, and the rest says whose silence it keeps from running
+// out.
+pub data Objection { case: Text, owner: Text, store: Text }
+
 // Returns none if the case doesn't hold up its site on that day.
-fn reason_to_wait(case: Case, day: Date) -> Reason? {
+fn reason_to_wait(case: Case, day: Date, earlier: [Objection]) -> Reason? {
   match case.stage {
-    :notified => if day <= case.notice.answer_by { :awaiting_answer } else { none }
+    :notified => {
+      is_waiting = day <= case.notice.answer_by
+        or earlier.any(it => it.owner == case.owner() and it.store == case.store())
+      if is_waiting { :awaiting_answer } else { none }
+    }
     :negotiating(_) => :negotiating
     :appealed => :awaiting_ruling
     :upheld => :objection_upheld
@@ -20,7 +28,11 @@ fn reason_to_wait(case: Case, day: Date) -> Reason? {
   }
 }
 
-pub spec fn everyone_has_had_a_say(estimate: Estimate, site_cases: [Case]) -> Bool {
+pub spec fn everyone_has_had_a_say(
+  estimate: Estimate,
+  site_cases: [Case],
+  earlier: [Objection],
+) -> Bool {
   all_were_told = every impact in estimate.impacts {
     not impact.is_entitled or any case in site_cases {
       told = case.notice.impact
@@ -33,7 +45,12 @@ pub spec fn everyone_has_had_a_say(estimate: Estimate, site_cases: [Case]) -> Bo
 
   all_are_over = every case in site_cases {
     case.stage is :consented | :settled(_) | :dismissed | :awarded(_)
-      or (case.stage is :notified and case.notice.answer_by < estimate.as_of)
+      or (case.stage is :notified
+        and case.notice.answer_by < estimate.as_of
+        and every objection in earlier {
+          objection.owner != case.notice.impact.contract.owner
+            or objection.store != case.notice.impact.store.id
+        })
   }
 
   all_were_told and all_are_over
@@ -41,12 +58,15 @@ pub spec fn everyone_has_had_a_say(estimate: Estimate, site_cases: [Case]) -> Bo
 
 // A case counts even if the estimate has since fallen below its owner's threshold, so that no edit
 // to the map can silence an objection.
-pub fn obstacles(estimate: Estimate, site_cases: [Case]) -> List<Obstacle> {
-  claim result.is_empty() == everyone_has_had_a_say(estimate, site_cases)
+pub fn obstacles(estimate: Estimate, site_cases: [Case], earlier: [Objection]) -> List<Obstacle> {
+  claim result.is_empty() == everyone_has_had_a_say(estimate, site_cases, earlier)
 
   unserved = estimate.impacts.filter(impact => cases.needs_notice(impact, site_cases))
   open = site_cases.filter_map(case => {
-    Obstacle { reason: try reason_to_wait(case, estimate.as_of), store: case.notice.impact.store }
+    Obstacle {
+      reason: try reason_to_wait(case, estimate.as_of, earlier),
+      store: case.notice.impact.store,
+    }
   })
 
   unserved.map(impact => Obstacle { reason: :needs_notice, store: impact.store }) + open
@@ -61,6 +81,10 @@ pub fn compensation_yen(site_cases: [Case]) -> Int {
   })
 }
 
-// Why headquarters approved or rejected a site, and the estimate as it stood then. The site's own
-// history says who decided, and when.
-pub data Decision { statement: Statement, estimate: Estimate }
+// Why headquarters approved or rejected a site, and the estimate and earlier objections as they
+// stood then. The site's own history says who decided, and when.
+pub data Decision {
+  statement: Statement,
+  estimate: Estimate,
+  earlier_objections: List<Objection> = [],
+}

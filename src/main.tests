@@ -479,7 +479,8 @@ test "an objection outlasts a raised threshold, and one that's upheld stops the 
 test "silence holds up a site for 30 days, and a late appeal still counts" {
   with_server(() => {
     Town { dev, .. } = set_up_town()
-    (first, second) = (propose(dev, "First", 25), propose(dev, "Second", 25))
+    first = propose(dev, "First", 25)
+    second = propose(dev, "Second", 700, `{"latitude":35.5018,"longitude":139.5}`)  // 200 m off
     (first_case, second_case) = (serve_notice(dev, first), serve_notice(dev, second))
 
     move_clock(day * 30 + 5h + 50m)  // to ten minutes before midnight in Japan
@@ -677,6 +678,80 @@ test "a case lists its earlier objections as they stand, oldest notice first, an
   })
 }
 
+test "an earlier objection keeps only that owner's silence for that store from running out" {
+  with_server(() => {
+    Town { hq, dev, ann, .. } = set_up_town()
+    _ = hq.post("/stores", store_json("Ann's other", contract_json(ann, 10)))
+    (first, second) = (propose(dev, "First", 100), propose(dev, "Second", 100))
+    appealed = "/cases/{dev.post("{first}/notices", "").text_at("served.0.id")}"
+    silent = "/cases/{dev.post("{second}/notices", "").text_at("served.0.id")}"
+    _ = act(ann, appealed, "appeal")
+    expect dev.post("{first}/withdraw", "").status() == 200
+
+    move_clock(day * 400)
+    (admin, owner) = (log_in("admin"), log_in("ann"))
+    file = admin.get("{second}/file")
+    expect file.int_at("obstacles.size") == 1 and file.text_at("obstacles.0.store.name") == "Corner"
+    expect file.text_at("obstacles.0.reason") == "awaiting_answer"
+    expect approve(admin, second).text_at("error") == "blocked"
+    expect act(owner, silent, "consent").status() == 200
+    expect approve(admin, second).status() == 200
+  })
+}
+
+test "a file lists each earlier objection of its cases once, oldest notice first" {
+  with_server(() => {
+    Town { hq, dev, ann, .. } = set_up_town()
+    _ = hq.post("/stores", store_json("Ann's other", contract_json(ann, 10)))
+    var appeals = List<Text>()
+    for name in ["First", "Second"] {
+      served = dev.post("{propose(dev, name, 100)}/notices", "")
+      for at in 0..2 { appeals.push("/cases/{served.text_at("served.{at}.id")}") }
+    }
+
+    for case in appeals.reversed() { _ = act(ann, case, "appeal") }
+    site = propose(dev, "Station", 100)
+    expect earlier_objections(hq.get("{site}/file")) == []
+
+    // More spending means a second case for each store.
+    for _ in 0..2 {
+      _ = hq.post("/neighborhoods", honcho)
+      expect dev.post("{site}/notices", "").int_at("served.size") == 2
+    }
+
+    expect earlier_objections(hq.get("{site}/file")) == appeals
+  })
+}
+
+test "a rejected site's file keeps its earlier objections and obstacles once the appeal is over" {
+  with_server(() => {
+    Town { dev, ann, .. } = set_up_town()
+    (appealed, site) = (serve_notice(dev, propose(dev, "First", 25)), propose(dev, "Second", 25))
+    case = serve_notice(dev, site)
+    _ = act(ann, appealed, "appeal")
+
+    move_clock(day * 31)
+    hq = log_in("admin")
+    expect hq.post("{site}/decision", `{"verdict":"reject"}`).status() == 200
+    decided = hq.get("{site}/file")
+    expect earlier_objections(decided) == [appealed]
+    expect decided.text_at("obstacles.0.reason") == "awaiting_answer"
+
+    expect act(log_in("judge"), appealed, "dismiss").status() == 200
+    expect hq.get("{site}/file").body == decided.body and earlier_objections(hq.get(case)) == []
+  })
+}
+
+test "an earlier objection entitles nobody" {
+  with_server(() => {
+    Town { hq, dev, ann, .. } = set_up_town()
+    _ = act(ann, serve_notice(dev, propose(dev, "Station", 25)), "appeal")
+    small = propose(dev, "Kiosk", 11)
+    expect dev.post("{small}/notices", "").int_at("served.size") == 0
+    expect approve(hq, small).status() == 200
+  })
+}
+
 // ## Races and failures
 
 test "of two small sites approved at once, only one gets through without the owner's say" {
@@ -704,6 +779,27 @@ test "when a late appeal races an approval, only one of them counts" {
     expect replies.map(reply => reply.status()).sorted() == [200, 409]
     expect (hq.get(site).text_at("status") == "approved")
       == (hq.get(case).text_at("stage.name") == "notified")
+  })
+}
+
+test "when an appeal races the approval of the same plan, the file says which came first" {
+  with_server(() => {
+    Town { dev, .. } = set_up_town()
+    (first, second) = (propose(dev, "First", 25), propose(dev, "Second", 25))
+    (case, _) = (serve_notice(dev, first), serve_notice(dev, second))
+    move_clock(day * 31)
+    (hq, ann) = (log_in("admin"), log_in("ann"))
+    (appeal, approval) =
+      simulate(only: [], () => tasks.all(() => act(ann, case, "appeal"), () => approve(hq, second)))
+
+    expect appeal.status() == 200
+    if approval.status() == 200 {
+      expect approval.text_at("history.1.at") <= appeal.text_at("history.0.at")
+      expect earlier_objections(hq.get("{second}/file")) == []
+    } else {
+      expect approval.text_at("error") == "blocked"
+      expect earlier_objections(hq.get("{second}/file")) == [case]
+    }
   })
 }
 

@@ -1,5 +1,6 @@
 // An owner's objection follows the plan, so that proposing it again doesn't get around an appeal.
 import ./cases { Case }
+import ./decision { Objection }
 import ./state { State }
 
 const same_plan_m = 100
@@ -17,4 +18,16 @@ pub fn of_case(state: State, case: Case) -> List<Text> {
   }
 
   ids
+}
+
+// The earlier objections of all of a site's cases, each once, oldest notice first.
+pub fn of_cases(state: State, site_cases: [Case]) -> List<Objection> {
+  var found = Set<Objection>()
+  for case in site_cases {
+    for id in of_case(state, case) {
+      found.add(Objection { case: id, owner: case.owner(), store: case.store() })
+    }
+  }
+
+  found.keys().sorted_by(objection => objection.case[..])
 }

@@ -10,6 +10,7 @@ import ./estimate { Estimate, estimate_of }
 import ./forecast { Forecast, confirm }
 import ./locality { is_estimate_of }
 import ./markets { Proposal }
+import ./objections
 import ./replies { WithId, with_id }
 import ./sites { Site }
 import ./state { State }
@@ -93,14 +94,17 @@ pub fn decide(
     state.decisions.row(id) is some(saved)
       and saved.estimate.as_of == day
       and is_estimate_of(old state, Proposal { id, plan: result.plan, day }, saved.estimate)
-      and everyone_has_had_a_say(saved.estimate, (old state).cases_of(id))
+      and everyone_has_had_a_say(saved.estimate, (old state).cases_of(id), saved.earlier_objections)
   }
 
   var site = error.found(state.sites.get(id))
   site.check_under_review()
   estimate =
     confirm(forecast, state, Proposal { id, plan: site.plan, day: calendar.day_of(tx.now) })
-  if verdict is :approve and not decision.obstacles(estimate, state.cases_of(id)).is_empty() {
+  site_cases = state.cases_of(id)
+  earlier_objections = objections.of_cases(state, site_cases)
+  if verdict is :approve
+      and not decision.obstacles(estimate, site_cases, earlier_objections).is_empty() {
     fail error.conflict(
       "an owner's say stands in the way, as the site's file shows",
       code: "blocked",
@@ -109,7 +113,7 @@ pub fn decide(
 
   site.move_to(if verdict is :approve { :approved } else { :rejected }, tx.user_id, tx.now)
   state.sites.put(id, site)
-  state.decisions.insert(id, Decision { statement, estimate })
+  state.decisions.insert(id, Decision { statement, estimate, earlier_objections })
   site
 }
 
@@ -118,12 +122,14 @@ pub data DecisionFile is Json {
   site: WithId<Site>,
   statement: Text?,
   obstacles: List<Obstacle>,
+  earlier_objections: List<Text>,
   compensation_yen: Int,
   cases: List<WithId<Case>>,
   estimate: Estimate,
 }
 
-// The file follows the map until the site is decided, and then stays as it was.
+// The file follows the map and other sites' cases until the site is decided, and then stays as it
+// was.
 pub fn file_of(state: State, id: Str, site: Site, day: Date) -> DecisionFile {
   // It has the estimate that was saved with the decision, or until then that day's.
   claim if succeeds {
@@ -134,18 +140,25 @@ pub fn file_of(state: State, id: Str, site: Site, day: Date) -> DecisionFile {
     }
   }
 
+  // The same goes for its earlier objections, and its obstacles follow from those.
+  spec objected =
+    state.decisions.row(id)?.earlier_objections else objections.of_cases(state, state.cases_of(id))
   claim if succeeds {
-    result.obstacles.is_empty() == everyone_has_had_a_say(result.estimate, state.cases_of(id))
+    result.earlier_objections == objected.map(it => it.case)
+      and result.obstacles.is_empty()
+        == everyone_has_had_a_say(result.estimate, state.cases_of(id), objected)
   }
 
   decided = state.decisions.get(id)
   if decided is none { site.check_under_review() }
   estimate = decided?.estimate else estimate_of(state, Proposal { id, plan: site.plan, day })
   site_cases = state.cases_of(id)
+  earlier = decided?.earlier_objections else objections.of_cases(state, site_cases)
   DecisionFile {
     site: with_id(id, site),
     statement: decided?.statement,
-    obstacles: decision.obstacles(estimate, site_cases),
+    obstacles: decision.obstacles(estimate, site_cases, earlier),
+    earlier_objections: earlier.map(it => it.case),
     compensation_yen: decision.compensation_yen(site_cases),
     cases: state.cases.all_with_key(it => it.site, id).map(row => with_id(row.key(), row.value())),
     estimate,

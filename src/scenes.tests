@@ -40,11 +40,11 @@ pub fn store_json(name: Str, contracts: Str) -> Text {
     .replace("CONTRACTS", contracts)
 }
 
-// Returns the path of a new site, next door to that store.
-pub fn propose(developer: TestClient, name: Str, floor_m2: Int) -> Text {
+// Returns the path of a new site, which is next door to that store unless it's given a position.
+pub fn propose(developer: TestClient, name: Str, floor_m2: Int, position: Str = here) -> Text {
   plan = `{"name":"NAME","position":HERE,"floor_m2":FLOOR}`
     .replace("NAME", name)
-    .replace("HERE", here)
+    .replace("HERE", position)
     .replace("FLOOR", "{floor_m2}")
   "/sites/{developer.post("/sites", plan).text_at("id")}"
 }

@@ -265,7 +265,8 @@ pub State is saved_state.Stored {
         and sites.all_changes(before.sites, (other, _, _) => other == id)
         and not before.decisions.has(id)
         and saved.estimate.as_of == today
-        and decision.obstacles(saved.estimate, after.cases_of(id)).is_empty()
+        and decision.obstacles(saved.estimate, after.cases_of(id), saved.earlier_objections)
+          .is_empty()
     })
 
     kept_all_had_a_say =

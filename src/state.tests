@@ -316,6 +316,19 @@ test "no site is approved until every entitled owner has had a say" {
   }) == rule
 }
 
+test "no site is approved on the silence of an owner whose earlier objection is on its file" {
+  var expired = anns_case()
+  expired.notice.answer_by = date("1969-12-31")
+  expect broken_by_approval(with_case(expired), an_estimate) == ""
+
+  objection = decision.Objection { case: "other", owner: "ann", store: "corner" }
+  saved = Decision { statement: "", estimate: an_estimate, earlier_objections: [objection] }
+  expect broken_rule(with_case(expired), "hq", :headquarters, state => {
+    approve(edit state)
+    state.decisions.put("site", saved)
+  }) == "no site is approved until every entitled owner has had a say"
+}
+
 test "only the chain moves a site on, or serves notice of it" {
   rule = "only the chain moves a site on, or serves notice of it"
   (user_id, role) = each(("other", Role.developer), ("dev", Role.member), ("judge", Role.panel))
