@@ -117,13 +117,15 @@ pub fn act_on(edit state: State, tx: Tx, id: Str, new: NewEntry) -> CaseReply {
   site = state.site_of(found)
   site.check_under_review()
   var case = found
-  case.record(Entry {
+  entry = Entry {
     by: tx.user_id,
     party,
     at: tx.now,
     did: new.action.value,
     statement: new.statement,
-  })
+  }
+
+  case.record(entry, has_earlier_objection: not objections.of_case(state, found).is_empty())
 
   state.cases.put(id, case)
   reply_of(id, case, site)

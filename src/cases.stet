@@ -34,7 +34,8 @@ pub type Stage =
 pub Stage is Json { tag = :member("name") }
 
 // `accept` names the amount, so that nobody accepts an offer that has changed since they read it.
-// `refer` takes a negotiation to the panel, so that an owner can't stall a site forever.
+// `refer` takes a negotiation, or a silence that won't run out, to the panel, so that an owner
+// can't stall a site forever.
 pub type Action =
   | consent
   | offer(Payment)
@@ -47,8 +48,9 @@ pub type Action =
 
 pub Action is Json { tag = :member("action") }
 
-// Returns none if this party can't do that now.
-fn next_stage(stage: Stage, party: Party, action: Action) -> Stage? {
+// Returns none if this party can't do that now. A case `is_stalled` if it's past its last day and
+// has an earlier objection.
+fn next_stage(stage: Stage, party: Party, action: Action, is_stalled: Bool) -> Stage? {
   match (stage, party, action) {
     (:notified | :negotiating(_) | :appealed, :owner, :consent) => :consented
     (:notified, :owner, :offer(payment)) | (:negotiating(_), :owner | :chain, :offer(payment)) =>
@@ -56,6 +58,7 @@ fn next_stage(stage: Stage, party: Party, action: Action) -> Stage? {
     (:negotiating(offer), :owner | :chain, :accept(payment))
       if offer.by != party and offer.yen == payment.yen => :settled(payment)
     (:notified | :negotiating(_), :owner, :appeal) | (:negotiating(_), :chain, :refer) => :appealed
+    (:notified, :chain, :refer) if is_stalled => :appealed
     (:appealed, :panel, :dismiss) => :dismissed
     (:appealed, :panel, :award(payment)) => :awarded(payment)
     (:appealed, :panel, :uphold) => :upheld
@@ -107,7 +110,7 @@ pub fn Case.has_chain_speaker(self, account: Str) -> Bool {
     or @history.any(entry => entry.party is :chain and entry.by == account)
 }
 
-pub fn Case.record(edit self, take entry: Entry) {
+pub fn Case.record(edit self, take entry: Entry, has_earlier_objection: Bool) {
   if not party_may(entry.party, entry.did) {
     fail error.forbidden("that's for another party to do", code: "not_allowed")
   }
@@ -120,7 +123,8 @@ pub fn Case.record(edit self, take entry: Entry) {
     fail error.conflict("you've made too many offers in this case", code: "too_many_offers")
   }
 
-  @stage = next_stage(@stage, entry.party, entry.did) else fail error.conflict(
+  is_stalled = has_earlier_objection and calendar.day_of(entry.at) > @notice.answer_by
+  @stage = next_stage(@stage, entry.party, entry.did, is_stalled) else fail error.conflict(
     "the case's stage or latest offer doesn't allow that",
     code: "wrong_stage",
   )

@@ -24,10 +24,33 @@ fn entry(party: Party, did: Action) -> Entry {
 test "a side that has run out of offers can still end the case" {
   var case = anns_case()
   offer: Action = :offer(Payment { yen: 5 })
-  for _ in 0..50 { case.record(entry(:owner, offer)) }
-  expect case.record(entry(:owner, offer)) fails error.Error { status: 409, .. }
-  case.record(entry(:chain, offer))
-  expect case.record(entry(:owner, each(Action.consent, :appeal, :accept(Payment {
-    yen: 5,
-  })))) succeeds
+  for _ in 0..50 { case.record(entry(:owner, offer), false) }
+  expect case.record(entry(:owner, offer), false) fails error.Error { status: 409, .. }
+  case.record(entry(:chain, offer), false)
+  expect case.record(
+    entry(:owner, each(Action.consent, :appeal, :accept(Payment { yen: 5 }))),
+    false,
+  ) succeeds
+}
+
+test "the chain refers a silent owner's case only after its last day, with an earlier objection" {
+  last_moment = Moment.epoch() + 24h * 31 - 9h - 1ms  // of 1970-01-31, in Japan
+  (is_late, has_earlier_objection) = (each(false, true), each(false, true))
+  referral = Entry {
+    ..entry(:chain, :refer),
+    at: if is_late { last_moment + 1ms } else { last_moment },
+  }
+
+  var case = anns_case()
+  if is_late and has_earlier_objection {
+    expect case.record(Entry { ..referral, statement: "" }, true) fails error.Error {
+      status: 400,
+      ..,
+    }
+
+    case.record(referral, true)
+    expect case.stage == :appealed
+  } else {
+    expect case.record(referral, has_earlier_objection) fails error.Error { status: 409, .. }
+  }
 }

@@ -9,6 +9,7 @@ import ./estimate { Estimate }
 import ./geo { Cell, Route }
 import ./locality { is_estimate_of }
 import ./markets { Proposal }
+import ./objections
 import ./sites { Site, may_follow }
 import ./territory { Neighborhood, Store }
 
@@ -111,6 +112,7 @@ pub State is saved_state.Stored {
     // A new table won't compile until it's listed here, so give it a rule.
     State { neighborhoods, stores, walks, sites, cases, decisions } = after
     writer = access.writer_for(before, tx)
+    today = calendar.day_of(tx.now)
 
     is_same_map = neighborhoods.all_changes(before.neighborhoods, (_, _, _) => false)
       and stores.all_changes(before.stores, (_, _, _) => false)
@@ -169,7 +171,11 @@ pub State is saved_state.Stored {
         :settled(payment) => earlier?.stage is some(:negotiating(offer))
           and offer.yen == payment.yen
           and (offer.by == :owner) != is_owner
-        :appealed => is_owner or earlier?.stage is some(:negotiating(_))
+        :appealed => is_owner
+          or earlier?.stage is some(:negotiating(_))
+          or (earlier is some(was)
+            and was.notice.answer_by < today
+            and not objections.of_case(before, was).is_empty())
         :dismissed | :awarded(_) | :upheld => writer.may(:rule) and not is_owner
       }
     })
@@ -246,7 +252,6 @@ pub State is saved_state.Stored {
       tx.keeps_rule("only headquarters decides, and its decision is kept", decided_on_record)
     proved require kept_decided_on_record
 
-    today = calendar.day_of(tx.now)
     time_to_answer = cases.all_changes(before.cases, (_, earlier, later) => {
       (none, some(new)) = (earlier, later) else return true
       new.notice.served_at == tx.now

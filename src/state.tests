@@ -177,6 +177,24 @@ test "only the owner consents, and only the panel rules" {
   expect broken_by_case("hq", :headquarters, appealed, advanced(appealed, stage)) == rule
 }
 
+test "a silent owner's case is referred only after its last day, with an earlier objection" {
+  (is_late, has_objection) = (each(false, true), each(false, true))
+  var silent = anns_case()
+  silent.notice.answer_by = date(if is_late { "1969-12-31" } else { "1970-01-01" })
+  var state = with_case(silent)
+  state.sites.put("other", new_site)
+  stage: Stage = if has_objection { :upheld } else { :dismissed }
+  state.cases.put("earlier", Case { ..anns_case(), site: "other", stage })
+
+  referred = signed(advanced(silent, :appealed), "dev", :chain)
+  expect broken_rule(state, "dev", :developer, after => after.cases.put("case", referred))
+    == if is_late and has_objection {
+      ""
+    } else {
+      "only the owner consents, and only the panel rules"
+    }
+}
+
 test "a settlement is for the amount that the other side offered" {
   rule = "only the owner consents, and only the panel rules"
   offered = advanced(anns_case(), :negotiating(Offer { by: :chain, yen: 5 }))
