@@ -6,7 +6,7 @@ import server/request_search
 import server/scenarios { TestClient, anonymous, day, move_clock }
 import server/two_worlds
 import ./scenes {
-  Town, approve, act, act_with_yen, appoint, contract_json, earlier_objections, id_of, log_in,
+  Town, approve, act, act_with_yen, appoint, contract_json, earlier_objections, here, id_of, log_in,
   propose, serve_notice, server_settings, set_up_town, sign_up, store_json,
 }
 
@@ -749,6 +749,136 @@ test "an earlier objection entitles nobody" {
     small = propose(dev, "Kiosk", 11)
     expect dev.post("{small}/notices", "").int_at("served.size") == 0
     expect approve(hq, small).status() == 200
+  })
+}
+
+// ## One plan, proposed again and again
+
+fn position_json(latitude: Str, longitude: Str) -> Text {
+  "\{\"latitude\":{latitude},\"longitude\":{longitude}}"
+}
+
+// Returns the paths of a new site of 150 square meters, and of Ann's case.
+fn serve_at(dev: TestClient, latitude: Str, longitude: Str) -> (Text, Text) {
+  site = propose(dev, "Station", 150, position_json(latitude, longitude))
+  (site, serve_notice(dev, site))
+}
+
+// Lets the days pass, and signs everyone in again.
+fn Town.after_days(self, days: Int) -> Town {
+  move_clock(day * days)
+  Town {
+    ..self,
+    hq: log_in("admin"),
+    dev: log_in("dev"),
+    ann: log_in("ann"),
+    judge: log_in("judge"),
+  }
+}
+
+fn Town.objections_to(self, site: Str) -> List<Text> { earlier_objections(@hq.get("{site}/file")) }
+
+fn Town.obstacles_to(self, site: Str) -> List<Text> {
+  file = @hq.get("{site}/file")
+  List.filled_by(file.int_at("obstacles.size"), at => file.text_at("obstacles.{at}.reason"))
+}
+
+fn Town.loss_in(self, case: Str, figure: Str) -> Text {
+  @ann.get(case).json_at("notice.impact.losses.{figure}")
+}
+
+fn Town.withdraw(self, sites: [Text]) {
+  for site in sites { expect @dev.post("{site}/withdraw", "").status() == 200 }
+}
+
+// Returns the path of the appeal, which is upheld.
+fn Town.appeal_one_of_two(edit self) -> Text {
+  (a, a_case) = serve_at(@dev, "35.678", "139.701")
+  (b, b_case) = serve_at(@dev, "35.678", "139.701")
+  for case in [a_case, b_case] {
+    expect @loss_in(case, "to_this_site_yen") == "42517609"
+    expect @loss_in(case, "combined_percent") == "21.26"
+  }
+
+  _ = act(@ann, a_case, "appeal")
+  expect earlier_objections(@ann.get(b_case)) == [a_case] and @objections_to(b) == [a_case]
+  expect earlier_objections(@ann.get(a_case)) == [] and @objections_to(a) == []
+  self = @after_days(30)
+  expect act(@dev, b_case, "refer").text_at("error") == "wrong_stage"
+  self = @after_days(1)
+  expect approve(@hq, b).text_at("error") == "blocked" and @obstacles_to(b) == ["awaiting_answer"]
+
+  expect act(@judge, a_case, "uphold").status() == 200
+  @withdraw([a])
+  expect approve(@hq, b).text_at("error") == "blocked"
+  expect act(@dev, b_case, "refer").status() == 200 and @obstacles_to(b) == ["awaiting_ruling"]
+  expect act_with_yen(@judge, b_case, "award", 2_000_000).status() == 200
+  expect approve(@hq, b).status() == 200 and @objections_to(b) == [a_case]
+  @withdraw([b])
+  a_case
+}
+
+fn Town.move_100_m_and_101_m(edit self, upheld: Text) {
+  (c, c_case) = serve_at(@dev, "35.6771", "139.701")
+  (d, d_case) = serve_at(@dev, "35.67709", "139.701")
+  expect @loss_in(c_case, "combined_percent") == "12.15"
+  expect @loss_in(d_case, "combined_percent") == "12.10"
+
+  self = @after_days(31)
+  expect @objections_to(c) == [upheld] and approve(@hq, c).text_at("error") == "blocked"
+  expect @objections_to(d) == [] and act(@dev, d_case, "refer").text_at("error") == "wrong_stage"
+  expect approve(@hq, d).status() == 200
+  @withdraw([c, d])
+}
+
+fn Town.appeal_after_an_approval(edit self) {
+  (e, _) = serve_at(@dev, "35.678", "139.699")
+  (f, f_case) = serve_at(@dev, "35.678", "139.699")
+  self = @after_days(31)
+  expect approve(@hq, e).status() == 200 and act(@ann, f_case, "appeal").status() == 200
+  expect @objections_to(e) == [] and @obstacles_to(e) == []
+
+  scenarios.kill()
+  scenarios.start([])
+  expect @objections_to(e) == [] and @obstacles_to(e) == []
+  @withdraw([e, f])
+}
+
+fn Town.move_the_negotiator_to_the_panel(edit self) {
+  (_, g_case) = serve_at(@dev, "35.682", "139.702")
+  (h, _) = serve_at(@dev, "35.682", "139.702")
+  kei = appoint(@hq, "kei", "headquarters")
+  _ = act_with_yen(@ann, g_case, "offer", 3_000_000)
+  _ = act_with_yen(kei, g_case, "offer", 1_000_000)
+  _ = act(@ann, g_case, "appeal")
+  expect @hq.put("/people/{id_of(kei)}/role", `{"role":"panel"}`).status() == 200
+  expect kei.get("/appeals").int_at("items.size") == 0
+  expect kei.get(g_case).status() == 404 and act(kei, g_case, "dismiss").status() == 404
+
+  self = @after_days(31)
+  expect approve(@hq, h).text_at("error") == "blocked"
+  expect act(@judge, g_case, "dismiss").status() == 200
+  expect @objections_to(h) == [] and approve(@hq, h).status() == 200
+}
+
+test "an objection follows the plan, from one site to the next" {
+  with_server(() => {
+    var town = set_up_town()
+    center = position_json("35.68", "139.70")
+    _ = town.hq.post("/neighborhoods", honcho.replace(here, center).replace("1000", "200000000"))
+    contract = contract_json(town.ann, 10)
+      .replace("2020-01-01", "2020-04-01")
+      .replace("2034-12-31", "2035-03-31")
+    store = store_json("Honcho", contract)
+      .replace(here, position_json("35.681", "139.70"))
+      .replace(`"floor_m2":100`, `"floor_m2":120`)
+      .replace("2015-01-01", "2020-04-01")
+    expect town.hq.post("/stores", store).status() == 201
+
+    upheld = town.appeal_one_of_two()
+    town.move_100_m_and_101_m(upheld)
+    town.appeal_after_an_approval()
+    town.move_the_negotiator_to_the_panel()
   })
 }
 
