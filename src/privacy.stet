@@ -9,6 +9,7 @@ import ./case_routes { NewEntry }
 import ./cases { Case }
 import ./decision { Decision }
 import ./map_routes
+import ./objections { are_earlier_objections, is_earlier_objection }
 import ./replies { Paging }
 import ./site_routes
 import ./state { State }
@@ -58,6 +59,19 @@ fn outcome_of_action(take state: State, tx: Tx, id: Str, new: NewEntry) -> Outco
 // Saves the secret, unless that would change a case or a contract of this account's own.
 fn change_secret(edit state: State, account: Str, id: Str, secret: Secret) {
   claim state.names_as_owner(account) == (old state).names_as_owner(account)
+  claim every case: Case, was: List<Text>, now: List<Text> {
+    if case.notice.impact.contract.owner == account
+        and are_earlier_objections(old state, was, case)
+        and are_earlier_objections(state, now, case) {
+      identical(was, now)
+    }
+  } by {
+    prove every other: Text {
+      is_earlier_objection(old state, other, case) == is_earlier_objection(state, other, case)
+    }
+
+    same_members_sorted(was, now, (a, b) => a < b)
+  }
 
   match secret {
     :case(new) => {

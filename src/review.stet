@@ -97,6 +97,23 @@ pub fn decide(
       and everyone_has_had_a_say(saved.estimate, (old state).cases_of(id), saved.earlier_objections)
   }
 
+  // So are the earlier objections of its cases, whatever the verdict.
+  claim if succeeds {
+    state.decisions.row(id)?.earlier_objections
+      == objections.of_cases(old state, (old state).cases_of(id))
+  }
+
+  // No owner who stayed silent has one, if the site is approved.
+  claim if succeeds and verdict is :approve {
+    every case_id: Text, other: Text {
+      if (old state).cases.row(case_id) is some(case)
+          and case.site == id
+          and case.stage == :notified {
+        not objections.is_earlier_objection(old state, other, case)
+      }
+    }
+  }
+
   var site = error.found(state.sites.get(id))
   site.check_under_review()
   estimate =

@@ -329,6 +329,16 @@ pub State is saved_state.Stored {
         }
       }
 
+      // No site is approved on the silence of an owner who has an earlier objection.
+      proved require every id: Text, other: Text {
+        if cases.row(id) is some(case)
+            and case.stage == :notified
+            and before.sites.row(case.site)?.status != :approved
+            and sites.row(case.site)?.status == :approved {
+          not objections.is_earlier_objection(before, other, case)
+        }
+      }
+
       proved require if before.respects_objections() { after.respects_objections() }
       proved require if before.keeps_shops_apart() { counted_once and after.keeps_shops_apart() }
     }
