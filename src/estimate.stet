@@ -63,7 +63,6 @@ pub fn estimate_of(state: State, proposal: Proposal) -> Estimate {
 
   site_sales_yen = takings_after(neighborhoods, proposal.id)
   impacts = impacts_on(state, shops_in(neighborhoods), proposal)
-  prove neighborhoods.map(it => it.id) == served
   prove every at, division in neighborhoods { is_divided(state, proposal, division) } by {
     prove markets.is_market_of(
       state,

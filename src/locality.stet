@@ -86,12 +86,8 @@ proof fn same_parts(a: State, b: State, proposal: Proposal, x: Estimate, y: Esti
   site = proposal.plan.position
   same_served(a, b, site, site, x.neighborhoods.map(it => it.id), y.neighborhoods.map(it => it.id))
   prove every at, division in x.neighborhoods { division == y.neighborhoods[at] } by {
-    prove x.neighborhoods.map(it => it.id)[at] == y.neighborhoods.map(it => it.id)[at]
-    prove markets.is_served(a, division.id, site)
     same_division(a, b, proposal, division, y.neighborhoods[at])
   }
-
-  prove identical(x.neighborhoods, y.neighborhoods)
 
   (x_ids, y_ids) = (x.impacts.map(it => it.store.id), y.impacts.map(it => it.store.id))
   prove every found in x.impacts + y.impacts {
@@ -101,11 +97,8 @@ proof fn same_parts(a: State, b: State, proposal: Proposal, x: Estimate, y: Esti
   prove every id: Text { x_ids.has(id) == y_ids.has(id) }
   same_members_sorted(x_ids, y_ids, (p, q) => p < q)
   prove every at, found in x.impacts { found == y.impacts[at] } by {
-    prove x_ids[at] == y_ids[at]
     same_assessment(a, b, proposal, found, y.impacts[at])
   }
-
-  prove identical(x.impacts, y.impacts)
 }
 
 proof fn same_served(
@@ -187,7 +180,6 @@ proof fn same_impact(
   claim x == y
 
   if a.stores.row(x.store.id) is some(store) {
-    prove b.stores.row(x.store.id) == store
     same_served(
       a,
       b,
@@ -196,7 +188,6 @@ proof fn same_impact(
       xs.map(it => it.market.id),
       ys.map(it => it.market.id),
     )
-    prove xs.size == ys.size
     prove every at in 0..xs.size { xs[at].market == ys[at].market } by {
       prove xs.map(it => it.market.id)[at] == ys.map(it => it.market.id)[at]
       prove markets.is_served(a, xs[at].market.id, store.position)

@@ -75,8 +75,6 @@ pub fn market_of(state: State, id: Str, proposal: Proposal) -> Market {
 
   claim if state.keeps_shops_apart() and state.sites.row(proposal.id)?.status == :under_review {
     result.shops.all_distinct(shop => shop.id)
-  } by {
-    ids_are_distinct(state, id, proposal, result)
   }
 
   neighborhood = state.neighborhoods.get(id) else panic("neighborhoods are never removed")
@@ -249,10 +247,4 @@ proof fn store_is_in_market(
     prove is_open_store(state, neighborhood.center, proposal.day, shop)
     prove market.shops.has(shop)
   }
-}
-
-proof fn ids_are_distinct(state: State, id: Str, proposal: Proposal, market: Market) {
-  require is_market_of(state, id, proposal, market), state.keeps_shops_apart()
-  require state.sites.row(proposal.id)?.status == :under_review
-  claim market.shops.all_distinct(shop => shop.id)
 }
