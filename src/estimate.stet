@@ -164,6 +164,9 @@ fn impacts_on(state: State, shops: [Text], proposal: Proposal) -> List<Impact> {
 
   var known = Map<Text, Frozen<Divided>>(), impacts = List<Impact>()
   for id in shops {
+    // Without this, the proof takes a long search.
+    invariant every impact in impacts { comes_from_markets(state, proposal, impact) }
+
     if impact_on(state, id, proposal, edit known) is some(impact) { impacts.push(impact) }
   }
 
