@@ -55,7 +55,8 @@
 - Cases take no more actions once their site is decided or withdrawn.
 - A plan can't be edited. An approved site can still be withdrawn, and then no longer counts.
 - A notice or a decision gets 409 `map_changed` if, while it's being answered, midnight passes or a
-  neighborhood, walk, store or approved site changes near the site. That's within 4 to 7 km.
+  neighborhood, walk, store or approved site changes around the site. That reaches 4 to 7 km each
+  way, since the map is compared in squares.
 - A site's file is fixed when it's decided, with its obstacles and earlier objections. One that was
   decided before those objections were listed has none. A site that was withdrawn before a decision
   has no file.
