@@ -1,12 +1,13 @@
 # Notes
 
 ## Open questions
-- **Should the bar on the panel follow the plan, as an objection does?** Today it's for one case.
-  Someone who bargained with an owner may rule on her other cases, even about the same plan, if they
-  neither served nor acted in those.
+- **Should a site that has opened still keep an earlier move from being withdrawn?** Today only one
+  that's `approved` does. Once it opens, the move can be withdrawn, and the store then stays beside a
+  site whose estimate had it gone. Nobody is asked about that loss until the next site's review.
 
 ## Rules that must always hold
-1. Every yen that a neighborhood spends goes to exactly one of the stores available to it.
+1. Every yen that a neighborhood spends goes to exactly one of the stores available to it, or is
+   shown as unserved if there's none.
 2. My small losses within my contract period count together toward my threshold.
 3. No site is approved while my objection awaits a ruling, or after it's upheld.
 4. No site that takes me past my threshold is approved before I've been told the loss as it stands
@@ -19,6 +20,9 @@
 9. While my appeal against a plan is waiting or upheld, no site within 100 m is approved on my
    silence for that store.
 10. Nobody who spoke for the chain in my case rules on it.
+11. No move of my store is approved on my silence, however small my loss.
+12. A moving store trades in exactly one place in each figure.
+13. Where no store moves, the rules on moves change no figure and no outcome.
 
 ## Other rules
 - Dates are days in Japan. A contract includes its first and last days, and a store doesn't trade
@@ -26,8 +30,9 @@
 - A threshold is a share of the store's estimated sales, set in each contract. A loss of exactly the
   threshold doesn't pass it.
 - The losses that count together are those to the chain's own stores that opened in the current
-  contract period and still trade, to approved sites, and to the site under review. Losses to rival
-  chains and to sites that are only proposed don't count.
+  contract period and still trade, to moves made in that period, to approved sites, and to the site
+  under review. Losses to rival chains and to sites that are only proposed don't count. Any of the
+  losses may be negative, which is a gain, and offsets the others.
 - The formula's constants are common choices, and haven't been fitted to the chain's own sales.
 - Only a store with a contract in force that day has a say. An incoming owner has none before their
   contract's first day, even if the site will open after it. An approved site has none until it
@@ -44,7 +49,8 @@
   passed, the chain may refer it to the panel. An earlier objection entitles nobody to a case.
 - The panel binds headquarters, so a site can never be approved once an objection to it is upheld.
 - To a panel member who proposed a case's site, served its notice or acted in it for the chain, the
-  case doesn't exist. A ruling that they had already made stands.
+  case doesn't exist. A ruling that they had already made stands. The bar is for that one case, so
+  they may rule on the owner's others, even about the same plan.
 - An entitled owner needs a new notice if, before the site is decided, the store changes hands, its
   combined loss grows by 0.01 of a percentage point, or what the site itself takes grows by a yen.
   There's no margin. That opens a new case. Earlier cases stand, and compensation from each is added
@@ -56,7 +62,7 @@
 - A plan can't be edited. An approved site can still be withdrawn, and then no longer counts.
 - A notice or a decision gets 409 `map_changed` if, while it's being answered, midnight passes or a
   neighborhood, walk, store or approved site changes around the site. That reaches 4 to 7 km each
-  way, since the map is compared in squares.
+  way, or 5 to 9 km for a move, since the map is compared in squares.
 - A site's file is fixed when it's decided, with its obstacles and earlier objections. One that was
   decided before those objections were listed has none. A site that was withdrawn before a decision
   has no file.
@@ -64,10 +70,11 @@
   future.
 - Spending with no store in reach is shown as unserved. Rounding can make a loss negative by a yen
   for each neighborhood.
-- A measured walk can't be shorter than the straight line, and is ignored once either end moves.
+- A measured walk can't be shorter than the straight line, and is ignored once either end moves. A
+  baseline that has a store at its former place still uses the walks that were measured to there.
 - Headquarters is trusted with the map. It appoints the panel, and can correct a contract, enlarge a
   store or record an existing one without a review. None of that ends a case, but a threshold can be
-  raised before any notice. No earlier version of the map is kept.
+  raised before any notice. No earlier version of the map is kept, but for where stores moved from.
 - An owner can't sit on the panel or work for the chain. A role gives an account nothing while any
   contract on the map names it, even an expired one, or once it has had a case. The service can't
   tell that two accounts are one person, so headquarters has to check that when it gives a role.
@@ -81,3 +88,25 @@
 - Positions are in Japan, with at most six decimal places. A floor is at most 10,000 m², an amount
   at most a trillion yen, a name 200 characters and a statement 4,000. A store has at most 50
   contracts, a developer 10,000 sites, and each side of a case 50 offers.
+
+### Moves
+- A *move* is a site that `replaces` a store of the chain's, which has no `closed_on` and is at most
+  1,000 m away in a straight line, to the nearest meter.
+- While a move is under review or approved, its store can't have another, or a correction to its
+  position, operator or `closed_on`. Such a correction gets 409 `already_moving` even if it's also
+  invalid, but a second move that's invalid gets 400.
+- The owner who moves is entitled whatever her figures, even with no neighborhood in reach of either
+  place. Her `recent_openings` and `approved_sites` are those around the old place, and what any
+  others take at the new one is part of her loss to this site.
+- Silence never runs out in a move's cases for the store that it replaces. Once the last day has
+  passed, the chain may refer one to the panel. That still holds if the store has since changed
+  hands or its contract has ended.
+- An approved move can't be withdrawn while a site that was approved after it, at most 2,000 m from
+  the store's old place, is still `approved`. That site may itself be a move.
+- Opening a move gives the store the site's position and floor, and changes nothing else about it.
+  It takes no contracts, though an empty list is allowed.
+- In the baseline of a neighbor whose contract began on or before the day of a move, the store
+  stands where it stood before its first such move, with the floor that it had. It's one of his
+  recent openings if he shares a neighborhood with that place or its present one. A store that has
+  closed, or is the chain's and opened within his period, is left out of the baseline.
+- A correction isn't a move, and doesn't undo one, even if it makes the store a rival's.
