@@ -7,7 +7,7 @@ import server/scenarios { TestClient, anonymous, day, move_clock }
 import server/two_worlds
 import ./scenes {
   Town, approve, act, act_with_yen, appoint, contract_json, earlier_objections, here, id_of, log_in,
-  propose, serve_notice, server_settings, set_up_town, sign_up, store_json,
+  post_move, propose, propose_move, serve_notice, server_settings, set_up_town, sign_up, store_json,
 }
 
 with scenarios
@@ -882,7 +882,70 @@ test "an objection follows the plan, from one site to the next" {
   })
 }
 
+// ## Moves
+
+test "a move names one of the chain's open stores within 1,000 m, and its plan shows that" {
+  with_server(() => {
+    Town { hq, dev, store, .. } = set_up_town()
+    (site, other) = (propose(dev, "Station", 100), store_json("Other", ""))
+    expect dev.get(site).json_at("plan.replaces") == "null"
+    rival = hq.post("/stores", other.replace("chain", "rival")).text_at("id")
+    closing = other.replace(`"opened_on"`, `"closed_on":"2030-01-01","opened_on"`)
+    for bad in [
+      "",
+      "nowhere",
+      dev.get(site).text_at("id"),
+      rival,
+      hq.post("/stores", closing).text_at("id"),
+    ] {
+      expect post_move(dev, bad, 100, here).status() == 400
+    }
+
+    expect post_move(dev, store, 100, position_json("35.509", "139.5")).status() == 400
+    move = propose_move(dev, store, 100, position_json("35.50899", "139.5"))
+    expect "/stores/{hq.get(move).text_at("plan.replaces")}" == store
+  })
+}
+
+test "a store has one move at a time, and stays as it is until that's over" {
+  correction = each(
+    `{"position":{"latitude":35.500001,"longitude":139.5}}`,
+    `{"operator":"rival","contracts":[]}`,
+    `{"closed_on":"2030-01-01"}`,
+  )
+  with_server(() => {
+    Town { hq, dev, ann, store, .. } = set_up_town()
+    rejected = propose_move(dev, store, 100)
+    expect post_move(dev, store, 100, here).text_at("error") == "already_moving"
+    expect hq.put(store, correction).text_at("error") == "already_moving"
+    expect hq.put(store, store_json("Renamed", "")).status() == 200
+    expect hq.post("{rejected}/decision", `{"verdict":"reject"}`).status() == 200
+
+    approved = propose_move(dev, store, 100)
+    expect approve(hq, approved).status() == 200
+    expect post_move(dev, store, 100, here).text_at("error") == "already_moving"
+    expect hq.put(store, correction).text_at("error") == "already_moving"
+    expect hq.put(store, store_json("Corner", contract_json(ann, 10))).status() == 200
+    expect dev.post("{approved}/withdraw", "").status() == 200
+    expect hq.put(store, correction).status() == 200
+  })
+}
+
 // ## Races and failures
+
+test "of two moves of one store and its closing, all at once, only one is saved" {
+  with_server(() => {
+    Town { hq, dev, store, .. } = set_up_town()
+    replies = simulate(only: [], () => tasks.map_index(3, i => if i == 0 {
+      hq.put(store, `{"closed_on":"2030-01-01"}`)
+    } else {
+      post_move(dev, store, 100, here)
+    }))
+
+    statuses = replies.map(reply => reply.status()).sorted()
+    expect statuses == [200, 400, 400] or statuses == [201, 409, 409]
+  })
+}
 
 test "of two small sites approved at once, only one gets through without the owner's say" {
   with_server(() => {

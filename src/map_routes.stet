@@ -6,6 +6,7 @@ import server/saved_state { Tx }
 import server/verbs { Verbs }
 import ./access { Role }
 import ./calendar
+import ./moves
 import ./replies { Listing, Paging, WithId, listing, with_id }
 import ./state { State, database }
 import ./territory { Contracts, Neighborhood, Store }
@@ -134,9 +135,11 @@ fn correct_store(
 ) -> Response {
   database.write(request, caller, (state, tx) => {
     access.writer_for(state, tx).permit(:edit_map)
+    was = error.found(state.stores.get(id))
 
     // allow(mass-assignment): headquarters sets every field of the map.
-    new = changes.applied_to(error.found(state.stores.get(id)))
+    new = changes.applied_to(was)
+    moves.check_correction(state, id, was, new)
     save_store(edit state, edit tx, id, new)
     http.json_of(200, with_id(id, new))
   })

@@ -49,6 +49,25 @@ pub fn propose(developer: TestClient, name: Str, floor_m2: Int, position: Str = 
   "/sites/{developer.post("/sites", plan).text_at("id")}"
 }
 
+// Asks to move the store at this path.
+pub fn post_move(developer: TestClient, store: Str, floor_m2: Int, position: Str) -> Reply {
+  plan = `{"name":"New corner","position":HERE,"floor_m2":FLOOR,"replaces":"STORE"}`
+    .replace("HERE", position)
+    .replace("FLOOR", "{floor_m2}")
+    .replace("STORE", store.trim_prefix("/stores/"))
+  developer.post("/sites", plan)
+}
+
+// Returns the path of the move's site.
+pub fn propose_move(
+  developer: TestClient,
+  store: Str,
+  floor_m2: Int,
+  position: Str = here,
+) -> Text {
+  "/sites/{post_move(developer, store, floor_m2, position).text_at("id")}"
+}
+
 // One neighborhood, which spends 1,000,000 yen, all of it at Ann's store. Her threshold is 10%.
 pub data Town { hq: TestClient, dev: TestClient, ann: TestClient, judge: TestClient, store: Text }
 

@@ -9,6 +9,7 @@ import ./cases { Statement }
 import ./estimate { Estimate, estimate_of }
 import ./forecast { forecast_for }
 import ./markets { Proposal }
+import ./moves
 import ./replies { Listing, Paging, WithId, listing, with_id }
 import ./review { DecisionFile, Verdict }
 import ./sites { Plan, Site }
@@ -28,6 +29,7 @@ pub fn add_routes(edit router: http.Router<Text>) {
 fn propose(caller: SignedIn<Text>, request: Request, plan: Plan) -> Response {
   database.write(request, caller, (state, tx) => {
     access.writer_for(state, tx).permit(:propose)
+    moves.check_plan(state, plan)
     (id, site) = (state.new_shop_id(edit tx), Site(plan, tx.user_id, tx.now))
     state.sites.insert(id, site)
     Created(with_id(id, site)).respond()

@@ -5,7 +5,9 @@ import ./geo { Position }
 import ./territory { FloorArea, Name }
 
 // Owners answer to a plan, so it never changes. A developer withdraws it and proposes another.
-pub data Plan is Json { name: Name, position: Position, floor_m2: FloorArea }
+// A plan is a move if it `replaces` a store, which is named by its id.
+pub data Plan { name: Name, position: Position, floor_m2: FloorArea, replaces: Text? = none }
+pub Plan is Json { writes_null = true }
 
 pub type Status = under_review | approved | rejected | withdrawn | opened
 
@@ -23,6 +25,11 @@ pub data Site is Json { developer: Text, plan: Plan, status: Status, history: Li
 pub fn Site.new(plan: Plan, developer: Str, at: Moment) -> Site {
   history: List<Milestone> = [Milestone { status: :under_review, by: developer, at }]
   Site { developer, plan, status: :under_review, history }
+}
+
+// The id of the store that this site is to move, until it has or the plan is given up.
+pub fn Site.moving_store(self) -> Text? {
+  if @status is :under_review | :approved { @plan.replaces } else { none }
 }
 
 pub fn Site.check_under_review(self) {

@@ -36,12 +36,17 @@ pub StoreIndexes is store.Indexes<Text, Store> {
   }
 }
 
-pub data SiteIndexes { developer: store.Index<Text>, approved_in: store.Index<Cell> }
+pub data SiteIndexes {
+  developer: store.Index<Text>,
+  approved_in: store.Index<Cell>,
+  moving: store.Index<Text>,  // by store, which has one move at a time
+}
 
 pub SiteIndexes is store.Indexes<Text, Site> {
   fn add_keys(edit self, _id: Text, site: Site) {
     @developer.add(site.developer)
     if site.status is :approved { @approved_in.add(site.plan.position.cell()) }
+    if site.moving_store() is some(id) { @moving.add_unique(id) }
   }
 }
 
@@ -298,6 +303,26 @@ pub State is saved_state.Stored {
     counted_once = stores.all_changes(before.stores, (id, _, _) => after.is_one_shop(id))
       and sites.all_changes(before.sites, (id, _, _) => after.is_one_shop(id))
     tx.guard_rule("a site is a store just when it has opened", counted_once)
+
+    moves_are_short = sites.all_changes(before.sites, (_, earlier, later) => {
+      (none, some(new)) = (earlier, later) else return true
+      store = stores.get(new.plan.replaces else return true) else return false
+      store.operator == :chain
+        and store.closed_on is none
+        and store.position.meters_to(new.plan.position) <= 1_000
+    })
+
+    movers_stay_put = stores.all_changes(before.stores, (id, earlier, later) => {
+      (some(was), some(new)) = (earlier, later) else return true
+      (new.position, new.operator, new.closed_on) == (was.position, was.operator, was.closed_on)
+        or sites.find(it => it.moving, id) is none
+    })
+
+    kept_moves_are_short = tx.keeps_rule(
+      "a move is of the chain's own open store, which stays within 1,000 m",
+      moves_are_short and movers_stay_put,
+    )
+    proved require kept_moves_are_short
 
     site_count = sites.count_by(it => it.developer, tx.user_id)
     within_quota =

@@ -373,3 +373,40 @@ test "a site is a store just when it has opened" {
     state.stores.put("site", a_store)
   }) == ""
 }
+
+// A plan to move Ann's store by 1,000 m.
+const new_move = Site {
+  ..new_site,
+  plan: Plan {
+    ..new_site.plan,
+    position: Position { ..here, latitude: 35.00899 },
+    replaces: "corner",
+  },
+}
+
+const anns_store = Store { ..a_store, operator: :chain, contracts: [loss_of(0).contract] }
+
+fn with_store(take store: Store) -> State {
+  var state = State {}
+  state.stores.put("corner", store)
+  state
+}
+
+fn add_move(edit state: State) { state.sites.put("site", new_move) }
+
+test "a move is of the chain's own open store, which stays within 1,000 m" {
+  rule = "a move is of the chain's own open store, which stays within 1,000 m"
+  bad = each(
+    Store { ..anns_store, operator: :rival },
+    Store { ..anns_store, closed_on: date("2040-01-01") },
+    Store { ..anns_store, position: Position { ..here, latitude: 34.99999 } },
+  )
+  expect broken_rule(with_store(anns_store), "dev", :developer, add_move) == ""
+  expect broken_rule(with_store(bad), "dev", :developer, add_move) == rule
+  expect broken_rule(State {}, "dev", :developer, add_move) == rule
+
+  var moving = with_store(anns_store)
+  expect broken_rule(moving, "hq", :headquarters, state => state.stores.put("corner", bad)) == ""
+  add_move(edit moving)
+  expect broken_rule(moving, "hq", :headquarters, state => state.stores.put("corner", bad)) == rule
+}
