@@ -1,14 +1,14 @@
 // What a site would take in a year, and from whom.
 import json { Json }
 import time { Date }
-import ./impact { Impact, Neighbor }
+import ./impact { Impact, Neighbor, OwnMove }
 import ./locality { comes_from, comes_from_markets, is_divided, is_worked_out }
 import ./markets { Proposal }
 import ./state { State }
 import ./trade { Divided, Division, Scenario, share_of }
 
-// `neighborhoods` are those in the site's reach, and `impacts` has each franchised store that
-// serves one of them.
+// `neighborhoods` are those in reach of the site, or of a store that it replaces. `impacts` has
+// that store and each that serves one of them, if they're franchised.
 pub data Estimate is Json {
   as_of: Date,
   site_sales_yen: Int,
@@ -19,8 +19,8 @@ pub data Estimate is Json {
 pub fn estimate_of(state: State, proposal: Proposal) -> Estimate {
   claim result.as_of == proposal.day
 
-  // It divides each neighborhood in the site's reach, once, and no others.
-  spec in_reach = markets.neighborhoods_served(state, proposal.plan.position)
+  // It divides each neighborhood in reach of either place, once, and no others.
+  spec in_reach = markets.neighborhoods_reached(state, proposal.plan)
   claim result.neighborhoods.size == in_reach.size
   claim every at, division in result.neighborhoods {
     division == markets.market_of(state, in_reach[at], proposal).division()
@@ -29,7 +29,9 @@ pub fn estimate_of(state: State, proposal: Proposal) -> Estimate {
   // No yen of a neighborhood's stored spending is lost or made up.
   claim every division in result.neighborhoods {
     state.neighborhoods.row(division.id)?.spending_yen == division.spending_yen
-      and division.shares.sum(share => share.after_yen) == division.spending_yen
+      and division.shares.sum(share => share.after_yen) + division.unserved_after_yen
+        == division.spending_yen
+      and (division.unserved_after_yen == 0 or proposal.plan.replaces is not none)
       and division.shares.sum(share => share.before_yen) + division.unserved_before_yen
         == division.spending_yen
   }
@@ -39,19 +41,23 @@ pub fn estimate_of(state: State, proposal: Proposal) -> Estimate {
     if is_affected(state, proposal, id) { has_share(result.neighborhoods, id) }
   }
 
-  // It assesses each store that has a share in one of those and a contract in force, once.
+  // It assesses each store that has a share in one of those or is replaced, and has a contract in
+  // force, once.
   claim every id: Text {
     result.impacts.any(impact => impact.store.id == id)
-      == (has_share(result.neighborhoods, id) and has_contract(state, id, proposal.day))
+      == ((has_share(result.neighborhoods, id) or proposal.plan.replaces == id)
+        and has_contract(state, id, proposal.day))
   }
 
   claim result.impacts.all_distinct(impact => impact.store.id)
-  claim every impact in result.impacts { is_assessed(state, proposal, impact) }
+  claim every impact in result.impacts {
+    is_assessed(state, proposal, result.site_sales_yen, impact)
+  }
 
   // No other estimate would do for this map, which is how a saved one is known to be current.
   claim is_worked_out(state, proposal, result)
 
-  served = markets.neighborhoods_served(state, proposal.plan.position)
+  served = markets.neighborhoods_reached(state, proposal.plan)
   neighborhoods = served.map(id => markets.market_of(state, id, proposal).division())
   prove every at, neighborhood in served {
     every store: Text {
@@ -62,7 +68,8 @@ pub fn estimate_of(state: State, proposal: Proposal) -> Estimate {
   }
 
   site_sales_yen = takings_after(neighborhoods, proposal.id)
-  impacts = impacts_on(state, shops_in(neighborhoods), proposal)
+  impacts =
+    impacts_on(state, shops_in(neighborhoods, proposal.plan.replaces), proposal, site_sales_yen)
   prove every at, division in neighborhoods { is_divided(state, proposal, division) } by {
     prove markets.is_market_of(
       state,
@@ -89,7 +96,7 @@ pub spec fn has_share(divisions: [Division], shop: Str) -> Bool {
 
 spec fn is_affected(state: State, proposal: Proposal, store: Str) -> Bool {
   any neighborhood: Text {
-    markets.is_served(state, neighborhood, proposal.plan.position)
+    markets.is_reached(state, neighborhood, proposal.plan)
       and markets.is_open_to(state, neighborhood, store, proposal.day)
   }
 }
@@ -99,19 +106,21 @@ pub spec fn has_contract(state: State, id: Str, day: Date) -> Bool {
 }
 
 // The impact is under the contract in force, and each of its figures for sales is the sum over all
-// of the store's neighborhoods.
-spec fn is_assessed(state: State, proposal: Proposal, impact: Impact) -> Bool {
+// of the store's neighborhoods. A store that's replaced has the site's sales afterwards.
+spec fn is_assessed(state: State, proposal: Proposal, site_sales_yen: Int, impact: Impact) -> Bool {
   opaque
   id = impact.store.id
   store = state.stores.row(id) else return false
   served = markets.neighborhoods_served(state, store.position)
   baseline: Scenario = :baseline(id, impact.contract.starts_on)
+  is_replaced = proposal.plan.replaces == id
   store.contract_on(proposal.day) == impact.contract
     and impact.sales.baseline_yen == sales_of(state, proposal, served, id, baseline)
     and impact.sales.today_yen == sales_of(state, proposal, served, id, :today)
     and impact.sales.before_yen == sales_of(state, proposal, served, id, :before)
-    and impact.sales.after_yen == sales_of(state, proposal, served, id, :after)
-    and impact.follows_from_sales()
+    and impact.sales.after_yen
+      == (if is_replaced { site_sales_yen } else { sales_of(state, proposal, served, id, :after) })
+    and impact.follows_from_sales(is_replaced)
 }
 
 spec fn sales_of(
@@ -124,9 +133,12 @@ spec fn sales_of(
   served.sum(id => share_of(markets.market_of(state, id, proposal), store, scenario))
 }
 
-// Each shop that has a share in one of these, once, in the order of their ids.
-fn shops_in(divisions: [Division]) -> List<Text> {
-  claim every id: Text { result.has(id) == has_share(divisions, id) }
+// Each shop that has a share in one of these or is replaced, once, in the order of their ids.
+fn shops_in(divisions: [Division], replaced: Text?) -> List<Text> {
+  claim every id: Text {
+    result.has(id) == (has_share(divisions, id) or replaced == id)
+  }
+
   claim result.all_distinct(id => id)
   claim result.strictly_sorted((a, b) => a < b)
 
@@ -144,12 +156,19 @@ fn shops_in(divisions: [Division]) -> List<Text> {
     }
   }
 
+  // Its owner has a say even if no neighborhood is in reach.
+  if replaced is some(id) { shops.add(id) }
   shops.keys().sorted()
 }
 
 // Leaves out the shops that have no contract in force: sites, rivals, and stores that the chain
 // runs.
-fn impacts_on(state: State, shops: [Text], proposal: Proposal) -> List<Impact> {
+fn impacts_on(
+  state: State,
+  shops: [Text],
+  proposal: Proposal,
+  site_sales_yen: Int,
+) -> List<Impact> {
   proved require shops.all_distinct(id => id)
   proved require shops.strictly_sorted((a, b) => a < b)
   claim every id: Text {
@@ -158,16 +177,20 @@ fn impacts_on(state: State, shops: [Text], proposal: Proposal) -> List<Impact> {
   }
 
   claim result.all_distinct(impact => impact.store.id)
-  claim every impact in result { is_assessed(state, proposal, impact) }
+  claim every impact in result { is_assessed(state, proposal, site_sales_yen, impact) }
   claim result.strictly_sorted((a, b) => a.store.id < b.store.id)
-  claim every impact in result { comes_from_markets(state, proposal, impact) }
+  claim every impact in result { comes_from_markets(state, proposal, site_sales_yen, impact) }
 
   var known = Map<Text, Frozen<Divided>>(), impacts = List<Impact>()
   for id in shops {
     // Without this, the proof takes a long search.
-    invariant every impact in impacts { comes_from_markets(state, proposal, impact) }
+    invariant every impact in impacts {
+      comes_from_markets(state, proposal, site_sales_yen, impact)
+    }
 
-    if impact_on(state, id, proposal, edit known) is some(impact) { impacts.push(impact) }
+    if impact_on(state, id, proposal, site_sales_yen, edit known) is some(impact) {
+      impacts.push(impact)
+    }
   }
 
   impacts
@@ -177,31 +200,40 @@ fn impact_on(
   state: State,
   id: Str,
   proposal: Proposal,
+  site_sales_yen: Int,
   edit known: Map<Text, Frozen<Divided>>,
 ) -> Impact? {
   proved require is_current(state, proposal, known)
   claim is_current(state, proposal, known)
   claim (result is not none) == has_contract(state, id, proposal.day)
-  claim if result is some(found) { found.store.id == id and is_assessed(state, proposal, found) }
-  claim if result is some(found) { comes_from_markets(state, proposal, found) }
+  claim if result is some(found) {
+    found.store.id == id and is_assessed(state, proposal, site_sales_yen, found)
+  }
+
+  claim if result is some(found) { comes_from_markets(state, proposal, site_sales_yen, found) }
 
   store = try state.stores.get(id)
-  if not proposal.plan.position.is_within(2, store.position) {
+  if not proposal.plan.is_within(2, store.position) {
     panic("a store that shares a neighborhood with the site is near it")
   }
 
   contract = try store.contract_on(proposal.day)
   ids = markets.neighborhoods_served(state, store.position)
   served = divide_all(state, ids, proposal, edit known)
-  found = impact.assess(Neighbor { id, name: store.name }, contract, served)
+  move = own_move(id, proposal, site_sales_yen)
+  found = impact.assess(Neighbor { id, name: store.name }, contract, served, move)
   prove every scenario: Scenario {
     served.sum(divided => share_of(divided.market, id, scenario))
       == sales_of(state, proposal, ids, id, scenario)
   }
 
   prove served.map(divided => divided.market.id) == ids
-  prove comes_from(state, proposal, found, served)
+  prove comes_from(state, proposal, site_sales_yen, found, served)
   found
+}
+
+pub fn own_move(store: Str, proposal: Proposal, site_sales_yen: Int) -> OwnMove {
+  if proposal.plan.replaces == store { :proposed(site_sales_yen) } else { :stays }
 }
 
 // Returns these neighborhoods' markets. `known` has those that were divided for earlier stores.

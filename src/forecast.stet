@@ -39,7 +39,7 @@ fn Forecast.holds_for(self, state: State, proposal: Proposal) -> Bool {
     locality.same_estimate(@map, state, @proposal, @estimate)
   }
 
-  @proposal == proposal and surroundings.is_same_around(@map, state, proposal.plan.position)
+  @proposal == proposal and surroundings.is_same_around(@map, state, proposal.plan)
 }
 
 // Returns the forecast's estimate, if working it out again now would give the same.

@@ -72,6 +72,18 @@ test "a forecast is refused after each kind of change to its estimate, however f
   expect confirm(forecast, state, proposal) fails error.Error { status: 409, .. }
 }
 
+test "a move's forecast is refused after a change that's four steps from the store's old place" {
+  var state = long_street()
+  state.stores.put("moving", store_at(0))
+  move = Proposal { ..proposal, plan: Plan { ..plan_at(-1), replaces: "moving" } }
+  forecast: Frozen<Forecast>? = Frozen.of(Forecast(Frozen.of(copy state), move))
+  expected = copy confirm(forecast, state, move)
+
+  state.stores.put("last", Store { ..store_at(4), floor_m2: 200 })
+  expect estimate_of(state, move) != expected
+  expect confirm(forecast, state, move) fails error.Error { status: 409, .. }
+}
+
 test "a forecast is refused once its day is over" {
   (forecast, later) = (a_forecast(), Proposal { ..proposal, day: date("2027-03-02") })
   expect confirm(forecast, long_street(), later) fails error.Error { status: 409, .. }

@@ -28,10 +28,14 @@ pub data Impact is Json {
   is_entitled: Bool,
 }
 
+// Whether the store that's assessed is itself to move. If it's to the site under review, the store
+// then has that site's sales.
+pub type OwnMove = stays | proposed(site_sales_yen: Int)
+
 // The three losses add up to the fall from the baseline, and the percentage is that fall as a share
-// of the baseline, rounded up to a hundredth. The owner is entitled just when this site takes
-// something and the exact fall passes the threshold.
-pub spec fn Impact.follows_from_sales(self) -> Bool {
+// of the baseline, rounded up to a hundredth. The owner is entitled just when this site replaces
+// her store, or takes something and the exact fall passes the threshold.
+pub spec fn Impact.follows_from_sales(self, is_replaced: Bool) -> Bool {
   Sales { baseline_yen, today_yen, before_yen, after_yen } = @sales
   together =
     @losses.to_recent_openings_yen + @losses.to_approved_sites_yen + @losses.to_this_site_yen
@@ -48,27 +52,33 @@ pub spec fn Impact.follows_from_sales(self) -> Bool {
     and together == baseline_yen - after_yen
     and @losses.combined_yen == together
     and is_rounded_up
-    and @is_entitled == (after_yen < before_yen and passes_threshold)
+    and @is_entitled == (is_replaced or (after_yen < before_yen and passes_threshold))
 }
 
 // `markets` are all the neighborhoods that the store serves, and not just those near the site.
 // Earlier losses are worked out afresh on today's map, so none is counted twice, and the order of
 // the openings doesn't matter.
-pub fn assess(store: Neighbor, contract: Contract, markets: [Frozen<Divided>]) -> Impact {
+pub fn assess(
+  store: Neighbor,
+  contract: Contract,
+  markets: [Frozen<Divided>],
+  move: OwnMove = :stays,
+) -> Impact {
   claim result.store == store and result.contract == contract
   claim result.sales.baseline_yen
     == sales_in(markets, store.id, :baseline(store.id, contract.starts_on))
   claim result.sales.today_yen == sales_in(markets, store.id, :today)
   claim result.sales.before_yen == sales_in(markets, store.id, :before)
-  claim result.sales.after_yen == sales_in(markets, store.id, :after)
-  claim result.follows_from_sales()
+  claim result.sales.after_yen
+    == if move is :proposed(yen) { yen } else { sales_in(markets, store.id, :after) }
+  claim result.follows_from_sales(move is :proposed(_))
 
   baseline: Scenario = :baseline(store.id, contract.starts_on)
   sales = Sales {
     baseline_yen: sales_in(markets, store.id, baseline),
     today_yen: sales_in(markets, store.id, :today),
     before_yen: sales_in(markets, store.id, :before),
-    after_yen: sales_in(markets, store.id, :after),
+    after_yen: if move is :proposed(yen) { yen } else { sales_in(markets, store.id, :after) },
   }
 
   losses = losses_of(sales)
@@ -79,8 +89,8 @@ pub fn assess(store: Neighbor, contract: Contract, markets: [Frozen<Divided>]) -
     losses,
     recent_openings: shops_added(markets, baseline, :today),
     approved_sites: shops_added(markets, :today, :before),
-    is_entitled: losses.to_this_site_yen > 0
-      and losses.combined_percent > contract.threshold_percent,
+    is_entitled: move is :proposed(_)
+      or (losses.to_this_site_yen > 0 and losses.combined_percent > contract.threshold_percent),
   }
 }
 
@@ -95,7 +105,7 @@ fn losses_of(sales: Sales) -> Losses {
   combined_yen = sales.baseline_yen - sales.after_yen
   hundredths = if sales.baseline_yen > 0 {
     combined_yen.mul_div(10_000, sales.baseline_yen, :ceiling)
-      else panic("rounding can't add that much to a store's sales")
+      else panic("no move multiplies a store's sales by hundreds of trillions")
   } else {
     0
   }

@@ -1,8 +1,9 @@
 // Proves that an estimate depends only on the map around its site. Nothing here runs.
-import ./estimate { Estimate, estimate_of, has_contract, has_share, takings_after }
+import ./estimate { Estimate, estimate_of, has_contract, has_share, own_move, takings_after }
 import ./geo { Position }
 import ./impact { Impact }
 import ./markets { Proposal }
+import ./sites { Plan }
 import ./state { State }
 import ./surroundings { agree_around, keeps_all_in }
 import ./trade { Divided, Division, Market, Shop }
@@ -20,16 +21,17 @@ pub spec fn is_worked_out(state: State, proposal: Proposal, estimate: Estimate) 
   Estimate { as_of, site_sales_yen, neighborhoods, impacts } = estimate
   assesses_each = every id: Text {
     impacts.any(impact => impact.store.id == id)
-      == (has_share(neighborhoods, id) and has_contract(state, id, proposal.day))
+      == ((has_share(neighborhoods, id) or proposal.plan.replaces == id)
+        and has_contract(state, id, proposal.day))
   }
 
   as_of == proposal.day
     and site_sales_yen == takings_after(neighborhoods, proposal.id)
-    and markets.are_served(state, proposal.plan.position, neighborhoods.map(it => it.id))
+    and markets.are_reached(state, proposal.plan, neighborhoods.map(it => it.id))
     and neighborhoods.all(division => is_divided(state, proposal, division))
     and assesses_each
     and impacts.strictly_sorted((a, b) => a.store.id < b.store.id)
-    and impacts.all(impact => comes_from_markets(state, proposal, impact))
+    and impacts.all(impact => comes_from_markets(state, proposal, site_sales_yen, impact))
 }
 
 pub spec fn is_divided(state: State, proposal: Proposal, division: Division) -> Bool {
@@ -39,36 +41,44 @@ pub spec fn is_divided(state: State, proposal: Proposal, division: Division) -> 
 }
 
 spec fn is_near(state: State, proposal: Proposal, store: Str) -> Bool {
-  state.stores.row(store) is some(row) and proposal.plan.position.is_within(2, row.position)
+  state.stores.row(store) is some(row) and proposal.plan.is_within(2, row.position)
 }
 
-pub spec fn comes_from_markets(state: State, proposal: Proposal, impact: Impact) -> Bool {
+pub spec fn comes_from_markets(
+  state: State,
+  proposal: Proposal,
+  site_sales_yen: Int,
+  impact: Impact,
+) -> Bool {
   opaque
-  is_near(state, proposal, impact.store.id)
-    and any served: List<Frozen<Divided>> { comes_from(state, proposal, impact, served) }
+  is_near(state, proposal, impact.store.id) and any served: List<Frozen<Divided>> {
+    comes_from(state, proposal, site_sales_yen, impact, served)
+  }
 }
 
 // `served` are the markets of the store's neighborhoods.
 pub spec fn comes_from(
   state: State,
   proposal: Proposal,
+  site_sales_yen: Int,
   found: Impact,
   served: [Frozen<Divided>],
 ) -> Bool {
   opaque
   store = state.stores.row(found.store.id) else return false
   ids = served.map(divided => divided.market.id)
+  move = own_move(found.store.id, proposal, site_sales_yen)
   store.name == found.store.name
     and store.contract_on(proposal.day) == found.contract
     and markets.are_served(state, store.position, ids)
     and (every divided in served {
       markets.is_market_of(state, divided.market.id, proposal, divided.market)
     })
-    and found == impact.assess(found.store, found.contract, served)
+    and found == impact.assess(found.store, found.contract, served, move)
 }
 
 pub proof fn same_estimate(a: State, b: State, proposal: Proposal, known: Estimate) {
-  require agree_around(a, b, proposal.plan.position), is_worked_out(a, proposal, known)
+  require agree_around(a, b, proposal.plan), is_worked_out(a, proposal, known)
   claim is_estimate_of(b, proposal, known)
 
   prove every fresh: Estimate {
@@ -79,12 +89,17 @@ pub proof fn same_estimate(a: State, b: State, proposal: Proposal, known: Estima
 }
 
 proof fn same_parts(a: State, b: State, proposal: Proposal, x: Estimate, y: Estimate) {
-  require agree_around(a, b, proposal.plan.position)
+  require agree_around(a, b, proposal.plan)
   require is_worked_out(a, proposal, x), is_worked_out(b, proposal, y)
   claim x == y
 
-  site = proposal.plan.position
-  same_served(a, b, site, site, x.neighborhoods.map(it => it.id), y.neighborhoods.map(it => it.id))
+  same_reached(
+    a,
+    b,
+    proposal.plan,
+    x.neighborhoods.map(it => it.id),
+    y.neighborhoods.map(it => it.id),
+  )
   prove every at, division in x.neighborhoods { division == y.neighborhoods[at] } by {
     same_division(a, b, proposal, division, y.neighborhoods[at])
   }
@@ -97,18 +112,23 @@ proof fn same_parts(a: State, b: State, proposal: Proposal, x: Estimate, y: Esti
   prove every id: Text { x_ids.has(id) == y_ids.has(id) }
   same_members_sorted(x_ids, y_ids, (p, q) => p < q)
   prove every at, found in x.impacts { found == y.impacts[at] } by {
-    same_assessment(a, b, proposal, found, y.impacts[at])
+    same_assessment(a, b, proposal, x.site_sales_yen, found, y.impacts[at])
   }
 }
 
-proof fn same_served(
-  a: State,
-  b: State,
-  site: Position,
-  position: Position,
-  xs: [Text],
-  ys: [Text],
-) {
+proof fn same_reached(a: State, b: State, site: Plan, xs: [Text], ys: [Text]) {
+  require agree_around(a, b, site)
+  require markets.are_reached(a, site, xs), markets.are_reached(b, site, ys)
+  claim xs == ys
+
+  prove every id: Text {
+    markets.is_reached(a, id, site) == markets.is_reached(b, id, site)
+  }
+
+  same_members_sorted(xs, ys, (x, y) => x < y)
+}
+
+proof fn same_served(a: State, b: State, site: Plan, position: Position, xs: [Text], ys: [Text]) {
   require agree_around(a, b, site), site.is_within(2, position)
   require markets.are_served(a, position, xs), markets.are_served(b, position, ys)
   claim xs == ys
@@ -121,8 +141,8 @@ proof fn same_served(
 }
 
 proof fn same_division(a: State, b: State, proposal: Proposal, x: Division, y: Division) {
-  require agree_around(a, b, proposal.plan.position), x.id == y.id
-  require markets.is_served(a, x.id, proposal.plan.position)
+  require agree_around(a, b, proposal.plan), x.id == y.id
+  require a.neighborhoods.row(x.id) is some(row) and proposal.plan.is_within(3, row.center)
   require is_divided(a, proposal, x), is_divided(b, proposal, y)
   claim x == y
 
@@ -136,8 +156,8 @@ proof fn same_division(a: State, b: State, proposal: Proposal, x: Division, y: D
 }
 
 proof fn same_market(a: State, b: State, proposal: Proposal, id: Text, x: Market, y: Market) {
-  require agree_around(a, b, proposal.plan.position)
-  require a.neighborhoods.row(id) is some(row) and proposal.plan.position.is_within(3, row.center)
+  require agree_around(a, b, proposal.plan)
+  require a.neighborhoods.row(id) is some(row) and proposal.plan.is_within(3, row.center)
   require markets.is_market_of(a, id, proposal, x), markets.is_market_of(b, id, proposal, y)
   claim x == y
 
@@ -152,15 +172,24 @@ proof fn same_market(a: State, b: State, proposal: Proposal, id: Text, x: Market
   }
 }
 
-proof fn same_assessment(a: State, b: State, proposal: Proposal, x: Impact, y: Impact) {
-  require agree_around(a, b, proposal.plan.position), x.store.id == y.store.id
-  require comes_from_markets(a, proposal, x), comes_from_markets(b, proposal, y)
+proof fn same_assessment(
+  a: State,
+  b: State,
+  proposal: Proposal,
+  site_yen: Int,
+  x: Impact,
+  y: Impact,
+) {
+  require agree_around(a, b, proposal.plan), x.store.id == y.store.id
+  require comes_from_markets(a, proposal, site_yen, x), comes_from_markets(b, proposal, site_yen, y)
   claim x == y
 
   prove every xs: List<Frozen<Divided>>, ys: List<Frozen<Divided>> {
-    if comes_from(a, proposal, x, xs) and comes_from(b, proposal, y, ys) { x == y }
+    if comes_from(a, proposal, site_yen, x, xs) and comes_from(b, proposal, site_yen, y, ys) {
+      x == y
+    }
   } by {
-    same_impact(a, b, proposal, x, y, xs, ys)
+    same_impact(a, b, proposal, site_yen, x, y, xs, ys)
   }
 }
 
@@ -168,22 +197,22 @@ proof fn same_impact(
   a: State,
   b: State,
   proposal: Proposal,
+  site_yen: Int,
   x: Impact,
   y: Impact,
   xs: [Frozen<Divided>],
   ys: [Frozen<Divided>],
 ) {
-  require agree_around(a, b, proposal.plan.position), x.store.id == y.store.id
-  require a.stores.row(x.store.id) is some(store)
-    and proposal.plan.position.is_within(2, store.position)
-  require comes_from(a, proposal, x, xs), comes_from(b, proposal, y, ys)
+  require agree_around(a, b, proposal.plan), x.store.id == y.store.id
+  require a.stores.row(x.store.id) is some(store) and proposal.plan.is_within(2, store.position)
+  require comes_from(a, proposal, site_yen, x, xs), comes_from(b, proposal, site_yen, y, ys)
   claim x == y
 
   if a.stores.row(x.store.id) is some(store) {
     same_served(
       a,
       b,
-      proposal.plan.position,
+      proposal.plan,
       store.position,
       xs.map(it => it.market.id),
       ys.map(it => it.market.id),

@@ -5,6 +5,9 @@ import server/access_test { Customer }
 import server/request_search
 import server/scenarios { TestClient, anonymous, day, move_clock }
 import server/two_worlds
+import ./estimate { Estimate }
+import ./impact { Impact, Sales }
+import ./trade { Division }
 import ./scenes {
   Town, approve, act, act_with_yen, appoint, contract_json, earlier_objections, here, id_of, log_in,
   post_move, propose, propose_move, serve_notice, server_settings, set_up_town, sign_up, store_json,
@@ -195,6 +198,7 @@ test "an estimate divides each neighborhood in reach among the stores that are o
     estimate = dev.get("{site}/estimate")
     expect estimate.int_at("site_sales_yen") == 750
     expect estimate.int_at("neighborhoods.size") == 1
+    expect estimate.int_at("neighborhoods.0.unserved_after_yen") == 0
     expect estimate.int_at("neighborhoods.0.shares.size") == 2
     expect estimate.json_at("neighborhoods.0.shares.0")
       .ends_with(`"name":"Corner","walk_m":435,"before_yen":1000,"after_yen":250}`)
@@ -928,6 +932,134 @@ test "a store has one move at a time, and stays as it is until that's over" {
     expect hq.put(store, store_json("Corner", contract_json(ann, 10))).status() == 200
     expect dev.post("{approved}/withdraw", "").status() == 200
     expect hq.put(store, correction).status() == 200
+  })
+}
+
+test "the owner who moves is entitled, even with no neighborhood in reach of either place" {
+  with_server(() => {
+    Town { hq, dev, ann, store, .. } = set_up_town()
+    remote = position_json("35.6", "139.5")
+    expect hq.put(store, "\{\"position\":{remote}}").status() == 200
+    move = propose_move(dev, store, 100, remote)
+    expect dev.get("{move}/estimate").int_at("neighborhoods.size") == 0
+    expect approve(hq, move).text_at("error") == "blocked"
+    expect act(ann, serve_notice(dev, move), "consent").status() == 200
+    expect approve(hq, move).status() == 200
+  })
+}
+
+// ### One store, moved again and again
+
+// Three neighborhoods in a row, with Ann's store and Bob's. `anns` and `bobs` are the stores' ids.
+data Street { town: Town, bob: TestClient, anns: Text, bobs: Text }
+
+fn street_contract(owner: TestClient, starts_on: Str) -> Text {
+  contract_json(owner, 10).replace("2020-01-01", starts_on).replace("2034-12-31", "2035-03-31")
+}
+
+fn Town.add_street_store(self, name: Str, owner: TestClient, position: Str) -> Text {
+  store = store_json(name, street_contract(owner, "2020-04-01"))
+    .replace(here, position)
+    .replace(`"floor_m2":100`, `"floor_m2":120`)
+    .replace("2015-01-01", "2010-04-01")
+  @hq.post("/stores", store).text_at("id")
+}
+
+fn set_up_street() -> Street {
+  (town, bob) = (set_up_town(), sign_up("bob"))
+  for (name, longitude, yen) in [
+    ("West", "139.992", "50000000"),
+    ("Middle", "140", "200000000"),
+    ("East", "140.004", "200000000"),
+  ] {
+    row = honcho.replace("1000", yen).replace(here, position_json("36", longitude))
+    expect town.hq.post("/neighborhoods", row.replace("Honcho", name)).status() == 201
+  }
+
+  anns = town.add_street_store("Ann's", town.ann, position_json("36.001", "139.999"))
+  bobs = town.add_street_store("Bob's", bob, position_json("35.999", "140.004"))
+  Street { town, bob, anns, bobs }
+}
+
+fn Street.move_ann(self, latitude: Str, longitude: Str, floor_m2: Int) -> Text {
+  propose_move(@town.dev, @anns, floor_m2, position_json(latitude, longitude))
+}
+
+fn Street.estimate(self, site: Str) -> Estimate {
+  json.decode<Estimate>(@town.hq.get("{site}/file").json_at("estimate"))
+}
+
+fn impact_on(estimate: Estimate, store: Str) -> Impact {
+  estimate.impacts.first_where(it => it.store.id == store) else panic("the store is assessed")
+}
+
+fn sales_of(impact: Impact) -> List<Int> {
+  Sales { baseline_yen, today_yen, before_yen, after_yen } = impact.sales
+  [baseline_yen, today_yen, before_yen, after_yen]
+}
+
+// Each share's id, and its yen before and after.
+fn shares_of(division: Division) -> List<(Text, Int, Int)> {
+  division.shares.map(share => (copy share.id, share.before_yen, share.after_yen))
+}
+
+fn Street.move_a_few_meters(self) {
+  Town { hq, dev, ann, .. } = @town
+  expect post_move(dev, @anns, 120, position_json("36.01", "139.999")).status() == 400
+  expect post_move(dev, "unknown", 120, position_json("36.001", "139.999")).status() == 400
+  farthest = post_move(dev, @anns, 120, position_json("36.00999", "139.999"))
+  expect farthest.status() == 201
+  @town.withdraw(["/sites/{farthest.text_at("id")}"])
+
+  s = @move_ann("36.0011", "139.999", 120)
+  (anns, bobs) = (impact_on(@estimate(s), @anns), impact_on(@estimate(s), @bobs))
+  expect (anns.losses.combined_yen, bobs.losses.combined_yen) == (3_011_930, -3_011_930)
+  expect anns.losses.combined_percent == 1.28 and anns.is_entitled
+  expect bobs.losses.combined_percent == -1.40 and not bobs.is_entitled
+
+  store = "/stores/{@anns}"
+  again = post_move(dev, @anns, 120, position_json("36.001", "139.999"))
+  for refused in [again, hq.put(store, `{"closed_on":"2030-01-01"}`)] {
+    expect refused.status() == 409 and refused.text_at("error") == "already_moving"
+  }
+
+  renamed = hq.put(store, `{"name":"Ann's corner"}`)
+  expect renamed.status() == 200
+  expect act(ann, serve_notice(dev, s), "consent").status() == 200
+  expect approve(hq, s).status() == 200
+  @town.withdraw([s])
+  expect hq.get(store).body == renamed.body
+}
+
+fn Street.check_the_move_east(self, m: Str) {
+  (estimate, site) = (@estimate(m), m.trim_prefix("/sites/"))
+  expect estimate.neighborhoods.map(it => it.name) == ["West", "Middle", "East"]
+  expect estimate.neighborhoods.map(it => it.unserved_after_yen) == [50_000_000, 0, 0]
+  expect shares_of(estimate.neighborhoods[0]) == [(@anns, 50_000_000, 0)]
+  expect shares_of(estimate.neighborhoods[1])
+    == [(@anns, 174_901_062, 0), (@bobs, 25_098_938, 40_355_233), (site, 0, 159_644_767)]
+  expect estimate.site_sales_yen == 210_946_651
+
+  (anns, bobs) = (impact_on(estimate, @anns), impact_on(estimate, @bobs))
+  expect sales_of(anns) == [235_867_890, 235_867_890, 235_867_890, 210_946_651]
+  expect sales_of(bobs) == [214_132_110, 214_132_110, 214_132_110, 189_053_349]
+  expect anns.losses.combined_percent == 10.57 and bobs.losses.combined_percent == 11.72
+}
+
+// Returns the paths of Ann's case and Bob's.
+fn Street.serve_both(self, site: Str) -> (Text, Text) {
+  reply = @town.dev.post("{site}/notices", "")
+  expect reply.int_at("served.size") == 2
+  ("/cases/{reply.text_at("served.0.id")}", "/cases/{reply.text_at("served.1.id")}")
+}
+
+test "a move counts for what it changes, from its proposal until a contract begins after it" {
+  with_server(() => {
+    street = set_up_street()
+    street.move_a_few_meters()
+    m = street.move_ann("36.001", "140.002", 150)
+    street.check_the_move_east(m)
+    _ = street.serve_both(m)
   })
 }
 

@@ -3,7 +3,8 @@ import time { Date }
 import ./geo { Position }
 import ./sites { Plan }
 import ./state { State }
-import ./trade { Market, Shop, Standing, Walk }
+import ./territory { Store }
+import ./trade { Market, NextMove, Shop, Standing, Walk }
 
 // Streets make a walk about this much longer than a straight line.
 const detour_percent = 130
@@ -60,8 +61,42 @@ pub spec fn is_served(state: State, neighborhood: Str, shop: Position) -> Bool {
     and walk_between(state, row.center, shop) is not none
 }
 
+// The neighborhoods in reach of the site, or of the store that it replaces, in the order of their
+// ids.
+pub fn neighborhoods_reached(state: State, plan: Plan) -> List<Text> {
+  claim are_reached(state, plan, result)
+
+  served = neighborhoods_served(state, plan.position)
+  store = state.stores.get(plan.replaces else return served) else panic("stores are never removed")
+  if not plan.position.is_within(1, store.position) { panic("a store stays near its move's site") }
+  Set.of(served + neighborhoods_served(state, store.position)).keys().sorted()
+}
+
+pub spec fn are_reached(state: State, plan: Plan, ids: [Text]) -> Bool {
+  is_store_near = if plan.replaces is some(store) {
+    state.stores.row(store) is some(row) and plan.position.is_within(1, row.position)
+  } else {
+    true
+  }
+
+  is_store_near
+    and ids.strictly_sorted((a, b) => a < b)
+    and every id: Text { ids.has(id) == is_reached(state, id, plan) }
+}
+
+pub spec fn is_reached(state: State, neighborhood: Str, plan: Plan) -> Bool {
+  is_served(state, neighborhood, plan.position)
+    or (plan.replaces is some(store)
+      and state.stores.row(store) is some(row)
+      and is_served(state, neighborhood, row.position))
+}
+
 // The site under review, and the day that it's judged on.
 pub data Proposal { id: Text, plan: Plan, day: Date }
+
+fn next_move_of(store: Str, proposal: Proposal) -> NextMove {
+  if proposal.plan.replaces == store { :proposed } else { :stays }
+}
 
 // Shops are in the order of their ids, so that a tie for an odd yen always goes the same way.
 pub fn market_of(state: State, id: Str, proposal: Proposal) -> Market {
@@ -79,7 +114,7 @@ pub fn market_of(state: State, id: Str, proposal: Proposal) -> Market {
 
   neighborhood = state.neighborhoods.get(id) else panic("neighborhoods are never removed")
   center = neighborhood.center
-  var shops = stores_in_reach(state, center, proposal.day) + sites_in_reach(state, center)
+  var shops = stores_in_reach(state, center, proposal) + sites_in_reach(state, center)
   add_if_in_reach(edit shops, state, center, proposal.id, proposal.plan, :proposed)
   prove shops.all_distinct(shop => shop)
 
@@ -121,19 +156,21 @@ pub spec fn is_open_to(state: State, neighborhood: Str, store: Str, day: Date) -
 }
 
 pub spec fn is_available(state: State, center: Position, proposal: Proposal, shop: Shop) -> Bool {
-  is_open_store(state, center, proposal.day, shop)
+  is_open_store(state, center, proposal, shop)
     or is_approved_site(state, center, shop)
     or (shop.id == proposal.id
       and shop.standing == :proposed
       and is_built_to(state, center, proposal.plan, shop))
 }
 
-spec fn is_open_store(state: State, center: Position, day: Date, shop: Shop) -> Bool {
+spec fn is_open_store(state: State, center: Position, proposal: Proposal, shop: Shop) -> Bool {
   store = state.stores.row(shop.id) else return false
+  day = proposal.day
   store.opened_on <= day
     and (store.closed_on is none or (store.closed_on is some(closed_on) and day < closed_on))
     and shop.standing == (if store.operator is :rival { :rival } else { :opened(store.opened_on) })
     and shop.name == store.name
+    and shop.next_move == next_move_of(shop.id, proposal)
     and shop.floor_m2 == store.floor_m2
     and walk_between(state, center, store.position) == shop.walk_m
 }
@@ -147,12 +184,16 @@ spec fn is_approved_site(state: State, center: Position, shop: Shop) -> Bool {
 
 spec fn is_built_to(state: State, center: Position, plan: Plan, shop: Shop) -> Bool {
   shop.name == plan.name
+    and shop.next_move == :stays
     and shop.floor_m2 == plan.floor_m2
     and walk_between(state, center, plan.position) == shop.walk_m
 }
 
-fn stores_in_reach(state: State, center: Position, day: Date) -> List<Shop> {
-  claim every shop: Shop { result.has(shop) == is_open_store(state, center, day, shop) }
+fn stores_in_reach(state: State, center: Position, proposal: Proposal) -> List<Shop> {
+  claim every shop: Shop {
+    result.has(shop) == is_open_store(state, center, proposal, shop)
+  }
+
   claim result.all_distinct(shop => shop)
 
   var shops = List<Shop>()
@@ -160,7 +201,7 @@ fn stores_in_reach(state: State, center: Position, day: Date) -> List<Shop> {
   for at, cell in cells {
     invariant every shop: Shop {
       shops.has(shop)
-        == (is_open_store(state, center, day, shop)
+        == (is_open_store(state, center, proposal, shop)
           and state.stores.row(shop.id) is some(store)
           and cells[..at].has(store.position.cell()))
     }
@@ -169,21 +210,31 @@ fn stores_in_reach(state: State, center: Position, day: Date) -> List<Shop> {
       invariant shops.all_distinct(shop => shop)
       invariant every shop: Shop {
         shops.has(shop)
-          == (is_open_store(state, center, day, shop)
+          == (is_open_store(state, center, proposal, shop)
             and state.stores.row(shop.id) is some(found)
             and cells[..=at].has(found.position.cell())
             and not _rest.rows_left().has(shop.id))
       }
 
       store = row.value()
-      if not store.is_open_on(day) { continue }
-      plan = Plan { name: store.name, position: store.position, floor_m2: store.floor_m2 }
-      standing: Standing = if store.operator is :chain { :opened(store.opened_on) } else { :rival }
-      add_if_in_reach(edit shops, state, center, row.key(), plan, standing)
+      if not store.is_open_on(proposal.day) { continue }
+      walk_m = walk_between(state, center, store.position) else continue
+      shops.push(shop_of(row.key(), store, walk_m, proposal))
     }
   }
 
   shops
+}
+
+fn shop_of(id: Str, store: Store, walk_m: Walk, proposal: Proposal) -> Shop {
+  Shop {
+    id,
+    name: store.name,
+    floor_m2: store.floor_m2,
+    walk_m,
+    standing: if store.operator is :chain { :opened(store.opened_on) } else { :rival },
+    next_move: next_move_of(id, proposal),
+  }
 }
 
 fn sites_in_reach(state: State, center: Position) -> List<Shop> {
@@ -242,9 +293,8 @@ proof fn store_is_in_market(
   if state.neighborhoods.row(id) is some(neighborhood)
       and state.stores.row(store_id) is some(store)
       and walk_between(state, neighborhood.center, store.position) is some(walk_m) {
-    standing: Standing = if store.operator is :rival { :rival } else { :opened(store.opened_on) }
-    shop = Shop { id: store_id, name: store.name, floor_m2: store.floor_m2, walk_m, standing }
-    prove is_open_store(state, neighborhood.center, proposal.day, shop)
+    shop = shop_of(store_id, store, walk_m, proposal)
+    prove is_open_store(state, neighborhood.center, proposal, shop)
     prove market.shops.has(shop)
   }
 }

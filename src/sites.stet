@@ -9,6 +9,16 @@ import ./territory { FloorArea, Name }
 pub data Plan { name: Name, position: Position, floor_m2: FloorArea, replaces: Text? = none }
 pub Plan is Json { writes_null = true }
 
+// Whether the position is at most this many cells from the site, or one more if it's a move, since
+// the store's old place may be in the next cell.
+pub fn Plan.is_within(self, cells: Int, position: Position) -> Bool {
+  @position.is_within(cells + @margin(), position)
+}
+
+pub fn Plan.margin(self) -> Int {
+  if @replaces is none { 0 } else { 1 }
+}
+
 pub type Status = under_review | approved | rejected | withdrawn | opened
 
 pub table may_follow(from: Status, to: Status) -> Bool {

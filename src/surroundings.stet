@@ -1,17 +1,18 @@
 // Compares two versions of the map, in just the cells that a site's estimate can read.
 import ./geo { Cell, Position }
-import ./sites { Site }
+import ./sites { Plan, Site }
 import ./state { State }
 import ./territory { Neighborhood, Store }
 
 // An estimate looks from the site to its neighborhoods, their stores, those stores' neighborhoods,
 // and the shops that serve those. Each step may be into the next cell.
-const reach = 4
+const steps = 4
 
-pub fn is_same_around(a: State, b: State, site: Position) -> Bool {
+pub fn is_same_around(a: State, b: State, site: Plan) -> Bool {
   claim if result { agree_around(a, b, site) }
 
-  (row, column) = site.cell()
+  (row, column) = site.position.cell()
+  reach = steps + site.margin()
   for north in row - reach..row + reach + 1 {
     invariant every cell: Cell {
       if row - reach <= cell.0 < north and column - reach <= cell.1 <= column + reach {
@@ -115,9 +116,9 @@ pub spec fn keeps_all_in(a: State, b: State, cell: Cell) -> Bool {
   neighborhoods and stores and sites
 }
 
-pub spec fn agree_around(a: State, b: State, site: Position) -> Bool {
+pub spec fn agree_around(a: State, b: State, site: Plan) -> Bool {
   every other: Position {
-    if site.is_within(reach, other) {
+    if site.is_within(steps, other) {
       keeps_all_in(a, b, other.cell()) and keeps_all_in(b, a, other.cell())
     }
   }

@@ -18,8 +18,18 @@ pub type Walk = Int where 0 <= it <= longest_walk_m
 // `proposed` is the site under review.
 pub type Standing = rival | opened(Date) | approved | proposed
 
+// A store's next move is `proposed` if the site under review replaces it.
+pub type NextMove = stays | proposed
+
 // A store or a site, as seen from one neighborhood.
-pub data Shop { id: Text, name: Text, floor_m2: FloorArea, walk_m: Walk, standing: Standing }
+pub data Shop {
+  id: Text,
+  name: Text,
+  floor_m2: FloorArea,
+  walk_m: Walk,
+  standing: Standing,
+  next_move: NextMove = :stays,
+}
 
 // A neighborhood, with the shops in its reach. Of two that tie for an odd yen, the earlier gets it.
 pub data Market { id: Text, name: Text, spending_yen: Yen, shops: List<Shop> }
@@ -28,10 +38,14 @@ pub data Market { id: Text, name: Text, spending_yen: Yen, shops: List<Shop> }
 // - `baseline`: today's stores, less those that the chain has opened around `store` from `since` on
 // - `today`: the stores that are open
 // - `before`: the other approved sites too
-// - `after`: the site under review too
+// - `after`: the site under review too, in place of any store that it replaces
 pub type Scenario = baseline(store: Text, since: Date) | today | before | after
 
 pub fn Shop.trades_in(self, scenario: Scenario) -> Bool {
+  @counts_in(scenario) and not (@next_move is :proposed and scenario is :after)
+}
+
+fn Shop.counts_in(self, scenario: Scenario) -> Bool {
   // A baseline leaves out just the chain's other openings within the period, and the sites.
   claim if scenario is :baseline(own, since) {
     result == (@standing is :rival or (@standing is :opened(day) and (day < since or @id == own)))
@@ -137,6 +151,7 @@ pub data Division is Json {
   name: Text,
   spending_yen: Int,
   unserved_before_yen: Int,
+  unserved_after_yen: Int = 0,
   shares: List<Share>,
 }
 
@@ -150,7 +165,8 @@ pub fn Market.division(self) -> Division {
   }
 
   claim result.shares.sum(share => share.before_yen) + result.unserved_before_yen == @spending_yen
-  claim if not @shops.is_empty() { result.shares.sum(share => share.after_yen) == @spending_yen }
+  claim result.shares.sum(share => share.after_yen) + result.unserved_after_yen == @spending_yen
+  claim if @shops.any(shop => shop.trades_in(:after)) { result.unserved_after_yen == 0 }
 
   (before, after) = (@divide(:before), @divide(:after))
   shares = List.filled_by(@shops.size, at => {
@@ -164,7 +180,16 @@ pub fn Market.division(self) -> Division {
     }
   })
 
-  is_served = @shops.any(shop => shop.trades_in(:before))
-  unserved_before_yen = if is_served { 0 } else { @spending_yen }
-  Division { id: @id, name: @name, spending_yen: @spending_yen, unserved_before_yen, shares }
+  Division {
+    id: @id,
+    name: @name,
+    spending_yen: @spending_yen,
+    unserved_before_yen: @unserved_yen(:before),
+    unserved_after_yen: @unserved_yen(:after),
+    shares,
+  }
+}
+
+fn Market.unserved_yen(self, scenario: Scenario) -> Int {
+  if @shops.any(shop => shop.trades_in(scenario)) { 0 } else { @spending_yen }
 }
