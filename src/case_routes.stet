@@ -125,7 +125,9 @@ pub fn act_on(edit state: State, tx: Tx, id: Str, new: NewEntry) -> CaseReply {
     statement: new.statement,
   }
 
-  case.record(entry, has_earlier_objection: not objections.of_case(state, found).is_empty())
+  needs_answer =
+    site.plan.replaces == found.store() or not objections.of_case(state, found).is_empty()
+  case.record(entry, needs_answer)
 
   state.cases.put(id, case)
   reply_of(id, case, site)

@@ -49,7 +49,7 @@ pub type Action =
 pub Action is Json { tag = :member("action") }
 
 // Returns none if this party can't do that now. A case `is_stalled` if it's past its last day and
-// has an earlier objection.
+// its owner's silence doesn't run out.
 fn next_stage(stage: Stage, party: Party, action: Action, is_stalled: Bool) -> Stage? {
   match (stage, party, action) {
     (:notified | :negotiating(_) | :appealed, :owner, :consent) => :consented
@@ -110,7 +110,8 @@ pub fn Case.has_chain_speaker(self, account: Str) -> Bool {
     or @history.any(entry => entry.party is :chain and entry.by == account)
 }
 
-pub fn Case.record(edit self, take entry: Entry, has_earlier_objection: Bool) {
+// A case `needs_answer` if its owner's silence doesn't run out.
+pub fn Case.record(edit self, take entry: Entry, needs_answer: Bool) {
   if not party_may(entry.party, entry.did) {
     fail error.forbidden("that's for another party to do", code: "not_allowed")
   }
@@ -123,7 +124,7 @@ pub fn Case.record(edit self, take entry: Entry, has_earlier_objection: Bool) {
     fail error.conflict("you've made too many offers in this case", code: "too_many_offers")
   }
 
-  is_stalled = has_earlier_objection and calendar.day_of(entry.at) > @notice.answer_by
+  is_stalled = needs_answer and calendar.day_of(entry.at) > @notice.answer_by
   @stage = next_stage(@stage, entry.party, entry.did, is_stalled) else fail error.conflict(
     "the case's stage or latest offer doesn't allow that",
     code: "wrong_stage",

@@ -13,11 +13,13 @@ pub data Obstacle is Json { reason: Reason, store: Neighbor }
 // out.
 pub data Objection { case: Text, owner: Text, store: Text }
 
-// Returns none if the case doesn't hold up its site on that day.
-fn reason_to_wait(case: Case, day: Date, earlier: [Objection]) -> Reason? {
+// Returns none if the case doesn't hold up its site on that day. Here and below, `replaced` is the
+// store that the site would move.
+fn reason_to_wait(case: Case, day: Date, earlier: [Objection], replaced: Text?) -> Reason? {
   match case.stage {
     :notified => {
       is_waiting = day <= case.notice.answer_by
+        or replaced == case.store()
         or earlier.any(it => it.owner == case.owner() and it.store == case.store())
       if is_waiting { :awaiting_answer } else { none }
     }
@@ -32,6 +34,7 @@ pub spec fn everyone_has_had_a_say(
   estimate: Estimate,
   site_cases: [Case],
   earlier: [Objection],
+  replaced: Text?,
 ) -> Bool {
   all_were_told = every impact in estimate.impacts {
     not impact.is_entitled or any case in site_cases {
@@ -47,6 +50,7 @@ pub spec fn everyone_has_had_a_say(
     case.stage is :consented | :settled(_) | :dismissed | :awarded(_)
       or (case.stage is :notified
         and case.notice.answer_by < estimate.as_of
+        and replaced != case.notice.impact.store.id
         and every objection in earlier {
           objection.owner != case.notice.impact.contract.owner
             or objection.store != case.notice.impact.store.id
@@ -58,13 +62,18 @@ pub spec fn everyone_has_had_a_say(
 
 // A case counts even if the estimate has since fallen below its owner's threshold, so that no edit
 // to the map can silence an objection.
-pub fn obstacles(estimate: Estimate, site_cases: [Case], earlier: [Objection]) -> List<Obstacle> {
-  claim result.is_empty() == everyone_has_had_a_say(estimate, site_cases, earlier)
+pub fn obstacles(
+  estimate: Estimate,
+  site_cases: [Case],
+  earlier: [Objection],
+  replaced: Text?,
+) -> List<Obstacle> {
+  claim result.is_empty() == everyone_has_had_a_say(estimate, site_cases, earlier, replaced)
 
   unserved = estimate.impacts.filter(impact => cases.needs_notice(impact, site_cases))
   open = site_cases.filter_map(case => {
     Obstacle {
-      reason: try reason_to_wait(case, estimate.as_of, earlier),
+      reason: try reason_to_wait(case, estimate.as_of, earlier, replaced),
       store: case.notice.impact.store,
     }
   })

@@ -948,6 +948,21 @@ test "the owner who moves is entitled, even with no neighborhood in reach of eit
   })
 }
 
+test "a mover's silence holds up the site for good, even once her contract is gone" {
+  with_server(() => {
+    var town = set_up_town()
+    move = propose_move(town.dev, town.store, 100)
+    case = serve_notice(town.dev, move)
+    expect town.hq.put(town.store, `{"contracts":[]}`).status() == 200
+    town = town.after_days(400)
+    expect approve(town.hq, move).text_at("error") == "blocked"
+    expect town.obstacles_to(move) == ["awaiting_answer"]
+    expect act(town.dev, case, "refer").status() == 200
+    expect act(town.judge, case, "dismiss").status() == 200
+    expect approve(town.hq, move).status() == 200
+  })
+}
+
 // ### One store, moved again and again
 
 // Three neighborhoods in a row, with Ann's store and Bob's. `anns` and `bobs` are the stores' ids.
@@ -1053,13 +1068,35 @@ fn Street.serve_both(self, site: Str) -> (Text, Text) {
   ("/cases/{reply.text_at("served.0.id")}", "/cases/{reply.text_at("served.1.id")}")
 }
 
+fn Street.after_days(self, days: Int) -> Street {
+  town = @town.after_days(days)
+  Street { ..self, town, bob: log_in("bob") }
+}
+
+fn Street.approve_after_silence(edit self, m: Str) {
+  (anns_case, bobs_case) = @serve_both(m)
+  self = @after_days(30)
+  early = act(@town.dev, anns_case, "refer")
+  expect early.status() == 409 and early.text_at("error") == "wrong_stage"
+
+  self = @after_days(1)
+  Town { hq, dev, judge, .. } = @town
+  expect approve(hq, m).text_at("error") == "blocked"
+    and @town.obstacles_to(m) == ["awaiting_answer"]
+  expect hq.get("{m}/file").text_at("obstacles.0.store.id") == @anns
+  expect act(dev, bobs_case, "refer").status() == 409
+    and act(dev, anns_case, "refer").status() == 200
+  expect act_with_yen(judge, anns_case, "award", 2_000_000).status() == 200
+  expect approve(hq, m).status() == 200
+}
+
 test "a move counts for what it changes, from its proposal until a contract begins after it" {
   with_server(() => {
-    street = set_up_street()
+    var street = set_up_street()
     street.move_a_few_meters()
     m = street.move_ann("36.001", "140.002", 150)
     street.check_the_move_east(m)
-    _ = street.serve_both(m)
+    street.approve_after_silence(m)
   })
 }
 

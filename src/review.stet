@@ -94,7 +94,12 @@ pub fn decide(
     state.decisions.row(id) is some(saved)
       and saved.estimate.as_of == day
       and is_estimate_of(old state, Proposal { id, plan: result.plan, day }, saved.estimate)
-      and everyone_has_had_a_say(saved.estimate, (old state).cases_of(id), saved.earlier_objections)
+      and everyone_has_had_a_say(
+        saved.estimate,
+        (old state).cases_of(id),
+        saved.earlier_objections,
+        result.plan.replaces,
+      )
   }
 
   // So are the earlier objections of its cases, whatever the verdict.
@@ -121,7 +126,8 @@ pub fn decide(
   site_cases = state.cases_of(id)
   earlier_objections = objections.of_cases(state, site_cases)
   if verdict is :approve
-      and not decision.obstacles(estimate, site_cases, earlier_objections).is_empty() {
+      and not decision.obstacles(estimate, site_cases, earlier_objections, site.plan.replaces)
+        .is_empty() {
     fail error.conflict(
       "an owner's say stands in the way, as the site's file shows",
       code: "blocked",
@@ -163,7 +169,7 @@ pub fn file_of(state: State, id: Str, site: Site, day: Date) -> DecisionFile {
   claim if succeeds {
     result.earlier_objections == objected.map(it => it.case)
       and result.obstacles.is_empty()
-        == everyone_has_had_a_say(result.estimate, state.cases_of(id), objected)
+        == everyone_has_had_a_say(result.estimate, state.cases_of(id), objected, site.plan.replaces)
   }
 
   decided = state.decisions.get(id)
@@ -174,7 +180,7 @@ pub fn file_of(state: State, id: Str, site: Site, day: Date) -> DecisionFile {
   DecisionFile {
     site: with_id(id, site),
     statement: decided?.statement,
-    obstacles: decision.obstacles(estimate, site_cases, earlier),
+    obstacles: decision.obstacles(estimate, site_cases, earlier, site.plan.replaces),
     earlier_objections: earlier.map(it => it.case),
     compensation_yen: decision.compensation_yen(site_cases),
     cases: state.cases.all_with_key(it => it.site, id).map(row => with_id(row.key(), row.value())),

@@ -180,7 +180,8 @@ pub State is saved_state.Stored {
           or earlier?.stage is some(:negotiating(_))
           or (earlier is some(was)
             and was.notice.answer_by < today
-            and not objections.of_case(before, was).is_empty())
+            and (sites.get(was.site)?.plan.replaces == was.store()
+              or not objections.of_case(before, was).is_empty()))
         :dismissed | :awarded(_) | :upheld => writer.may(:rule) and not is_owner
       }
     })
@@ -267,7 +268,8 @@ pub State is saved_state.Stored {
     proved require kept_time_to_answer
 
     all_had_a_say = sites.all_changes(before.sites, (id, _, later) => {
-      if later?.status != :approved { return true }
+      site = later else return true
+      if site.status != :approved { return true }
       saved = decisions.get(id) else return false
 
       // The estimate is of the map as the change found it, so nothing else on that may change.
@@ -275,13 +277,32 @@ pub State is saved_state.Stored {
         and sites.all_changes(before.sites, (other, _, _) => other == id)
         and not before.decisions.has(id)
         and saved.estimate.as_of == today
-        and decision.obstacles(saved.estimate, after.cases_of(id), saved.earlier_objections)
-          .is_empty()
+        and decision.obstacles(
+          saved.estimate,
+          after.cases_of(id),
+          saved.earlier_objections,
+          site.plan.replaces,
+        ).is_empty()
     })
 
     kept_all_had_a_say =
       tx.keeps_rule("no site is approved until every entitled owner has had a say", all_had_a_say)
     proved require kept_all_had_a_say
+
+    // This doesn't ask the estimate or `obstacles`, so that it would notice a slip there.
+    mover_has_spoken = sites.all_changes(before.sites, (id, _, later) => {
+      site = later else return true
+      if site.status != :approved { return true }
+      store = site.plan.replaces else return true
+      hers = after.cases_of(id).filter(case => case.store() == store)
+      owner = stores.get(store)?.contract_on(today)?.owner
+      hers.all(case => case.stage is :consented | :settled(_) | :dismissed | :awarded(_))
+        and (owner is none or hers.any(case => owner == case.owner()))
+    })
+
+    kept_mover_has_spoken =
+      tx.keeps_rule("no move is approved on its owner's silence", mover_has_spoken)
+    proved require kept_mover_has_spoken
 
     sites_by_chain = sites.all_changes(before.sites, (_, _, later) => {
       later is some(site) and speaks_for_chain(writer, site)

@@ -410,3 +410,41 @@ test "a move is of the chain's own open store, which stays within 1,000 m" {
   add_move(edit moving)
   expect broken_rule(moving, "hq", :headquarters, state => state.stores.put("corner", bad)) == rule
 }
+
+// Ann's store has a move under review, and the last day of her notice is this one.
+fn with_silent_mover(answer_by: Str) -> (State, Case) {
+  var state = with_store(anns_store), silent = anns_case()
+  silent.notice.answer_by = date(answer_by)
+  add_move(edit state)
+  state.cases.put("case", silent)
+  (state, silent)
+}
+
+fn approve_move(edit state: State) {
+  approve(edit state)
+  state.sites.put("site", moved(new_move, :approved))
+}
+
+test "the case of an owner who moves is referred only after its last day" {
+  is_late = each(false, true)
+  (state, silent) = with_silent_mover(if is_late { "1969-12-31" } else { "1970-01-01" })
+  referred = signed(advanced(silent, :appealed), "dev", :chain)
+  expect broken_rule(state, "dev", :developer, after => after.cases.put("case", referred))
+    == if is_late { "" } else { "only the owner consents, and only the panel rules" }
+}
+
+test "no move is approved on its owner's silence" {
+  (expired, silent) = with_silent_mover("1969-12-31")
+  expect broken_rule(expired, "hq", :headquarters, approve_move)
+    == "no site is approved until every entitled owner has had a say"
+
+  var state = copy expired, consented = advanced(silent, :consented)
+  state.cases.put("case", consented)
+  expect broken_rule(state, "hq", :headquarters, approve_move) == ""
+
+  // The estimate leaves her out, and she has had no notice.
+  consented.notice.impact.contract.owner = "the owner before"
+  if each(true, false) { state.cases.put("case", consented) } else { state.cases.remove("case") }
+  expect broken_rule(state, "hq", :headquarters, approve_move)
+    == "no move is approved on its owner's silence"
+}
