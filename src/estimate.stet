@@ -5,7 +5,7 @@ import ./impact { Impact, Neighbor, OwnMove }
 import ./locality { comes_from, comes_from_markets, is_divided, is_worked_out }
 import ./markets { Proposal }
 import ./state { State }
-import ./trade { Divided, Division, Scenario, share_of }
+import ./trade { Divided, Division, NextMove, Scenario, share_of }
 
 // `neighborhoods` are those in reach of the site, or of a store that it replaces. `impacts` has
 // that store and each that serves one of them, if they're franchised.
@@ -61,7 +61,7 @@ pub fn estimate_of(state: State, proposal: Proposal) -> Estimate {
   neighborhoods = served.map(id => markets.market_of(state, id, proposal).division())
   prove every at, neighborhood in served {
     every store: Text {
-      if markets.is_open_to(state, neighborhood, store, proposal.day) {
+      if markets.is_open_to(state, neighborhood, store, proposal) {
         neighborhoods[at].shares.any(share => share.id == store)
       }
     }
@@ -97,7 +97,7 @@ pub spec fn has_share(divisions: [Division], shop: Str) -> Bool {
 spec fn is_affected(state: State, proposal: Proposal, store: Str) -> Bool {
   any neighborhood: Text {
     markets.is_reached(state, neighborhood, proposal.plan)
-      and markets.is_open_to(state, neighborhood, store, proposal.day)
+      and markets.is_open_to(state, neighborhood, store, proposal)
   }
 }
 
@@ -111,12 +111,14 @@ spec fn is_assessed(state: State, proposal: Proposal, site_sales_yen: Int, impac
   opaque
   id = impact.store.id
   store = state.stores.row(id) else return false
-  served = markets.neighborhoods_served(state, store.position)
+  next_move = markets.next_move_of(state, id, proposal)
+  served = markets.neighborhoods_served(state, markets.position_of(store, next_move))
+  today: Scenario = if next_move is :approved(_) { :today_for(id) } else { :today }
   baseline: Scenario = :baseline(id, impact.contract.starts_on)
   is_replaced = proposal.plan.replaces == id
   store.contract_on(proposal.day) == impact.contract
     and impact.sales.baseline_yen == sales_of(state, proposal, served, id, baseline)
-    and impact.sales.today_yen == sales_of(state, proposal, served, id, :today)
+    and impact.sales.today_yen == sales_of(state, proposal, served, id, today)
     and impact.sales.before_yen == sales_of(state, proposal, served, id, :before)
     and impact.sales.after_yen
       == (if is_replaced { site_sales_yen } else { sales_of(state, proposal, served, id, :after) })
@@ -213,14 +215,16 @@ fn impact_on(
   claim if result is some(found) { comes_from_markets(state, proposal, site_sales_yen, found) }
 
   store = try state.stores.get(id)
-  if not proposal.plan.is_within(2, store.position) {
+  next_move = markets.next_move_of(state, id, proposal)
+  position = markets.position_of(store, next_move)
+  if not proposal.plan.is_within(2, position) {
     panic("a store that shares a neighborhood with the site is near it")
   }
 
   contract = try store.contract_on(proposal.day)
-  ids = markets.neighborhoods_served(state, store.position)
+  ids = markets.neighborhoods_served(state, position)
   served = divide_all(state, ids, proposal, edit known)
-  move = own_move(id, proposal, site_sales_yen)
+  move = own_move(next_move, site_sales_yen)
   found = impact.assess(Neighbor { id, name: store.name }, contract, served, move)
   prove every scenario: Scenario {
     served.sum(divided => share_of(divided.market, id, scenario))
@@ -232,8 +236,12 @@ fn impact_on(
   found
 }
 
-pub fn own_move(store: Str, proposal: Proposal, site_sales_yen: Int) -> OwnMove {
-  if proposal.plan.replaces == store { :proposed(site_sales_yen) } else { :stays }
+pub fn own_move(next_move: NextMove, site_sales_yen: Int) -> OwnMove {
+  match next_move {
+    :stays => :stays
+    :approved(_) => :approved
+    :proposed => :proposed(site_sales_yen)
+  }
 }
 
 // Returns these neighborhoods' markets. `known` has those that were divided for earlier stores.

@@ -84,6 +84,25 @@ test "a move's forecast is refused after a change that's four steps from the sto
   expect confirm(forecast, state, move) fails error.Error { status: 409, .. }
 }
 
+test "a forecast is refused after a change to a move that has just one end in its reach" {
+  (from, to) = each((4, 5), (5, 4))
+  move = Site { ..site_at(to, :approved), plan: Plan { ..plan_at(to), replaces: "last" } }
+  var state = long_street()
+  state.stores.put("last", store_at(from))
+  state.sites.put("move", move)
+  forecast: Frozen<Forecast>? = Frozen.of(Forecast(Frozen.of(copy state), proposal))
+  expected = copy confirm(forecast, state, proposal)
+
+  if from == 4 {
+    state.sites.put("move", Site { ..move, status: :withdrawn })
+  } else {
+    state.stores.put("last", Store { ..store_at(from), opened_on: date("2027-03-02") })
+  }
+
+  expect estimate_of(state, proposal) != expected
+  expect confirm(forecast, state, proposal) fails error.Error { status: 409, .. }
+}
+
 test "a forecast is refused once its day is over" {
   (forecast, later) = (a_forecast(), Proposal { ..proposal, day: date("2027-03-02") })
   expect confirm(forecast, long_street(), later) fails error.Error { status: 409, .. }

@@ -1,7 +1,7 @@
 // What a site would cost one franchised store, and whether that gives its owner a say.
 import json { Json }
 import ./territory { Contract, Percent }
-import ./trade { Divided, Scenario, share_of }
+import ./trade { Divided, Scenario, Shop, share_of }
 
 // A store's yearly sales in each of trade's scenarios.
 pub data Sales is Json { baseline_yen: Int, today_yen: Int, before_yen: Int, after_yen: Int }
@@ -30,7 +30,7 @@ pub data Impact is Json {
 
 // Whether the store that's assessed is itself to move. If it's to the site under review, the store
 // then has that site's sales.
-pub type OwnMove = stays | proposed(site_sales_yen: Int)
+pub type OwnMove = stays | approved | proposed(site_sales_yen: Int)
 
 // The three losses add up to the fall from the baseline, and the percentage is that fall as a share
 // of the baseline, rounded up to a hundredth. The owner is entitled just when this site replaces
@@ -55,7 +55,8 @@ pub spec fn Impact.follows_from_sales(self, is_replaced: Bool) -> Bool {
     and @is_entitled == (is_replaced or (after_yen < before_yen and passes_threshold))
 }
 
-// `markets` are all the neighborhoods that the store serves, and not just those near the site.
+// `markets` are all the neighborhoods that the store serves, and not just those near the site. If
+// its move is approved, they're those of its new place.
 // Earlier losses are worked out afresh on today's map, so none is counted twice, and the order of
 // the openings doesn't matter.
 pub fn assess(
@@ -67,16 +68,18 @@ pub fn assess(
   claim result.store == store and result.contract == contract
   claim result.sales.baseline_yen
     == sales_in(markets, store.id, :baseline(store.id, contract.starts_on))
-  claim result.sales.today_yen == sales_in(markets, store.id, :today)
+  claim result.sales.today_yen
+    == sales_in(markets, store.id, if move is :approved { :today_for(store.id) } else { :today })
   claim result.sales.before_yen == sales_in(markets, store.id, :before)
   claim result.sales.after_yen
     == if move is :proposed(yen) { yen } else { sales_in(markets, store.id, :after) }
   claim result.follows_from_sales(move is :proposed(_))
 
   baseline: Scenario = :baseline(store.id, contract.starts_on)
+  today: Scenario = if move is :approved { :today_for(store.id) } else { :today }
   sales = Sales {
     baseline_yen: sales_in(markets, store.id, baseline),
-    today_yen: sales_in(markets, store.id, :today),
+    today_yen: sales_in(markets, store.id, today),
     before_yen: sales_in(markets, store.id, :before),
     after_yen: if move is :proposed(yen) { yen } else { sales_in(markets, store.id, :after) },
   }
@@ -87,8 +90,8 @@ pub fn assess(
     contract,
     sales,
     losses,
-    recent_openings: shops_added(markets, baseline, :today),
-    approved_sites: shops_added(markets, :today, :before),
+    recent_openings: shops_changed(markets, baseline, today, neighbor_of),
+    approved_sites: shops_changed(markets, today, :before, approved_site_of),
     is_entitled: move is :proposed(_)
       or (losses.to_this_site_yen > 0 and losses.combined_percent > contract.threshold_percent),
   }
@@ -119,17 +122,30 @@ fn losses_of(sales: Sales) -> Losses {
   }
 }
 
-// The shops that trade in the later scenario but not in the earlier.
-fn shops_added(markets: [Frozen<Divided>], earlier: Scenario, later: Scenario) -> List<Neighbor> {
-  var seen = Set<Text>(), added = List<Neighbor>()
+// The shops that open, arrive or leave between two scenarios.
+fn shops_changed(
+  markets: [Frozen<Divided>],
+  earlier: Scenario,
+  later: Scenario,
+  listed_as: fn(Shop) -> Neighbor,
+) -> List<Neighbor> {
+  var seen = Set<Text>(), changed = List<Neighbor>()
   for divided in markets {
     for shop in divided.market.shops {
-      if shop.trades_in(later) and not shop.trades_in(earlier) and not seen.has(shop.id) {
+      if shop.trades_in(later) != shop.trades_in(earlier) and not seen.has(shop.id) {
         seen.add(shop.id)
-        added.push(Neighbor { id: shop.id, name: shop.name })
+        changed.push(listed_as(shop))
       }
     }
   }
 
-  added
+  changed
+}
+
+fn neighbor_of(shop: Shop) -> Neighbor { Neighbor { id: shop.id, name: shop.name } }
+
+// A move's shops have the store's id and name, but it's the site that was approved.
+fn approved_site_of(shop: Shop) -> Neighbor {
+  :approved(move) = shop.next_move else return neighbor_of(shop)
+  Neighbor { id: move.site, name: move.plan.name }
 }

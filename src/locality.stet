@@ -41,7 +41,8 @@ pub spec fn is_divided(state: State, proposal: Proposal, division: Division) -> 
 }
 
 spec fn is_near(state: State, proposal: Proposal, store: Str) -> Bool {
-  state.stores.row(store) is some(row) and proposal.plan.is_within(2, row.position)
+  row = state.stores.row(store) else return false
+  proposal.plan.is_within(2, markets.position_of(row, markets.next_move_of(state, store, proposal)))
 }
 
 pub spec fn comes_from_markets(
@@ -67,10 +68,11 @@ pub spec fn comes_from(
   opaque
   store = state.stores.row(found.store.id) else return false
   ids = served.map(divided => divided.market.id)
-  move = own_move(found.store.id, proposal, site_sales_yen)
+  next_move = markets.next_move_of(state, found.store.id, proposal)
+  move = own_move(next_move, site_sales_yen)
   store.name == found.store.name
     and store.contract_on(proposal.day) == found.contract
-    and markets.are_served(state, store.position, ids)
+    and markets.are_served(state, markets.position_of(store, next_move), ids)
     and (every divided in served {
       markets.is_market_of(state, divided.market.id, proposal, divided.market)
     })
@@ -204,22 +206,23 @@ proof fn same_impact(
   ys: [Frozen<Divided>],
 ) {
   require agree_around(a, b, proposal.plan), x.store.id == y.store.id
-  require a.stores.row(x.store.id) is some(store) and proposal.plan.is_within(2, store.position)
+  require is_near(a, proposal, x.store.id)
   require comes_from(a, proposal, site_yen, x, xs), comes_from(b, proposal, site_yen, y, ys)
   claim x == y
 
   if a.stores.row(x.store.id) is some(store) {
+    position = markets.position_of(store, markets.next_move_of(a, x.store.id, proposal))
     same_served(
       a,
       b,
       proposal.plan,
-      store.position,
+      position,
       xs.map(it => it.market.id),
       ys.map(it => it.market.id),
     )
     prove every at in 0..xs.size { xs[at].market == ys[at].market } by {
       prove xs.map(it => it.market.id)[at] == ys.map(it => it.market.id)[at]
-      prove markets.is_served(a, xs[at].market.id, store.position)
+      prove markets.is_served(a, xs[at].market.id, position)
       same_market(a, b, proposal, xs[at].market.id, xs[at].market, ys[at].market)
     }
 

@@ -6,7 +6,7 @@ import server/request_search
 import server/scenarios { TestClient, anonymous, day, move_clock }
 import server/two_worlds
 import ./estimate { Estimate }
-import ./impact { Impact, Sales }
+import ./impact { Impact, Neighbor, Sales }
 import ./trade { Division }
 import ./scenes {
   Town, approve, act, act_with_yen, appoint, contract_json, earlier_objections, here, id_of, log_in,
@@ -1090,6 +1090,37 @@ fn Street.approve_after_silence(edit self, m: Str) {
   expect approve(hq, m).status() == 200
 }
 
+fn Street.propose_to_the_south(self) -> Text {
+  propose(@town.dev, "South", 150, position_json("35.996", "140.002"))
+}
+
+fn Street.approve_with_consent(self, site: Str) {
+  (anns_case, bobs_case) = @serve_both(site)
+  expect act(@town.ann, anns_case, "consent").status() == 200
+  expect act(@bob, bobs_case, "consent").status() == 200
+  expect approve(@town.hq, site).status() == 200
+}
+
+fn Street.count_on_the_move(self, m: Str) {
+  x = @propose_to_the_south()
+  (estimate, site) = (@estimate(x), Neighbor { id: m.trim_prefix("/sites/"), name: "New corner" })
+  expect estimate.neighborhoods.map(it => it.name) == ["Middle", "East"]
+  middle = estimate.neighborhoods[0]
+  expect middle.shares.map(it => it.name) == ["Ann's corner", "Bob's", "South"]
+  expect shares_of(middle)[0] == (@anns, 159_644_767, 138_081_732)
+  expect not middle.shares.any(it => it.id == site.id)
+
+  (anns, bobs) = (impact_on(estimate, @anns), impact_on(estimate, @bobs))
+  expect sales_of(anns) == [210_946_651, 210_946_651, 210_946_651, 186_932_179]
+  expect sales_of(bobs) == [214_132_110, 214_132_110, 189_053_349, 176_497_139]
+  expect anns.losses.combined_percent == 11.39 and bobs.losses.combined_percent == 17.58
+  expect anns.approved_sites == [] and bobs.approved_sites == [site]
+  expect anns.recent_openings == [] and bobs.recent_openings == []
+
+  @approve_with_consent(x)
+  @town.withdraw([x])
+}
+
 test "a move counts for what it changes, from its proposal until a contract begins after it" {
   with_server(() => {
     var street = set_up_street()
@@ -1097,6 +1128,7 @@ test "a move counts for what it changes, from its proposal until a contract begi
     m = street.move_ann("36.001", "140.002", 150)
     street.check_the_move_east(m)
     street.approve_after_silence(m)
+    street.count_on_the_move(m)
   })
 }
 

@@ -3,8 +3,8 @@ import time { Date }
 import ./geo { Position }
 import ./sites { Plan }
 import ./state { State }
-import ./territory { Store }
-import ./trade { Market, NextMove, Shop, Standing, Walk }
+import ./territory { FloorArea, Store }
+import ./trade { Market, NextMove, Place, Shop, Standing, Walk }
 
 // Streets make a walk about this much longer than a straight line.
 const detour_percent = 130
@@ -94,28 +94,42 @@ pub spec fn is_reached(state: State, neighborhood: Str, plan: Plan) -> Bool {
 // The site under review, and the day that it's judged on.
 pub data Proposal { id: Text, plan: Plan, day: Date }
 
-fn next_move_of(store: Str, proposal: Proposal) -> NextMove {
-  if proposal.plan.replaces == store { :proposed } else { :stays }
+pub fn next_move_of(state: State, store: Str, proposal: Proposal) -> NextMove {
+  if proposal.plan.replaces == store { return :proposed }
+  :approved(Frozen.of(state.approved_move(store) else return :stays))
+}
+
+// Where a store is assessed, which is its new place once its move is approved.
+pub fn position_of(store: Store, next_move: NextMove) -> Position {
+  if next_move is :approved(move) { move.plan.position } else { store.position }
 }
 
 // Shops are in the order of their ids, so that a tie for an odd yen always goes the same way.
 pub fn market_of(state: State, id: Str, proposal: Proposal) -> Market {
   claim is_market_of(state, id, proposal, result)
-  claim if is_served(state, id, proposal.plan.position) { not result.shops.is_empty() }
+  claim if is_served(state, id, proposal.plan.position) {
+    result.shops.any(shop => shop.trades_in(:after))
+  }
+
   claim every store: Text {
-    if is_open_to(state, id, store, proposal.day) { result.shops.any(shop => shop.id == store) }
+    if is_open_to(state, id, store, proposal) {
+      result.shops.any(shop => shop.id == store and shop.has_share())
+    }
   } by {
     store_is_in_market(state, id, proposal, result, store)
   }
 
   claim if state.keeps_shops_apart() and state.sites.row(proposal.id)?.status == :under_review {
-    result.shops.all_distinct(shop => shop.id)
+    result.shops.all_distinct(shop => (shop.id, shop.place))
   }
 
   neighborhood = state.neighborhoods.get(id) else panic("neighborhoods are never removed")
   center = neighborhood.center
-  var shops = stores_in_reach(state, center, proposal) + sites_in_reach(state, center)
-  add_if_in_reach(edit shops, state, center, proposal.id, proposal.plan, :proposed)
+  var shops = stores_in_reach(state, center, proposal) + sites_in_reach(state, center, proposal)
+  if site_shop(state, center, proposal.id, proposal.plan, :proposed) is some(site) {
+    shops.push(site)
+  }
+
   prove shops.all_distinct(shop => shop)
 
   shops.sort_by(shop => shop.id[..])
@@ -129,9 +143,9 @@ pub spec fn comes_before(a: Shop, b: Shop) -> Bool {
 
 spec fn rank(shop: Shop) -> Int {
   match shop.standing {
-    :rival | :opened(_) => 0
-    :approved => 1
-    :proposed => 2
+    :rival | :opened(_) => if shop.place is :present { 0 } else { 1 }
+    :approved => 2
+    :proposed => 3
   }
 }
 
@@ -148,11 +162,12 @@ pub spec fn is_market_of(state: State, id: Str, proposal: Proposal, market: Mark
     }
 }
 
-// Whether the neighborhood's people can shop at this store on that day.
-pub spec fn is_open_to(state: State, neighborhood: Str, store: Str, day: Date) -> Bool {
+// Whether the neighborhood's people can shop at this store on that day, once approved moves are
+// made.
+pub spec fn is_open_to(state: State, neighborhood: Str, store: Str, proposal: Proposal) -> Bool {
   state.stores.row(store) is some(row)
-    and row.is_open_on(day)
-    and is_served(state, neighborhood, row.position)
+    and row.is_open_on(proposal.day)
+    and is_served(state, neighborhood, position_of(row, next_move_of(state, store, proposal)))
 }
 
 pub spec fn is_available(state: State, center: Position, proposal: Proposal, shop: Shop) -> Bool {
@@ -166,24 +181,32 @@ pub spec fn is_available(state: State, center: Position, proposal: Proposal, sho
 spec fn is_open_store(state: State, center: Position, proposal: Proposal, shop: Shop) -> Bool {
   store = state.stores.row(shop.id) else return false
   day = proposal.day
+  (position, floor_m2) = match (shop.place, shop.next_move) {
+    (:present, _) => (store.position, store.floor_m2)
+    (:approved, :approved(move)) => (move.plan.position, move.plan.floor_m2)
+    else => return false
+  }
+
   store.opened_on <= day
     and (store.closed_on is none or (store.closed_on is some(closed_on) and day < closed_on))
     and shop.standing == (if store.operator is :rival { :rival } else { :opened(store.opened_on) })
     and shop.name == store.name
-    and shop.next_move == next_move_of(shop.id, proposal)
-    and shop.floor_m2 == store.floor_m2
-    and walk_between(state, center, store.position) == shop.walk_m
+    and shop.next_move == next_move_of(state, shop.id, proposal)
+    and shop.floor_m2 == floor_m2
+    and walk_between(state, center, position) == shop.walk_m
 }
 
 spec fn is_approved_site(state: State, center: Position, shop: Shop) -> Bool {
   site = state.sites.row(shop.id) else return false
   site.status == :approved
+    and site.plan.replaces is none
     and shop.standing == :approved
     and is_built_to(state, center, site.plan, shop)
 }
 
 spec fn is_built_to(state: State, center: Position, plan: Plan, shop: Shop) -> Bool {
   shop.name == plan.name
+    and shop.place == :present
     and shop.next_move == :stays
     and shop.floor_m2 == plan.floor_m2
     and walk_between(state, center, plan.position) == shop.walk_m
@@ -191,7 +214,7 @@ spec fn is_built_to(state: State, center: Position, plan: Plan, shop: Shop) -> B
 
 fn stores_in_reach(state: State, center: Position, proposal: Proposal) -> List<Shop> {
   claim every shop: Shop {
-    result.has(shop) == is_open_store(state, center, proposal, shop)
+    result.has(shop) == (is_open_store(state, center, proposal, shop) and shop.place == :present)
   }
 
   claim result.all_distinct(shop => shop)
@@ -202,6 +225,7 @@ fn stores_in_reach(state: State, center: Position, proposal: Proposal) -> List<S
     invariant every shop: Shop {
       shops.has(shop)
         == (is_open_store(state, center, proposal, shop)
+          and shop.place == :present
           and state.stores.row(shop.id) is some(store)
           and cells[..at].has(store.position.cell()))
     }
@@ -211,34 +235,63 @@ fn stores_in_reach(state: State, center: Position, proposal: Proposal) -> List<S
       invariant every shop: Shop {
         shops.has(shop)
           == (is_open_store(state, center, proposal, shop)
+            and shop.place == :present
             and state.stores.row(shop.id) is some(found)
             and cells[..=at].has(found.position.cell())
             and not _rest.rows_left().has(shop.id))
       }
 
       store = row.value()
-      if not store.is_open_on(proposal.day) { continue }
-      walk_m = walk_between(state, center, store.position) else continue
-      shops.push(shop_of(row.key(), store, walk_m, proposal))
+      premises = (store.position, store.floor_m2)
+      if shop_at(state, center, proposal, row.key(), store, :present, premises) is some(shop) {
+        shops.push(shop)
+      }
     }
   }
 
   shops
 }
 
-fn shop_of(id: Str, store: Store, walk_m: Walk, proposal: Proposal) -> Shop {
+// Returns none if the store is closed, or that place is out of reach.
+fn shop_at(
+  state: State,
+  center: Position,
+  proposal: Proposal,
+  id: Str,
+  store: Store,
+  place: Place,
+  premises: (Position, FloorArea),
+) -> Shop? {
+  if not store.is_open_on(proposal.day) { return none }
+  (position, floor_m2) = premises
+  walk_m = try walk_between(state, center, position)
   Shop {
     id,
     name: store.name,
-    floor_m2: store.floor_m2,
+    floor_m2,
     walk_m,
     standing: if store.operator is :chain { :opened(store.opened_on) } else { :rival },
-    next_move: next_move_of(id, proposal),
+    place,
+    next_move: next_move_of(state, id, proposal),
   }
 }
 
-fn sites_in_reach(state: State, center: Position) -> List<Shop> {
-  claim every shop: Shop { result.has(shop) == is_approved_site(state, center, shop) }
+// The id of the approved site at which the neighborhood's people will find this shop.
+spec fn site_of(state: State, center: Position, proposal: Proposal, shop: Shop) -> Text? {
+  if is_approved_site(state, center, shop) { return shop.id }
+  :approved(move) = shop.next_move else return none
+  if is_open_store(state, center, proposal, shop) and shop.place == :approved {
+    move.site
+  } else {
+    none
+  }
+}
+
+fn sites_in_reach(state: State, center: Position, proposal: Proposal) -> List<Shop> {
+  claim every shop: Shop {
+    result.has(shop) == (site_of(state, center, proposal, shop) is not none)
+  }
+
   claim result.all_distinct(shop => shop)
 
   var shops = List<Shop>()
@@ -246,8 +299,8 @@ fn sites_in_reach(state: State, center: Position) -> List<Shop> {
   for at, cell in cells {
     invariant every shop: Shop {
       shops.has(shop)
-        == (is_approved_site(state, center, shop)
-          and state.sites.row(shop.id) is some(site)
+        == (site_of(state, center, proposal, shop) is some(id)
+          and state.sites.row(id) is some(site)
           and cells[..at].has(site.plan.position.cell()))
     }
 
@@ -255,29 +308,41 @@ fn sites_in_reach(state: State, center: Position) -> List<Shop> {
       invariant shops.all_distinct(shop => shop)
       invariant every shop: Shop {
         shops.has(shop)
-          == (is_approved_site(state, center, shop)
-            and state.sites.row(shop.id) is some(site)
+          == (site_of(state, center, proposal, shop) is some(id)
+            and state.sites.row(id) is some(site)
             and cells[..=at].has(site.plan.position.cell())
-            and not _rest.rows_left().has(shop.id))
+            and not _rest.rows_left().has(id))
       }
 
-      add_if_in_reach(edit shops, state, center, row.key(), row.value().plan, :approved)
+      if approved_shop(state, center, proposal, row.key(), row.value().plan) is some(shop) {
+        shops.push(shop)
+      }
     }
   }
 
   shops
 }
 
-fn add_if_in_reach(
-  edit shops: List<Shop>,
+// A move counts under its store's id and name.
+fn approved_shop(
   state: State,
   center: Position,
-  id: Str,
+  proposal: Proposal,
+  site: Str,
   plan: Plan,
-  standing: Standing,
-) {
-  walk_m = walk_between(state, center, plan.position) else return
-  shops.push(Shop { id, name: plan.name, floor_m2: plan.floor_m2, walk_m, standing })
+) -> Shop? {
+  id = plan.replaces else return site_shop(state, center, site, plan, :approved)
+  if next_move_of(state, id, proposal) is not :approved(_) {
+    panic("a store has one move at a time")
+  }
+
+  store = state.stores.get(id) else panic("stores are never removed")
+  shop_at(state, center, proposal, id, store, :approved, (plan.position, plan.floor_m2))
+}
+
+fn site_shop(state: State, center: Position, id: Str, plan: Plan, standing: Standing) -> Shop? {
+  walk_m = try walk_between(state, center, plan.position)
+  Shop { id, name: plan.name, floor_m2: plan.floor_m2, walk_m, standing }
 }
 
 proof fn store_is_in_market(
@@ -287,14 +352,21 @@ proof fn store_is_in_market(
   market: Market,
   store_id: Text,
 ) {
-  require is_market_of(state, id, proposal, market), is_open_to(state, id, store_id, proposal.day)
-  claim market.shops.any(shop => shop.id == store_id)
+  require is_market_of(state, id, proposal, market), is_open_to(state, id, store_id, proposal)
+  claim market.shops.any(shop => shop.id == store_id and shop.has_share())
 
   if state.neighborhoods.row(id) is some(neighborhood)
-      and state.stores.row(store_id) is some(store)
-      and walk_between(state, neighborhood.center, store.position) is some(walk_m) {
-    shop = shop_of(store_id, store, walk_m, proposal)
-    prove is_open_store(state, neighborhood.center, proposal, shop)
-    prove market.shops.has(shop)
+      and state.stores.row(store_id) is some(store) {
+    (place, premises) = if next_move_of(state, store_id, proposal) is :approved(move) {
+      (Place.approved, (move.plan.position, move.plan.floor_m2))
+    } else {
+      (Place.present, (store.position, store.floor_m2))
+    }
+
+    if shop_at(state, neighborhood.center, proposal, store_id, store, place, premises)
+        is some(shop) {
+      prove is_open_store(state, neighborhood.center, proposal, shop)
+      prove market.shops.has(shop)
+    }
   }
 }

@@ -19,6 +19,8 @@ pub fn Plan.margin(self) -> Int {
   if @replaces is none { 0 } else { 1 }
 }
 
+pub data ApprovedMove { site: Text, plan: Plan }
+
 pub type Status = under_review | approved | rejected | withdrawn | opened
 
 pub table may_follow(from: Status, to: Status) -> Bool {

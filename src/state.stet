@@ -10,7 +10,7 @@ import ./geo { Cell, Route }
 import ./locality { is_estimate_of }
 import ./markets { Proposal }
 import ./objections
-import ./sites { Site, may_follow }
+import ./sites { ApprovedMove, Site, may_follow }
 import ./territory { Neighborhood, Store }
 
 pub data NeighborhoodIndexes { cell: store.Index<Cell> }
@@ -98,6 +98,18 @@ pub fn State.new_shop_id(self, edit tx: Tx) -> Text {
 fn State.is_one_shop(self, id: Str) -> Bool {
   site = @sites.get(id) else return true
   @stores.has(id) == (site.status == :opened)
+}
+
+pub fn State.approved_move(self, store: Str) -> ApprovedMove? {
+  claim every id: Text {
+    (result?.site == id)
+      == (@sites.row(id) is some(site) and site.status == :approved and site.plan.replaces == store)
+  }
+
+  claim if result is some(move) { @sites.row(move.site)?.plan == move.plan }
+
+  (id, site) = try @sites.find(it => it.moving, store)
+  if site.status is :approved { ApprovedMove { site: id, plan: site.plan } } else { none }
 }
 
 pub fn State.cases_of(self, site: Str) -> List<Case> {

@@ -38,10 +38,28 @@ fn is_same_in(a: State, b: State, cell: Cell) -> Bool {
   claim if result { keeps_all_in(a, b, cell) and keeps_all_in(b, a, cell) }
 
   neighborhoods = neighborhoods_in(a, cell)
+  (stores, approved) = (stores_in(a, cell), approved_in(a, cell))
   neighborhoods == neighborhoods_in(b, cell)
     and neighborhoods.all(((_, row)) => has_same_walks(a, b, row.center))
-    and stores_in(a, cell) == stores_in(b, cell)
-    and approved_in(a, cell) == approved_in(b, cell)
+    and stores == stores_in(b, cell)
+    and stores.all(((id, _)) => has_same_moves(a, b, id))
+    and approved == approved_in(b, cell)
+    and approved.all(((_, site)) => is_same_store(a, b, site.plan.replaces else return true))
+}
+
+fn has_same_moves(a: State, b: State, store: Str) -> Bool {
+  a.approved_move(store) == b.approved_move(store)
+}
+
+// A store that has one of its places in a cell may stand outside it today.
+fn is_same_store(a: State, b: State, id: Str) -> Bool {
+  claim if result { stores_agree(a, b, id) }
+
+  a.stores.get(id) == b.stores.get(id) and has_same_moves(a, b, id)
+}
+
+pub spec fn stores_agree(a: State, b: State, id: Str) -> Bool {
+  a.stores.row(id) == b.stores.row(id) and a.approved_move(id) == b.approved_move(id)
 }
 
 fn neighborhoods_in(state: State, cell: Cell) -> List<(Text, Neighborhood)> {
@@ -102,14 +120,14 @@ pub spec fn keeps_all_in(a: State, b: State, cell: Cell) -> Bool {
   }
 
   stores = every id: Text {
-    if a.stores.row(id) is some(row) and row.position.cell() == cell { b.stores.row(id) == row }
+    if a.stores.row(id) is some(row) and row.position.cell() == cell { stores_agree(a, b, id) }
   }
 
   sites = every id: Text {
     if a.sites.row(id) is some(row)
         and row.status == :approved
         and row.plan.position.cell() == cell {
-      b.sites.row(id) == row
+      b.sites.row(id) == row and if row.plan.replaces is some(store) { stores_agree(a, b, store) }
     }
   }
 

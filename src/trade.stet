@@ -2,6 +2,7 @@
 // model: a shop draws in proportion to its floor area over the square of the walk.
 import json { Json }
 import time { Date }
+import ./sites { ApprovedMove }
 import ./territory { FloorArea, Yen }
 
 pub const longest_walk_m = 1_000
@@ -19,7 +20,10 @@ pub type Walk = Int where 0 <= it <= longest_walk_m
 pub type Standing = rival | opened(Date) | approved | proposed
 
 // A store's next move is `proposed` if the site under review replaces it.
-pub type NextMove = stays | proposed
+pub type NextMove = stays | proposed | approved(Frozen<ApprovedMove>)
+
+// A store that moves is a shop at each of its places, and trades at one of them in each scenario.
+pub type Place = present | approved
 
 // A store or a site, as seen from one neighborhood.
 pub data Shop {
@@ -28,6 +32,7 @@ pub data Shop {
   floor_m2: FloorArea,
   walk_m: Walk,
   standing: Standing,
+  place: Place = :present,
   next_move: NextMove = :stays,
 }
 
@@ -37,12 +42,33 @@ pub data Market { id: Text, name: Text, spending_yen: Yen, shops: List<Shop> }
 // Which shops trade. Each scenario adds to the one before:
 // - `baseline`: today's stores, less those that the chain has opened around `store` from `since` on
 // - `today`: the stores that are open
-// - `before`: the other approved sites too
+// - `before`: the other approved sites too, with their moves made
 // - `after`: the site under review too, in place of any store that it replaces
-pub type Scenario = baseline(store: Text, since: Date) | today | before | after
+// A store's own approved move is already made in its `baseline`, and in `today_for` it.
+pub type Scenario =
+  | baseline(store: Text, since: Date)
+  | today
+  | today_for(store: Text)
+  | before
+  | after
 
 pub fn Shop.trades_in(self, scenario: Scenario) -> Bool {
-  @counts_in(scenario) and not (@next_move is :proposed and scenario is :after)
+  @counts_in(scenario) and @place_in(scenario) == @place
+}
+
+// Returns none if the site under review trades in its stead.
+fn Shop.place_in(self, scenario: Scenario) -> Place? {
+  if @next_move is :proposed and scenario is :after { return none }
+  if @next_move is :approved(_) and scenario.has_approved_move_of(@id) { return :approved }
+  :present
+}
+
+fn Scenario.has_approved_move_of(self, store: Str) -> Bool {
+  match self {
+    :baseline(own, _) | :today_for(own) => store == own
+    :today => false
+    :before | :after => true
+  }
 }
 
 fn Shop.counts_in(self, scenario: Scenario) -> Bool {
@@ -52,7 +78,7 @@ fn Shop.counts_in(self, scenario: Scenario) -> Bool {
   }
 
   // Approved sites count before this one opens, and neither is there today.
-  claim if scenario is :today { result == (@standing is :rival | :opened(_)) }
+  claim if scenario is :today | :today_for(_) { result == (@standing is :rival | :opened(_)) }
   claim if scenario is :before { result == (@standing is not :proposed) }
   claim if scenario is :after { result }
 
@@ -106,7 +132,8 @@ pub fn Market.divide(self, scenario: Scenario) -> List<Int> {
 // What one shop takes of a neighborhood's spending.
 pub spec fn share_of(market: Market, shop_id: Str, scenario: Scenario) -> Int {
   opaque
-  at = market.shops.find_where(shop => shop.id == shop_id) else return 0
+  at = market.shops.find_where(shop => shop.id == shop_id and shop.trades_in(scenario))
+    else return 0
   market.divide(scenario).get(at) else 0
 }
 
@@ -128,14 +155,15 @@ pub fn Divided.new(take market: Market) -> Divided {
 }
 
 pub fn Divided.takings(self, shop_id: Str, scenario: Scenario) -> Int {
-  claim @market.shops.find_where(shop => shop.id == shop_id) is some(found)
+  claim @market.shops.find_where(shop => shop.id == shop_id and shop.trades_in(scenario))
+      is some(found)
     and result == @market.divide(scenario)[found]
   claim result == share_of(@market, shop_id, scenario)
 
-  at = @market.shops.find_where(shop => shop.id == shop_id)
+  at = @market.shops.find_where(shop => shop.id == shop_id and shop.trades_in(scenario))
     else panic("the shop serves this market")
   match scenario {
-    :baseline(_, _) => @market.divide(scenario)[at]
+    :baseline(_, _) | :today_for(_) => @market.divide(scenario)[at]
     :today => @today[at]
     :before => @before[at]
     :after => @after[at]
@@ -155,13 +183,17 @@ pub data Division is Json {
   shares: List<Share>,
 }
 
+// A place that a store has left by then has no share.
+pub fn Shop.has_share(self) -> Bool { @trades_in(:before) or @trades_in(:after) }
+
 pub fn Market.division(self) -> Division {
   claim result.id == @id and result.spending_yen == @spending_yen
-  claim result.shares.size == @shops.size
+  spec listed = range_list(0, @shops.size).filter(at => @shops[at].has_share())
+  claim result.shares.size == listed.size
   claim every at, share in result.shares {
-    share.id == @shops[at].id
-      and share.before_yen == @divide(:before)[at]
-      and share.after_yen == @divide(:after)[at]
+    share.id == @shops[listed[at]].id
+      and share.before_yen == @divide(:before)[listed[at]]
+      and share.after_yen == @divide(:after)[listed[at]]
   }
 
   claim result.shares.sum(share => share.before_yen) + result.unserved_before_yen == @spending_yen
@@ -169,16 +201,17 @@ pub fn Market.division(self) -> Division {
   claim if @shops.any(shop => shop.trades_in(:after)) { result.unserved_after_yen == 0 }
 
   (before, after) = (@divide(:before), @divide(:after))
-  shares = List.filled_by(@shops.size, at => {
-    shop = @shops[at]
-    Share {
+  var shares = List<Share>()
+  for at, shop in @shops {
+    if not shop.has_share() { continue }
+    shares.push(Share {
       id: shop.id,
       name: shop.name,
       walk_m: shop.walk_m,
       before_yen: before[at],
       after_yen: after[at],
-    }
-  })
+    })
+  }
 
   Division {
     id: @id,
