@@ -91,9 +91,12 @@ pub fn compensation_yen(site_cases: [Case]) -> Int {
 }
 
 // Why headquarters approved or rejected a site, and the estimate and earlier objections as they
-// stood then. The site's own history says who decided, and when.
+// stood then. The site's own history says who decided, and when. Times can tie or go back, so
+// `order` is a new id, which sorts after all earlier ones. It's empty if it was made before there
+// were moves.
 pub data Decision {
   statement: Statement,
   estimate: Estimate,
   earlier_objections: List<Objection> = [],
+  order: Text = "",
 }

@@ -963,6 +963,22 @@ test "a mover's silence holds up the site for good, even once her contract is go
   })
 }
 
+test "only a later approval within 2,000 m of the old place keeps a move from being withdrawn" {
+  with_server(() => {
+    Town { hq, dev, store, .. } = set_up_town()
+    expect hq.put(store, `{"contracts":[]}`).status() == 200
+    (later, earlier) =
+      (propose(dev, "2,000 m", 1, position_json("35.48201", "139.5")), propose(dev, "Next door", 1))
+    move = propose_move(dev, store, 100, position_json("35.508", "139.5"))
+    beyond = propose(dev, "2,001 m", 1, position_json("35.518", "139.5"))
+    for site in [earlier, move, beyond, later] { expect approve(hq, site).status() == 200 }
+    expect hq.post("{move}/withdraw", "").text_at("error") == "relied_on"
+
+    expect hq.post("{later}/opening", "\{}").status() == 201
+    expect hq.post("{move}/withdraw", "").status() == 200
+  })
+}
+
 // ### One store, moved again and again
 
 // Three neighborhoods in a row, with Ann's store and Bob's. `anns` and `bobs` are the stores' ids.
@@ -1118,6 +1134,8 @@ fn Street.count_on_the_move(self, m: Str) {
   expect anns.recent_openings == [] and bobs.recent_openings == []
 
   @approve_with_consent(x)
+  refused = @town.dev.post("{m}/withdraw", "")
+  expect refused.status() == 409 and refused.text_at("error") == "relied_on"
   @town.withdraw([x])
 }
 
@@ -1145,6 +1163,23 @@ test "of two moves of one store and its closing, all at once, only one is saved"
 
     statuses = replies.map(reply => reply.status()).sorted()
     expect statuses == [200, 400, 400] or statuses == [201, 409, 409]
+  })
+}
+
+test "when a move's withdrawal races an approval that needs it, only one of them counts" {
+  with_server(() => {
+    Town { hq, dev, ann, store, .. } = set_up_town()
+    move = propose_move(dev, store, 100, position_json("35.508", "139.5"))
+    _ = act(ann, serve_notice(dev, move), "consent")
+    expect approve(hq, move).status() == 200
+
+    // It takes half of Ann's sales if she stays.
+    site = propose(dev, "Station", 100)
+    (withdrawal, approval) = simulate(
+      only: [],
+      () => tasks.all(() => dev.post("{move}/withdraw", ""), () => approve(hq, site)),
+    )
+    expect [withdrawal.status(), approval.status()].sorted() == [200, 409]
   })
 }
 

@@ -1,10 +1,11 @@
 // A move is a site that takes the place of one of the chain's stores.
 import error
-import ./sites { Plan }
+import ./sites { Plan, Site }
 import ./state { State }
 import ./territory { Store }
 
 const longest_move_m = 1_000
+const relying_within_m = 2_000
 
 fn check_not_moving(state: State, store: Str) {
   if state.sites.find(it => it.moving, store) is not none {
@@ -28,5 +29,45 @@ pub fn check_plan(state: State, plan: Plan) {
 pub fn check_correction(state: State, id: Str, was: Store, new: Store) {
   if (new.position, new.operator, new.closed_on) != (was.position, was.operator, was.closed_on) {
     check_not_moving(state, id)
+  }
+}
+
+// Whether this is an approved move, and a site may have been approved because its store is leaving.
+pub fn is_relied_on(state: State, id: Str, site: Site) -> Bool {
+  claim result
+    == (site.status == :approved and any other: Text { relies_on(state, other, id, site.plan) })
+
+  if site.status is not :approved { return false }
+  store =
+    state.stores.get(site.plan.replaces else return false) else panic("stores are never removed")
+  approved = state.sites.all_by(it => it.approved_in).to_list()
+  approved.any(((other, later)) => {
+    store.position.meters_to(later.plan.position) <= relying_within_m
+      and order_of(state, id) < order_of(state, other)
+  })
+}
+
+spec fn relies_on(state: State, other: Str, move: Str, plan: Plan) -> Bool {
+  replaced = plan.replaces else return false
+  store = state.stores.row(replaced) else return false
+  later = state.sites.row(other) else return false
+  (some(first), some(second)) =
+    (state.decisions.row(move), state.decisions.row(other)) else return false
+  later.status == :approved
+    and first.order < second.order
+    and store.position.meters_to(later.plan.position) <= 2_000
+}
+
+fn order_of(state: State, site: Str) -> Text {
+  state.decisions.read(site, decision => decision.order)
+    else panic("an approved site has a decision")
+}
+
+pub fn check_withdrawal(state: State, id: Str, site: Site) {
+  if is_relied_on(state, id, site) {
+    fail error.conflict(
+      "a site nearby has since been approved, counting on this move",
+      code: "relied_on",
+    )
   }
 }

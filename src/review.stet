@@ -81,7 +81,7 @@ pub type Verdict = approve | reject
 
 pub fn decide(
   edit state: State,
-  tx: Tx,
+  edit tx: Tx,
   id: Str,
   verdict: Verdict,
   statement: Statement,
@@ -89,7 +89,7 @@ pub fn decide(
 ) -> Site {
   // What's saved is that day's estimate. Each owner whom it entitles was told of at least that
   // loss, and every owner who had notice has finished their say or let the time pass.
-  spec day = calendar.day_of(tx.now)
+  spec day = calendar.day_of(old tx.now)
   claim if succeeds and verdict is :approve {
     state.decisions.row(id) is some(saved)
       and saved.estimate.as_of == day
@@ -136,7 +136,13 @@ pub fn decide(
 
   site.move_to(if verdict is :approve { :approved } else { :rejected }, tx.user_id, tx.now)
   state.sites.put(id, site)
-  state.decisions.insert(id, Decision { statement, estimate, earlier_objections })
+  state.decisions.insert(id, Decision {
+    statement,
+    estimate,
+    earlier_objections,
+    order: tx.new_id(),
+  })
+
   site
 }
 

@@ -104,6 +104,7 @@ pub fn file_for(state: State, caller: SignedIn<Text>, id: Str, day: Date) -> Dec
 fn withdraw(caller: SignedIn<Text>, request: Request, id: Str) -> Response {
   database.write(request, caller, (state, tx) => {
     var site = access.site(state, access.writer_for(state, tx), id)
+    moves.check_withdrawal(state, id, site)
     site.move_to(:withdrawn, tx.user_id, tx.now)
     state.sites.put(id, site)
     http.json_of(200, with_id(id, site))
@@ -116,7 +117,7 @@ fn decide(caller: SignedIn<Text>, request: Request, id: Str, new: NewDecision) -
   forecast = forecast_for(request, caller, id)
   database.write(request, caller, (state, tx) => {
     access.writer_for(state, tx).permit(:decide)
-    site = review.decide(edit state, tx, id, new.verdict, new.statement, forecast)
+    site = review.decide(edit state, edit tx, id, new.verdict, new.statement, forecast)
     http.json_of(200, with_id(id, site))
   })
 }

@@ -9,6 +9,7 @@ import ./estimate { Estimate }
 import ./geo { Cell, Route }
 import ./locality { is_estimate_of }
 import ./markets { Proposal }
+import ./moves
 import ./objections
 import ./sites { ApprovedMove, Site, may_follow }
 import ./territory { Neighborhood, Store }
@@ -356,6 +357,14 @@ pub State is saved_state.Stored {
       moves_are_short and movers_stay_put,
     )
     proved require kept_moves_are_short
+
+    keeps_relied_on = sites.all_changes(before.sites, (id, earlier, later) => {
+      (some(was), some(new)) = (earlier, later) else return true
+      new.status != :withdrawn or not moves.is_relied_on(before, id, was)
+    })
+
+    kept_relied_on = tx.keeps_rule("a move that's relied on isn't withdrawn", keeps_relied_on)
+    proved require kept_relied_on
 
     site_count = sites.count_by(it => it.developer, tx.user_id)
     within_quota =

@@ -448,3 +448,19 @@ test "no move is approved on its owner's silence" {
   expect broken_rule(state, "hq", :headquarters, approve_move)
     == "no move is approved on its owner's silence"
 }
+
+test "a move that's relied on isn't withdrawn" {
+  var state = with_store(anns_store)
+  (approved, other_order) = (moved(new_move, :approved), each("", "1", "3"))
+  for (id, site, order) in [
+    ("site", approved, "2"),
+    ("other", moved(new_site, :approved), other_order),
+  ] {
+    state.sites.put(id, site)
+    state.decisions.put(id, Decision { statement: "", estimate: an_estimate, order })
+  }
+
+  withdrawn = moved(approved, :withdrawn)
+  expect broken_rule(state, "dev", :developer, after => after.sites.put("site", withdrawn))
+    == if other_order == "3" { "a move that's relied on isn't withdrawn" } else { "" }
+}
