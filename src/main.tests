@@ -6,6 +6,9 @@ import server/request_search
 import server/scenarios { TestClient, anonymous, day, move_clock }
 import server/two_worlds
 import ./estimate { Estimate }
+import ./geo { Position }
+import ./replies { WithId, with_id }
+import ./territory { Store }
 import ./impact { Impact, Neighbor, Sales }
 import ./trade { Division }
 import ./scenes {
@@ -1139,6 +1142,21 @@ fn Street.count_on_the_move(self, m: Str) {
   @town.withdraw([x])
 }
 
+fn Street.open_the_move_east(self, m: Str) {
+  (hq, store) = (@town.hq, "/stores/{@anns}")
+  was = json.decode<WithId<Store>>(hq.get(store).body).fields.value
+  contract = street_contract(@town.ann, "2020-04-01")
+  expect hq.post("{m}/opening", "\{\"contracts\":[{contract}]}").status() == 400
+  opened = hq.post("{m}/opening", "\{}")
+  expect opened.status() == 200 and hq.get(m).text_at("status") == "opened"
+
+  position = Position { latitude: 36.001, longitude: 140.002 }
+  expect opened.body == json.encode(with_id(@anns, Store { ..was, position, floor_m2: 150 }))
+  expect hq.get(store).body == opened.body
+  expect hq.get(m.replace("sites", "stores")).status() == 404
+  expect hq.post("{m}/opening", "\{}").text_at("error") == "wrong_status"
+}
+
 test "a move counts for what it changes, from its proposal until a contract begins after it" {
   with_server(() => {
     var street = set_up_street()
@@ -1147,6 +1165,7 @@ test "a move counts for what it changes, from its proposal until a contract begi
     street.check_the_move_east(m)
     street.approve_after_silence(m)
     street.count_on_the_move(m)
+    street.open_the_move_east(m)
   })
 }
 

@@ -147,13 +147,19 @@ fn correct_store(
 
 data Opening is Json { contracts: Contracts = [] }
 
-// The store keeps the site's id. One change makes both edits, so the shop is never counted twice,
+// A new store keeps the site's id. One change makes both edits, so the shop is never counted twice,
 // or left out.
 fn open_site(caller: SignedIn<Text>, request: Request, id: Str, opening: Opening) -> Response {
   database.write(request, caller, (state, tx) => {
     access.writer_for(state, tx).permit(:edit_map)
     var site = error.found(state.sites.get(id))
     site.move_to(:opened, tx.user_id, tx.now)
+    state.sites.put(id, site)
+    if site.plan.replaces is some(replaced) {
+      error.check(opening.contracts.is_empty(), "a store that moves keeps its contracts")
+      return http.json_of(200, with_id(replaced, moves.make(edit state, replaced, site.plan)))
+    }
+
     store = Store {
       name: site.plan.name,
       position: site.plan.position,
@@ -163,7 +169,6 @@ fn open_site(caller: SignedIn<Text>, request: Request, id: Str, opening: Opening
       contracts: opening.contracts,
     }
 
-    state.sites.put(id, site)
     save_store(edit state, edit tx, id, store)
     Created(with_id(id, store)).respond()
   })

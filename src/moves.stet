@@ -71,3 +71,11 @@ pub fn check_withdrawal(state: State, id: Str, site: Site) {
     )
   }
 }
+
+// Moves the store to the site, and returns it.
+pub fn make(edit state: State, id: Str, site: Plan) -> Store {
+  was = state.stores.get(id) else panic("stores are never removed")
+  moved = Store { ..was, position: site.position, floor_m2: site.floor_m2 }
+  state.stores.put(id, moved)
+  moved
+}

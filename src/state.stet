@@ -98,7 +98,7 @@ pub fn State.new_shop_id(self, edit tx: Tx) -> Text {
 
 fn State.is_one_shop(self, id: Str) -> Bool {
   site = @sites.get(id) else return true
-  @stores.has(id) == (site.status == :opened)
+  @stores.has(id) == (site.status == :opened and site.plan.replaces is none)
 }
 
 pub fn State.approved_move(self, store: Str) -> ApprovedMove? {
@@ -358,6 +358,20 @@ pub State is saved_state.Stored {
     )
     proved require kept_moves_are_short
 
+    opening_moves_store = sites.all_changes(before.sites, (_, _, later) => {
+      site = later else return true
+      if site.status != :opened { return true }
+      id = site.plan.replaces else return true
+      was = before.stores.get(id) else return false
+      stores.get(id) == Store { ..was, position: site.plan.position, floor_m2: site.plan.floor_m2 }
+    })
+
+    kept_opening_moves_store = tx.keeps_rule(
+      "opening a move changes just its store's position and floor",
+      opening_moves_store,
+    )
+    proved require kept_opening_moves_store
+
     keeps_relied_on = sites.all_changes(before.sites, (id, earlier, later) => {
       (some(was), some(new)) = (earlier, later) else return true
       new.status != :withdrawn or not moves.is_relied_on(before, id, was)
@@ -439,10 +453,13 @@ spec fn State.respects_objections(self) -> Bool {
   }
 }
 
-// A site is a store just when it has opened, so no estimate counts it twice or leaves it out.
+// A site is a store just when it has opened and isn't a move, so no estimate counts it twice or
+// leaves it out.
 pub spec fn State.keeps_shops_apart(self) -> Bool {
   every id: Text {
-    if @sites.row(id) is some(site) { (@stores.row(id) is not none) == (site.status == :opened) }
+    if @sites.row(id) is some(site) {
+      (@stores.row(id) is not none) == (site.status == :opened and site.plan.replaces is none)
+    }
   }
 }
 

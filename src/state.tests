@@ -464,3 +464,34 @@ test "a move that's relied on isn't withdrawn" {
   expect broken_rule(state, "dev", :developer, after => after.sites.put("site", withdrawn))
     == if other_order == "3" { "a move that's relied on isn't withdrawn" } else { "" }
 }
+
+const opened_move = moved(moved(new_move, :approved), :opened)
+const moved_store = Store { ..anns_store, position: new_move.plan.position, floor_m2: 100 }
+
+fn open_move(edit state: State) {
+  state.sites.put("site", opened_move)
+  state.stores.put("corner", moved_store)
+}
+
+// The rule that's broken by opening Ann's move, and then making this edit too.
+fn broken_by_opening(make_edit: fn(edit State)) -> Text {
+  var approved = with_store(anns_store)
+  approve_move(edit approved)
+  broken_rule(approved, "hq", :headquarters, state => {
+    open_move(edit state)
+    make_edit(edit state)
+  })
+}
+
+test "opening a move changes just its store's position and floor" {
+  expect broken_by_opening(_ => {}) == ""
+  expect broken_by_opening(state => state.stores.put("site", moved_store))
+    == "a site is a store just when it has opened"
+  bad = each(
+    anns_store,
+    Store { ..moved_store, floor_m2: 1 },
+    Store { ..moved_store, contracts: [] },
+  )
+  expect broken_by_opening(state => state.stores.put("corner", bad))
+    == "opening a move changes just its store's position and floor"
+}
