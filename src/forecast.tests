@@ -1,7 +1,7 @@
 import ./geo { Degrees, Position }
 import ./samples { date }
 import ./sites { Plan, Site, Status }
-import ./territory { Contract, Neighborhood, Store }
+import ./territory { Contract, FormerPlace, Neighborhood, Store }
 
 // The site is at the top of its cell, so four steps of 990 m reach the fourth cell to the north.
 fn north(steps: Int) -> Position {
@@ -99,6 +99,19 @@ test "a forecast is refused after a change to a move that has just one end in it
     state.stores.put("last", Store { ..store_at(from), opened_on: date("2027-03-02") })
   }
 
+  expect estimate_of(state, proposal) != expected
+  expect confirm(forecast, state, proposal) fails error.Error { status: 409, .. }
+}
+
+test "a forecast is refused after a change to a store that has moved out of its reach" {
+  left = FormerPlace { position: north(4), floor_m2: 100, left_on: date("2025-01-01") }
+  var state = long_street()
+  state.stores.put("last", store_at(40))
+  state.former_places.put("last", [left])
+  forecast: Frozen<Forecast>? = Frozen.of(Forecast(Frozen.of(copy state), proposal))
+  expected = copy confirm(forecast, state, proposal)
+
+  state.stores.put("last", Store { ..store_at(40), closed_on: proposal.day })
   expect estimate_of(state, proposal) != expected
   expect confirm(forecast, state, proposal) fails error.Error { status: 409, .. }
 }

@@ -982,6 +982,29 @@ test "only a later approval within 2,000 m of the old place keeps a move from be
   })
 }
 
+test "a correction neither makes a move nor undoes one" {
+  with_server(() => {
+    Town { hq, dev, .. } = set_up_town()
+    other = "/stores/{hq.post("/stores", store_json("Other", "")).text_at("id")}"
+    estimate = "{propose(dev, "Kiosk", 1)}/estimate"
+    expect hq.put(other, `{"floor_m2":300}`).status() == 200
+    expect dev.get(estimate).int_at("impacts.0.sales.baseline_yen") == 250_000
+
+    move = propose_move(dev, other, 100)
+    expect approve(hq, move).status() == 200
+    expect hq.post("{move}/opening", `{"contracts":[]}`).status() == 200
+    far_off = position_json("36.5", "139.5")
+    expect hq.put(other, "\{\"position\":{far_off},\"operator\":\"rival\"}").status() == 200
+    expect dev.get(estimate).int_at("impacts.0.sales.baseline_yen") == 250_000
+    expect dev.get(estimate).int_at("impacts.0.losses.to_recent_openings_yen") == -750_000
+    expect dev.get(estimate).text_at("impacts.0.recent_openings.0.name") == "Other"
+    expect dev.get(estimate).int_at("neighborhoods.0.shares.size") == 2
+
+    expect hq.put(other, `{"closed_on":"2027-03-01"}`).status() == 200
+    expect dev.get(estimate).int_at("impacts.0.sales.baseline_yen") == 1_000_000
+  })
+}
+
 // ### One store, moved again and again
 
 // Three neighborhoods in a row, with Ann's store and Bob's. `anns` and `bobs` are the stores' ids.
@@ -1157,6 +1180,54 @@ fn Street.open_the_move_east(self, m: Str) {
   expect hq.post("{m}/opening", "\{}").text_at("error") == "wrong_status"
 }
 
+// Returns the path of a site like the one that counted on the move.
+fn Street.propose_again_after_a_restart(self, m: Str) -> Text {
+  scenarios.kill()
+  scenarios.start([])
+  y = @propose_to_the_south()
+  (anns, bobs) = (impact_on(@estimate(y), @anns), impact_on(@estimate(y), @bobs))
+  expect sales_of(anns) == [210_946_651, 210_946_651, 210_946_651, 186_932_179]
+  expect sales_of(bobs) == [214_132_110, 189_053_349, 189_053_349, 176_497_139]
+  expect bobs.recent_openings == [Neighbor { id: @anns, name: "Ann's corner" }]
+  expect bobs.approved_sites == [] and anns.recent_openings == []
+  @check_the_move_east(m)
+  y
+}
+
+// It opens on 2027-04-02.
+fn Street.move_again(edit self, y: Str) {
+  self = @after_days(1)
+  n = @move_ann("36.0005", "140", 200)
+  (anns, bobs) = (impact_on(@estimate(n), @anns), impact_on(@estimate(n), @bobs))
+  expect sales_of(anns) == [210_946_651, 210_946_651, 210_946_651, 274_366_598]
+  expect anns.losses.combined_percent == -30.06 and anns.is_entitled
+  expect sales_of(bobs) == [214_132_110, 189_053_349, 189_053_349, 175_633_402]
+  expect bobs.losses.combined_percent == 17.98
+
+  @approve_with_consent(n)
+  expect @town.hq.post("{n}/opening", "\{}").status() == 200
+  later = impact_on(@estimate(y), @bobs)
+  expect sales_of(later) == [214_132_110, 175_633_402, 175_633_402, 166_062_239]
+  expect later.losses.combined_percent == 22.45
+}
+
+// Corrects the day that his contract starts, and returns what the site would then cost him.
+fn Street.impact_on_bob_from(self, starts_on: Str, site: Str) -> Impact {
+  contract = street_contract(@bob, starts_on)
+  expect @town.hq.put("/stores/{@bobs}", "\{\"contracts\":[{contract}]}").status() == 200
+  impact_on(@estimate(site), @bobs)
+}
+
+fn Street.start_bobs_contract_later(edit self, y: Str) {
+  same_day = @impact_on_bob_from("2027-04-02", y)
+  expect same_day.sales.baseline_yen == 189_053_349 and same_day.losses.combined_percent == 12.17
+
+  self = @after_days(1)
+  next_day = @impact_on_bob_from("2027-04-03", y)
+  expect next_day.sales.baseline_yen == 175_633_402 and next_day.losses.combined_percent == 5.45
+  expect next_day.recent_openings == [] and not next_day.is_entitled
+}
+
 test "a move counts for what it changes, from its proposal until a contract begins after it" {
   with_server(() => {
     var street = set_up_street()
@@ -1166,6 +1237,9 @@ test "a move counts for what it changes, from its proposal until a contract begi
     street.approve_after_silence(m)
     street.count_on_the_move(m)
     street.open_the_move_east(m)
+    y = street.propose_again_after_a_restart(m)
+    street.move_again(y)
+    street.start_bobs_contract_later(y)
   })
 }
 

@@ -157,7 +157,8 @@ fn open_site(caller: SignedIn<Text>, request: Request, id: Str, opening: Opening
     state.sites.put(id, site)
     if site.plan.replaces is some(replaced) {
       error.check(opening.contracts.is_empty(), "a store that moves keeps its contracts")
-      return http.json_of(200, with_id(replaced, moves.make(edit state, replaced, site.plan)))
+      moved = moves.make(edit state, replaced, site.plan, calendar.day_of(tx.now))
+      return http.json_of(200, with_id(replaced, moved))
     }
 
     store = Store {

@@ -125,7 +125,9 @@ pub fn market_of(state: State, id: Str, proposal: Proposal) -> Market {
 
   neighborhood = state.neighborhoods.get(id) else panic("neighborhoods are never removed")
   center = neighborhood.center
-  var shops = stores_in_reach(state, center, proposal) + sites_in_reach(state, center, proposal)
+  var shops = stores_in_reach(state, center, proposal)
+    + former_places_in_reach(state, center, proposal)
+    + sites_in_reach(state, center, proposal)
   if site_shop(state, center, proposal.id, proposal.plan, :proposed) is some(site) {
     shops.push(site)
   }
@@ -143,7 +145,11 @@ pub spec fn comes_before(a: Shop, b: Shop) -> Bool {
 
 spec fn rank(shop: Shop) -> Int {
   match shop.standing {
-    :rival | :opened(_) => if shop.place is :present { 0 } else { 1 }
+    :rival | :opened(_) => match shop.place {
+      :former(at) => -1 - at
+      :present => 0
+      :approved => 1
+    }
     :approved => 2
     :proposed => 3
   }
@@ -181,19 +187,25 @@ pub spec fn is_available(state: State, center: Position, proposal: Proposal, sho
 spec fn is_open_store(state: State, center: Position, proposal: Proposal, shop: Shop) -> Bool {
   store = state.stores.row(shop.id) else return false
   day = proposal.day
-  (position, floor_m2) = match (shop.place, shop.next_move) {
-    (:present, _) => (store.position, store.floor_m2)
-    (:approved, :approved(move)) => (move.plan.position, move.plan.floor_m2)
-    else => return false
-  }
-
+  (position, floor_m2) = premises_of(store, shop) else return false
   store.opened_on <= day
     and (store.closed_on is none or (store.closed_on is some(closed_on) and day < closed_on))
     and shop.standing == (if store.operator is :rival { :rival } else { :opened(store.opened_on) })
     and shop.name == store.name
+    and shop.former_places == state.former_places_of(shop.id)
     and shop.next_move == next_move_of(state, shop.id, proposal)
     and shop.floor_m2 == floor_m2
     and walk_between(state, center, position) == shop.walk_m
+}
+
+spec fn premises_of(store: Store, shop: Shop) -> (Position, FloorArea)? {
+  match (shop.place, shop.next_move) {
+    (:former(at), _) if at < shop.former_places.size =>
+      (shop.former_places[at].position, shop.former_places[at].floor_m2)
+    (:present, _) => (store.position, store.floor_m2)
+    (:approved, :approved(move)) => (move.plan.position, move.plan.floor_m2)
+    else => none
+  }
 }
 
 spec fn is_approved_site(state: State, center: Position, shop: Shop) -> Bool {
@@ -207,6 +219,7 @@ spec fn is_approved_site(state: State, center: Position, shop: Shop) -> Bool {
 spec fn is_built_to(state: State, center: Position, plan: Plan, shop: Shop) -> Bool {
   shop.name == plan.name
     and shop.place == :present
+    and shop.former_places.is_empty()
     and shop.next_move == :stays
     and shop.floor_m2 == plan.floor_m2
     and walk_between(state, center, plan.position) == shop.walk_m
@@ -252,6 +265,42 @@ fn stores_in_reach(state: State, center: Position, proposal: Proposal) -> List<S
   shops
 }
 
+fn former_places_in_reach(state: State, center: Position, proposal: Proposal) -> List<Shop> {
+  claim every shop: Shop {
+    result.has(shop) == (is_open_store(state, center, proposal, shop) and shop.place is :former(_))
+  }
+
+  claim result.all_distinct(shop => shop)
+
+  var shops = List<Shop>()
+  for id in stores_moved_from_around(state, center) {
+    store = state.stores.get(id) else panic("stores are never removed")
+    for at, former in state.former_places_of(id) {
+      premises = (former.position, former.floor_m2)
+      if shop_at(state, center, proposal, id, store, :former(at), premises) is some(shop) {
+        shops.push(shop)
+      }
+    }
+  }
+
+  shops
+}
+
+fn stores_moved_from_around(state: State, center: Position) -> List<Text> {
+  claim every id: Text {
+    if state.former_places_of(id).any(it => center.is_next_to(it.position)) { result.has(id) }
+  }
+
+  claim result.all_distinct(id => id)
+
+  var ids = Set<Text>()
+  for cell in center.cells_around() {
+    ids.extend(state.former_places.all_with_key(it => it.cell, cell).keys())
+  }
+
+  ids.keys()
+}
+
 // Returns none if the store is closed, or that place is out of reach.
 fn shop_at(
   state: State,
@@ -272,6 +321,7 @@ fn shop_at(
     walk_m,
     standing: if store.operator is :chain { :opened(store.opened_on) } else { :rival },
     place,
+    former_places: state.former_places_of(id),
     next_move: next_move_of(state, id, proposal),
   }
 }

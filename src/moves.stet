@@ -1,8 +1,9 @@
 // A move is a site that takes the place of one of the chain's stores.
 import error
+import time { Date }
 import ./sites { Plan, Site }
 import ./state { State }
-import ./territory { Store }
+import ./territory { FormerPlace, Store }
 
 const longest_move_m = 1_000
 const relying_within_m = 2_000
@@ -73,8 +74,10 @@ pub fn check_withdrawal(state: State, id: Str, site: Site) {
 }
 
 // Moves the store to the site, and returns it.
-pub fn make(edit state: State, id: Str, site: Plan) -> Store {
+pub fn make(edit state: State, id: Str, site: Plan, day: Date) -> Store {
   was = state.stores.get(id) else panic("stores are never removed")
+  left = FormerPlace { position: was.position, floor_m2: was.floor_m2, left_on: day }
+  state.former_places.put(id, state.former_places_of(id) + [left])
   moved = Store { ..was, position: site.position, floor_m2: site.floor_m2 }
   state.stores.put(id, moved)
   moved

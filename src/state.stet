@@ -12,7 +12,7 @@ import ./markets { Proposal }
 import ./moves
 import ./objections
 import ./sites { ApprovedMove, Site, may_follow }
-import ./territory { Neighborhood, Store }
+import ./territory { FormerPlace, Neighborhood, Store }
 
 pub data NeighborhoodIndexes { cell: store.Index<Cell> }
 
@@ -34,6 +34,18 @@ pub StoreIndexes is store.Indexes<Text, Store> {
 
     @cell.add(row.position.cell())
     for contract in row.contracts { @owner.add(contract.owner) }
+  }
+}
+
+pub data FormerPlaceIndexes { cell: store.Index<Cell> }
+
+pub FormerPlaceIndexes is store.Indexes<Text, List<FormerPlace>> {
+  fn add_keys(edit self, _id: Text, places: List<FormerPlace>) {
+    claim every cell: Cell {
+      @cell.has(cell) == ((old @cell).has(cell) or places.any(it => it.position.cell() == cell))
+    }
+
+    for place in places { @cell.add(place.position.cell()) }
   }
 }
 
@@ -72,6 +84,10 @@ pub type State {
     store.Table(),
   pub stores: store.Table<Text, Store, store.InMemory, StoreIndexes> = store.Table(),
 
+  // By the store's id, oldest first. They're apart from its row, so no correction can change them.
+  pub former_places: store.Table<Text, List<FormerPlace>, store.InMemory, FormerPlaceIndexes> =
+    store.Table(),
+
   // Measured walks in meters, from a neighborhood's center to a shop. They're kept by position, so
   // one still holds when a site opens or is proposed again, and not once either end has moved.
   pub walks: store.Table<Route, Int> = store.Table(),
@@ -101,6 +117,10 @@ fn State.is_one_shop(self, id: Str) -> Bool {
   @stores.has(id) == (site.status == :opened and site.plan.replaces is none)
 }
 
+pub fn State.former_places_of(self, store: Str) -> List<FormerPlace> {
+  @former_places.get(store) else []
+}
+
 pub fn State.approved_move(self, store: Str) -> ApprovedMove? {
   claim every id: Text {
     (result?.site == id)
@@ -128,12 +148,13 @@ pub State is saved_state.Stored {
 
   fn rules(before: State, after: State, edit tx: Tx) {
     // A new table won't compile until it's listed here, so give it a rule.
-    State { neighborhoods, stores, walks, sites, cases, decisions } = after
+    State { neighborhoods, stores, former_places, walks, sites, cases, decisions } = after
     writer = access.writer_for(before, tx)
     today = calendar.day_of(tx.now)
 
     is_same_map = neighborhoods.all_changes(before.neighborhoods, (_, _, _) => false)
       and stores.all_changes(before.stores, (_, _, _) => false)
+      and former_places.all_changes(before.former_places, (_, _, _) => false)
       and walks.all_changes(before.walks, (_, _, _) => false)
     map_is_guarded = is_same_map or writer.may(:edit_map)
     kept_map_is_guarded = tx.keeps_rule("only headquarters changes the map", map_is_guarded)
@@ -371,6 +392,27 @@ pub State is saved_state.Stored {
       opening_moves_store,
     )
     proved require kept_opening_moves_store
+
+    moves_are_recorded = sites.all_changes(before.sites, (_, _, later) => {
+      site = later else return true
+      if site.status != :opened { return true }
+      id = site.plan.replaces else return true
+      was = before.stores.get(id) else return false
+      left = FormerPlace { position: was.position, floor_m2: was.floor_m2, left_on: today }
+      after.former_places_of(id) == before.former_places_of(id) + [left]
+    })
+
+    // The store has a move, and this change opens it.
+    only_moves_are = former_places.all_changes(before.former_places, (id, _, _) => {
+      (site, _) = before.sites.find(it => it.moving, id) else return false
+      sites.get(site)?.status == :opened
+    })
+
+    kept_moves_are_recorded = tx.keeps_rule(
+      "a store's former places are just those that it has moved from",
+      moves_are_recorded and only_moves_are,
+    )
+    proved require kept_moves_are_recorded
 
     keeps_relied_on = sites.all_changes(before.sites, (id, earlier, later) => {
       (some(was), some(new)) = (earlier, later) else return true

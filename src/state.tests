@@ -467,10 +467,12 @@ test "a move that's relied on isn't withdrawn" {
 
 const opened_move = moved(moved(new_move, :approved), :opened)
 const moved_store = Store { ..anns_store, position: new_move.plan.position, floor_m2: 100 }
+const old_place = FormerPlace { position: here, floor_m2: 1, left_on: date("1970-01-01") }
 
 fn open_move(edit state: State) {
   state.sites.put("site", opened_move)
   state.stores.put("corner", moved_store)
+  state.former_places.put("corner", [old_place])
 }
 
 // The rule that's broken by opening Ann's move, and then making this edit too.
@@ -494,4 +496,16 @@ test "opening a move changes just its store's position and floor" {
   )
   expect broken_by_opening(state => state.stores.put("corner", bad))
     == "opening a move changes just its store's position and floor"
+}
+
+test "a store's former places are just those that it has moved from" {
+  rule = "a store's former places are just those that it has moved from"
+  bad: List<FormerPlace> =
+    each([], [old_place, old_place], [FormerPlace { ..old_place, floor_m2: 100 }])
+  expect broken_by_opening(state => state.former_places.put("corner", bad)) == rule
+
+  (unmoved, _) = with_silent_mover("1970-01-01")
+  expect broken_rule(unmoved, "hq", :headquarters, state => state.former_places.put("corner", [
+    old_place,
+  ])) == rule
 }

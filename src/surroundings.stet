@@ -43,12 +43,14 @@ fn is_same_in(a: State, b: State, cell: Cell) -> Bool {
     and neighborhoods.all(((_, row)) => has_same_walks(a, b, row.center))
     and stores == stores_in(b, cell)
     and stores.all(((id, _)) => has_same_moves(a, b, id))
+    and (moved_from(a, cell) + moved_from(b, cell)).all(id => is_same_store(a, b, id))
     and approved == approved_in(b, cell)
     and approved.all(((_, site)) => is_same_store(a, b, site.plan.replaces else return true))
 }
 
 fn has_same_moves(a: State, b: State, store: Str) -> Bool {
-  a.approved_move(store) == b.approved_move(store)
+  a.former_places_of(store) == b.former_places_of(store)
+    and a.approved_move(store) == b.approved_move(store)
 }
 
 // A store that has one of its places in a cell may stand outside it today.
@@ -59,7 +61,9 @@ fn is_same_store(a: State, b: State, id: Str) -> Bool {
 }
 
 pub spec fn stores_agree(a: State, b: State, id: Str) -> Bool {
-  a.stores.row(id) == b.stores.row(id) and a.approved_move(id) == b.approved_move(id)
+  a.stores.row(id) == b.stores.row(id)
+    and a.former_places_of(id) == b.former_places_of(id)
+    and a.approved_move(id) == b.approved_move(id)
 }
 
 fn neighborhoods_in(state: State, cell: Cell) -> List<(Text, Neighborhood)> {
@@ -82,6 +86,14 @@ fn stores_in(state: State, cell: Cell) -> List<(Text, Store)> {
   claim every (id, row) in result { state.stores.row(id) == row }
 
   state.stores.all_with_key(it => it.cell, cell).to_list()
+}
+
+fn moved_from(state: State, cell: Cell) -> List<Text> {
+  claim every id: Text {
+    if state.former_places_of(id).any(it => it.position.cell() == cell) { result.has(id) }
+  }
+
+  state.former_places.all_with_key(it => it.cell, cell).keys()
 }
 
 fn approved_in(state: State, cell: Cell) -> List<(Text, Site)> {
@@ -111,7 +123,8 @@ pub spec fn walks_agree(a: State, b: State, center: Position) -> Bool {
   }
 }
 
-// Whether b has each of a's neighborhoods, walks, stores and approved sites in this cell.
+// Whether b has each of a's neighborhoods, walks, stores, former places and approved sites in this
+// cell.
 pub spec fn keeps_all_in(a: State, b: State, cell: Cell) -> Bool {
   neighborhoods = every id: Text {
     if a.neighborhoods.row(id) is some(row) and row.center.cell() == cell {
@@ -123,6 +136,10 @@ pub spec fn keeps_all_in(a: State, b: State, cell: Cell) -> Bool {
     if a.stores.row(id) is some(row) and row.position.cell() == cell { stores_agree(a, b, id) }
   }
 
+  former_places = every id: Text {
+    if a.former_places_of(id).any(it => it.position.cell() == cell) { stores_agree(a, b, id) }
+  }
+
   sites = every id: Text {
     if a.sites.row(id) is some(row)
         and row.status == :approved
@@ -131,7 +148,7 @@ pub spec fn keeps_all_in(a: State, b: State, cell: Cell) -> Bool {
     }
   }
 
-  neighborhoods and stores and sites
+  neighborhoods and stores and former_places and sites
 }
 
 pub spec fn agree_around(a: State, b: State, site: Plan) -> Bool {

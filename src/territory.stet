@@ -65,3 +65,6 @@ pub fn Store.contract_on(self, day: Date) -> Contract? {
 
   @contracts.first_where(contract => contract.starts_on <= day <= contract.ends_on)
 }
+
+// Where a store stood until a move, and the floor that it had.
+pub data FormerPlace { position: Position, floor_m2: FloorArea, left_on: Date }

@@ -3,7 +3,7 @@
 import json { Json }
 import time { Date }
 import ./sites { ApprovedMove }
-import ./territory { FloorArea, Yen }
+import ./territory { FloorArea, FormerPlace, Yen }
 
 pub const longest_walk_m = 1_000
 
@@ -23,7 +23,8 @@ pub type Standing = rival | opened(Date) | approved | proposed
 pub type NextMove = stays | proposed | approved(Frozen<ApprovedMove>)
 
 // A store that moves is a shop at each of its places, and trades at one of them in each scenario.
-pub type Place = present | approved
+// `former` has a position in its `former_places`.
+pub type Place = former(Size) | present | approved
 
 // A store or a site, as seen from one neighborhood.
 pub data Shop {
@@ -33,6 +34,7 @@ pub data Shop {
   walk_m: Walk,
   standing: Standing,
   place: Place = :present,
+  former_places: List<FormerPlace> = [],
   next_move: NextMove = :stays,
 }
 
@@ -40,7 +42,8 @@ pub data Shop {
 pub data Market { id: Text, name: Text, spending_yen: Yen, shops: List<Shop> }
 
 // Which shops trade. Each scenario adds to the one before:
-// - `baseline`: today's stores, less those that the chain has opened around `store` from `since` on
+// - `baseline`: today's stores, less those that the chain has opened around `store` from `since`
+//   on, and with the moves that others have made since then undone
 // - `today`: the stores that are open
 // - `before`: the other approved sites too, with their moves made
 // - `after`: the site under review too, in place of any store that it replaces
@@ -60,6 +63,12 @@ pub fn Shop.trades_in(self, scenario: Scenario) -> Bool {
 fn Shop.place_in(self, scenario: Scenario) -> Place? {
   if @next_move is :proposed and scenario is :after { return none }
   if @next_move is :approved(_) and scenario.has_approved_move_of(@id) { return :approved }
+  if scenario is :baseline(own, since)
+      and @former_places.find_where(place => since <= place.left_on) is some(first)
+      and @id != own {
+    return :former(first)
+  }
+
   :present
 }
 
