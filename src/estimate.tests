@@ -3,7 +3,7 @@
 import ./geo { Position }
 import ./samples { date }
 import ./sites { Plan, Site, Status }
-import ./territory { Contract, Neighborhood, Store }
+import ./territory { Contract, FormerPlace, Neighborhood, Store }
 
 // Steps of some 400 m, across the edges of several cells.
 type Step = Int where 0 <= it <= 5
@@ -126,5 +126,164 @@ test "an estimate agrees with a plain model" (lots: Lots, spot: Spot, floor_m2: 
     if (after - baseline * 0.9).abs() > 72.0 {
       expect impact.is_entitled == (after < baseline * 0.9)
     }
+  }
+}
+
+// ## Moves
+
+data Premises { spot: Spot, floor_m2: Floor }
+
+// Contracts begin in 2020 or 2025, and these days are on either side of each start.
+const move_days = [date("2019-12-31"), date("2020-01-01"), date("2024-12-31"), date("2025-01-01")]
+
+// A lot, the place that it left on each of those days, and a move that has been planned for it.
+data Story { lot: Lot, left: [Premises?; 4], planned: Premises?, is_withdrawn: Bool }
+
+fn Story.is_open(self) -> Bool { @lot.kind is not :closed | :site(_) }
+
+fn Story.at(self, premises: Premises) -> Lot {
+  Lot { ..@lot, spot: premises.spot, floor_m2: premises.floor_m2 }
+}
+
+fn Story.can_move_to(self, spot: Spot) -> Bool {
+  @is_open()
+    and @lot.kind is not :rival
+    and @lot.spot.position().meters_to(spot.position()) <= 1_000
+}
+
+fn Story.plan(self) -> Lot? {
+  if @planned is some(to) and @can_move_to(to.spot) { @at(to) } else { none }
+}
+
+fn Story.approved_move(self) -> Lot? {
+  if @is_withdrawn { none } else { @plan() }
+}
+
+// Where it stood before its first move from that day on.
+fn Story.stood(self, since: Date) -> Lot? {
+  for at, day in move_days {
+    if day >= since and @left[at] is some(premises) { return @at(premises) }
+  }
+
+  none
+}
+
+// Each of these is the lot as it stands in one of a neighbor's figures, or none if it isn't there.
+fn Story.in_baseline(self, since: Date) -> Lot? {
+  is_recent = @lot.kind is not :rival and @lot.kind.opened_on() >= since
+  if @is_open() and not is_recent { @stood(since) else @lot } else { none }
+}
+
+fn Story.today(self) -> Lot? {
+  if @is_open() { @lot } else { none }
+}
+
+fn Story.before(self) -> Lot? {
+  if @lot.kind == :site(:approved) { @lot } else { @approved_move() else @today() }
+}
+
+fn town_with_moves(stories: [Story]) -> State {
+  var state = town(stories.map(story => story.lot))
+  for at, story in stories {
+    if story.lot.kind is :site(_) { continue }
+    var places = List<FormerPlace>()
+    for turn, left_on in move_days {
+      Premises { spot, floor_m2 } = story.left[turn] else continue
+      places.push(FormerPlace { position: spot.position(), floor_m2, left_on })
+    }
+
+    if not places.is_empty() { state.former_places.put("{at}", places) }
+    plan = Plan { ..(story.plan() else continue).plan(), replaces: "{at}" }
+    status: Status = if story.is_withdrawn { :withdrawn } else { :approved }
+    state.sites.put("move {at}", Site { developer: "dev", plan, status, history: [] })
+  }
+
+  state
+}
+
+fn share_a_neighborhood(a: Lot, b: Lot?) -> Bool {
+  b is some(other)
+    and all_spots().any(from => model_pull(a, from) > 0.0 and model_pull(other, from) > 0.0)
+}
+
+// The ids of the recent openings and the approved sites of the store that stands at `own`.
+fn model_lists(stories: [Story], own_at: Int, own: Lot) -> (List<Text>, List<Text>) {
+  since = own.kind.contract().starts_on
+  var recent = List<Text>(), approved = List<Text>()
+  for at, story in stories {
+    if at == own_at { continue }
+    (was, now) = (story.in_baseline(since), story.today())
+    if (was is none or story.stood(since) is not none)
+        and [was, now].any(it => share_a_neighborhood(own, it)) {
+      recent.push("{at}")
+    }
+
+    is_near = [now, story.before()].any(it => share_a_neighborhood(own, it))
+    if is_near and story.lot.kind == :site(:approved) { approved.push("{at}") }
+    if is_near and story.approved_move() is not none { approved.push("move {at}") }
+  }
+
+  (recent.sorted(), approved.sorted())
+}
+
+// `replaced` is the position in `stories` of the store that the site replaces.
+fn check_impact(impact: Impact, stories: [Story], own_at: Int, site: Lot, replaced: Int?) {
+  own = stories[own_at].before() else panic("it's open")
+  others = List.filled_by(stories.size, at => at).filter(at => at != own_at)
+  staying = others.filter(at => replaced != at).filter_map(at => stories[at].before())
+  since = own.kind.contract().starts_on
+  baseline = model_sales(own, others.filter_map(at => stories[at].in_baseline(since)))
+  before = model_sales(own, others.filter_map(at => stories[at].before()))
+  after = if replaced == own_at {
+    model_sales(site, staying)
+  } else {
+    model_sales(own, staying + [site])
+  }
+
+  expect is_close(impact.sales.baseline_yen, baseline)
+  expect is_close(
+    impact.sales.today_yen,
+    model_sales(own, others.filter_map(at => stories[at].today())),
+  )
+  expect is_close(impact.sales.before_yen, before) and is_close(impact.sales.after_yen, after)
+  if replaced == own_at {
+    expect impact.is_entitled
+  } else if (after - baseline * 0.9).abs() > 72.0 and (after - before).abs() > 72.0 {
+    expect impact.is_entitled == (after < before and after < baseline * 0.9)
+  }
+
+  (recent, approved) = model_lists(stories, own_at, own)
+  expect impact.recent_openings.map(it => it.id).sorted() == recent
+  expect impact.approved_sites.map(it => it.id).sorted() == approved
+}
+
+type Stories = List<Story> where it.size <= 10
+
+test "an estimate among moves agrees with a plain model" (
+  stories: Stories,
+  premises: Premises,
+  is_move: Bool,
+) {
+  site = Lot { spot: premises.spot, kind: :site(:under_review), floor_m2: premises.floor_m2 }
+  replaced =
+    stories.find_where(it => is_move and it.can_move_to(site.spot) and it.approved_move() is none)
+  plan = Plan { ..site.plan(), replaces: replaced.map(at => "{at}") }
+  estimate = estimate_of(town_with_moves(stories), Proposal { id: "site", plan, day: today })
+
+  places: List<Lot> = [site] + if replaced is some(at) { [stories[at].lot] } else { [] }
+  reached = all_spots().filter(from => places.any(lot => model_pull(lot, from) > 0.0))
+  expect estimate.neighborhoods.size == reached.size
+  for division in estimate.neighborhoods {
+    expect division.shares.all(share => share.before_yen > 0 or share.after_yen > 0)
+    expect division.shares.sum(share => share.after_yen) + division.unserved_after_yen
+      == spending_yen
+  }
+
+  for at, story in stories {
+    found = estimate.impacts.filter(impact => impact.store.id == "{at}")
+    is_affected = story.lot.kind is :franchise | :recent_franchise | :renewed_franchise
+      and places.any(place => share_a_neighborhood(place, story.before()))
+    expect found.size == if is_affected { 1 } else { 0 }
+    check_impact(found.first() else continue, stories, at, site, replaced)
   }
 }

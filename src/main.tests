@@ -1429,6 +1429,14 @@ fn set_up_customer(name: Str) -> Customer {
   _ = approve(admin, sites[3])
   renewal = contract_json(owner, 10).replace("2034", "2049").replace("2020", "2035")
   _ = admin.post("{sites[3]}/opening", "\{\"contracts\":[{contract_json(owner, 10)},{renewal}]}")
+
+  // The owner has yet to answer a move of one store, and the other's is approved.
+  move_of = [store_id, dev.get(sites[3]).text_at("id")].map(
+    id => propose_move(dev, id, 25, position_json(latitude, "139.5"))
+  )
+  _ = act(owner, serve_notice(dev, move_of[1]), "consent")
+  expect approve(admin, move_of[1]).status() == 200
+  _ = serve_notice(dev, move_of[0])
   Customer {
     people: [owner],
     staff: [admin, dev, judge],
