@@ -1,12 +1,14 @@
 // Runs the built server on a city center, where an estimate takes longer than a write may. Notice
-// is served there, one site is approved and another is rejected.
+// is served there, one site is approved and another is rejected. So is a move, which reaches
+// further.
 import exec
 import json
 import web
 import ./shared/api { Contract, Degrees, Position, Row, appoint_developer, sign_in, start }
 
-// A neighborhood every 100 m, and 100 franchised stores a square kilometer.
-fn load_city(hq: web.Client, owner: Str) {
+// A neighborhood every 100 m, and 100 franchised stores a square kilometer. Returns the id of the
+// middle one.
+fn load_city(hq: web.Client, owner: Str) -> Text {
   for i in -25..=25 {
     for j in -25..=25 {
       body = json.object()
@@ -20,6 +22,7 @@ fn load_city(hq: web.Client, owner: Str) {
   contracts: List<Contract> = [
     Contract { owner, starts_on: "2020-04-01", ends_on: "2999-03-31", threshold_percent: 5 },
   ]
+  var middle = ""
   for i in -30..=30 {
     for j in -30..=30 {
       body = json.object()
@@ -29,9 +32,12 @@ fn load_city(hq: web.Client, owner: Str) {
         .put("operator", "chain")
         .put("opened_on", "2010-04-01")
         .put("contracts", contracts)
-      _ = hq.post_json<Row>("/stores", body.finish())
+      store = hq.post_json<Row>("/stores", body.finish())
+      if i == 0 and j == 0 { middle = store.id }
     }
   }
+
+  middle
 }
 
 // This many millionths of a degree from the middle of the city.
@@ -52,11 +58,30 @@ fn decide(hq: web.Client, site: Str, verdict: Str) {
   _ = hq.post_json<Row>("/sites/{site}/decision", json.object().put("verdict", verdict).finish())
 }
 
+// The store's new place is 901 m away.
+fn review_a_move(hq: web.Client, dev: web.Client, store: Str) {
+  plan = json.object()
+    .put("name", "New corner")
+    .put("position", position_at(8_400, 0))
+    .put("floor_m2", 150)
+    .put("replaces", store)
+  site = dev.post_json<Row>("/sites", plan.finish()).id
+  _ = hq.get("/sites/{site}/file")
+  notices = json.parse(dev.post("/sites/{site}/notices", :json(json.object().finish())).body)
+  if not notices.at("served")
+      .items()
+      .any(case => case.at("notice").at("impact").at("store").at("id").as_text() == store) {
+    panic("the owner who moves is served")
+  }
+
+  decide(hq, site, "reject")
+}
+
 fn main() {
   server = start()
   (hq, ann) = (sign_in("/login", "admin"), sign_in("/join", "ann"))
   dev = appoint_developer(hq)
-  load_city(hq.api, ann.id)
+  review_a_move(hq.api, dev.api, load_city(hq.api, ann.id))
 
   site = propose(dev.api)
   file = json.parse(hq.api.get("/sites/{site}/file").body)
