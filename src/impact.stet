@@ -91,7 +91,12 @@ pub fn assess(
     sales,
     losses,
     recent_openings: shops_changed(markets, baseline, today, neighbor_of),
-    approved_sites: shops_changed(markets, today, :before, approved_site_of),
+    approved_sites: shops_changed(
+      markets.filter(it => it.has_approval),
+      today,
+      :before,
+      approved_site_of,
+    ),
     is_entitled: move is :proposed(_)
       or (losses.to_this_site_yen > 0 and losses.combined_percent > contract.threshold_percent),
   }
@@ -146,6 +151,6 @@ fn neighbor_of(shop: Shop) -> Neighbor { Neighbor { id: shop.id, name: shop.name
 
 // A move's shops have the store's id and name, but it's the site that was approved.
 fn approved_site_of(shop: Shop) -> Neighbor {
-  :approved(move) = shop.next_move else return neighbor_of(shop)
+  some(:approved(move)) = shop.whereabouts?.next_move else return neighbor_of(shop)
   Neighbor { id: move.site, name: move.plan.name }
 }

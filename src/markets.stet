@@ -4,7 +4,7 @@ import ./geo { Position }
 import ./sites { Plan }
 import ./state { State }
 import ./territory { FloorArea, Store }
-import ./trade { Market, NextMove, Place, Shop, Standing, Walk }
+import ./trade { Market, NextMove, Place, Shop, Standing, Walk, Whereabouts }
 
 // Streets make a walk about this much longer than a straight line.
 const detour_percent = 130
@@ -96,7 +96,18 @@ pub data Proposal { id: Text, plan: Plan, day: Date }
 
 pub fn next_move_of(state: State, store: Str, proposal: Proposal) -> NextMove {
   if proposal.plan.replaces == store { return :proposed }
-  :approved(Frozen.of(state.approved_move(store) else return :stays))
+  :approved(state.approved_move(store) else return :stays)
+}
+
+fn whereabouts_of(
+  state: State,
+  store: Str,
+  proposal: Proposal,
+  place: Place,
+) -> Frozen<Whereabouts>? {
+  (former_places, next_move) = (state.former_places_of(store), next_move_of(state, store, proposal))
+  if former_places.is_empty() and next_move is :stays { return none }
+  Frozen.of(Whereabouts { place, former_places, next_move })
 }
 
 // Where a store is assessed, which is its new place once its move is approved.
@@ -120,7 +131,7 @@ pub fn market_of(state: State, id: Str, proposal: Proposal) -> Market {
   }
 
   claim if state.keeps_shops_apart() and state.sites.row(proposal.id)?.status == :under_review {
-    result.shops.all_distinct(shop => (shop.id, shop.place))
+    result.shops.all_distinct(shop => (shop.id, shop.place()))
   }
 
   neighborhood = state.neighborhoods.get(id) else panic("neighborhoods are never removed")
@@ -145,7 +156,7 @@ pub spec fn comes_before(a: Shop, b: Shop) -> Bool {
 
 spec fn rank(shop: Shop) -> Int {
   match shop.standing {
-    :rival | :opened(_) => match shop.place {
+    :rival | :opened(_) => match shop.place() {
       :former(at) => -1 - at
       :present => 0
       :approved => 1
@@ -187,21 +198,26 @@ pub spec fn is_available(state: State, center: Position, proposal: Proposal, sho
 spec fn is_open_store(state: State, center: Position, proposal: Proposal, shop: Shop) -> Bool {
   store = state.stores.row(shop.id) else return false
   day = proposal.day
-  (position, floor_m2) = premises_of(store, shop) else return false
+  (position, floor_m2) = premises_of(state, proposal, shop.id, shop.place()) else return false
   store.opened_on <= day
     and (store.closed_on is none or (store.closed_on is some(closed_on) and day < closed_on))
     and shop.standing == (if store.operator is :rival { :rival } else { :opened(store.opened_on) })
     and shop.name == store.name
-    and shop.former_places == state.former_places_of(shop.id)
-    and shop.next_move == next_move_of(state, shop.id, proposal)
+    and shop.whereabouts == whereabouts_of(state, shop.id, proposal, shop.place())
     and shop.floor_m2 == floor_m2
     and walk_between(state, center, position) == shop.walk_m
 }
 
-spec fn premises_of(store: Store, shop: Shop) -> (Position, FloorArea)? {
-  match (shop.place, shop.next_move) {
-    (:former(at), _) if at < shop.former_places.size =>
-      (shop.former_places[at].position, shop.former_places[at].floor_m2)
+spec fn premises_of(
+  state: State,
+  proposal: Proposal,
+  id: Str,
+  place: Place,
+) -> (Position, FloorArea)? {
+  store = state.stores.row(id) else return none
+  former = state.former_places_of(id)
+  match (place, next_move_of(state, id, proposal)) {
+    (:former(at), _) if at < former.size => (former[at].position, former[at].floor_m2)
     (:present, _) => (store.position, store.floor_m2)
     (:approved, :approved(move)) => (move.plan.position, move.plan.floor_m2)
     else => none
@@ -218,16 +234,14 @@ spec fn is_approved_site(state: State, center: Position, shop: Shop) -> Bool {
 
 spec fn is_built_to(state: State, center: Position, plan: Plan, shop: Shop) -> Bool {
   shop.name == plan.name
-    and shop.place == :present
-    and shop.former_places.is_empty()
-    and shop.next_move == :stays
+    and shop.whereabouts is none
     and shop.floor_m2 == plan.floor_m2
     and walk_between(state, center, plan.position) == shop.walk_m
 }
 
 fn stores_in_reach(state: State, center: Position, proposal: Proposal) -> List<Shop> {
   claim every shop: Shop {
-    result.has(shop) == (is_open_store(state, center, proposal, shop) and shop.place == :present)
+    result.has(shop) == (is_open_store(state, center, proposal, shop) and shop.place() == :present)
   }
 
   claim result.all_distinct(shop => shop)
@@ -238,7 +252,7 @@ fn stores_in_reach(state: State, center: Position, proposal: Proposal) -> List<S
     invariant every shop: Shop {
       shops.has(shop)
         == (is_open_store(state, center, proposal, shop)
-          and shop.place == :present
+          and shop.place() == :present
           and state.stores.row(shop.id) is some(store)
           and cells[..at].has(store.position.cell()))
     }
@@ -248,7 +262,7 @@ fn stores_in_reach(state: State, center: Position, proposal: Proposal) -> List<S
       invariant every shop: Shop {
         shops.has(shop)
           == (is_open_store(state, center, proposal, shop)
-            and shop.place == :present
+            and shop.place() == :present
             and state.stores.row(shop.id) is some(found)
             and cells[..=at].has(found.position.cell())
             and not _rest.rows_left().has(shop.id))
@@ -267,7 +281,8 @@ fn stores_in_reach(state: State, center: Position, proposal: Proposal) -> List<S
 
 fn former_places_in_reach(state: State, center: Position, proposal: Proposal) -> List<Shop> {
   claim every shop: Shop {
-    result.has(shop) == (is_open_store(state, center, proposal, shop) and shop.place is :former(_))
+    result.has(shop)
+      == (is_open_store(state, center, proposal, shop) and shop.place() is :former(_))
   }
 
   claim result.all_distinct(shop => shop)
@@ -320,17 +335,15 @@ fn shop_at(
     floor_m2,
     walk_m,
     standing: if store.operator is :chain { :opened(store.opened_on) } else { :rival },
-    place,
-    former_places: state.former_places_of(id),
-    next_move: next_move_of(state, id, proposal),
+    whereabouts: whereabouts_of(state, id, proposal, place),
   }
 }
 
 // The id of the approved site at which the neighborhood's people will find this shop.
 spec fn site_of(state: State, center: Position, proposal: Proposal, shop: Shop) -> Text? {
   if is_approved_site(state, center, shop) { return shop.id }
-  :approved(move) = shop.next_move else return none
-  if is_open_store(state, center, proposal, shop) and shop.place == :approved {
+  :approved(move) = next_move_of(state, shop.id, proposal) else return none
+  if is_open_store(state, center, proposal, shop) and shop.place() == :approved {
     move.site
   } else {
     none

@@ -20,23 +20,27 @@ pub type Walk = Int where 0 <= it <= longest_walk_m
 pub type Standing = rival | opened(Date) | approved | proposed
 
 // A store's next move is `proposed` if the site under review replaces it.
-pub type NextMove = stays | proposed | approved(Frozen<ApprovedMove>)
+pub type NextMove = stays | proposed | approved(ApprovedMove)
 
-// A store that moves is a shop at each of its places, and trades at one of them in each scenario.
-// `former` has a position in its `former_places`.
+// `former` has a position in the store's `former_places`.
 pub type Place = former(Size) | present | approved
 
-// A store or a site, as seen from one neighborhood.
+// A store that moves is a shop at each of its places, and trades at one of them in each scenario.
+// `place` says which this shop is.
+pub data Whereabouts { place: Place, former_places: List<FormerPlace>, next_move: NextMove }
+
+// A store or a site, as seen from one neighborhood. It has `whereabouts` only if it has moved or is
+// to move. They're behind a pointer, since a city's estimate slows down as a Shop grows.
 pub data Shop {
   id: Text,
   name: Text,
   floor_m2: FloorArea,
   walk_m: Walk,
   standing: Standing,
-  place: Place = :present,
-  former_places: List<FormerPlace> = [],
-  next_move: NextMove = :stays,
+  whereabouts: Frozen<Whereabouts>? = none,
 }
+
+pub spec fn Shop.place(self) -> Place { @whereabouts?.place else :present }
 
 // A neighborhood, with the shops in its reach. Of two that tie for an odd yen, the earlier gets it.
 pub data Market { id: Text, name: Text, spending_yen: Yen, shops: List<Shop> }
@@ -55,17 +59,18 @@ pub type Scenario =
   | before
   | after
 
-pub fn Shop.trades_in(self, scenario: Scenario) -> Bool {
-  @counts_in(scenario) and @place_in(scenario) == @place
+// An estimate calls this millions of times, nearly always for a shop that has never moved.
+pub inline fn Shop.trades_in(self, scenario: Scenario) -> Bool {
+  @counts_in(scenario) and not (@whereabouts is some(it) and it.place_in(scenario, @id) != it.place)
 }
 
-// Returns none if the site under review trades in its stead.
-fn Shop.place_in(self, scenario: Scenario) -> Place? {
+// Returns none if the site under review trades in the store's stead.
+fn Whereabouts.place_in(self, scenario: Scenario, store: Str) -> Place? {
   if @next_move is :proposed and scenario is :after { return none }
-  if @next_move is :approved(_) and scenario.has_approved_move_of(@id) { return :approved }
+  if @next_move is :approved(_) and scenario.has_approved_move_of(store) { return :approved }
   if scenario is :baseline(own, since)
-      and @former_places.find_where(place => since <= place.left_on) is some(first)
-      and @id != own {
+      and store != own
+      and @former_places.find_where(place => since <= place.left_on) is some(first) {
     return :former(first)
   }
 
@@ -150,17 +155,21 @@ pub spec fn share_of(market: Market, shop_id: Str, scenario: Scenario) -> Int {
 // stores can share one, so this saves most of an estimate's work.
 pub type Divided {
   pub readonly market: Market,
+  pub readonly has_approval: Bool,  // whether an approved site or move is in reach
   today: List<Int>,
   before: List<Int>,
   after: List<Int>,
 }
+  claim @has_approval
+    == @market.shops.any(shop => shop.trades_in(:today) != shop.trades_in(:before))
   claim @today == @market.divide(:today)
   claim @before == @market.divide(:before)
   claim @after == @market.divide(:after)
 
 pub fn Divided.new(take market: Market) -> Divided {
   (today, before, after) = (market.divide(:today), market.divide(:before), market.divide(:after))
-  Divided { market, today, before, after }
+  has_approval = market.shops.any(shop => shop.trades_in(:today) != shop.trades_in(:before))
+  Divided { market, has_approval, today, before, after }
 }
 
 pub fn Divided.takings(self, shop_id: Str, scenario: Scenario) -> Int {
