@@ -111,14 +111,19 @@ spec fn is_assessed(state: State, proposal: Proposal, site_sales_yen: Int, impac
   opaque
   id = impact.store.id
   store = state.stores.row(id) else return false
-  next_move = markets.next_move_of(state, id, proposal)
+  next_move = markets.next_move_in(state, id, proposal)
   served = markets.neighborhoods_served(state, markets.position_of(store, next_move))
-  today: Scenario = if next_move is :approved(_) { :today_for(id) } else { :today }
+  today_yen = if next_move is :approved(_) {
+    sales_of(state, proposal, served, id, :today_for(id))
+  } else {
+    sales_of(state, proposal, served, id, :today)
+  }
+
   baseline: Scenario = :baseline(id, impact.contract.starts_on)
   is_replaced = proposal.plan.replaces == id
   store.contract_on(proposal.day) == impact.contract
     and impact.sales.baseline_yen == sales_of(state, proposal, served, id, baseline)
-    and impact.sales.today_yen == sales_of(state, proposal, served, id, today)
+    and impact.sales.today_yen == today_yen
     and impact.sales.before_yen == sales_of(state, proposal, served, id, :before)
     and impact.sales.after_yen
       == (if is_replaced { site_sales_yen } else { sales_of(state, proposal, served, id, :after) })
@@ -227,8 +232,7 @@ fn impact_on(
   move = own_move(next_move, site_sales_yen)
   found = impact.assess(Neighbor { id, name: store.name }, contract, served, move)
   prove every scenario: Scenario {
-    served.sum(divided => share_of(divided.market, id, scenario))
-      == sales_of(state, proposal, ids, id, scenario)
+    impact.shares_in(served, id, scenario) == sales_of(state, proposal, ids, id, scenario)
   }
 
   prove served.map(divided => divided.market.id) == ids

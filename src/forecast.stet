@@ -6,7 +6,7 @@ import server/saved_state
 import ./access
 import ./calendar
 import ./estimate { Estimate, estimate_of }
-import ./locality { is_estimate_of, is_worked_out }
+import ./locality { entitles_mover, is_estimate_of, is_worked_out }
 import ./markets { Proposal }
 import ./state { State, database }
 import ./surroundings
@@ -39,6 +39,10 @@ fn Forecast.holds_for(self, state: State, proposal: Proposal) -> Bool {
     locality.same_estimate(@map, state, @proposal, @estimate)
   }
 
+  claim if result { entitles_mover(state, proposal, @estimate) } by {
+    locality.mover_is_entitled(@map, state, @proposal, @estimate)
+  }
+
   @proposal == proposal and surroundings.is_same_around(@map, state, proposal.plan)
 }
 
@@ -46,6 +50,7 @@ fn Forecast.holds_for(self, state: State, proposal: Proposal) -> Bool {
 pub fn confirm(forecast: Frozen<Forecast>?, state: State, proposal: Proposal) -> read Estimate {
   from forecast
   claim if succeeds { is_estimate_of(state, proposal, result) }
+  claim if succeeds { entitles_mover(state, proposal, result) }
 
   if forecast is some(found) and found.holds_for(state, proposal) { return found.estimate }
   fail error.conflict(

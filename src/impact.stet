@@ -67,12 +67,17 @@ pub fn assess(
 ) -> Impact {
   claim result.store == store and result.contract == contract
   claim result.sales.baseline_yen
-    == sales_in(markets, store.id, :baseline(store.id, contract.starts_on))
+    == shares_in(markets, store.id, :baseline(store.id, contract.starts_on))
   claim result.sales.today_yen
-    == sales_in(markets, store.id, if move is :approved { :today_for(store.id) } else { :today })
-  claim result.sales.before_yen == sales_in(markets, store.id, :before)
+    == if move is :approved {
+      shares_in(markets, store.id, :today_for(store.id))
+    } else {
+      shares_in(markets, store.id, :today)
+    }
+
+  claim result.sales.before_yen == shares_in(markets, store.id, :before)
   claim result.sales.after_yen
-    == if move is :proposed(yen) { yen } else { sales_in(markets, store.id, :after) }
+    == if move is :proposed(yen) { yen } else { shares_in(markets, store.id, :after) }
   claim result.follows_from_sales(move is :proposed(_))
 
   baseline: Scenario = :baseline(store.id, contract.starts_on)
@@ -102,9 +107,13 @@ pub fn assess(
   }
 }
 
+pub spec fn shares_in(markets: [Frozen<Divided>], store: Str, scenario: Scenario) -> Int {
+  markets.sum(divided => share_of(divided.market, store, scenario))
+}
+
 fn sales_in(markets: [Frozen<Divided>], store: Str, scenario: Scenario) -> Int {
   claim result >= 0
-  claim result == markets.sum(divided => share_of(divided.market, store, scenario))
+  claim result == shares_in(markets, store, scenario)
 
   markets.sum(divided => divided.takings(store, scenario))
 }

@@ -5,7 +5,7 @@ import ./impact { Impact }
 import ./markets { Proposal }
 import ./sites { Plan }
 import ./state { State }
-import ./surroundings { agree_around, keeps_all_in }
+import ./surroundings { agree_around, keeps_all_in, stores_agree, walks_agree }
 import ./trade { Divided, Division, Market, Shop }
 
 // Whether working out the estimate on this map would give this one.
@@ -42,7 +42,7 @@ pub spec fn is_divided(state: State, proposal: Proposal, division: Division) -> 
 
 spec fn is_near(state: State, proposal: Proposal, store: Str) -> Bool {
   row = state.stores.row(store) else return false
-  proposal.plan.is_within(2, markets.position_of(row, markets.next_move_of(state, store, proposal)))
+  proposal.plan.is_within(2, markets.position_of(row, markets.next_move_in(state, store, proposal)))
 }
 
 pub spec fn comes_from_markets(
@@ -68,15 +68,37 @@ pub spec fn comes_from(
   opaque
   store = state.stores.row(found.store.id) else return false
   ids = served.map(divided => divided.market.id)
-  next_move = markets.next_move_of(state, found.store.id, proposal)
+  next_move = markets.next_move_in(state, found.store.id, proposal)
   move = own_move(next_move, site_sales_yen)
   store.name == found.store.name
     and store.contract_on(proposal.day) == found.contract
+    and (found.is_entitled or next_move is not :proposed)
     and markets.are_served(state, markets.position_of(store, next_move), ids)
     and (every divided in served {
       markets.is_market_of(state, divided.market.id, proposal, divided.market)
     })
     and found == impact.assess(found.store, found.contract, served, move)
+}
+
+// The owner of the store that the site replaces is entitled, if it has a contract in force.
+pub spec fn entitles_mover(state: State, proposal: Proposal, estimate: Estimate) -> Bool {
+  id = proposal.plan.replaces else return true
+  contract = state.stores.row(id)?.contract_on(proposal.day) else return true
+  estimate.impacts.any(it => it.store.id == id and it.contract == contract and it.is_entitled)
+}
+
+pub proof fn mover_is_entitled(a: State, b: State, proposal: Proposal, known: Estimate) {
+  require agree_around(a, b, proposal.plan), is_worked_out(a, proposal, known)
+  claim entitles_mover(b, proposal, known)
+
+  if proposal.plan.replaces is some(id) {
+    same_store(a, b, proposal, id)
+    prove every found in known.impacts {
+      if found.store.id == id {
+        found.is_entitled and a.stores.row(id)?.contract_on(proposal.day) == found.contract
+      }
+    }
+  }
 }
 
 pub proof fn same_estimate(a: State, b: State, proposal: Proposal, known: Estimate) {
@@ -109,12 +131,33 @@ proof fn same_parts(a: State, b: State, proposal: Proposal, x: Estimate, y: Esti
   (x_ids, y_ids) = (x.impacts.map(it => it.store.id), y.impacts.map(it => it.store.id))
   prove every found in x.impacts + y.impacts {
     a.stores.row(found.store.id) == b.stores.row(found.store.id)
+  } by {
+    same_store(a, b, proposal, found.store.id)
   }
 
   prove every id: Text { x_ids.has(id) == y_ids.has(id) }
   same_members_sorted(x_ids, y_ids, (p, q) => p < q)
   prove every at, found in x.impacts { found == y.impacts[at] } by {
     same_assessment(a, b, proposal, x.site_sales_yen, found, y.impacts[at])
+  }
+}
+
+proof fn same_store(a: State, b: State, proposal: Proposal, id: Text) {
+  require agree_around(a, b, proposal.plan), is_near(a, proposal, id) or is_near(b, proposal, id)
+  claim stores_agree(a, b, id)
+}
+
+proof fn same_shop(a: State, b: State, proposal: Proposal, center: Position, shop: Shop) {
+  require agree_around(a, b, proposal.plan), proposal.plan.is_within(3, center)
+  require walks_agree(a, b, center), markets.is_available(a, center, proposal, shop)
+  claim markets.is_available(b, center, proposal, shop)
+
+  if markets.is_open_store(a, center, proposal, shop)
+      and markets.premises_of(a, proposal, shop.id, shop.place()) is some((position, _)) {
+    prove proposal.plan.is_within(4, position)
+    prove keeps_all_in(a, b, position.cell())
+    prove stores_agree(a, b, shop.id)
+    prove markets.is_open_store(b, center, proposal, shop)
   }
 }
 
@@ -168,6 +211,14 @@ proof fn same_market(a: State, b: State, proposal: Proposal, id: Text, x: Market
     prove every shop: Shop {
       markets.is_available(a, row.center, proposal, shop)
         == markets.is_available(b, row.center, proposal, shop)
+    } by {
+      if markets.is_available(a, row.center, proposal, shop) {
+        same_shop(a, b, proposal, row.center, shop)
+      }
+
+      if markets.is_available(b, row.center, proposal, shop) {
+        same_shop(b, a, proposal, row.center, shop)
+      }
     }
 
     same_members_sorted(x.shops, y.shops, (p, q) => markets.comes_before(p, q))
@@ -210,8 +261,9 @@ proof fn same_impact(
   require comes_from(a, proposal, site_yen, x, xs), comes_from(b, proposal, site_yen, y, ys)
   claim x == y
 
+  same_store(a, b, proposal, x.store.id)
   if a.stores.row(x.store.id) is some(store) {
-    position = markets.position_of(store, markets.next_move_of(a, x.store.id, proposal))
+    position = markets.position_of(store, markets.next_move_in(a, x.store.id, proposal))
     same_served(
       a,
       b,

@@ -1,17 +1,18 @@
 // Finds what's in walking reach of what, on the stored map.
 import time { Date }
 import ./geo { Position }
+import ./places
 import ./sites { Plan }
 import ./state { State }
 import ./territory { FloorArea, Store }
-import ./trade { Market, NextMove, Place, Shop, Standing, Walk, Whereabouts }
+import ./trade { Market, NextMove, Place, Scenario, Shop, Standing, Walk, Whereabouts }
 
 // Streets make a walk about this much longer than a straight line.
 const detour_percent = 130
 
 // Returns none if it's too far to walk. No walk is shorter than the straight line, so whatever is
 // in reach is in the cells around.
-fn walk_between(state: State, center: Position, shop: Position) -> Walk? {
+pub fn walk_between(state: State, center: Position, shop: Position) -> Walk? {
   claim if result is not none { center.is_next_to(shop) }
 
   straight = center.meters_to(shop)
@@ -95,6 +96,8 @@ pub spec fn is_reached(state: State, neighborhood: Str, plan: Plan) -> Bool {
 pub data Proposal { id: Text, plan: Plan, day: Date }
 
 pub fn next_move_of(state: State, store: Str, proposal: Proposal) -> NextMove {
+  claim result == next_move_in(state, store, proposal)
+
   if proposal.plan.replaces == store { return :proposed }
   :approved(state.approved_move(store) else return :stays)
 }
@@ -127,7 +130,16 @@ pub fn market_of(state: State, id: Str, proposal: Proposal) -> Market {
       result.shops.any(shop => shop.id == store and shop.has_share())
     }
   } by {
-    store_is_in_market(state, id, proposal, result, store)
+    places.has_a_shop(state, id, proposal, result, store, :before)
+  }
+
+  // In each scenario, a store trades once, from the place that the rules give it, or not at all.
+  claim every store: Text, scenario: Scenario {
+    if state.keeps_shops_apart() and state.sites.row(proposal.id)?.status == :under_review {
+      places.trades_in_one_place(state, proposal, result, store, scenario)
+    }
+  } by {
+    places.is_in_one_place(state, id, proposal, result, store, scenario)
   }
 
   claim if state.keeps_shops_apart() and state.sites.row(proposal.id)?.status == :under_review {
@@ -145,7 +157,7 @@ pub fn market_of(state: State, id: Str, proposal: Proposal) -> Market {
 
   prove shops.all_distinct(shop => shop)
 
-  shops.sort_by(shop => shop.id[..])
+  shops.sort_by(shop => (shop.id[..], rank(shop)))
   Market { id, name: neighborhood.name, spending_yen: neighborhood.spending_yen, shops }
 }
 
@@ -154,7 +166,7 @@ pub spec fn comes_before(a: Shop, b: Shop) -> Bool {
   a.id < b.id or (a.id == b.id and rank(a) < rank(b))
 }
 
-spec fn rank(shop: Shop) -> Int {
+fn rank(shop: Shop) -> Int {
   match shop.standing {
     :rival | :opened(_) => match shop.place() {
       :former(at) => -1 - at
@@ -184,7 +196,7 @@ pub spec fn is_market_of(state: State, id: Str, proposal: Proposal, market: Mark
 pub spec fn is_open_to(state: State, neighborhood: Str, store: Str, proposal: Proposal) -> Bool {
   state.stores.row(store) is some(row)
     and row.is_open_on(proposal.day)
-    and is_served(state, neighborhood, position_of(row, next_move_of(state, store, proposal)))
+    and is_served(state, neighborhood, position_of(row, next_move_in(state, store, proposal)))
 }
 
 pub spec fn is_available(state: State, center: Position, proposal: Proposal, shop: Shop) -> Bool {
@@ -195,7 +207,7 @@ pub spec fn is_available(state: State, center: Position, proposal: Proposal, sho
       and is_built_to(state, center, proposal.plan, shop))
 }
 
-spec fn is_open_store(state: State, center: Position, proposal: Proposal, shop: Shop) -> Bool {
+pub spec fn is_open_store(state: State, center: Position, proposal: Proposal, shop: Shop) -> Bool {
   store = state.stores.row(shop.id) else return false
   day = proposal.day
   (position, floor_m2) = premises_of(state, proposal, shop.id, shop.place()) else return false
@@ -203,12 +215,12 @@ spec fn is_open_store(state: State, center: Position, proposal: Proposal, shop: 
     and (store.closed_on is none or (store.closed_on is some(closed_on) and day < closed_on))
     and shop.standing == (if store.operator is :rival { :rival } else { :opened(store.opened_on) })
     and shop.name == store.name
-    and shop.whereabouts == whereabouts_of(state, shop.id, proposal, shop.place())
+    and shop.whereabouts == whereabouts_in(state, shop.id, proposal, shop.place())
     and shop.floor_m2 == floor_m2
     and walk_between(state, center, position) == shop.walk_m
 }
 
-spec fn premises_of(
+pub spec fn premises_of(
   state: State,
   proposal: Proposal,
   id: Str,
@@ -216,12 +228,28 @@ spec fn premises_of(
 ) -> (Position, FloorArea)? {
   store = state.stores.row(id) else return none
   former = state.former_places_of(id)
-  match (place, next_move_of(state, id, proposal)) {
+  match (place, next_move_in(state, id, proposal)) {
     (:former(at), _) if at < former.size => (former[at].position, former[at].floor_m2)
     (:present, _) => (store.position, store.floor_m2)
     (:approved, :approved(move)) => (move.plan.position, move.plan.floor_m2)
     else => none
   }
+}
+
+pub spec fn next_move_in(state: State, store: Str, proposal: Proposal) -> NextMove {
+  if proposal.plan.replaces == store { return :proposed }
+  if state.approved_move(store) is some(move) { :approved(move) } else { :stays }
+}
+
+pub spec fn whereabouts_in(
+  state: State,
+  store: Str,
+  proposal: Proposal,
+  place: Place,
+) -> Frozen<Whereabouts>? {
+  (former_places, next_move) = (state.former_places_of(store), next_move_in(state, store, proposal))
+  if former_places.is_empty() and next_move is :stays { return none }
+  Frozen.of(Whereabouts { place, former_places, next_move })
 }
 
 spec fn is_approved_site(state: State, center: Position, shop: Shop) -> Bool {
@@ -288,9 +316,26 @@ fn former_places_in_reach(state: State, center: Position, proposal: Proposal) ->
   claim result.all_distinct(shop => shop)
 
   var shops = List<Shop>()
-  for id in stores_moved_from_around(state, center) {
+  ids = stores_moved_from_around(state, center)
+  for done, id in ids {
+    invariant shops.all_distinct(shop => shop)
+    invariant every shop: Shop {
+      shops.has(shop)
+        == (is_open_store(state, center, proposal, shop)
+          and shop.place() is :former(_)
+          and ids[..done].has(shop.id))
+    }
+
     store = state.stores.get(id) else panic("stores are never removed")
     for at, former in state.former_places_of(id) {
+      invariant shops.all_distinct(shop => shop)
+      invariant every shop: Shop {
+        shops.has(shop)
+          == (is_open_store(state, center, proposal, shop)
+            and shop.place() is :former(turn)
+            and (ids[..done].has(shop.id) or (shop.id == id and turn < at)))
+      }
+
       premises = (former.position, former.floor_m2)
       if shop_at(state, center, proposal, id, store, :former(at), premises) is some(shop) {
         shops.push(shop)
@@ -309,8 +354,13 @@ fn stores_moved_from_around(state: State, center: Position) -> List<Text> {
   claim result.all_distinct(id => id)
 
   var ids = Set<Text>()
-  for cell in center.cells_around() {
-    ids.extend(state.former_places.all_with_key(it => it.cell, cell).keys())
+  cells = center.cells_around()
+  for at, cell in cells {
+    invariant every id: Text {
+      if state.former_places_of(id).any(it => cells[..at].has(it.position.cell())) { ids.has(id) }
+    }
+
+    ids.extend(state.stores_moved_from(cell))
   }
 
   ids.keys()
@@ -342,7 +392,7 @@ fn shop_at(
 // The id of the approved site at which the neighborhood's people will find this shop.
 spec fn site_of(state: State, center: Position, proposal: Proposal, shop: Shop) -> Text? {
   if is_approved_site(state, center, shop) { return shop.id }
-  :approved(move) = next_move_of(state, shop.id, proposal) else return none
+  :approved(move) = next_move_in(state, shop.id, proposal) else return none
   if is_open_store(state, center, proposal, shop) and shop.place() == :approved {
     move.site
   } else {
@@ -406,30 +456,4 @@ fn approved_shop(
 fn site_shop(state: State, center: Position, id: Str, plan: Plan, standing: Standing) -> Shop? {
   walk_m = try walk_between(state, center, plan.position)
   Shop { id, name: plan.name, floor_m2: plan.floor_m2, walk_m, standing }
-}
-
-proof fn store_is_in_market(
-  state: State,
-  id: Str,
-  proposal: Proposal,
-  market: Market,
-  store_id: Text,
-) {
-  require is_market_of(state, id, proposal, market), is_open_to(state, id, store_id, proposal)
-  claim market.shops.any(shop => shop.id == store_id and shop.has_share())
-
-  if state.neighborhoods.row(id) is some(neighborhood)
-      and state.stores.row(store_id) is some(store) {
-    (place, premises) = if next_move_of(state, store_id, proposal) is :approved(move) {
-      (Place.approved, (move.plan.position, move.plan.floor_m2))
-    } else {
-      (Place.present, (store.position, store.floor_m2))
-    }
-
-    if shop_at(state, neighborhood.center, proposal, store_id, store, place, premises)
-        is some(shop) {
-      prove is_open_store(state, neighborhood.center, proposal, shop)
-      prove market.shops.has(shop)
-    }
-  }
 }

@@ -121,6 +121,14 @@ pub fn State.former_places_of(self, store: Str) -> List<FormerPlace> {
   @former_places.get(store) else []
 }
 
+pub fn State.stores_moved_from(self, cell: Cell) -> List<Text> {
+  claim every id: Text {
+    if @former_places_of(id).any(it => it.position.cell() == cell) { result.has(id) }
+  }
+
+  @former_places.all_with_key(it => it.cell, cell).keys()
+}
+
 pub fn State.approved_move(self, store: Str) -> ApprovedMove? {
   claim every id: Text {
     (result?.site == id)
@@ -369,15 +377,15 @@ pub State is saved_state.Stored {
 
     movers_stay_put = stores.all_changes(before.stores, (id, earlier, later) => {
       (some(was), some(new)) = (earlier, later) else return true
+      (site, _) = before.sites.find(it => it.moving, id) else return true
       (new.position, new.operator, new.closed_on) == (was.position, was.operator, was.closed_on)
-        or sites.find(it => it.moving, id) is none
+        or sites.get(site)?.status == :opened
     })
 
-    kept_moves_are_short = tx.keeps_rule(
+    tx.guard_rule(
       "a move is of the chain's own open store, which stays within 1,000 m",
       moves_are_short and movers_stay_put,
     )
-    proved require kept_moves_are_short
 
     opening_moves_store = sites.all_changes(before.sites, (_, _, later) => {
       site = later else return true
@@ -462,6 +470,8 @@ pub State is saved_state.Stored {
         }
       }
 
+      proved require moves_are_short
+      proved require if before.keeps_shops_apart() { movers_stay_put }
       proved require if before.respects_objections() { after.respects_objections() }
       proved require if before.keeps_shops_apart() { counted_once and after.keeps_shops_apart() }
     }

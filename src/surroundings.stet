@@ -43,7 +43,7 @@ fn is_same_in(a: State, b: State, cell: Cell) -> Bool {
     and neighborhoods.all(((_, row)) => has_same_walks(a, b, row.center))
     and stores == stores_in(b, cell)
     and stores.all(((id, _)) => has_same_moves(a, b, id))
-    and (moved_from(a, cell) + moved_from(b, cell)).all(id => is_same_store(a, b, id))
+    and (a.stores_moved_from(cell) + b.stores_moved_from(cell)).all(id => is_same_store(a, b, id))
     and approved == approved_in(b, cell)
     and approved.all(((_, site)) => is_same_store(a, b, site.plan.replaces else return true))
 }
@@ -86,14 +86,6 @@ fn stores_in(state: State, cell: Cell) -> List<(Text, Store)> {
   claim every (id, row) in result { state.stores.row(id) == row }
 
   state.stores.all_with_key(it => it.cell, cell).to_list()
-}
-
-fn moved_from(state: State, cell: Cell) -> List<Text> {
-  claim every id: Text {
-    if state.former_places_of(id).any(it => it.position.cell() == cell) { result.has(id) }
-  }
-
-  state.former_places.all_with_key(it => it.cell, cell).keys()
 }
 
 fn approved_in(state: State, cell: Cell) -> List<(Text, Site)> {

@@ -40,7 +40,7 @@ pub data Shop {
   whereabouts: Frozen<Whereabouts>? = none,
 }
 
-pub spec fn Shop.place(self) -> Place { @whereabouts?.place else :present }
+pub fn Shop.place(self) -> Place { @whereabouts?.place else :present }
 
 // A neighborhood, with the shops in its reach. Of two that tie for an odd yen, the earlier gets it.
 pub data Market { id: Text, name: Text, spending_yen: Yen, shops: List<Shop> }
@@ -61,6 +61,8 @@ pub type Scenario =
 
 // An estimate calls this millions of times, nearly always for a shop that has never moved.
 pub inline fn Shop.trades_in(self, scenario: Scenario) -> Bool {
+  claim if @whereabouts is none { result == @counts_in(scenario) }
+
   @counts_in(scenario) and not (@whereabouts is some(it) and it.place_in(scenario, @id) != it.place)
 }
 
@@ -221,6 +223,18 @@ pub fn Market.division(self) -> Division {
   (before, after) = (@divide(:before), @divide(:after))
   var shares = List<Share>()
   for at, shop in @shops {
+    spec done = range_list(0, at).filter(i => @shops[i].has_share())
+
+    invariant shares.size == done.size
+    invariant every i, share in shares {
+      share.id == @shops[done[i]].id
+        and share.before_yen == before[done[i]]
+        and share.after_yen == after[done[i]]
+    }
+
+    invariant shares.sum(share => share.before_yen) == before[..at].sum()
+    invariant shares.sum(share => share.after_yen) == after[..at].sum()
+
     if not shop.has_share() { continue }
     shares.push(Share {
       id: shop.id,
