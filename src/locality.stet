@@ -212,6 +212,7 @@ proof fn same_market(a: State, b: State, proposal: Proposal, id: Text, x: Market
       markets.is_available(a, row.center, proposal, shop)
         == markets.is_available(b, row.center, proposal, shop)
     } by {
+      // Each map's shops are in the other.
       if markets.is_available(a, row.center, proposal, shop) {
         same_shop(a, b, proposal, row.center, shop)
       }

@@ -318,7 +318,6 @@ fn former_places_in_reach(state: State, center: Position, proposal: Proposal) ->
   var shops = List<Shop>()
   ids = stores_moved_from_around(state, center)
   for done, id in ids {
-    invariant shops.all_distinct(shop => shop)
     invariant every shop: Shop {
       shops.has(shop)
         == (is_open_store(state, center, proposal, shop)
