@@ -1005,6 +1005,24 @@ test "a correction neither makes a move nor undoes one" {
   })
 }
 
+test "the largest inputs that the limits allow go through a move" {
+  with_server(() => {
+    Town { hq, dev, ann, store, .. } = set_up_town()
+    expect post_move(dev, "x".repeat(65_000), 100, here).status() == 400
+
+    // Her sales go from one yen to a trillion.
+    (old_one, north) =
+      (hq.get("/neighborhoods").text_at("items.0.id"), position_json("35.50899", "139.5"))
+    _ = hq.put("/neighborhoods/{old_one}", honcho.replace("1000", "1"))
+    _ = hq.post("/neighborhoods", honcho.replace("1000", "1000000000000").replace(here, north))
+    move = propose_move(dev, store, 10_000, north)
+    told = act(ann, serve_notice(dev, move), "consent")
+    expect told.json_at("notice.impact.losses.combined_percent") == "-99999999999900.00"
+    expect approve(hq, move).status() == 200
+    expect hq.post("{move}/opening", "\{}").int_at("floor_m2") == 10_000
+  })
+}
+
 // ### One store, moved again and again
 
 // Three neighborhoods in a row, with Ann's store and Bob's. `anns` and `bobs` are the stores' ids.
