@@ -2,8 +2,8 @@
 
 ## Open questions
 - **Should a site that has opened still keep an earlier move from being withdrawn?** Today only one
-  that's `approved` does. Once it opens, the move can be withdrawn, and the store then stays beside a
-  site whose estimate had it gone. Nobody is asked about that loss until the next site's review.
+  that's `approved` does. Once it opens, the move can be withdrawn, and the store then stays beside
+  a site whose estimate had it gone. Nobody is asked about that loss until the next site's review.
 
 ## Rules that must always hold
 1. Every yen that a neighborhood spends goes to exactly one of the stores available to it, or is
