@@ -1,9 +1,10 @@
 # Notes
 
 ## Open questions
-- **Should a site that has opened still keep an earlier move from being withdrawn?** Today only one
-  that's `approved` does. Once it opens, the move can be withdrawn, and the store then stays beside
-  a site whose estimate had it gone. Nobody is asked about that loss until the next site's review.
+- **Is it acceptable that an owner can work out a neighbor's share of a neighborhood?** Rule 7 keeps
+  other owners' shares out of a case's neighborhoods. But the spending less the shares that are
+  listed is the total of those left out, which may be one store's. Listing fewer wouldn't stop that,
+  since her own share, the formula and a neighbor's floor and walk give his too.
 
 ## Rules that must always hold
 1. Every yen that a neighborhood spends goes to exactly one of the stores available to it, or is
@@ -23,6 +24,9 @@
 11. No move of my store is approved on my silence, however small my loss.
 12. A moving store trades in exactly one place in each figure.
 13. Where no store moves, the rules on moves change no figure and no outcome.
+14. My neighborhoods' losses add up, to the yen, to what that day's estimate says this site takes
+    from my store.
+15. Reading them changes nothing.
 
 ## Other rules
 - Dates are days in Japan. A contract includes its first and last days, and a store doesn't trade
@@ -102,7 +106,8 @@
   passed, the chain may refer one to the panel. That still holds if the store has since changed
   hands or its contract has ended.
 - An approved move can't be withdrawn while a site that was approved after it, at most 2,000 m from
-  the store's old place, is still `approved`. That site may itself be a move.
+  the store's old place, is still `approved`. That site may itself be a move. Once it has opened, the
+  move can be withdrawn, since one that has fallen through mustn't stay in every estimate.
 - Opening a move gives the store the site's position and floor, and changes nothing else about it.
   It takes no contracts, though an empty list is allowed.
 - In the baseline of a neighbor whose contract began on or before the day of a move, the store
@@ -110,3 +115,13 @@
   recent openings if he shares a neighborhood with that place or its present one. A store that has
   closed, or is the chain's and opened within his period, is left out of the baseline.
 - A correction isn't a move, and doesn't undo one, even if it makes the store a rival's.
+
+### A case's neighborhoods
+- They follow today's map, and not the notice, whether or not the owner is still entitled.
+- By rule 7, their `shares` leave out the chain's stores, and a site that replaces one, but for the
+  case's store and any other that its owner has a contract in force for. Stores that the chain runs
+  itself are left out too, or the list would show who has a contract. Everyone who may read the case
+  gets the same shares.
+- By rule 7, the case's owner gets 403 `changed_hands` while someone else's contract for the store
+  is in force, since today's figures are then his. The chain and the panel still get them, and so
+  does she if nobody has a contract. `review_over` comes first.
