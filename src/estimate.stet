@@ -57,9 +57,8 @@ pub fn estimate_of(state: State, proposal: Proposal) -> Estimate {
   // No other estimate would do for this map, which is how a saved one is known to be current.
   claim is_worked_out(state, proposal, result)
 
-  served = markets.neighborhoods_reached(state, proposal.plan)
-  neighborhoods = served.map(id => markets.market_of(state, id, proposal).division())
-  prove every at, neighborhood in served {
+  neighborhoods = divisions_of(state, proposal)
+  prove every at, neighborhood in in_reach {
     every store: Text {
       if markets.is_open_to(state, neighborhood, store, proposal) {
         neighborhoods[at].shares.any(share => share.id == store)
@@ -75,17 +74,20 @@ pub fn estimate_of(state: State, proposal: Proposal) -> Estimate {
       state,
       division.id,
       proposal,
-      markets.market_of(state, served[at], proposal),
+      markets.market_of(state, in_reach[at], proposal),
     )
   }
 
   Estimate { as_of: proposal.day, site_sales_yen, neighborhoods, impacts }
 }
 
+pub fn divisions_of(state: State, proposal: Proposal) -> List<Division> {
+  reached = markets.neighborhoods_reached(state, proposal.plan)
+  reached.map(id => markets.market_of(state, id, proposal).division())
+}
+
 pub fn takings_after(divisions: [Division], shop: Str) -> Int {
-  divisions.sum(division => {
-    division.shares.sum(share => if share.id == shop { share.after_yen } else { 0 })
-  })
+  divisions.sum(division => division.takings_after(shop))
 }
 
 pub spec fn has_share(divisions: [Division], shop: Str) -> Bool {

@@ -1,5 +1,6 @@
 // Compares estimates with a plain model, which looks at every row, uses no index, and works in
 // floats. It shares only `meters_to` with the real code.
+import ./breakdown { breakdown_of }
 import ./geo { Position }
 import ./samples { date }
 import ./sites { Plan, Site, Status }
@@ -286,4 +287,77 @@ test "an estimate among moves agrees with a plain model" (
     expect found.size == if is_affected { 1 } else { 0 }
     check_impact(found.first() else continue, stories, at, site, replaced)
   }
+}
+
+// ## One store's neighborhoods
+
+fn model_share(own: Lot, others: [Lot], from: Spot) -> F64 {
+  pull = model_pull(own, from)
+  if pull == 0.0 { return 0.0 }
+  F64(spending_yen) * pull / (pull + others.sum(lot => model_pull(lot, from)))
+}
+
+test "a store's neighborhoods agree with a plain model, and add up to the estimate's loss" (
+  stories: Stories,
+  premises: Premises,
+  is_move: Bool,
+) {
+  site = Lot { spot: premises.spot, kind: :site(:under_review), floor_m2: premises.floor_m2 }
+  replaced =
+    stories.find_where(it => is_move and it.can_move_to(site.spot) and it.approved_move() is none)
+  plan = Plan { ..site.plan(), replaces: replaced.map(at => "{at}") }
+  (state, proposal) = (town_with_moves(stories), Proposal { id: "site", plan, day: today })
+  estimate = estimate_of(state, proposal)
+
+  for own_at, story in stories {
+    if story.lot.kind is :site(_) { continue }
+    listed = breakdown_of(state, proposal, "{own_at}").neighborhoods
+    own = story.before() else {
+      expect listed.is_empty()
+      continue
+    }
+
+    others = List.filled_by(stories.size, at => at).filter(at => at != own_at)
+    before = others.filter_map(at => stories[at].before())
+    staying = others.filter(at => replaced != at).filter_map(at => stories[at].before())
+    var count = 0
+    for division in estimate.neighborhoods {
+      from = all_spots()[division.id.to_int() else panic("those are its ids")]
+      if replaced != own_at and model_pull(own, from) == 0.0 { continue }
+      count += 1
+      found = listed.first_where(it => it.id == division.id) else panic("it's listed")
+      after = if replaced == own_at {
+        model_share(site, staying, from)
+      } else {
+        model_share(own, staying + [site], from)
+      }
+
+      expect is_close(found.loss_yen, model_share(own, before, from) - after)
+      expect (found.unserved_before_yen, found.unserved_after_yen)
+        == (division.unserved_before_yen, division.unserved_after_yen)
+      expect found.shares == division.shares
+    }
+
+    expect listed.size == count
+    expect listed.map(it => (-it.loss_yen, copy it.id)).is_sorted()
+    if estimate.impacts.first_where(it => it.store.id == "{own_at}") is some(impact) {
+      expect listed.sum(it => it.loss_yen) == impact.losses.to_this_site_yen
+    }
+  }
+}
+
+test "neighborhoods with the same loss go by id, even where nothing is spent" {
+  var state = town([Lot { spot: Spot { north: 0, east: 0 }, kind: :franchise, floor_m2: 100 }])
+  for at, spot in all_spots() {
+    state.neighborhoods.put("{at}", Neighborhood {
+      name: "spot",
+      center: spot.position(),
+      spending_yen: if at == 6 or at == 7 { 1_000 } else { 0 },
+    })
+  }
+
+  plan = Plan { name: "lot", position: Spot { north: 0, east: 0 }.position(), floor_m2: 100 }
+  listed = breakdown_of(state, Proposal { id: "site", plan, day: today }, "0").neighborhoods
+  expect listed.map(it => (copy it.id, it.loss_yen))
+    == [("6", 500), ("7", 500), ("0", 0), ("1", 0), ("2", 0)]
 }

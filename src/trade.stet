@@ -203,6 +203,10 @@ pub data Division is Json {
   shares: List<Share>,
 }
 
+pub fn Division.takings_after(self, shop: Str) -> Int {
+  @shares.sum(share => if share.id == shop { share.after_yen } else { 0 })
+}
+
 // A place that a store has left by then has no share.
 pub fn Shop.has_share(self) -> Bool { @trades_in(:before) or @trades_in(:after) }
 
