@@ -297,21 +297,35 @@ fn model_share(own: Lot, others: [Lot], from: Spot) -> F64 {
   F64(spending_yen) * pull / (pull + others.sum(lot => model_pull(lot, from)))
 }
 
+// The ids of the shops whose shares are left out. Every contract is Ann's.
+fn model_hidden(stories: [Story], others: [Int], replaced: Int?, is_ann: Bool) -> List<Text> {
+  stores = others.filter(at => match stories[at].lot.kind {
+    :franchise | :recent_franchise | :renewed_franchise => not is_ann
+    :expired | :closed => true
+    :rival | :site(_) => false
+  })
+
+  var ids = stores.map(at => "{at}")
+  if stores.any(at => replaced == at) { ids.push("site") }
+  ids
+}
+
 test "a store's neighborhoods agree with a plain model, and add up to the estimate's loss" (
   stories: Stories,
   premises: Premises,
   is_move: Bool,
+  is_ann: Bool,
 ) {
   site = Lot { spot: premises.spot, kind: :site(:under_review), floor_m2: premises.floor_m2 }
   replaced =
     stories.find_where(it => is_move and it.can_move_to(site.spot) and it.approved_move() is none)
   plan = Plan { ..site.plan(), replaces: replaced.map(at => "{at}") }
   (state, proposal) = (town_with_moves(stories), Proposal { id: "site", plan, day: today })
-  estimate = estimate_of(state, proposal)
+  (estimate, owner) = (estimate_of(state, proposal), if is_ann { "ann" } else { "bo" })
 
   for own_at, story in stories {
     if story.lot.kind is :site(_) { continue }
-    listed = breakdown_of(state, proposal, "{own_at}").neighborhoods
+    listed = breakdown_of(state, proposal, "{own_at}", owner).neighborhoods
     own = story.before() else {
       expect listed.is_empty()
       continue
@@ -320,6 +334,7 @@ test "a store's neighborhoods agree with a plain model, and add up to the estima
     others = List.filled_by(stories.size, at => at).filter(at => at != own_at)
     before = others.filter_map(at => stories[at].before())
     staying = others.filter(at => replaced != at).filter_map(at => stories[at].before())
+    hidden = model_hidden(stories, others, replaced, is_ann)
     var count = 0
     for division in estimate.neighborhoods {
       from = all_spots()[division.id.to_int() else panic("those are its ids")]
@@ -335,7 +350,7 @@ test "a store's neighborhoods agree with a plain model, and add up to the estima
       expect is_close(found.loss_yen, model_share(own, before, from) - after)
       expect (found.unserved_before_yen, found.unserved_after_yen)
         == (division.unserved_before_yen, division.unserved_after_yen)
-      expect found.shares == division.shares
+      expect found.shares == division.shares.filter(share => not hidden.has(share.id))
     }
 
     expect listed.size == count
@@ -357,7 +372,7 @@ test "neighborhoods with the same loss go by id, even where nothing is spent" {
   }
 
   plan = Plan { name: "lot", position: Spot { north: 0, east: 0 }.position(), floor_m2: 100 }
-  listed = breakdown_of(state, Proposal { id: "site", plan, day: today }, "0").neighborhoods
+  listed = breakdown_of(state, Proposal { id: "site", plan, day: today }, "0", "ann").neighborhoods
   expect listed.map(it => (copy it.id, it.loss_yen))
     == [("6", 500), ("7", 500), ("0", 0), ("1", 0), ("2", 0)]
 }
