@@ -1,5 +1,6 @@
 // Who may do what. Handlers ask these functions, and don't test the caller themselves.
 import error
+import time { Date }
 import server/http
 import server/saved_state { Tx }
 import ./cases { Case, Party }
@@ -129,4 +130,14 @@ pub fn case(state: State, viewer: Viewer, id: Str) -> (Case, Party) {
 
   found = error.found(state.cases.get(id))
   (found, error.found(viewer.party_to(found, state.site_of(found))))
+}
+
+// An owner keeps her case when the store changes hands, but its figures are then the new owner's.
+pub fn check_sees_store_on(state: State, case: Case, party: Party, day: Date) {
+  store = state.stores.get(case.store()) else panic("stores are never removed")
+  if party is :owner
+      and store.contract_on(day) is some(contract)
+      and contract.owner != case.owner() {
+    fail error.forbidden("the store now has another owner", code: "changed_hands")
+  }
 }

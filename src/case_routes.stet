@@ -1,12 +1,16 @@
 // The routes by which owners get notice of a site, and have their say.
 import format
 import json { Json }
+import time { Date }
 import server/http { Request, Response, SignedIn }
 import server/saved_state { Tx }
 import server/verbs { Verbs }
 import ./access
+import ./breakdown { Breakdown, breakdown_of }
+import ./calendar
 import ./cases { Action, Case, Entry, Notice, Stage, Statement }
 import ./forecast { forecast_for }
+import ./markets { Proposal }
 import ./objections
 import ./replies { Listing, Paging, listing }
 import ./review
@@ -18,6 +22,7 @@ pub fn add_routes(edit router: http.Router<Text>) {
   router.read("GET /sites/:id/cases", list_for_site)
   router.read("GET /cases", list_own)
   router.read("GET /cases/:id", show)
+  router.read("GET /cases/:id/neighborhoods", show_neighborhoods)
 
   // allow(mass-assignment): an Action is just the part of an entry that its sender chooses.
   router.write("POST /cases/:id/actions", act)
@@ -104,6 +109,19 @@ pub fn case_for(state: State, caller: SignedIn<Text>, id: Str) -> CaseDetail {
     case: format.Flat(reply_of(id, case, state.site_of(case))),
     earlier_objections: objections.of_case(state, case),
   }
+}
+
+fn show_neighborhoods(caller: SignedIn<Text>, request: Request, id: Str) -> Breakdown {
+  day = calendar.day_of(Clock.now())
+  database.read(request, state => neighborhoods_for(state, caller, id, day))
+}
+
+pub fn neighborhoods_for(state: State, caller: SignedIn<Text>, id: Str, day: Date) -> Breakdown {
+  (case, party) = access.case(state, access.viewer_for(state, caller), id)
+  site = state.site_of(case)
+  site.check_under_review()
+  access.check_sees_store_on(state, case, party, day)
+  breakdown_of(state, Proposal { id: case.site, plan: site.plan, day }, case.store(), case.owner())
 }
 
 pub data NewEntry is Json { action: format.Flat<Action>, statement: Statement = "" }
