@@ -1,6 +1,6 @@
 // Runs the built server on a city center, where an estimate takes longer than a write may. Notice
 // is served there, one site is approved and another is rejected. So is a move, which reaches
-// further.
+// further. The owner who moves reads her neighborhoods.
 import exec
 import json
 import web
@@ -59,7 +59,7 @@ fn decide(hq: web.Client, site: Str, verdict: Str) {
 }
 
 // The store's new place is 901 m away.
-fn review_a_move(hq: web.Client, dev: web.Client, store: Str) {
+fn review_a_move(hq: web.Client, dev: web.Client, owner: web.Client, store: Str) {
   plan = json.object()
     .put("name", "New corner")
     .put("position", position_at(8_400, 0))
@@ -68,10 +68,20 @@ fn review_a_move(hq: web.Client, dev: web.Client, store: Str) {
   site = dev.post_json<Row>("/sites", plan.finish()).id
   _ = hq.get("/sites/{site}/file")
   notices = json.parse(dev.post("/sites/{site}/notices", :json(json.object().finish())).body)
-  if not notices.at("served")
+  case = notices.at("served")
       .items()
-      .any(case => case.at("notice").at("impact").at("store").at("id").as_text() == store) {
-    panic("the owner who moves is served")
+      .first_where(it => it.at("notice").at("impact").at("store").at("id").as_text() == store)
+    else panic("the owner who moves is served")
+
+  // She has every store in the city, so no share is left out.
+  listed = json.parse(owner.get("/cases/{case.at("id").text()}/neighborhoods").body)
+  var loss_yen = 0
+  for neighborhood in listed.at("neighborhoods").items() {
+    loss_yen += neighborhood.at("loss_yen").int()
+  }
+
+  if loss_yen != case.at("notice").at("impact").at("losses").at("to_this_site_yen").int() {
+    panic("her neighborhoods' losses add up to her notice's")
   }
 
   decide(hq, site, "reject")
@@ -81,7 +91,7 @@ fn main() {
   server = start()
   (hq, ann) = (sign_in("/login", "admin"), sign_in("/join", "ann"))
   dev = appoint_developer(hq)
-  review_a_move(hq.api, dev.api, load_city(hq.api, ann.id))
+  review_a_move(hq.api, dev.api, ann.api, load_city(hq.api, ann.id))
 
   site = propose(dev.api)
   file = json.parse(hq.api.get("/sites/{site}/file").body)
