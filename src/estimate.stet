@@ -18,6 +18,7 @@ pub data Estimate is Json {
 
 pub fn estimate_of(state: State, proposal: Proposal) -> Estimate {
   claim result.as_of == proposal.day
+  claim result.neighborhoods == divisions_of(state, proposal)
 
   // It divides each neighborhood in reach of either place, once, and no others.
   spec in_reach = markets.neighborhoods_reached(state, proposal.plan)
@@ -86,7 +87,9 @@ pub fn divisions_of(state: State, proposal: Proposal) -> List<Division> {
   reached.map(id => markets.market_of(state, id, proposal).division())
 }
 
-pub fn takings_after(divisions: [Division], shop: Str) -> Int {
+fn takings_after(divisions: [Division], shop: Str) -> Int {
+  claim result == divisions.sum(division => division.total_after(shop))
+
   divisions.sum(division => division.takings_after(shop))
 }
 

@@ -1,5 +1,5 @@
 // Proves that an estimate depends only on the map around its site. Nothing here runs.
-import ./estimate { Estimate, estimate_of, has_contract, has_share, own_move, takings_after }
+import ./estimate { Estimate, estimate_of, has_contract, has_share, own_move }
 import ./geo { Position }
 import ./impact { Impact }
 import ./markets { Proposal }
@@ -26,7 +26,7 @@ pub spec fn is_worked_out(state: State, proposal: Proposal, estimate: Estimate) 
   }
 
   as_of == proposal.day
-    and site_sales_yen == takings_after(neighborhoods, proposal.id)
+    and site_sales_yen == neighborhoods.sum(it => it.total_after(proposal.id))
     and markets.are_reached(state, proposal.plan, neighborhoods.map(it => it.id))
     and neighborhoods.all(division => is_divided(state, proposal, division))
     and assesses_each
@@ -70,9 +70,17 @@ pub spec fn comes_from(
   ids = served.map(divided => divided.market.id)
   next_move = markets.next_move_in(state, found.store.id, proposal)
   move = own_move(next_move, site_sales_yen)
+  after_yen = if next_move is :proposed {
+    site_sales_yen
+  } else {
+    impact.shares_in(served, found.store.id, :after)
+  }
+
   store.name == found.store.name
     and store.contract_on(proposal.day) == found.contract
     and (found.is_entitled or next_move is not :proposed)
+    and found.losses.to_this_site_yen
+      == impact.shares_in(served, found.store.id, :before) - after_yen
     and markets.are_served(state, markets.position_of(store, next_move), ids)
     and (every divided in served {
       markets.is_market_of(state, divided.market.id, proposal, divided.market)

@@ -153,6 +153,14 @@ pub spec fn share_of(market: Market, shop_id: Str, scenario: Scenario) -> Int {
   market.divide(scenario).get(at) else 0
 }
 
+pub proof fn same_shops_same_shares(market: Market, id: Text) {
+  require every shop in market.shops { shop.trades_in(:before) == shop.trades_in(:after) }
+  claim share_of(market, id, :before) == share_of(market, id, :after)
+
+  prove market.shops.map(shop => shop.pull(:before)) == market.shops.map(shop => shop.pull(:after))
+  prove market.divide(:before) == market.divide(:after)
+}
+
 // A market that's been divided in the scenarios that are the same for every store. Hundreds of
 // stores can share one, so this saves most of an estimate's work.
 pub type Divided {
@@ -203,12 +211,23 @@ pub data Division is Json {
   shares: List<Share>,
 }
 
+pub spec fn Division.total_after(self, shop: Str) -> Int {
+  @shares.sum(share => if share.id == shop { share.after_yen } else { 0 })
+}
+
 pub fn Division.takings_after(self, shop: Str) -> Int {
+  claim result == @total_after(shop)
+
   @shares.sum(share => if share.id == shop { share.after_yen } else { 0 })
 }
 
 // A place that a store has left by then has no share.
 pub fn Shop.has_share(self) -> Bool { @trades_in(:before) or @trades_in(:after) }
+
+// Adds up the takings of each shop that has this id.
+pub spec fn Market.total_of(self, id: Str, takings: [Int]) -> Int {
+  range_list(0, takings.size).sum(at => if @shops.get(at)?.id == id { takings[at] } else { 0 })
+}
 
 pub fn Market.division(self) -> Division {
   claim result.id == @id and result.spending_yen == @spending_yen
@@ -218,6 +237,11 @@ pub fn Market.division(self) -> Division {
     share.id == @shops[listed[at]].id
       and share.before_yen == @divide(:before)[listed[at]]
       and share.after_yen == @divide(:after)[listed[at]]
+  }
+
+  claim every id: Text {
+    result.shares.sum(it => if it.id == id { it.before_yen - it.after_yen } else { 0 })
+      == @total_of(id, @divide(:before)) - @total_of(id, @divide(:after))
   }
 
   claim result.shares.sum(share => share.before_yen) + result.unserved_before_yen == @spending_yen
@@ -238,6 +262,10 @@ pub fn Market.division(self) -> Division {
 
     invariant shares.sum(share => share.before_yen) == before[..at].sum()
     invariant shares.sum(share => share.after_yen) == after[..at].sum()
+    invariant every id: Text {
+      shares.sum(it => if it.id == id { it.before_yen - it.after_yen } else { 0 })
+        == range_list(0, at).sum(i => if @shops[i].id == id { before[i] - after[i] } else { 0 })
+    }
 
     if not shop.has_share() { continue }
     shares.push(Share {
