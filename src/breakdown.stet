@@ -23,66 +23,80 @@ pub data Breakdown is Json { as_of: Date, neighborhoods: List<NeighborhoodLoss> 
 // `owner` is the account that it's fit to be shown to. It assesses no store, which is most of an
 // estimate's work.
 pub fn breakdown_of(state: State, proposal: Proposal, store: Str, owner: Str) -> Breakdown {
-  claim result.as_of == proposal.day
-
-  // It has the estimate's neighborhoods in which the store has a share, or all of them if it moves.
-  spec divisions = divisions_of(state, proposal)
-  claim every id: Text {
-    result.neighborhoods.any(it => it.id == id) == divisions.any(division => {
-      division.id == id
-        and (proposal.plan.replaces == store or division.shares.any(share => share.id == store))
-    })
-  }
-
-  claim every found in result.neighborhoods {
-    any division in divisions { found.is_from(division, proposal, store) }
-  }
-
-  claim result.neighborhoods.sum(it => it.loss_yen)
-    == divisions.sum(division => totals.loss_in(division, proposal, store))
-
-  // The largest loss is first, and ties go by id.
-  claim every at in 1..result.neighborhoods.size {
-    (a, b) = (result.neighborhoods[at - 1], result.neighborhoods[at])
-    a.loss_yen > b.loss_yen or (a.loss_yen == b.loss_yen and a.id <= b.id)
-  }
-
   // No share is another owner's.
   claim every found in result.neighborhoods {
     every share in found.shares { not is_anothers(state, proposal, store, owner, share.id) }
   }
 
-  var neighborhoods = List<NeighborhoodLoss>()
-  for at, division in divisions_of(state, proposal) {
-    invariant neighborhoods.sum(it => it.loss_yen)
+  divisions = divisions_of(state, proposal)
+  shown = estimate.shops_in(divisions, store)
+    .filter(shop => is_shown(state, proposal, store, owner, shop))
+  Breakdown {
+    as_of: proposal.day,
+    neighborhoods: losses_in(divisions, proposal, store, Set.of(shown)),
+  }
+}
+
+// `shown` has the ids of the shops whose shares are listed.
+fn losses_in(
+  divisions: [Division],
+  proposal: Proposal,
+  store: Str,
+  shown: Set<Text>,
+) -> List<NeighborhoodLoss> {
+  proved require shown.has(store)
+
+  // It has the neighborhoods in which the store has a share, or all of them if it moves.
+  claim every id: Text {
+    result.any(it => it.id == id) == divisions.any(division => {
+      division.id == id
+        and (proposal.plan.replaces == store or division.shares.any(share => share.id == store))
+    })
+  }
+
+  claim every found in result {
+    any division in divisions { found.is_from(division, proposal, store) }
+  }
+
+  claim every found in result { found.shares.all(share => shown.has(share.id)) }
+  claim result.sum(it => it.loss_yen)
+    == divisions.sum(division => totals.loss_in(division, proposal, store))
+
+  // The largest loss is first, and ties go by id.
+  claim every at in 1..result.size {
+    (a, b) = (result[at - 1], result[at])
+    a.loss_yen > b.loss_yen or (a.loss_yen == b.loss_yen and a.id <= b.id)
+  }
+
+  var losses = List<NeighborhoodLoss>()
+  for at, division in divisions {
+    invariant losses.sum(it => it.loss_yen)
       == divisions[..at].sum(it => totals.loss_in(it, proposal, store))
     invariant every id: Text {
-      neighborhoods.any(it => it.id == id)
+      losses.any(it => it.id == id)
         == divisions[..at].any(it => it.id == id and is_listed(it, proposal, store))
     }
 
-    invariant every found in neighborhoods {
+    invariant every found in losses {
       any it in divisions { found.is_from(it, proposal, store) }
     }
 
-    invariant every found in neighborhoods {
-      every share in found.shares { not is_anothers(state, proposal, store, owner, share.id) }
-    }
+    invariant every found in losses { found.shares.all(share => shown.has(share.id)) }
 
     if not is_listed(division, proposal, store) { continue }
-    neighborhoods.push(NeighborhoodLoss {
+    losses.push(NeighborhoodLoss {
       id: division.id,
       name: division.name,
       spending_yen: division.spending_yen,
       unserved_before_yen: division.unserved_before_yen,
       unserved_after_yen: division.unserved_after_yen,
-      shares: division.shares.filter(share => is_shown(state, proposal, store, owner, share.id)),
+      shares: division.shares.filter(share => shown.has(share.id)),
       loss_yen: loss_in(division, proposal, store),
     })
   }
 
-  neighborhoods.sort_by(it => (-it.loss_yen, it.id[..]))
-  Breakdown { as_of: proposal.day, neighborhoods }
+  losses.sort_by(it => (-it.loss_yen, it.id[..]))
+  losses
 }
 
 // Its figures are the division's, and the store's own share is among them.
@@ -110,7 +124,7 @@ fn loss_in(division: Division, proposal: Proposal, store: Str) -> Int {
 // Another owner's shares add up to his figures, and so do those of the site that his store moves
 // to. The chain's stores that have no owner are left out too, or the list would show which have
 // one.
-fn is_shown(state: State, proposal: Proposal, store: Str, owner: Str, shop: Str) -> Bool {
+pub fn is_shown(state: State, proposal: Proposal, store: Str, owner: Str, shop: Str) -> Bool {
   claim if shop == store { result }
   claim if result { not is_anothers(state, proposal, store, owner, shop) }
 

@@ -20,28 +20,6 @@ pub fn estimate_of(state: State, proposal: Proposal) -> Estimate {
   claim result.as_of == proposal.day
   claim result.neighborhoods == divisions_of(state, proposal)
 
-  // It divides each neighborhood in reach of either place, once, and no others.
-  spec in_reach = markets.neighborhoods_reached(state, proposal.plan)
-  claim result.neighborhoods.size == in_reach.size
-  claim every at, division in result.neighborhoods {
-    division == markets.market_of(state, in_reach[at], proposal).division()
-  }
-
-  // No yen of a neighborhood's stored spending is lost or made up.
-  claim every division in result.neighborhoods {
-    state.neighborhoods.row(division.id)?.spending_yen == division.spending_yen
-      and division.shares.sum(share => share.after_yen) + division.unserved_after_yen
-        == division.spending_yen
-      and (division.unserved_after_yen == 0 or proposal.plan.replaces is not none)
-      and division.shares.sum(share => share.before_yen) + division.unserved_before_yen
-        == division.spending_yen
-  }
-
-  // No open store that shares a neighborhood with the site is overlooked.
-  claim every id: Text {
-    if is_affected(state, proposal, id) { has_share(result.neighborhoods, id) }
-  }
-
   // It assesses each store that has a share in one of those or is replaced, and has a contract in
   // force, once.
   claim every id: Text {
@@ -59,32 +37,58 @@ pub fn estimate_of(state: State, proposal: Proposal) -> Estimate {
   claim is_worked_out(state, proposal, result)
 
   neighborhoods = divisions_of(state, proposal)
-  prove every at, neighborhood in in_reach {
-    every store: Text {
-      if markets.is_open_to(state, neighborhood, store, proposal) {
-        neighborhoods[at].shares.any(share => share.id == store)
-      }
-    }
-  }
-
   site_sales_yen = takings_after(neighborhoods, proposal.id)
   impacts =
     impacts_on(state, shops_in(neighborhoods, proposal.plan.replaces), proposal, site_sales_yen)
-  prove every at, division in neighborhoods { is_divided(state, proposal, division) } by {
-    prove markets.is_market_of(
-      state,
-      division.id,
-      proposal,
-      markets.market_of(state, in_reach[at], proposal),
-    )
-  }
-
   Estimate { as_of: proposal.day, site_sales_yen, neighborhoods, impacts }
 }
 
 pub fn divisions_of(state: State, proposal: Proposal) -> List<Division> {
+  claim markets.are_reached(state, proposal.plan, result.map(it => it.id))
+  claim every division in result { is_divided(state, proposal, division) }
+
+  // It divides each neighborhood in reach of either place, once, and no others.
+  spec in_reach = markets.neighborhoods_reached(state, proposal.plan)
+  claim result.size == in_reach.size
+  claim every at, division in result {
+    division == markets.market_of(state, in_reach[at], proposal).division()
+  }
+
+  // No yen of a neighborhood's stored spending is lost or made up.
+  claim every division in result {
+    state.neighborhoods.row(division.id)?.spending_yen == division.spending_yen
+      and division.shares.sum(share => share.after_yen) + division.unserved_after_yen
+        == division.spending_yen
+      and (division.unserved_after_yen == 0 or proposal.plan.replaces is not none)
+      and division.shares.sum(share => share.before_yen) + division.unserved_before_yen
+        == division.spending_yen
+  }
+
+  // No open store that shares a neighborhood with the site is overlooked.
+  claim every id: Text {
+    if is_affected(state, proposal, id) { has_share(result, id) }
+  }
+
   reached = markets.neighborhoods_reached(state, proposal.plan)
-  reached.map(id => markets.market_of(state, id, proposal).division())
+  divisions = reached.map(id => markets.market_of(state, id, proposal).division())
+  prove every at, neighborhood in reached {
+    every store: Text {
+      if markets.is_open_to(state, neighborhood, store, proposal) {
+        divisions[at].shares.any(share => share.id == store)
+      }
+    }
+  }
+
+  prove every at, division in divisions { is_divided(state, proposal, division) } by {
+    prove markets.is_market_of(
+      state,
+      division.id,
+      proposal,
+      markets.market_of(state, reached[at], proposal),
+    )
+  }
+
+  divisions
 }
 
 fn takings_after(divisions: [Division], shop: Str) -> Int {
@@ -146,7 +150,7 @@ spec fn sales_of(
 }
 
 // Each shop that has a share in one of these or is replaced, once, in the order of their ids.
-fn shops_in(divisions: [Division], replaced: Text?) -> List<Text> {
+pub fn shops_in(divisions: [Division], replaced: Text?) -> List<Text> {
   claim every id: Text {
     result.has(id) == (has_share(divisions, id) or replaced == id)
   }

@@ -5,17 +5,24 @@ import error
 import time { Date }
 import server/http { Response, SignedIn }
 import server/saved_state { Tx }
+import ./breakdown { breakdown_of, is_shown }
 import ./case_routes { NewEntry }
 import ./cases { Case }
 import ./decision { Decision }
+import ./estimate { divisions_of }
+import ./geo { Position }
+import ./locality { is_divided }
 import ./map_routes
+import ./markets { Proposal }
 import ./objections { are_earlier_objections, is_earlier_objection }
 import ./replies { Paging }
 import ./site_routes
 import ./state { State }
-import ./territory { Contracts }
+import ./territory { Contracts, Store }
+import ./trade { Division, Market, Shop }
 
-// Each GET that reads a store, a site or a case. Add a case for each new one.
+// Each GET that reads a store, a site or a case. Add a case for each new one. A case's
+// neighborhoods have a proof of their own, below.
 pub type Get =
   | store(id: Text)
   | sites(Paging)
@@ -121,4 +128,139 @@ pub fn secret_changes_no_action(
   change_secret(edit state, tx.user_id, secret_id, secret)
   after = outcome_of_action(copy state, tx, case_id, new)
   proof_only(identical(before, after))
+}
+
+// The same for a case's neighborhoods, though an owner can tell whether her store has changed
+// hands.
+pub fn secret_changes_no_neighborhoods(
+  edit state: State,
+  caller: SignedIn<Text>,
+  id: Str,
+  day: Date,
+  secret_id: Str,
+  secret: Secret,
+) -> ProofOnly<Bool> fails nothing {
+  claim if (caller.role == 0 or (old state).names_as_owner(caller.id))
+      and has_changed_hands(old state, id, day) == has_changed_hands(state, id, day) {
+    result
+  }
+
+  before = neighborhoods_outcome(state, caller, id, day)
+  change_secret(edit state, caller.id, secret_id, secret)
+  prove look_alike(old state, state, caller.id)
+  prove every proposal: Proposal, store: Text {
+    if breakdown_of(old state, proposal, store, caller.id) returns x
+        and breakdown_of(state, proposal, store, caller.id) returns y {
+      identical(x, y)
+    }
+  } by {
+    same_breakdown(old state, state, caller.id, proposal, store)
+  }
+
+  after = neighborhoods_outcome(state, caller, id, day)
+  proof_only(identical(before, after))
+}
+
+fn neighborhoods_outcome(state: State, caller: SignedIn<Text>, id: Str, day: Date) -> Outcome {
+  reply = case_routes.neighborhoods_for(state, caller, id, day) catch refusal {
+    return :refused(refusal)
+  }
+
+  :replied(http.json_of(200, reply))
+}
+
+spec fn has_changed_hands(state: State, id: Str, day: Date) -> Bool {
+  case = state.cases.row(id) else return false
+  contract = state.stores.row(case.store())?.contract_on(day) else return false
+  contract.owner != case.owner()
+}
+
+// The two maps are the same, but for contracts that don't name this account.
+spec fn look_alike(a: State, b: State, account: Str) -> Bool {
+  identical(b, State { ..a, stores: b.stores, cases: b.cases, decisions: b.decisions })
+    and every id: Text {
+      match (a.stores.row(id), b.stores.row(id)) {
+        (some(x), some(y)) => identical(y, Store { ..x, contracts: y.contracts })
+          and x.contracts.filter(it => it.owner == account)
+            == y.contracts.filter(it => it.owner == account)
+        (none, none) => true
+        else => false
+      }
+    }
+}
+
+proof fn same_market(
+  a: State,
+  b: State,
+  account: Text,
+  proposal: Proposal,
+  id: Text,
+  x: Market,
+  y: Market,
+) {
+  require look_alike(a, b, account)
+  require markets.is_market_of(a, id, proposal, x), markets.is_market_of(b, id, proposal, y)
+  claim identical(x, y)
+
+  prove every center: Position, shop: Shop {
+    markets.is_available(a, center, proposal, shop)
+      == markets.is_available(b, center, proposal, shop)
+  }
+
+  same_members_sorted(x.shops, y.shops, (p, q) => markets.comes_before(p, q))
+}
+
+proof fn same_divisions(
+  a: State,
+  b: State,
+  account: Text,
+  proposal: Proposal,
+  xs: [Division],
+  ys: [Division],
+) {
+  require look_alike(a, b, account)
+  require markets.are_reached(a, proposal.plan, xs.map(it => it.id)),
+    markets.are_reached(b, proposal.plan, ys.map(it => it.id))
+  require xs.all(it => is_divided(a, proposal, it)), ys.all(it => is_divided(b, proposal, it))
+  claim identical(xs, ys)
+
+  prove every id: Text {
+    markets.is_reached(a, id, proposal.plan) == markets.is_reached(b, id, proposal.plan)
+  }
+
+  same_members_sorted(xs.map(it => it.id), ys.map(it => it.id), (x, y) => x < y)
+  prove every id: Text, x: Market, y: Market {
+    if markets.is_market_of(a, id, proposal, x) and markets.is_market_of(b, id, proposal, y) {
+      identical(x, y)
+    }
+  } by {
+    same_market(a, b, account, proposal, id, x, y)
+  }
+
+  prove every at, x in xs { identical(x, ys[at]) } by {
+    prove xs.map(it => it.id)[at] == ys.map(it => it.id)[at]
+  }
+}
+
+proof fn same_breakdown(a: State, b: State, account: Text, proposal: Proposal, store: Text) {
+  require look_alike(a, b, account)
+  claim if breakdown_of(a, proposal, store, account) returns x
+      and breakdown_of(b, proposal, store, account) returns y {
+    identical(x, y)
+  }
+
+  if divisions_of(a, proposal) returns xs and divisions_of(b, proposal) returns ys {
+    same_divisions(a, b, account, proposal, xs, ys)
+    prove every shop: Text {
+      is_shown(a, proposal, store, account, shop) == is_shown(b, proposal, store, account, shop)
+    }
+
+    if estimate.shops_in(xs, store) returns shops {
+      filter_same(
+        shops,
+        shop => is_shown(a, proposal, store, account, shop),
+        shop => is_shown(b, proposal, store, account, shop),
+      )
+    }
+  }
 }
