@@ -72,16 +72,6 @@ fn losses_in(
   for at, division in divisions {
     invariant losses.sum(it => it.loss_yen)
       == divisions[..at].sum(it => totals.loss_in(it, proposal, store))
-    invariant every id: Text {
-      losses.any(it => it.id == id)
-        == divisions[..at].any(it => it.id == id and is_listed(it, proposal, store))
-    }
-
-    invariant every found in losses {
-      any it in divisions { found.is_from(it, proposal, store) }
-    }
-
-    invariant every found in losses { found.shares.all(share => shown.has(share.id)) }
 
     if not is_listed(division, proposal, store) { continue }
     losses.push(NeighborhoodLoss {

@@ -10,7 +10,6 @@ import ./case_routes { NewEntry }
 import ./cases { Case }
 import ./decision { Decision }
 import ./estimate { divisions_of }
-import ./geo { Position }
 import ./locality { is_divided }
 import ./map_routes
 import ./markets { Proposal }
@@ -202,11 +201,6 @@ proof fn same_market(
   require markets.is_market_of(a, id, proposal, x), markets.is_market_of(b, id, proposal, y)
   claim identical(x, y)
 
-  prove every center: Position, shop: Shop {
-    markets.is_available(a, center, proposal, shop)
-      == markets.is_available(b, center, proposal, shop)
-  }
-
   same_members_sorted(x.shops, y.shops, (p, q) => markets.comes_before(p, q))
 }
 
@@ -223,10 +217,6 @@ proof fn same_divisions(
     markets.are_reached(b, proposal.plan, ys.map(it => it.id))
   require xs.all(it => is_divided(a, proposal, it)), ys.all(it => is_divided(b, proposal, it))
   claim identical(xs, ys)
-
-  prove every id: Text {
-    markets.is_reached(a, id, proposal.plan) == markets.is_reached(b, id, proposal.plan)
-  }
 
   same_members_sorted(xs.map(it => it.id), ys.map(it => it.id), (x, y) => x < y)
   prove every id: Text, x: Market, y: Market {

@@ -85,14 +85,10 @@ proof fn loss_is_fall(
       - if proposal.plan.replaces == found.store.id { site_yen } else { 0 }
 
   id = found.store.id
-  prove served.sum(it => fall_of(it.market, id))
-    == impact.shares_in(served, id, :before) - impact.shares_in(served, id, :after)
   if proposal.plan.replaces == id {
     prove every divided in served { share_of(divided.market, id, :after) == 0 } by {
       places.is_in_one_place(state, divided.market.id, proposal, divided.market, id, :after)
     }
-
-    prove impact.shares_in(served, id, :after) == 0
   }
 }
 
@@ -145,7 +141,6 @@ proof fn same_falls(
   prove every y in ys {
     if y.1 != 0 { xs.has(y) }
   } by {
-    prove is_reached(state, y.0, proposal.plan)
     prove divisions.map(it => it.id).has(y.0)
     prove any division in divisions { division.id == y.0 and fall_in(division, store) == y.1 }
   }
@@ -170,8 +165,7 @@ proof fn same_fall(
     same_members_sorted(other.shops, market.shops, (p, q) => markets.comes_before(p, q))
   }
 
-  prove division == market.division()
-
+  // The store trades at most once in each figure, so its shares there add up to its one share.
   places.is_in_one_place(state, market.id, proposal, market, store, :before)
   places.is_in_one_place(state, market.id, proposal, market, store, :after)
   takes_its_share(market, store, :before)
@@ -221,6 +215,7 @@ proof fn no_fall_out_of_reach(state: State, proposal: Proposal, market: Market, 
   require not is_reached(state, market.id, proposal.plan)
   claim fall_of(market, store) == 0
 
+  // Neither the site nor a store that it replaces is in reach.
   prove every shop in market.shops { shop.trades_in(:before) == shop.trades_in(:after) }
 
   trade.same_shops_same_shares(market, store)
@@ -232,6 +227,7 @@ proof fn same_total(xs: [(Text, Int)], ys: [(Text, Int)]) {
   require every y in ys { y.1 == 0 or xs.has(y) }
   claim xs.sum(x => x.1) == ys.sum(y => y.1)
 
+  // Without their zeros, the two lists are the same.
   same_members_sorted(xs.filter(x => x.1 != 0), ys.filter(x => x.1 != 0), (a, b) => a.0 < b.0)
   filter_sum(xs, x => x.1 != 0, x => x.1)
   filter_sum(ys, x => x.1 != 0, x => x.1)
