@@ -69,3 +69,78 @@ obstacles, and rule 6 says that what was decided is never rewritten.
    to that id gets 200, but the share's walk stays at 276. It's the old place's that changes, which
    takes Bob's combined loss for the site in item 1 from 39.90% to 62.50%. Headquarters has to know
    to use the move's id.
+
+## 2027-01-09, at 906b92b
+
+This looked where the review above didn't. The code is the same, so its two bugs are still open.
+
+Tried, with nothing wrong:
+- The clock, in scenes that aren't committed. Forty random histories, of about 16,000 requests in
+  all, skipped 1 to 31 days at a time. They had silence, referrals, earlier objections, contracts
+  that lapse or change hands, closings, moves, changes of role and kills. Each status, and each
+  file's sales, obstacles and compensation, agreed with a separate model.
+- On the built server: misspelled, null and partial fields, `yen` on an action that takes none, a
+  second server on the same data, and an upgrade from f7a20a0, the last build without moves.
+- The city center with all 471,393 of its walks measured, and one of 19,881 stores with eight sites
+  served and rejected at once. An owner's offers took at most 0.7 s meanwhile.
+- Serving and withdrawing sites until 2 GB of memory ran low. Owners could still answer, and the
+  server restarted.
+
+### Bugs
+
+**1. After a few rounds of notices in a city center, a site's file can't be read, and after more it
+can't be approved.** It ends as bug 1 above does, but needs no long names and no move.
+
+*Input:* the city of test/city.stet, with its own short names, and each store opened on 2021-04-01.
+Propose its ordinary site, serve notice and have every owner consent. Then correct the floor of
+`Store 0 0` from 120 to 119 m², serve notice again and have them consent. Do the same for
+`Store 0 1`, `Store 0 2` and so on.
+
+*Right answer:* 200 for the file and the approval. README.md's "Size" says that this city works, and
+NOTES.md requires each of those rounds and sets no limit on them.
+
+*What it did:* the first four rounds opened 711, 411, 315 and 282 cases. The file was 68, 87 and
+102 MB, and after the third correction it got 507 `over_memory` from then on. A site that was
+approved after the fourth still got 507 after a restart, and its `/estimate` is 409 by then, so
+nothing can show the decision's estimate. After the thirteenth, with every case consented, approval
+got 413 `over_memory`, though rejection worked.
+
+### For the owner to decide
+
+1. **The chain can take a case to the panel before the owner has given her reasons, and she then
+   can't give them.** Ann offers 3,000,000 yen, which needs no statement. The developer at once
+   sends `refer`, with his. Her `appeal` and `offer` now get 409 `wrong_stage`, so all that she can
+   do is consent. The panel dismissed the case on his statement alone, and the site was approved
+   on the day of the notice. That follows README.md's table, but is it the say that SPEC.md means?
+2. **An owner who is locked out loses her upheld objection.** Ann appeals a site, the panel upholds
+   that, and the site is withdrawn. She joins again and has her contract corrected, as NOTES.md
+   tells her to. The same plan is proposed at the same spot. Her new case and its file list no
+   earlier objection, and on day 31 it's approved on her silence. Rule 9 holds for an account, and
+   not for a person. Her new account also gets 404 for a settlement that the old one made.
+3. **What an owner loses by her own move doesn't count with her later losses.** All at longitude
+   140: a neighborhood at 36 spends 200,000,000 yen, Ann's store is at 36.002 with a threshold of
+   10%, and a rival's is at 35.998, both of 120 m². She consents to a move to 36.00218, of 120 m²,
+   which costs her 8.60%, and it opens. A site of 150 m² at 36, 140.007 then shows 7.80%, and is
+   approved with no notice. She's gone from 100,000,000 to 84,283,780 yen, or 15.72%, within one
+   contract. The ticket on moves asked for that baseline, but rule 2 says otherwise, and NOTES.md
+   counts "moves made in that period" with no exception.
+4. **Correcting a neighborhood's center by 11 cm drops its measured walks, with no warning.** A
+   neighborhood at 37, 140 spends 200,000,000 yen. Ann's store is at 37.002, 140, with a threshold
+   of 10%, and a rival's at 36.999, 140, both of 120 m². The walk to the rival is measured as 900 m.
+   A site of 150 m² at 37, 140.005 takes 22.08% from her. Correct the center to 37.000001, and it
+   takes 5.92% and is approved with no notice. NOTES.md has that rule, but neither the correction's
+   reply nor the file says that a walk was dropped, and no route lists the measured ones.
+5. **A store that shuts while its move is relied on can't be taken off the map.** In the town of
+   the last review's item 1, approve Ann's move to 36.001, 140.002, of 150 m², and then a site of
+   150 m² at 36.016, 140, which reaches no neighborhood. Closing her store gets 409
+   `already_moving`, and withdrawing the move gets 409 `relied_on`. Until the other site opens or
+   is given up, every estimate has a shop that will never trade. A site of 150 m² at 35.994, 140.002
+   is said to take 6,333,914 yen from Bob, and with her store closed it takes 60,618,250.
+6. **Nobody can take away an administrator's access.** `PUT /people/:id/role` accepts
+   `administrator` from one, which README.md doesn't mention. After that, a change to either's role
+   gets 403 `outranked`, whoever asks. A start with a new `ADMIN_NAME` only adds a third, who gets
+   the same. So someone who leaves, or whose password is stolen, can read every file and decide
+   sites for good.
+7. **An `Idempotency-Key` lasts a day, and README.md gives no limit.** `POST /neighborhoods` got its
+   first reply again after 23 hours. After 25 it made a second neighborhood, whose spending is then
+   counted twice. That's the server library's default.
