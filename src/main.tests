@@ -1262,6 +1262,90 @@ test "a move counts for what it changes, from its proposal until a contract begi
   })
 }
 
+// ### What an owner loses by her own moves
+
+// One neighborhood, with Ann's store to its north and a rival's to its south. Each of the three
+// fields after `town` is an id.
+data Block { town: Town, neighborhood: Text, anns: Text, rivals: Text }
+
+fn set_up_block(center: Str, anns: Str, rivals: Str) -> Block {
+  town = set_up_town()
+  row = honcho.replace("1000", "200000000").replace(here, position_json(center, "140"))
+  rival = store_json("Rival", "")
+    .replace("chain", "rival")
+    .replace(here, position_json(rivals, "140"))
+    .replace(`"floor_m2":100`, `"floor_m2":120`)
+    .replace("2015-01-01", "2010-04-01")
+  Block {
+    neighborhood: town.hq.post("/neighborhoods", row).text_at("id"),
+    anns: town.add_street_store("Ann's", town.ann, position_json(anns, "140")),
+    rivals: town.hq.post("/stores", rival).text_at("id"),
+    town,
+  }
+}
+
+fn Block.estimate(self, site: Str) -> Estimate {
+  json.decode<Estimate>(@town.hq.get("{site}/estimate").body)
+}
+
+fn Block.impact_on_ann(self, site: Str) -> Impact { impact_on(@estimate(site), @anns) }
+
+// Returns the path of the move, which is approved with Ann's consent.
+fn Block.approve_move(self, latitude: Str, loss_yen: Int) -> Text {
+  move = propose_move(@town.dev, @anns, 120, position_json(latitude, "140"))
+  expect @impact_on_ann(move).losses.to_this_site_yen == loss_yen
+  expect act(@town.ann, serve_notice(@town.dev, move), "consent").status() == 200
+  expect approve(@town.hq, move).status() == 200
+  move
+}
+
+fn Block.check_that_her_move_counts(self, site: Str) {
+  impact = @impact_on_ann(site)
+  expect sales_of(impact) == [100_000_000, 91_406_652, 91_406_652, 84_283_780]
+  expect impact.losses.to_recent_openings_yen == 8_593_348
+  expect impact.losses.combined_percent == 15.72 and impact.is_entitled
+  expect impact.recent_openings == [Neighbor { id: @anns, name: "Ann's" }]
+  refused = approve(@town.hq, site)
+  expect refused.status() == 409 and refused.text_at("error") == "blocked"
+}
+
+fn Block.start_her_contract_on(self, starts_on: Str) {
+  contract = street_contract(@town.ann, starts_on)
+  expect @town.hq.put("/stores/{@anns}", "\{\"contracts\":[{contract}]}").status() == 200
+}
+
+test "what an owner loses by her own move counts with her later losses" {
+  with_server(() => {
+    var block = set_up_block(center: "36", anns: "36.002", rivals: "35.998")
+    m = block.approve_move("36.00218", 8_593_348)
+    decided = block.town.hq.get("{m}/file").json_at("estimate")
+    x = propose(block.town.dev, "X", 150, position_json("36", "140.007"))
+    block.check_that_her_move_counts(x)
+    expect block.town.hq.post("{m}/opening", "\{}").status() == 200
+    block.check_that_her_move_counts(x)
+    scenarios.kill()
+    scenarios.start([])
+    block.check_that_her_move_counts(x)
+
+    block.town = block.town.after_days(1)
+    block.start_her_contract_on("2027-03-01")
+    block.check_that_her_move_counts(x)
+    block.start_her_contract_on("2027-03-02")
+    afresh = block.impact_on_ann(x)
+    expect afresh.sales.baseline_yen == 91_406_652 and afresh.losses.combined_percent == 7.80
+    expect afresh.recent_openings == [] and not afresh.is_entitled
+
+    block.start_her_contract_on("2020-04-01")
+    n = block.approve_move("36.0018", -19_128_614)
+    better = block.impact_on_ann(x)
+    expect sales_of(better) == [110_535_266, 110_535_266, 110_535_266, 103_340_289]
+    expect better.losses.combined_percent == 6.51 and better.recent_openings == []
+    block.town.withdraw([n])
+    block.check_that_her_move_counts(x)
+    expect block.town.hq.get("{m}/file").json_at("estimate") == decided
+  })
+}
+
 // ## A case's neighborhoods
 
 // Four neighborhoods around Ann's store and a rival's. `anns` and `rivals` are the stores' ids.
