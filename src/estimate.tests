@@ -1,8 +1,9 @@
 // Compares estimates with a plain model, which looks at every row, uses no index, and works in
 // floats. It shares only `meters_to` with the real code.
 import ./breakdown { breakdown_of }
+import ./decision { Decision }
 import ./geo { Position }
-import ./samples { date }
+import ./samples { date, loss_of }
 import ./sites { Plan, Site, Status }
 import ./territory { Contract, FormerPlace, Neighborhood, Store }
 
@@ -137,8 +138,26 @@ data Premises { spot: Spot, floor_m2: Floor }
 // Contracts begin in 2020 or 2025, and these days are on either side of each start.
 const move_days = [date("2019-12-31"), date("2020-01-01"), date("2024-12-31"), date("2025-01-01")]
 
+// When each of those moves was approved, and then a move that has yet to be made.
+const approval_days = [
+  date("2019-12-30"),
+  date("2019-12-31"),
+  date("2020-01-01"),
+  date("2024-12-31"),
+  today,
+]
+
+type Cost = Int where -30_000_000 <= it <= 30_000_000
+
 // A lot, the place that it left on each of those days, and a move that has been planned for it.
-data Story { lot: Lot, left: [Premises?; 4], planned: Premises?, is_withdrawn: Bool }
+// `costs` are its losses in those five moves' files, or none if it then had no contract.
+data Story {
+  lot: Lot,
+  left: [Premises?; 4],
+  planned: Premises?,
+  is_withdrawn: Bool,
+  costs: [Cost?; 5],
+}
 
 fn Story.is_open(self) -> Bool { @lot.kind is not :closed | :site(_) }
 
@@ -183,6 +202,30 @@ fn Story.before(self) -> Lot? {
   if @lot.kind == :site(:approved) { @lot } else { @approved_move() else @today() }
 }
 
+// What its own moves add to its baseline.
+fn Story.cost_of_moves(self, since: Date) -> Int {
+  var yen = 0
+  for turn, day in approval_days {
+    stands = if turn < 4 { @left[turn] is not none } else { @approved_move() is not none }
+    if stands and day >= since { yen += @costs[turn] else 0 }
+  }
+
+  max(yen, 0)
+}
+
+// The file of the store's move at this turn, in which a neighbor loses something too.
+fn Story.decision(self, id: Str, turn: Size) -> Decision {
+  var impacts: List<Impact> = [loss_of(10)]
+  if @costs[turn] is some(yen) {
+    var own = loss_of(0)
+    (own.store.id, own.losses.to_this_site_yen) = (id, yen)
+    impacts.push(own)
+  }
+
+  estimate = Estimate { as_of: approval_days[turn], site_sales_yen: 0, neighborhoods: [], impacts }
+  Decision { statement: "", estimate }
+}
+
 fn town_with_moves(stories: [Story]) -> State {
   var state = town(stories.map(story => story.lot))
   for at, story in stories {
@@ -191,12 +234,16 @@ fn town_with_moves(stories: [Story]) -> State {
     for turn, left_on in move_days {
       Premises { spot, floor_m2 } = story.left[turn] else continue
       places.push(FormerPlace { position: spot.position(), floor_m2, left_on })
+      plan = Plan { ..story.lot.plan(), replaces: "{at}" }
+      state.sites.put("{at}.{turn}", Site { developer: "dev", plan, status: :opened, history: [] })
+      state.decisions.put("{at}.{turn}", story.decision("{at}", turn))
     }
 
     if not places.is_empty() { state.former_places.put("{at}", places) }
     plan = Plan { ..(story.plan() else continue).plan(), replaces: "{at}" }
     status: Status = if story.is_withdrawn { :withdrawn } else { :approved }
     state.sites.put("move {at}", Site { developer: "dev", plan, status, history: [] })
+    state.decisions.put("move {at}", story.decision("{at}", 4))
   }
 
   state
@@ -211,6 +258,7 @@ fn share_a_neighborhood(a: Lot, b: Lot?) -> Bool {
 fn model_lists(stories: [Story], own_at: Int, own: Lot) -> (List<Text>, List<Text>) {
   since = own.kind.contract().starts_on
   var recent = List<Text>(), approved = List<Text>()
+  if stories[own_at].cost_of_moves(since) > 0 { recent.push("{own_at}") }
   for at, story in stories {
     if at == own_at { continue }
     (was, now) = (story.in_baseline(since), story.today())
@@ -234,6 +282,7 @@ fn check_impact(impact: Impact, stories: [Story], own_at: Int, site: Lot, replac
   staying = others.filter(at => replaced != at).filter_map(at => stories[at].before())
   since = own.kind.contract().starts_on
   baseline = model_sales(own, others.filter_map(at => stories[at].in_baseline(since)))
+    + F64(stories[own_at].cost_of_moves(since))
   before = model_sales(own, others.filter_map(at => stories[at].before()))
   after = if replaced == own_at {
     model_sales(site, staying)

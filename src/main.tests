@@ -1346,6 +1346,41 @@ test "what an owner loses by her own move counts with her later losses" {
   })
 }
 
+type Corner = Int where 1 <= it <= 40  // in steps of 11 m north of the neighborhood
+type Floor = Int where 50 <= it <= 200
+type Ending = rejected | withdrawn | opened
+data Move { corner: Corner, floor_m2: Floor, ending: Ending }
+type Moves = List<Move> where it.size <= 4
+
+// Nothing else changes on her block, so this needs no formula.
+test "however an owner moves, her baseline is her first sales, or today's if they're higher" (
+  moves: Moves,
+) {
+  with_server(() => {
+    block = set_up_block(center: "36", anns: "36.002", rivals: "35.998")
+    Town { hq, dev, ann, .. } = block.town
+    site = propose(dev, "Station", 150, position_json("36", "140.007"))
+    first_yen = block.impact_on_ann(site).sales.today_yen
+    for Move { corner, floor_m2, ending } in moves {
+      position = position_json("36.{corner.zero_pad(4)}", "140")
+      move = propose_move(dev, block.anns, floor_m2, position)
+      expect act(ann, serve_notice(dev, move), "consent").status() == 200
+      verdict = if ending is :rejected { "reject" } else { "approve" }
+      expect hq.post("{move}/decision", "\{\"verdict\":\"{verdict}\"}").status() == 200
+      block.check_baseline(site, first_yen)
+
+      if ending is :withdrawn { block.town.withdraw([move]) }
+      if ending is :opened { expect hq.post("{move}/opening", "\{}").status() == 200 }
+      block.check_baseline(site, first_yen)
+    }
+  })
+}
+
+fn Block.check_baseline(self, site: Str, first_yen: Int) {
+  sales = @impact_on_ann(site).sales
+  expect sales.baseline_yen == max(first_yen, sales.today_yen)
+}
+
 // ## A case's neighborhoods
 
 // Four neighborhoods around Ann's store and a rival's. `anns` and `rivals` are the stores' ids.
