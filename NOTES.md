@@ -9,7 +9,8 @@
 ## Rules that must always hold
 1. Every yen that a neighborhood spends goes to exactly one of the stores available to it, or is
    shown as unserved if there's none.
-2. My small losses within my contract period count together toward my threshold.
+2. My small losses within my contract period count together toward my threshold, and so does what my
+   own moves have cost me in it.
 3. No site is approved while my objection awaits a ruling, or after it's upheld.
 4. No site that takes me past my threshold is approved before I've been told the loss as it stands
    that day, and have had my time to answer.
@@ -36,7 +37,8 @@
 - The losses that count together are those to the chain's own stores that opened in the current
   contract period and still trade, to moves made in that period, to approved sites, and to the site
   under review. Losses to rival chains and to sites that are only proposed don't count. Any of the
-  losses may be negative, which is a gain, and offsets the others.
+  losses may be negative, which is a gain, and offsets the others. But a gain by the store's own
+  move offsets only the losses by its other moves.
 - The formula's constants are common choices, and haven't been fitted to the chain's own sales.
 - Only a store with a contract in force that day has a say. An incoming owner has none before their
   contract's first day, even if the site will open after it. An approved site has none until it
@@ -114,6 +116,8 @@
   stands where it stood before its first such move, with the floor that it had. It's one of his
   recent openings if he shares a neighborhood with that place or its present one. A store that has
   closed, or is the chain's and opened within his period, is left out of the baseline.
+- What a store's own move cost it is fixed by the move's file, whatever happens to the map later.
+  It's nothing if no contract was in force that day, since the file then has no figures for it.
 - A correction isn't a move, and doesn't undo one, even if it makes the store a rival's.
 
 ### A case's neighborhoods

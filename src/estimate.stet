@@ -1,7 +1,7 @@
 // What a site would take in a year, and from whom.
 import json { Json }
 import time { Date }
-import ./impact { Impact, Neighbor, OwnMove }
+import ./impact { Impact, Neighbor, OwnMove, lost_since }
 import ./locality { comes_from, comes_from_markets, is_divided, is_worked_out }
 import ./markets { Proposal }
 import ./state { State }
@@ -115,7 +115,8 @@ pub spec fn has_contract(state: State, id: Str, day: Date) -> Bool {
 }
 
 // The impact is under the contract in force, and each of its figures for sales is the sum over all
-// of the store's neighborhoods. A store that's replaced has the site's sales afterwards.
+// of the store's neighborhoods. A store that's replaced has the site's sales afterwards, and
+// the baseline also has what the store's own moves have cost it under that contract.
 spec fn is_assessed(state: State, proposal: Proposal, site_sales_yen: Int, impact: Impact) -> Bool {
   opaque
   id = impact.store.id
@@ -129,9 +130,11 @@ spec fn is_assessed(state: State, proposal: Proposal, site_sales_yen: Int, impac
   }
 
   baseline: Scenario = :baseline(id, impact.contract.starts_on)
+  moves_yen = lost_since(state.move_losses_of(id), impact.contract.starts_on)
   is_replaced = proposal.plan.replaces == id
   store.contract_on(proposal.day) == impact.contract
-    and impact.sales.baseline_yen == sales_of(state, proposal, served, id, baseline)
+    and impact.sales.baseline_yen
+      == sales_of(state, proposal, served, id, baseline) + max(moves_yen, 0)
     and impact.sales.today_yen == today_yen
     and impact.sales.before_yen == sales_of(state, proposal, served, id, :before)
     and impact.sales.after_yen
@@ -239,7 +242,13 @@ fn impact_on(
   ids = markets.neighborhoods_served(state, position)
   served = divide_all(state, ids, proposal, edit known)
   move = own_move(next_move, site_sales_yen)
-  found = impact.assess(Neighbor { id, name: store.name }, contract, served, move)
+  found = impact.assess(
+    Neighbor { id, name: store.name },
+    contract,
+    served,
+    move,
+    state.move_losses_of(id),
+  )
   prove every scenario: Scenario {
     impact.shares_in(served, id, scenario) == sales_of(state, proposal, ids, id, scenario)
   }

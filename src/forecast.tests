@@ -1,5 +1,6 @@
+import ./decision { Decision }
 import ./geo { Degrees, Position }
-import ./samples { date }
+import ./samples { date, loss_of }
 import ./sites { Plan, Site, Status }
 import ./territory { Contract, FormerPlace, Neighborhood, Store }
 
@@ -84,12 +85,32 @@ test "a move's forecast is refused after a change that's four steps from the sto
   expect confirm(forecast, state, move) fails error.Error { status: 409, .. }
 }
 
+// The decision on a move that took 10 yen from this store.
+fn decision_to_move(store: Str) -> Decision {
+  var own = loss_of(10)
+  own.store.id = store
+  estimate = Estimate { as_of: proposal.day, site_sales_yen: 0, neighborhoods: [], impacts: [own] }
+  Decision { statement: "", estimate }
+}
+
+test "a forecast is refused once a store has lost something by a move of its own" {
+  var state = long_street()
+  move = Site { ..site_at(2, :opened), plan: Plan { ..plan_at(2), replaces: "ann's" } }
+  state.sites.put("move", move)
+  state.decisions.put("move", decision_to_move("ann's"))
+
+  forecast = a_forecast()
+  expect estimate_of(state, proposal) != estimate_of(long_street(), proposal)
+  expect confirm(forecast, state, proposal) fails error.Error { status: 409, .. }
+}
+
 test "a forecast is refused after a change to a move that has just one end in its reach" {
   (from, to) = each((4, 5), (5, 4))
   move = Site { ..site_at(to, :approved), plan: Plan { ..plan_at(to), replaces: "last" } }
   var state = long_street()
   state.stores.put("last", store_at(from))
   state.sites.put("move", move)
+  state.decisions.put("move", decision_to_move("last"))
   forecast: Frozen<Forecast>? = Frozen.of(Forecast(Frozen.of(copy state), proposal))
   expected = copy confirm(forecast, state, proposal)
 

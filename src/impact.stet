@@ -1,5 +1,6 @@
 // What a site would cost one franchised store, and whether that gives its owner a say.
 import json { Json }
+import time { Date }
 import ./territory { Contract, Percent }
 import ./trade { Divided, Scenario, Shop, share_of }
 
@@ -32,6 +33,9 @@ pub data Impact is Json {
 // then has that site's sales.
 pub type OwnMove = stays | approved | proposed(site_sales_yen: Int)
 
+// What a move took from its own store, as its decided file has it. A gain is negative.
+pub data MoveLoss { site: Text, approved_on: Date, yen: Int }
+
 // The three losses add up to the fall from the baseline, and the percentage is that fall as a share
 // of the baseline, rounded up to a hundredth. The owner is entitled just when this site replaces
 // her store, or takes something and the exact fall passes the threshold.
@@ -58,16 +62,19 @@ pub spec fn Impact.follows_from_sales(self, is_replaced: Bool) -> Bool {
 // `markets` are all the neighborhoods that the store serves, and not just those near the site. If
 // its move is approved, they're those of its new place.
 // Earlier losses are worked out afresh on today's map, so none is counted twice, and the order of
-// the openings doesn't matter.
+// the openings doesn't matter. But the store stands at its new place in all of its own figures, so
+// what its `own_moves` took within the contract is added back, unless it gained by them overall.
 pub fn assess(
   store: Neighbor,
   contract: Contract,
   markets: [Frozen<Divided>],
   move: OwnMove = :stays,
+  own_moves: [MoveLoss] = [],
 ) -> Impact {
   claim result.store == store and result.contract == contract
   claim result.sales.baseline_yen
     == shares_in(markets, store.id, :baseline(store.id, contract.starts_on))
+      + max(lost_since(own_moves, contract.starts_on), 0)
   claim result.sales.today_yen
     == if move is :approved {
       shares_in(markets, store.id, :today_for(store.id))
@@ -82,12 +89,16 @@ pub fn assess(
 
   baseline: Scenario = :baseline(store.id, contract.starts_on)
   today: Scenario = if move is :approved { :today_for(store.id) } else { :today }
+  moves_yen = own_moves.sum(it => if it.approved_on >= contract.starts_on { it.yen } else { 0 })
   sales = Sales {
-    baseline_yen: sales_in(markets, store.id, baseline),
+    baseline_yen: sales_in(markets, store.id, baseline) + max(moves_yen, 0),
     today_yen: sales_in(markets, store.id, today),
     before_yen: sales_in(markets, store.id, :before),
     after_yen: if move is :proposed(yen) { yen } else { sales_in(markets, store.id, :after) },
   }
+
+  var recent_openings = shops_changed(markets, baseline, today, neighbor_of)
+  if moves_yen > 0 { recent_openings.push(store) }
 
   losses = losses_of(sales)
   Impact {
@@ -95,7 +106,7 @@ pub fn assess(
     contract,
     sales,
     losses,
-    recent_openings: shops_changed(markets, baseline, today, neighbor_of),
+    recent_openings,
     approved_sites: shops_changed(
       markets.filter(it => it.has_approval),
       today,
@@ -105,6 +116,10 @@ pub fn assess(
     is_entitled: move is :proposed(_)
       or (losses.to_this_site_yen > 0 and losses.combined_percent > contract.threshold_percent),
   }
+}
+
+pub spec fn lost_since(moves: [MoveLoss], day: Date) -> Int {
+  moves.sum(move => if move.approved_on >= day { move.yen } else { 0 })
 }
 
 pub spec fn shares_in(markets: [Frozen<Divided>], store: Str, scenario: Scenario) -> Int {

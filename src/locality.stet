@@ -85,7 +85,13 @@ pub spec fn comes_from(
     and (every divided in served {
       markets.is_market_of(state, divided.market.id, proposal, divided.market)
     })
-    and found == impact.assess(found.store, found.contract, served, move)
+    and found == impact.assess(
+      found.store,
+      found.contract,
+      served,
+      move,
+      state.move_losses_of(found.store.id),
+    )
 }
 
 // The owner of the store that the site replaces is entitled, if it has a contract in force.

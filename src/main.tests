@@ -1172,11 +1172,11 @@ fn Street.count_on_the_move(self, m: Str) {
   expect not middle.shares.any(it => it.id == site.id)
 
   (anns, bobs) = (impact_on(estimate, @anns), impact_on(estimate, @bobs))
-  expect sales_of(anns) == [210_946_651, 210_946_651, 210_946_651, 186_932_179]
+  expect sales_of(anns) == [235_867_890, 210_946_651, 210_946_651, 186_932_179]
   expect sales_of(bobs) == [214_132_110, 214_132_110, 189_053_349, 176_497_139]
-  expect anns.losses.combined_percent == 11.39 and bobs.losses.combined_percent == 17.58
+  expect anns.losses.combined_percent == 20.75 and bobs.losses.combined_percent == 17.58
   expect anns.approved_sites == [] and bobs.approved_sites == [site]
-  expect anns.recent_openings == [] and bobs.recent_openings == []
+  expect anns.recent_openings == [anns.store] and bobs.recent_openings == []
 
   @approve_with_consent(x)
   refused = @town.dev.post("{m}/withdraw", "")
@@ -1205,10 +1205,10 @@ fn Street.propose_again_after_a_restart(self, m: Str) -> Text {
   scenarios.start([])
   y = @propose_to_the_south()
   (anns, bobs) = (impact_on(@estimate(y), @anns), impact_on(@estimate(y), @bobs))
-  expect sales_of(anns) == [210_946_651, 210_946_651, 210_946_651, 186_932_179]
+  expect sales_of(anns) == [235_867_890, 210_946_651, 210_946_651, 186_932_179]
   expect sales_of(bobs) == [214_132_110, 189_053_349, 189_053_349, 176_497_139]
   expect bobs.recent_openings == [Neighbor { id: @anns, name: "Ann's corner" }]
-  expect bobs.approved_sites == [] and anns.recent_openings == []
+  expect bobs.approved_sites == [] and anns.recent_openings == [anns.store]
   @check_the_move_east(m)
   y
 }
@@ -1218,8 +1218,9 @@ fn Street.move_again(edit self, y: Str) {
   self = @after_days(1)
   n = @move_ann("36.0005", "140", 200)
   (anns, bobs) = (impact_on(@estimate(n), @anns), impact_on(@estimate(n), @bobs))
-  expect sales_of(anns) == [210_946_651, 210_946_651, 210_946_651, 274_366_598]
-  expect anns.losses.combined_percent == -30.06 and anns.is_entitled
+  expect sales_of(anns) == [235_867_890, 210_946_651, 210_946_651, 274_366_598]
+  expect anns.losses.combined_percent == -16.32 and anns.is_entitled
+  expect anns.recent_openings == [anns.store]
   expect sales_of(bobs) == [214_132_110, 189_053_349, 189_053_349, 175_633_402]
   expect bobs.losses.combined_percent == 17.98
 

@@ -7,6 +7,7 @@ import ./cases { Case }
 import ./decision { Decision }
 import ./estimate { Estimate }
 import ./geo { Cell, Route }
+import ./impact { MoveLoss }
 import ./locality { is_estimate_of }
 import ./markets { Proposal }
 import ./moves
@@ -53,6 +54,7 @@ pub data SiteIndexes {
   developer: store.Index<Text>,
   approved_in: store.Index<Cell>,
   moving: store.Index<Text>,  // by store, which has one move at a time
+  moved: store.Index<Text>,   // by store, for its moves that are approved or opened
 }
 
 pub SiteIndexes is store.Indexes<Text, Site> {
@@ -60,6 +62,7 @@ pub SiteIndexes is store.Indexes<Text, Site> {
     @developer.add(site.developer)
     if site.status is :approved { @approved_in.add(site.plan.position.cell()) }
     if site.moving_store() is some(id) { @moving.add_unique(id) }
+    if site.status is :approved | :opened and site.plan.replaces is some(id) { @moved.add(id) }
   }
 }
 
@@ -139,6 +142,32 @@ pub fn State.approved_move(self, store: Str) -> ApprovedMove? {
 
   (id, site) = try @sites.find(it => it.moving, store)
   if site.status is :approved { ApprovedMove { site: id, plan: site.plan } } else { none }
+}
+
+// What each of the store's approved or opened moves took from it, in the order of the sites' ids.
+pub fn State.move_losses_of(self, store: Str) -> List<MoveLoss> {
+  claim every loss: MoveLoss { result.has(loss) == @is_move_loss(store, loss) }
+  claim result.all_distinct(loss => loss.site)
+
+  @sites.all_with_key(it => it.moved, store).keys().map(site => {
+    @decisions.read(site, decision => MoveLoss {
+      site,
+      approved_on: decision.estimate.as_of,
+      yen: decision.estimate.impacts.first_where(
+        it => it.store.id == store
+      )?.losses.to_this_site_yen else 0,
+    }) else panic("an approved site has a decision")
+  })
+}
+
+// A store that had no contract in force isn't in its move's file, and so loses nothing by it.
+spec fn State.is_move_loss(self, store: Str, loss: MoveLoss) -> Bool {
+  (some(site), some(decided)) = (@sites.row(loss.site), @decisions.row(loss.site)) else return false
+  own = decided.estimate.impacts.first_where(it => it.store.id == store)
+  site.plan.replaces == store
+    and site.status is :approved | :opened
+    and loss.approved_on == decided.estimate.as_of
+    and loss.yen == (own?.losses.to_this_site_yen else 0)
 }
 
 pub fn State.cases_of(self, site: Str) -> List<Case> {

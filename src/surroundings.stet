@@ -51,6 +51,7 @@ fn is_same_in(a: State, b: State, cell: Cell) -> Bool {
 fn has_same_moves(a: State, b: State, store: Str) -> Bool {
   a.former_places_of(store) == b.former_places_of(store)
     and a.approved_move(store) == b.approved_move(store)
+    and a.move_losses_of(store) == b.move_losses_of(store)
 }
 
 // A store that has one of its places in a cell may stand outside it today.
@@ -64,6 +65,7 @@ pub spec fn stores_agree(a: State, b: State, id: Str) -> Bool {
   a.stores.row(id) == b.stores.row(id)
     and a.former_places_of(id) == b.former_places_of(id)
     and a.approved_move(id) == b.approved_move(id)
+    and a.move_losses_of(id) == b.move_losses_of(id)
 }
 
 fn neighborhoods_in(state: State, cell: Cell) -> List<(Text, Neighborhood)> {
