@@ -449,6 +449,52 @@ test "either side can take a negotiation to the panel" {
   })
 }
 
+// Returns the path of a new case of Ann's, which is referred as soon as she makes an offer.
+fn Town.refer_at_once(self) -> Text {
+  case = serve_notice(@dev, propose(@dev, "Station", 25))
+  expect act_with_yen(@ann, case, "offer", 3_000_000).status() == 200
+  expect act(@dev, case, "refer").text_at("stage.name") == "appealed"
+  case
+}
+
+fn Town.check_that_the_panel_waits(self, case: Str) {
+  for refused in [
+    act(@judge, case, "dismiss"),
+    act_with_yen(@judge, case, "award", 500),
+    act(@judge, case, "uphold"),
+  ] {
+    expect refused.status() == 409 and refused.text_at("error") == "awaiting_owner"
+  }
+}
+
+test "the panel doesn't rule on a referred negotiation until it has heard the owner" {
+  with_server(() => {
+    town = set_up_town()
+    case = town.refer_at_once()
+    town.check_that_the_panel_waits(case)
+
+    expect town.ann.post("{case}/actions", `{"action":"appeal"}`).status() == 400
+    heard = town.ann.post("{case}/actions", `{"action":"appeal","statement":"It's my corner"}`)
+    expect heard.status() == 200 and heard.text_at("stage.name") == "appealed"
+    expect town.judge.get(case).text_at("history.2.statement") == "It's my corner"
+    again = act(town.ann, case, "appeal")
+    expect again.status() == 409 and again.text_at("error") == "wrong_stage"
+    expect act(town.judge, case, "dismiss").status() == 200
+  })
+}
+
+test "the panel waits 14 days for an owner who says nothing after a referral" {
+  with_server(() => {
+    var town = set_up_town().after_days(3)
+    case = town.refer_at_once()
+    move_clock(5h + 50m)  // to ten minutes before midnight in Japan
+    town = town.after_days(14)
+    town.check_that_the_panel_waits(case)
+    move_clock(20m)
+    expect act(town.judge, case, "dismiss").status() == 200
+  })
+}
+
 // ## Decisions
 
 test "a site isn't approved until the owner has had notice, and their say is over" {
