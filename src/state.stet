@@ -294,6 +294,25 @@ pub State is saved_state.Stored {
       tx.keeps_rule("nobody who spoke for the chain in a case rules on it", judge_is_new)
     proved require kept_judge_is_new
 
+    // This doesn't ask `Case.record`'s helpers, so that it would notice a slip there. A case that
+    // has an offer reached the panel from a negotiation.
+    owner_was_heard = cases.all_changes(before.cases, (_, earlier, later) => {
+      (some(was), some(case)) = (earlier, later) else return true
+      case.stage is not :dismissed | :awarded(_) | :upheld
+        or not was.history.any(entry => entry.did is :offer(_))
+        or was.history.any(entry => entry.did is :appeal)
+        or was.history.all(entry => {
+          entry.did is not :refer
+            or calendar.day_of(entry.at).day_number() + 14 < today.day_number()
+        })
+    })
+
+    kept_owner_was_heard = tx.keeps_rule(
+      "a referred negotiation waits for its owner's reasons, or for 14 days",
+      owner_was_heard,
+    )
+    proved require kept_owner_was_heard
+
     as_recorded = cases.all_changes(before.cases, (_, earlier, later) => {
       (some(was), some(case)) = (earlier, later) else return true
       entry = case.history.last() else return false

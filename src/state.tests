@@ -239,6 +239,27 @@ test "nobody who spoke for the chain in a case rules on it" {
     == "nobody who spoke for the chain in a case rules on it"
 }
 
+test "a referred negotiation waits for its owner's reasons, or for 14 days" {
+  (has_offer, has_appeal, days_ago) = (each(false, true), each(false, true), each(14, 15))
+  var referred = anns_case()
+  if has_offer {
+    referred = advanced(referred, :negotiating(Offer { by: :owner, yen: 5 }))
+  }
+
+  referred.stage = :appealed
+  at = Moment.epoch() - 24h * days_ago
+  referred.history.push(Entry { by: "dev", party: :chain, at, did: :refer, statement: "" })
+  if has_appeal { referred = advanced(referred, :appealed) }
+
+  ruled = advanced(referred, each(Stage.dismissed, :upheld, :awarded(Payment { yen: 5 })))
+  expect broken_by_case("judge", :panel, referred, signed(ruled, "judge", :panel))
+    == if has_offer and not has_appeal and days_ago == 14 {
+      "a referred negotiation waits for its owner's reasons, or for 14 days"
+    } else {
+      ""
+    }
+}
+
 test "a case goes as its record says, and no offer ends an appeal" {
   rule = "a case goes as its record says, and no offer ends an appeal"
   appealed = advanced(anns_case(), :appealed)
