@@ -28,6 +28,7 @@
 14. My neighborhoods' losses add up, to the yen, to what that day's estimate says this site takes
     from my store.
 15. Reading them changes nothing.
+16. No negotiation that the chain refers is ruled on before I've given my reasons, or had 14 days to.
 
 ## Other rules
 - Dates are days in Japan. A contract includes its first and last days, and a store doesn't trade
@@ -43,8 +44,8 @@
 - Only a store with a contract in force that day has a say. An incoming owner has none before their
   contract's first day, even if the site will open after it. An approved site has none until it
   opens.
-- An owner hears of a notice only by reading `GET /cases`. The service sends no mail, so the chain
-  has to tell them too.
+- An owner hears of a notice or a referral only by reading `GET /cases`. The service sends no mail,
+  so the chain has to tell them too.
 - Silence holds up a site for 30 days after the day of the notice. After that the site may be
   approved, but the owner may still answer until it's decided.
 - A case has an *earlier objection* when its owner has a case for the same store that's `appealed`

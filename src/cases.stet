@@ -6,7 +6,8 @@ import ./calendar
 import ./impact { Impact }
 
 const days_to_answer = 30
-const max_offers = 50  // by each side, in one case
+const days_to_give_reasons = 14  // after the chain refers a negotiation
+const max_offers = 50            // by each side, in one case
 
 // What the owner was told. `answer_by` is the last day that their silence holds up the site.
 pub data Notice is Json { impact: Impact, served_by: Text, served_at: Moment, answer_by: Date }
@@ -49,8 +50,14 @@ pub type Action =
 pub Action is Json { tag = :member("action") }
 
 // Returns none if this party can't do that now. A case `is_stalled` if it's past its last day and
-// its owner's silence doesn't run out.
-fn next_stage(stage: Stage, party: Party, action: Action, is_stalled: Bool) -> Stage? {
+// its owner's silence doesn't run out. One that was referred can still take her one appeal.
+fn next_stage(
+  stage: Stage,
+  party: Party,
+  action: Action,
+  is_stalled: Bool,
+  has_appealed: Bool,
+) -> Stage? {
   match (stage, party, action) {
     (:notified | :negotiating(_) | :appealed, :owner, :consent) => :consented
     (:notified, :owner, :offer(payment)) | (:negotiating(_), :owner | :chain, :offer(payment)) =>
@@ -59,6 +66,7 @@ fn next_stage(stage: Stage, party: Party, action: Action, is_stalled: Bool) -> S
       if offer.by != party and offer.yen == payment.yen => :settled(payment)
     (:notified | :negotiating(_), :owner, :appeal) | (:negotiating(_), :chain, :refer) => :appealed
     (:notified, :chain, :refer) if is_stalled => :appealed
+    (:appealed, :owner, :appeal) if not has_appealed => :appealed
     (:appealed, :panel, :dismiss) => :dismissed
     (:appealed, :panel, :award(payment)) => :awarded(payment)
     (:appealed, :panel, :uphold) => :upheld
@@ -110,6 +118,17 @@ pub fn Case.has_chain_speaker(self, account: Str) -> Bool {
     or @history.any(entry => entry.party is :chain and entry.by == account)
 }
 
+fn Case.has_appeal(self) -> Bool { @history.any(entry => entry.did is :appeal) }
+
+// Whether the chain has referred a negotiation, and its owner still has time to give her reasons.
+// A silence that's referred has no offer, and she has had her time.
+fn Case.awaits_owner(self, day: Date) -> Bool {
+  not @has_appeal() and @history.any(entry => entry.did is :offer(_)) and @history.any(entry => {
+    entry.did is :refer
+      and day.day_number() <= calendar.day_of(entry.at).day_number() + days_to_give_reasons
+  })
+}
+
 // A case `needs_answer` if its owner's silence doesn't run out.
 pub fn Case.record(edit self, take entry: Entry, needs_answer: Bool) {
   if not party_may(entry.party, entry.did) {
@@ -124,11 +143,19 @@ pub fn Case.record(edit self, take entry: Entry, needs_answer: Bool) {
     fail error.conflict("you've made too many offers in this case", code: "too_many_offers")
   }
 
-  is_stalled = needs_answer and calendar.day_of(entry.at) > @notice.answer_by
-  @stage = next_stage(@stage, entry.party, entry.did, is_stalled) else fail error.conflict(
-    "the case's stage or latest offer doesn't allow that",
-    code: "wrong_stage",
-  )
+  day = calendar.day_of(entry.at)
+  is_stalled = needs_answer and day > @notice.answer_by
+  stage = next_stage(@stage, entry.party, entry.did, is_stalled, @has_appeal())
+    else fail error.conflict(
+      "the case's stage or latest offer doesn't allow that",
+      code: "wrong_stage",
+    )
+
+  if entry.party is :panel and @awaits_owner(day) {
+    fail error.conflict("the owner still has time to give her reasons", code: "awaiting_owner")
+  }
+
+  @stage = stage
   @history.push(entry)
 }
 

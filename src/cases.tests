@@ -54,3 +54,18 @@ test "the chain refers a silent owner's case only after its last day, with an ea
     expect case.record(referral, has_earlier_objection) fails error.Error { status: 409, .. }
   }
 }
+
+test "an owner whose silence is referred may appeal once, and the panel needn't wait for that" {
+  var case = anns_case()
+  later = Moment.epoch() + 24h * 31
+  case.record(Entry { ..entry(:chain, :refer), at: later }, true)
+  if each(false, true) {
+    appeal = Entry { ..entry(:owner, :appeal), at: later }
+    case.record(appeal, true)
+    expect case.stage == :appealed
+    expect case.record(appeal, true) fails error.Error { status: 409, .. }
+  }
+
+  case.record(Entry { ..entry(:panel, :dismiss), at: later }, true)
+  expect case.stage == :dismissed
+}

@@ -319,6 +319,7 @@ test "whoever served a case's notice or acted in it for the chain can't judge it
     }
 
     expect act(if part == "refer" { kei } else { dev }, case, "refer").status() == 200
+    expect act(ann, case, "appeal").status() == 200
     other = serve_notice(dev, propose(dev, "Other", 25))
     _ = act(ann, other, "appeal")
 
@@ -444,6 +445,7 @@ test "either side can take a negotiation to the panel" {
       expect act(dev, case, "refer").status() == 409
       _ = act_with_yen(ann, case, "offer", 900)
       expect act(party, case, action).text_at("stage.name") == "appealed"
+      expect act(ann, case, "appeal").status() == if action == "refer" { 200 } else { 409 }
       expect act(judge, case, "dismiss").text_at("stage.name") == "dismissed"
     }
   })
@@ -1902,6 +1904,7 @@ test "another owner can't tell Ann's compensation, even once the site is approve
       () => act_with_yen(dev, case, "accept", 900),
       () => {
         _ = act(dev, case, "refer")
+        _ = act(ann, case, "appeal")
         act_with_yen(judge, case, "award", 500)
       },
     )
