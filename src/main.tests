@@ -9,7 +9,7 @@ import ./breakdown { Breakdown, NeighborhoodLoss }
 import ./estimate { Estimate }
 import ./geo { Position }
 import ./replies { WithId, with_id }
-import ./territory { Store }
+import ./territory { Percent, Store }
 import ./impact { Impact, Neighbor, Sales }
 import ./trade { Division }
 import ./scenes {
@@ -1428,6 +1428,51 @@ test "however an owner moves, her baseline is her first sales, or today's if the
 fn Block.check_baseline(self, site: Str, first_yen: Int) {
   sales = @impact_on_ann(site).sales
   expect sales.baseline_yen == max(first_yen, sales.today_yen)
+}
+
+// ## Corrections and measured walks
+
+// The rival's walk, and Ann's combined loss.
+fn Block.walk_and_loss(self, site: Str) -> (Int?, Percent) {
+  estimate = @estimate(site)
+  (
+    estimate.neighborhoods[0].shares.first_where(it => it.id == @rivals)?.walk_m,
+    impact_on(estimate, @anns).losses.combined_percent,
+  )
+}
+
+fn Block.measure_rival(self, walk_m: Int) {
+  path = "/neighborhoods/{@neighborhood}/walks/{@rivals}"
+  expect @town.hq.put(path, json.object().put("walk_m", walk_m).finish()).status() == 200
+}
+
+fn Block.correct_rival(self, latitude: Str) {
+  body = "\{\"position\":{position_json(latitude, "140")}}"
+  expect @town.hq.put("/stores/{@rivals}", body).status() == 200
+}
+
+test "a correction of up to 100 m keeps the measured walks, and a larger one drops them" {
+  with_server(() => {
+    block = set_up_block(center: "37", anns: "37.002", rivals: "36.999")
+    block.measure_rival(900)
+    s = propose(block.town.dev, "S", 150, position_json("37", "140.005"))
+    expect block.walk_and_loss(s) == (900, 22.08)
+
+    corrected = honcho.replace("1000", "200000000").replace(here, position_json("37.000001", "140"))
+    expect block.town.hq.put("/neighborhoods/{block.neighborhood}", corrected).status() == 200
+    expect block.walk_and_loss(s) == (900, 22.08)
+    block.correct_rival("36.9981")
+    expect block.walk_and_loss(s) == (900, 22.08)
+    scenarios.kill()
+    scenarios.start([])
+    expect block.walk_and_loss(s) == (900, 22.08)
+
+    block.measure_rival(220)
+    block.correct_rival("36.9975")
+    expect block.walk_and_loss(s) == (278, 13.06)
+    block.correct_rival("36.99659")
+    expect block.walk_and_loss(s) == (493, 18.87)
+  })
 }
 
 // ## A case's neighborhoods
