@@ -1475,6 +1475,100 @@ test "a correction of up to 100 m keeps the measured walks, and a larger one dro
   })
 }
 
+// Two neighborhoods, two stores and a site, each at one of a few spots that are 50 m apart, so
+// that they often share one. `measured` has the walks that must be kept, by neighborhood and shop.
+data Lane { town: Town, ids: List<Text>, spots: List<Spot>, measured: Map<(Int, Int), Int> = Map() }
+
+type Spot = Int where 0 <= it <= 3
+type Center = Int where 0 <= it <= 1
+type Shop = Int where 2 <= it <= 4     // The site is last.
+type Movable = Int where 0 <= it <= 3  // A plan is never corrected.
+type Detour = Int where 0 <= it <= 2   // in steps of 40 m beyond the straight line
+type Survey = measure(Center, Shop, Detour) | correct(Movable, Spot)
+type Surveys = List<Survey> where it.size <= 16
+
+// The neighborhoods' spots are south of the shops'.
+fn lane_position(end: Int, spot: Spot) -> Position {
+  north = 450 * spot + if end < 2 { 0 } else { 2_000 }
+  Position { latitude: geo.Degrees.units(36_000_000 + north), longitude: 140.0 }
+}
+
+fn set_up_lane() -> Lane {
+  town = set_up_town()
+  spots: List<Spot> = [0, 1, 0, 1, 1]
+  ids = List.filled_by(5, end => {
+    position = json.encode(lane_position(end, spots[end]))
+    match end {
+      0..=1 => town.hq.post("/neighborhoods", honcho.replace(here, position)).text_at("id")
+      2..=3 => town.add_street_store("Corner", town.ann, position)
+      else => propose(town.dev, "Station", 100, position).trim_prefix("/sites/")
+    }
+  })
+
+  Lane { town, ids, spots }
+}
+
+fn Lane.position(self, end: Int) -> Position { lane_position(end, @spots[end]) }
+
+fn Lane.straight_m(self, center: Int, shop: Int) -> Int {
+  @position(center).meters_to(@position(shop))
+}
+
+// A measurement holds for whatever else is at the same two spots.
+fn Lane.measure(edit self, center: Center, shop: Shop, detour: Detour) {
+  walk_m = @straight_m(center, shop) + 40 * detour
+  body = json.object().put("walk_m", walk_m).finish()
+  expect @town.hq.put("/neighborhoods/{@ids[center]}/walks/{@ids[shop]}", body).status() == 200
+  for from in 0..2 {
+    for to in 2..5 {
+      if (@spots[from], @spots[to]) == (@spots[center], @spots[shop]) {
+        @measured[(from, to)] = walk_m
+      }
+    }
+  }
+}
+
+fn Lane.correct(edit self, end: Movable, spot: Spot) {
+  (from, to) = (@position(end), lane_position(end, spot))
+  reply = if end < 2 {
+    @town.hq.put("/neighborhoods/{@ids[end]}", honcho.replace(here, json.encode(to)))
+  } else {
+    @town.hq.put("/stores/{@ids[end]}", "\{\"position\":{json.encode(to)}}")
+  }
+
+  expect reply.status() == 200
+  @spots[end] = spot
+  if from.meters_to(to) > 100 {
+    @measured.retain((ends, _) => ends.0 != end and ends.1 != end)
+  }
+
+  for ends in @measured.keys() {
+    @measured[ends] = max(@measured.get(ends) else panic("it's a key"), @straight_m(ends.0, ends.1))
+  }
+}
+
+fn Lane.check_walks(self) {
+  estimate = json.decode<Estimate>(@town.hq.get("/sites/{@ids[4]}/estimate").body)
+  for (center, shop), walk_m in @measured {
+    shares = estimate.neighborhoods[center].shares
+    expect shares.first_where(it => it.id == @ids[shop])?.walk_m == walk_m
+  }
+}
+
+test "no run of small corrections loses anyone's measured walk" (surveys: Surveys) {
+  with_server(() => {
+    var lane = set_up_lane()
+    for survey in surveys {
+      match survey {
+        :measure(center, shop, detour) => lane.measure(center, shop, detour)
+        :correct(end, spot) => lane.correct(end, spot)
+      }
+
+      lane.check_walks()
+    }
+  })
+}
+
 // ## A case's neighborhoods
 
 // Four neighborhoods around Ann's store and a rival's. `anns` and `rivals` are the stores' ids.

@@ -6,7 +6,7 @@ import ./calendar
 import ./cases { Case }
 import ./decision { Decision }
 import ./estimate { Estimate }
-import ./geo { Cell, Route }
+import ./geo { Cell, Position, Route }
 import ./impact { MoveLoss }
 import ./locality { is_estimate_of }
 import ./markets { Proposal }
@@ -518,6 +518,26 @@ pub State is saved_state.Stored {
         }
       }
 
+      // A correction of at most 100 m keeps each walk from that center, or to that store.
+      proved require every id: Text, shop: Position {
+        if before.neighborhoods.row(id) is some(was)
+            and neighborhoods.row(id) is some(new)
+            and is_small_correction(was.center, new.center) {
+          keeps_walk(before, after, was.center.route_to(shop), new.center, shop)
+        }
+      }
+
+      proved require every id: Text, center: Position {
+        if before.keeps_shops_apart()
+            and before.stores.row(id) is some(was)
+            and stores.row(id) is some(new)
+            and is_small_correction(was.position, new.position)
+            // It's no move.
+            and after.former_places_of(id).size == before.former_places_of(id).size {
+          keeps_walk(before, after, center.route_to(was.position), center, new.position)
+        }
+      }
+
       proved require moves_are_short
       proved require if before.keeps_shops_apart() { movers_stay_put }
       proved require if before.respects_objections() { after.respects_objections() }
@@ -533,6 +553,25 @@ fn speaks_for_chain(writer: access.Viewer, site: Site) -> Bool {
 
 fn adds_one<T: Equal>(earlier: [T], later: [T]) -> Bool {
   later.size == earlier.size + 1 and later[..earlier.size] == earlier
+}
+
+spec fn is_small_correction(from: Position, to: Position) -> Bool {
+  from != to and if from.meters_to(to) returns meters { meters <= 100 }
+}
+
+// If that route was measured, its walk is now the one between these ends, or else their straight
+// line is.
+spec fn keeps_walk(
+  before: State,
+  after: State,
+  was: Route,
+  center: Position,
+  shop: Position,
+) -> Bool {
+  walk_m = before.walks.row(was) else return true
+  if center.meters_to(shop) returns straight_m {
+    after.walks.row(center.route_to(shop)) == max(walk_m, straight_m)
+  }
 }
 
 // Whether any contract or case names this account as its owner.
