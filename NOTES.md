@@ -29,6 +29,7 @@
     from my store.
 15. Reading them changes nothing.
 16. No negotiation that the chain refers is ruled on before I've given my reasons, or had 14 days to.
+17. A correction of 100 m or less loses no measured walk.
 
 ## Other rules
 - Dates are days in Japan. A contract includes its first and last days, and a store doesn't trade
@@ -77,8 +78,14 @@
   future.
 - Spending with no store in reach is shown as unserved. Rounding can make a loss negative by a yen
   for each neighborhood.
-- A measured walk can't be shorter than the straight line, and is ignored once either end moves. A
-  baseline that has a store at its former place still uses the walks that were measured to there.
+- A measured walk can't be shorter than the straight line. It belongs to its two positions, so it
+  holds for whatever stands at exactly those, even after a larger correction has gone and come back.
+  A move carries no walk along, however short it is. A baseline that has a store at its former place
+  still uses the walks that were measured to there.
+- By rule 17, a correction of 100 m or less gets 409 `walks_differ` if one of its walks would replace
+  a different one that's in use. That takes landing exactly on another neighborhood's center, or on
+  a store, a former place, or a site that's under review or approved. Headquarters can measure again
+  so that the two agree, or choose a position a millionth of a degree away.
 - Headquarters is trusted with the map. It appoints the panel, and can correct a contract, enlarge a
   store or record an existing one without a review. None of that ends a case, but a threshold can be
   raised before any notice. No earlier version of the map is kept, but for where stores moved from.

@@ -78,9 +78,24 @@ pub fn Position.is_within(self, cells: Int, other: Position) -> Bool {
   (@cell().0 - other.cell().0).abs() <= cells and (@cell().1 - other.cell().1).abs() <= cells
 }
 
+// A position as a key, in millionths of a degree.
+pub type Point = (Int, Int)
+
+pub fn Position.key(self) -> Point { (@latitude.units, @longitude.units) }
+
 // The two ends of a walk, as a table's key.
 pub type Route = (Int, Int, Int, Int)
 
 pub fn Position.route_to(self, other: Position) -> Route {
   (@latitude.units, @longitude.units, other.latitude.units, other.longitude.units)
+}
+
+pub fn ends_of(route: Route) -> (Position, Position) {
+  claim result.0.route_to(result.1) == route
+
+  (position_at(route.0, route.1), position_at(route.2, route.3))
+}
+
+fn position_at(latitude: Int, longitude: Int) -> Position {
+  Position { latitude: Degrees.units(latitude), longitude: Degrees.units(longitude) }
 }

@@ -1475,6 +1475,53 @@ test "a correction of up to 100 m keeps the measured walks, and a larger one dro
   })
 }
 
+test "a store that's corrected back takes its latest walk, unless that would cost another its own" {
+  other = each("nothing", "withdrawn site", "site", "store", "former place")
+  with_server(() => {
+    block = set_up_block(center: "37", anns: "37.002", rivals: "36.999")
+    Town { hq, dev, .. } = block.town
+    (s, spot) =
+      (propose(dev, "S", 150, position_json("37", "140.005")), position_json("36.999", "140"))
+    block.measure_rival(900)
+    block.correct_rival("36.9989")
+    block.measure_rival(220)
+    if other.ends_with("site") {
+      site = propose(dev, "Other", 100, spot)
+      if other == "withdrawn site" { block.town.withdraw([site]) }
+    } else if other != "nothing" {
+      store = hq.post("/stores", store_json("Other", "").replace(here, spot)).text_at("id")
+      if other == "former place" {
+        move = propose_move(dev, store, 100, position_json("36.991", "140"))
+        expect hq.post("{move}/notices", "").int_at("served.size") == 0
+        expect approve(hq, move).status() == 200
+          and hq.post("{move}/opening", "\{}").status() == 200
+      }
+    }
+
+    back = hq.put("/stores/{block.rivals}", "\{\"position\":{spot}}")
+    expect back.status() == if other == "nothing" or other == "withdrawn site" { 200 } else { 409 }
+    expect block.walk_and_loss(s).0 == 220
+
+    // Once the two agree, nothing is lost.
+    block.measure_rival(900)
+    block.correct_rival("36.999")
+    expect block.walk_and_loss(s).0 == 900
+  })
+}
+
+test "a walk that's out of reach is kept too, since corrections may bring it into reach" {
+  with_server(() => {
+    block = set_up_block(center: "37", anns: "37.002", rivals: "36.9895")  // 1,168 m
+    block.measure_rival(1_200)
+    for latitude in ["36.9903", "36.9911", "36.9919", "36.9927", "36.9935"] {
+      block.correct_rival(latitude)
+    }
+
+    s = propose(block.town.dev, "S", 150, position_json("37", "140.005"))
+    expect block.walk_and_loss(s).0 is none  // Unmeasured, it would be 940 m.
+  })
+}
+
 // Two neighborhoods, two stores and a site, each at one of a few spots that are 50 m apart, so
 // that they often share one. `measured` has the walks that must be kept, by neighborhood and shop.
 data Lane { town: Town, ids: List<Text>, spots: List<Spot>, measured: Map<(Int, Int), Int> = Map() }
@@ -1534,6 +1581,13 @@ fn Lane.correct(edit self, end: Movable, spot: Spot) {
     @town.hq.put("/neighborhoods/{@ids[end]}", honcho.replace(here, json.encode(to)))
   } else {
     @town.hq.put("/stores/{@ids[end]}", "\{\"position\":{json.encode(to)}}")
+  }
+
+  // Two ends at one spot can't have different walks, so keeping both may mean a refusal.
+  if reply.status() == 409 {
+    expect reply.text_at("error") == "walks_differ" and 0 < from.meters_to(to) <= 100
+    expect [0, 1, 2, 3, 4].any(other => @position(other) == to)
+    return
   }
 
   expect reply.status() == 200

@@ -10,6 +10,7 @@ import ./moves
 import ./replies { Listing, Paging, WithId, listing, with_id }
 import ./state { State, database }
 import ./territory { Contracts, Neighborhood, Store }
+import ./walks
 
 pub fn add_routes(edit router: http.Router<Text>) {
   // allow(mass-assignment): headquarters sets every field of the map.
@@ -47,7 +48,8 @@ fn correct_neighborhood(
 ) -> Response {
   database.write(request, caller, (state, tx) => {
     access.writer_for(state, tx).permit(:edit_map)
-    if not state.neighborhoods.has(id) { fail error.not_found() }
+    was = error.found(state.neighborhoods.get(id))
+    walks.follow_center(edit state, was.center, new.center)
     state.neighborhoods.put(id, new)
     http.json_of(200, with_id(id, new))
   })
@@ -140,6 +142,7 @@ fn correct_store(
     // allow(mass-assignment): headquarters sets every field of the map.
     new = changes.applied_to(was)
     moves.check_correction(state, id, was, new)
+    walks.follow_store(edit state, was.position, new.position)
     save_store(edit state, edit tx, id, new)
     http.json_of(200, with_id(id, new))
   })

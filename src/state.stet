@@ -6,7 +6,7 @@ import ./calendar
 import ./cases { Case }
 import ./decision { Decision }
 import ./estimate { Estimate }
-import ./geo { Cell, Position, Route }
+import ./geo { Cell, Point, Position, Route }
 import ./impact { MoveLoss }
 import ./locality { is_estimate_of }
 import ./markets { Proposal }
@@ -50,17 +50,25 @@ pub FormerPlaceIndexes is store.Indexes<Text, List<FormerPlace>> {
   }
 }
 
+pub data WalkIndexes { shop: store.Index<Point> }
+
+pub WalkIndexes is store.Indexes<Route, Int> {
+  fn add_keys(edit self, route: Route, _walk_m: Int) { @shop.add((route.2, route.3)) }
+}
+
 pub data SiteIndexes {
   developer: store.Index<Text>,
   approved_in: store.Index<Cell>,
-  moving: store.Index<Text>,  // by store, which has one move at a time
-  moved: store.Index<Text>,   // by store, for its moves that are approved or opened
+  planned_at: store.Index<Point>,  // while it's under review or approved
+  moving: store.Index<Text>,       // by store, which has one move at a time
+  moved: store.Index<Text>,        // by store, for its moves that are approved or opened
 }
 
 pub SiteIndexes is store.Indexes<Text, Site> {
   fn add_keys(edit self, _id: Text, site: Site) {
     @developer.add(site.developer)
     if site.status is :approved { @approved_in.add(site.plan.position.cell()) }
+    if site.status is :under_review | :approved { @planned_at.add(site.plan.position.key()) }
     if site.moving_store() is some(id) { @moving.add_unique(id) }
     if site.status is :approved | :opened and site.plan.replaces is some(id) { @moved.add(id) }
   }
@@ -92,8 +100,9 @@ pub type State {
     store.Table(),
 
   // Measured walks in meters, from a neighborhood's center to a shop. They're kept by position, so
-  // one still holds when a site opens or is proposed again, and not once either end has moved.
-  pub walks: store.Table<Route, Int> = store.Table(),
+  // one still holds when a site opens or is proposed again. src/walks.stet carries them along with
+  // a small correction.
+  pub walks: store.Table<Route, Int, store.InMemory, WalkIndexes> = store.Table(),
 
   pub sites: store.Table<Text, Site, store.InMemory, SiteIndexes> = store.Table(),
   pub cases: store.Table<Text, Case, store.InMemory, CaseIndexes> = store.Table(),
@@ -555,13 +564,13 @@ fn adds_one<T: Equal>(earlier: [T], later: [T]) -> Bool {
   later.size == earlier.size + 1 and later[..earlier.size] == earlier
 }
 
-spec fn is_small_correction(from: Position, to: Position) -> Bool {
+pub spec fn is_small_correction(from: Position, to: Position) -> Bool {
   from != to and if from.meters_to(to) returns meters { meters <= 100 }
 }
 
 // If that route was measured, its walk is now the one between these ends, or else their straight
 // line is.
-spec fn keeps_walk(
+pub spec fn keeps_walk(
   before: State,
   after: State,
   was: Route,

@@ -107,7 +107,7 @@ fn approved_in(state: State, cell: Cell) -> List<(Text, Site)> {
 fn has_same_walks(a: State, b: State, center: Position) -> Bool {
   claim if result { walks_agree(a, b, center) }
 
-  start = (center.latitude.units, center.longitude.units)
+  start = center.key()
   a.walks.all().under(start).to_list() == b.walks.all().under(start).to_list()
 }
 
