@@ -3,7 +3,7 @@ import json
 import tasks
 import server/access_test { Customer }
 import server/request_search
-import server/scenarios { TestClient, anonymous, day, move_clock }
+import server/scenarios { Reply, TestClient, anonymous, day, move_clock }
 import server/two_worlds
 import ./breakdown { Breakdown, NeighborhoodLoss }
 import ./estimate { Estimate }
@@ -40,6 +40,30 @@ test "headquarters gives and takes away roles, but not its own" {
     expect hq.put("/people/{id_of(hq)}/role", `{"role":"panel"}`).status() == 403
     expect hq.put(ann_role, `{"role":"administrator"}`).status() == 403
     expect hq.put("/people/nobody/role", `{"role":"panel"}`).status() == 404
+  })
+}
+
+fn set_role(by: TestClient, person: TestClient, role: Str) -> Reply {
+  by.put("/people/{id_of(person)}/role", json.object().put("role", role).finish())
+}
+
+test "an administrator takes away another's access, from their next request" {
+  with_server(() => {
+    Town { hq: first, dev, .. } = set_up_town()
+    (kei, hq) = (appoint(first, "kei", "administrator"), appoint(first, "hq", "headquarters"))
+    file = "{propose(dev, "Station", 25)}/file"
+    for refused in [set_role(kei, kei, "member"), set_role(hq, kei, "member")] {
+      expect refused.status() == 403 and refused.text_at("error") == "outranked"
+    }
+
+    expect first.get(file).status() == 200
+    expect set_role(kei, first, "member").status() == 200
+    expect first.get("/people").status() == 403 and first.get(file).status() == 404
+
+    scenarios.kill()
+    scenarios.start([])
+    expect first.get("/me").text_at("role") == "member"
+    expect log_in("admin").get("/people").status() == 403
   })
 }
 
