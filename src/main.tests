@@ -5,6 +5,7 @@ import server/access_test { Customer }
 import server/request_search
 import server/scenarios { Reply, TestClient, anonymous, day, move_clock }
 import server/two_worlds
+import ./access { Role }
 import ./breakdown { Breakdown, NeighborhoodLoss }
 import ./estimate { Estimate }
 import ./geo { Position }
@@ -64,6 +65,24 @@ test "an administrator takes away another's access, from their next request" {
     scenarios.start([])
     expect first.get("/me").text_at("role") == "member"
     expect log_in("admin").get("/people").status() == 403
+  })
+}
+
+test "each role can be taken away by someone, and nobody changes their own" {
+  (own, theirs) = (each(Role.all), each(Role.all))
+  with_server(() => {
+    admin = log_in("admin")
+    (kei, mio) = (appoint(admin, "kei", own.name), appoint(admin, "mio", theirs.name))
+    for new in Role.all {
+      is_allowed = own is :administrator
+        or (own is :headquarters
+          and theirs is not :headquarters | :administrator
+          and new is not :administrator)
+      expect set_role(kei, kei, new.name).status() == 403
+      expect set_role(kei, mio, new.name).status() == if is_allowed { 200 } else { 403 }
+      expect mio.get("/me").text_at("role") == if is_allowed { new.name } else { theirs.name }
+      expect set_role(admin, mio, theirs.name).status() == 200
+    }
   })
 }
 
@@ -1828,6 +1847,21 @@ test "a store that has closed has no neighborhoods, and reading them changes not
 }
 
 // ## Races and failures
+
+test "when two administrators each take away the other's role, one is left" {
+  with_server(() => {
+    first = log_in("admin")
+    both = [first, appoint(first, "kei", "administrator")]
+    paths = both.map(person => "/people/{id_of(person)}/role")
+    replies = simulate(
+      only: [],
+      () => tasks.map_index(2, i => both[i].put(paths[1 - i], `{"role":"member"}`)),
+    )
+
+    expect replies.map(reply => reply.status()).sorted() == [200, 403]
+    expect both.map(it => it.get("/me").text_at("role")).sorted() == ["administrator", "member"]
+  })
+}
 
 test "of two moves of one store and its closing, all at once, only one is saved" {
   with_server(() => {
