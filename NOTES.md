@@ -94,9 +94,8 @@
   tell that two accounts are one person, so headquarters has to check that when it gives a role.
 - A site's developer sees the contract terms and estimated sales of the stores that it affects. An
   owner sees the names of the openings and approved sites that count toward their loss.
-- Nothing is deleted, not even an account. Headquarters can change the role only of someone who
-  isn't at headquarters, and the `administrator` from `ADMIN_NAME` can change theirs too. There's
-  no password reset, so an owner who is locked out joins again and has their contract corrected.
+- Nothing is deleted, not even an account. There's no password reset, so an owner who is locked out
+  joins again and has their contract corrected.
 - A contract can't name an administrator who isn't an owner already, so that someone is always left
   to correct it. If no administrator can act, a start with a new `ADMIN_NAME` adds another.
 - Positions are in Japan, with at most six decimal places. A floor is at most 10,000 m², an amount

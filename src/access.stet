@@ -80,6 +80,12 @@ pub fn Viewer.permit(self, action: Action) {
   }
 }
 
+// Nobody outranks an administrator, so another may change their role. None may change their own, so
+// one is always left.
+pub fn Viewer.administers(self, account: Str) -> Bool {
+  @may(:appoint) and @role is :administrator and @id != account
+}
+
 // An administrator who became an owner might leave nobody who could correct the contract. One who
 // is already an owner mustn't keep their store from being corrected.
 pub fn check_may_own(state: State, id: Str, rank: Int) {

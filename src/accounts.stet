@@ -69,11 +69,19 @@ fn list_people(caller: Staff<Text>, paging: Paging) -> Listing<Person> {
 
 data NewRole is Json { role: Role }
 
-// Staff can only change the role of someone whom they outrank, and to no higher than their own.
+// Headquarters can only change the role of someone whom they outrank, and to no higher than their
+// own.
 fn set_role(caller: Staff<Text>, request: Request, id: Str, new: NewRole) -> Response {
   database.write(request, caller, (state, tx) => {
-    access.writer_for(state, tx).permit(:appoint)
-    members.set_role(edit tx, id, new.role.rank, members.as_staff(caller), database)
+    writer = access.writer_for(state, tx)
+    writer.permit(:appoint)
+    permission = if writer.administers(id) {
+      members.allowed_by_app()
+    } else {
+      members.as_staff(caller)
+    }
+
+    members.set_role(edit tx, id, new.role.rank, permission, database)
     tx.withhold_stored_responses(id)
     http.json_of(200, person_of(error.found(tx.members.get(id))))
   })
