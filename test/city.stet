@@ -4,68 +4,11 @@
 import exec
 import json
 import web
-import ./shared/api { Contract, Degrees, Position, Row, appoint_developer, sign_in, start }
+import ./shared/api { Row, appoint_developer, sign_in, start }
+import ./shared/city { decide, load_city, propose, propose_move, short_name }
 
-// A neighborhood every 100 m, and 100 franchised stores a square kilometer. Returns the id of the
-// middle one.
-fn load_city(hq: web.Client, owner: Str) -> Text {
-  for i in -25..=25 {
-    for j in -25..=25 {
-      body = json.object()
-        .put("name", "Block {i} {j}")
-        .put("center", position_at(900 * i, 1_100 * j))
-        .put("spending_yen", 50_000_000)
-      _ = hq.post_json<Row>("/neighborhoods", body.finish())
-    }
-  }
-
-  contracts: List<Contract> = [
-    Contract { owner, starts_on: "2020-04-01", ends_on: "2999-03-31", threshold_percent: 5 },
-  ]
-  var middle = ""
-  for i in -30..=30 {
-    for j in -30..=30 {
-      body = json.object()
-        .put("name", "Store {i} {j}")
-        .put("position", position_at(300 + 900 * i, 400 + 1_100 * j))
-        .put("floor_m2", 120)
-        .put("operator", "chain")
-        .put("opened_on", "2010-04-01")
-        .put("contracts", contracts)
-      store = hq.post_json<Row>("/stores", body.finish())
-      if i == 0 and j == 0 { middle = store.id }
-    }
-  }
-
-  middle
-}
-
-// This many millionths of a degree from the middle of the city.
-fn position_at(north: Int, east: Int) -> Position {
-  Position {
-    latitude: Degrees.units(34_700_000 + north),
-    longitude: Degrees.units(135_500_000 + east),
-  }
-}
-
-fn propose(dev: web.Client) -> Text {
-  plan =
-    json.object().put("name", "Station").put("position", position_at(0, 0)).put("floor_m2", 150)
-  dev.post_json<Row>("/sites", plan.finish()).id
-}
-
-fn decide(hq: web.Client, site: Str, verdict: Str) {
-  _ = hq.post_json<Row>("/sites/{site}/decision", json.object().put("verdict", verdict).finish())
-}
-
-// The store's new place is 901 m away.
 fn review_a_move(hq: web.Client, dev: web.Client, owner: web.Client, store: Str) {
-  plan = json.object()
-    .put("name", "New corner")
-    .put("position", position_at(8_400, 0))
-    .put("floor_m2", 150)
-    .put("replaces", store)
-  site = dev.post_json<Row>("/sites", plan.finish()).id
+  site = propose_move(dev, store)
   _ = hq.get("/sites/{site}/file")
   notices = json.parse(dev.post("/sites/{site}/notices", :json(json.object().finish())).body)
   case = notices.at("served")
@@ -91,7 +34,8 @@ fn main() {
   server = start()
   (hq, ann) = (sign_in("/login", "admin"), sign_in("/join", "ann"))
   dev = appoint_developer(hq)
-  review_a_move(hq.api, dev.api, ann.api, load_city(hq.api, ann.id))
+  stores = load_city(hq.api, ann.id, "2010-04-01", short_name)
+  review_a_move(hq.api, dev.api, ann.api, stores[0])
 
   site = propose(dev.api)
   file = json.parse(hq.api.get("/sites/{site}/file").body)
