@@ -18,7 +18,7 @@ import ./sites { Plan, Site, Status }
 import ./state { State, database }
 
 pub fn add_routes(edit router: http.Router<Text>) {
-  router.write("POST /sites/:id/notices", serve_notices)
+  router.with(forecast.city_sized, group => group.write("POST /sites/:id/notices", serve_notices))
   router.read("GET /sites/:id/cases", list_for_site)
   router.read("GET /cases", list_own)
   router.read("GET /cases/:id", show)
@@ -35,9 +35,9 @@ pub data SiteSummary { id: Text, plan: Plan, status: Status }
 pub data CaseReply is Json {
   id: Text,
   site: SiteSummary,
-  notice: Notice,
+  notice: Frozen<Notice>,
   stage: Stage,
-  history: List<Entry>,
+  history: Frozen<List<Entry>>,
 }
 
 fn reply_of(id: Str, case: Case, site: Site) -> CaseReply {

@@ -90,7 +90,13 @@ pub type Statement = Text where it.char_count() <= 4_000
 // One thing that a party did, for the record.
 pub data Entry { by: Text, party: Party, at: Moment, did: Action, statement: Statement }
 
-pub data Case is Json { site: Text, notice: Notice, stage: Stage, history: List<Entry> }
+// A site's cases can be hundreds of megabytes together, so a copy shares the large parts.
+pub data Case is Json {
+  site: Text,
+  notice: Frozen<Notice>,
+  stage: Stage,
+  history: Frozen<List<Entry>>,
+}
 
 pub fn Case.new(site: Str, impact: Impact, served_by: Str, served_at: Moment) -> Case {
   claim calendar.days_between(calendar.day_of(served_at), result.notice.answer_by) == 30
@@ -102,9 +108,9 @@ pub fn Case.new(site: Str, impact: Impact, served_by: Str, served_at: Moment) ->
     else panic("the clock is before the year 9999")
   Case {
     site,
-    notice: Notice { impact, served_by, served_at, answer_by },
+    notice: Frozen.of(Notice { impact, served_by, served_at, answer_by }),
     stage: :notified,
-    history: [],
+    history: Frozen.of([]),
   }
 }
 
@@ -156,7 +162,7 @@ pub fn Case.record(edit self, take entry: Entry, needs_answer: Bool) {
   }
 
   @stage = stage
-  @history.push(entry)
+  @history.edit_value(history => history.push(entry))
 }
 
 // Whether the store's present owner has been told of a loss at least this large. The site's own

@@ -3,7 +3,7 @@ import json { Json }
 import time { Date }
 import ./cases { Case, Statement }
 import ./estimate { Estimate }
-import ./impact { Neighbor }
+import ./impact { Impact, Neighbor }
 
 pub type Reason = needs_notice | awaiting_answer | negotiating | awaiting_ruling | objection_upheld
 
@@ -93,10 +93,56 @@ pub fn compensation_yen(site_cases: [Case]) -> Int {
 // Why headquarters approved or rejected a site, and the estimate and earlier objections as they
 // stood then. The site's own history says who decided, and when. Times can tie or go back, so
 // `order` is a new id, which sorts after all earlier ones. It's empty if it was made before there
-// were moves.
+// were moves. A copy shares the estimate, which can be 100 MB.
 pub data Decision {
+  statement: Statement,
+  estimate: Frozen<Estimate>,
+  earlier_objections: List<Objection> = [],
+  order: Text = "",
+}
+
+// A decision as it's written to the disk, where a row can't be over 64 MiB. In a city center,
+// hundreds of stores each list hundreds of recent openings, so each is written once, in `shops`.
+// `recent_openings` has each impact's positions in that list, and the impacts' own lists are left
+// empty. An older decision has none of either, and its impacts are whole.
+pub data SavedDecision {
   statement: Statement,
   estimate: Estimate,
   earlier_objections: List<Objection> = [],
   order: Text = "",
+  shops: List<Neighbor> = [],
+  recent_openings: List<List<Size>> = [],
+}
+
+pub Decision is StandIn {
+  fn stand_in(self) -> SavedDecision {
+    var positions = Map<Neighbor, Size>(), recent_openings = List<List<Size>>()
+    for impact in @estimate.impacts {
+      recent_openings.push(
+        impact.recent_openings.map(shop => positions.get_or_insert(shop, positions.size))
+      )
+    }
+
+    impacts = @estimate.impacts.map(impact => Impact { ..impact, recent_openings: [] })
+    SavedDecision {
+      statement: @statement,
+      estimate: Estimate { ..@estimate.value, impacts },
+      earlier_objections: @earlier_objections,
+      order: @order,
+      shops: positions.keys(),
+      recent_openings,
+    }
+  }
+
+  fn from_stand_in(take saved: SavedDecision) -> Decision? {
+    SavedDecision { statement, estimate, earlier_objections, order, shops, recent_openings } =
+      take saved
+    var whole = estimate
+    for at, positions in recent_openings {
+      edit impact = try whole.impacts.get(at)
+      for position in positions { impact.recent_openings.push(try shops.get(position)) }
+    }
+
+    Decision { statement, estimate: Frozen.of(whole), earlier_objections, order }
+  }
 }

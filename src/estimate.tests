@@ -223,7 +223,7 @@ fn Story.decision(self, id: Str, turn: Size) -> Decision {
   }
 
   estimate = Estimate { as_of: approval_days[turn], site_sales_yen: 0, neighborhoods: [], impacts }
-  Decision { statement: "", estimate }
+  Decision { statement: "", estimate: Frozen.of(estimate) }
 }
 
 fn town_with_moves(stories: [Story]) -> State {

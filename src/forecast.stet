@@ -1,5 +1,6 @@
 // An estimate that's worked out before the write that saves it, since a city center's takes longer
-// than a write may. The write then only has to see that the map around the site hasn't changed.
+// than other writes should wait. The write then only has to see that the map around the site hasn't
+// changed.
 import error
 import server/http { Request, SignedIn }
 import server/saved_state
@@ -11,11 +12,15 @@ import ./markets { Proposal }
 import ./state { State, database }
 import ./surroundings
 
-pub type Forecast { map: Frozen<State>, proposal: Proposal, estimate: Estimate }
+// For each route that works out an estimate. In a city center that can be 100 MB, and so can a
+// round of notices, which takes time to save and to send.
+pub const city_sized = http.Options { memory: 1 << 30, cpu: 5s }
+
+pub type Forecast { map: Frozen<State>, proposal: Proposal, estimate: Frozen<Estimate> }
   claim is_worked_out(@map, @proposal, @estimate)
 
 fn Forecast.new(map: Frozen<State>, proposal: Proposal) -> Forecast {
-  Forecast { map, proposal, estimate: estimate_of(map, proposal) }
+  Forecast { map, proposal, estimate: Frozen.of(estimate_of(map, proposal)) }
 }
 
 // Returns none if the caller has no such site under review. It's for the write to refuse them,
@@ -47,8 +52,7 @@ fn Forecast.holds_for(self, state: State, proposal: Proposal) -> Bool {
 }
 
 // Returns the forecast's estimate, if working it out again now would give the same.
-pub fn confirm(forecast: Frozen<Forecast>?, state: State, proposal: Proposal) -> read Estimate {
-  from forecast
+pub fn confirm(forecast: Frozen<Forecast>?, state: State, proposal: Proposal) -> Frozen<Estimate> {
   claim if succeeds { is_estimate_of(state, proposal, result) }
   claim if succeeds { entitles_mover(state, proposal, result) }
 

@@ -78,10 +78,10 @@ test "a move's forecast is refused after a change that's four steps from the sto
   state.stores.put("moving", store_at(0))
   move = Proposal { ..proposal, plan: Plan { ..plan_at(-1), replaces: "moving" } }
   forecast: Frozen<Forecast>? = Frozen.of(Forecast(Frozen.of(copy state), move))
-  expected = copy confirm(forecast, state, move)
+  expected = confirm(forecast, state, move)
 
   state.stores.put("last", Store { ..store_at(4), floor_m2: 200 })
-  expect estimate_of(state, move) != expected
+  expect estimate_of(state, move) != expected.value
   expect confirm(forecast, state, move) fails error.Error { status: 409, .. }
 }
 
@@ -90,7 +90,7 @@ fn decision_to_move(store: Str) -> Decision {
   var own = loss_of(10)
   own.store.id = store
   estimate = Estimate { as_of: proposal.day, site_sales_yen: 0, neighborhoods: [], impacts: [own] }
-  Decision { statement: "", estimate }
+  Decision { statement: "", estimate: Frozen.of(estimate) }
 }
 
 test "a forecast is refused once a store has lost something by a move of its own" {
@@ -112,7 +112,7 @@ test "a forecast is refused after a change to a move that has just one end in it
   state.sites.put("move", move)
   state.decisions.put("move", decision_to_move("last"))
   forecast: Frozen<Forecast>? = Frozen.of(Forecast(Frozen.of(copy state), proposal))
-  expected = copy confirm(forecast, state, proposal)
+  expected = confirm(forecast, state, proposal)
 
   if from == 4 {
     state.sites.put("move", Site { ..move, status: :withdrawn })
@@ -120,7 +120,7 @@ test "a forecast is refused after a change to a move that has just one end in it
     state.stores.put("last", Store { ..store_at(from), opened_on: date("2027-03-02") })
   }
 
-  expect estimate_of(state, proposal) != expected
+  expect estimate_of(state, proposal) != expected.value
   expect confirm(forecast, state, proposal) fails error.Error { status: 409, .. }
 }
 
@@ -130,10 +130,10 @@ test "a forecast is refused after a change to a store that has moved out of its 
   state.stores.put("last", store_at(40))
   state.former_places.put("last", [left])
   forecast: Frozen<Forecast>? = Frozen.of(Forecast(Frozen.of(copy state), proposal))
-  expected = copy confirm(forecast, state, proposal)
+  expected = confirm(forecast, state, proposal)
 
   state.stores.put("last", Store { ..store_at(40), closed_on: proposal.day })
-  expect estimate_of(state, proposal) != expected
+  expect estimate_of(state, proposal) != expected.value
   expect confirm(forecast, state, proposal) fails error.Error { status: 409, .. }
 }
 
@@ -150,5 +150,5 @@ test "a forecast outlasts changes across town, and sites that are only proposed"
   state.sites.put("approved", site_at(6, :approved))
   state.sites.put("proposed", site_at(0, :under_review))
   forecast = a_forecast()
-  expect confirm(forecast, state, proposal) == estimate_of(state, proposal)
+  expect confirm(forecast, state, proposal).value == estimate_of(state, proposal)
 }

@@ -47,8 +47,8 @@ test "a case that's at any other stage doesn't count" {
 
 test "nor does one of another owner, for another store, or against the same site" {
   var sold = anns_appeal(), second_store = anns_appeal()
-  sold.notice.impact.contract.owner = "bo"
-  second_store.notice.impact.store.id = "second"
+  sold.notice.edit_value(it => it.impact.contract.owner = "bo")
+  second_store.notice.edit_value(it => it.impact.store.id = "second")
   appeal = each(sold, second_store, Case { ..anns_appeal(), site: "site" })
   expect found(site_at(35.678, :under_review), appeal) == []
 }

@@ -154,7 +154,47 @@ pub data DecisionFile is Json {
   earlier_objections: List<Text>,
   compensation_yen: Int,
   cases: List<WithId<Case>>,
-  estimate: Estimate,
+  estimate: Frozen<Estimate>,
+}
+
+// Gives `add` the file's JSON a case or a store at a time. Each round of notices adds to a file, so
+// no limit on memory would hold all of it.
+pub fn DecisionFile.write_json<E>(self, add: fn([u8]) fails E) fails E {
+  var out = json.Encoder.new()
+  out.open_object()
+  add_member(edit out, "site", @site)
+  if @statement is some(statement) { add_member(edit out, "statement", statement) }
+  add_member(edit out, "obstacles", @obstacles)
+  add_member(edit out, "earlier_objections", @earlier_objections)
+  add_member(edit out, "compensation_yen", @compensation_yen)
+  send_list(edit out, "cases", @cases, add)
+
+  out.add_name("estimate")
+  out.open_object()
+  add_member(edit out, "as_of", @estimate.as_of)
+  add_member(edit out, "site_sales_yen", @estimate.site_sales_yen)
+  send_list(edit out, "neighborhoods", @estimate.neighborhoods, add)
+  send_list(edit out, "impacts", @estimate.impacts, add)
+  out.close_object()
+  out.close_object()
+  add(out.finish())
+}
+
+fn add_member<T: Json>(edit out: json.Encoder, name: Str, value: T) {
+  out.add_name(name)
+  out.add_value(value, json.encode_to<T>)
+}
+
+fn send_list<T: Json, E>(edit out: json.Encoder, name: Str, items: [T], add: fn([u8]) fails E)
+    fails E {
+  out.add_name(name)
+  out.open_list()
+  for item in items {
+    out.add_value(item, json.encode_to<T>)
+    add(out.take_written())
+  }
+
+  out.close_list()
 }
 
 // The file follows the map and other sites' cases until the site is decided, and then stays as it
@@ -180,7 +220,8 @@ pub fn file_of(state: State, id: Str, site: Site, day: Date) -> DecisionFile {
 
   decided = state.decisions.get(id)
   if decided is none { site.check_under_review() }
-  estimate = decided?.estimate else estimate_of(state, Proposal { id, plan: site.plan, day })
+  estimate =
+    decided?.estimate else Frozen.of(estimate_of(state, Proposal { id, plan: site.plan, day }))
   site_cases = state.cases_of(id)
   earlier = decided?.earlier_objections else objections.of_cases(state, site_cases)
   DecisionFile {

@@ -35,7 +35,7 @@ fn with_large(part: Part) -> State {
   impacts = List.filled(100, if part is :estimate { large } else { loss_of(10) })
   estimate = Estimate { as_of: date("1970-01-01"), site_sales_yen: 0, neighborhoods: [], impacts }
   state.sites.put("site", site)
-  state.decisions.put("site", Decision { statement: "", estimate })
+  state.decisions.put("site", Decision { statement: "", estimate: Frozen.of(estimate) })
   state
 }
 
@@ -43,8 +43,18 @@ fn with_large(part: Part) -> State {
 test "a site's record is read in little memory, however large it has grown" {
   state = with_large(each(Part.all))
   size = tasks.isolated(limits: tasks.Limits { memory: 4 << 20 }, () => {
-    json.encode(file_of(state, "site", site, date("1970-01-01"))).size
+    var sent = 0
+    file_of(state, "site", site, date("1970-01-01")).write_json(chunk => sent += chunk.size)
+    sent
   })
 
   expect size > 35_000_000
+}
+
+test "a file that's sent in pieces is the same JSON as one that's written whole" (
+  file: DecisionFile,
+) {
+  var sent = List<u8>()
+  file.write_json(chunk => sent.extend(chunk))
+  expect sent == json.encode(file).bytes
 }

@@ -20,10 +20,14 @@ pub fn add_routes(edit router: http.Router<Text>) {
   router.write("POST /sites", propose)
   router.read("GET /sites", list)
   router.read("GET /sites/:id", show)
-  router.read("GET /sites/:id/estimate", show_estimate)
-  router.read("GET /sites/:id/file", show_file)
   router.write("POST /sites/:id/withdraw", withdraw)
-  router.write("POST /sites/:id/decision", decide)
+  router.with(forecast.city_sized, group => {
+    group.read("GET /sites/:id/estimate", show_estimate)
+    group.write("POST /sites/:id/decision", decide)
+
+    // Unlike a read, a stream is stopped at its limit on CPU time, so it gets a read's 30 s.
+    group.with(http.Options { cpu: 30s }, slow => slow.stream("GET /sites/:id/file", send_file))
+  })
 }
 
 fn propose(caller: SignedIn<Text>, request: Request, plan: Plan) -> Response {
@@ -83,7 +87,16 @@ pub fn estimate_for(state: State, caller: SignedIn<Text>, id: Str, day: Date) ->
   estimate_of(state, Proposal { id, plan: site.plan, day })
 }
 
-fn show_file(caller: SignedIn<Text>, request: Request, id: Str) -> DecisionFile {
+fn send_file(caller: SignedIn<Text>, edit out: http.Stream, request: Request, id: Str) {
+  claim before DecisionFile.write_json(sent, _) {
+    any read_file(_, _, site) returned file { identical(file, sent) and site == id }
+  }
+
+  file = read_file(caller, request, id)
+  out.send_with(http.json(200, ""), to => file.write_json(chunk => to.add(chunk)))
+}
+
+fn read_file(caller: SignedIn<Text>, request: Request, id: Str) -> DecisionFile {
   claim if succeeds {
     any review.file_of(state, site_id, site, day) returned file {
       identical(file, result)

@@ -139,7 +139,7 @@ fn advanced(case: Case, stage: Stage) -> Case {
   }
 
   entry = Entry { by: "ann", party: :owner, at: Moment.epoch(), did, statement: "" }
-  Case { ..case, stage, history: case.history + [entry] }
+  Case { ..case, stage, history: Frozen.of(case.history.value + [entry]) }
 }
 
 fn broken_by_case(user_id: Str, role: Role, was: Case, new: Case) -> Text {
@@ -148,8 +148,11 @@ fn broken_by_case(user_id: Str, role: Role, was: Case, new: Case) -> Text {
 
 // The case, with its last entry in this name.
 fn signed(take case: Case, by: Str, party: Party) -> Case {
-  edit entry = case.history[case.history.size - 1]
-  (entry.by, entry.party) = (by, party)
+  case.history.edit_value(history => {
+    edit entry = history[history.size - 1]
+    (entry.by, entry.party) = (by, party)
+  })
+
   case
 }
 
@@ -158,10 +161,11 @@ test "a case keeps its notice and history, and its outcome is final" {
   appealed = advanced(anns_case(), :appealed)
   consented = advanced(appealed, :consented)
   var rewritten = copy consented
-  rewritten.notice.impact.sales.after_yen = 0
+  rewritten.notice.edit_value(it => it.impact.sales.after_yen = 0)
   expect broken_by_case("ann", :member, appealed, consented) == ""
   expect broken_by_case("ann", :member, appealed, rewritten) == rule
-  expect broken_by_case("ann", :member, appealed, Case { ..consented, history: [] }) == rule
+  expect broken_by_case("ann", :member, appealed, Case { ..consented, history: Frozen.of([]) })
+    == rule
   expect broken_by_case("ann", :member, consented, advanced(consented, :appealed)) == rule
   expect broken_rule(with_site(), "ann", :member, state => state.cases.put("case", consented))
     == rule
@@ -180,7 +184,9 @@ test "only the owner consents, and only the panel rules" {
 test "a silent owner's case is referred only after its last day, with an earlier objection" {
   (is_late, has_objection) = (each(false, true), each(false, true))
   var silent = anns_case()
-  silent.notice.answer_by = date(if is_late { "1969-12-31" } else { "1970-01-01" })
+  silent.notice.edit_value(
+    it => it.answer_by = date(if is_late { "1969-12-31" } else { "1970-01-01" })
+  )
   var state = with_case(silent)
   state.sites.put("other", new_site)
   stage: Stage = if has_objection { :upheld } else { :dismissed }
@@ -220,7 +226,7 @@ test "only a party acts on a case, and in their own name" {
   expect broken_by_case("judge", :panel, asked, signed(settled, "judge", :panel)) == rule
 
   var backdated = signed(settled, "dev", :chain)
-  backdated.history[1].at = Moment.epoch() - 1s
+  backdated.history.edit_value(it => it[1].at = Moment.epoch() - 1s)
   expect broken_by_case("dev", :developer, asked, backdated) == rule
 
   appealed = advanced(anns_case(), :appealed)
@@ -231,7 +237,7 @@ test "only a party acts on a case, and in their own name" {
 test "nobody who spoke for the chain in a case rules on it" {
   offered = advanced(anns_case(), :negotiating(Offer { by: :chain, yen: 5 }))
   var appealed = advanced(signed(offered, "kei", :chain), :appealed)
-  appealed.notice.served_by = "mio"
+  appealed.notice.edit_value(it => it.served_by = "mio")
   ruled = advanced(appealed, each(Stage.dismissed, :upheld, :awarded(Payment { yen: 5 })))
   expect broken_by_case("judge", :panel, appealed, signed(ruled, "judge", :panel)) == ""
   judge = each("kei", "mio")
@@ -248,7 +254,8 @@ test "a referred negotiation waits for its owner's reasons, or for 14 days" {
 
   referred.stage = :appealed
   at = Moment.epoch() - 24h * days_ago
-  referred.history.push(Entry { by: "dev", party: :chain, at, did: :refer, statement: "" })
+  referral = Entry { by: "dev", party: :chain, at, did: :refer, statement: "" }
+  referred.history.edit_value(it => it.push(referral))
   if has_appeal { referred = advanced(referred, :appealed) }
 
   ruled = advanced(referred, each(Stage.dismissed, :upheld, :awarded(Payment { yen: 5 })))
@@ -278,7 +285,7 @@ test "a case goes as its record says, and no offer ends an appeal" {
 test "an owner on the panel can't rule on a neighbor's appeal" {
   appealed = advanced(anns_case(), :appealed)
   var state = with_case(appealed), bos_case = anns_case()
-  bos_case.notice.impact.contract.owner = "bo"
+  bos_case.notice.edit_value(it => it.impact.contract.owner = "bo")
   state.cases.put("bo's", bos_case)
   upheld = signed(advanced(appealed, :upheld), "bo", :panel)
   expect broken_rule(state, "bo", :panel, after => after.cases.put("case", upheld))
@@ -294,7 +301,7 @@ const an_estimate = Estimate {
 
 fn approve(edit state: State) {
   state.sites.put("site", moved(new_site, :approved))
-  state.decisions.put("site", Decision { statement: "", estimate: an_estimate })
+  state.decisions.put("site", Decision { statement: "", estimate: Frozen.of(an_estimate) })
 }
 
 test "no site is approved over an objection" {
@@ -319,8 +326,8 @@ test "only headquarters decides, and its decision is kept" {
 
 test "a notice gives 30 days to answer" {
   var hurried = anns_case(), backdated = anns_case()
-  hurried.notice.answer_by = date("1970-01-30")
-  backdated.notice.served_at = Moment.epoch() - 1s
+  hurried.notice.edit_value(it => it.answer_by = date("1970-01-30"))
+  backdated.notice.edit_value(it => it.served_at = Moment.epoch() - 1s)
   bad = each(hurried, backdated)
   expect broken_rule(with_site(), "dev", :developer, state => state.cases.put("case", bad))
     == "a notice gives 30 days to answer"
@@ -328,7 +335,7 @@ test "a notice gives 30 days to answer" {
 
 fn approve_on(edit state: State, take estimate: Estimate) {
   approve(edit state)
-  state.decisions.put("site", Decision { statement: "", estimate })
+  state.decisions.put("site", Decision { statement: "", estimate: Frozen.of(estimate) })
 }
 
 fn broken_by_approval(before: State, estimate: Estimate) -> Text {
@@ -357,11 +364,16 @@ test "no site is approved until every entitled owner has had a say" {
 
 test "no site is approved on the silence of an owner whose earlier objection is on its file" {
   var expired = anns_case()
-  expired.notice.answer_by = date("1969-12-31")
+  expired.notice.edit_value(it => it.answer_by = date("1969-12-31"))
   expect broken_by_approval(with_case(expired), an_estimate) == ""
 
   objection = decision.Objection { case: "other", owner: "ann", store: "corner" }
-  saved = Decision { statement: "", estimate: an_estimate, earlier_objections: [objection] }
+  saved = Decision {
+    statement: "",
+    estimate: Frozen.of(an_estimate),
+    earlier_objections: [objection],
+  }
+
   expect broken_rule(with_case(expired), "hq", :headquarters, state => {
     approve(edit state)
     state.decisions.put("site", saved)
@@ -435,7 +447,7 @@ test "a move is of the chain's own open store, which stays within 1,000 m" {
 // Ann's store has a move under review, and the last day of her notice is this one.
 fn with_silent_mover(answer_by: Str) -> (State, Case) {
   var state = with_store(anns_store), silent = anns_case()
-  silent.notice.answer_by = date(answer_by)
+  silent.notice.edit_value(it => it.answer_by = date(answer_by))
   add_move(edit state)
   state.cases.put("case", silent)
   (state, silent)
@@ -464,7 +476,7 @@ test "no move is approved on its owner's silence" {
   expect broken_rule(state, "hq", :headquarters, approve_move) == ""
 
   // The estimate leaves her out, and she has had no notice.
-  consented.notice.impact.contract.owner = "the owner before"
+  consented.notice.edit_value(it => it.impact.contract.owner = "the owner before")
   if each(true, false) { state.cases.put("case", consented) } else { state.cases.remove("case") }
   expect broken_rule(state, "hq", :headquarters, approve_move)
     == "no move is approved on its owner's silence"
@@ -478,7 +490,7 @@ test "a move that's relied on isn't withdrawn" {
     ("other", moved(new_site, :approved), other_order),
   ] {
     state.sites.put(id, site)
-    state.decisions.put(id, Decision { statement: "", estimate: an_estimate, order })
+    state.decisions.put(id, Decision { statement: "", estimate: Frozen.of(an_estimate), order })
   }
 
   withdrawn = moved(approved, :withdrawn)

@@ -3,8 +3,8 @@
 import exec
 import json
 import web
-import ./shared/api { appoint_developer, sign_in, start }
-import ./shared/city
+import /test/shared/api { appoint_developer, sign_in, start }
+import /test/shared/city
 
 fn main() {
   var server = start()
