@@ -1,10 +1,10 @@
 # Notes
 
 ## Open questions
-- **Is it acceptable that an owner can work out a neighbor's share of a neighborhood?** Rule 7 keeps
-  other owners' shares out of a case's neighborhoods. But the spending less the shares that are
-  listed is the total of those left out, which may be one store's. Listing fewer wouldn't stop that,
-  since her own share, the formula and a neighbor's floor and walk give his too.
+- **Is it right to refuse a small correction that lands exactly on something else with a different
+  measured walk?** Two positions have one walk between them, so the service can't keep both, and
+  rule 17 says to lose neither. It refuses, as below. Letting the corrected one's walk win would
+  change the other's figures with no warning.
 
 ## Rules that must always hold
 1. Every yen that a neighborhood spends goes to exactly one of the stores available to it, or is
@@ -16,7 +16,7 @@
    that day, and have had my time to answer.
 5. Nobody consents for me, and only the panel rules on my appeal, with no owner among them.
 6. What was said and decided is never rewritten.
-7. No other owner sees my figures or my case, whatever role they've been given.
+7. No other owner is ever sent my figures or my case, whatever role they've been given.
 8. Every notice and decision uses the map, the approved sites and the cases as they stand when it's
    saved, however large the town.
 9. While my appeal against a plan is waiting or upheld, no site within 100 m is approved on my
@@ -28,7 +28,8 @@
 14. My neighborhoods' losses add up, to the yen, to what that day's estimate says this site takes
     from my store.
 15. Reading them changes nothing.
-16. No negotiation that the chain refers is ruled on before I've given my reasons, or had 14 days to.
+16. No negotiation that the chain refers is ruled on before I've given my reasons, or had 14 days
+    to.
 17. A correction of 100 m or less loses no measured walk.
 
 ## Other rules
@@ -82,10 +83,10 @@
   holds for whatever stands at exactly those, even after a larger correction has gone and come back.
   A move carries no walk along, however short it is. A baseline that has a store at its former place
   still uses the walks that were measured to there.
-- By rule 17, a correction of 100 m or less gets 409 `walks_differ` if one of its walks would replace
-  a different one that's in use. That takes landing exactly on another neighborhood's center, or on
-  a store, a former place, or a site that's under review or approved. Headquarters can measure again
-  so that the two agree, or choose a position a millionth of a degree away.
+- By rule 17, a correction of 100 m or less gets 409 `walks_differ` if one of its walks would
+  replace a different one that's in use. That takes landing exactly on another neighborhood's
+  center, or on a store, a former place, or a site that's under review or approved. Headquarters can
+  measure again so that the two agree, or choose a position a millionth of a degree away.
 - Headquarters is trusted with the map. It appoints the panel, and can correct a contract, enlarge a
   store or record an existing one without a review. None of that ends a case, but a threshold can be
   raised before any notice. No earlier version of the map is kept, but for where stores moved from.
@@ -115,8 +116,8 @@
   passed, the chain may refer one to the panel. That still holds if the store has since changed
   hands or its contract has ended.
 - An approved move can't be withdrawn while a site that was approved after it, at most 2,000 m from
-  the store's old place, is still `approved`. That site may itself be a move. Once it has opened, the
-  move can be withdrawn, since one that has fallen through mustn't stay in every estimate.
+  the store's old place, is still `approved`. That site may itself be a move. Once it has opened,
+  the move can be withdrawn, since one that has fallen through mustn't stay in every estimate.
 - Opening a move gives the store the site's position and floor, and changes nothing else about it.
   It takes no contracts, though an empty list is allowed.
 - In the baseline of a neighbor whose contract began on or before the day of a move, the store
@@ -124,7 +125,8 @@
   recent openings if he shares a neighborhood with that place or its present one. A store that has
   closed, or is the chain's and opened within his period, is left out of the baseline.
 - What a store's own move cost it is fixed by the move's file, whatever happens to the map later.
-  It's nothing if no contract was in force that day, since the file then has no figures for it.
+  It's nothing if no contract was in force that day, since the file then has no figures for it. If
+  the contracts are corrected afterwards, it counts for whichever now covers that day.
 - A correction isn't a move, and doesn't undo one, even if it makes the store a rival's.
 
 ### A case's neighborhoods
