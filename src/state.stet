@@ -159,13 +159,9 @@ pub fn State.move_losses_of(self, store: Str) -> List<MoveLoss> {
   claim result.all_distinct(loss => loss.site)
 
   @sites.all_with_key(it => it.moved, store).keys().map(site => {
-    @decisions.read(site, decision => MoveLoss {
-      site,
-      approved_on: decision.estimate.as_of,
-      yen: decision.estimate.impacts.first_where(
-        it => it.store.id == store
-      )?.losses.to_this_site_yen else 0,
-    }) else panic("an approved site has a decision")
+    estimate = @decisions.get(site)?.estimate else panic("an approved site has a decision")
+    own = estimate.impacts.first_where(it => it.store.id == store)
+    MoveLoss { site, approved_on: estimate.as_of, yen: own?.losses.to_this_site_yen else 0 }
   })
 }
 
