@@ -14,8 +14,11 @@ import ./territory { Percent, Store }
 import ./impact { Impact, Neighbor, Sales }
 import ./trade { Division }
 import ./scenes {
-  Town, approve, act, act_with_yen, appoint, contract_json, earlier_objections, here, id_of, log_in,
-  post_move, propose, propose_move, serve_notice, server_settings, set_up_town, sign_up, store_json,
+  Town, approve, act, act_with_yen, appoint, contract_for, earlier_objections, id_of, log_in,
+  post_move, propose, propose_move, serve_notice, server_settings, set_up_town, sign_up,
+}
+import ./scenes/shared/bodies {
+  LatLng, NewContract, contracts_json, here, neighborhood_json, position_json, store_json,
 }
 
 with scenarios
@@ -52,7 +55,7 @@ test "an administrator takes away another's access, from their next request" {
   with_server(() => {
     Town { hq: first, dev, .. } = set_up_town()
     (kei, hq) = (appoint(first, "kei", "administrator"), appoint(first, "hq", "headquarters"))
-    file = "{propose(dev, "Station", 25)}/file"
+    file = "{propose(dev, "Station", floor_m2: 25)}/file"
     for refused in [set_role(kei, kei, "member"), set_role(hq, kei, "member")] {
       expect refused.status() == 403 and refused.text_at("error") == "outranked"
     }
@@ -98,25 +101,25 @@ test "a new password ends the old sessions" {
 
 // ## The map
 
-const honcho = `{"name":"Honcho","center":{"latitude":35.5,"longitude":139.5},"spending_yen":1000}`
-
 test "only headquarters adds a neighborhood, and only in Japan" {
   with_server(() => {
     hq = log_in("admin")
-    expect hq.post("/neighborhoods", honcho).int_at("spending_yen") == 1000
-    expect hq.post("/neighborhoods", honcho.replace("35.5", "139.5")).status() == 400
-    expect hq.post("/neighborhoods", honcho.replace("1000", "-1")).status() == 400
-    expect sign_up("ann").post("/neighborhoods", honcho).status() == 403
-    expect anonymous().post("/neighborhoods", honcho).status() == 401
+    expect hq.post("/neighborhoods", neighborhood_json(spending_yen: 1_000)).int_at("spending_yen")
+      == 1000
+    expect hq.post("/neighborhoods", neighborhood_json(center: LatLng(139.5, 139.5))).status()
+      == 400
+    expect hq.post("/neighborhoods", neighborhood_json(spending_yen: -1)).status() == 400
+    expect sign_up("ann").post("/neighborhoods", neighborhood_json()).status() == 403
+    expect anonymous().post("/neighborhoods", neighborhood_json()).status() == 401
   })
 }
 
 test "neighborhoods are corrected, and listed a page at a time" {
   with_server(() => {
     hq = log_in("admin")
-    ids = List.filled_by(3, _ => hq.post("/neighborhoods", honcho).text_at("id"))
-    expect hq.put("/neighborhoods/{ids[2]}", honcho.replace("1000", "7")).status() == 200
-    expect hq.put("/neighborhoods/nowhere", honcho).status() == 404
+    ids = List.filled_by(3, _ => hq.post("/neighborhoods", neighborhood_json()).text_at("id"))
+    expect hq.put("/neighborhoods/{ids[2]}", neighborhood_json(spending_yen: 7)).status() == 200
+    expect hq.put("/neighborhoods/nowhere", neighborhood_json()).status() == 404
 
     next = hq.get("/neighborhoods?limit=2").text_at("next")
     rest = hq.get("/neighborhoods?from={next}")
@@ -127,17 +130,17 @@ test "neighborhoods are corrected, and listed a page at a time" {
 test "a store's dates and contracts have to make sense" {
   with_server(() => {
     (hq, ann) = (log_in("admin"), sign_up("ann"))
-    contract = contract_json(ann, 10)
-    good = store_json("Corner", contract)
+    contract = contract_for(ann)
+    good = store_json("Corner", [contract])
     id = hq.post("/stores", good).text_at("id")
     for bad in [
-      good.replace("2015-01-01", "2027-03-02"),
-      good.replace(`"opened_on"`, `"closed_on":"2014-12-31","opened_on"`),
-      good.replace("2034-12-31", "2019-12-31"),
-      good.replace("chain", "rival"),
-      good.replace(id_of(ann), "nobody"),
-      store_json("Corner", "{contract},{contract}"),
-      store_json("Corner", contract_json(ann, 101)),
+      store_json("Corner", [contract], opened_on: "2027-03-02"),
+      store_json("Corner", [contract], opened_on: "2015-01-01", closed_on: "2014-12-31"),
+      store_json("Corner", [NewContract { ..contract, ends_on: "2019-12-31" }]),
+      store_json("Corner", [contract], operator: "rival"),
+      store_json("Corner", [NewContract { ..contract, owner: "nobody" }]),
+      store_json("Corner", [contract, contract]),
+      store_json("Corner", [NewContract { ..contract, threshold_percent: 101 }]),
     ] {
       expect hq.post("/stores", bad).status() == 400
       expect hq.put("/stores/{id}", bad).status() == 400
@@ -148,12 +151,18 @@ test "a store's dates and contracts have to make sense" {
   })
 }
 
+fn without_field(body: Str, name: Str) -> Text {
+  fields = json.parse(body)
+  rest = fields.root().entries().filter(it => it.name != name)
+  "\{{rest.map(it => "{json.quote(it.name)}:{it.value.json()}").join(",")}}"
+}
+
 test "a correction that leaves out a store's contracts doesn't cost its owner their say" {
   with_server(() => {
     Town { hq, dev, ann, store, .. } = set_up_town()
-    renamed = store_json("Renamed", "").replace(`,"contracts":[]`, "")
+    renamed = without_field(store_json("Renamed"), "contracts")
     expect hq.put(store, renamed).text_at("name") == "Renamed"
-    expect approve(hq, propose(dev, "Station", 100)).status() == 409
+    expect approve(hq, propose(dev, "Station", floor_m2: 100)).status() == 409
     expect ann.get(store).int_at("contracts.size") == 1
   })
 }
@@ -161,16 +170,13 @@ test "a correction that leaves out a store's contracts doesn't cost its owner th
 test "a field that's left out of a correction is kept, or the correction is refused" {
   with_server(() => {
     (hq, ann) = (log_in("admin"), sign_up("ann"))
-    closing = store_json("Corner", contract_json(ann, 10))
-      .replace(`"opened_on"`, `"closed_on":"2030-01-01","opened_on"`)
-    for (path, whole) in [("/neighborhoods", honcho), ("/stores", closing)] {
+    closing = store_json("Corner", [contract_for(ann)], closed_on: "2030-01-01")
+    for (path, whole) in [("/neighborhoods", neighborhood_json()), ("/stores", closing)] {
       id = hq.post(path, whole).text_at("id")
       saved = hq.get(path).body
       fields = json.parse(whole)
       for left_out in fields.root().entries() {
-        rest = fields.root().entries().filter(it => it.name != left_out.name)
-        body = rest.map(it => "{json.quote(it.name)}:{it.value.json()}").join(",")
-        _ = hq.put("{path}/{id}", "\{{body}}")
+        _ = hq.put("{path}/{id}", without_field(whole, left_out.name))
         expect hq.get(path).body == saved
       }
     }
@@ -192,15 +198,16 @@ test "a store's record shows a contract only to its owner and headquarters" {
   with_server(() => {
     (hq, ann, bo) = (log_in("admin"), sign_up("ann"), sign_up("bo"))
     dev = appoint(hq, "dev", "developer")
-    id = hq.post("/stores", store_json("Corner", contract_json(ann, 10))).text_at("id")
+    id = hq.post("/stores", store_json("Corner", [contract_for(ann)])).text_at("id")
     expect hq.get("/stores").int_at("items.0.contracts.size") == 1
     expect dev.get("/stores").int_at("items.0.contracts.size") == 0
     expect bo.get("/stores").int_at("items.size") == 0
     expect bo.get("/stores/{id}").status() == 404
 
-    renewal = contract_json(ann, 5).replace("2034", "2049").replace("2020", "2035")
-    earlier = contract_json(bo, 5).replace("2034", "2019").replace("2020", "2015")
-    contracts = "{earlier},{contract_json(ann, 10)},{renewal}"
+    renewal =
+      contract_for(ann, starts_on: "2035-01-01", ends_on: "2049-12-31", threshold_percent: 5)
+    earlier = contract_for(bo, starts_on: "2015-01-01", ends_on: "2019-12-31", threshold_percent: 5)
+    contracts: List<NewContract> = [earlier, contract_for(ann), renewal]
     expect hq.put("/stores/{id}", store_json("Corner", contracts)).status() == 200
     expect ann.get("/stores").int_at("items.size") == 1
     expect ann.get("/stores/{id}").int_at("contracts.size") == 2
@@ -214,7 +221,7 @@ test "a site is handled by its developer and headquarters, and withdrawn once" {
   with_server(() => {
     hq = log_in("admin")
     (dev, other) = (appoint(hq, "dev", "developer"), appoint(hq, "other", "developer"))
-    site = propose(dev, "Station", 100)
+    site = propose(dev, "Station", floor_m2: 100)
     expect hq.post("/sites", dev.get(site).json_at("plan")).status() == 403
     expect dev.get("/sites").int_at("items.size") == 1
       and hq.get("/sites").int_at("items.size") == 1
@@ -231,16 +238,15 @@ test "an estimate divides each neighborhood in reach among the stores that are o
   with_server(() => {
     hq = log_in("admin")
     dev = appoint(hq, "dev", "developer")
-    _ = hq.post("/neighborhoods", honcho.replace("35.5", "35.497"))  // 334 m south
-    _ = hq.post("/neighborhoods", honcho.replace("35.5", "35.507"))  // 778 m north, a walk of 1,012
-    _ = hq.post("/stores", store_json("Corner", ""))
-    _ = hq.post("/stores", store_json("Far", "").replace("35.5", "35.51"))
-    _ = hq.post(
-      "/stores",
-      store_json("Shut", "").replace(`"opened_on"`, `"closed_on":"2027-03-01","opened_on"`),
-    )
-    _ = propose(dev, "Only proposed", 100)
-    site = propose(dev, "Station", 300)
+
+    // One is 334 m south. The other is 778 m north, which is a walk of 1,012.
+    _ = hq.post("/neighborhoods", neighborhood_json(center: LatLng(35.497, 139.5)))
+    _ = hq.post("/neighborhoods", neighborhood_json(center: LatLng(35.507, 139.5)))
+    _ = hq.post("/stores", store_json("Corner"))
+    _ = hq.post("/stores", store_json("Far", position: LatLng(35.51, 139.5)))
+    _ = hq.post("/stores", store_json("Shut", closed_on: "2027-03-01"))
+    _ = propose(dev, "Only proposed", floor_m2: 100)
+    site = propose(dev, "Station", floor_m2: 300)
 
     estimate = dev.get("{site}/estimate")
     expect estimate.int_at("site_sales_yen") == 750
@@ -259,8 +265,8 @@ test "a measured walk takes the place of the estimated one, until an end moves" 
   with_server(() => {
     hq = log_in("admin")
     dev = appoint(hq, "dev", "developer")
-    id = hq.post("/neighborhoods", honcho.replace("35.5", "35.507")).text_at("id")
-    site = propose(dev, "Station", 100)
+    id = hq.post("/neighborhoods", neighborhood_json(center: LatLng(35.507, 139.5))).text_at("id")
+    site = propose(dev, "Station", floor_m2: 100)
     walk = "/neighborhoods/{id}/walks/{dev.get(site).text_at("id")}"
     expect dev.put(walk, `{"walk_m":800}`).status() == 403
     expect hq.put(walk, `{"walk_m":777}`).status() == 400
@@ -271,7 +277,7 @@ test "a measured walk takes the place of the estimated one, until an end moves" 
     expect hq.put(walk, `{"walk_m":1001}`).status() == 200
     expect dev.get("{site}/estimate").int_at("neighborhoods.size") == 0
 
-    _ = hq.put("/neighborhoods/{id}", honcho.replace("35.5", "35.497"))
+    _ = hq.put("/neighborhoods/{id}", neighborhood_json(center: LatLng(35.497, 139.5)))
     expect dev.get("{site}/estimate").int_at("neighborhoods.0.shares.0.walk_m") == 435
   })
 }
@@ -281,11 +287,11 @@ test "a measured walk takes the place of the estimated one, until an end moves" 
 test "notice is served once, and only on an owner whose loss passes the threshold" {
   with_server(() => {
     Town { dev, ann, .. } = set_up_town()
-    small = propose(dev, "Kiosk", 11)
+    small = propose(dev, "Kiosk", floor_m2: 11)
     expect dev.post("{small}/notices", "").int_at("served.size") == 0
     expect ann.get("/cases").int_at("items.size") == 0
 
-    site = propose(dev, "Station", 25)
+    site = propose(dev, "Station", floor_m2: 25)
     case = serve_notice(dev, site)
     expect dev.post("{site}/notices", "").int_at("served.size") == 0
     expect dev.get("{site}/cases").int_at("items.size") == 1
@@ -295,7 +301,7 @@ test "notice is served once, and only on an owner whose loss passes the threshol
     expect ann.get("{site}/estimate").status() == 404
     expect sign_up("bo").get(case).status() == 404
 
-    _ = serve_notice(dev, propose(dev, "Later", 25))
+    _ = serve_notice(dev, propose(dev, "Later", floor_m2: 25))
     expect ann.get("/cases").text_at("items.0.site.plan.name") == "Later"
   })
 }
@@ -303,7 +309,7 @@ test "notice is served once, and only on an owner whose loss passes the threshol
 test "only the owner consents, and consent is final" {
   with_server(() => {
     Town { hq, dev, ann, .. } = set_up_town()
-    case = serve_notice(dev, propose(dev, "Station", 25))
+    case = serve_notice(dev, propose(dev, "Station", floor_m2: 25))
     expect act(hq, case, "consent").status() == 403 and act(dev, case, "consent").status() == 403
     expect act(ann, case, "consent").text_at("stage.name") == "consented"
     expect act(ann, case, "appeal").text_at("error") == "wrong_stage"
@@ -314,7 +320,7 @@ test "only the owner consents, and consent is final" {
 test "the panel sees a case once it's appealed, and rules on it once" {
   with_server(() => {
     Town { hq, dev, ann, judge, .. } = set_up_town()
-    case = serve_notice(dev, propose(dev, "Station", 25))
+    case = serve_notice(dev, propose(dev, "Station", floor_m2: 25))
     expect judge.get(case).status() == 404
     expect ann.post("{case}/actions", `{"action":"appeal"}`).status() == 400
     expect act(ann, case, "appeal").text_at("stage.name") == "appealed"
@@ -333,7 +339,7 @@ test "the panel sees a case once it's appealed, and rules on it once" {
 test "nobody rules on their own case or site, or on a site that's withdrawn" {
   with_server(() => {
     Town { hq, dev, ann, judge, .. } = set_up_town()
-    site = propose(dev, "Station", 25)
+    site = propose(dev, "Station", floor_m2: 25)
     case = serve_notice(dev, site)
     _ = act(ann, case, "appeal")
     for person in [ann, dev] {
@@ -355,7 +361,8 @@ test "whoever served a case's notice or acted in it for the chain can't judge it
   with_server(() => {
     Town { hq, dev, ann, judge, .. } = set_up_town()
     kei = appoint(hq, "kei", "headquarters")
-    case = serve_notice(if part == "serve" { kei } else { dev }, propose(dev, "Station", 25))
+    case =
+      serve_notice(if part == "serve" { kei } else { dev }, propose(dev, "Station", floor_m2: 25))
     _ = act_with_yen(ann, case, "offer", 3_000_000)
     if part == "offer" {
       expect act_with_yen(kei, case, "offer", 1_000_000).status() == 200
@@ -363,7 +370,7 @@ test "whoever served a case's notice or acted in it for the chain can't judge it
 
     expect act(if part == "refer" { kei } else { dev }, case, "refer").status() == 200
     expect act(ann, case, "appeal").status() == 200
-    other = serve_notice(dev, propose(dev, "Other", 25))
+    other = serve_notice(dev, propose(dev, "Other", floor_m2: 25))
     _ = act(ann, other, "appeal")
 
     expect hq.put("/people/{id_of(kei)}/role", `{"role":"panel"}`).status() == 200
@@ -379,15 +386,16 @@ test "an owner can't use any role to read or end another owner's case" {
   role = each("panel", "developer", "headquarters")
   with_server(() => {
     Town { hq, dev, ann, judge, store } = set_up_town()
-    (site, bo) = (propose(dev, "Station", 100), appoint(hq, "bo", role))
-    bos_site = if role == "developer" { propose(bo, "Bo's own", 100) } else { site }
-    bos_store = hq.post("/stores", store_json("Next door", contract_json(bo, 10))).text_at("id")
+    (site, bo) = (propose(dev, "Station", floor_m2: 100), appoint(hq, "bo", role))
+    bos_site = if role == "developer" { propose(bo, "Bo's own", floor_m2: 100) } else { site }
+    bos_store = hq.post("/stores", store_json("Next door", [contract_for(bo)])).text_at("id")
     expect dev.post("{site}/notices", "").int_at("served.size") == 2
     case = "/cases/{ann.get("/cases").text_at("items.0.id")}"
     expect act(ann, case, "appeal").status() == 200
 
     // Bo's case outlasts his contract, and so does his interest in the site.
-    for contracts in [contract_json(bo, 10), ""] {
+    for has_contract in [true, false] {
+      contracts: List<NewContract> = if has_contract { [contract_for(bo)] } else { [] }
       expect hq.put("/stores/{bos_store}", store_json("Next door", contracts)).status() == 200
       expect bo.get(case).status() == 404 and act(bo, case, "uphold").status() == 404
       expect bo.get("/appeals").text_at("error") == "is_owner"
@@ -408,10 +416,10 @@ test "an owner can't use any role to read or end another owner's case" {
 test "an owner at headquarters can't choose who sits on the panel" {
   with_server(() => {
     Town { hq, dev, ann, judge, .. } = set_up_town()
-    case = serve_notice(dev, propose(dev, "Station", 25))
+    case = serve_notice(dev, propose(dev, "Station", floor_m2: 25))
     _ = act(ann, case, "appeal")
     (bo, alias) = (appoint(hq, "bo", "headquarters"), sign_up("alias"))
-    expect hq.post("/stores", store_json("Next door", contract_json(bo, 10))).status() == 201
+    expect hq.post("/stores", store_json("Next door", [contract_for(bo)])).status() == 201
 
     expect bo.put("/people/{id_of(alias)}/role", `{"role":"panel"}`).status() == 403
     expect bo.put("/people/{id_of(judge)}/role", `{"role":"member"}`).status() == 403
@@ -423,15 +431,15 @@ test "an owner at headquarters can't choose who sits on the panel" {
 test "a contract suspends its owner's role before any notice, until it's corrected" {
   with_server(() => {
     Town { hq, dev, ann, judge, .. } = set_up_town()
-    case = serve_notice(dev, propose(dev, "Station", 25))
+    case = serve_notice(dev, propose(dev, "Station", floor_m2: 25))
     _ = act(ann, case, "appeal")
     keyed = judge.with_header("idempotency-key", "ruling")
     expect act(keyed, case, "dismiss").status() == 200
 
-    id = hq.post("/stores", store_json("Next door", contract_json(judge, 10))).text_at("id")
+    id = hq.post("/stores", store_json("Next door", [contract_for(judge)])).text_at("id")
     expect judge.get(case).status() == 404
     expect act(keyed, case, "dismiss").text_at("error") == "already_done"
-    expect hq.put("/stores/{id}", store_json("Next door", "")).status() == 200
+    expect hq.put("/stores/{id}", store_json("Next door")).status() == 200
     expect judge.get(case).status() == 200
   })
 }
@@ -439,18 +447,18 @@ test "a contract suspends its owner's role before any notice, until it's correct
 test "no contract makes an administrator an owner, so someone can always correct one" {
   with_server(() => {
     Town { hq: admin, dev, store, .. } = set_up_town()
-    (deputy, site) = (appoint(admin, "deputy", "headquarters"), propose(dev, "Kiosk", 1))
+    (deputy, site) = (appoint(admin, "deputy", "headquarters"), propose(dev, "Kiosk", floor_m2: 1))
     expect approve(admin, site).status() == 200
-    contract = contract_json(admin, 10)
+    contracts: List<NewContract> = [contract_for(admin)]
     for sender in [admin, deputy] {
-      expect sender.put(store, store_json("Corner", contract)).status() == 400
-      expect sender.post("/stores", store_json("Next door", contract)).status() == 400
-      expect sender.post("{site}/opening", "\{\"contracts\":[{contract}]}").status() == 400
+      expect sender.put(store, store_json("Corner", contracts)).status() == 400
+      expect sender.post("/stores", store_json("Next door", contracts)).status() == 400
+      expect sender.post("{site}/opening", contracts_json(contracts)).status() == 400
     }
 
-    expect deputy.put(store, store_json("Corner", contract_json(deputy, 10))).status() == 200
-    expect deputy.put(store, store_json("Corner", "")).text_at("error") == "is_owner"
-    expect admin.put(store, store_json("Corner", "")).status() == 200
+    expect deputy.put(store, store_json("Corner", [contract_for(deputy)])).status() == 200
+    expect deputy.put(store, store_json("Corner")).text_at("error") == "is_owner"
+    expect admin.put(store, store_json("Corner")).status() == 200
     expect deputy.get("/neighborhoods").status() == 200
   })
 }
@@ -460,14 +468,15 @@ test "an owner who is made an administrator gains nothing, and keeps their contr
     Town { hq, ann, store, .. } = set_up_town()
     expect hq.put("/people/{id_of(ann)}/role", `{"role":"administrator"}`).status() == 200
     expect ann.get("/people").text_at("error") == "is_owner"
-    expect hq.put(store, store_json("Corner", contract_json(ann, 5))).status() == 200
+    expect hq.put(store, store_json("Corner", [contract_for(ann, threshold_percent: 5)])).status()
+      == 200
   })
 }
 
 test "each side can accept only the other's latest offer" {
   with_server(() => {
     Town { hq, dev, ann, .. } = set_up_town()
-    case = serve_notice(dev, propose(dev, "Station", 25))
+    case = serve_notice(dev, propose(dev, "Station", floor_m2: 25))
     expect act_with_yen(dev, case, "offer", 100).status() == 409  // The owner speaks first.
     expect act_with_yen(ann, case, "offer", 900).text_at("stage.by") == "owner"
     expect act_with_yen(ann, case, "accept", 900).status() == 409
@@ -484,7 +493,7 @@ test "either side can take a negotiation to the panel" {
   with_server(() => {
     Town { dev, ann, judge, .. } = set_up_town()
     for (party, action) in [(ann, "appeal"), (dev, "refer")] {
-      case = serve_notice(dev, propose(dev, "Station", 25))
+      case = serve_notice(dev, propose(dev, "Station", floor_m2: 25))
       expect act(dev, case, "refer").status() == 409
       _ = act_with_yen(ann, case, "offer", 900)
       expect act(party, case, action).text_at("stage.name") == "appealed"
@@ -496,7 +505,7 @@ test "either side can take a negotiation to the panel" {
 
 // Returns the path of a new case of Ann's, which is referred as soon as she makes an offer.
 fn Town.refer_at_once(self) -> Text {
-  case = serve_notice(@dev, propose(@dev, "Station", 25))
+  case = serve_notice(@dev, propose(@dev, "Station", floor_m2: 25))
   expect act_with_yen(@ann, case, "offer", 3_000_000).status() == 200
   expect act(@dev, case, "refer").text_at("stage.name") == "appealed"
   case
@@ -545,7 +554,7 @@ test "the panel waits 14 days for an owner who says nothing after a referral" {
 test "a site isn't approved until the owner has had notice, and their say is over" {
   with_server(() => {
     Town { hq, dev, ann, judge, .. } = set_up_town()
-    site = propose(dev, "Station", 25)
+    site = propose(dev, "Station", floor_m2: 25)
     expect approve(hq, site).text_at("error") == "blocked"
     case = serve_notice(dev, site)
     expect approve(hq, site).text_at("error") == "blocked"
@@ -564,10 +573,11 @@ test "a site isn't approved until the owner has had notice, and their say is ove
 test "an objection outlasts a raised threshold, and one that's upheld stops the site" {
   with_server(() => {
     Town { hq, dev, ann, judge, store } = set_up_town()
-    site = propose(dev, "Station", 25)
+    site = propose(dev, "Station", floor_m2: 25)
     case = serve_notice(dev, site)
     _ = act(ann, case, "appeal")
-    expect hq.put(store, store_json("Corner", contract_json(ann, 99))).status() == 200
+    expect hq.put(store, store_json("Corner", [contract_for(ann, threshold_percent: 99)])).status()
+      == 200
     expect approve(hq, site).text_at("error") == "blocked"
     _ = act(judge, case, "uphold")
     expect approve(hq, site).text_at("error") == "blocked"
@@ -578,8 +588,8 @@ test "an objection outlasts a raised threshold, and one that's upheld stops the 
 test "silence holds up a site for 30 days, and a late appeal still counts" {
   with_server(() => {
     Town { dev, .. } = set_up_town()
-    first = propose(dev, "First", 25)
-    second = propose(dev, "Second", 700, `{"latitude":35.5018,"longitude":139.5}`)  // 200 m off
+    first = propose(dev, "First", floor_m2: 25)
+    second = propose(dev, "Second", floor_m2: 700, LatLng(35.5018, 139.5))  // 200 m off
     (first_case, second_case) = (serve_notice(dev, first), serve_notice(dev, second))
 
     move_clock(day * 30 + 5h + 50m)  // to ten minutes before midnight in Japan
@@ -596,7 +606,7 @@ test "silence holds up a site for 30 days, and a late appeal still counts" {
 test "two small sites together give the owner a say, unless one is withdrawn" {
   with_server(() => {
     Town { hq, dev, .. } = set_up_town()
-    (first, second) = (propose(dev, "First", 6), propose(dev, "Second", 6))
+    (first, second) = (propose(dev, "First", floor_m2: 6), propose(dev, "Second", floor_m2: 6))
     expect dev.post("{second}/notices", "").int_at("served.size") == 0
     expect approve(hq, first).status() == 200
     expect approve(hq, second).text_at("error") == "blocked"
@@ -608,7 +618,7 @@ test "two small sites together give the owner a say, unless one is withdrawn" {
 test "consent doesn't cover a loss that has grown since" {
   with_server(() => {
     Town { hq, dev, ann, .. } = set_up_town()
-    (first, second) = (propose(dev, "First", 25), propose(dev, "Second", 25))
+    (first, second) = (propose(dev, "First", floor_m2: 25), propose(dev, "Second", floor_m2: 25))
     for site in [first, second] { _ = act(ann, serve_notice(dev, site), "consent") }
     expect approve(hq, first).status() == 200
     expect approve(hq, second).text_at("error") == "blocked"
@@ -622,11 +632,11 @@ test "consent doesn't cover a loss that has grown since" {
 test "consent doesn't cover a site that takes more once another is withdrawn" {
   with_server(() => {
     Town { hq, dev, ann, .. } = set_up_town()
-    large = propose(dev, "Large", 900)
+    large = propose(dev, "Large", floor_m2: 900)
     _ = act(ann, serve_notice(dev, large), "consent")
     expect approve(hq, large).status() == 200
 
-    site = propose(dev, "Station", 100)
+    site = propose(dev, "Station", floor_m2: 100)
     told = act(ann, serve_notice(dev, site), "consent")
     expect told.int_at("notice.impact.losses.to_this_site_yen") == 9_091
     expect dev.post("{large}/withdraw", "").status() == 200
@@ -641,10 +651,10 @@ test "consent doesn't cover a site that takes more once another is withdrawn" {
 test "consent doesn't cover the same share of more spending" {
   with_server(() => {
     Town { hq, dev, ann, .. } = set_up_town()
-    site = propose(dev, "Station", 100)
+    site = propose(dev, "Station", floor_m2: 100)
     _ = act(ann, serve_notice(dev, site), "consent")
     neighborhood = "/neighborhoods/{hq.get("/neighborhoods").text_at("items.0.id")}"
-    expect hq.put(neighborhood, honcho.replace("1000", "100000000")).status() == 200
+    expect hq.put(neighborhood, neighborhood_json(spending_yen: 100_000_000)).status() == 200
     expect approve(hq, site).status() == 409
 
     _ = act(ann, serve_notice(dev, site), "consent")
@@ -655,12 +665,12 @@ test "consent doesn't cover the same share of more spending" {
 test "the file shows the combined effect and what's in the way, and is kept as it was decided" {
   with_server(() => {
     Town { hq, dev, ann, store, .. } = set_up_town()
-    _ = hq.post("/stores", store_json("Recent", "").replace("2015", "2025"))
-    approved = propose(dev, "Approved", 50)
+    _ = hq.post("/stores", store_json("Recent", opened_on: "2025-01-01"))
+    approved = propose(dev, "Approved", floor_m2: 50)
     _ = act(ann, serve_notice(dev, approved), "consent")
     _ = approve(hq, approved)
 
-    site = propose(dev, "Station", 150)
+    site = propose(dev, "Station", floor_m2: 150)
     file = hq.get("{site}/file")
     expect file.json_at("estimate.impacts.0.sales")
       == `{"baseline_yen":1000000,"today_yen":500000,"before_yen":400000,"after_yen":250000}`
@@ -680,7 +690,7 @@ test "the file shows the combined effect and what's in the way, and is kept as i
     expect decided.int_at("compensation_yen") == 900 and decided.int_at("obstacles.size") == 0
     expect decided.text_at("statement") == "A good corner"
     expect decided.json_at("estimate") == file.json_at("estimate")
-    expect hq.put(store, store_json("Corner", "")).status() == 200
+    expect hq.put(store, store_json("Corner")).status() == 200
     move_clock(day)
     expect hq.get("{site}/file").body == decided.body
   })
@@ -689,7 +699,7 @@ test "the file shows the combined effect and what's in the way, and is kept as i
 test "the file adds up what was settled and awarded in each of the site's own cases" {
   with_server(() => {
     Town { hq, dev, ann, judge, .. } = set_up_town()
-    (first, second) = (propose(dev, "First", 25), propose(dev, "Second", 25))
+    (first, second) = (propose(dev, "First", floor_m2: 25), propose(dev, "Second", floor_m2: 25))
     for (site, yen) in [(first, 7), (second, 900)] {
       case = serve_notice(dev, site)
       _ = act_with_yen(ann, case, "offer", yen)
@@ -708,7 +718,7 @@ test "the file adds up what was settled and awarded in each of the site's own ca
 test "an approved site opens once, and counts as a recent opening until the contract is renewed" {
   with_server(() => {
     Town { hq, dev, ann, store, .. } = set_up_town()
-    (first, second) = (propose(dev, "First", 6), propose(dev, "Second", 6))
+    (first, second) = (propose(dev, "First", floor_m2: 6), propose(dev, "Second", floor_m2: 6))
     expect hq.post("{first}/opening", "\{}").text_at("error") == "wrong_status"
     _ = approve(hq, first)
     before = dev.get("{second}/estimate")
@@ -722,9 +732,9 @@ test "an approved site opens once, and counts as a recent opening until the cont
     expect after.int_at("impacts.0.losses.to_recent_openings_yen") == 56_604
     expect after.int_at("impacts.0.losses.to_approved_sites_yen") == 0
 
-    ending = contract_json(ann, 10).replace("2034-12-31", "2027-03-01")
-    renewal = contract_json(ann, 10).replace("2020-01-01", "2027-03-02")
-    expect hq.put(store, store_json("Corner", "{ending},{renewal}")).status() == 200
+    ending = contract_for(ann, ends_on: "2027-03-01")
+    renewal = contract_for(ann, starts_on: "2027-03-02")
+    expect hq.put(store, store_json("Corner", [ending, renewal])).status() == 200
     expect approve(hq, second).text_at("error") == "blocked"
     move_clock(day)
     expect approve(hq, second).status() == 200
@@ -735,12 +745,14 @@ test "the largest inputs that the limits allow go through a review" {
   with_server(() => {
     Town { hq, dev, ann, store, .. } = set_up_town()
     (name, yen) = ("𠮷".repeat(200), 1_000_000_000_000)
-    _ = hq.post("/neighborhoods", honcho.replace("Honcho", name).replace("1000", "{yen}"))
-    contract = contract_json(ann, 0)
-    contracts =
-      List.filled_by(50, i => contract.replace("2020", "{2000 + i}").replace("2034", "{2000 + i}"))
-    expect hq.put(store, store_json(name, contracts.join(","))).status() == 200
-    site = propose(dev, name, 10_000)
+    _ = hq.post("/neighborhoods", neighborhood_json(name, spending_yen: yen))
+    contracts = List.filled_by(50, i => {
+      year = 2000 + i
+      contract_for(ann, starts_on: "{year}-01-01", ends_on: "{year}-12-31", threshold_percent: 0)
+    })
+
+    expect hq.put(store, store_json(name, contracts)).status() == 200
+    site = propose(dev, name, floor_m2: 10_000)
     case = serve_notice(dev, site)
 
     offer = json.object()
@@ -763,10 +775,10 @@ test "the largest inputs that the limits allow go through a review" {
 test "a case lists its earlier objections as they stand, oldest notice first, and opens none" {
   with_server(() => {
     Town { hq, dev, ann, judge, .. } = set_up_town()
-    (older, newer) = (propose(dev, "Older", 25), propose(dev, "Newer", 25))
+    (older, newer) = (propose(dev, "Older", floor_m2: 25), propose(dev, "Newer", floor_m2: 25))
     (first, second) = (serve_notice(dev, newer), serve_notice(dev, older))
     other = appoint(hq, "other", "developer")
-    case = serve_notice(other, propose(other, "Again", 50))
+    case = serve_notice(other, propose(other, "Again", floor_m2: 50))
     for appealed in [second, first] { _ = act(ann, appealed, "appeal") }
     expect earlier_objections(other.get(case)) == [first, second]
     expect other.get(first).status() == 404 and judge.get(case).status() == 404
@@ -780,8 +792,8 @@ test "a case lists its earlier objections as they stand, oldest notice first, an
 test "an earlier objection keeps only that owner's silence for that store from running out" {
   with_server(() => {
     Town { hq, dev, ann, .. } = set_up_town()
-    _ = hq.post("/stores", store_json("Ann's other", contract_json(ann, 10)))
-    (first, second) = (propose(dev, "First", 100), propose(dev, "Second", 100))
+    _ = hq.post("/stores", store_json("Ann's other", [contract_for(ann)]))
+    (first, second) = (propose(dev, "First", floor_m2: 100), propose(dev, "Second", floor_m2: 100))
     appealed = "/cases/{dev.post("{first}/notices", "").text_at("served.0.id")}"
     silent = "/cases/{dev.post("{second}/notices", "").text_at("served.0.id")}"
     _ = act(ann, appealed, "appeal")
@@ -801,20 +813,20 @@ test "an earlier objection keeps only that owner's silence for that store from r
 test "a file lists each earlier objection of its cases once, oldest notice first" {
   with_server(() => {
     Town { hq, dev, ann, .. } = set_up_town()
-    _ = hq.post("/stores", store_json("Ann's other", contract_json(ann, 10)))
+    _ = hq.post("/stores", store_json("Ann's other", [contract_for(ann)]))
     var appeals = List<Text>()
     for name in ["First", "Second"] {
-      served = dev.post("{propose(dev, name, 100)}/notices", "")
+      served = dev.post("{propose(dev, name, floor_m2: 100)}/notices", "")
       for at in 0..2 { appeals.push("/cases/{served.text_at("served.{at}.id")}") }
     }
 
     for case in appeals.reversed() { _ = act(ann, case, "appeal") }
-    site = propose(dev, "Station", 100)
+    site = propose(dev, "Station", floor_m2: 100)
     expect earlier_objections(hq.get("{site}/file")) == []
 
     // More spending means a second case for each store.
     for _ in 0..2 {
-      _ = hq.post("/neighborhoods", honcho)
+      _ = hq.post("/neighborhoods", neighborhood_json())
       expect dev.post("{site}/notices", "").int_at("served.size") == 2
     }
 
@@ -825,7 +837,8 @@ test "a file lists each earlier objection of its cases once, oldest notice first
 test "a rejected site's file keeps its earlier objections and obstacles once the appeal is over" {
   with_server(() => {
     Town { dev, ann, .. } = set_up_town()
-    (appealed, site) = (serve_notice(dev, propose(dev, "First", 25)), propose(dev, "Second", 25))
+    (appealed, site) =
+      (serve_notice(dev, propose(dev, "First", floor_m2: 25)), propose(dev, "Second", floor_m2: 25))
     case = serve_notice(dev, site)
     _ = act(ann, appealed, "appeal")
 
@@ -844,8 +857,8 @@ test "a rejected site's file keeps its earlier objections and obstacles once the
 test "an earlier objection entitles nobody" {
   with_server(() => {
     Town { hq, dev, ann, .. } = set_up_town()
-    _ = act(ann, serve_notice(dev, propose(dev, "Station", 25)), "appeal")
-    small = propose(dev, "Kiosk", 11)
+    _ = act(ann, serve_notice(dev, propose(dev, "Station", floor_m2: 25)), "appeal")
+    small = propose(dev, "Kiosk", floor_m2: 11)
     expect dev.post("{small}/notices", "").int_at("served.size") == 0
     expect approve(hq, small).status() == 200
   })
@@ -853,13 +866,9 @@ test "an earlier objection entitles nobody" {
 
 // ## One plan, proposed again and again
 
-fn position_json(latitude: Str, longitude: Str) -> Text {
-  "\{\"latitude\":{latitude},\"longitude\":{longitude}}"
-}
-
 // Returns the paths of a new site of 150 square meters, and of Ann's case.
-fn serve_at(dev: TestClient, latitude: Str, longitude: Str) -> (Text, Text) {
-  site = propose(dev, "Station", 150, position_json(latitude, longitude))
+fn serve_at(dev: TestClient, position: LatLng) -> (Text, Text) {
+  site = propose(dev, "Station", floor_m2: 150, position)
   (site, serve_notice(dev, site))
 }
 
@@ -892,8 +901,8 @@ fn Town.withdraw(self, sites: [Text]) {
 
 // Returns the path of the appeal, which is upheld.
 fn Town.appeal_one_of_two(edit self) -> Text {
-  (a, a_case) = serve_at(@dev, "35.678", "139.701")
-  (b, b_case) = serve_at(@dev, "35.678", "139.701")
+  (a, a_case) = serve_at(@dev, LatLng(35.678, 139.701))
+  (b, b_case) = serve_at(@dev, LatLng(35.678, 139.701))
   for case in [a_case, b_case] {
     expect @loss_in(case, "to_this_site_yen") == "42517609"
     expect @loss_in(case, "combined_percent") == "21.26"
@@ -918,8 +927,8 @@ fn Town.appeal_one_of_two(edit self) -> Text {
 }
 
 fn Town.move_100_m_and_101_m(edit self, upheld: Text) {
-  (c, c_case) = serve_at(@dev, "35.6771", "139.701")
-  (d, d_case) = serve_at(@dev, "35.67709", "139.701")
+  (c, c_case) = serve_at(@dev, LatLng(35.6771, 139.701))
+  (d, d_case) = serve_at(@dev, LatLng(35.67709, 139.701))
   expect @loss_in(c_case, "combined_percent") == "12.15"
   expect @loss_in(d_case, "combined_percent") == "12.10"
 
@@ -931,8 +940,8 @@ fn Town.move_100_m_and_101_m(edit self, upheld: Text) {
 }
 
 fn Town.appeal_after_an_approval(edit self) {
-  (e, _) = serve_at(@dev, "35.678", "139.699")
-  (f, f_case) = serve_at(@dev, "35.678", "139.699")
+  (e, _) = serve_at(@dev, LatLng(35.678, 139.699))
+  (f, f_case) = serve_at(@dev, LatLng(35.678, 139.699))
   self = @after_days(31)
   expect approve(@hq, e).status() == 200 and act(@ann, f_case, "appeal").status() == 200
   expect @objections_to(e) == [] and @obstacles_to(e) == []
@@ -944,8 +953,8 @@ fn Town.appeal_after_an_approval(edit self) {
 }
 
 fn Town.move_the_negotiator_to_the_panel(edit self) {
-  (_, g_case) = serve_at(@dev, "35.682", "139.702")
-  (h, _) = serve_at(@dev, "35.682", "139.702")
+  (_, g_case) = serve_at(@dev, LatLng(35.682, 139.702))
+  (h, _) = serve_at(@dev, LatLng(35.682, 139.702))
   kei = appoint(@hq, "kei", "headquarters")
   _ = act_with_yen(@ann, g_case, "offer", 3_000_000)
   _ = act_with_yen(kei, g_case, "offer", 1_000_000)
@@ -963,15 +972,15 @@ fn Town.move_the_negotiator_to_the_panel(edit self) {
 test "an objection follows the plan, from one site to the next" {
   with_server(() => {
     var town = set_up_town()
-    center = position_json("35.68", "139.70")
-    _ = town.hq.post("/neighborhoods", honcho.replace(here, center).replace("1000", "200000000"))
-    contract = contract_json(town.ann, 10)
-      .replace("2020-01-01", "2020-04-01")
-      .replace("2034-12-31", "2035-03-31")
-    store = store_json("Honcho", contract)
-      .replace(here, position_json("35.681", "139.70"))
-      .replace(`"floor_m2":100`, `"floor_m2":120`)
-      .replace("2015-01-01", "2020-04-01")
+    row = neighborhood_json(center: LatLng(35.68, 139.70), spending_yen: 200_000_000)
+    _ = town.hq.post("/neighborhoods", row)
+    store = store_json(
+      "Honcho",
+      [street_contract(town.ann, "2020-04-01")],
+      position: LatLng(35.681, 139.70),
+      floor_m2: 120,
+      opened_on: "2020-04-01",
+    )
     expect town.hq.post("/stores", store).status() == 201
 
     upheld = town.appeal_one_of_two()
@@ -986,10 +995,10 @@ test "an objection follows the plan, from one site to the next" {
 test "a move names one of the chain's open stores within 1,000 m, and its plan shows that" {
   with_server(() => {
     Town { hq, dev, store, .. } = set_up_town()
-    (site, other) = (propose(dev, "Station", 100), store_json("Other", ""))
+    site = propose(dev, "Station", floor_m2: 100)
     expect dev.get(site).json_at("plan.replaces") == "null"
-    rival = hq.post("/stores", other.replace("chain", "rival")).text_at("id")
-    closing = other.replace(`"opened_on"`, `"closed_on":"2030-01-01","opened_on"`)
+    rival = hq.post("/stores", store_json("Other", operator: "rival")).text_at("id")
+    closing = store_json("Other", closed_on: "2030-01-01")
     for bad in [
       "",
       "nowhere",
@@ -997,11 +1006,11 @@ test "a move names one of the chain's open stores within 1,000 m, and its plan s
       rival,
       hq.post("/stores", closing).text_at("id"),
     ] {
-      expect post_move(dev, bad, 100, here).status() == 400
+      expect post_move(dev, bad, floor_m2: 100).status() == 400
     }
 
-    expect post_move(dev, store, 100, position_json("35.509", "139.5")).status() == 400
-    move = propose_move(dev, store, 100, position_json("35.50899", "139.5"))
+    expect post_move(dev, store, floor_m2: 100, LatLng(35.509, 139.5)).status() == 400
+    move = propose_move(dev, store, floor_m2: 100, LatLng(35.50899, 139.5))
     expect "/stores/{hq.get(move).text_at("plan.replaces")}" == store
   })
 }
@@ -1014,17 +1023,17 @@ test "a store has one move at a time, and stays as it is until that's over" {
   )
   with_server(() => {
     Town { hq, dev, ann, store, .. } = set_up_town()
-    rejected = propose_move(dev, store, 100)
-    expect post_move(dev, store, 100, here).text_at("error") == "already_moving"
+    rejected = propose_move(dev, store, floor_m2: 100)
+    expect post_move(dev, store, floor_m2: 100).text_at("error") == "already_moving"
     expect hq.put(store, correction).text_at("error") == "already_moving"
-    expect hq.put(store, store_json("Renamed", "")).status() == 200
+    expect hq.put(store, store_json("Renamed")).status() == 200
     expect hq.post("{rejected}/decision", `{"verdict":"reject"}`).status() == 200
 
-    approved = propose_move(dev, store, 100)
+    approved = propose_move(dev, store, floor_m2: 100)
     expect approve(hq, approved).status() == 200
-    expect post_move(dev, store, 100, here).text_at("error") == "already_moving"
+    expect post_move(dev, store, floor_m2: 100).text_at("error") == "already_moving"
     expect hq.put(store, correction).text_at("error") == "already_moving"
-    expect hq.put(store, store_json("Corner", contract_json(ann, 10))).status() == 200
+    expect hq.put(store, store_json("Corner", [contract_for(ann)])).status() == 200
     expect dev.post("{approved}/withdraw", "").status() == 200
     expect hq.put(store, correction).status() == 200
   })
@@ -1033,9 +1042,9 @@ test "a store has one move at a time, and stays as it is until that's over" {
 test "the owner who moves is entitled, even with no neighborhood in reach of either place" {
   with_server(() => {
     Town { hq, dev, ann, store, .. } = set_up_town()
-    remote = position_json("35.6", "139.5")
-    expect hq.put(store, "\{\"position\":{remote}}").status() == 200
-    move = propose_move(dev, store, 100, remote)
+    remote = LatLng(35.6, 139.5)
+    expect hq.put(store, position_json(remote)).status() == 200
+    move = propose_move(dev, store, floor_m2: 100, remote)
     expect dev.get("{move}/estimate").int_at("neighborhoods.size") == 0
     expect approve(hq, move).text_at("error") == "blocked"
     expect act(ann, serve_notice(dev, move), "consent").status() == 200
@@ -1046,7 +1055,7 @@ test "the owner who moves is entitled, even with no neighborhood in reach of eit
 test "a mover's silence holds up the site for good, even once her contract is gone" {
   with_server(() => {
     var town = set_up_town()
-    move = propose_move(town.dev, town.store, 100)
+    move = propose_move(town.dev, town.store, floor_m2: 100)
     case = serve_notice(town.dev, move)
     expect town.hq.put(town.store, `{"contracts":[]}`).status() == 200
     town = town.after_days(400)
@@ -1062,10 +1071,12 @@ test "only a later approval within 2,000 m of the old place keeps a move from be
   with_server(() => {
     Town { hq, dev, store, .. } = set_up_town()
     expect hq.put(store, `{"contracts":[]}`).status() == 200
-    (later, earlier) =
-      (propose(dev, "2,000 m", 1, position_json("35.48201", "139.5")), propose(dev, "Next door", 1))
-    move = propose_move(dev, store, 100, position_json("35.508", "139.5"))
-    beyond = propose(dev, "2,001 m", 1, position_json("35.518", "139.5"))
+    (later, earlier) = (
+      propose(dev, "2,000 m", floor_m2: 1, LatLng(35.48201, 139.5)),
+      propose(dev, "Next door", floor_m2: 1),
+    )
+    move = propose_move(dev, store, floor_m2: 100, LatLng(35.508, 139.5))
+    beyond = propose(dev, "2,001 m", floor_m2: 1, LatLng(35.518, 139.5))
     for site in [earlier, move, beyond, later] { expect approve(hq, site).status() == 200 }
     expect hq.post("{move}/withdraw", "").text_at("error") == "relied_on"
 
@@ -1077,16 +1088,16 @@ test "only a later approval within 2,000 m of the old place keeps a move from be
 test "a correction neither makes a move nor undoes one" {
   with_server(() => {
     Town { hq, dev, .. } = set_up_town()
-    other = "/stores/{hq.post("/stores", store_json("Other", "")).text_at("id")}"
-    estimate = "{propose(dev, "Kiosk", 1)}/estimate"
+    other = "/stores/{hq.post("/stores", store_json("Other")).text_at("id")}"
+    estimate = "{propose(dev, "Kiosk", floor_m2: 1)}/estimate"
     expect hq.put(other, `{"floor_m2":300}`).status() == 200
     expect dev.get(estimate).int_at("impacts.0.sales.baseline_yen") == 250_000
 
-    move = propose_move(dev, other, 100)
+    move = propose_move(dev, other, floor_m2: 100)
     expect approve(hq, move).status() == 200
     expect hq.post("{move}/opening", `{"contracts":[]}`).status() == 200
-    far_off = position_json("36.5", "139.5")
-    expect hq.put(other, "\{\"position\":{far_off},\"operator\":\"rival\"}").status() == 200
+    far_rival = json.object().put("position", LatLng(36.5, 139.5)).put("operator", "rival").finish()
+    expect hq.put(other, far_rival).status() == 200
     expect dev.get(estimate).int_at("impacts.0.sales.baseline_yen") == 250_000
     expect dev.get(estimate).int_at("impacts.0.losses.to_recent_openings_yen") == -750_000
     expect dev.get(estimate).text_at("impacts.0.recent_openings.0.name") == "Other"
@@ -1100,14 +1111,13 @@ test "a correction neither makes a move nor undoes one" {
 test "the largest inputs that the limits allow go through a move" {
   with_server(() => {
     Town { hq, dev, ann, store, .. } = set_up_town()
-    expect post_move(dev, "x".repeat(65_000), 100, here).status() == 400
+    expect post_move(dev, "x".repeat(65_000), floor_m2: 100).status() == 400
 
     // Her sales go from one yen to a trillion.
-    (old_one, north) =
-      (hq.get("/neighborhoods").text_at("items.0.id"), position_json("35.50899", "139.5"))
-    _ = hq.put("/neighborhoods/{old_one}", honcho.replace("1000", "1"))
-    _ = hq.post("/neighborhoods", honcho.replace("1000", "1000000000000").replace(here, north))
-    move = propose_move(dev, store, 10_000, north)
+    (old_one, north) = (hq.get("/neighborhoods").text_at("items.0.id"), LatLng(35.50899, 139.5))
+    _ = hq.put("/neighborhoods/{old_one}", neighborhood_json(spending_yen: 1))
+    _ = hq.post("/neighborhoods", neighborhood_json(center: north, spending_yen: 1_000_000_000_000))
+    move = propose_move(dev, store, floor_m2: 10_000, north)
     told = act(ann, serve_notice(dev, move), "consent")
     expect told.json_at("notice.impact.losses.combined_percent") == "-99999999999900.00"
     expect approve(hq, move).status() == 200
@@ -1120,36 +1130,34 @@ test "the largest inputs that the limits allow go through a move" {
 // Three neighborhoods in a row, with Ann's store and Bob's. `anns` and `bobs` are the stores' ids.
 data Street { town: Town, bob: TestClient, anns: Text, bobs: Text }
 
-fn street_contract(owner: TestClient, starts_on: Str) -> Text {
-  contract_json(owner, 10).replace("2020-01-01", starts_on).replace("2034-12-31", "2035-03-31")
+fn street_contract(owner: TestClient, starts_on: Str) -> NewContract {
+  contract_for(owner, starts_on, ends_on: "2035-03-31")
 }
 
-fn Town.add_street_store(self, name: Str, owner: TestClient, position: Str) -> Text {
-  store = store_json(name, street_contract(owner, "2020-04-01"))
-    .replace(here, position)
-    .replace(`"floor_m2":100`, `"floor_m2":120`)
-    .replace("2015-01-01", "2010-04-01")
+fn Town.add_street_store(self, name: Str, owner: TestClient, position: LatLng) -> Text {
+  contract = street_contract(owner, "2020-04-01")
+  store = store_json(name, [contract], position, floor_m2: 120, opened_on: "2010-04-01")
   @hq.post("/stores", store).text_at("id")
 }
 
 fn set_up_street() -> Street {
   (town, bob) = (set_up_town(), sign_up("bob"))
   for (name, longitude, yen) in [
-    ("West", "139.992", "50000000"),
-    ("Middle", "140", "200000000"),
-    ("East", "140.004", "200000000"),
+    ("West", 139.992, 50_000_000),
+    ("Middle", 140.0, 200_000_000),
+    ("East", 140.004, 200_000_000),
   ] {
-    row = honcho.replace("1000", yen).replace(here, position_json("36", longitude))
-    expect town.hq.post("/neighborhoods", row.replace("Honcho", name)).status() == 201
+    row = neighborhood_json(name, center: LatLng(36, longitude), spending_yen: yen)
+    expect town.hq.post("/neighborhoods", row).status() == 201
   }
 
-  anns = town.add_street_store("Ann's", town.ann, position_json("36.001", "139.999"))
-  bobs = town.add_street_store("Bob's", bob, position_json("35.999", "140.004"))
+  anns = town.add_street_store("Ann's", town.ann, LatLng(36.001, 139.999))
+  bobs = town.add_street_store("Bob's", bob, LatLng(35.999, 140.004))
   Street { town, bob, anns, bobs }
 }
 
-fn Street.move_ann(self, latitude: Str, longitude: Str, floor_m2: Int) -> Text {
-  propose_move(@town.dev, @anns, floor_m2, position_json(latitude, longitude))
+fn Street.move_ann(self, position: LatLng, floor_m2: Int) -> Text {
+  propose_move(@town.dev, @anns, floor_m2, position)
 }
 
 fn Street.estimate(self, site: Str) -> Estimate {
@@ -1172,20 +1180,20 @@ fn shares_of(division: Division) -> List<(Text, Int, Int)> {
 
 fn Street.move_a_few_meters(self) {
   Town { hq, dev, ann, .. } = @town
-  expect post_move(dev, @anns, 120, position_json("36.01", "139.999")).status() == 400
-  expect post_move(dev, "unknown", 120, position_json("36.001", "139.999")).status() == 400
-  farthest = post_move(dev, @anns, 120, position_json("36.00999", "139.999"))
+  expect post_move(dev, @anns, floor_m2: 120, LatLng(36.01, 139.999)).status() == 400
+  expect post_move(dev, "unknown", floor_m2: 120, LatLng(36.001, 139.999)).status() == 400
+  farthest = post_move(dev, @anns, floor_m2: 120, LatLng(36.00999, 139.999))
   expect farthest.status() == 201
   @town.withdraw(["/sites/{farthest.text_at("id")}"])
 
-  s = @move_ann("36.0011", "139.999", 120)
+  s = @move_ann(LatLng(36.0011, 139.999), floor_m2: 120)
   (anns, bobs) = (impact_on(@estimate(s), @anns), impact_on(@estimate(s), @bobs))
   expect (anns.losses.combined_yen, bobs.losses.combined_yen) == (3_011_930, -3_011_930)
   expect anns.losses.combined_percent == 1.28 and anns.is_entitled
   expect bobs.losses.combined_percent == -1.40 and not bobs.is_entitled
 
   store = "/stores/{@anns}"
-  again = post_move(dev, @anns, 120, position_json("36.001", "139.999"))
+  again = post_move(dev, @anns, floor_m2: 120, LatLng(36.001, 139.999))
   for refused in [again, hq.put(store, `{"closed_on":"2030-01-01"}`)] {
     expect refused.status() == 409 and refused.text_at("error") == "already_moving"
   }
@@ -1243,7 +1251,7 @@ fn Street.approve_after_silence(edit self, m: Str) {
 }
 
 fn Street.propose_to_the_south(self) -> Text {
-  propose(@town.dev, "South", 150, position_json("35.996", "140.002"))
+  propose(@town.dev, "South", floor_m2: 150, LatLng(35.996, 140.002))
 }
 
 fn Street.approve_with_consent(self, site: Str) {
@@ -1279,14 +1287,14 @@ fn Street.open_the_move_east(self, m: Str) {
   (hq, store) = (@town.hq, "/stores/{@anns}")
   was = json.decode<WithId<Store>>(hq.get(store).body).fields.value
   contract = street_contract(@town.ann, "2020-04-01")
-  expect hq.post("{m}/opening", "\{\"contracts\":[{contract}]}").status() == 400
+  expect hq.post("{m}/opening", contracts_json([contract])).status() == 400
   opened = hq.post("{m}/opening", "\{}")
   expect opened.status() == 200 and hq.get(m).text_at("status") == "opened"
 
   position = Position { latitude: 36.001, longitude: 140.002 }
   expect opened.body == json.encode(with_id(@anns, Store { ..was, position, floor_m2: 150 }))
   expect hq.get(store).body == opened.body
-  expect hq.get(m.replace("sites", "stores")).status() == 404
+  expect hq.get("/stores/{m.trim_prefix("/sites/")}").status() == 404
   expect hq.post("{m}/opening", "\{}").text_at("error") == "wrong_status"
 }
 
@@ -1307,7 +1315,7 @@ fn Street.propose_again_after_a_restart(self, m: Str) -> Text {
 // It opens on 2027-04-02.
 fn Street.move_again(edit self, y: Str) {
   self = @after_days(1)
-  n = @move_ann("36.0005", "140", 200)
+  n = @move_ann(LatLng(36.0005, 140), floor_m2: 200)
   (anns, bobs) = (impact_on(@estimate(n), @anns), impact_on(@estimate(n), @bobs))
   expect sales_of(anns) == [235_867_890, 210_946_651, 210_946_651, 274_366_598]
   expect anns.losses.combined_percent == -16.32 and anns.is_entitled
@@ -1325,7 +1333,7 @@ fn Street.move_again(edit self, y: Str) {
 // Corrects the day that his contract starts, and returns what the site would then cost him.
 fn Street.impact_on_bob_from(self, starts_on: Str, site: Str) -> Impact {
   contract = street_contract(@bob, starts_on)
-  expect @town.hq.put("/stores/{@bobs}", "\{\"contracts\":[{contract}]}").status() == 200
+  expect @town.hq.put("/stores/{@bobs}", contracts_json([contract])).status() == 200
   impact_on(@estimate(site), @bobs)
 }
 
@@ -1343,7 +1351,7 @@ test "a move counts for what it changes, from its proposal until a contract begi
   with_server(() => {
     var street = set_up_street()
     street.move_a_few_meters()
-    m = street.move_ann("36.001", "140.002", 150)
+    m = street.move_ann(LatLng(36.001, 140.002), floor_m2: 150)
     street.check_the_move_east(m)
     street.approve_after_silence(m)
     street.count_on_the_move(m)
@@ -1360,17 +1368,19 @@ test "a move counts for what it changes, from its proposal until a contract begi
 // fields after `town` is an id.
 data Block { town: Town, neighborhood: Text, anns: Text, rivals: Text }
 
-fn set_up_block(center: Str, anns: Str, rivals: Str) -> Block {
+fn set_up_block(center: F64, anns: F64, rivals: F64) -> Block {
   town = set_up_town()
-  row = honcho.replace("1000", "200000000").replace(here, position_json(center, "140"))
-  rival = store_json("Rival", "")
-    .replace("chain", "rival")
-    .replace(here, position_json(rivals, "140"))
-    .replace(`"floor_m2":100`, `"floor_m2":120`)
-    .replace("2015-01-01", "2010-04-01")
+  row = neighborhood_json(center: LatLng(center, 140), spending_yen: 200_000_000)
+  rival = store_json(
+    "Rival",
+    position: LatLng(rivals, 140),
+    floor_m2: 120,
+    operator: "rival",
+    opened_on: "2010-04-01",
+  )
   Block {
     neighborhood: town.hq.post("/neighborhoods", row).text_at("id"),
-    anns: town.add_street_store("Ann's", town.ann, position_json(anns, "140")),
+    anns: town.add_street_store("Ann's", town.ann, LatLng(anns, 140)),
     rivals: town.hq.post("/stores", rival).text_at("id"),
     town,
   }
@@ -1383,8 +1393,8 @@ fn Block.estimate(self, site: Str) -> Estimate {
 fn Block.impact_on_ann(self, site: Str) -> Impact { impact_on(@estimate(site), @anns) }
 
 // Returns the path of the move, which is approved with Ann's consent.
-fn Block.approve_move(self, latitude: Str, loss_yen: Int) -> Text {
-  move = propose_move(@town.dev, @anns, 120, position_json(latitude, "140"))
+fn Block.approve_move(self, latitude: F64, loss_yen: Int) -> Text {
+  move = propose_move(@town.dev, @anns, floor_m2: 120, LatLng(latitude, 140))
   expect @impact_on_ann(move).losses.to_this_site_yen == loss_yen
   expect act(@town.ann, serve_notice(@town.dev, move), "consent").status() == 200
   expect approve(@town.hq, move).status() == 200
@@ -1403,15 +1413,15 @@ fn Block.check_that_her_move_counts(self, site: Str) {
 
 fn Block.start_her_contract_on(self, starts_on: Str) {
   contract = street_contract(@town.ann, starts_on)
-  expect @town.hq.put("/stores/{@anns}", "\{\"contracts\":[{contract}]}").status() == 200
+  expect @town.hq.put("/stores/{@anns}", contracts_json([contract])).status() == 200
 }
 
 test "what an owner loses by her own move counts with her later losses" {
   with_server(() => {
-    var block = set_up_block(center: "36", anns: "36.002", rivals: "35.998")
-    m = block.approve_move("36.00218", 8_593_348)
+    var block = set_up_block(center: 36, anns: 36.002, rivals: 35.998)
+    m = block.approve_move(latitude: 36.00218, loss_yen: 8_593_348)
     decided = block.town.hq.get("{m}/file").json_at("estimate")
-    x = propose(block.town.dev, "X", 150, position_json("36", "140.007"))
+    x = propose(block.town.dev, "X", floor_m2: 150, LatLng(36, 140.007))
     block.check_that_her_move_counts(x)
     expect block.town.hq.post("{m}/opening", "\{}").status() == 200
     block.check_that_her_move_counts(x)
@@ -1428,7 +1438,7 @@ test "what an owner loses by her own move counts with her later losses" {
     expect afresh.recent_openings == [] and not afresh.is_entitled
 
     block.start_her_contract_on("2020-04-01")
-    n = block.approve_move("36.0018", -19_128_614)
+    n = block.approve_move(latitude: 36.0018, loss_yen: -19_128_614)
     better = block.impact_on_ann(x)
     expect sales_of(better) == [110_535_266, 110_535_266, 110_535_266, 103_340_289]
     expect better.losses.combined_percent == 6.51 and better.recent_openings == []
@@ -1449,12 +1459,12 @@ test "however an owner moves, her baseline is her first sales, or today's if the
   moves: Moves,
 ) {
   with_server(() => {
-    block = set_up_block(center: "36", anns: "36.002", rivals: "35.998")
+    block = set_up_block(center: 36, anns: 36.002, rivals: 35.998)
     Town { hq, dev, ann, .. } = block.town
-    site = propose(dev, "Station", 150, position_json("36", "140.007"))
+    site = propose(dev, "Station", floor_m2: 150, LatLng(36, 140.007))
     first_yen = block.impact_on_ann(site).sales.today_yen
     for Move { corner, floor_m2, ending } in moves {
-      position = position_json("36.{corner.zero_pad(4)}", "140")
+      position = LatLng(F64(360_000 + corner) / 10_000.0, 140)
       move = propose_move(dev, block.anns, floor_m2, position)
       expect act(ann, serve_notice(dev, move), "consent").status() == 200
       verdict = if ending is :rejected { "reject" } else { "approve" }
@@ -1489,31 +1499,31 @@ fn Block.measure_rival(self, walk_m: Int) {
   expect @town.hq.put(path, json.object().put("walk_m", walk_m).finish()).status() == 200
 }
 
-fn Block.correct_rival(self, latitude: Str) {
-  body = "\{\"position\":{position_json(latitude, "140")}}"
+fn Block.correct_rival(self, latitude: F64) {
+  body = position_json(LatLng(latitude, 140))
   expect @town.hq.put("/stores/{@rivals}", body).status() == 200
 }
 
 test "a correction of up to 100 m keeps the measured walks, and a larger one drops them" {
   with_server(() => {
-    block = set_up_block(center: "37", anns: "37.002", rivals: "36.999")
-    block.measure_rival(900)
-    s = propose(block.town.dev, "S", 150, position_json("37", "140.005"))
+    block = set_up_block(center: 37, anns: 37.002, rivals: 36.999)
+    block.measure_rival(walk_m: 900)
+    s = propose(block.town.dev, "S", floor_m2: 150, LatLng(37, 140.005))
     expect block.walk_and_loss(s) == (900, 22.08)
 
-    corrected = honcho.replace("1000", "200000000").replace(here, position_json("37.000001", "140"))
+    corrected = neighborhood_json(center: LatLng(37.000001, 140), spending_yen: 200_000_000)
     expect block.town.hq.put("/neighborhoods/{block.neighborhood}", corrected).status() == 200
     expect block.walk_and_loss(s) == (900, 22.08)
-    block.correct_rival("36.9981")
+    block.correct_rival(latitude: 36.9981)
     expect block.walk_and_loss(s) == (900, 22.08)
     scenarios.kill()
     scenarios.start([])
     expect block.walk_and_loss(s) == (900, 22.08)
 
-    block.measure_rival(220)
-    block.correct_rival("36.9975")
+    block.measure_rival(walk_m: 220)
+    block.correct_rival(latitude: 36.9975)
     expect block.walk_and_loss(s) == (278, 13.06)
-    block.correct_rival("36.99659")
+    block.correct_rival(latitude: 36.99659)
     expect block.walk_and_loss(s) == (493, 18.87)
   })
 }
@@ -1521,46 +1531,43 @@ test "a correction of up to 100 m keeps the measured walks, and a larger one dro
 test "a store that's corrected back takes its latest walk, unless that would cost another its own" {
   other = each("nothing", "withdrawn site", "site", "store", "former place")
   with_server(() => {
-    block = set_up_block(center: "37", anns: "37.002", rivals: "36.999")
+    block = set_up_block(center: 37, anns: 37.002, rivals: 36.999)
     Town { hq, dev, .. } = block.town
-    (s, spot) =
-      (propose(dev, "S", 150, position_json("37", "140.005")), position_json("36.999", "140"))
-    block.measure_rival(900)
-    block.correct_rival("36.9989")
-    block.measure_rival(220)
+    (s, spot) = (propose(dev, "S", floor_m2: 150, LatLng(37, 140.005)), LatLng(36.999, 140))
+    block.measure_rival(walk_m: 900)
+    block.correct_rival(latitude: 36.9989)
+    block.measure_rival(walk_m: 220)
     if other.ends_with("site") {
-      site = propose(dev, "Other", 100, spot)
+      site = propose(dev, "Other", floor_m2: 100, spot)
       if other == "withdrawn site" { block.town.withdraw([site]) }
     } else if other != "nothing" {
-      store = hq.post("/stores", store_json("Other", "").replace(here, spot)).text_at("id")
+      store = hq.post("/stores", store_json("Other", position: spot)).text_at("id")
       if other == "former place" {
-        move = propose_move(dev, store, 100, position_json("36.991", "140"))
+        move = propose_move(dev, store, floor_m2: 100, LatLng(36.991, 140))
         expect hq.post("{move}/notices", "").int_at("served.size") == 0
         expect approve(hq, move).status() == 200
           and hq.post("{move}/opening", "\{}").status() == 200
       }
     }
 
-    back = hq.put("/stores/{block.rivals}", "\{\"position\":{spot}}")
+    back = hq.put("/stores/{block.rivals}", position_json(spot))
     expect back.status() == if other == "nothing" or other == "withdrawn site" { 200 } else { 409 }
     expect block.walk_and_loss(s).0 == 220
 
     // Once the two agree, nothing is lost.
-    block.measure_rival(900)
-    block.correct_rival("36.999")
+    block.measure_rival(walk_m: 900)
+    block.correct_rival(latitude: 36.999)
     expect block.walk_and_loss(s).0 == 900
   })
 }
 
 test "a walk that's out of reach is kept too, since corrections may bring it into reach" {
   with_server(() => {
-    block = set_up_block(center: "37", anns: "37.002", rivals: "36.9895")  // 1,168 m
-    block.measure_rival(1_200)
-    for latitude in ["36.9903", "36.9911", "36.9919", "36.9927", "36.9935"] {
-      block.correct_rival(latitude)
-    }
+    block = set_up_block(center: 37, anns: 37.002, rivals: 36.9895)  // 1,168 m
+    block.measure_rival(walk_m: 1_200)
+    for latitude in [36.9903, 36.9911, 36.9919, 36.9927, 36.9935] { block.correct_rival(latitude) }
 
-    s = propose(block.town.dev, "S", 150, position_json("37", "140.005"))
+    s = propose(block.town.dev, "S", floor_m2: 150, LatLng(37, 140.005))
     expect block.walk_and_loss(s).0 is none  // Unmeasured, it would be 940 m.
   })
 }
@@ -1583,15 +1590,17 @@ fn lane_position(end: Int, spot: Spot) -> Position {
   Position { latitude: geo.Degrees.units(36_000_000 + north), longitude: 140.0 }
 }
 
+fn lat_lng_of(position: Position) -> LatLng { json.decode<LatLng>(json.encode(position)) }
+
 fn set_up_lane() -> Lane {
   town = set_up_town()
   spots: List<Spot> = [0, 1, 0, 1, 1]
   ids = List.filled_by(5, end => {
-    position = json.encode(lane_position(end, spots[end]))
+    position = lat_lng_of(lane_position(end, spots[end]))
     match end {
-      0..=1 => town.hq.post("/neighborhoods", honcho.replace(here, position)).text_at("id")
+      0..=1 => town.hq.post("/neighborhoods", neighborhood_json(center: position)).text_at("id")
       2..=3 => town.add_street_store("Corner", town.ann, position)
-      else => propose(town.dev, "Station", 100, position).trim_prefix("/sites/")
+      else => propose(town.dev, "Station", floor_m2: 100, position).trim_prefix("/sites/")
     }
   })
 
@@ -1621,9 +1630,9 @@ fn Lane.measure(edit self, center: Center, shop: Shop, detour: Detour) {
 fn Lane.correct(edit self, end: Movable, spot: Spot) {
   (from, to) = (@position(end), lane_position(end, spot))
   reply = if end < 2 {
-    @town.hq.put("/neighborhoods/{@ids[end]}", honcho.replace(here, json.encode(to)))
+    @town.hq.put("/neighborhoods/{@ids[end]}", neighborhood_json(center: lat_lng_of(to)))
   } else {
-    @town.hq.put("/stores/{@ids[end]}", "\{\"position\":{json.encode(to)}}")
+    @town.hq.put("/stores/{@ids[end]}", position_json(lat_lng_of(to)))
   }
 
   // Two ends at one spot can't have different walks, so keeping both may mean a refusal.
@@ -1673,22 +1682,24 @@ data Crossroads { town: Town, anns: Text, rivals: Text }
 
 fn set_up_crossroads() -> Crossroads {
   town = set_up_town()
-  for (name, latitude, longitude, yen) in [
-    ("West", "37", "139.992", "60000000"),
-    ("Middle", "37", "140", "200000000"),
-    ("East", "37", "140.01", "100000000"),
-    ("North", "37.006", "140", "80000000"),
+  for (name, center, spending_yen) in [
+    ("West", LatLng(37, 139.992), 60_000_000),
+    ("Middle", LatLng(37, 140), 200_000_000),
+    ("East", LatLng(37, 140.01), 100_000_000),
+    ("North", LatLng(37.006, 140), 80_000_000),
   ] {
-    row = honcho.replace("1000", yen).replace(here, position_json(latitude, longitude))
-    expect town.hq.post("/neighborhoods", row.replace("Honcho", name)).status() == 201
+    row = neighborhood_json(name, center, spending_yen)
+    expect town.hq.post("/neighborhoods", row).status() == 201
   }
 
-  anns = town.add_street_store("Ann's", town.ann, position_json("37.001", "139.999"))
-  rival = store_json("Rival", "")
-    .replace("chain", "rival")
-    .replace(here, position_json("36.998", "140.002"))
-    .replace(`"floor_m2":100`, `"floor_m2":150`)
-    .replace("2015-01-01", "2010-04-01")
+  anns = town.add_street_store("Ann's", town.ann, LatLng(37.001, 139.999))
+  rival = store_json(
+    "Rival",
+    position: LatLng(36.998, 140.002),
+    floor_m2: 150,
+    operator: "rival",
+    opened_on: "2010-04-01",
+  )
   Crossroads { town, anns, rivals: town.hq.post("/stores", rival).text_at("id") }
 }
 
@@ -1758,7 +1769,7 @@ fn Crossroads.measure_walks(self, site: Str, case: Str) {
 
 fn Crossroads.move_ann(self) {
   Town { hq, dev, ann, .. } = @town
-  m = propose_move(dev, @anns, 150, position_json("37.001", "140.004"))
+  m = propose_move(dev, @anns, floor_m2: 150, LatLng(37.001, 140.004))
   case = serve_notice(dev, m)
   listed = neighborhoods_of(ann, case)
   expect losses_in(listed)
@@ -1776,7 +1787,7 @@ fn Crossroads.move_ann(self) {
 test "a case's neighborhoods follow today's map until the review is over" {
   with_server(() => {
     (crossroads, member) = (set_up_crossroads(), sign_up("member"))
-    (s, case) = serve_at(crossroads.town.dev, "37.002", "140.003")
+    (s, case) = serve_at(crossroads.town.dev, LatLng(37.002, 140.003))
     crossroads.check_first_reading(s.trim_prefix("/sites/"), case)
     crossroads.check_readers(case, member)
     crossroads.measure_walks(s.trim_prefix("/sites/"), case)
@@ -1791,7 +1802,7 @@ test "a case's neighborhoods have no other owner's share, even at the site that 
   with_server(() => {
     street = set_up_street()
     Street { town, bob, anns, bobs } = street
-    move = propose_move(town.dev, bobs, 300, position_json("36", "140.001"))
+    move = propose_move(town.dev, bobs, floor_m2: 300, LatLng(36, 140.001))
     (anns_case, bobs_case) = street.serve_both(move)
     for reader in [town.ann, town.dev, town.hq] {
       listed = neighborhoods_of(reader, anns_case)
@@ -1808,15 +1819,15 @@ test "a case's neighborhoods have no other owner's share, even at the site that 
 test "an owner doesn't see her former store's neighborhoods while it's someone else's" {
   with_server(() => {
     Town { hq, dev, ann, judge, store } = set_up_town()
-    site = propose(dev, "Station", 25)
+    site = propose(dev, "Station", floor_m2: 25)
     case = serve_notice(dev, site)
     _ = act(ann, case, "appeal")
     listed = neighborhoods_of(ann, case)
 
     // Her contract ends today, and Bo's begins the day after tomorrow.
-    hers = contract_json(ann, 10).replace("2034-12-31", "2027-03-01")
-    his = contract_json(sign_up("bo"), 10).replace("2020-01-01", "2027-03-03")
-    expect hq.put(store, store_json("Corner", "{hers},{his}")).status() == 200
+    hers = contract_for(ann, ends_on: "2027-03-01")
+    his = contract_for(sign_up("bo"), starts_on: "2027-03-03")
+    expect hq.put(store, store_json("Corner", [hers, his])).status() == 200
     var town = Town { hq, dev, ann, judge, store }.after_days(1)
     expect neighborhoods_of(town.ann, case) == listed
     expect town.ann.get("{case}/neighborhoods").text_at("as_of") == "2027-03-02"
@@ -1835,7 +1846,7 @@ test "an owner doesn't see her former store's neighborhoods while it's someone e
 test "a store that has closed has no neighborhoods, and reading them changes nothing" {
   with_server(() => {
     Town { hq, dev, ann, store, .. } = set_up_town()
-    site = propose(dev, "Station", 25)
+    site = propose(dev, "Station", floor_m2: 25)
     case = serve_notice(dev, site)
     file = hq.get("{site}/file").body
     expect losses_in(neighborhoods_of(ann, case)) == [("Honcho", 200_000)]
@@ -1869,7 +1880,7 @@ test "of two moves of one store and its closing, all at once, only one is saved"
     replies = simulate(only: [], () => tasks.map_index(3, i => if i == 0 {
       hq.put(store, `{"closed_on":"2030-01-01"}`)
     } else {
-      post_move(dev, store, 100, here)
+      post_move(dev, store, floor_m2: 100)
     }))
 
     statuses = replies.map(reply => reply.status()).sorted()
@@ -1880,12 +1891,12 @@ test "of two moves of one store and its closing, all at once, only one is saved"
 test "when a move's withdrawal races an approval that needs it, only one of them counts" {
   with_server(() => {
     Town { hq, dev, ann, store, .. } = set_up_town()
-    move = propose_move(dev, store, 100, position_json("35.508", "139.5"))
+    move = propose_move(dev, store, floor_m2: 100, LatLng(35.508, 139.5))
     _ = act(ann, serve_notice(dev, move), "consent")
     expect approve(hq, move).status() == 200
 
     // It takes half of Ann's sales if she stays.
-    site = propose(dev, "Station", 100)
+    site = propose(dev, "Station", floor_m2: 100)
     (withdrawal, approval) = simulate(
       only: [],
       () => tasks.all(() => dev.post("{move}/withdraw", ""), () => approve(hq, site)),
@@ -1897,7 +1908,7 @@ test "when a move's withdrawal races an approval that needs it, only one of them
 test "of two small sites approved at once, only one gets through without the owner's say" {
   with_server(() => {
     Town { hq, dev, .. } = set_up_town()
-    sites = [propose(dev, "First", 6), propose(dev, "Second", 6)]
+    sites = [propose(dev, "First", floor_m2: 6), propose(dev, "Second", floor_m2: 6)]
     statuses = simulate(only: [], () => tasks.map_index(2, i => approve(hq, sites[i]).status()))
     expect statuses.sorted() == [200, 409]
   })
@@ -1906,7 +1917,7 @@ test "of two small sites approved at once, only one gets through without the own
 test "when a late appeal races an approval, only one of them counts" {
   with_server(() => {
     Town { dev, .. } = set_up_town()
-    site = propose(dev, "Station", 25)
+    site = propose(dev, "Station", floor_m2: 25)
     case = serve_notice(dev, site)
     move_clock(day * 31)
     (hq, ann) = (log_in("admin"), log_in("ann"))
@@ -1925,7 +1936,7 @@ test "when a late appeal races an approval, only one of them counts" {
 test "when an appeal races the approval of the same plan, the file says which came first" {
   with_server(() => {
     Town { dev, .. } = set_up_town()
-    (first, second) = (propose(dev, "First", 25), propose(dev, "Second", 25))
+    (first, second) = (propose(dev, "First", floor_m2: 25), propose(dev, "Second", floor_m2: 25))
     (case, _) = (serve_notice(dev, first), serve_notice(dev, second))
     move_clock(day * 31)
     (hq, ann) = (log_in("admin"), log_in("ann"))
@@ -1946,11 +1957,11 @@ test "when an appeal races the approval of the same plan, the file says which ca
 test "a notice that races a change to the map is refused, or tells of the loss as it's saved" {
   with_server(() => {
     Town { hq, dev, ann, .. } = set_up_town()
-    site = propose(dev, "Station", 25)
+    site = propose(dev, "Station", floor_m2: 25)
     (added, notices) = simulate(
       only: [],
       () => tasks.all(
-        () => hq.post("/stores", store_json("Recent", "").replace("2015", "2025")),
+        () => hq.post("/stores", store_json("Recent", opened_on: "2025-01-01")),
         () => dev.post("{site}/notices", ""),
       ),
     )
@@ -1970,11 +1981,11 @@ test "a notice that races a change to the map is refused, or tells of the loss a
 test "a change in another town doesn't get a decision refused" {
   with_server(() => {
     Town { hq, dev, .. } = set_up_town()
-    site = propose(dev, "Kiosk", 1)
+    site = propose(dev, "Kiosk", floor_m2: 1)
     (added, decided) = simulate(
       only: [],
       () => tasks.all(
-        () => hq.post("/neighborhoods", honcho.replace("35.5", "35.6")),
+        () => hq.post("/neighborhoods", neighborhood_json(center: LatLng(35.6, 139.5))),
         () => approve(hq, site),
       ),
     )
@@ -1986,7 +1997,7 @@ test "a change in another town doesn't get a decision refused" {
 test "a repeated notice or decision gets its first reply, even once the review is over" {
   with_server(() => {
     Town { hq, dev, ann, .. } = set_up_town()
-    site = propose(dev, "Station", 25)
+    site = propose(dev, "Station", floor_m2: 25)
     (server, decider) =
       (dev.with_header("idempotency-key", "1"), hq.with_header("idempotency-key", "2"))
     case = serve_notice(server, site)
@@ -2001,7 +2012,7 @@ test "a repeated notice or decision gets its first reply, even once the review i
 test "whatever fails, an acknowledged appeal is kept, and a retry doesn't record it twice" {
   with_server(() => {
     Town { hq, dev, ann, .. } = set_up_town()
-    site = propose(dev, "Station", 25)
+    site = propose(dev, "Station", floor_m2: 25)
     case = serve_notice(dev, site)
     keyed = ann.with_header("idempotency-key", "appeal")
     reply = simulate(() => act(keyed, case, "appeal"))
@@ -2024,33 +2035,29 @@ fn set_up_customer(name: Str) -> Customer {
   (admin, owner, spare) = (log_in("admin"), log_in(name), log_in(name))
   (dev, judge) =
     (appoint(admin, "dev-{name}", "developer"), appoint(admin, "judge-{name}", "panel"))
-  latitude = "{30 + (access_test.names.find(name) else panic("those are all the customers"))}.5"
-  center = admin.post("/neighborhoods", honcho.replace("35.5", latitude)).text_at("id")
+  turn = access_test.names.find(name) else panic("those are all the customers")
+  position = LatLng(30.5 + F64(turn), 139.5)
+  center = admin.post("/neighborhoods", neighborhood_json(center: position)).text_at("id")
   retired = appoint(admin, "retired-{name}", "headquarters")
-  expired = contract_json(retired, 10).replace("2034", "2019").replace("2020", "2015")
-  store =
-    store_json("{name}'s store", "{expired},{contract_json(owner, 10)}").replace("35.5", latitude)
+  expired = contract_for(retired, starts_on: "2015-01-01", ends_on: "2019-12-31")
+  store = store_json("{name}'s store", [expired, contract_for(owner)], position)
   store_id = admin.post("/stores", store).text_at("id")
-  rival = store_json("Rival", "").replace("chain", "rival").replace("35.5", latitude)
+  rival = store_json("Rival", position: position, operator: "rival")
   _ = admin.put("/stores/{admin.post("/stores", rival).text_at("id")}", rival)
   _ = admin.put("/neighborhoods/{center}/walks/{store_id}", `{"walk_m":10}`)
 
-  plan = `{"name":"Station","position":{"latitude":35.5,"longitude":139.5},"floor_m2":25}`.replace(
-    "35.5",
-    latitude,
-  )
-  sites = List.filled_by(4, _ => "/sites/{dev.post("/sites", plan).text_at("id")}")
+  sites = List.filled_by(4, _ => propose(dev, "Station", floor_m2: 25, position))
   cases = sites.map(site => serve_notice(dev, site))
   _ = act_with_yen(owner, cases[1], "offer", 900)
   _ = act(owner, cases[2], "appeal")
   _ = act(owner, cases[3], "consent")
   _ = approve(admin, sites[3])
-  renewal = contract_json(owner, 10).replace("2034", "2049").replace("2020", "2035")
-  _ = admin.post("{sites[3]}/opening", "\{\"contracts\":[{contract_json(owner, 10)},{renewal}]}")
+  renewal = contract_for(owner, starts_on: "2035-01-01", ends_on: "2049-12-31")
+  _ = admin.post("{sites[3]}/opening", contracts_json([contract_for(owner), renewal]))
 
   // The owner has yet to answer a move of one store, and the other's is approved.
   move_of = [store_id, dev.get(sites[3]).text_at("id")].map(
-    id => propose_move(dev, id, 25, position_json(latitude, "139.5"))
+    id => propose_move(dev, id, floor_m2: 25, position)
   )
   _ = act(owner, serve_notice(dev, move_of[1]), "consent")
   expect approve(admin, move_of[1]).status() == 200
@@ -2082,13 +2089,13 @@ test "no sequence of requests breaks a rule" (seed: request_search.Seed) {
 // Bo owns the store next to Ann's, and sits on the panel.
 fn set_up_neighbor(hq: TestClient) -> TestClient {
   bo = appoint(hq, "bo", "panel")
-  expect hq.post("/stores", store_json("Next door", contract_json(bo, 10))).status() == 201
+  expect hq.post("/stores", store_json("Next door", [contract_for(bo)])).status() == 201
   bo
 }
 
 // Serves notice of one site on both of them, and returns the path of Ann's case.
 fn serve_both(dev: TestClient, ann: TestClient) -> Text {
-  expect dev.post("{propose(dev, "Station", 100)}/notices", "").int_at("served.size") == 2
+  expect dev.post("{propose(dev, "Station", floor_m2: 100)}/notices", "").int_at("served.size") == 2
   "/cases/{ann.get("/cases").text_at("items.0.id")}"
 }
 
@@ -2096,8 +2103,8 @@ test "another owner can't tell that Ann has appealed" {
   two_worlds.run(with_server, worlds => {
     Town { hq, dev, ann, .. } = set_up_town()
     (bo, cy) = (set_up_neighbor(hq), sign_up("cy"))
-    _ = hq.post("/stores", store_json("Across the road", contract_json(cy, 10)))
-    served = dev.post("{propose(dev, "Station", 100)}/notices", "")
+    _ = hq.post("/stores", store_json("Across the road", [contract_for(cy)]))
+    served = dev.post("{propose(dev, "Station", floor_m2: 100)}/notices", "")
     case = "/cases/{served.text_at("served.0.id")}"
     _ = worlds.secretly(
       owner: ann,
@@ -2110,13 +2117,14 @@ test "another owner can't tell that Ann has appealed" {
 test "another owner can't tell Ann's threshold, even by whether it got her a notice" {
   two_worlds.run(with_server, worlds => {
     Town { hq, dev, ann, store, .. } = set_up_town()
-    (bo, site) = (set_up_neighbor(hq), propose(dev, "Station", 100))
-    (low, high) = (contract_json(ann, 5), contract_json(ann, 50))
+    (bo, site) = (set_up_neighbor(hq), propose(dev, "Station", floor_m2: 100))
+    (low, high) =
+      (contract_for(ann, threshold_percent: 5), contract_for(ann, threshold_percent: 50))
     _ = worlds.secretly_either(
       owner: ann,
       outsiders: [bo],
-      () => hq.put(store, store_json("Corner", low)),
-      () => hq.put(store, store_json("Corner", high)),
+      () => hq.put(store, store_json("Corner", [low])),
+      () => hq.put(store, store_json("Corner", [high])),
     )
     expect dev.post("{site}/notices", "").status() == 200
     expect bo.get("/cases").int_at("items.size") == 1

@@ -5,7 +5,8 @@ import ./state { State }
 
 const same_plan_m = 100
 
-// Whether the case with this id is an earlier objection of the given one, as README.md defines that.
+// Whether the case with this id is an earlier objection of the given one, as README.md defines
+// that.
 pub spec fn is_earlier_objection(state: State, id: Str, case: Case) -> Bool {
   other = state.cases.row(id) else return false
   (some(site), some(other_site)) =

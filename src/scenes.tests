@@ -1,6 +1,9 @@
 // Steps that the tests of the running server share.
 import json
 import server/scenarios { Reply, TestClient, anonymous, as_user }
+import ./scenes/shared/bodies {
+  LatLng, NewContract, here, neighborhood_json, plan_json, store_json,
+}
 
 pub const server_settings = ["ADMIN_NAME=admin", "ADMIN_PASSWORD=admin password"]
 
@@ -23,38 +26,29 @@ pub fn appoint(admin: TestClient, name: Str, role: Str) -> TestClient {
   person
 }
 
-// A contract that's in force when a scene begins, on 2027-03-01.
-pub fn contract_json(owner: TestClient, threshold_percent: Int) -> Text {
-  `{"owner":"OWNER","starts_on":"2020-01-01","ends_on":"2034-12-31","threshold_percent":PERCENT}`
-    .replace("OWNER", id_of(owner))
-    .replace("PERCENT", "{threshold_percent}")
+// By default, it's in force when a scene begins, on 2027-03-01.
+pub fn contract_for(
+  owner: TestClient,
+  starts_on: Str = "2020-01-01",
+  ends_on: Str = "2034-12-31",
+  threshold_percent: Int = 10,
+) -> NewContract {
+  NewContract { owner: id_of(owner), starts_on, ends_on, threshold_percent }
 }
 
-pub const here = `{"latitude":35.5,"longitude":139.5}`
-
-// A store of 100 square meters, which opened before that contract began.
-pub fn store_json(name: Str, contracts: Str) -> Text {
-  `{"name":"NAME","position":HERE,"floor_m2":100,"operator":"chain","opened_on":"2015-01-01","contracts":[CONTRACTS]}`
-    .replace("NAME", name)
-    .replace("HERE", here)
-    .replace("CONTRACTS", contracts)
-}
-
-// Returns the path of a new site, which is next door to that store unless it's given a position.
-pub fn propose(developer: TestClient, name: Str, floor_m2: Int, position: Str = here) -> Text {
-  plan = `{"name":"NAME","position":HERE,"floor_m2":FLOOR}`
-    .replace("NAME", name)
-    .replace("HERE", position)
-    .replace("FLOOR", "{floor_m2}")
-  "/sites/{developer.post("/sites", plan).text_at("id")}"
+// Returns the path of a new site, which is next door to Ann's store unless it's given a position.
+pub fn propose(developer: TestClient, name: Str, floor_m2: Int, position: LatLng = here) -> Text {
+  "/sites/{developer.post("/sites", plan_json(name, floor_m2, position)).text_at("id")}"
 }
 
 // Asks to move the store at this path.
-pub fn post_move(developer: TestClient, store: Str, floor_m2: Int, position: Str) -> Reply {
-  plan = `{"name":"New corner","position":HERE,"floor_m2":FLOOR,"replaces":"STORE"}`
-    .replace("HERE", position)
-    .replace("FLOOR", "{floor_m2}")
-    .replace("STORE", store.trim_prefix("/stores/"))
+pub fn post_move(
+  developer: TestClient,
+  store: Str,
+  floor_m2: Int,
+  position: LatLng = here,
+) -> Reply {
+  plan = plan_json("New corner", floor_m2, position, replaces: store.trim_prefix("/stores/"))
   developer.post("/sites", plan)
 }
 
@@ -63,7 +57,7 @@ pub fn propose_move(
   developer: TestClient,
   store: Str,
   floor_m2: Int,
-  position: Str = here,
+  position: LatLng = here,
 ) -> Text {
   "/sites/{post_move(developer, store, floor_m2, position).text_at("id")}"
 }
@@ -73,9 +67,8 @@ pub data Town { hq: TestClient, dev: TestClient, ann: TestClient, judge: TestCli
 
 pub fn set_up_town() -> Town {
   (hq, ann) = (log_in("admin"), sign_up("ann"))
-  neighborhood = `{"name":"Honcho","center":HERE,"spending_yen":1000000}`.replace("HERE", here)
-  expect hq.post("/neighborhoods", neighborhood).status() == 201
-  id = hq.post("/stores", store_json("Corner", contract_json(ann, 10))).text_at("id")
+  expect hq.post("/neighborhoods", neighborhood_json(spending_yen: 1_000_000)).status() == 201
+  id = hq.post("/stores", store_json("Corner", [contract_for(ann)])).text_at("id")
   Town {
     hq,
     dev: appoint(hq, "dev", "developer"),
