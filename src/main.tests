@@ -7,15 +7,19 @@ import server/scenarios { Reply, TestClient, anonymous, day, move_clock }
 import server/two_worlds
 import ./access { Role }
 import ./breakdown { Breakdown, NeighborhoodLoss }
-import ./estimate { Estimate }
 import ./geo { Position }
 import ./replies { WithId, with_id }
 import ./territory { Percent, Store }
 import ./impact { Impact, Neighbor, Sales }
 import ./trade { Division }
-import ./scenes {
-  Town, approve, act, act_with_yen, appoint, contract_for, earlier_objections, id_of, log_in,
-  post_move, propose, propose_move, serve_notice, server_settings, set_up_town, sign_up,
+import ./scenes/shared/steps {
+  act, act_with_yen, appoint, approve, contract_for, earlier_objections, id_of, log_in,
+  measure_walk, newest_case, open_site, post_move, propose, propose_move, reject, restart, serve_at,
+  serve_both, serve_notice, serve_notices, set_role, sign_up, site_id, withdraw,
+}
+import ./scenes/shared/towns {
+  Block, Street, Town, franchise_contract, impact_on, sales_of, set_up_block, set_up_street,
+  set_up_town,
 }
 import ./scenes/shared/bodies {
   LatLng, NewContract, contracts_json, here, neighborhood_json, position_json, store_json,
@@ -23,7 +27,9 @@ import ./scenes/shared/bodies {
 
 with scenarios
 
-fn with_server(scene: fn()) { scenarios.run(main, settings: server_settings, scene) }
+pub fn with_server(scene: fn()) {
+  scenarios.run(main, settings: ["ADMIN_NAME=admin", "ADMIN_PASSWORD=admin password"], scene)
+}
 
 // ## Accounts
 
@@ -31,24 +37,19 @@ test "headquarters gives and takes away roles, but not its own" {
   with_server(() => {
     admin = log_in("admin")
     (hq, ann) = (appoint(admin, "hq", "headquarters"), sign_up("ann"))
-    ann_role = "/people/{id_of(ann)}/role"
-    expect ann.put(ann_role, `{"role":"developer"}`).status() == 403
+    expect set_role(ann, ann, "developer").status() == 403
     expect ann.get("/people").status() == 403
     expect hq.get("/people").text_at("items.2.role") == "member"
 
-    expect hq.put(ann_role, `{"role":"developer"}`).text_at("role") == "developer"
+    expect set_role(hq, ann, "developer").text_at("role") == "developer"
     expect ann.get("/neighborhoods").status() == 200
-    expect hq.put(ann_role, `{"role":"member"}`).status() == 200
+    expect set_role(hq, ann, "member").status() == 200
     expect ann.get("/neighborhoods").status() == 403
 
-    expect hq.put("/people/{id_of(hq)}/role", `{"role":"panel"}`).status() == 403
-    expect hq.put(ann_role, `{"role":"administrator"}`).status() == 403
+    expect set_role(hq, hq, "panel").status() == 403
+    expect set_role(hq, ann, "administrator").status() == 403
     expect hq.put("/people/nobody/role", `{"role":"panel"}`).status() == 404
   })
-}
-
-fn set_role(by: TestClient, person: TestClient, role: Str) -> Reply {
-  by.put("/people/{id_of(person)}/role", json.object().put("role", role).finish())
 }
 
 test "an administrator takes away another's access, from their next request" {
@@ -64,8 +65,7 @@ test "an administrator takes away another's access, from their next request" {
     expect set_role(kei, first, "member").status() == 200
     expect first.get("/people").status() == 403 and first.get(file).status() == 404
 
-    scenarios.kill()
-    scenarios.start([])
+    restart()
     expect first.get("/me").text_at("role") == "member"
     expect log_in("admin").get("/people").status() == 403
   })
@@ -226,10 +226,10 @@ test "a site is handled by its developer and headquarters, and withdrawn once" {
     expect dev.get("/sites").int_at("items.size") == 1
       and hq.get("/sites").int_at("items.size") == 1
     expect other.get("/sites").int_at("items.size") == 0
-    expect other.get(site).status() == 404 and other.post("{site}/withdraw", "").status() == 404
+    expect other.get(site).status() == 404 and withdraw(other, site).status() == 404
 
-    expect dev.post("{site}/withdraw", "").text_at("status") == "withdrawn"
-    expect hq.post("{site}/withdraw", "").text_at("error") == "wrong_status"
+    expect withdraw(dev, site).text_at("status") == "withdrawn"
+    expect withdraw(hq, site).text_at("error") == "wrong_status"
     expect hq.get(site).text_at("history.1.by") == id_of(dev)
   })
 }
@@ -256,7 +256,7 @@ test "an estimate divides each neighborhood in reach among the stores that are o
     expect estimate.json_at("neighborhoods.0.shares.0")
       .ends_with(`"name":"Corner","walk_m":435,"before_yen":1000,"after_yen":250}`)
 
-    _ = dev.post("{site}/withdraw", "")
+    _ = withdraw(dev, site)
     expect dev.get("{site}/estimate").text_at("error") == "review_over"
   })
 }
@@ -267,14 +267,13 @@ test "a measured walk takes the place of the estimated one, until an end moves" 
     dev = appoint(hq, "dev", "developer")
     id = hq.post("/neighborhoods", neighborhood_json(center: LatLng(35.507, 139.5))).text_at("id")
     site = propose(dev, "Station", floor_m2: 100)
-    walk = "/neighborhoods/{id}/walks/{dev.get(site).text_at("id")}"
-    expect dev.put(walk, `{"walk_m":800}`).status() == 403
-    expect hq.put(walk, `{"walk_m":777}`).status() == 400
-    expect hq.put("/neighborhoods/{id}/walks/nowhere", `{"walk_m":800}`).status() == 404
+    expect measure_walk(dev, id, site_id(site), walk_m: 800).status() == 403
+    expect measure_walk(hq, id, site_id(site), walk_m: 777).status() == 400
+    expect measure_walk(hq, id, "nowhere", walk_m: 800).status() == 404
 
-    expect hq.put(walk, `{"walk_m":1000}`).status() == 200
+    expect measure_walk(hq, id, site_id(site), walk_m: 1000).status() == 200
     expect dev.get("{site}/estimate").int_at("neighborhoods.0.shares.0.walk_m") == 1000
-    expect hq.put(walk, `{"walk_m":1001}`).status() == 200
+    expect measure_walk(hq, id, site_id(site), walk_m: 1001).status() == 200
     expect dev.get("{site}/estimate").int_at("neighborhoods.size") == 0
 
     _ = hq.put("/neighborhoods/{id}", neighborhood_json(center: LatLng(35.497, 139.5)))
@@ -288,12 +287,12 @@ test "notice is served once, and only on an owner whose loss passes the threshol
   with_server(() => {
     Town { dev, ann, .. } = set_up_town()
     small = propose(dev, "Kiosk", floor_m2: 11)
-    expect dev.post("{small}/notices", "").int_at("served.size") == 0
+    expect serve_notices(dev, small).size == 0
     expect ann.get("/cases").int_at("items.size") == 0
 
     site = propose(dev, "Station", floor_m2: 25)
     case = serve_notice(dev, site)
-    expect dev.post("{site}/notices", "").int_at("served.size") == 0
+    expect serve_notices(dev, site).size == 0
     expect dev.get("{site}/cases").int_at("items.size") == 1
     expect ann.get("/cases").text_at("items.0.site.plan.name") == "Station"
     expect ann.get(case).int_at("notice.impact.losses.combined_yen") == 200_000
@@ -342,15 +341,13 @@ test "nobody rules on their own case or site, or on a site that's withdrawn" {
     site = propose(dev, "Station", floor_m2: 25)
     case = serve_notice(dev, site)
     _ = act(ann, case, "appeal")
-    for person in [ann, dev] {
-      _ = hq.put("/people/{id_of(person)}/role", `{"role":"panel"}`)
-    }
+    for person in [ann, dev] { _ = set_role(hq, person, "panel") }
 
     expect ann.get("/appeals").text_at("error") == "is_owner"
     expect dev.get("/appeals").int_at("items.size") == 0
 
     expect act(ann, case, "uphold").status() == 403 and act(dev, case, "dismiss").status() == 404
-    _ = hq.post("{site}/withdraw", "")
+    _ = withdraw(hq, site)
     expect judge.get("/appeals").int_at("items.size") == 0
     expect act(judge, case, "uphold").text_at("error") == "review_over"
   })
@@ -373,7 +370,7 @@ test "whoever served a case's notice or acted in it for the chain can't judge it
     other = serve_notice(dev, propose(dev, "Other", floor_m2: 25))
     _ = act(ann, other, "appeal")
 
-    expect hq.put("/people/{id_of(kei)}/role", `{"role":"panel"}`).status() == 200
+    expect set_role(hq, kei, "panel").status() == 200
     appeals = kei.get("/appeals")
     expect appeals.int_at("items.size") == 1 and "/cases/{appeals.text_at("items.0.id")}" == other
     expect kei.get(case).status() == 404 and act(kei, case, "dismiss").status() == 404
@@ -389,8 +386,8 @@ test "an owner can't use any role to read or end another owner's case" {
     (site, bo) = (propose(dev, "Station", floor_m2: 100), appoint(hq, "bo", role))
     bos_site = if role == "developer" { propose(bo, "Bo's own", floor_m2: 100) } else { site }
     bos_store = hq.post("/stores", store_json("Next door", [contract_for(bo)])).text_at("id")
-    expect dev.post("{site}/notices", "").int_at("served.size") == 2
-    case = "/cases/{ann.get("/cases").text_at("items.0.id")}"
+    expect serve_notices(dev, site).size == 2
+    case = newest_case(ann)
     expect act(ann, case, "appeal").status() == 200
 
     // Bo's case outlasts his contract, and so does his interest in the site.
@@ -404,10 +401,10 @@ test "an owner can't use any role to read or end another owner's case" {
         expect bo.get("{bos_site}/{part}").status() == 404
       }
 
-      expect bo.post("{site}/decision", `{"verdict":"reject"}`).status() == 403
+      expect reject(bo, site).status() == 403
     }
 
-    bos_case = "/cases/{bo.get("/cases").text_at("items.0.id")}"
+    bos_case = newest_case(bo)
     expect act(bo, bos_case, "consent").status() == 200
     expect act(judge, case, "dismiss").status() == 200
   })
@@ -421,8 +418,8 @@ test "an owner at headquarters can't choose who sits on the panel" {
     (bo, alias) = (appoint(hq, "bo", "headquarters"), sign_up("alias"))
     expect hq.post("/stores", store_json("Next door", [contract_for(bo)])).status() == 201
 
-    expect bo.put("/people/{id_of(alias)}/role", `{"role":"panel"}`).status() == 403
-    expect bo.put("/people/{id_of(judge)}/role", `{"role":"member"}`).status() == 403
+    expect set_role(bo, alias, "panel").status() == 403
+    expect set_role(bo, judge, "member").status() == 403
     expect bo.get("/people").text_at("error") == "is_owner"
     expect alias.get(case).status() == 404 and judge.get(case).status() == 200
   })
@@ -466,7 +463,7 @@ test "no contract makes an administrator an owner, so someone can always correct
 test "an owner who is made an administrator gains nothing, and keeps their contract" {
   with_server(() => {
     Town { hq, ann, store, .. } = set_up_town()
-    expect hq.put("/people/{id_of(ann)}/role", `{"role":"administrator"}`).status() == 200
+    expect set_role(hq, ann, "administrator").status() == 200
     expect ann.get("/people").text_at("error") == "is_owner"
     expect hq.put(store, store_json("Corner", [contract_for(ann, threshold_percent: 5)])).status()
       == 200
@@ -581,7 +578,7 @@ test "an objection outlasts a raised threshold, and one that's upheld stops the 
     expect approve(hq, site).text_at("error") == "blocked"
     _ = act(judge, case, "uphold")
     expect approve(hq, site).text_at("error") == "blocked"
-    expect hq.post("{site}/decision", `{"verdict":"reject"}`).text_at("status") == "rejected"
+    expect reject(hq, site).text_at("status") == "rejected"
   })
 }
 
@@ -607,10 +604,10 @@ test "two small sites together give the owner a say, unless one is withdrawn" {
   with_server(() => {
     Town { hq, dev, .. } = set_up_town()
     (first, second) = (propose(dev, "First", floor_m2: 6), propose(dev, "Second", floor_m2: 6))
-    expect dev.post("{second}/notices", "").int_at("served.size") == 0
+    expect serve_notices(dev, second).size == 0
     expect approve(hq, first).status() == 200
     expect approve(hq, second).text_at("error") == "blocked"
-    expect hq.post("{first}/withdraw", "").status() == 200
+    expect withdraw(hq, first).status() == 200
     expect approve(hq, second).status() == 200
   })
 }
@@ -639,7 +636,7 @@ test "consent doesn't cover a site that takes more once another is withdrawn" {
     site = propose(dev, "Station", floor_m2: 100)
     told = act(ann, serve_notice(dev, site), "consent")
     expect told.int_at("notice.impact.losses.to_this_site_yen") == 9_091
-    expect dev.post("{large}/withdraw", "").status() == 200
+    expect withdraw(dev, large).status() == 200
     expect approve(hq, site).status() == 409
 
     again = act(ann, serve_notice(dev, site), "consent")
@@ -719,12 +716,12 @@ test "an approved site opens once, and counts as a recent opening until the cont
   with_server(() => {
     Town { hq, dev, ann, store, .. } = set_up_town()
     (first, second) = (propose(dev, "First", floor_m2: 6), propose(dev, "Second", floor_m2: 6))
-    expect hq.post("{first}/opening", "\{}").text_at("error") == "wrong_status"
+    expect open_site(hq, first).text_at("error") == "wrong_status"
     _ = approve(hq, first)
     before = dev.get("{second}/estimate")
-    expect dev.post("{first}/opening", "\{}").status() == 403
-    expect hq.post("{first}/opening", "\{}").text_at("opened_on") == "2027-03-01"
-    expect hq.post("{first}/opening", "\{}").status() == 409
+    expect open_site(dev, first).status() == 403
+    expect open_site(hq, first).text_at("opened_on") == "2027-03-01"
+    expect open_site(hq, first).status() == 409
 
     after = dev.get("{second}/estimate")
     expect after.json_at("neighborhoods") == before.json_at("neighborhoods")
@@ -794,10 +791,10 @@ test "an earlier objection keeps only that owner's silence for that store from r
     Town { hq, dev, ann, .. } = set_up_town()
     _ = hq.post("/stores", store_json("Ann's other", [contract_for(ann)]))
     (first, second) = (propose(dev, "First", floor_m2: 100), propose(dev, "Second", floor_m2: 100))
-    appealed = "/cases/{dev.post("{first}/notices", "").text_at("served.0.id")}"
-    silent = "/cases/{dev.post("{second}/notices", "").text_at("served.0.id")}"
+    appealed = serve_notices(dev, first)[0]
+    silent = serve_notices(dev, second)[0]
     _ = act(ann, appealed, "appeal")
-    expect dev.post("{first}/withdraw", "").status() == 200
+    expect withdraw(dev, first).status() == 200
 
     move_clock(day * 400)
     (admin, owner) = (log_in("admin"), log_in("ann"))
@@ -816,8 +813,8 @@ test "a file lists each earlier objection of its cases once, oldest notice first
     _ = hq.post("/stores", store_json("Ann's other", [contract_for(ann)]))
     var appeals = List<Text>()
     for name in ["First", "Second"] {
-      served = dev.post("{propose(dev, name, floor_m2: 100)}/notices", "")
-      for at in 0..2 { appeals.push("/cases/{served.text_at("served.{at}.id")}") }
+      (one, other) = serve_both(dev, propose(dev, name, floor_m2: 100))
+      appeals += [one, other]
     }
 
     for case in appeals.reversed() { _ = act(ann, case, "appeal") }
@@ -827,7 +824,7 @@ test "a file lists each earlier objection of its cases once, oldest notice first
     // More spending means a second case for each store.
     for _ in 0..2 {
       _ = hq.post("/neighborhoods", neighborhood_json())
-      expect dev.post("{site}/notices", "").int_at("served.size") == 2
+      expect serve_notices(dev, site).size == 2
     }
 
     expect earlier_objections(hq.get("{site}/file")) == appeals
@@ -844,7 +841,7 @@ test "a rejected site's file keeps its earlier objections and obstacles once the
 
     move_clock(day * 31)
     hq = log_in("admin")
-    expect hq.post("{site}/decision", `{"verdict":"reject"}`).status() == 200
+    expect reject(hq, site).status() == 200
     decided = hq.get("{site}/file")
     expect earlier_objections(decided) == [appealed]
     expect decided.text_at("obstacles.0.reason") == "awaiting_answer"
@@ -859,45 +856,14 @@ test "an earlier objection entitles nobody" {
     Town { hq, dev, ann, .. } = set_up_town()
     _ = act(ann, serve_notice(dev, propose(dev, "Station", floor_m2: 25)), "appeal")
     small = propose(dev, "Kiosk", floor_m2: 11)
-    expect dev.post("{small}/notices", "").int_at("served.size") == 0
+    expect serve_notices(dev, small).size == 0
     expect approve(hq, small).status() == 200
   })
 }
 
 // ## One plan, proposed again and again
 
-// Returns the paths of a new site of 150 square meters, and of Ann's case.
-fn serve_at(dev: TestClient, position: LatLng) -> (Text, Text) {
-  site = propose(dev, "Station", floor_m2: 150, position)
-  (site, serve_notice(dev, site))
-}
-
-// Lets the days pass, and signs everyone in again.
-fn Town.after_days(self, days: Int) -> Town {
-  move_clock(day * days)
-  Town {
-    ..self,
-    hq: log_in("admin"),
-    dev: log_in("dev"),
-    ann: log_in("ann"),
-    judge: log_in("judge"),
-  }
-}
-
 fn Town.objections_to(self, site: Str) -> List<Text> { earlier_objections(@hq.get("{site}/file")) }
-
-fn Town.obstacles_to(self, site: Str) -> List<Text> {
-  file = @hq.get("{site}/file")
-  List.filled_by(file.int_at("obstacles.size"), at => file.text_at("obstacles.{at}.reason"))
-}
-
-fn Town.loss_in(self, case: Str, figure: Str) -> Text {
-  @ann.get(case).json_at("notice.impact.losses.{figure}")
-}
-
-fn Town.withdraw(self, sites: [Text]) {
-  for site in sites { expect @dev.post("{site}/withdraw", "").status() == 200 }
-}
 
 // Returns the path of the appeal, which is upheld.
 fn Town.appeal_one_of_two(edit self) -> Text {
@@ -946,8 +912,7 @@ fn Town.appeal_after_an_approval(edit self) {
   expect approve(@hq, e).status() == 200 and act(@ann, f_case, "appeal").status() == 200
   expect @objections_to(e) == [] and @obstacles_to(e) == []
 
-  scenarios.kill()
-  scenarios.start([])
+  restart()
   expect @objections_to(e) == [] and @obstacles_to(e) == []
   @withdraw([e, f])
 }
@@ -959,7 +924,7 @@ fn Town.move_the_negotiator_to_the_panel(edit self) {
   _ = act_with_yen(@ann, g_case, "offer", 3_000_000)
   _ = act_with_yen(kei, g_case, "offer", 1_000_000)
   _ = act(@ann, g_case, "appeal")
-  expect @hq.put("/people/{id_of(kei)}/role", `{"role":"panel"}`).status() == 200
+  expect set_role(@hq, kei, "panel").status() == 200
   expect kei.get("/appeals").int_at("items.size") == 0
   expect kei.get(g_case).status() == 404 and act(kei, g_case, "dismiss").status() == 404
 
@@ -972,16 +937,8 @@ fn Town.move_the_negotiator_to_the_panel(edit self) {
 test "an objection follows the plan, from one site to the next" {
   with_server(() => {
     var town = set_up_town()
-    row = neighborhood_json(center: LatLng(35.68, 139.70), spending_yen: 200_000_000)
-    _ = town.hq.post("/neighborhoods", row)
-    store = store_json(
-      "Honcho",
-      [street_contract(town.ann, "2020-04-01")],
-      position: LatLng(35.681, 139.70),
-      floor_m2: 120,
-      opened_on: "2020-04-01",
-    )
-    expect town.hq.post("/stores", store).status() == 201
+    _ = town.add_neighborhood("Honcho", LatLng(35.68, 139.70), spending_yen: 200_000_000)
+    _ = town.add_franchise("Honcho", town.ann, LatLng(35.681, 139.70), opened_on: "2020-04-01")
 
     upheld = town.appeal_one_of_two()
     town.move_100_m_and_101_m(upheld)
@@ -1027,14 +984,14 @@ test "a store has one move at a time, and stays as it is until that's over" {
     expect post_move(dev, store, floor_m2: 100).text_at("error") == "already_moving"
     expect hq.put(store, correction).text_at("error") == "already_moving"
     expect hq.put(store, store_json("Renamed")).status() == 200
-    expect hq.post("{rejected}/decision", `{"verdict":"reject"}`).status() == 200
+    expect reject(hq, rejected).status() == 200
 
     approved = propose_move(dev, store, floor_m2: 100)
     expect approve(hq, approved).status() == 200
     expect post_move(dev, store, floor_m2: 100).text_at("error") == "already_moving"
     expect hq.put(store, correction).text_at("error") == "already_moving"
     expect hq.put(store, store_json("Corner", [contract_for(ann)])).status() == 200
-    expect dev.post("{approved}/withdraw", "").status() == 200
+    expect withdraw(dev, approved).status() == 200
     expect hq.put(store, correction).status() == 200
   })
 }
@@ -1078,10 +1035,10 @@ test "only a later approval within 2,000 m of the old place keeps a move from be
     move = propose_move(dev, store, floor_m2: 100, LatLng(35.508, 139.5))
     beyond = propose(dev, "2,001 m", floor_m2: 1, LatLng(35.518, 139.5))
     for site in [earlier, move, beyond, later] { expect approve(hq, site).status() == 200 }
-    expect hq.post("{move}/withdraw", "").text_at("error") == "relied_on"
+    expect withdraw(hq, move).text_at("error") == "relied_on"
 
-    expect hq.post("{later}/opening", "\{}").status() == 201
-    expect hq.post("{move}/withdraw", "").status() == 200
+    expect open_site(hq, later).status() == 201
+    expect withdraw(hq, move).status() == 200
   })
 }
 
@@ -1121,56 +1078,14 @@ test "the largest inputs that the limits allow go through a move" {
     told = act(ann, serve_notice(dev, move), "consent")
     expect told.json_at("notice.impact.losses.combined_percent") == "-99999999999900.00"
     expect approve(hq, move).status() == 200
-    expect hq.post("{move}/opening", "\{}").int_at("floor_m2") == 10_000
+    expect open_site(hq, move).int_at("floor_m2") == 10_000
   })
 }
 
 // ### One store, moved again and again
 
-// Three neighborhoods in a row, with Ann's store and Bob's. `anns` and `bobs` are the stores' ids.
-data Street { town: Town, bob: TestClient, anns: Text, bobs: Text }
-
-fn street_contract(owner: TestClient, starts_on: Str) -> NewContract {
-  contract_for(owner, starts_on, ends_on: "2035-03-31")
-}
-
-fn Town.add_street_store(self, name: Str, owner: TestClient, position: LatLng) -> Text {
-  contract = street_contract(owner, "2020-04-01")
-  store = store_json(name, [contract], position, floor_m2: 120, opened_on: "2010-04-01")
-  @hq.post("/stores", store).text_at("id")
-}
-
-fn set_up_street() -> Street {
-  (town, bob) = (set_up_town(), sign_up("bob"))
-  for (name, longitude, yen) in [
-    ("West", 139.992, 50_000_000),
-    ("Middle", 140.0, 200_000_000),
-    ("East", 140.004, 200_000_000),
-  ] {
-    row = neighborhood_json(name, center: LatLng(36, longitude), spending_yen: yen)
-    expect town.hq.post("/neighborhoods", row).status() == 201
-  }
-
-  anns = town.add_street_store("Ann's", town.ann, LatLng(36.001, 139.999))
-  bobs = town.add_street_store("Bob's", bob, LatLng(35.999, 140.004))
-  Street { town, bob, anns, bobs }
-}
-
 fn Street.move_ann(self, position: LatLng, floor_m2: Int) -> Text {
   propose_move(@town.dev, @anns, floor_m2, position)
-}
-
-fn Street.estimate(self, site: Str) -> Estimate {
-  json.decode<Estimate>(@town.hq.get("{site}/file").json_at("estimate"))
-}
-
-fn impact_on(estimate: Estimate, store: Str) -> Impact {
-  estimate.impacts.first_where(it => it.store.id == store) else panic("the store is assessed")
-}
-
-fn sales_of(impact: Impact) -> List<Int> {
-  Sales { baseline_yen, today_yen, before_yen, after_yen } = impact.sales
-  [baseline_yen, today_yen, before_yen, after_yen]
 }
 
 // Each share's id, and its yen before and after.
@@ -1187,7 +1102,7 @@ fn Street.move_a_few_meters(self) {
   @town.withdraw(["/sites/{farthest.text_at("id")}"])
 
   s = @move_ann(LatLng(36.0011, 139.999), floor_m2: 120)
-  (anns, bobs) = (impact_on(@estimate(s), @anns), impact_on(@estimate(s), @bobs))
+  (anns, bobs) = (impact_on(@town.estimate(s), @anns), impact_on(@town.estimate(s), @bobs))
   expect (anns.losses.combined_yen, bobs.losses.combined_yen) == (3_011_930, -3_011_930)
   expect anns.losses.combined_percent == 1.28 and anns.is_entitled
   expect bobs.losses.combined_percent == -1.40 and not bobs.is_entitled
@@ -1207,7 +1122,7 @@ fn Street.move_a_few_meters(self) {
 }
 
 fn Street.check_the_move_east(self, m: Str) {
-  (estimate, site) = (@estimate(m), m.trim_prefix("/sites/"))
+  (estimate, site) = (@town.estimate(m), site_id(m))
   expect estimate.neighborhoods.map(it => it.name) == ["West", "Middle", "East"]
   expect estimate.neighborhoods.map(it => it.unserved_after_yen) == [50_000_000, 0, 0]
   expect shares_of(estimate.neighborhoods[0]) == [(@anns, 50_000_000, 0)]
@@ -1221,20 +1136,13 @@ fn Street.check_the_move_east(self, m: Str) {
   expect anns.losses.combined_percent == 10.57 and bobs.losses.combined_percent == 11.72
 }
 
-// Returns the paths of Ann's case and Bob's.
-fn Street.serve_both(self, site: Str) -> (Text, Text) {
-  reply = @town.dev.post("{site}/notices", "")
-  expect reply.int_at("served.size") == 2
-  ("/cases/{reply.text_at("served.0.id")}", "/cases/{reply.text_at("served.1.id")}")
-}
-
 fn Street.after_days(self, days: Int) -> Street {
   town = @town.after_days(days)
   Street { ..self, town, bob: log_in("bob") }
 }
 
 fn Street.approve_after_silence(edit self, m: Str) {
-  (anns_case, bobs_case) = @serve_both(m)
+  (anns_case, bobs_case) = serve_both(@town.dev, m)
   self = @after_days(30)
   early = act(@town.dev, anns_case, "refer")
   expect early.status() == 409 and early.text_at("error") == "wrong_stage"
@@ -1255,7 +1163,7 @@ fn Street.propose_to_the_south(self) -> Text {
 }
 
 fn Street.approve_with_consent(self, site: Str) {
-  (anns_case, bobs_case) = @serve_both(site)
+  (anns_case, bobs_case) = serve_both(@town.dev, site)
   expect act(@town.ann, anns_case, "consent").status() == 200
   expect act(@bob, bobs_case, "consent").status() == 200
   expect approve(@town.hq, site).status() == 200
@@ -1263,7 +1171,7 @@ fn Street.approve_with_consent(self, site: Str) {
 
 fn Street.count_on_the_move(self, m: Str) {
   x = @propose_to_the_south()
-  (estimate, site) = (@estimate(x), Neighbor { id: m.trim_prefix("/sites/"), name: "New corner" })
+  (estimate, site) = (@town.estimate(x), Neighbor { id: site_id(m), name: "New corner" })
   expect estimate.neighborhoods.map(it => it.name) == ["Middle", "East"]
   middle = estimate.neighborhoods[0]
   expect middle.shares.map(it => it.name) == ["Ann's corner", "Bob's", "South"]
@@ -1278,7 +1186,7 @@ fn Street.count_on_the_move(self, m: Str) {
   expect anns.recent_openings == [anns.store] and bobs.recent_openings == []
 
   @approve_with_consent(x)
-  refused = @town.dev.post("{m}/withdraw", "")
+  refused = withdraw(@town.dev, m)
   expect refused.status() == 409 and refused.text_at("error") == "relied_on"
   @town.withdraw([x])
 }
@@ -1286,24 +1194,23 @@ fn Street.count_on_the_move(self, m: Str) {
 fn Street.open_the_move_east(self, m: Str) {
   (hq, store) = (@town.hq, "/stores/{@anns}")
   was = json.decode<WithId<Store>>(hq.get(store).body).fields.value
-  contract = street_contract(@town.ann, "2020-04-01")
+  contract = franchise_contract(@town.ann, starts_on: "2020-04-01")
   expect hq.post("{m}/opening", contracts_json([contract])).status() == 400
-  opened = hq.post("{m}/opening", "\{}")
+  opened = open_site(hq, m)
   expect opened.status() == 200 and hq.get(m).text_at("status") == "opened"
 
   position = Position { latitude: 36.001, longitude: 140.002 }
   expect opened.body == json.encode(with_id(@anns, Store { ..was, position, floor_m2: 150 }))
   expect hq.get(store).body == opened.body
-  expect hq.get("/stores/{m.trim_prefix("/sites/")}").status() == 404
-  expect hq.post("{m}/opening", "\{}").text_at("error") == "wrong_status"
+  expect hq.get("/stores/{site_id(m)}").status() == 404
+  expect open_site(hq, m).text_at("error") == "wrong_status"
 }
 
 // Returns the path of a site like the one that counted on the move.
 fn Street.propose_again_after_a_restart(self, m: Str) -> Text {
-  scenarios.kill()
-  scenarios.start([])
+  restart()
   y = @propose_to_the_south()
-  (anns, bobs) = (impact_on(@estimate(y), @anns), impact_on(@estimate(y), @bobs))
+  (anns, bobs) = (impact_on(@town.estimate(y), @anns), impact_on(@town.estimate(y), @bobs))
   expect sales_of(anns) == [235_867_890, 210_946_651, 210_946_651, 186_932_179]
   expect sales_of(bobs) == [214_132_110, 189_053_349, 189_053_349, 176_497_139]
   expect bobs.recent_openings == [Neighbor { id: @anns, name: "Ann's corner" }]
@@ -1316,7 +1223,7 @@ fn Street.propose_again_after_a_restart(self, m: Str) -> Text {
 fn Street.move_again(edit self, y: Str) {
   self = @after_days(1)
   n = @move_ann(LatLng(36.0005, 140), floor_m2: 200)
-  (anns, bobs) = (impact_on(@estimate(n), @anns), impact_on(@estimate(n), @bobs))
+  (anns, bobs) = (impact_on(@town.estimate(n), @anns), impact_on(@town.estimate(n), @bobs))
   expect sales_of(anns) == [235_867_890, 210_946_651, 210_946_651, 274_366_598]
   expect anns.losses.combined_percent == -16.32 and anns.is_entitled
   expect anns.recent_openings == [anns.store]
@@ -1324,17 +1231,16 @@ fn Street.move_again(edit self, y: Str) {
   expect bobs.losses.combined_percent == 17.98
 
   @approve_with_consent(n)
-  expect @town.hq.post("{n}/opening", "\{}").status() == 200
-  later = impact_on(@estimate(y), @bobs)
+  expect open_site(@town.hq, n).status() == 200
+  later = impact_on(@town.estimate(y), @bobs)
   expect sales_of(later) == [214_132_110, 175_633_402, 175_633_402, 166_062_239]
   expect later.losses.combined_percent == 22.45
 }
 
 // Corrects the day that his contract starts, and returns what the site would then cost him.
 fn Street.impact_on_bob_from(self, starts_on: Str, site: Str) -> Impact {
-  contract = street_contract(@bob, starts_on)
-  expect @town.hq.put("/stores/{@bobs}", contracts_json([contract])).status() == 200
-  impact_on(@estimate(site), @bobs)
+  @town.start_contract_on(@bobs, @bob, starts_on)
+  impact_on(@town.estimate(site), @bobs)
 }
 
 fn Street.start_bobs_contract_later(edit self, y: Str) {
@@ -1364,34 +1270,6 @@ test "a move counts for what it changes, from its proposal until a contract begi
 
 // ### What an owner loses by her own moves
 
-// One neighborhood, with Ann's store to its north and a rival's to its south. Each of the three
-// fields after `town` is an id.
-data Block { town: Town, neighborhood: Text, anns: Text, rivals: Text }
-
-fn set_up_block(center: F64, anns: F64, rivals: F64) -> Block {
-  town = set_up_town()
-  row = neighborhood_json(center: LatLng(center, 140), spending_yen: 200_000_000)
-  rival = store_json(
-    "Rival",
-    position: LatLng(rivals, 140),
-    floor_m2: 120,
-    operator: "rival",
-    opened_on: "2010-04-01",
-  )
-  Block {
-    neighborhood: town.hq.post("/neighborhoods", row).text_at("id"),
-    anns: town.add_street_store("Ann's", town.ann, LatLng(anns, 140)),
-    rivals: town.hq.post("/stores", rival).text_at("id"),
-    town,
-  }
-}
-
-fn Block.estimate(self, site: Str) -> Estimate {
-  json.decode<Estimate>(@town.hq.get("{site}/estimate").body)
-}
-
-fn Block.impact_on_ann(self, site: Str) -> Impact { impact_on(@estimate(site), @anns) }
-
 // Returns the path of the move, which is approved with Ann's consent.
 fn Block.approve_move(self, latitude: F64, loss_yen: Int) -> Text {
   move = propose_move(@town.dev, @anns, floor_m2: 120, LatLng(latitude, 140))
@@ -1411,11 +1289,6 @@ fn Block.check_that_her_move_counts(self, site: Str) {
   expect refused.status() == 409 and refused.text_at("error") == "blocked"
 }
 
-fn Block.start_her_contract_on(self, starts_on: Str) {
-  contract = street_contract(@town.ann, starts_on)
-  expect @town.hq.put("/stores/{@anns}", contracts_json([contract])).status() == 200
-}
-
 test "what an owner loses by her own move counts with her later losses" {
   with_server(() => {
     var block = set_up_block(center: 36, anns: 36.002, rivals: 35.998)
@@ -1423,21 +1296,20 @@ test "what an owner loses by her own move counts with her later losses" {
     decided = block.town.hq.get("{m}/file").json_at("estimate")
     x = propose(block.town.dev, "X", floor_m2: 150, LatLng(36, 140.007))
     block.check_that_her_move_counts(x)
-    expect block.town.hq.post("{m}/opening", "\{}").status() == 200
+    expect open_site(block.town.hq, m).status() == 200
     block.check_that_her_move_counts(x)
-    scenarios.kill()
-    scenarios.start([])
+    restart()
     block.check_that_her_move_counts(x)
 
     block.town = block.town.after_days(1)
-    block.start_her_contract_on("2027-03-01")
+    block.town.start_contract_on(block.anns, block.town.ann, "2027-03-01")
     block.check_that_her_move_counts(x)
-    block.start_her_contract_on("2027-03-02")
+    block.town.start_contract_on(block.anns, block.town.ann, "2027-03-02")
     afresh = block.impact_on_ann(x)
     expect afresh.sales.baseline_yen == 91_406_652 and afresh.losses.combined_percent == 7.80
     expect afresh.recent_openings == [] and not afresh.is_entitled
 
-    block.start_her_contract_on("2020-04-01")
+    block.town.start_contract_on(block.anns, block.town.ann, "2020-04-01")
     n = block.approve_move(latitude: 36.0018, loss_yen: -19_128_614)
     better = block.impact_on_ann(x)
     expect sales_of(better) == [110_535_266, 110_535_266, 110_535_266, 103_340_289]
@@ -1467,12 +1339,12 @@ test "however an owner moves, her baseline is her first sales, or today's if the
       position = LatLng(F64(360_000 + corner) / 10_000.0, 140)
       move = propose_move(dev, block.anns, floor_m2, position)
       expect act(ann, serve_notice(dev, move), "consent").status() == 200
-      verdict = if ending is :rejected { "reject" } else { "approve" }
-      expect hq.post("{move}/decision", "\{\"verdict\":\"{verdict}\"}").status() == 200
+      decided = if ending is :rejected { reject(hq, move) } else { approve(hq, move) }
+      expect decided.status() == 200
       block.check_baseline(site, first_yen)
 
       if ending is :withdrawn { block.town.withdraw([move]) }
-      if ending is :opened { expect hq.post("{move}/opening", "\{}").status() == 200 }
+      if ending is :opened { expect open_site(hq, move).status() == 200 }
       block.check_baseline(site, first_yen)
     }
   })
@@ -1487,7 +1359,7 @@ fn Block.check_baseline(self, site: Str, first_yen: Int) {
 
 // The rival's walk, and Ann's combined loss.
 fn Block.walk_and_loss(self, site: Str) -> (Int?, Percent) {
-  estimate = @estimate(site)
+  estimate = @town.estimate(site)
   (
     estimate.neighborhoods[0].shares.first_where(it => it.id == @rivals)?.walk_m,
     impact_on(estimate, @anns).losses.combined_percent,
@@ -1495,8 +1367,7 @@ fn Block.walk_and_loss(self, site: Str) -> (Int?, Percent) {
 }
 
 fn Block.measure_rival(self, walk_m: Int) {
-  path = "/neighborhoods/{@neighborhood}/walks/{@rivals}"
-  expect @town.hq.put(path, json.object().put("walk_m", walk_m).finish()).status() == 200
+  expect measure_walk(@town.hq, @neighborhood, @rivals, walk_m).status() == 200
 }
 
 fn Block.correct_rival(self, latitude: F64) {
@@ -1516,8 +1387,7 @@ test "a correction of up to 100 m keeps the measured walks, and a larger one dro
     expect block.walk_and_loss(s) == (900, 22.08)
     block.correct_rival(latitude: 36.9981)
     expect block.walk_and_loss(s) == (900, 22.08)
-    scenarios.kill()
-    scenarios.start([])
+    restart()
     expect block.walk_and_loss(s) == (900, 22.08)
 
     block.measure_rival(walk_m: 220)
@@ -1544,9 +1414,8 @@ test "a store that's corrected back takes its latest walk, unless that would cos
       store = hq.post("/stores", store_json("Other", position: spot)).text_at("id")
       if other == "former place" {
         move = propose_move(dev, store, floor_m2: 100, LatLng(36.991, 140))
-        expect hq.post("{move}/notices", "").int_at("served.size") == 0
-        expect approve(hq, move).status() == 200
-          and hq.post("{move}/opening", "\{}").status() == 200
+        expect serve_notices(hq, move).size == 0
+        expect approve(hq, move).status() == 200 and open_site(hq, move).status() == 200
       }
     }
 
@@ -1598,9 +1467,9 @@ fn set_up_lane() -> Lane {
   ids = List.filled_by(5, end => {
     position = lat_lng_of(lane_position(end, spots[end]))
     match end {
-      0..=1 => town.hq.post("/neighborhoods", neighborhood_json(center: position)).text_at("id")
-      2..=3 => town.add_street_store("Corner", town.ann, position)
-      else => propose(town.dev, "Station", floor_m2: 100, position).trim_prefix("/sites/")
+      0..=1 => town.add_neighborhood("Honcho", position, spending_yen: 1_000)
+      2..=3 => town.add_franchise("Corner", town.ann, position)
+      else => site_id(propose(town.dev, "Station", floor_m2: 100, position))
     }
   })
 
@@ -1616,8 +1485,7 @@ fn Lane.straight_m(self, center: Int, shop: Int) -> Int {
 // A measurement holds for whatever else is at the same two spots.
 fn Lane.measure(edit self, center: Center, shop: Shop, detour: Detour) {
   walk_m = @straight_m(center, shop) + 40 * detour
-  body = json.object().put("walk_m", walk_m).finish()
-  expect @town.hq.put("/neighborhoods/{@ids[center]}/walks/{@ids[shop]}", body).status() == 200
+  expect measure_walk(@town.hq, @ids[center], @ids[shop], walk_m).status() == 200
   for from in 0..2 {
     for to in 2..5 {
       if (@spots[from], @spots[to]) == (@spots[center], @spots[shop]) {
@@ -1654,7 +1522,7 @@ fn Lane.correct(edit self, end: Movable, spot: Spot) {
 }
 
 fn Lane.check_walks(self) {
-  estimate = json.decode<Estimate>(@town.hq.get("/sites/{@ids[4]}/estimate").body)
+  estimate = @town.estimate("/sites/{@ids[4]}")
   for (center, shop), walk_m in @measured {
     shares = estimate.neighborhoods[center].shares
     expect shares.first_where(it => it.id == @ids[shop])?.walk_m == walk_m
@@ -1682,25 +1550,13 @@ data Crossroads { town: Town, anns: Text, rivals: Text }
 
 fn set_up_crossroads() -> Crossroads {
   town = set_up_town()
-  for (name, center, spending_yen) in [
-    ("West", LatLng(37, 139.992), 60_000_000),
-    ("Middle", LatLng(37, 140), 200_000_000),
-    ("East", LatLng(37, 140.01), 100_000_000),
-    ("North", LatLng(37.006, 140), 80_000_000),
-  ] {
-    row = neighborhood_json(name, center, spending_yen)
-    expect town.hq.post("/neighborhoods", row).status() == 201
-  }
-
-  anns = town.add_street_store("Ann's", town.ann, LatLng(37.001, 139.999))
-  rival = store_json(
-    "Rival",
-    position: LatLng(36.998, 140.002),
-    floor_m2: 150,
-    operator: "rival",
-    opened_on: "2010-04-01",
-  )
-  Crossroads { town, anns, rivals: town.hq.post("/stores", rival).text_at("id") }
+  _ = town.add_neighborhood("West", LatLng(37, 139.992), spending_yen: 60_000_000)
+  _ = town.add_neighborhood("Middle", LatLng(37, 140), spending_yen: 200_000_000)
+  _ = town.add_neighborhood("East", LatLng(37, 140.01), spending_yen: 100_000_000)
+  _ = town.add_neighborhood("North", LatLng(37.006, 140), spending_yen: 80_000_000)
+  anns = town.add_franchise("Ann's", town.ann, LatLng(37.001, 139.999))
+  rivals = town.add_rival(LatLng(36.998, 140.002), floor_m2: 150)
+  Crossroads { town, anns, rivals }
 }
 
 fn neighborhoods_of(client: TestClient, case: Str) -> List<NeighborhoodLoss> {
@@ -1753,16 +1609,15 @@ fn Crossroads.check_readers(self, case: Str, member: TestClient) {
 fn Crossroads.measure_walks(self, site: Str, case: Str) {
   Town { hq, ann, .. } = @town
   [north, middle] = neighborhoods_of(ann, case) else panic("two are listed")
-  expect hq.put("/neighborhoods/{middle.id}/walks/{site}", `{"walk_m":900}`).status() == 200
+  expect measure_walk(hq, middle.id, site, walk_m: 900).status() == 200
   listed = neighborhoods_of(ann, case)
   expect listed[0] == north and losses_in(listed[1..]) == [("Middle", 5_909_603)]
   expect walks_in(listed[1])[2] == (site, 900, 0, 7_746_413)
   expect @town.loss_in(case, "to_this_site_yen") == "68685210"
-  scenarios.kill()
-  scenarios.start([])
+  restart()
   expect neighborhoods_of(ann, case) == listed
 
-  expect hq.put("/neighborhoods/{north.id}/walks/{@anns}", `{"walk_m":1001}`).status() == 200
+  expect measure_walk(hq, north.id, @anns, walk_m: 1001).status() == 200
   expect neighborhoods_of(ann, case) == listed[1..]
   expect hq.get("/sites/{site}/estimate").json_at("impacts.0.is_entitled") == "false"
 }
@@ -1777,7 +1632,7 @@ fn Crossroads.move_ann(self) {
   expect listed.sum(it => it.loss_yen) == -6_593_074
   expect @town.loss_in(case, "to_this_site_yen") == "-6593074"
   expect listed[1].unserved_after_yen == 60_000_000 and listed[3].unserved_before_yen == 80_000_000
-  expect walks_in(listed[3]) == [(m.trim_prefix("/sites/"), 858, 0, 80_000_000)]
+  expect walks_in(listed[3]) == [(site_id(m), 858, 0, 80_000_000)]
 
   expect act(ann, case, "consent").status() == 200
   expect neighborhoods_of(ann, case) == listed
@@ -1788,9 +1643,9 @@ test "a case's neighborhoods follow today's map until the review is over" {
   with_server(() => {
     (crossroads, member) = (set_up_crossroads(), sign_up("member"))
     (s, case) = serve_at(crossroads.town.dev, LatLng(37.002, 140.003))
-    crossroads.check_first_reading(s.trim_prefix("/sites/"), case)
+    crossroads.check_first_reading(site_id(s), case)
     crossroads.check_readers(case, member)
-    crossroads.measure_walks(s.trim_prefix("/sites/"), case)
+    crossroads.measure_walks(site_id(s), case)
     crossroads.town.withdraw([s])
     expect is_review_over(crossroads.town.ann, case)
     expect member.get("{case}/neighborhoods").status() == 404
@@ -1800,16 +1655,15 @@ test "a case's neighborhoods follow today's map until the review is over" {
 
 test "a case's neighborhoods have no other owner's share, even at the site that he moves to" {
   with_server(() => {
-    street = set_up_street()
-    Street { town, bob, anns, bobs } = street
+    Street { town, bob, anns, bobs } = set_up_street()
     move = propose_move(town.dev, bobs, floor_m2: 300, LatLng(36, 140.001))
-    (anns_case, bobs_case) = street.serve_both(move)
+    (anns_case, bobs_case) = serve_both(town.dev, move)
     for reader in [town.ann, town.dev, town.hq] {
       listed = neighborhoods_of(reader, anns_case)
       expect listed.map(it => it.shares.map(share => copy share.id)) == [[anns], [anns]]
     }
 
-    site = move.trim_prefix("/sites/")
+    site = site_id(move)
     listed = neighborhoods_of(bob, bobs_case)
     expect listed.map(it => it.shares.map(share => copy share.id)) == [[bobs, site], [bobs, site]]
     expect bob.get("{anns_case}/neighborhoods").status() == 404
@@ -1838,7 +1692,7 @@ test "an owner doesn't see her former store's neighborhoods while it's someone e
     for reader in [town.dev, town.judge] { expect neighborhoods_of(reader, case) == listed }
     expect neighborhoods_of(log_in("bo"), serve_notice(town.dev, site)) == listed
 
-    expect town.hq.post("{site}/decision", `{"verdict":"reject"}`).status() == 200
+    expect reject(town.hq, site).status() == 200
     expect is_review_over(town.ann, case)
   })
 }
@@ -1897,10 +1751,8 @@ test "when a move's withdrawal races an approval that needs it, only one of them
 
     // It takes half of Ann's sales if she stays.
     site = propose(dev, "Station", floor_m2: 100)
-    (withdrawal, approval) = simulate(
-      only: [],
-      () => tasks.all(() => dev.post("{move}/withdraw", ""), () => approve(hq, site)),
-    )
+    (withdrawal, approval) =
+      simulate(only: [], () => tasks.all(() => withdraw(dev, move), () => approve(hq, site)))
     expect [withdrawal.status(), approval.status()].sorted() == [200, 409]
   })
 }
@@ -2044,7 +1896,7 @@ fn set_up_customer(name: Str) -> Customer {
   store_id = admin.post("/stores", store).text_at("id")
   rival = store_json("Rival", position: position, operator: "rival")
   _ = admin.put("/stores/{admin.post("/stores", rival).text_at("id")}", rival)
-  _ = admin.put("/neighborhoods/{center}/walks/{store_id}", `{"walk_m":10}`)
+  _ = measure_walk(admin, center, store_id, walk_m: 10)
 
   sites = List.filled_by(4, _ => propose(dev, "Station", floor_m2: 25, position))
   cases = sites.map(site => serve_notice(dev, site))
@@ -2093,19 +1945,12 @@ fn set_up_neighbor(hq: TestClient) -> TestClient {
   bo
 }
 
-// Serves notice of one site on both of them, and returns the path of Ann's case.
-fn serve_both(dev: TestClient, ann: TestClient) -> Text {
-  expect dev.post("{propose(dev, "Station", floor_m2: 100)}/notices", "").int_at("served.size") == 2
-  "/cases/{ann.get("/cases").text_at("items.0.id")}"
-}
-
 test "another owner can't tell that Ann has appealed" {
   two_worlds.run(with_server, worlds => {
     Town { hq, dev, ann, .. } = set_up_town()
     (bo, cy) = (set_up_neighbor(hq), sign_up("cy"))
     _ = hq.post("/stores", store_json("Across the road", [contract_for(cy)]))
-    served = dev.post("{propose(dev, "Station", floor_m2: 100)}/notices", "")
-    case = "/cases/{served.text_at("served.0.id")}"
+    case = serve_notices(dev, propose(dev, "Station", floor_m2: 100))[0]
     _ = worlds.secretly(
       owner: ann,
       outsiders: [bo, cy, anonymous()],
@@ -2136,7 +1981,7 @@ test "another owner can't tell what Ann has asked for or been offered" {
   two_worlds.run(with_server, worlds => {
     Town { hq, dev, ann, .. } = set_up_town()
     bo = set_up_neighbor(hq)
-    case = serve_both(dev, ann)
+    (case, _) = serve_both(dev, propose(dev, "Station", floor_m2: 100))
     expect act_with_yen(ann, case, "offer", 900).status() == 200
     side = if is_counteroffer { dev } else { ann }
     _ = worlds.secretly_either(
@@ -2155,7 +2000,7 @@ test "another owner can't tell Ann's compensation, even once the site is approve
   two_worlds.run(with_server, worlds => {
     Town { hq, dev, ann, judge, .. } = set_up_town()
     bo = set_up_neighbor(hq)
-    case = serve_both(dev, ann)
+    (case, _) = serve_both(dev, propose(dev, "Station", floor_m2: 100))
     expect act_with_yen(ann, case, "offer", 900).status() == 200
     _ = worlds.secretly_either(
       owner: ann,
