@@ -1,15 +1,14 @@
 // Runs the built server on a city center where every store is a recent opening. Thirteen
 // corrections each take a new round of notices, and then the site is approved.
-import exec
 import json
 import web
-import /test/shared/api { appoint_developer, sign_in, start }
+import /test/shared/api { People, sign_everyone_in, start, stop }
 import /test/shared/city
+import /test/shared/review
 
 fn main() {
   var server = start()
-  (hq, ann) = (sign_in("/login", "admin"), sign_in("/join", "ann"))
-  dev = appoint_developer(hq)
+  People { hq, dev, ann } = sign_everyone_in()
   stores = city.load_city(hq.api, ann.id, "2021-04-01", city.short_name)
   site = city.propose(dev.api)
 
@@ -23,14 +22,14 @@ fn main() {
       })
     }
 
-    counts.push(city.serve_and_consent(dev.api, ann.api, site))
-    city.check_file(hq.api, site, counts.sum())
+    counts.push(review.serve_and_consent(dev.api, ann.api, site).size)
+    review.check_file(hq.api, site, counts.sum())
   }
 
   if counts[..4] != [711, 411, 315, 282] {
     panic("each owner whose loss has grown is served again")
   }
 
-  city.approve_and_restart(edit server, hq.api, site)
-  if exec.stop(server, :term, 10s) is not :exited(0) { panic("the server didn't stop cleanly") }
+  review.approve_and_restart(edit server, hq.api, site)
+  stop(server)
 }

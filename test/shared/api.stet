@@ -1,12 +1,8 @@
-// Steps that the scripts share.
+// Starts and stops the built server, and signs people in to it.
 import exec
 import json { Json }
 import settings
 import web
-
-pub type Degrees = Decimal(6)
-pub data Position is Json { latitude: Degrees, longitude: Degrees }
-pub data Contract is Json { owner: Text, starts_on: Text, ends_on: Text, threshold_percent: Int }
 
 // Starts the server, and waits until it says that it's ready.
 pub fn start() -> exec.Child {
@@ -25,11 +21,15 @@ pub fn start() -> exec.Child {
   server
 }
 
+pub fn stop(server: exec.Child) {
+  if exec.stop(server, :term, 10s) is not :exited(0) { panic("the server didn't stop cleanly") }
+}
+
 pub data Person { id: Text, api: web.Client }
 data Session is Json { id: Text, token: Text }
 pub data Row is Json { id: Text }
 
-pub fn sign_in(path: Url, name: Str) -> Person {
+fn sign_in(path: Url, name: Str) -> Person {
   url = settings.url("URL") else panic("URL isn't set")
   var api = web.Client { site: web.site(url) }
   login = json.object().put("name", name).put("password", "a long password").finish()
@@ -38,9 +38,12 @@ pub fn sign_in(path: Url, name: Str) -> Person {
   Person { id: session.id, api }
 }
 
-pub fn appoint_developer(hq: Person) -> Person {
-  dev = sign_in("/join", "dev")
+// Ann is to own every store.
+pub data People { hq: Person, dev: Person, ann: Person }
+
+pub fn sign_everyone_in() -> People {
+  (hq, ann, dev) = (sign_in("/login", "admin"), sign_in("/join", "ann"), sign_in("/join", "dev"))
   role = web.Request { method: "PUT", body: :json(json.object().put("role", "developer").finish()) }
   _ = hq.api.request("/people/{dev.id}/role", role)
-  dev
+  People { hq, dev, ann }
 }
