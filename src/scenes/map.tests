@@ -2,7 +2,7 @@
 import json
 import server/scenarios { anonymous }
 import /src/main { with_server }
-import ./shared/bodies { LatLng, NewContract, neighborhood_json, store_json }
+import ./shared/bodies { LatLng, NewContract, neighborhood_json, store_json, without_field }
 import ./shared/steps { appoint, approve, contract_for, log_in, propose, sign_up }
 import ./shared/towns { Town, set_up_town }
 
@@ -56,12 +56,6 @@ test "a store's dates and contracts have to make sense" {
     expect ann.put("/stores/{id}", good).status() == 403
     expect hq.put("/stores/nowhere", good).status() == 404
   })
-}
-
-fn without_field(body: Str, name: Str) -> Text {
-  fields = json.parse(body)
-  rest = fields.root().entries().filter(it => it.name != name)
-  "\{{rest.map(it => "{json.quote(it.name)}:{it.value.json()}").join(",")}}"
 }
 
 test "a correction that leaves out a store's contracts doesn't cost its owner their say" {

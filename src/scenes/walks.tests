@@ -3,13 +3,12 @@ import json
 import server/scenarios
 import /src/geo { Position }
 import /src/main { with_server }
-import /src/territory { Percent }
 import ./shared/bodies { LatLng, neighborhood_json, position_json, store_json }
 import ./shared/steps {
   appoint, approve, log_in, measure_walk, open_site, propose, propose_move, restart, serve_notices,
   site_id,
 }
-import ./shared/towns { Block, Town, impact_on, set_up_block, set_up_town }
+import ./shared/towns { Town, set_up_block, set_up_town }
 
 with scenarios
 
@@ -31,24 +30,6 @@ test "a measured walk takes the place of the estimated one, until an end moves" 
     _ = hq.put("/neighborhoods/{id}", neighborhood_json(center: LatLng(35.497, 139.5)))
     expect dev.get("{site}/estimate").int_at("neighborhoods.0.shares.0.walk_m") == 435
   })
-}
-
-// The rival's walk, and Ann's combined loss.
-fn Block.walk_and_loss(self, site: Str) -> (Int?, Percent) {
-  estimate = @town.estimate(site)
-  (
-    estimate.neighborhoods[0].shares.first_where(it => it.id == @rivals)?.walk_m,
-    impact_on(estimate, @anns).losses.combined_percent,
-  )
-}
-
-fn Block.measure_rival(self, walk_m: Int) {
-  expect measure_walk(@town.hq, @neighborhood, @rivals, walk_m).status() == 200
-}
-
-fn Block.correct_rival(self, latitude: F64) {
-  body = position_json(LatLng(latitude, 140))
-  expect @town.hq.put("/stores/{@rivals}", body).status() == 200
 }
 
 test "a correction of up to 100 m keeps the measured walks, and a larger one drops them" {

@@ -50,3 +50,9 @@ pub fn plan_json(name: Str, floor_m2: Int, position: LatLng, replaces: Str? = no
   if replaces is some(store) { body = body.put("replaces", store) }
   body.finish()
 }
+
+pub fn without_field(body: Str, name: Str) -> Text {
+  fields = json.parse(body)
+  rest = fields.root().entries().filter(it => it.name != name)
+  "\{{rest.map(it => "{json.quote(it.name)}:{it.value.json()}").join(",")}}"
+}

@@ -3,8 +3,11 @@ import json
 import server/scenarios { TestClient, day, move_clock }
 import /src/estimate { Estimate }
 import /src/impact { Impact, Sales }
-import ./bodies { LatLng, NewContract, contracts_json, neighborhood_json, store_json }
-import ./steps { appoint, contract_for, log_in, sign_up, withdraw }
+import /src/territory { Percent }
+import ./bodies {
+  LatLng, NewContract, contracts_json, neighborhood_json, position_json, store_json,
+}
+import ./steps { appoint, contract_for, log_in, measure_walk, sign_up, withdraw }
 
 // One neighborhood, which spends 1,000,000 yen, all of it at Ann's store. Her threshold is 10%.
 pub data Town { hq: TestClient, dev: TestClient, ann: TestClient, judge: TestClient, store: Text }
@@ -150,3 +153,21 @@ pub fn set_up_block(center: F64, anns: F64, rivals: F64) -> Block {
 }
 
 pub fn Block.impact_on_ann(self, site: Str) -> Impact { impact_on(@town.estimate(site), @anns) }
+
+// The rival's walk, and Ann's combined loss.
+pub fn Block.walk_and_loss(self, site: Str) -> (Int?, Percent) {
+  estimate = @town.estimate(site)
+  (
+    estimate.neighborhoods[0].shares.first_where(it => it.id == @rivals)?.walk_m,
+    impact_on(estimate, @anns).losses.combined_percent,
+  )
+}
+
+pub fn Block.measure_rival(self, walk_m: Int) {
+  expect measure_walk(@town.hq, @neighborhood, @rivals, walk_m).status() == 200
+}
+
+pub fn Block.correct_rival(self, latitude: F64) {
+  body = position_json(LatLng(latitude, 140))
+  expect @town.hq.put("/stores/{@rivals}", body).status() == 200
+}
