@@ -6,13 +6,15 @@ import ./calendar
 import ./cases { Case }
 import ./decision { Decision }
 import ./estimate { Estimate }
-import ./geo { Cell, Point, Position, Route }
+import ./geo { Cell, Point, Route }
 import ./impact { MoveLoss }
 import ./locality { is_estimate_of }
 import ./markets { Proposal }
 import ./moves
 import ./objections
-import ./sites { ApprovedMove, Site, may_follow }
+import ./rules/map as map_rules
+import ./rules/sites as site_rules { adds_one, speaks_for_chain }
+import ./sites { ApprovedMove, Site }
 import ./territory { FormerPlace, Neighborhood, Store }
 
 pub data NeighborhoodIndexes { cell: store.Index<Cell> }
@@ -124,11 +126,6 @@ pub fn State.new_shop_id(self, edit tx: Tx) -> Text {
   id
 }
 
-fn State.is_one_shop(self, id: Str) -> Bool {
-  site = @sites.get(id) else return true
-  @stores.has(id) == (site.status == :opened and site.plan.replaces is none)
-}
-
 pub fn State.former_places_of(self, store: Str) -> List<FormerPlace> {
   @former_places.get(store) else []
 }
@@ -190,35 +187,12 @@ pub State is saved_state.Stored {
 
   fn rules(before: State, after: State, edit tx: Tx) {
     // A new table won't compile until it's listed here, so give it a rule.
-    State { neighborhoods, stores, former_places, walks, sites, cases, decisions } = after
+    State { neighborhoods: _, stores, former_places, walks: _, sites, cases, decisions } = after
     writer = access.writer_for(before, tx)
     today = calendar.day_of(tx.now)
 
-    is_same_map = neighborhoods.all_changes(before.neighborhoods, (_, _, _) => false)
-      and stores.all_changes(before.stores, (_, _, _) => false)
-      and former_places.all_changes(before.former_places, (_, _, _) => false)
-      and walks.all_changes(before.walks, (_, _, _) => false)
-    map_is_guarded = is_same_map or writer.may(:edit_map)
-    kept_map_is_guarded = tx.keeps_rule("only headquarters changes the map", map_is_guarded)
-    proved require kept_map_is_guarded
-
-    roles_are_guarded = tx.members.new_roles().all(_ => writer.may(:appoint))
-    tx.guard_rule("only headquarters gives roles", roles_are_guarded)
-
-    sites_go_forward = sites.all_changes(
-      before.sites,
-      (_, earlier, later) => match (earlier, later) {
-        (_, none) => false
-        (none, some(new)) => new.status == :under_review
-        (some(was), some(new)) => new.plan == was.plan
-          and new.developer == was.developer
-          and may_follow(was.status, new.status)
-          and adds_one(was.history, new.history)
-      },
-    )
-    kept_sites_go_forward =
-      tx.keeps_rule("a site keeps its plan and history, and only moves forward", sites_go_forward)
-    proved require kept_sites_go_forward
+    map_rules.enforce(before, after, writer, edit tx)
+    site_rules.enforce(before, after, writer, edit tx)
 
     only_under_review = cases.all_changes(before.cases, (_, _, later) => {
       later is some(case) and sites.get(case.site)?.status == :under_review
@@ -368,7 +342,7 @@ pub State is saved_state.Stored {
       saved = decisions.get(id) else return false
 
       // The estimate is of the map as the change found it, so nothing else on that may change.
-      is_same_map
+      map_rules.is_same_map(before, after)
         and sites.all_changes(before.sites, (other, _, _) => other == id)
         and not before.decisions.has(id)
         and saved.estimate.as_of == today
@@ -399,10 +373,6 @@ pub State is saved_state.Stored {
       tx.keeps_rule("no move is approved on its owner's silence", mover_has_spoken)
     proved require kept_mover_has_spoken
 
-    sites_by_chain = sites.all_changes(before.sites, (_, _, later) => {
-      later is some(site) and speaks_for_chain(writer, site)
-    })
-
     notices_by_chain = cases.all_changes(before.cases, (_, earlier, later) => {
       (none, some(new)) = (earlier, later) else return true
       sites.get(new.site) is some(site)
@@ -410,15 +380,9 @@ pub State is saved_state.Stored {
         and new.notice.served_by == tx.user_id
     })
 
-    kept_by_chain = tx.keeps_rule(
-      "only the chain moves a site on, or serves notice of it",
-      sites_by_chain and notices_by_chain,
-    )
+    kept_by_chain =
+      tx.keeps_rule("only the chain serves notice, and in its own name", notices_by_chain)
     proved require kept_by_chain
-
-    counted_once = stores.all_changes(before.stores, (id, _, _) => after.is_one_shop(id))
-      and sites.all_changes(before.sites, (id, _, _) => after.is_one_shop(id))
-    tx.guard_rule("a site is a store just when it has opened", counted_once)
 
     moves_are_short = sites.all_changes(before.sites, (_, earlier, later) => {
       (none, some(new)) = (earlier, later) else return true
@@ -483,15 +447,6 @@ pub State is saved_state.Stored {
     kept_relied_on = tx.keeps_rule("a move that's relied on isn't withdrawn", keeps_relied_on)
     proved require kept_relied_on
 
-    site_count = sites.count_by(it => it.developer, tx.user_id)
-    within_quota =
-      site_count <= 10_000 or site_count <= before.sites.count_by(it => it.developer, tx.user_id)
-    tx.guard_rule(
-      "a developer has at most 10,000 sites",
-      within_quota,
-      message: "You have too many sites.",
-    )
-
     if not tx.skips_proof {
       // Checking these would mean working out the estimate twice, so they're only proved.
       proved require every id: Text {
@@ -523,59 +478,11 @@ pub State is saved_state.Stored {
         }
       }
 
-      // A correction of at most 100 m keeps each walk from that center, or to that store.
-      proved require every id: Text, shop: Position {
-        if before.neighborhoods.row(id) is some(was)
-            and neighborhoods.row(id) is some(new)
-            and is_small_correction(was.center, new.center) {
-          keeps_walk(before, after, was.center.route_to(shop), new.center, shop)
-        }
-      }
-
-      proved require every id: Text, center: Position {
-        if before.keeps_shops_apart()
-            and before.stores.row(id) is some(was)
-            and stores.row(id) is some(new)
-            and is_small_correction(was.position, new.position)
-            // It's no move.
-            and after.former_places_of(id).size == before.former_places_of(id).size {
-          keeps_walk(before, after, center.route_to(was.position), center, new.position)
-        }
-      }
-
       proved require moves_are_short
       proved require if before.keeps_shops_apart() { movers_stay_put }
       proved require if before.respects_objections() { after.respects_objections() }
-      proved require if before.keeps_shops_apart() { counted_once and after.keeps_shops_apart() }
+      proved require if before.keeps_shops_apart() { after.keeps_shops_apart() }
     }
-  }
-}
-
-// This doesn't ask `Viewer.handles`, so that the rules would notice a slip there.
-fn speaks_for_chain(writer: access.Viewer, site: Site) -> Bool {
-  writer.may(:decide) or (writer.may(:propose) and site.developer == writer.id)
-}
-
-fn adds_one<T: Equal>(earlier: [T], later: [T]) -> Bool {
-  later.size == earlier.size + 1 and later[..earlier.size] == earlier
-}
-
-pub spec fn is_small_correction(from: Position, to: Position) -> Bool {
-  from != to and if from.meters_to(to) returns meters { meters <= 100 }
-}
-
-// If that route was measured, its walk is now the one between these ends, or else their straight
-// line is.
-pub spec fn keeps_walk(
-  before: State,
-  after: State,
-  was: Route,
-  center: Position,
-  shop: Position,
-) -> Bool {
-  walk_m = before.walks.row(was) else return true
-  if center.meters_to(shop) returns straight_m {
-    after.walks.row(center.route_to(shop)) == max(walk_m, straight_m)
   }
 }
 

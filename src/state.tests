@@ -381,11 +381,11 @@ test "no site is approved on the silence of an owner whose earlier objection is 
 }
 
 test "only the chain moves a site on, or serves notice of it" {
-  rule = "only the chain moves a site on, or serves notice of it"
+  rule = "only the chain serves notice, and in its own name"
   (user_id, role) = each(("other", Role.developer), ("dev", Role.member), ("judge", Role.panel))
   withdrawn = moved(new_site, :withdrawn)
   expect broken_rule(with_site(), user_id, role, state => state.sites.put("site", withdrawn))
-    == rule
+    == "only the chain proposes a site, or moves it on"
   expect broken_rule(with_site(), user_id, role, add_case) == rule
 
   // The notice is in the developer's name.

@@ -1,10 +1,29 @@
 // A measured walk is kept by the positions of its ends, so a small correction has to carry it
 // along. It stays at the old position too, for whatever else is there.
 import error
-import ./geo { Position, ends_of }
-import ./state { State, is_small_correction, keeps_walk }
+import ./geo { Position, Route, ends_of }
+import ./state { State }
 
 const longest_correction_m = 100
+
+pub spec fn is_small_correction(from: Position, to: Position) -> Bool {
+  from != to and if from.meters_to(to) returns meters { meters <= 100 }
+}
+
+// If that route was measured, its walk is now the one between these ends, or else their straight
+// line is.
+pub spec fn keeps_walk(
+  before: State,
+  after: State,
+  was: Route,
+  center: Position,
+  shop: Position,
+) -> Bool {
+  walk_m = before.walks.row(was) else return true
+  if center.meters_to(shop) returns straight_m {
+    after.walks.row(center.route_to(shop)) == max(walk_m, straight_m)
+  }
+}
 
 fn is_small(from: Position, to: Position) -> Bool {
   from != to and from.meters_to(to) <= longest_correction_m
