@@ -47,7 +47,11 @@ pub fn staff_for(state: State, caller: http.Staff<Text>) -> Viewer {
 }
 
 // Who a change is for, which a handler can't set. `state` is as the change found it.
-pub fn writer_for(state: State, tx: Tx) -> Viewer { viewer_of(state, tx.user_id, tx.role) }
+pub fn writer_for(state: State, tx: Tx) -> Viewer {
+  claim result.id == tx.user_id
+
+  viewer_of(state, tx.user_id, tx.role)
+}
 
 pub type Action = appoint | see_map | edit_map | propose | decide | rule
 

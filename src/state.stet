@@ -5,15 +5,16 @@ import ./access
 import ./calendar
 import ./cases { Case }
 import ./decision { Decision }
-import ./estimate { Estimate }
 import ./geo { Cell, Point, Route }
 import ./impact { MoveLoss }
 import ./locality { is_estimate_of }
 import ./markets { Proposal }
 import ./moves
 import ./objections
+import ./rules/cases as case_rules
 import ./rules/map as map_rules
-import ./rules/sites as site_rules { adds_one, speaks_for_chain }
+import ./rules/parties as party_rules
+import ./rules/sites as site_rules
 import ./sites { ApprovedMove, Site }
 import ./territory { FormerPlace, Neighborhood, Store }
 
@@ -193,120 +194,8 @@ pub State is saved_state.Stored {
 
     map_rules.enforce(before, after, writer, edit tx)
     site_rules.enforce(before, after, writer, edit tx)
-
-    only_under_review = cases.all_changes(before.cases, (_, _, later) => {
-      later is some(case) and sites.get(case.site)?.status == :under_review
-    })
-
-    kept_only_under_review = tx.keeps_rule(
-      "a case is never removed, and changes only while its site is under review",
-      only_under_review,
-    )
-    proved require kept_only_under_review
-
-    record_is_kept = cases.all_changes(before.cases, (_, earlier, later) => match (earlier, later) {
-      (some(was), some(new)) => new.site == was.site
-        and new.notice == was.notice
-        and was.stage is :notified | :negotiating(_) | :appealed
-        and adds_one(was.history, new.history)
-      else => later?.stage == :notified
-    })
-
-    kept_record_is_kept =
-      tx.keeps_rule("a case keeps its notice and history, and its outcome is final", record_is_kept)
-    proved require kept_record_is_kept
-
-    own_say = cases.all_changes(before.cases, (_, earlier, later) => {
-      case = later else return true
-      is_owner = case.owner() == tx.user_id
-      match case.stage {
-        :notified => case.history.is_empty()
-        :consented => is_owner
-        :negotiating(offer) => (offer.by == :owner) == is_owner
-        :settled(payment) => earlier?.stage is some(:negotiating(offer))
-          and offer.yen == payment.yen
-          and (offer.by == :owner) != is_owner
-        :appealed => is_owner
-          or earlier?.stage is some(:negotiating(_))
-          or (earlier is some(was)
-            and was.notice.answer_by < today
-            and (sites.get(was.site)?.plan.replaces == was.store()
-              or not objections.of_case(before, was).is_empty()))
-        :dismissed | :awarded(_) | :upheld => writer.may(:rule) and not is_owner
-      }
-    })
-
-    kept_own_say = tx.keeps_rule("only the owner consents, and only the panel rules", own_say)
-    proved require kept_own_say
-
-    // This doesn't ask `party_to`, so that it would notice a slip there.
-    by_a_party = cases.all_changes(before.cases, (_, earlier, later) => {
-      (some(_), some(case)) = (earlier, later) else return true
-      site = sites.get(case.site) else return false
-      entry = case.history.last() else return false
-      has_case = before.cases.count_by(it => it.owner, tx.user_id) > 0
-      is_that_party = match entry.party {
-        :owner => case.owner() == tx.user_id
-        :chain => not has_case and speaks_for_chain(writer, site)
-        :panel => not has_case and writer.may(:rule) and site.developer != tx.user_id
-      }
-
-      is_that_party
-        and entry.by == tx.user_id
-        and entry.at == tx.now
-        and (entry.party == :panel) == (case.stage is :dismissed | :awarded(_) | :upheld)
-    })
-
-    kept_by_a_party =
-      tx.keeps_rule("only a party acts on a case, and in their own name", by_a_party)
-    proved require kept_by_a_party
-
-    // This doesn't ask `has_chain_speaker`, so that it would notice a slip there.
-    judge_is_new = cases.all_changes(before.cases, (_, earlier, later) => {
-      (some(was), some(case)) = (earlier, later) else return true
-      case.stage is not :dismissed | :awarded(_) | :upheld
-        or (was.notice.served_by != tx.user_id
-          and was.history.all(entry => entry.party != :chain or entry.by != tx.user_id))
-    })
-
-    kept_judge_is_new =
-      tx.keeps_rule("nobody who spoke for the chain in a case rules on it", judge_is_new)
-    proved require kept_judge_is_new
-
-    // This doesn't ask `Case.record`'s helpers, so that it would notice a slip there. A case that
-    // has an offer reached the panel from a negotiation.
-    owner_was_heard = cases.all_changes(before.cases, (_, earlier, later) => {
-      (some(was), some(case)) = (earlier, later) else return true
-      case.stage is not :dismissed | :awarded(_) | :upheld
-        or not was.history.any(entry => entry.did is :offer(_))
-        or was.history.any(entry => entry.did is :appeal)
-        or was.history.all(entry => {
-          entry.did is not :refer
-            or calendar.day_of(entry.at).day_number() + 14 < today.day_number()
-        })
-    })
-
-    kept_owner_was_heard = tx.keeps_rule(
-      "a referred negotiation waits for its owner's reasons, or for 14 days",
-      owner_was_heard,
-    )
-    proved require kept_owner_was_heard
-
-    as_recorded = cases.all_changes(before.cases, (_, earlier, later) => {
-      (some(was), some(case)) = (earlier, later) else return true
-      entry = case.history.last() else return false
-      match (entry.did, case.stage) {
-        (:consent, :consented) | (:appeal | :refer, :appealed) => true
-        (:dismiss, :dismissed) | (:uphold, :upheld) => true
-        (:accept(named), :settled(paid)) | (:award(named), :awarded(paid)) => named == paid
-        (:offer(named), :negotiating(offer)) => named.yen == offer.yen and was.stage != :appealed
-        else => false
-      }
-    })
-
-    kept_as_recorded =
-      tx.keeps_rule("a case goes as its record says, and no offer ends an appeal", as_recorded)
-    proved require kept_as_recorded
+    case_rules.enforce(before, after, writer, edit tx)
+    party_rules.enforce(before, after, writer, edit tx)
 
     no_open_objection = sites.all_changes(before.sites, (id, _, later) => {
       later?.status != :approved
@@ -326,15 +215,6 @@ pub State is saved_state.Stored {
     kept_decided_on_record =
       tx.keeps_rule("only headquarters decides, and its decision is kept", decided_on_record)
     proved require kept_decided_on_record
-
-    time_to_answer = cases.all_changes(before.cases, (_, earlier, later) => {
-      (none, some(new)) = (earlier, later) else return true
-      new.notice.served_at == tx.now
-        and new.notice.answer_by.day_number() == today.day_number() + 30
-    })
-
-    kept_time_to_answer = tx.keeps_rule("a notice gives 30 days to answer", time_to_answer)
-    proved require kept_time_to_answer
 
     all_had_a_say = sites.all_changes(before.sites, (id, _, later) => {
       site = later else return true
@@ -372,17 +252,6 @@ pub State is saved_state.Stored {
     kept_mover_has_spoken =
       tx.keeps_rule("no move is approved on its owner's silence", mover_has_spoken)
     proved require kept_mover_has_spoken
-
-    notices_by_chain = cases.all_changes(before.cases, (_, earlier, later) => {
-      (none, some(new)) = (earlier, later) else return true
-      sites.get(new.site) is some(site)
-        and speaks_for_chain(writer, site)
-        and new.notice.served_by == tx.user_id
-    })
-
-    kept_by_chain =
-      tx.keeps_rule("only the chain serves notice, and in its own name", notices_by_chain)
-    proved require kept_by_chain
 
     moves_are_short = sites.all_changes(before.sites, (_, earlier, later) => {
       (none, some(new)) = (earlier, later) else return true
@@ -453,18 +322,6 @@ pub State is saved_state.Stored {
         if before.decisions.row(id) is none and decisions.row(id) is some(saved) {
           before.sites.row(id) is some(site)
             and is_estimate_of(before, Proposal { id, plan: site.plan, day: today }, saved.estimate)
-        }
-      }
-
-      proved require every id: Text {
-        if before.cases.row(id) is none and cases.row(id) is some(case) {
-          before.sites.row(case.site) is some(site) and any estimate: Estimate {
-            is_estimate_of(
-              before,
-              Proposal { id: case.site, plan: site.plan, day: today },
-              estimate,
-            ) and estimate.impacts.has(case.notice.impact)
-          }
         }
       }
 

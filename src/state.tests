@@ -4,6 +4,7 @@ import time
 import server/members
 import ./access { Role }
 import ./cases { Action, Entry, Offer, Party, Payment, Stage }
+import ./estimate { Estimate }
 import ./geo { Position }
 import ./samples { anns_case, date, loss_of }
 import ./sites { Plan, Status }
@@ -172,14 +173,20 @@ test "a case keeps its notice and history, and its outcome is final" {
 }
 
 test "only the owner consents, and only the panel rules" {
-  rule = "only the owner consents, and only the panel rules"
   appealed = advanced(anns_case(), :appealed)
   dismissed = signed(advanced(appealed, :dismissed), "judge", :panel)
   expect broken_by_case("judge", :panel, appealed, dismissed) == ""
-  expect broken_by_case("ann", :panel, appealed, advanced(appealed, :upheld)) == rule
-  stage: Stage = each(Stage.notified, :consented, :dismissed)
+  expect broken_by_case("ann", :panel, appealed, advanced(appealed, :upheld))
+    == "only the panel rules"
+  (stage, rule) = each(
+    (Stage.notified, "a case is unanswered only until someone acts in it"),
+    (Stage.consented, "only the owner consents"),
+    (Stage.dismissed, "only the panel rules"),
+  )
   expect broken_by_case("hq", :headquarters, appealed, advanced(appealed, stage)) == rule
 }
+
+const referral_rule = "the chain refers only a negotiation, or a late silence that doesn't run out"
 
 test "a silent owner's case is referred only after its last day, with an earlier objection" {
   (is_late, has_objection) = (each(false, true), each(false, true))
@@ -194,15 +201,11 @@ test "a silent owner's case is referred only after its last day, with an earlier
 
   referred = signed(advanced(silent, :appealed), "dev", :chain)
   expect broken_rule(state, "dev", :developer, after => after.cases.put("case", referred))
-    == if is_late and has_objection {
-      ""
-    } else {
-      "only the owner consents, and only the panel rules"
-    }
+    == if is_late and has_objection { "" } else { referral_rule }
 }
 
 test "a settlement is for the amount that the other side offered" {
-  rule = "only the owner consents, and only the panel rules"
+  rule = "a settlement is for the amount that the other side offered"
   offered = advanced(anns_case(), :negotiating(Offer { by: :chain, yen: 5 }))
   settled = advanced(offered, :settled(Payment { yen: 5 }))
   expect broken_by_case("ann", :member, offered, settled) == ""
@@ -211,7 +214,8 @@ test "a settlement is for the amount that the other side offered" {
     == rule
 
   forged = advanced(offered, :negotiating(Offer { by: :owner, yen: 1 }))
-  expect broken_by_case("dev", :developer, offered, forged) == rule
+  expect broken_by_case("dev", :developer, offered, forged)
+    == "an offer is in the name of the side that makes it"
 }
 
 test "only a party acts on a case, and in their own name" {
@@ -289,7 +293,7 @@ test "an owner on the panel can't rule on a neighbor's appeal" {
   state.cases.put("bo's", bos_case)
   upheld = signed(advanced(appealed, :upheld), "bo", :panel)
   expect broken_rule(state, "bo", :panel, after => after.cases.put("case", upheld))
-    == "only the owner consents, and only the panel rules"
+    == "only the panel rules"
 }
 
 const an_estimate = Estimate {
@@ -463,7 +467,7 @@ test "the case of an owner who moves is referred only after its last day" {
   (state, silent) = with_silent_mover(if is_late { "1969-12-31" } else { "1970-01-01" })
   referred = signed(advanced(silent, :appealed), "dev", :chain)
   expect broken_rule(state, "dev", :developer, after => after.cases.put("case", referred))
-    == if is_late { "" } else { "only the owner consents, and only the panel rules" }
+    == if is_late { "" } else { referral_rule }
 }
 
 test "no move is approved on its owner's silence" {
