@@ -1,18 +1,16 @@
-// The stored data, and the rules that every change to it has to pass.
+// The stored data. Every change to it has to pass the rules in rules/, which has a module for each
+// subject.
 import server/saved_state { Tx }
 import server/store
 import ./access
-import ./calendar
 import ./cases { Case }
 import ./decision { Decision }
 import ./geo { Cell, Point, Route }
 import ./impact { MoveLoss }
-import ./locality { is_estimate_of }
-import ./markets { Proposal }
-import ./moves
-import ./objections
 import ./rules/cases as case_rules
+import ./rules/decisions as decision_rules
 import ./rules/map as map_rules
+import ./rules/moves as move_rules
 import ./rules/parties as party_rules
 import ./rules/sites as site_rules
 import ./sites { ApprovedMove, Site }
@@ -188,155 +186,27 @@ pub State is saved_state.Stored {
 
   fn rules(before: State, after: State, edit tx: Tx) {
     // A new table won't compile until it's listed here, so give it a rule.
-    State { neighborhoods: _, stores, former_places, walks: _, sites, cases, decisions } = after
+    State {
+      neighborhoods: _,
+      stores: _,
+      former_places: _,
+      walks: _,
+      sites: _,
+      cases: _,
+      decisions: _,
+    } = after
+
     writer = access.writer_for(before, tx)
-    today = calendar.day_of(tx.now)
 
     map_rules.enforce(before, after, writer, edit tx)
     site_rules.enforce(before, after, writer, edit tx)
     case_rules.enforce(before, after, writer, edit tx)
     party_rules.enforce(before, after, writer, edit tx)
+    decision_rules.enforce(before, after, writer, edit tx)
+    move_rules.enforce(before, after, edit tx)
 
-    no_open_objection = sites.all_changes(before.sites, (id, _, later) => {
-      later?.status != :approved
-        or after.cases_of(id).all(case => case.stage is not :appealed | :upheld)
-    })
-
-    kept_no_open_objection =
-      tx.keeps_rule("no site is approved over an objection", no_open_objection)
-    proved require kept_no_open_objection
-
-    decided_on_record = decisions.all_old_rows(before.decisions, _ => false)
-      and sites.all_changes(before.sites, (id, _, later) => {
-        later?.status is not some(:approved | :rejected)
-          or (writer.may(:decide) and decisions.has(id))
-      })
-
-    kept_decided_on_record =
-      tx.keeps_rule("only headquarters decides, and its decision is kept", decided_on_record)
-    proved require kept_decided_on_record
-
-    all_had_a_say = sites.all_changes(before.sites, (id, _, later) => {
-      site = later else return true
-      if site.status != :approved { return true }
-      saved = decisions.get(id) else return false
-
-      // The estimate is of the map as the change found it, so nothing else on that may change.
-      map_rules.is_same_map(before, after)
-        and sites.all_changes(before.sites, (other, _, _) => other == id)
-        and not before.decisions.has(id)
-        and saved.estimate.as_of == today
-        and decision.obstacles(
-          saved.estimate,
-          after.cases_of(id),
-          saved.earlier_objections,
-          site.plan.replaces,
-        ).is_empty()
-    })
-
-    kept_all_had_a_say =
-      tx.keeps_rule("no site is approved until every entitled owner has had a say", all_had_a_say)
-    proved require kept_all_had_a_say
-
-    // This doesn't ask the estimate or `obstacles`, so that it would notice a slip there.
-    mover_has_spoken = sites.all_changes(before.sites, (id, _, later) => {
-      site = later else return true
-      if site.status != :approved { return true }
-      store = site.plan.replaces else return true
-      hers = after.cases_of(id).filter(case => case.store() == store)
-      owner = stores.get(store)?.contract_on(today)?.owner
-      hers.all(case => case.stage is :consented | :settled(_) | :dismissed | :awarded(_))
-        and (owner is none or hers.any(case => owner == case.owner()))
-    })
-
-    kept_mover_has_spoken =
-      tx.keeps_rule("no move is approved on its owner's silence", mover_has_spoken)
-    proved require kept_mover_has_spoken
-
-    moves_are_short = sites.all_changes(before.sites, (_, earlier, later) => {
-      (none, some(new)) = (earlier, later) else return true
-      store = stores.get(new.plan.replaces else return true) else return false
-      store.operator == :chain
-        and store.closed_on is none
-        and store.position.meters_to(new.plan.position) <= 1_000
-    })
-
-    movers_stay_put = stores.all_changes(before.stores, (id, earlier, later) => {
-      (some(was), some(new)) = (earlier, later) else return true
-      (site, _) = before.sites.find(it => it.moving, id) else return true
-      (new.position, new.operator, new.closed_on) == (was.position, was.operator, was.closed_on)
-        or sites.get(site)?.status == :opened
-    })
-
-    tx.guard_rule(
-      "a move is of the chain's own open store, which stays within 1,000 m",
-      moves_are_short and movers_stay_put,
-    )
-
-    opening_moves_store = sites.all_changes(before.sites, (_, _, later) => {
-      site = later else return true
-      if site.status != :opened { return true }
-      id = site.plan.replaces else return true
-      was = before.stores.get(id) else return false
-      stores.get(id) == Store { ..was, position: site.plan.position, floor_m2: site.plan.floor_m2 }
-    })
-
-    kept_opening_moves_store = tx.keeps_rule(
-      "opening a move changes just its store's position and floor",
-      opening_moves_store,
-    )
-    proved require kept_opening_moves_store
-
-    moves_are_recorded = sites.all_changes(before.sites, (_, _, later) => {
-      site = later else return true
-      if site.status != :opened { return true }
-      id = site.plan.replaces else return true
-      was = before.stores.get(id) else return false
-      left = FormerPlace { position: was.position, floor_m2: was.floor_m2, left_on: today }
-      after.former_places_of(id) == before.former_places_of(id) + [left]
-    })
-
-    // The store has a move, and this change opens it.
-    only_moves_are = former_places.all_changes(before.former_places, (id, _, _) => {
-      (site, _) = before.sites.find(it => it.moving, id) else return false
-      sites.get(site)?.status == :opened
-    })
-
-    kept_moves_are_recorded = tx.keeps_rule(
-      "a store's former places are just those that it has moved from",
-      moves_are_recorded and only_moves_are,
-    )
-    proved require kept_moves_are_recorded
-
-    keeps_relied_on = sites.all_changes(before.sites, (id, earlier, later) => {
-      (some(was), some(new)) = (earlier, later) else return true
-      new.status != :withdrawn or not moves.is_relied_on(before, id, was)
-    })
-
-    kept_relied_on = tx.keeps_rule("a move that's relied on isn't withdrawn", keeps_relied_on)
-    proved require kept_relied_on
-
+    // Every change keeps the stored data valid.
     if not tx.skips_proof {
-      // Checking these would mean working out the estimate twice, so they're only proved.
-      proved require every id: Text {
-        if before.decisions.row(id) is none and decisions.row(id) is some(saved) {
-          before.sites.row(id) is some(site)
-            and is_estimate_of(before, Proposal { id, plan: site.plan, day: today }, saved.estimate)
-        }
-      }
-
-      // No site is approved on the silence of an owner who has an earlier objection.
-      proved require every id: Text, other: Text {
-        if cases.row(id) is some(case)
-            and case.stage == :notified
-            and before.sites.row(case.site)?.status != :approved
-            and sites.row(case.site)?.status == :approved {
-          not objections.is_earlier_objection(before, other, case)
-        }
-      }
-
-      proved require moves_are_short
-      proved require if before.keeps_shops_apart() { movers_stay_put }
       proved require if before.respects_objections() { after.respects_objections() }
       proved require if before.keeps_shops_apart() { after.keeps_shops_apart() }
     }
@@ -351,8 +221,7 @@ pub spec fn State.names_as_owner(self, account: Str) -> Bool {
   }
 }
 
-// The harm that the rules above are there to prevent, over all rows and not just those that
-// changed.
+// The harm that the rules are there to prevent, over all rows and not just those that changed.
 spec fn State.respects_objections(self) -> Bool {
   every id: Text {
     if @cases.row(id) is some(case) and case.stage is :appealed | :upheld {

@@ -1,10 +1,11 @@
-// These tests break each rule in `State.rules` on purpose. The routes never do, so nothing else
+// These tests break each rule in rules/ on purpose. The routes never do, so nothing else
 // would notice if a rule were weakened or removed.
 import time
 import server/members
 import ./access { Role }
 import ./cases { Action, Entry, Offer, Party, Payment, Stage }
 import ./estimate { Estimate }
+import ./decision { Objection }
 import ./geo { Position }
 import ./samples { anns_case, date, loss_of }
 import ./sites { Plan, Status }
@@ -371,7 +372,7 @@ test "no site is approved on the silence of an owner whose earlier objection is 
   expired.notice.edit_value(it => it.answer_by = date("1969-12-31"))
   expect broken_by_approval(with_case(expired), an_estimate) == ""
 
-  objection = decision.Objection { case: "other", owner: "ann", store: "corner" }
+  objection = Objection { case: "other", owner: "ann", store: "corner" }
   saved = Decision {
     statement: "",
     estimate: Frozen.of(an_estimate),
