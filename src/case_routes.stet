@@ -14,6 +14,7 @@ import ./markets { Proposal }
 import ./objections
 import ./replies { Listing, Paging, listing }
 import ./review
+import ./silence { silence_in }
 import ./sites { Plan, Site, Status }
 import ./state { State, database }
 
@@ -143,9 +144,8 @@ pub fn act_on(edit state: State, tx: Tx, id: Str, new: NewEntry) -> CaseReply {
     statement: new.statement,
   }
 
-  needs_answer =
-    site.plan.replaces == found.store() or not objections.of_case(state, found).is_empty()
-  case.record(entry, needs_answer)
+  earlier = objections.of_cases(state, [found])
+  case.record(entry, silence_in(found, calendar.day_of(tx.now), earlier, site.plan.replaces))
 
   state.cases.put(id, case)
   reply_of(id, case, site)

@@ -4,6 +4,7 @@ import json { Json }
 import time { Date }
 import ./calendar
 import ./impact { Impact }
+import ./silence { Silence }
 
 const days_to_answer = 30
 const days_to_give_reasons = 14  // after the chain refers a negotiation
@@ -48,31 +49,6 @@ pub type Action =
   | uphold
 
 pub Action is Json { tag = :member("action") }
-
-// Returns none if this party can't do that now. A case `is_stalled` if it's past its last day and
-// its owner's silence doesn't run out. One that was referred can still take her one appeal.
-fn next_stage(
-  stage: Stage,
-  party: Party,
-  action: Action,
-  is_stalled: Bool,
-  has_appealed: Bool,
-) -> Stage? {
-  match (stage, party, action) {
-    (:notified | :negotiating(_) | :appealed, :owner, :consent) => :consented
-    (:notified, :owner, :offer(payment)) | (:negotiating(_), :owner | :chain, :offer(payment)) =>
-      :negotiating(Offer { by: party, yen: payment.yen })
-    (:negotiating(offer), :owner | :chain, :accept(payment))
-      if offer.by != party and offer.yen == payment.yen => :settled(payment)
-    (:notified | :negotiating(_), :owner, :appeal) | (:negotiating(_), :chain, :refer) => :appealed
-    (:notified, :chain, :refer) if is_stalled => :appealed
-    (:appealed, :owner, :appeal) if not has_appealed => :appealed
-    (:appealed, :panel, :dismiss) => :dismissed
-    (:appealed, :panel, :award(payment)) => :awarded(payment)
-    (:appealed, :panel, :uphold) => :upheld
-    else => none
-  }
-}
 
 table party_may(party: Party, action: Action) -> Bool {
   :owner | :consent or :offer(_) or :accept(_) or :appeal => true
@@ -135,8 +111,27 @@ fn Case.awaits_owner(self, day: Date) -> Bool {
   })
 }
 
-// A case `needs_answer` if its owner's silence doesn't run out.
-pub fn Case.record(edit self, take entry: Entry, needs_answer: Bool) {
+// Returns none if this party can't do that now. A case that was referred can still take its owner's
+// one appeal.
+fn Case.next_stage(self, party: Party, action: Action, silence: Silence) -> Stage? {
+  match (@stage, party, action) {
+    (:notified | :negotiating(_) | :appealed, :owner, :consent) => :consented
+    (:notified, :owner, :offer(payment)) | (:negotiating(_), :owner | :chain, :offer(payment)) =>
+      :negotiating(Offer { by: party, yen: payment.yen })
+    (:negotiating(offer), :owner | :chain, :accept(payment))
+      if offer.by != party and offer.yen == payment.yen => :settled(payment)
+    (:notified | :negotiating(_), :owner, :appeal) | (:negotiating(_), :chain, :refer) => :appealed
+    (:notified, :chain, :refer) if silence is :stalling => :appealed
+    (:appealed, :owner, :appeal) if not @has_appeal() => :appealed
+    (:appealed, :panel, :dismiss) => :dismissed
+    (:appealed, :panel, :award(payment)) => :awarded(payment)
+    (:appealed, :panel, :uphold) => :upheld
+    else => none
+  }
+}
+
+// `silence` is as of the entry's day.
+pub fn Case.record(edit self, take entry: Entry, silence: Silence) {
   if not party_may(entry.party, entry.did) {
     fail error.forbidden("that's for another party to do", code: "not_allowed")
   }
@@ -149,15 +144,12 @@ pub fn Case.record(edit self, take entry: Entry, needs_answer: Bool) {
     fail error.conflict("you've made too many offers in this case", code: "too_many_offers")
   }
 
-  day = calendar.day_of(entry.at)
-  is_stalled = needs_answer and day > @notice.answer_by
-  stage = next_stage(@stage, entry.party, entry.did, is_stalled, @has_appeal())
-    else fail error.conflict(
-      "the case's stage or latest offer doesn't allow that",
-      code: "wrong_stage",
-    )
+  stage = @next_stage(entry.party, entry.did, silence) else fail error.conflict(
+    "the case's stage or latest offer doesn't allow that",
+    code: "wrong_stage",
+  )
 
-  if entry.party is :panel and @awaits_owner(day) {
+  if entry.party is :panel and @awaits_owner(calendar.day_of(entry.at)) {
     fail error.conflict("the owner still has time to give her reasons", code: "awaiting_owner")
   }
 

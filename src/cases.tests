@@ -1,4 +1,6 @@
+import ./decision { Objection }
 import ./samples { anns_case, loss_of }
+import ./silence { silence_in }
 
 test "a notice is needed until this owner has been told of this much for this store" {
   expect needs_notice(loss_of(10), []) and not needs_notice(loss_of(5), [])
@@ -24,48 +26,52 @@ fn entry(party: Party, did: Action) -> Entry {
 test "a side that has run out of offers can still end the case" {
   var case = anns_case()
   offer: Action = :offer(Payment { yen: 5 })
-  for _ in 0..50 { case.record(entry(:owner, offer), false) }
-  expect case.record(entry(:owner, offer), false) fails error.Error { status: 409, .. }
-  case.record(entry(:chain, offer), false)
+  for _ in 0..50 { case.record(entry(:owner, offer), :in_time) }
+  expect case.record(entry(:owner, offer), :in_time) fails error.Error { status: 409, .. }
+  case.record(entry(:chain, offer), :in_time)
   expect case.record(
     entry(:owner, each(Action.consent, :appeal, :accept(Payment { yen: 5 }))),
-    false,
+    :in_time,
   ) succeeds
 }
 
-test "the chain refers a silent owner's case only after its last day, with an earlier objection" {
+test "the chain refers a silence only after its last day, and only if it doesn't run out" {
   last_moment = Moment.epoch() + 24h * 31 - 9h - 1ms  // of 1970-01-31, in Japan
-  (is_late, has_earlier_objection) = (each(false, true), each(false, true))
+  (is_late, has_objected, is_moving) = (each(false, true), each(false, true), each(false, true))
   referral = Entry {
     ..entry(:chain, :refer),
     at: if is_late { last_moment + 1ms } else { last_moment },
   }
 
   var case = anns_case()
-  if is_late and has_earlier_objection {
-    expect case.record(Entry { ..referral, statement: "" }, true) fails error.Error {
+  objection = Objection { case: "other", owner: "ann", store: "corner" }
+  earlier: List<Objection> = if has_objected { [objection] } else { [] }
+  replaced: Text? = if is_moving { "corner" } else { none }
+  silence = silence_in(case, calendar.day_of(referral.at), earlier, replaced)
+  if is_late and (has_objected or is_moving) {
+    expect case.record(Entry { ..referral, statement: "" }, silence) fails error.Error {
       status: 400,
       ..,
     }
 
-    case.record(referral, true)
+    case.record(referral, silence)
     expect case.stage == :appealed
   } else {
-    expect case.record(referral, has_earlier_objection) fails error.Error { status: 409, .. }
+    expect case.record(referral, silence) fails error.Error { status: 409, .. }
   }
 }
 
 test "an owner whose silence is referred may appeal once, and the panel needn't wait for that" {
   var case = anns_case()
   later = Moment.epoch() + 24h * 31
-  case.record(Entry { ..entry(:chain, :refer), at: later }, true)
+  case.record(Entry { ..entry(:chain, :refer), at: later }, :stalling)
   if each(false, true) {
     appeal = Entry { ..entry(:owner, :appeal), at: later }
-    case.record(appeal, true)
+    case.record(appeal, :stalling)
     expect case.stage == :appealed
-    expect case.record(appeal, true) fails error.Error { status: 409, .. }
+    expect case.record(appeal, :stalling) fails error.Error { status: 409, .. }
   }
 
-  case.record(Entry { ..entry(:panel, :dismiss), at: later }, true)
+  case.record(Entry { ..entry(:panel, :dismiss), at: later }, :stalling)
   expect case.stage == :dismissed
 }

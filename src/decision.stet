@@ -4,6 +4,7 @@ import time { Date }
 import ./cases { Case, Statement }
 import ./estimate { Estimate }
 import ./impact { Impact, Neighbor }
+import ./silence { silence_in }
 
 pub type Reason = needs_notice | awaiting_answer | negotiating | awaiting_ruling | objection_upheld
 
@@ -17,11 +18,9 @@ pub data Objection { case: Text, owner: Text, store: Text }
 // store that the site would move.
 fn reason_to_wait(case: Case, day: Date, earlier: [Objection], replaced: Text?) -> Reason? {
   match case.stage {
-    :notified => {
-      is_waiting = day <= case.notice.answer_by
-        or replaced == case.store()
-        or earlier.any(it => it.owner == case.owner() and it.store == case.store())
-      if is_waiting { :awaiting_answer } else { none }
+    :notified => match silence_in(case, day, earlier, replaced) {
+      :in_time | :stalling => :awaiting_answer
+      :run_out => none
     }
     :negotiating(_) => :negotiating
     :appealed => :awaiting_ruling

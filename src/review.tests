@@ -26,7 +26,7 @@ fn with_large(part: Part) -> State {
     for _ in 0..if part is :histories { 35 } else { 1 } {
       did: cases.Action = :offer(cases.Payment { yen: 1 })
       statement = if part is :histories { "店".repeat(4_000) } else { "" }
-      case.record(Entry { by: "ann", party: :owner, at: Moment.epoch(), did, statement }, false)
+      case.record(Entry { by: "ann", party: :owner, at: Moment.epoch(), did, statement }, :in_time)
     }
 
     state.cases.put("{at}", case)

@@ -80,8 +80,7 @@ fn settlements_accept_an_offer(before: State, after: State, writer: Viewer) -> B
   })
 }
 
-// This works out for itself whose silence doesn't run out, so that it would notice a slip in the
-// routes' answer.
+// This doesn't ask `silence_in`, so that it would notice a slip there.
 fn referrals_have_grounds(before: State, after: State, writer: Viewer, today: Date) -> Bool {
   all_edited_cases(before, after, (was, case) => {
     if case.stage != :appealed or case.owner() == writer.id { return true }
