@@ -1,11 +1,11 @@
 // What a site would take in a year, and from whom.
 import json { Json }
 import time { Date }
-import ./impact { Impact, Neighbor, OwnMove, lost_since }
+import ./impact { Impact, Neighbor, lost_since }
 import ./locality { comes_from, comes_from_markets, is_divided, is_worked_out }
 import ./markets { Proposal }
 import ./state { State }
-import ./trade { Divided, Division, NextMove, Scenario, share_of }
+import ./trade { Divided, Division, Scenario, share_of }
 
 // `neighborhoods` are those in reach of the site, or of a store that it replaces. `impacts` has
 // that store and each that serves one of them, if they're franchised.
@@ -121,7 +121,7 @@ spec fn is_assessed(state: State, proposal: Proposal, site_sales_yen: Int, impac
   opaque
   id = impact.store.id
   store = state.stores.row(id) else return false
-  next_move = markets.next_move_in(state, id, proposal)
+  next_move = markets.next_move_spec(state, id, proposal)
   served = markets.neighborhoods_served(state, markets.position_of(store, next_move))
   today_yen = if next_move is :approved(_) {
     sales_of(state, proposal, served, id, :today_for(id))
@@ -241,12 +241,12 @@ fn impact_on(
   contract = try store.contract_on(proposal.day)
   ids = markets.neighborhoods_served(state, position)
   served = divide_all(state, ids, proposal, edit known)
-  move = own_move(next_move, site_sales_yen)
   found = impact.assess(
     Neighbor { id, name: store.name },
     contract,
     served,
-    move,
+    next_move,
+    site_sales_yen,
     state.move_losses_of(id),
   )
   prove every scenario: Scenario {
@@ -256,14 +256,6 @@ fn impact_on(
   prove served.map(divided => divided.market.id) == ids
   prove comes_from(state, proposal, site_sales_yen, found, served)
   found
-}
-
-pub fn own_move(next_move: NextMove, site_sales_yen: Int) -> OwnMove {
-  match next_move {
-    :stays => :stays
-    :approved(_) => :approved
-    :proposed => :proposed(site_sales_yen)
-  }
 }
 
 // Returns these neighborhoods' markets. `known` has those that were divided for earlier stores.

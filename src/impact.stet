@@ -2,7 +2,7 @@
 import json { Json }
 import time { Date }
 import ./territory { Contract, Percent }
-import ./trade { Divided, Scenario, Shop, share_of }
+import ./trade { Divided, NextMove, Scenario, Shop, share_of }
 
 // A store's yearly sales in each of trade's scenarios.
 pub data Sales is Json { baseline_yen: Int, today_yen: Int, before_yen: Int, after_yen: Int }
@@ -28,10 +28,6 @@ pub data Impact is Json {
   approved_sites: List<Neighbor>,
   is_entitled: Bool,
 }
-
-// Whether the store that's assessed is itself to move. If it's to the site under review, the store
-// then has that site's sales.
-pub type OwnMove = stays | approved | proposed(site_sales_yen: Int)
 
 // What a move took from its own store, as its decided file has it. A gain is negative.
 pub data MoveLoss { site: Text, approved_on: Date, yen: Int }
@@ -60,23 +56,25 @@ pub spec fn Impact.follows_from_sales(self, is_replaced: Bool) -> Bool {
 }
 
 // `markets` are all the neighborhoods that the store serves, and not just those near the site. If
-// its move is approved, they're those of its new place.
+// its next move is approved, they're those of its new place. If that move is the site under review,
+// the store has `site_sales_yen` afterwards.
 // Earlier losses are worked out afresh on today's map, so none is counted twice, and the order of
 // the openings doesn't matter. But the store stands at its new place in all of its own figures, so
-// what its `own_moves` took within the contract is added back, unless it gained by them overall.
+// its `move_losses` within the contract are added back, unless it gained by those moves overall.
 pub fn assess(
   store: Neighbor,
   contract: Contract,
   markets: [Frozen<Divided>],
-  move: OwnMove = :stays,
-  own_moves: [MoveLoss] = [],
+  next_move: NextMove,
+  site_sales_yen: Int,
+  move_losses: [MoveLoss],
 ) -> Impact {
   claim result.store == store and result.contract == contract
   claim result.sales.baseline_yen
     == shares_in(markets, store.id, :baseline(store.id, contract.starts_on))
-      + max(lost_since(own_moves, contract.starts_on), 0)
+      + max(lost_since(move_losses, contract.starts_on), 0)
   claim result.sales.today_yen
-    == if move is :approved {
+    == if next_move is :approved(_) {
       shares_in(markets, store.id, :today_for(store.id))
     } else {
       shares_in(markets, store.id, :today)
@@ -84,17 +82,21 @@ pub fn assess(
 
   claim result.sales.before_yen == shares_in(markets, store.id, :before)
   claim result.sales.after_yen
-    == if move is :proposed(yen) { yen } else { shares_in(markets, store.id, :after) }
-  claim result.follows_from_sales(move is :proposed(_))
+    == if next_move is :proposed { site_sales_yen } else { shares_in(markets, store.id, :after) }
+  claim result.follows_from_sales(next_move is :proposed)
 
   baseline: Scenario = :baseline(store.id, contract.starts_on)
-  today: Scenario = if move is :approved { :today_for(store.id) } else { :today }
-  moves_yen = own_moves.sum(it => if it.approved_on >= contract.starts_on { it.yen } else { 0 })
+  today: Scenario = if next_move is :approved(_) { :today_for(store.id) } else { :today }
+  moves_yen = move_losses.sum(it => if it.approved_on >= contract.starts_on { it.yen } else { 0 })
   sales = Sales {
     baseline_yen: sales_in(markets, store.id, baseline) + max(moves_yen, 0),
     today_yen: sales_in(markets, store.id, today),
     before_yen: sales_in(markets, store.id, :before),
-    after_yen: if move is :proposed(yen) { yen } else { sales_in(markets, store.id, :after) },
+    after_yen: if next_move is :proposed {
+      site_sales_yen
+    } else {
+      sales_in(markets, store.id, :after)
+    },
   }
 
   var recent_openings = shops_changed(markets, baseline, today, neighbor_of)
@@ -113,7 +115,7 @@ pub fn assess(
       :before,
       approved_site_of,
     ),
-    is_entitled: move is :proposed(_)
+    is_entitled: next_move is :proposed
       or (losses.to_this_site_yen > 0 and losses.combined_percent > contract.threshold_percent),
   }
 }

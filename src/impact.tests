@@ -20,7 +20,8 @@ fn impact_on_ann(threshold_percent: Threshold, markets: [Frozen<Divided>]) -> Im
     threshold_percent,
   }
 
-  assess(Neighbor { id: "own", name: "own" }, contract, markets)
+  store = Neighbor { id: "own", name: "own" }
+  assess(store, contract, markets, next_move: :stays, site_sales_yen: 0, move_losses: [])
 }
 
 const site = shop("site", 100, :proposed)

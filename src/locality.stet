@@ -1,5 +1,5 @@
 // Proves that an estimate depends only on the map around its site. Nothing here runs.
-import ./estimate { Estimate, estimate_of, has_contract, has_share, own_move }
+import ./estimate { Estimate, estimate_of, has_contract, has_share }
 import ./geo { Position }
 import ./impact { Impact }
 import ./markets { Proposal }
@@ -42,7 +42,10 @@ pub spec fn is_divided(state: State, proposal: Proposal, division: Division) -> 
 
 spec fn is_near(state: State, proposal: Proposal, store: Str) -> Bool {
   row = state.stores.row(store) else return false
-  proposal.plan.is_within(2, markets.position_of(row, markets.next_move_in(state, store, proposal)))
+  proposal.plan.is_within(
+    2,
+    markets.position_of(row, markets.next_move_spec(state, store, proposal)),
+  )
 }
 
 pub spec fn comes_from_markets(
@@ -68,8 +71,7 @@ pub spec fn comes_from(
   opaque
   store = state.stores.row(found.store.id) else return false
   ids = served.map(divided => divided.market.id)
-  next_move = markets.next_move_in(state, found.store.id, proposal)
-  move = own_move(next_move, site_sales_yen)
+  next_move = markets.next_move_spec(state, found.store.id, proposal)
   after_yen = if next_move is :proposed {
     site_sales_yen
   } else {
@@ -89,7 +91,8 @@ pub spec fn comes_from(
       found.store,
       found.contract,
       served,
-      move,
+      next_move,
+      site_sales_yen,
       state.move_losses_of(found.store.id),
     )
 }
@@ -278,7 +281,7 @@ proof fn same_impact(
 
   same_store(a, b, proposal, x.store.id)
   if a.stores.row(x.store.id) is some(store) {
-    position = markets.position_of(store, markets.next_move_in(a, x.store.id, proposal))
+    position = markets.position_of(store, markets.next_move_spec(a, x.store.id, proposal))
     same_served(
       a,
       b,

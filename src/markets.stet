@@ -96,7 +96,7 @@ pub spec fn is_reached(state: State, neighborhood: Str, plan: Plan) -> Bool {
 pub data Proposal { id: Text, plan: Plan, day: Date }
 
 pub fn next_move_of(state: State, store: Str, proposal: Proposal) -> NextMove {
-  claim result == next_move_in(state, store, proposal)
+  claim result == next_move_spec(state, store, proposal)
 
   if proposal.plan.replaces == store { return :proposed }
   :approved(state.approved_move(store) else return :stays)
@@ -196,7 +196,7 @@ pub spec fn is_market_of(state: State, id: Str, proposal: Proposal, market: Mark
 pub spec fn is_open_to(state: State, neighborhood: Str, store: Str, proposal: Proposal) -> Bool {
   state.stores.row(store) is some(row)
     and row.is_open_on(proposal.day)
-    and is_served(state, neighborhood, position_of(row, next_move_in(state, store, proposal)))
+    and is_served(state, neighborhood, position_of(row, next_move_spec(state, store, proposal)))
 }
 
 pub spec fn is_available(state: State, center: Position, proposal: Proposal, shop: Shop) -> Bool {
@@ -215,7 +215,7 @@ pub spec fn is_open_store(state: State, center: Position, proposal: Proposal, sh
     and (store.closed_on is none or (store.closed_on is some(closed_on) and day < closed_on))
     and shop.standing == (if store.operator is :rival { :rival } else { :opened(store.opened_on) })
     and shop.name == store.name
-    and shop.whereabouts == whereabouts_in(state, shop.id, proposal, shop.place())
+    and shop.whereabouts == whereabouts_spec(state, shop.id, proposal, shop.place())
     and shop.floor_m2 == floor_m2
     and walk_between(state, center, position) == shop.walk_m
 }
@@ -228,7 +228,7 @@ pub spec fn premises_of(
 ) -> (Position, FloorArea)? {
   store = state.stores.row(id) else return none
   former = state.former_places_of(id)
-  match (place, next_move_in(state, id, proposal)) {
+  match (place, next_move_spec(state, id, proposal)) {
     (:former(at), _) if at < former.size => (former[at].position, former[at].floor_m2)
     (:present, _) => (store.position, store.floor_m2)
     (:approved, :approved(move)) => (move.plan.position, move.plan.floor_m2)
@@ -236,18 +236,21 @@ pub spec fn premises_of(
   }
 }
 
-pub spec fn next_move_in(state: State, store: Str, proposal: Proposal) -> NextMove {
+// This and the next restate `next_move_of` and `whereabouts_of`, so that a proof would notice a
+// slip there.
+pub spec fn next_move_spec(state: State, store: Str, proposal: Proposal) -> NextMove {
   if proposal.plan.replaces == store { return :proposed }
   if state.approved_move(store) is some(move) { :approved(move) } else { :stays }
 }
 
-pub spec fn whereabouts_in(
+pub spec fn whereabouts_spec(
   state: State,
   store: Str,
   proposal: Proposal,
   place: Place,
 ) -> Frozen<Whereabouts>? {
-  (former_places, next_move) = (state.former_places_of(store), next_move_in(state, store, proposal))
+  (former_places, next_move) =
+    (state.former_places_of(store), next_move_spec(state, store, proposal))
   if former_places.is_empty() and next_move is :stays { return none }
   Frozen.of(Whereabouts { place, former_places, next_move })
 }
@@ -391,7 +394,7 @@ fn shop_at(
 // The id of the approved site at which the neighborhood's people will find this shop.
 spec fn site_of(state: State, center: Position, proposal: Proposal, shop: Shop) -> Text? {
   if is_approved_site(state, center, shop) { return shop.id }
-  :approved(move) = next_move_in(state, shop.id, proposal) else return none
+  :approved(move) = next_move_spec(state, shop.id, proposal) else return none
   if is_open_store(state, center, proposal, shop) and shop.place() == :approved {
     move.site
   } else {

@@ -105,7 +105,7 @@ spec fn place_in(state: State, proposal: Proposal, id: Str, scenario: Scenario) 
   is_made =
     scenario is :before | :after or (scenario is :baseline(own, _) | :today_for(own) and own == id)
   if is_made {
-    return if markets.next_move_in(state, id, proposal) is :approved(_) {
+    return if markets.next_move_spec(state, id, proposal) is :approved(_) {
       :approved
     } else {
       :present
@@ -139,7 +139,7 @@ pub proof fn has_a_shop(
       and walk_between(state, row.center, position) is some(walk_m) {
     standing: Standing = if store.operator is :rival { :rival } else { :opened(store.opened_on) }
     whereabouts =
-      markets.whereabouts_in(state, id, proposal, place_in(state, proposal, id, scenario))
+      markets.whereabouts_spec(state, id, proposal, place_in(state, proposal, id, scenario))
     shop = Shop { id, name: store.name, floor_m2, walk_m, standing, whereabouts }
     prove markets.is_open_store(state, row.center, proposal, shop)
     prove market.shops.has(shop) and shop.trades_in(scenario)

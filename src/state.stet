@@ -60,9 +60,9 @@ pub WalkIndexes is store.Indexes<Route, Int> {
 pub data SiteIndexes {
   developer: store.Index<Text>,
   approved_in: store.Index<Cell>,
-  planned_at: store.Index<Point>,  // while it's under review or approved
-  moving: store.Index<Text>,       // by store, which has one move at a time
-  moved: store.Index<Text>,        // by store, for its moves that are approved or opened
+  planned_at: store.Index<Point>,               // while it's under review or approved
+  moving: store.Index<Text>,                    // by store, which has one move at a time
+  approved_or_opened_moves: store.Index<Text>,  // by store
 }
 
 pub SiteIndexes is store.Indexes<Text, Site> {
@@ -71,7 +71,9 @@ pub SiteIndexes is store.Indexes<Text, Site> {
     if site.status is :approved { @approved_in.add(site.plan.position.cell()) }
     if site.status is :under_review | :approved { @planned_at.add(site.plan.position.key()) }
     if site.moving_store() is some(id) { @moving.add_unique(id) }
-    if site.status is :approved | :opened and site.plan.replaces is some(id) { @moved.add(id) }
+    if site.status is :approved | :opened and site.plan.replaces is some(id) {
+      @approved_or_opened_moves.add(id)
+    }
   }
 }
 
@@ -154,7 +156,7 @@ pub fn State.move_losses_of(self, store: Str) -> List<MoveLoss> {
   claim every loss: MoveLoss { result.has(loss) == @is_move_loss(store, loss) }
   claim result.all_distinct(loss => loss.site)
 
-  @sites.all_with_key(it => it.moved, store).keys().map(site => {
+  @sites.all_with_key(it => it.approved_or_opened_moves, store).keys().map(site => {
     estimate = @decisions.get(site)?.estimate else panic("an approved site has a decision")
     own = estimate.impacts.first_where(it => it.store.id == store)
     MoveLoss { site, approved_on: estimate.as_of, yen: own?.losses.to_this_site_yen else 0 }

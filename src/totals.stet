@@ -106,7 +106,7 @@ proof fn same_falls(
   require state.stores.row(store) is some(row)
     and markets.are_served(
       state,
-      markets.position_of(row, markets.next_move_in(state, store, proposal)),
+      markets.position_of(row, markets.next_move_spec(state, store, proposal)),
       served.map(it => it.market.id),
     )
   require every it in served { is_market_of(state, it.market.id, proposal, it.market) }
@@ -188,7 +188,7 @@ proof fn no_fall_unless_served(state: State, proposal: Proposal, store: Text, di
       and not is_served(
         state,
         division.id,
-        markets.position_of(row, markets.next_move_in(state, store, proposal)),
+        markets.position_of(row, markets.next_move_spec(state, store, proposal)),
       ) {
     fall_in(division, store) == 0
   }
@@ -199,7 +199,7 @@ proof fn no_fall_unless_served(state: State, proposal: Proposal, store: Text, di
         and not is_served(
           state,
           division.id,
-          markets.position_of(row, markets.next_move_in(state, store, proposal)),
+          markets.position_of(row, markets.next_move_spec(state, store, proposal)),
         ) {
       fall_in(division, store) == 0
     }

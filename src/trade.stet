@@ -45,7 +45,7 @@ pub fn Shop.place(self) -> Place { @whereabouts?.place else :present }
 // A neighborhood, with the shops in its reach. Of two that tie for an odd yen, the earlier gets it.
 pub data Market { id: Text, name: Text, spending_yen: Yen, shops: List<Shop> }
 
-// Which shops trade. Each scenario adds to the one before:
+// Which shops trade:
 // - `baseline`: today's stores, less those that the chain has opened around `store` from `since`
 //   on, and with the moves that others have made since then undone
 // - `today`: the stores that are open

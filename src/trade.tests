@@ -27,7 +27,7 @@ fn shop(id: Str, standing: Standing) -> Shop {
   Shop { id, name: id, floor_m2: 100, walk_m: 100, standing }
 }
 
-test "each scenario adds shops to the one before" {
+test "where no store moves, each scenario adds shops to the one before" {
   since = date("2020-04-01")
   shops = [
     shop("own", :opened(since)),

@@ -12,7 +12,7 @@ import ./shared/towns { Town, set_up_block, set_up_town }
 
 with scenarios
 
-test "a measured walk takes the place of the estimated one, until an end moves" {
+test "a measured walk takes the place of the estimated one, until a large correction" {
   with_server(() => {
     hq = log_in("admin")
     dev = appoint(hq, "dev", "developer")
