@@ -2,6 +2,7 @@
 import json { Json }
 import time { Date }
 import ./impact { Impact, Neighbor, lost_since }
+import ./json_chunks { add_member, send_list }
 import ./locality { comes_from, comes_from_markets, is_divided, is_worked_out }
 import ./markets { Proposal }
 import ./state { State }
@@ -14,6 +15,18 @@ pub data Estimate is Json {
   site_sales_yen: Int,
   neighborhoods: List<Division>,
   impacts: List<Impact>,
+}
+
+// Writes the same JSON a neighborhood or a store at a time, for a site's file.
+pub fn Estimate.write_json<E>(self, edit out: json.Encoder, send: fn([u8]) fails E) fails E {
+  // A new field won't compile until it's listed here.
+  Estimate { as_of, site_sales_yen, neighborhoods, impacts } = self
+  out.open_object()
+  add_member(edit out, "as_of", as_of)
+  add_member(edit out, "site_sales_yen", site_sales_yen)
+  send_list(edit out, "neighborhoods", neighborhoods, send)
+  send_list(edit out, "impacts", impacts, send)
+  out.close_object()
 }
 
 pub fn estimate_of(state: State, proposal: Proposal) -> Estimate {

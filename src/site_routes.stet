@@ -6,12 +6,13 @@ import server/verbs { Verbs }
 import ./access
 import ./calendar
 import ./cases { Statement }
+import ./decision_file { DecisionFile, file_of }
 import ./estimate { Estimate, estimate_of }
 import ./forecast { forecast_for }
 import ./markets { Proposal }
 import ./moves
 import ./replies { Listing, Paging, WithId, listing, with_id }
-import ./review { DecisionFile, Verdict }
+import ./review { Verdict }
 import ./sites { Plan, Site }
 import ./state { State, database }
 
@@ -87,19 +88,11 @@ pub fn estimate_for(state: State, caller: SignedIn<Text>, id: Str, day: Date) ->
   estimate_of(state, Proposal { id, plan: site.plan, day })
 }
 
+// It's a stream, since a file can be too large for one reply's memory.
 fn send_file(caller: SignedIn<Text>, edit out: http.Stream, request: Request, id: Str) {
   claim before DecisionFile.write_json(sent, _) {
-    any read_file(_, _, site) returned file { identical(file, sent) and site == id }
-  }
-
-  file = read_file(caller, request, id)
-  out.send_with(http.json(200, ""), to => file.write_json(chunk => to.add(chunk)))
-}
-
-fn read_file(caller: SignedIn<Text>, request: Request, id: Str) -> DecisionFile {
-  claim if succeeds {
-    any review.file_of(state, site_id, site, day) returned file {
-      identical(file, result)
+    any file_of(state, site_id, site, day) returned file {
+      identical(file, sent)
         and site_id == id
         and state.sites.row(id) == site
         and any Clock.now() returned now { day == calendar.day_of(now) }
@@ -107,11 +100,13 @@ fn read_file(caller: SignedIn<Text>, request: Request, id: Str) -> DecisionFile 
   }
 
   day = calendar.day_of(Clock.now())
-  database.read(request, state => file_for(state, caller, id, day))
+  file = database.read(request, state => file_for(state, caller, id, day))
+  out.send_with(http.json(200, ""), to => file.write_json(chunk => to.add(chunk)))
 }
 
+// This checks who is asking. It's apart from the route so that src/privacy.stet can call it.
 pub fn file_for(state: State, caller: SignedIn<Text>, id: Str, day: Date) -> DecisionFile {
-  review.file_of(state, id, site_for(state, caller, id), day)
+  file_of(state, id, site_for(state, caller, id), day)
 }
 
 fn withdraw(caller: SignedIn<Text>, request: Request, id: Str) -> Response {

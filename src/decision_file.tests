@@ -1,5 +1,6 @@
 import tasks
 import ./cases { Entry }
+import ./decision { Decision }
 import ./geo { Position }
 import ./impact { Neighbor }
 import ./samples { date, loss_of }
