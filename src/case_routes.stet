@@ -10,6 +10,7 @@ import ./breakdown { Breakdown, breakdown_of }
 import ./calendar
 import ./cases { Action, Case, Entry, Notice, Stage, Statement }
 import ./forecast { forecast_for }
+import ./limits
 import ./markets { Proposal }
 import ./objections
 import ./replies { Listing, Paging, listing }
@@ -19,7 +20,7 @@ import ./sites { Plan, Site, Status }
 import ./state { State, database }
 
 pub fn add_routes(edit router: http.Router<Text>) {
-  router.with(forecast.city_sized, group => group.write("POST /sites/:id/notices", serve_notices))
+  router.with(limits.city_sized, group => group.write("POST /sites/:id/notices", serve_notices))
   router.read("GET /sites/:id/cases", list_for_site)
   router.read("GET /cases", list_own)
   router.read("GET /cases/:id", show)

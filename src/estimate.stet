@@ -1,9 +1,9 @@
 // What a site would take in a year, and from whom.
 import json { Json }
 import time { Date }
+import ./estimate_spec { comes_from, comes_from_markets, is_divided, is_worked_out }
 import ./impact { Impact, Neighbor, lost_since }
 import ./json_chunks { add_member, send_list }
-import ./locality { comes_from, comes_from_markets, is_divided, is_worked_out }
 import ./markets { Proposal }
 import ./state { State }
 import ./trade { Divided, Division, Scenario, share_of }

@@ -7,14 +7,12 @@ import server/saved_state
 import ./access
 import ./calendar
 import ./estimate { Estimate, estimate_of }
-import ./locality { entitles_mover, is_estimate_of, is_worked_out }
+import ./estimate_spec { is_estimate_of, is_worked_out }
+import ./locality
 import ./markets { Proposal }
+import ./moves { entitles_mover }
 import ./state { State, database }
 import ./surroundings
-
-// For each route that works out an estimate. In a city center that can be 100 MB, and so can a
-// round of notices, which takes time to save and to send.
-pub const city_sized = http.Options { memory: 1 << 30, cpu: 5s }
 
 pub type Forecast { map: Frozen<State>, proposal: Proposal, estimate: Frozen<Estimate> }
   claim is_worked_out(@map, @proposal, @estimate)

@@ -13,6 +13,7 @@ import ./access { Role }
 import ./accounts
 import ./case_routes
 import ./estimate
+import ./limits
 import ./map_routes
 import ./privacy
 import ./site_routes
@@ -21,9 +22,6 @@ import ./state { database }
 // Other writers wait for a write, and dividing a city's spending takes seconds, so only a read does
 // it.
 claim before estimate.estimate_of(_, _) inside saved_state.Database.read, saved_state.read { true }
-
-// A round of notices is one change, and in a city center it can be over the usual 64 MiB.
-const store_options = saved_state.Options { max_change_bytes: 512 << 20 }
 
 fn add_routes(edit router: http.Router<Text>) {
   accounts.add_routes(edit router)
@@ -50,7 +48,7 @@ fn main() {
 
   // Check the settings first, since opening the data may upgrade it, and that can't be undone.
   http_config.validate(host)
-  with saved_state.Store = database.open(store_options) {
+  with saved_state.Store = database.open(limits.store_options) {
     members.add_admin_from_env("ADMIN_NAME", "ADMIN_PASSWORD", database, Role.administrator.rank)
     cores.each(config.core_count(port), _ => {
       http.serve(

@@ -1,6 +1,8 @@
 // A move is a site that takes the place of one of the chain's stores.
 import error
 import time { Date }
+import ./estimate { Estimate }
+import ./markets { Proposal }
 import ./sites { Plan, Site }
 import ./state { State }
 import ./territory { FormerPlace, Store }
@@ -31,6 +33,13 @@ pub fn check_correction(state: State, id: Str, was: Store, new: Store) {
   if (new.position, new.operator, new.closed_on) != (was.position, was.operator, was.closed_on) {
     check_not_moving(state, id)
   }
+}
+
+// The owner of the store that the site replaces is entitled, if it has a contract in force.
+pub spec fn entitles_mover(state: State, proposal: Proposal, estimate: Estimate) -> Bool {
+  id = proposal.plan.replaces else return true
+  contract = state.stores.row(id)?.contract_on(proposal.day) else return true
+  estimate.impacts.any(it => it.store.id == id and it.contract == contract and it.is_entitled)
 }
 
 // Whether this is an approved move, and a site may have been approved because its store is leaving.

@@ -10,7 +10,7 @@ import ./case_routes { NewEntry }
 import ./cases { Case }
 import ./decision { Decision }
 import ./estimate { divisions_of }
-import ./locality { is_divided }
+import ./estimate_spec { is_divided }
 import ./map_routes
 import ./markets { Proposal }
 import ./objections { are_earlier_objections, is_earlier_objection }

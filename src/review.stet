@@ -5,8 +5,8 @@ import ./calendar
 import ./cases { Case, Statement }
 import ./decision { Decision, everyone_has_had_a_say }
 import ./estimate { Estimate }
+import ./estimate_spec { is_estimate_of }
 import ./forecast { Forecast, confirm }
-import ./locality { is_estimate_of }
 import ./markets { Proposal }
 import ./objections
 import ./sites { Site }

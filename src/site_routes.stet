@@ -9,6 +9,7 @@ import ./cases { Statement }
 import ./decision_file { DecisionFile, file_of }
 import ./estimate { Estimate, estimate_of }
 import ./forecast { forecast_for }
+import ./limits
 import ./markets { Proposal }
 import ./moves
 import ./replies { Listing, Paging, WithId, listing, with_id }
@@ -22,12 +23,10 @@ pub fn add_routes(edit router: http.Router<Text>) {
   router.read("GET /sites", list)
   router.read("GET /sites/:id", show)
   router.write("POST /sites/:id/withdraw", withdraw)
-  router.with(forecast.city_sized, group => {
+  router.with(limits.city_sized, group => {
     group.read("GET /sites/:id/estimate", show_estimate)
     group.write("POST /sites/:id/decision", decide)
-
-    // Unlike a read, a stream is stopped at its limit on CPU time, so it gets a read's 30 s.
-    group.with(http.Options { cpu: 30s }, slow => slow.stream("GET /sites/:id/file", send_file))
+    group.with(limits.file_stream, slow => slow.stream("GET /sites/:id/file", send_file))
   })
 }
 

@@ -3,8 +3,8 @@
 // here runs.
 import ./breakdown { breakdown_of }
 import ./estimate { Estimate, estimate_of }
+import ./estimate_spec { comes_from, comes_from_markets, is_divided, is_worked_out }
 import ./impact { Impact }
-import ./locality { comes_from, comes_from_markets, is_divided, is_worked_out }
 import ./markets { Proposal, is_market_of, is_reached, is_served }
 import ./places
 import ./state { State }

@@ -5,7 +5,7 @@ import /src/access { Viewer }
 import /src/calendar
 import /src/cases { Case }
 import /src/estimate { Estimate }
-import /src/locality { is_estimate_of }
+import /src/estimate_spec { is_estimate_of }
 import /src/markets { Proposal }
 import /src/state { State }
 import ./sites { adds_one, speaks_for_chain }

@@ -4,7 +4,7 @@ import server/saved_state { Tx }
 import /src/access { Viewer }
 import /src/calendar
 import /src/decision
-import /src/locality { is_estimate_of }
+import /src/estimate_spec { is_estimate_of }
 import /src/markets { Proposal }
 import /src/objections { is_earlier_objection }
 import /src/sites { Site }
