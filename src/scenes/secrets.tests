@@ -4,7 +4,8 @@ import server/two_worlds
 import /src/main { with_server }
 import ./shared/bodies { store_json }
 import ./shared/steps {
-  act, act_with_yen, appoint, approve, contract_for, propose, serve_both, serve_notices, sign_up,
+  act, act_with_yen, appoint, approve, contract_for, newest_case, propose, serve_both,
+  serve_notices, sign_up,
 }
 import ./shared/towns { Town, set_up_town }
 
@@ -53,7 +54,8 @@ test "another owner can't tell what Ann has asked for or been offered" {
   two_worlds.run(with_server, worlds => {
     Town { hq, dev, ann, .. } = set_up_town()
     bo = set_up_neighbor(hq)
-    (case, _) = serve_both(dev, propose(dev, "Station", floor_m2: 100))
+    _ = serve_both(dev, propose(dev, "Station", floor_m2: 100))
+    case = newest_case(ann)
     expect act_with_yen(ann, case, "offer", 900).status() == 200
     side = if is_counteroffer { dev } else { ann }
     _ = worlds.secretly_either(
@@ -72,7 +74,8 @@ test "another owner can't tell Ann's compensation, even once the site is approve
   two_worlds.run(with_server, worlds => {
     Town { hq, dev, ann, judge, .. } = set_up_town()
     bo = set_up_neighbor(hq)
-    (case, _) = serve_both(dev, propose(dev, "Station", floor_m2: 100))
+    _ = serve_both(dev, propose(dev, "Station", floor_m2: 100))
+    case = newest_case(ann)
     expect act_with_yen(ann, case, "offer", 900).status() == 200
     _ = worlds.secretly_either(
       owner: ann,
